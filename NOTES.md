@@ -1,0 +1,15 @@
+# Notes
+
+## Open questions
+- **How much of a required control has to be uncovered?** All of it, at one scroll position. So one that's always cut off by a pixel is reported, and so is one behind a dialog. Here alone a clipped part matters, since otherwise a control that's wholly off the screen would pass.
+- **Is what's below the fold "clipped away"?** Not if scrolling can show it, since large text pushes the very buttons that matter down there. Only what no scroll position shows is clipped away.
+- **How close is too close?** The spec gives no numbers. The defaults are 8 points beside a control smaller than 44 points, and 16 points beside a risky one. Callers can change all three.
+- **Which device is the smallest?** The one with the least screen area in points, and not in pixels.
+
+## Rules that must always hold
+1. Every overlap and gap is the number of pixels that I'd get by a plain calculation, and no close pair is missed.
+2. A child that lies inside its own parent is never reported against that parent.
+3. A part of a box that's clipped away never covers, is covered or crowds anything.
+4. A required control that no scrolling can uncover is always reported.
+5. An overlap or a tight gap that I can scroll my way out of isn't reported.
+6. Each problem is reported once, with the smallest device that shows it, whatever order I pass the screens in.
