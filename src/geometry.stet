@@ -1,0 +1,79 @@
+// Rectangles of whole pixels, and the overlaps and gaps between them.
+
+// The difference of any two coordinates fits in a 32-bit vector lane.
+pub const max_coordinate = 1_000_000_000
+
+pub type Coordinate = Int where -max_coordinate <= it <= max_coordinate
+pub type Length = Int where 0 <= it <= 2 * max_coordinate
+
+// The pixels along one axis from `start` up to `end`, which is left out.
+pub data Span { start: Coordinate, end: Coordinate } where start <= end
+
+pub fn Span.size(self) -> Length { @end - @start }
+
+pub spec fn Span.has(self, pixel: Int) -> Bool { @start <= pixel < @end }
+
+// Returns the pixels that are in both spans, or none if there aren't any.
+pub fn Span.intersection(self, other: Span) -> Span? {
+  claim if result is some(both) { both.start < both.end }
+  claim every pixel: Int {
+    (result is some(both) and both.has(pixel)) == (@has(pixel) and other.has(pixel))
+  }
+
+  start = max(@start, other.start)
+  end = min(@end, other.end)
+  if start < end { Span { start, end } } else { none }
+}
+
+// x grows to the right, and y grows downward.
+pub data Rect { x: Span, y: Span }
+
+pub fn Rect.new(left: Coordinate, top: Coordinate, width: Length, height: Length) -> Rect {
+  require left + width <= max_coordinate, top + height <= max_coordinate
+
+  Rect { x: Span { start: left, end: left + width }, y: Span { start: top, end: top + height } }
+}
+
+pub spec fn Rect.has(self, x: Int, y: Int) -> Bool { @x.has(x) and @y.has(y) }
+
+// Returns the pixels that are in both rectangles, or none if there aren't any.
+pub fn Rect.intersection(self, other: Rect) -> Rect? {
+  claim every x: Int {
+    every y: Int {
+      (result is some(both) and both.has(x, y)) == (@has(x, y) and other.has(x, y))
+    }
+  }
+
+  Rect { x: try @x.intersection(other.x), y: try @y.intersection(other.y) }
+}
+
+// The pixels between two boxes along each axis. A negative number counts the pixels that they share
+// along that axis, so they overlap if both numbers are negative.
+pub data Spacing { x: i32, y: i32 }
+
+pub fn Spacing.overlaps(self) -> Bool { @x < 0 and @y < 0 }
+
+// The number of pixels that are in both boxes.
+pub fn Spacing.overlap_area(self) -> Int {
+  if @overlaps() { Int(@x) * Int(@y) } else { 0 }
+}
+
+// The width of the widest clear strip, across or down, that runs between the boxes.
+pub fn Spacing.gap(self) -> Int { max(0, Int(max(@x, @y))) }
+
+// The plain calculation, which every faster one has to match.
+pub fn spacing(a: Rect, b: Rect) -> Spacing {
+  claim result.overlaps() == (a.intersection(b) is not none)
+  claim if a.intersection(b) is some(both) {
+    result.x == -both.x.size() and result.y == -both.y.size()
+  }
+
+  Spacing { x: span_spacing(a.x, b.x), y: span_spacing(a.y, b.y) }
+}
+
+fn span_spacing(a: Span, b: Span) -> i32 {
+  claim if a.end <= b.start { result == b.start - a.end }
+  claim if b.end <= a.start { result == a.start - b.end }
+
+  i32(max(a.start, b.start) - min(a.end, b.end))
+}
