@@ -1,0 +1,47 @@
+// Where scrolling can put a box, and how far apart it can put two of them.
+
+import ./geometry { Coordinate, Length, Rect, Spacing, Span, max_coordinate }
+
+// Along one axis, a box of `size` pixels that can start anywhere from `min_start` to `max_start`.
+pub data Travel { min_start: Coordinate, max_start: Coordinate, size: Length }
+  where min_start <= max_start and max_start + size <= max_coordinate
+
+pub fn Travel.fixed(span: Span) -> Travel {
+  Travel { min_start: span.start, max_start: span.start, size: span.size() }
+}
+
+pub fn Travel.min_end(self) -> Coordinate { @min_start + @size }
+
+pub data Footprint { x: Travel, y: Travel }
+
+pub fn Footprint.fixed(rect: Rect) -> Footprint {
+  Footprint { x: Travel.fixed(rect.x), y: Travel.fixed(rect.y) }
+}
+
+// The spacing of two boxes once they've been scrolled as far apart as they go.
+pub fn best_spacing(a: Footprint, b: Footprint) -> Spacing {
+  claim is_best_spacing(result.x, a.x, b.x) and is_best_spacing(result.y, a.y, b.y)
+
+  Spacing { x: best_axis_spacing(a.x, b.x), y: best_axis_spacing(a.y, b.y) }
+}
+
+fn best_axis_spacing(a: Travel, b: Travel) -> i32 {
+  i32(max(max(a.max_start - b.min_end(), b.max_start - a.min_end()), -min(a.size, b.size)))
+}
+
+// Some position of the two boxes has this spacing, and none has more.
+spec fn is_best_spacing(best: Int, a: Travel, b: Travel) -> Bool {
+  (best == spacing_at(a, a.min_start, b, b.max_start)
+      or best == spacing_at(a, a.max_start, b, b.min_start))
+    and every a_start in a.min_start..=a.max_start {
+      every b_start in b.min_start..=b.max_start { spacing_at(a, a_start, b, b_start) <= best }
+    }
+}
+
+spec fn spacing_at(a: Travel, a_start: Int, b: Travel, b_start: Int) -> Int {
+  max(a_start, b_start) - min(a_start + a.size, b_start + b.size)
+}
+
+pub proof fn fixed_boxes_have_their_plain_spacing(a: Rect, b: Rect) {
+  claim best_spacing(Footprint.fixed(a), Footprint.fixed(b)) == geometry.spacing(a, b)
+}
