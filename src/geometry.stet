@@ -25,6 +25,15 @@ pub fn Span.intersection(self, other: Span) -> Span? {
   if start < end { Span { start, end } } else { none }
 }
 
+// Adds pixels at each end. It stops at the edge of the plane, beyond which no box can lie.
+pub fn Span.widened(self, before: Length, after: Length) -> Span {
+  claim every pixel in -max_coordinate..max_coordinate {
+    result.has(pixel) == (@start - before <= pixel < @end + after)
+  }
+
+  Span { start: max(@start - before, -max_coordinate), end: min(@end + after, max_coordinate) }
+}
+
 // x grows to the right, and y grows downward.
 pub data Rect { x: Span, y: Span }
 

@@ -1,0 +1,46 @@
+// What an interface test passes in: a tree of elements, captured on one device at one text size.
+
+import ./geometry { Length, Rect }
+
+// `is_drawn` says whether an element hides what's beneath it.
+pub table Role  | is_drawn: Bool | is_control: Bool {
+  group         | false          | false  // A container that draws nothing, a shadow or a ripple.
+  panel         | true           | false  // A background, a card, a toolbar or a keyboard.
+  overlay       | true           | false  // A dialog or a menu, which is meant to cover the page.
+  image         | true           | false
+  badge         | true           | false  // A dot or a count, which is meant to sit on a control's corner.
+  text          | true           | false
+  amount        | true           | false  // Text that has to be seen whole, such as a price.
+  control       | true           | true
+  risky_control | true           | true  // A control that's costly to tap by mistake, such as Send or Delete.
+}
+
+// How many more pixels there are to scroll in each direction, from where the screen was captured.
+// Scrolling down moves the contents up.
+pub data Scroll { up: Length = 0, down: Length = 0, left: Length = 0, right: Length = 0 }
+
+pub data Element {
+  // Names the same element on every device. Only a group that isn't required may share its id.
+  id: Text,
+  role: Role,
+  // In the screen's pixels, before any clipping.
+  frame: Rect,
+  // These are drawn over their parent.
+  children: List<Element> = [],
+  // Of two siblings, the one with the higher z is on top, or else the later one.
+  z: Int = 0,
+  // Whether the children are cut off at the frame. They always are if the element scrolls.
+  clips: Bool = false,
+  scroll: Scroll? = none,
+  // Whether the user has to be able to see all of it at once.
+  required: Bool = false,
+}
+
+// Pixels for every 160 points, as on Android. An iPhone's 2x is 320, and its 3x is 480.
+pub type Density = u16 where it > 0
+
+// The width and height are in pixels.
+pub data Device { name: Text, width: Extent, height: Extent, density: Density = 160 }
+pub type Extent = Int where 1 <= it <= geometry.max_coordinate
+
+pub data Screen { name: Text, device: Device, text_percent: u16 = 100, elements: List<Element> }
