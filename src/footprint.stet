@@ -12,6 +12,23 @@ pub fn Travel.fixed(span: Span) -> Travel {
 
 pub fn Travel.min_end(self) -> Coordinate { @min_start + @size }
 
+// Where a box that's in a scroller can be, as seen from outside it. Only positions that show all of
+// it count, since a box isn't clear of another just because it has been scrolled out of sight. A
+// box that's too long for that is taken to fill the viewport.
+pub fn Travel.scrolled(self, viewport: Span, back: Length, forward: Length) -> Travel {
+  require viewport.start - back <= @min_start, @max_start + @size <= viewport.end + forward
+
+  claim result.size == min(@size, viewport.size())
+  claim viewport.start <= result.min_start and result.max_start + result.size <= viewport.end
+
+  if @size > viewport.size() { return Travel.fixed(viewport) }
+  Travel {
+    min_start: max(@min_start - forward, viewport.start),
+    max_start: min(@max_start + back, viewport.end - @size),
+    size: @size,
+  }
+}
+
 pub data Footprint { x: Travel, y: Travel }
 
 pub fn Footprint.fixed(rect: Rect) -> Footprint {
