@@ -1,0 +1,142 @@
+// Decides whether one overlap or gap is intended.
+
+import ./footprint { Footprint, best_spacing }
+import ./geometry { Length, Rect, Spacing }
+import ./screen { Density, Role }
+
+// The kinds of fault, with the most serious first.
+pub type Kind =
+  | unreachable
+  | covered_amount
+  | risky_neighbor
+  | covered_control
+  | crowded
+  | covered_text
+
+// These are in points, so they're the same size under a finger on every device.
+pub data Limits {
+  // A control that's narrower or shorter than this is small.
+  min_target: u16 = 44,
+  // The space that a small control needs between it and any other.
+  min_gap: u16 = 8,
+  // The space that a risky control needs between it and any other, whatever their sizes.
+  min_risky_gap: u16 = 16,
+}
+
+pub data PixelLimits { min_target: Length, min_gap: Length, min_risky_gap: Length }
+
+pub fn Limits.in_pixels(self, density: Density) -> PixelLimits {
+  PixelLimits {
+    min_target: pixels(@min_target, density),
+    min_gap: pixels(@min_gap, density),
+    min_risky_gap: pixels(@min_risky_gap, density),
+  }
+}
+
+// The fewest whole pixels that are at least this many points.
+fn pixels(points: u16, density: Density) -> Length {
+  claim result * 160 >= Int(points) * density and (result - 1) * 160 < Int(points) * density
+
+  (Int(points) * Int(density)).ceil_div(160)
+}
+
+// One of the two boxes, with the size of the part that isn't clipped.
+pub data Party { role: Role, width: Length, height: Length }
+
+pub fn Party.new(role: Role, footprint: Footprint) -> Party {
+  Party { role, width: footprint.x.size, height: footprint.y.size }
+}
+
+// What the upper box is to the lower one. `overlaid` means that it's in an overlay and the lower
+// one isn't in that overlay.
+pub type Relation = descendant | overlaid | unrelated
+
+pub fn judge(
+  lower: Party,
+  upper: Party,
+  relation: Relation,
+  spacing: Spacing,
+  limits: PixelLimits,
+) -> Kind? {
+  // No role lets a box off for hiding an amount, even by one pixel.
+  claim if relation is :unrelated and lower.role is :amount and upper.role is not :group {
+    (result == :covered_amount) == spacing.overlaps()
+  }
+
+  // Nor does any size let a control off for being too near a risky one.
+  claim if relation is :unrelated and spacing.gap() < limits.min_risky_gap {
+    if (lower.role is :risky_control and upper.role.is_control)
+        or (upper.role is :risky_control and lower.role.is_control) {
+      result == :risky_neighbor
+    }
+  }
+
+  // The scanner doesn't have to find pairs that are any further apart.
+  claim if spacing.gap() > max(limits.min_gap, limits.min_risky_gap) { result is none }
+
+  if relation is :overlaid or (relation is :descendant and is_inside(upper, spacing)) {
+    return none
+  }
+
+  if lower.role.is_control and upper.role.is_control {
+    return judge_taps(lower, upper, spacing, limits)
+  }
+
+  // A descendant that sticks out is still its ancestor's content, and so doesn't cover it.
+  if relation is :descendant or not upper.role.is_drawn or not spacing.overlaps() { return none }
+  match lower.role {
+    :amount => :covered_amount
+    :text => :covered_text
+    :control | :risky_control => if is_corner_badge(upper, lower, spacing) {
+      none
+    } else {
+      :covered_control
+    }
+    :group | :panel | :overlay | :image | :badge => none
+  }
+}
+
+fn judge_taps(a: Party, b: Party, spacing: Spacing, limits: PixelLimits) -> Kind? {
+  if a.role is :risky_control or b.role is :risky_control {
+    if spacing.overlaps() or spacing.gap() < limits.min_risky_gap { return :risky_neighbor }
+  }
+
+  // Large controls may touch, as the rows of a list and the keys of a keypad do.
+  needs_gap = is_small(a, limits) or is_small(b, limits)
+  if spacing.overlaps() or (needs_gap and spacing.gap() < limits.min_gap) { :crowded } else { none }
+}
+
+fn is_small(party: Party, limits: PixelLimits) -> Bool {
+  min(party.width, party.height) < limits.min_target
+}
+
+fn is_inside(party: Party, spacing: Spacing) -> Bool {
+  spacing.x == -party.width and spacing.y == -party.height
+}
+
+// A badge may hide less than half of a control.
+fn is_corner_badge(upper: Party, control: Party, spacing: Spacing) -> Bool {
+  upper.role is :badge and spacing.overlap_area() < (control.width * control.height).ceil_div(2)
+}
+
+pub proof fn a_child_inside_its_parent_is_no_fault(
+  parent: Rect,
+  parent_role: Role,
+  child: Rect,
+  child_role: Role,
+  limits: PixelLimits,
+) {
+  require parent.x.start <= child.x.start and child.x.end <= parent.x.end
+  require parent.y.start <= child.y.start and child.y.end <= parent.y.end
+
+  spec lower = Footprint.fixed(parent)
+  spec upper = Footprint.fixed(child)
+
+  claim judge(
+    Party(parent_role, lower),
+    Party(child_role, upper),
+    :descendant,
+    best_spacing(lower, upper),
+    limits,
+  ) is none
+}
