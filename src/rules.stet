@@ -13,6 +13,8 @@ pub type Kind =
   | crowded
   | covered_text
 
+pub fn Kind.is_wrong_tap(self) -> Bool { self is :risky_neighbor | :crowded }
+
 // These are in points, so they're the same size under a finger on every device.
 pub data Limits {
   // A control that's narrower or shorter than this is small.

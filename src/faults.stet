@@ -1,0 +1,91 @@
+// Finds the faults on one screen.
+
+import ./geometry { Spacing }
+import ./layers { Member }
+import ./layout { Node }
+import ./rules { Kind, Limits, Party, PixelLimits, Relation }
+import ./scanner { Neighbor, Scanner }
+import ./screen { Screen }
+
+// Overlaps and gaps are in pixels, at the scroll position that's best for the two boxes.
+pub type Evidence = overlap(Int, Int) | gap(Int)
+
+// `subject` is the id of what's covered, or of the risky control. Where neither of two controls
+// stands out, it's the id that sorts first, so that the pair is named alike on every device.
+pub data Fault { kind: Kind, subject: Text, other: Text?, evidence: Evidence }
+
+pub fn find(screen: Screen, limits: Limits) -> List<Fault> {
+  nodes = layout.flatten(screen)
+  pixel_limits = limits.in_pixels(screen.device.density)
+  var faults = List<Fault>()
+  for _, members in layers.split(nodes) {
+    add_pair_faults(edit faults, nodes, members, pixel_limits)
+  }
+
+  faults
+}
+
+fn add_pair_faults(
+  edit faults: List<Fault>,
+  nodes: [Node],
+  members: [Member],
+  limits: PixelLimits,
+) {
+  scanner = Scanner(members.map(member => member.footprint))
+  max_gap = max(limits.min_gap, limits.min_risky_gap)
+  var neighbors = List<Neighbor>()
+  for lower in members {
+    scanner.find_neighbors(
+      lower.footprint,
+      layers.first_from(members, lower.first_rival),
+      max_gap,
+      edit neighbors,
+    )
+
+    // A card that covers an amount is one fault, however much is on the card.
+    var cover_end = 0
+    for neighbor in neighbors {
+      upper = members[neighbor.index]
+      kind = rules.judge(
+        party(nodes, lower),
+        party(nodes, upper),
+        relation(nodes, lower.node, upper.node),
+        neighbor.spacing,
+        limits,
+      ) else continue
+      if not kind.is_wrong_tap() {
+        if upper.node < cover_end { continue }
+        cover_end = nodes[upper.node].end
+      }
+
+      faults.push(pair_fault(kind, nodes[lower.node], nodes[upper.node], neighbor.spacing))
+    }
+  }
+}
+
+fn party(nodes: [Node], member: Member) -> Party {
+  Party(nodes[member.node].element.role, member.footprint)
+}
+
+fn relation(nodes: [Node], lower: Size, upper: Size) -> Relation {
+  if nodes[upper].overlay is some(overlay) and lower < overlay { return :overlaid }
+  if upper < nodes[lower].end { :descendant } else { :unrelated }
+}
+
+fn pair_fault(kind: Kind, lower: Node, upper: Node, spacing: Spacing) -> Fault {
+  evidence: Evidence = if spacing.overlaps() {
+    :overlap(-Int(spacing.x), -Int(spacing.y))
+  } else {
+    :gap(spacing.gap())
+  }
+
+  if kind.is_wrong_tap() and naming_order(upper) < naming_order(lower) {
+    Fault { kind, subject: upper.element.id, other: lower.element.id, evidence }
+  } else {
+    Fault { kind, subject: lower.element.id, other: upper.element.id, evidence }
+  }
+}
+
+fn naming_order(node: Node) -> (Bool, Str) {
+  (node.element.role is not :risky_control, node.element.id[..])
+}

@@ -1,0 +1,73 @@
+import ./geometry { Rect }
+import ./helpers { box, clipper, phone, scroller }
+import ./screen { Element, Role, Scroll }
+
+fn faults_in(elements: List<Element>) -> List<Fault> { find(phone(elements), Limits {}) }
+
+const amount = box("amount", :amount, Rect(10, 10, 100, 20))
+const display = Rect(0, 0, 320, 480)
+
+test "only what's on top covers" {
+  card = box("card", :panel, Rect(100, 0, 100, 100))
+  expect faults_in([card, amount]).is_empty()
+  covered = Fault {
+    kind: :covered_amount,
+    subject: "amount",
+    other: "card",
+    evidence: :overlap(10, 20),
+  }
+
+  expect faults_in([amount, card]) == [covered]
+  expect faults_in([Element { ..card, z: 1 }, amount]) == [covered]
+}
+
+test "a cover is reported without its contents" {
+  card = box("card", :panel, display, [box("photo", :image, display)])
+  expect faults_in([amount, card, box("banner", :image, display)]).map(fault => fault.other)
+    == ["card", "banner"]
+}
+
+test "a child inside its parent is no fault, whatever their roles" {
+  child = box("child", each(Role.all), each(Rect(0, 0, 20, 20), Rect(5, 5, 5, 5)))
+  expect faults_in([box("parent", each(Role.all), Rect(0, 0, 20, 20), [child])]).is_empty()
+}
+
+test "a control that has left its parent is a neighbor like any other" {
+  delete = box("delete", :risky_control, Rect(102, 0, 50, 50))
+  expect faults_in([box("chip", :control, Rect(0, 0, 100, 50), [delete])])
+    == [Fault { kind: :risky_neighbor, subject: "delete", other: "chip", evidence: :gap(2) }]
+}
+
+test "a dialog may cover the page, but not its own contents" {
+  expect faults_in([amount, box("dialog", :overlay, display, [box("logo", :image, display)])])
+    .is_empty()
+  expect faults_in([box("dialog", :overlay, display, [amount, box("logo", :image, display)])]).size
+    == 1
+}
+
+test "clipped parts don't cover and don't crowd" {
+  send = box("send", :risky_control, Rect(0, 100, 100, 50))
+  cancel = box("cancel", :control, Rect(0, 0, 320, 480))
+  expect faults_in([amount, send, clipper(Rect(116, 0, 100, 480), [cancel])]).is_empty()
+  expect faults_in([send, clipper(Rect(115, 0, 100, 480), [cancel])]).map(fault => fault.evidence)
+    == [:gap(15)]
+}
+
+test "buttons below the fold count if scrolling can show them" {
+  buttons = [
+    box("send", :risky_control, Rect(0, 600, 100, 50)),
+    box("cancel", :control, Rect(103, 600, 100, 50)),
+  ]
+  expect faults_in([scroller(display, Scroll { down: 120 }, buttons)]).is_empty()
+  expect faults_in([scroller(display, Scroll { down: 121 }, buttons)]).map(fault => fault.evidence)
+    == [:gap(3)]
+}
+
+test "a row that scrolls under a fixed button is a fault only if it can't get clear" {
+  rows = [box("cancel", :control, Rect(0, 450, 320, 50))]
+  send = box("send", :risky_control, Rect(0, 430, 320, 50))
+  expect faults_in([scroller(display, Scroll { down: 86 }, rows), send]).is_empty()
+  expect faults_in([scroller(display, Scroll { down: 85 }, rows), send])
+      .map(fault => fault.evidence)
+    == [:gap(15)]
+}
