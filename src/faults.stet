@@ -3,12 +3,14 @@
 import ./geometry { Spacing }
 import ./layers { Member }
 import ./layout { Node }
+import ./reach { Obstacle }
+import ./reading
 import ./rules { Kind, Limits, Party, PixelLimits, Relation }
 import ./scanner { Neighbor, Scanner }
 import ./screen { Screen }
 
 // Overlaps and gaps are in pixels, at the scroll position that's best for the two boxes.
-pub type Evidence = overlap(Int, Int) | gap(Int)
+pub type Evidence = overlap(Int, Int) | gap(Int) | obstacle(Obstacle)
 
 // `subject` is the id of what's covered, or of the risky control. Where neither of two controls
 // stands out, it's the id that sorts first, so that the pair is named alike on every device.
@@ -17,9 +19,21 @@ pub data Fault { kind: Kind, subject: Text, other: Text?, evidence: Evidence }
 pub fn find(screen: Screen, limits: Limits) -> List<Fault> {
   nodes = layout.flatten(screen)
   pixel_limits = limits.in_pixels(screen.device.density)
+  all_layers = layers.split(nodes)
   var faults = List<Fault>()
-  for _, members in layers.split(nodes) {
-    add_pair_faults(edit faults, nodes, members, pixel_limits)
+  for index, node in nodes {
+    if node.element.required and reach.obstacle(nodes, all_layers, index) is some(obstacle) {
+      faults.push(Fault {
+        kind: :unreachable,
+        subject: node.element.id,
+        other: none,
+        evidence: :obstacle(obstacle),
+      })
+    }
+  }
+
+  for layer, members in all_layers {
+    add_pair_faults(edit faults, nodes, layer, members, pixel_limits)
   }
 
   faults
@@ -28,6 +42,7 @@ pub fn find(screen: Screen, limits: Limits) -> List<Fault> {
 fn add_pair_faults(
   edit faults: List<Fault>,
   nodes: [Node],
+  layer: Size?,
   members: [Member],
   limits: PixelLimits,
 ) {
@@ -53,6 +68,11 @@ fn add_pair_faults(
         neighbor.spacing,
         limits,
       ) else continue
+      if kind is :covered_text
+          and not reading.hides_part_for_good(nodes, nodes[lower.node], upper.footprint, layer) {
+        continue
+      }
+
       if not kind.is_wrong_tap() {
         if upper.node < cover_end { continue }
         cover_end = nodes[upper.node].end

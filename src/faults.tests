@@ -71,3 +71,18 @@ test "a row that scrolls under a fixed button is a fault only if it can't get cl
       .map(fault => fault.evidence)
     == [:gap(15)]
 }
+
+test "long text may pass under a floating button, but an amount has to be seen whole" {
+  page = Rect(0, 0, 320, 900)
+  button = box("help", :control, Rect(250, 430, 50, 50))
+  terms = [box("terms", :text, page)]
+  expect faults_in([scroller(display, Scroll { down: 470 }, terms), button]).is_empty()
+  expect faults_in([scroller(display, Scroll { down: 469 }, terms), button])
+      .map(fault => fault.kind)
+    == [:covered_text]
+
+  total = [box("total", :amount, page)]
+  expect faults_in([scroller(display, Scroll { down: 500 }, total), button])
+      .map(fault => fault.kind)
+    == [:covered_amount]
+}

@@ -1,0 +1,106 @@
+// Decides whether scrolling can show all of a required element at once, with nothing over it.
+//
+// Pairs aren't enough for this: a button may get clear of a header, or of a keyboard, but never of
+// both. So this keeps the set of places where the element's top left corner can be, and works
+// outward from its own layer. Each layer's boxes take places away, and each scroller spreads out
+// the ones that are left. The answer is exact, and its cost doesn't depend on the scroll ranges.
+
+import ./geometry { Length, Rect, Span }
+import ./layers { Layers }
+import ./layout { Node }
+import ./screen { Scroll }
+
+// `covered_by` has the ids of the boxes that between them hide it wherever it goes.
+pub type Obstacle = cut_off | covered_by(List<Text>)
+
+pub fn obstacle(nodes: [Node], all_layers: Layers, index: Size) -> Obstacle? {
+  target = nodes[index]
+  frame = target.element.frame
+  if target.shown != frame { return :cut_off }
+
+  var places: List<Rect> = [Rect(frame.x.start, frame.y.start, 1, 1)]
+  var covers = List<Text>(), inner = index
+  loop {
+    layer = nodes[inner].scroller
+    if all_layers.get(layer) is some(members) {
+      for member in members[layers.first_from(members, nodes[inner].end)..] {
+        cover = member.resting else continue
+        if remove(edit places, corners_touching(cover, frame)) {
+          covers.push(nodes[member.node].element.id)
+        }
+      }
+    }
+
+    inner = layer else break
+    (viewport, scroll) = layers.scrolling(nodes[inner])
+    inside = corners_within(viewport, frame) else return :cut_off
+    places = scrolled(places, scroll, inside)
+  }
+
+  if places.is_empty() { :covered_by(covers) } else { none }
+}
+
+// The corners at which a box of the frame's size overlaps the cover.
+fn corners_touching(cover: Rect, frame: Rect) -> Rect {
+  Rect { x: cover.x.widened(frame.x.size() - 1, 0), y: cover.y.widened(frame.y.size() - 1, 0) }
+}
+
+// The corners at which a box of the frame's size is wholly in the viewport.
+fn corners_within(viewport: Rect, frame: Rect) -> Rect? {
+  spare_width = try Length.of(viewport.x.size() - frame.x.size())
+  spare_height = try Length.of(viewport.y.size() - frame.y.size())
+  Rect(viewport.x.start, viewport.y.start, spare_width + 1, spare_height + 1)
+}
+
+// Where scrolling can take the places. The pieces are kept apart, or they'd multiply in each layer.
+fn scrolled(places: [Rect], scroll: Scroll, inside: Rect) -> List<Rect> {
+  var reached = List<Rect>()
+  for place in places {
+    swept = Rect {
+      x: place.x.widened(scroll.right, scroll.left),
+      y: place.y.widened(scroll.down, scroll.up),
+    }
+
+    piece = swept.intersection(inside) else continue
+    _ = remove(edit reached, piece)
+    reached.push(piece)
+  }
+
+  reached
+}
+
+// Cuts a hole out of the pieces, and returns whether that took anything away.
+fn remove(edit pieces: List<Rect>, hole: Rect) -> Bool {
+  if not pieces.any(piece => piece.intersection(hole) is not none) { return false }
+  pieces = pieces.flat_map(piece => without(piece, hole))
+  true
+}
+
+// What's left of a piece above, below, left and right of a hole.
+fn without(piece: Rect, hole: Rect) -> List<Rect> {
+  claim every x: Int {
+    every y: Int {
+      result.any(part => part.has(x, y)) == (piece.has(x, y) and not hole.has(x, y))
+    }
+  }
+
+  cut = piece.intersection(hole) else return [piece]
+  var parts = List<Rect>()
+  if piece.y.start < cut.y.start {
+    parts.push(Rect { x: piece.x, y: Span { start: piece.y.start, end: cut.y.start } })
+  }
+
+  if cut.y.end < piece.y.end {
+    parts.push(Rect { x: piece.x, y: Span { start: cut.y.end, end: piece.y.end } })
+  }
+
+  if piece.x.start < cut.x.start {
+    parts.push(Rect { x: Span { start: piece.x.start, end: cut.x.start }, y: cut.y })
+  }
+
+  if cut.x.end < piece.x.end {
+    parts.push(Rect { x: Span { start: cut.x.end, end: piece.x.end }, y: cut.y })
+  }
+
+  parts
+}

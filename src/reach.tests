@@ -1,0 +1,54 @@
+import ./helpers { box, clipper, phone, scroller }
+import ./screen { Element }
+
+fn obstacle_to_send(elements: List<Element>) -> Obstacle? {
+  screen = phone(elements)
+  nodes = layout.flatten(screen)
+  index = nodes.find_where(node => node.element.id == "send") else panic("no Send button")
+  obstacle(nodes, layers.split(nodes), index)
+}
+
+const display = Rect(0, 0, 320, 480)
+const keyboard = box("keyboard", :panel, Rect(0, 300, 320, 180))
+
+fn send_at(left: Int, top: Int) -> Element { box("send", :risky_control, Rect(left, top, 100, 50)) }
+
+test "a control that's off the screen, clipped or empty is cut off" {
+  expect obstacle_to_send([send_at(0, 430)]) is none
+  expect obstacle_to_send([send_at(0, each(431, 900))]) == :cut_off
+  expect obstacle_to_send([clipper(Rect(0, 0, 99, 50), [send_at(0, 0)])]) == :cut_off
+  expect obstacle_to_send([box("send", :control, Rect(5, 5, 0, 50))]) == :cut_off
+}
+
+test "a control that's taller than its viewport is cut off, though each part can be seen" {
+  expect obstacle_to_send([scroller(Rect(0, 0, 320, 49), Scroll { down: 99 }, [send_at(0, 0)])])
+    == :cut_off
+}
+
+test "the range has to be enough to clear the keyboard" {
+  form = [send_at(0, 600)]
+  expect obstacle_to_send([scroller(display, Scroll { down: 350 }, form), keyboard]) is none
+  expect obstacle_to_send([scroller(display, Scroll { down: 349 }, form), keyboard])
+    == :covered_by(["keyboard"])
+}
+
+test "two covers can trap a control that could get clear of either one" {
+  form = scroller(display, Scroll { down: 900 }, [send_at(0, 600)])
+  expect obstacle_to_send([form, box("header", :panel, Rect(0, 0, 320, 250)), keyboard]) is none
+  expect obstacle_to_send([form, box("header", :panel, Rect(0, 0, 320, 251)), keyboard])
+    == :covered_by(["header", "keyboard"])
+}
+
+test "nested scrollers can work together to reach the only opening" {
+  left = box("left", :panel, Rect(0, 0, 220, 480))
+  carousel = scroller(Rect(0, 600, 320, 50), Scroll { right: 1_000_000 }, [send_at(5000, 600)])
+  page = scroller(display, Scroll { down: 1_000_000 }, [carousel])
+  expect obstacle_to_send([page, left, keyboard]) is none
+  expect obstacle_to_send([page, left, keyboard, box("menu", :overlay, Rect(319, 0, 1, 251))])
+    is some(:covered_by(_))
+}
+
+test "what's beneath a control, and its own contents, don't cover it" {
+  send = Element { ..send_at(0, 300), children: [box("label", :text, Rect(0, 300, 120, 50))] }
+  expect obstacle_to_send([keyboard, send]) is none
+}
