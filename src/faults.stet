@@ -12,13 +12,22 @@ import ./screen { Screen }
 // Overlaps and gaps are in pixels, at the scroll position that's best for the two boxes.
 pub type Evidence = overlap(Int, Int) | gap(Int) | obstacle(Obstacle)
 
-// `subject` is the id of what's covered, or of the risky control. Where neither of two controls
-// stands out, it's the id that sorts first, so that the pair is named alike on every device.
 pub data Fault { kind: Kind, subject: Text, other: Text?, evidence: Evidence }
 
-pub fn find(screen: Screen, limits: Limits) -> List<Fault> {
+// Two elements with one id would have their findings mixed up.
+pub data DuplicateId { screen: Text, device: Text, id: Text }
+
+DuplicateId is Shown {
+  fn text(self) -> Text { "{@screen} on {@device} has two elements with the id {@id}" }
+}
+
+pub fn find(screen: Screen, limits: Limits) -> List<Fault> fails DuplicateId {
   nodes = layout.flatten(screen)
-  pixel_limits = limits.in_pixels(screen.device.density)
+  if repeated_id(nodes) is some(id) {
+    fail DuplicateId { screen: screen.name, device: screen.device.name, id }
+  }
+
+  pixel_limits = rules.in_pixels(limits, screen.device.density)
   all_layers = layers.split(nodes)
   var faults = List<Fault>()
   for index, node in nodes {
@@ -37,6 +46,17 @@ pub fn find(screen: Screen, limits: Limits) -> List<Fault> {
   }
 
   faults
+}
+
+fn repeated_id(nodes: [Node]) -> Text? {
+  var seen = Set<Text>()
+  for node in nodes {
+    element = node.element
+    can_be_reported = element.role.is_drawn or element.required
+    if can_be_reported and not seen.add(element.id) { return element.id }
+  }
+
+  none
 }
 
 fn add_pair_faults(
@@ -106,6 +126,8 @@ fn pair_fault(kind: Kind, lower: Node, upper: Node, spacing: Spacing) -> Fault {
   }
 }
 
+// The risky control is named first, or else the id that sorts first, so that a pair is grouped the
+// same way whichever of them is on top.
 fn naming_order(node: Node) -> (Bool, Str) {
   (node.element.role is not :risky_control, node.element.id[..])
 }

@@ -27,11 +27,11 @@ pub data Limits {
 
 pub data PixelLimits { min_target: Length, min_gap: Length, min_risky_gap: Length }
 
-pub fn Limits.in_pixels(self, density: Density) -> PixelLimits {
+pub fn in_pixels(limits: Limits, density: Density) -> PixelLimits {
   PixelLimits {
-    min_target: pixels(@min_target, density),
-    min_gap: pixels(@min_gap, density),
-    min_risky_gap: pixels(@min_risky_gap, density),
+    min_target: pixels(limits.min_target, density),
+    min_gap: pixels(limits.min_gap, density),
+    min_risky_gap: pixels(limits.min_risky_gap, density),
   }
 }
 

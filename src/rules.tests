@@ -6,7 +6,7 @@ fn side_by_side(lower: Role, upper: Role, size: Length, gap: i32) -> Kind? {
     Party { role: upper, width: size, height: size },
     :unrelated,
     spacing,
-    Limits {}.in_pixels(160),
+    in_pixels(Limits {}, 160),
   )
 }
 
@@ -31,6 +31,6 @@ test side_by_side {
 }
 
 test "a limit is rounded up to whole pixels" {
-  expect Limits { min_gap: 7 }.in_pixels(420)
+  expect in_pixels(Limits { min_gap: 7 }, 420)
     == PixelLimits { min_target: 116, min_gap: 19, min_risky_gap: 42 }
 }

@@ -1,0 +1,68 @@
+// Groups the faults from all the devices and text sizes.
+
+import ./faults { DuplicateId, Evidence }
+import ./rules { Kind, Limits }
+import ./screen { Device, Screen }
+
+// One device and text size on which a problem shows.
+pub data Sighting { device: Device, text_percent: u16, evidence: Evidence }
+
+// One problem on one screen. `subject` is the id of what's covered or unreachable, or of the risky
+// control, and `other` is its cover or its neighbor. The smallest device is the first sighting.
+pub data Finding {
+  screen: Text,
+  kind: Kind,
+  subject: Text,
+  other: Text?,
+  sightings: List<Sighting>,
+} where not sightings.is_empty()
+
+// The smallest device that shows the problem, at the smallest text size that does so there.
+pub fn Finding.smallest(self) -> read Sighting { @sightings[0] }
+
+type Key = (Kind, Text, Text, Text?)
+
+pub fn audit(screens: [Screen], limits: Limits) -> List<Finding> fails DuplicateId {
+  var order = List.filled_by(screens.size, index => index)
+  order.sort_with((a, b) => is_smaller(screens[a], screens[b]))
+
+  var groups = Map<Key, List<Sighting>>()
+  for index in order {
+    screen = screens[index]
+    for fault in faults.find(screen, limits) {
+      sighting = Sighting {
+        device: screen.device,
+        text_percent: screen.text_percent,
+        evidence: fault.evidence,
+      }
+
+      groups.get_or_insert((fault.kind, screen.name, fault.subject, fault.other), []).push(sighting)
+    }
+  }
+
+  var findings = groups.map(((kind, screen, subject, other), sightings) => Finding {
+    screen,
+    kind,
+    subject,
+    other,
+    sightings,
+  })
+
+  findings.sort_by(
+    finding => (Int(finding.kind), finding.screen[..], finding.subject[..], finding.other else "")
+  )
+  findings
+}
+
+// Compares areas in points, since a small phone may have more pixels than a tablet. Ties go to the
+// narrower device, and then to the smaller text.
+fn is_smaller(a: Screen, b: Screen) -> Bool {
+  size_beside(a, b.device.density) < size_beside(b, a.device.density)
+}
+
+// Multiplying by the other density compares as dividing by its own would, with no rounding.
+fn size_beside(screen: Screen, other_density: Int) -> (i128, Int, u16, Str) {
+  device = screen.device
+  width = device.width * other_density
+  (i128(width) * i128(device.height * other_density), width, screen.text_percent, device.name[..])
+}

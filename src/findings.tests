@@ -1,0 +1,78 @@
+import random
+import ./geometry { Rect }
+import ./helpers { box, phone }
+
+const watch = Device { name: "watch", width: 400, height: 400, density: 320 }
+const sharp_phone = Device { name: "sharp phone", width: 1170, height: 2532, density: 480 }
+const tablet = Device { name: "tablet", width: 768, height: 1024 }
+
+fn pay(device: Device, text_percent: u16, gap: Int) -> Screen {
+  elements: List<screen.Element> = [
+    box("cancel", :control, Rect(0, 0, 150, 150)),
+    box("send", :risky_control, Rect(150 + gap, 0, 150, 150)),
+  ]
+  Screen { name: "pay", device, text_percent, elements }
+}
+
+fn places(finding: Finding) -> List<Text> {
+  finding.sightings.map(sighting => "{sighting.device.name} {sighting.text_percent}")
+}
+
+test "a problem is reported once, with the smallest device in points first" (seed: u8) {
+  var screens: List<Screen> = [
+    pay(tablet, 100, 15),
+    pay(sharp_phone, 100, 48),
+    pay(sharp_phone, 150, 47),
+    pay(sharp_phone, 200, 0),
+    pay(watch, 200, 32),
+  ]
+  var rng = random.new(seed)
+  rng.shuffle(edit screens)
+
+  findings = audit(screens, Limits {})
+  expect findings.map(places) == [["sharp phone 150", "sharp phone 200", "tablet 100"]]
+  expect findings[0].smallest()
+    == Sighting { device: sharp_phone, text_percent: 150, evidence: :gap(47) }
+}
+
+test "of two devices with the same area, the narrower is smaller" {
+  landscape = Device { name: "landscape", width: 1024, height: 768 }
+  expect audit([pay(landscape, 100, 0), pay(tablet, 200, 0)], Limits {})[0].smallest().device
+    == tablet
+}
+
+test "a pair is one finding whichever is on top, but screens are kept apart" {
+  keys: List<screen.Element> = [
+    box("b", :control, Rect(0, 0, 20, 20)),
+    box("a", :control, Rect(21, 0, 20, 20)),
+  ]
+  screens = [
+    phone(keys),
+    phone(keys.reversed()),
+    Screen { ..phone(keys), name: "login" },
+    pay(tablet, 100, 0),
+  ]
+  expect audit(screens, Limits {})
+      .map(finding => "{finding.kind} {finding.screen} {finding.subject} {finding.sightings.size}")
+    == ["risky_neighbor pay send 1", "crowded login a 1", "crowded pay a 2"]
+}
+
+test "the limits can be changed" {
+  expect audit([pay(tablet, 100, 15)], Limits { min_risky_gap: 15 }).is_empty()
+  expect audit([pay(tablet, 100, 30)], Limits { min_target: 151, min_gap: 31 })
+      .map(finding => finding.kind)
+    == [:crowded]
+}
+
+test "only groups may share an id" {
+  frame = Rect(0, 0, 5, 5)
+  expect audit([phone([box("a", :group, frame), box("a", :group, frame)])], Limits {}).is_empty()
+  expect audit(
+    [phone([box("a", :text, frame, [box("a", :image, frame)])])],
+    Limits {},
+  ) fails DuplicateId { screen: "pay", device: "phone", id: "a" }
+}
+
+test "no screens, and a screen with nothing on it, have no findings" {
+  expect audit([], Limits {}).is_empty() and audit([phone([])], Limits {}).is_empty()
+}
