@@ -52,3 +52,12 @@ test "what's beneath a control, and its own contents, don't cover it" {
   send = Element { ..send_at(0, 300), children: [box("label", :text, Rect(0, 300, 120, 50))] }
   expect obstacle_to_send([keyboard, send]) is none
 }
+
+test "a cover in the middle leaves a place on each side, and it takes both to trap a control" {
+  form = scroller(display, Scroll { up: 900, down: 900 }, [send_at(0, 200)])
+  banner = box("banner", :image, Rect(0, 200, 320, 80))
+  above = box("above", :panel, Rect(0, 0, 320, 151))
+  expect obstacle_to_send([form, banner, each(above, keyboard)]) is none
+  expect obstacle_to_send([form, banner, above, keyboard])
+    == :covered_by(["banner", "above", "keyboard"])
+}
