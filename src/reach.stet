@@ -5,7 +5,7 @@
 // outward from its own layer. Each layer's boxes take places away, and each scroller spreads out
 // the ones that are left. The answer is exact, and its cost doesn't depend on the scroll ranges.
 
-import ./geometry { Length, Rect, Span }
+import ./geometry { Length, Rect, Span, max_coordinate }
 import ./layers { Layers }
 import ./layout { Node }
 import ./screen { Scroll }
@@ -42,14 +42,36 @@ pub fn obstacle(nodes: [Node], all_layers: Layers, index: Size) -> Obstacle? {
 
 // The corners at which a box of the frame's size overlaps the cover.
 fn corners_touching(cover: Rect, frame: Rect) -> Rect {
+  claim every x in -max_coordinate..max_coordinate {
+    every y in -max_coordinate..max_coordinate {
+      result.has(x, y)
+        == (touches(x, frame.x.size(), cover.x) and touches(y, frame.y.size(), cover.y))
+    }
+  }
+
   Rect { x: cover.x.widened(frame.x.size() - 1, 0), y: cover.y.widened(frame.y.size() - 1, 0) }
+}
+
+spec fn touches(start: Int, size: Int, span: Span) -> Bool {
+  start < span.end and span.start < start + size
 }
 
 // The corners at which a box of the frame's size is wholly in the viewport.
 fn corners_within(viewport: Rect, frame: Rect) -> Rect? {
+  claim every x: Int {
+    every y: Int {
+      (result is some(corners) and corners.has(x, y))
+        == (fits(x, frame.x.size(), viewport.x) and fits(y, frame.y.size(), viewport.y))
+    }
+  }
+
   spare_width = try Length.of(viewport.x.size() - frame.x.size())
   spare_height = try Length.of(viewport.y.size() - frame.y.size())
   Rect(viewport.x.start, viewport.y.start, spare_width + 1, spare_height + 1)
+}
+
+spec fn fits(start: Int, size: Int, span: Span) -> Bool {
+  span.start <= start and start + size <= span.end
 }
 
 // Where scrolling can take the places. The pieces are kept apart, or they'd multiply in each layer.

@@ -61,3 +61,10 @@ test "a cover in the middle leaves a place on each side, and it takes both to tr
   expect obstacle_to_send([form, banner, above, keyboard])
     == :covered_by(["banner", "above", "keyboard"])
 }
+
+test "the last pixel of the viewport counts, and the one beyond it doesn't" {
+  form = scroller(Rect(0, 0, 320, 200), Scroll { down: 900 }, [send_at(0, 600)])
+  expect obstacle_to_send([form, box("header", :panel, Rect(0, 0, 320, 150))]) is none
+  expect obstacle_to_send([form, box("header", :panel, Rect(0, 0, 320, 151))])
+    == :covered_by(["header"])
+}

@@ -32,6 +32,12 @@ fn hidden_part(nodes: [Node], text: Node, cover: Footprint, layer: Size?) -> Rec
 }
 
 fn always_occupied(travel: Travel) -> Span? {
+  claim every pixel: Int {
+    (result is some(span) and span.has(pixel))
+      == (travel.min_start <= pixel < travel.min_start + travel.size
+        and travel.max_start <= pixel < travel.max_start + travel.size)
+  }
+
   if travel.max_start < travel.min_end() {
     Span { start: travel.max_start, end: travel.min_end() }
   } else {

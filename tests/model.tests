@@ -294,7 +294,7 @@ test "it agrees on fixed seeds, which between them show every kind of fault" {
   set_time_limit(120s)
 
   var kinds = Set<Text>()
-  for seed in 0..300 {
+  for seed in 0..5_000 {
     screen = any_screen(seed)
     lines = audited_lines(screen)
     expect lines == model_lines(screen)
