@@ -66,3 +66,32 @@ fn size_beside(screen: Screen, other_density: Int) -> (i128, Int, u16, Str) {
   width = device.width * other_density
   (i128(width) * i128(device.height * other_density), width, screen.text_percent, device.name[..])
 }
+
+Finding is Shown {
+  fn text(self) -> Text {
+    smallest = @smallest()
+    others = @sightings.size - 1
+    elsewhere: Text = if others == 0 {
+      ""
+    } else {
+      ", and in {others.with_noun("other capture", "other captures")}"
+    }
+
+    "{@screen}: {@problem()} ({describe(smallest.evidence)}) on {smallest.device.name} at {smallest.text_percent}% text{elsewhere}"
+  }
+}
+
+fn Finding.problem(self) -> Text {
+  other = @other else return "{@subject} can't be scrolled fully into view"
+  if @kind is :risky_neighbor { return "{other} is too close to risky control {@subject}" }
+  if @kind is :crowded { "{@subject} and {other} are crowded" } else { "{other} covers {@subject}" }
+}
+
+fn describe(evidence: Evidence) -> Text {
+  match evidence {
+    :overlap(width, height) => "{width} by {height} px overlap"
+    :gap(pixels) => "{pixels} px apart"
+    :obstacle(:cut_off) => "cut off"
+    :obstacle(:covered_by(ids)) => "under {ids.join(", ")}"
+  }
+}

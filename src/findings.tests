@@ -76,3 +76,17 @@ test "only groups may share an id" {
 test "no screens, and a screen with nothing on it, have no findings" {
   expect audit([], Limits {}).is_empty() and audit([phone([])], Limits {}).is_empty()
 }
+
+test "findings and failures read as sentences" {
+  keys = phone([
+    box("1", :control, Rect(0, 0, 20, 20)),
+    box("2", :control, Rect(21, 0, 20, 20)),
+    screen.Element { ..box("ok", :control, Rect(0, 470, 20, 20)), required: true },
+  ])
+  expect audit([keys], Limits {}).map(finding => "{finding}") == [
+    "pay: ok can't be scrolled fully into view (cut off) on phone at 100% text",
+    "pay: 1 and 2 are crowded (1 px apart) on phone at 100% text",
+  ]
+  expect "{DuplicateId { screen: "pay", device: "phone", id: "ok" }}"
+    == "pay on phone has two elements with the id ok"
+}
