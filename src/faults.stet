@@ -30,15 +30,13 @@ pub fn find(screen: Screen, limits: Limits) -> List<Fault> fails DuplicateId {
   pixel_limits = rules.in_pixels(limits, screen.device.density)
   all_layers = layers.split(nodes)
   var faults = List<Fault>()
-  for index, node in nodes {
-    if node.element.required and reach.obstacle(nodes, all_layers, index) is some(obstacle) {
-      faults.push(Fault {
-        kind: :unreachable,
-        subject: node.element.id,
-        other: none,
-        evidence: :obstacle(obstacle),
-      })
-    }
+  for (index, obstacle) in reach.unreachable(nodes, all_layers) {
+    faults.push(Fault {
+      kind: :unreachable,
+      subject: nodes[index].element.id,
+      other: none,
+      evidence: :obstacle(obstacle),
+    })
   }
 
   for layer, members in all_layers {

@@ -25,6 +25,11 @@ pub fn Span.intersection(self, other: Span) -> Span? {
   if start < end { Span { start, end } } else { none }
 }
 
+// The shortest span that holds both.
+pub fn Span.hull(self, other: Span) -> Span {
+  Span { start: min(@start, other.start), end: max(@end, other.end) }
+}
+
 // Adds pixels at each end. It stops at the edge of the plane, beyond which no box can lie.
 pub fn Span.widened(self, before: Length, after: Length) -> Span {
   claim every pixel in -max_coordinate..max_coordinate {

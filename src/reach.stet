@@ -5,29 +5,56 @@
 // outward from its own layer. Each layer's boxes take places away, and each scroller spreads out
 // the ones that are left. The answer is exact, and its cost doesn't depend on the scroll ranges.
 
+import ./footprint { Footprint }
 import ./geometry { Length, Rect, Span, max_coordinate }
-import ./layers { Layers }
+import ./layers { Layers, Member }
 import ./layout { Node }
+import ./scanner { Neighbor, Scanner }
 import ./screen { Scroll }
 
 // `covered_by` has the ids of the boxes that between them hide it wherever it goes.
 pub type Obstacle = cut_off | covered_by(List<Text>)
 
-pub fn obstacle(nodes: [Node], all_layers: Layers, index: Size) -> Obstacle? {
-  target = nodes[index]
-  frame = target.element.frame
-  if target.shown != frame { return :cut_off }
+// The boxes of one layer that show while its inner scrollers are at rest, in drawing order.
+type Covers { nodes: List<Size>, rects: List<Rect>, scanner: Scanner }
+
+fn Covers.new(members: [Member]) -> Covers {
+  var nodes = List<Size>(), rects = List<Rect>()
+  for member in members {
+    rects.push(member.resting else continue)
+    nodes.push(member.node)
+  }
+
+  Covers { scanner: Scanner(rects.map(rect => Footprint.fixed(rect))), nodes, rects }
+}
+
+// Returns the index of each required node that can't be uncovered, with the reason.
+pub fn unreachable(nodes: [Node], all_layers: Layers) -> List<(Size, Obstacle)> {
+  var covers = Map<Size?, Covers>(), found = List<(Size, Obstacle)>()
+  for layer, members in all_layers { covers[layer] = Covers(members) }
+  for index, node in nodes {
+    if node.element.required and obstacle(nodes, covers, index) is some(reason) {
+      found.push((index, reason))
+    }
+  }
+
+  found
+}
+
+fn obstacle(nodes: [Node], all_covers: Map<Size?, Covers>, index: Size) -> Obstacle? {
+  frame = nodes[index].element.frame
+  if nodes[index].shown != frame { return :cut_off }
 
   var places: List<Rect> = [Rect(frame.x.start, frame.y.start, 1, 1)]
-  var covers = List<Text>(), inner = index
+  var culprits = List<Size>(), neighbors = List<Neighbor>(), inner = index
   loop {
     layer = nodes[inner].scroller
-    if all_layers.get(layer) is some(members) {
-      for member in members[layers.first_from(members, nodes[inner].end)..] {
-        cover = member.resting else continue
-        if remove(edit places, corners_touching(cover, frame)) {
-          covers.push(nodes[member.node].element.id)
-        }
+    if all_covers.get(layer) is some(covers) and swept_area(places, frame) is some(area) {
+      first_above = covers.nodes.partition_point(node => node < nodes[inner].end)
+      covers.scanner.find_neighbors(Footprint.fixed(area), first_above, 0, edit neighbors)
+      for neighbor in neighbors {
+        hole = corners_touching(covers.rects[neighbor.index], frame)
+        if remove(edit places, hole) { culprits.push(covers.nodes[neighbor.index]) }
       }
     }
 
@@ -37,7 +64,17 @@ pub fn obstacle(nodes: [Node], all_layers: Layers, index: Size) -> Obstacle? {
     places = scrolled(places, scroll, inside)
   }
 
-  if places.is_empty() { :covered_by(covers) } else { none }
+  if places.is_empty() { :covered_by(culprits.map(node => nodes[node].element.id)) } else { none }
+}
+
+// A rectangle that holds a box of the frame's size at each of the places, if there are any.
+fn swept_area(places: [Rect], frame: Rect) -> Rect? {
+  var bounds = try places.first()
+  for place in places {
+    bounds = Rect { x: bounds.x.hull(place.x), y: bounds.y.hull(place.y) }
+  }
+
+  Rect { x: bounds.x.widened(0, frame.x.size()), y: bounds.y.widened(0, frame.y.size()) }
 }
 
 // The corners at which a box of the frame's size overlaps the cover.

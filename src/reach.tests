@@ -4,20 +4,21 @@ import ./screen { Element }
 fn obstacle_to_send(elements: List<Element>) -> Obstacle? {
   screen = phone(elements)
   nodes = layout.flatten(screen)
-  index = nodes.find_where(node => node.element.id == "send") else panic("no Send button")
-  obstacle(nodes, layers.split(nodes), index)
+  (try unreachable(nodes, layers.split(nodes)).first()).1
 }
 
 const display = Rect(0, 0, 320, 480)
 const keyboard = box("keyboard", :panel, Rect(0, 300, 320, 180))
 
-fn send_at(left: Int, top: Int) -> Element { box("send", :risky_control, Rect(left, top, 100, 50)) }
+fn send_at(left: Int, top: Int) -> Element {
+  Element { ..box("send", :risky_control, Rect(left, top, 100, 50)), required: true }
+}
 
 test "a control that's off the screen, clipped or empty is cut off" {
   expect obstacle_to_send([send_at(0, 430)]) is none
   expect obstacle_to_send([send_at(0, each(431, 900))]) == :cut_off
   expect obstacle_to_send([clipper(Rect(0, 0, 99, 50), [send_at(0, 0)])]) == :cut_off
-  expect obstacle_to_send([box("send", :control, Rect(5, 5, 0, 50))]) == :cut_off
+  expect obstacle_to_send([Element { ..send_at(0, 0), frame: Rect(5, 5, 0, 50) }]) == :cut_off
 }
 
 test "a control that's taller than its viewport is cut off, though each part can be seen" {
