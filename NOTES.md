@@ -13,3 +13,13 @@
 4. A required control that no scrolling can uncover is always reported.
 5. An overlap or a tight gap that I can scroll my way out of isn't reported.
 6. Each problem is reported once, with the smallest device that shows it, whatever order I pass the screens in.
+
+## Other rules
+- To uncover a required element, only the scrollers that hold it are moved. The rest stay where they were captured.
+- Any drawn box above a required element covers it, even an overlay or a badge, unless it's the element's own descendant.
+- A descendant never covers its ancestor, even where it sticks out. But a control that isn't inside its ancestor control can crowd it.
+- Two boxes that scroll separately are measured at their best position among those that show as much of each as can be shown. A box that's longer than its viewport is taken to fill it.
+- Text may be read a part at a time. An amount or a control has to get clear all at once.
+- Where a box and its descendants cover the same thing, only the outermost is reported.
+- A control's size is that of the part that isn't clipped away.
+- Of two devices with the same area, the narrower is smaller. Then the smaller text size comes first, and then the device's name.
