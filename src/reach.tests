@@ -1,5 +1,5 @@
 import ./helpers { box, clipper, phone, scroller }
-import ./screen { Element }
+import ./screen { Element, Scroll }
 
 fn obstacle_to_send(elements: List<Element>) -> Obstacle? {
   screen = phone(elements)

@@ -31,7 +31,7 @@ fn hidden_part(nodes: [Node], text: Node, cover: Footprint, layer: Size?) -> Rec
   hidden.intersection(try text.shown)
 }
 
-fn always_occupied(travel: Travel) -> Span? {
+pub fn always_occupied(travel: Travel) -> Span? {
   claim every pixel: Int {
     (result is some(span) and span.has(pixel))
       == (travel.min_start <= pixel < travel.min_start + travel.size
@@ -46,7 +46,7 @@ fn always_occupied(travel: Travel) -> Span? {
 }
 
 // The pixels of a scroller's contents that only ever appear within `hidden`.
-fn hidden_contents(hidden: Span, viewport: Span, back: Length, forward: Length) -> Span? {
+pub fn hidden_contents(hidden: Span, viewport: Span, back: Length, forward: Length) -> Span? {
   blind = try hidden.intersection(viewport)
   contents = viewport.widened(back, forward)
 

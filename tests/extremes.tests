@@ -2,6 +2,7 @@
 
 import random
 import touchaudit { Device, Element, Limits, Rect, Role, Screen, Scroll, Span }
+import ./plain
 
 const edge = 1_000_000_000
 const coordinates = [-edge, -edge + 1, -1, 0, 0, 1, 2, edge - 1, edge, edge]
@@ -43,6 +44,7 @@ test "huge frames and ranges don't panic, and a clipped-away copy changes nothin
   elements: List<Element> = [any_element(edit rng, "a"), any_element(edit rng, "b")]
   screen = Screen { name: "huge", device, elements }
   findings = touchaudit.audit([screen, screen], limits)
+  expect findings == plain.audit([screen, screen], limits)
 
   hidden = Element {
     id: "closed",

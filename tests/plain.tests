@@ -1,0 +1,216 @@
+// The audit in plain loops over every pair, for the fast one to be compared with. It shares the
+// rule for one pair and the arithmetic on rectangles, which model.tests checks on its own.
+
+import touchaudit { DuplicateId, Element, Evidence, Finding, Kind, Limits, Rect, Screen, Sighting }
+import /src/corners
+import /src/footprint { Footprint, best_spacing }
+import /src/reading
+import /src/rules { Party, PixelLimits, Relation }
+
+// `scrollers` has the ancestors that scroll, from the innermost out.
+type Node {
+  element: read Element,
+  shown: Rect?,
+  scrollers: List<Size>,
+  overlay: Size?,
+  end: Size = 0,
+}
+
+fn add_nodes(
+  edit nodes: List<Node>,
+  siblings: [Element],
+  window: Rect?,
+  scrollers: List<Size>,
+  outer_overlay: Size?,
+) {
+  from siblings
+
+  for position in List.filled_by(siblings.size, at => at).sorted_by(at => siblings[at].z) {
+    (index, element) = (nodes.size, siblings[position])
+    shown = if window is some(area) { element.frame.intersection(area) } else { none }
+    overlay: Size? = if element.role is :overlay { index } else { outer_overlay }
+    nodes.push(Node { element: siblings[position], shown, scrollers, overlay })
+    children = siblings[position].children
+    if element.scroll is some(scroll) {
+      contents = shown.map(viewport => Rect {
+        x: viewport.x.widened(scroll.left, scroll.right),
+        y: viewport.y.widened(scroll.up, scroll.down),
+      })
+
+      var inner = copy scrollers
+      inner.insert(0, index)
+      add_nodes(edit nodes, children, contents, inner, overlay)
+    } else {
+      window_inside = if element.clips { shown } else { window }
+      add_nodes(edit nodes, children, window_inside, scrollers, overlay)
+    }
+
+    nodes[index].end = nodes.size
+  }
+}
+
+fn Node.viewport(self) -> Rect { @shown else panic("the scroller shows something") }
+fn Node.scroll(self) -> touchaudit.Scroll { @element.scroll else panic("it's a scroller") }
+fn Node.is_seen(self) -> Bool { @element.role.is_drawn and @shown is not none }
+
+// The scrollers that move `node` but not `other`.
+fn own_scrollers(node: Node, other: Node) -> List<Size> {
+  node.scrollers.filter(scroller => not other.scrollers.has(scroller))
+}
+
+fn footprint_of(nodes: [Node], node: Node, scrollers: [Size]) -> Footprint {
+  var box = Footprint.fixed(node.viewport())
+  for index in scrollers {
+    (viewport, scroll) = (nodes[index].viewport(), nodes[index].scroll())
+    box = Footprint {
+      x: box.x.scrolled(viewport.x, scroll.left, scroll.right),
+      y: box.y.scrolled(viewport.y, scroll.up, scroll.down),
+    }
+  }
+
+  box
+}
+
+fn resting(nodes: [Node], node: Node, scrollers: [Size]) -> Rect? {
+  var rect = try node.shown
+  for index in scrollers { rect = try rect.intersection(nodes[index].viewport()) }
+  rect
+}
+
+fn obstacle(nodes: [Node], index: Size) -> touchaudit.Obstacle? {
+  node = nodes[index]
+  frame = node.element.frame
+  if node.shown != frame { return :cut_off }
+
+  var places: List<Rect> = [Rect(frame.x.start, frame.y.start, 1, 1)]
+  var culprits = List<Text>(), holders = node.scrollers[..]
+  for cover in nodes[node.end..] + [Node { ..node, shown: none, scrollers: [] }] {
+    while holders.first() is some(holder) and not cover.scrollers.has(holder) {
+      inside = corners.within_viewport(nodes[holder].viewport(), frame) else return :cut_off
+      places = corners.scrolled(places, nodes[holder].scroll(), inside)
+      holders = holders[1..]
+    }
+
+    if not cover.is_seen() { continue }
+    rect = resting(nodes, cover, own_scrollers(cover, node)) else continue
+    if corners.remove(edit places, corners.touching(rect, frame)) {
+      culprits.push(cover.element.id)
+    }
+  }
+
+  if places.is_empty() { :covered_by(culprits) } else { none }
+}
+
+fn unreadable_part(nodes: [Node], text: Node, scrollers: [Size], cover: Footprint) -> Rect? {
+  var x = try reading.always_occupied(cover.x), y = try reading.always_occupied(cover.y)
+  for index in reverse scrollers {
+    (viewport, scroll) = (nodes[index].viewport(), nodes[index].scroll())
+    x = try reading.hidden_contents(x, viewport.x, scroll.left, scroll.right)
+    y = try reading.hidden_contents(y, viewport.y, scroll.up, scroll.down)
+  }
+
+  Rect { x, y }.intersection(try text.shown)
+}
+
+fn pair_fault(nodes: [Node], lower: Size, upper: Size, limits: PixelLimits) -> (Kind, Evidence)? {
+  low = nodes[lower]
+  high = nodes[upper]
+  if not low.is_seen() or not high.is_seen() { return none }
+
+  low_scrollers = own_scrollers(low, high)
+  low_box = footprint_of(nodes, low, low_scrollers)
+  high_box = footprint_of(nodes, high, own_scrollers(high, low))
+  spacing = best_spacing(low_box, high_box)
+  relation: Relation = if high.overlay is some(overlay) and lower < overlay {
+    :overlaid
+  } else if upper < low.end {
+    :descendant
+  } else {
+    :unrelated
+  }
+
+  (low_party, high_party) = (Party(low.element.role, low_box), Party(high.element.role, high_box))
+  kind = try rules.judge(low_party, high_party, relation, spacing, limits)
+  if kind is :covered_text { _ = try unreadable_part(nodes, low, low_scrollers, high_box) }
+  if spacing.overlaps() {
+    (kind, :overlap(-Int(spacing.x), -Int(spacing.y)))
+  } else {
+    (kind, :gap(spacing.gap()))
+  }
+}
+
+data Fault { kind: Kind, subject: Text, other: Text?, evidence: Evidence }
+
+fn faults_of(screen: Screen, limits: Limits) -> List<Fault> {
+  var nodes = List<Node>(), ids = Set<Text>(), faults = List<Fault>()
+  display = Rect(0, 0, screen.device.width, screen.device.height)
+  add_nodes(edit nodes, screen.elements, display, [], none)
+  pixel_limits = rules.in_pixels(limits, screen.device.density)
+  for lower, node in nodes {
+    low = node.element
+    if (low.role.is_drawn or low.required) and not ids.add(low.id) {
+      fail DuplicateId { screen: screen.name, device: screen.device.name, id: low.id }
+    }
+
+    if low.required and obstacle(nodes, lower) is some(reason) {
+      faults.push(Fault {
+        kind: :unreachable,
+        subject: low.id,
+        other: none,
+        evidence: :obstacle(reason),
+      })
+    }
+
+    var cover_end = 0
+    for upper in lower + 1..nodes.size {
+      (kind, evidence) = pair_fault(nodes, lower, upper, pixel_limits) else continue
+      high = nodes[upper].element
+      if not kind.is_wrong_tap() {
+        if upper < cover_end { continue }
+        cover_end = nodes[upper].end
+      }
+
+      is_swapped = kind.is_wrong_tap()
+        and (high.role is :control, high.id[..]) < (low.role is :control, low.id[..])
+      (subject, other) = if is_swapped { (high.id, low.id) } else { (low.id, high.id) }
+      faults.push(Fault { kind, subject, other, evidence })
+    }
+  }
+
+  faults
+}
+
+fn size_beside(screen: Screen, other: Screen) -> (i128, Int, u16, Text) {
+  width = screen.device.width * other.device.density
+  height = screen.device.height * other.device.density
+  (i128(width) * i128(height), width, screen.text_percent, screen.device.name)
+}
+
+pub fn audit(screens: [Screen], limits: Limits) -> List<Finding> fails DuplicateId {
+  var sorted = copy screens
+  sorted.sort_with((a, b) => size_beside(a, b) < size_beside(b, a))
+
+  var groups = Map<(Kind, Text, Text, Text?), List<Sighting>>()
+  for screen in sorted {
+    for fault in faults_of(screen, limits) {
+      groups.get_or_insert((fault.kind, screen.name, fault.subject, fault.other), [])
+        .push(Sighting {
+          device: screen.device,
+          text_percent: screen.text_percent,
+          evidence: fault.evidence,
+        })
+    }
+  }
+
+  groups
+    .map(((kind, screen, subject, other), sightings) => Finding {
+      screen,
+      kind,
+      subject,
+      other,
+      sightings,
+    })
+    .sorted_by(
+      finding => (Int(finding.kind), finding.screen, finding.subject, finding.other else "")
+    )
+}
