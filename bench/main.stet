@@ -57,7 +57,7 @@ fn statement(row_count: Size) -> Element {
     id: "list",
     role: :panel,
     frame: display,
-    scroll: Scroll { down: row_count * 80 - 800 },
+    scroll: Scroll { down: max(row_count * 80 - 800, 0) },
     children: rows,
   }
 }
@@ -78,21 +78,32 @@ fn nested_panels(depth: Size, scroll: Scroll?) -> Element {
   element
 }
 
+fn screen_of(take content: Element) -> List<Screen> {
+  device = Device { name: "phone", width: 400, height: 800 }
+  [Screen { name: "bench", device, elements: [take content, toolbar] }]
+}
+
 fn time_audit(title: Str, take content: Element, expected_findings: Size) {
-  screens = [
-    Screen {
-      name: "bench",
-      device: Device { name: "phone", width: 400, height: 800 },
-      elements: [content, toolbar],
-    },
-  ]
+  screens = screen_of(content)
   start = Clock.monotonic()
   findings = touchaudit.audit(screens)
   Console.print("audit of {title}: {Clock.monotonic() - start}")
   if findings.size != expected_findings { panic("{title} had {findings.size} findings") }
 }
 
+fn time_tiny_audit() {
+  inputs = timing.inputs([screen_of(statement(2))])
+  report = timing.run((edit bench) => {
+    bench.time("audit", inputs, screens => touchaudit.audit(screens) catch _ {
+      panic("ids repeat")
+    })
+  })
+
+  Console.print("a list of 8 boxes\n{report.comparison_text("audit")}")
+}
+
 fn main() {
+  time_tiny_audit()
   time_audit("a list of 1,000 boxes", statement(250), 2)
   time_audit("a list of 10,000 boxes", statement(2_500), 2)
   time_audit("a list of 100,000 boxes", statement(25_000), 2)
@@ -100,7 +111,7 @@ fn main() {
   time_audit("1,000 nested scrollers", nested_panels(1_000, Scroll { down: 1 }), 0)
 
   var rng = random.new(1)
-  for count in [200, 5_000] {
+  for count in [4, 200, 5_000] {
     var rects = List.filled_by(count, i => Rect(i % 4 * 100, i / 4 * 60, 90, 48))
     time_pairs("in reading order", rects)
     rng.shuffle(edit rects)

@@ -1,0 +1,124 @@
+// Boxes in blocks of 16, so that one vector instruction works on a whole block.
+
+import masks { Lane16 }
+import ./geometry { Rect, max_coordinate }
+
+pub const lanes = 16
+
+pub type Row = [i32; lanes]
+
+// Each edge is a coordinate, so the difference of two never wraps. A box that can travel has the
+// edges of its core: the last places where it can start, and the first where it can end. Those may
+// be the wrong way round.
+pub data Edges { left: i32, top: i32, right: i32, bottom: i32 }
+
+pub fn Edges.new(rect: Rect) -> Edges {
+  Edges {
+    left: i32(rect.x.start),
+    top: i32(rect.y.start),
+    right: i32(rect.x.end),
+    bottom: i32(rect.y.end),
+  }
+}
+
+// An unused lane is as far away as a box can be.
+pub data Block {
+  left: Row = [i32(max_coordinate); lanes],
+  top: Row = [i32(max_coordinate); lanes],
+  right: Row = [i32(-max_coordinate); lanes],
+  bottom: Row = [i32(-max_coordinate); lanes],
+}
+
+pub inline fn Block.edges(self, lane: Lane16) -> Edges {
+  Edges { left: @left[lane], top: @top[lane], right: @right[lane], bottom: @bottom[lane] }
+}
+
+pub inline fn Block.put(edit self, lane: Lane16, box: Edges) {
+  @left[lane] = box.left
+  @top[lane] = box.top
+  @right[lane] = box.right
+  @bottom[lane] = box.bottom
+}
+
+// Whatever is near one of the block's boxes is at least as near to this.
+pub inline fn Block.hull(self) -> Edges {
+  var hull = @edges(0)
+  for lane in 0..lanes { hull.left = min(hull.left, @left[lane]) }
+  for lane in 0..lanes { hull.top = min(hull.top, @top[lane]) }
+  for lane in 0..lanes { hull.right = max(hull.right, @right[lane]) }
+  for lane in 0..lanes { hull.bottom = max(hull.bottom, @bottom[lane]) }
+  hull
+}
+
+// How far each lane's box can get from the given one, which is negative if they always overlap.
+pub inline fn Block.clearances(self, box: Edges) -> Row {
+  var row: Row = [0; lanes]
+  for lane in 0..lanes {
+    x = max(box.left -% @right[lane], @left[lane] -% box.right)
+    y = max(box.top -% @bottom[lane], @top[lane] -% box.bottom)
+    row[lane] = max(x, y)
+  }
+
+  row
+}
+
+pub inline fn Block.near_lanes(self, box: Edges, max_gap: i32) -> u64 {
+  row = @clearances(box)
+  u64(masks.bitmask_x16(lane => row[lane] <= max_gap))
+}
+
+// A mask of the lanes from `start` up to `end`, either of which may be outside the block.
+pub inline fn lanes_between(start: Int, end: Int) -> u64 {
+  ((u64(1) << end.clamp(0, lanes)) - 1) & ~((u64(1) << start.clamp(0, lanes)) - 1)
+}
+
+pub inline fn each_lane(mask: u64, visit: fn(Lane16)) {
+  var rest = mask & 0xffff
+  while rest != 0 {
+    decreases rest
+
+    visit(masks.first_set_bit(rest))
+    rest = masks.clear_first_set_bit(rest)
+  }
+}
+
+// Each lane of `hulls` encloses a whole block, so one test can rule out 256 boxes. Boxes that are
+// drawn one after another are usually near each other, which keeps those hulls tight.
+pub type Boxes { pub readonly blocks: List<Block> = [], hulls: List<Block> = [] }
+
+pub fn Boxes.new() -> Boxes { Boxes {} }
+
+// Replaces the boxes with those of the items.
+pub inline fn Boxes.fill<T: Any>(edit self, items: [T], edges: fn(T) -> Edges) {
+  @blocks.clear()
+  @blocks.grow_to(items.size.ceil_div(lanes), Block {})
+  @hulls.clear()
+  @hulls.grow_to(@blocks.size.ceil_div(lanes), Block {})
+  for at, edit block in @blocks {
+    part = items[at * lanes..]
+    for lane in 0..min(part.size, lanes) { block.put(lane, edges(part[lane])) }
+  }
+
+  for at, block in @blocks { @hulls[at / lanes].put(at % lanes, block.hull()) }
+}
+
+pub inline fn Boxes.hull(self, at: Size) -> Edges { @hulls[at / lanes].edges(at % lanes) }
+
+// Visits in order the blocks from `start` up to `end` that may have a box within `max_gap` of
+// `box`.
+pub inline fn Boxes.each_near_block(
+  self,
+  box: Edges,
+  max_gap: i32,
+  start: Size,
+  end: Size,
+  visit: fn(Size),
+) {
+  for group in start / lanes..end.ceil_div(lanes) {
+    near = @hulls[group].near_lanes(box, max_gap)
+    if near == 0 { continue }
+
+    first = group * lanes
+    each_lane(near & lanes_between(start - first, end - first), lane => visit(first + lane))
+  }
+}
