@@ -1,6 +1,7 @@
 // Groups the faults from all the devices and text sizes.
 
-import ./faults { DuplicateId, Evidence }
+import parallel
+import ./faults { DuplicateId, Evidence, Fault }
 import ./rules { Kind, Limits }
 import ./screen { Device, Screen }
 
@@ -20,37 +21,64 @@ pub data Finding {
 // The smallest device that shows the problem, at the smallest text size that does so there.
 pub fn Finding.smallest(self) -> read Sighting { @sightings[0] }
 
-type Key = (Kind, Text, Text, Text?)
+data Capture { screen: read Screen, faults: List<Fault> }
+type Outcome = checked(List<Fault>) | refused(DuplicateId)
 
 pub fn audit(screens: [Screen], limits: Limits) -> List<Finding> fails DuplicateId {
-  var order = List.filled_by(screens.size, index => index)
-  order.sort_with((a, b) => is_smaller(screens[a], screens[b]))
+  outcomes = parallel.map(screens, screen => {
+    Outcome.checked(faults.find(screen, limits)) catch e { :refused(e) }
+  })
 
-  var groups = Map<Key, List<Sighting>>()
+  // Of several captures that repeat an id, the smallest is named.
+  var by_name = Map<Str, List<Capture>>(), refusal: (Size, DuplicateId)? = none
+  for index, outcome in take outcomes {
+    match take outcome {
+      :checked(found) => if not found.is_empty() {
+        by_name.get_or_insert(screens[index].name, [])
+          .push(Capture { screen: screens[index], faults: found })
+      }
+      :refused(duplicate) => if refusal is not some((other, _))
+          or is_smaller(screens[index], screens[other]) {
+        refusal = (index, duplicate)
+      }
+    }
+  }
+
+  if refusal is some((_, duplicate)) { fail duplicate }
+
+  var groups = by_name.values()
+  groups.sort_by(captures => captures[0].screen.name[..])
+  var findings = parallel.map(groups, screen_findings).flatten()
+  findings.sort_by(finding => Int(finding.kind))
+  findings
+}
+
+// Groups the faults of one screen's captures, and sorts them by their ids.
+fn screen_findings(captures: [Capture]) -> List<Finding> {
+  var order = List.filled_by(captures.size, index => index)
+  order.sort_with((a, b) => is_smaller(captures[a].screen, captures[b].screen))
+
+  var groups = Map<(Kind, Str, Str?), List<Sighting>>()
   for index in order {
-    screen = screens[index]
-    for fault in faults.find(screen, limits) {
+    screen = captures[index].screen
+    for fault in captures[index].faults {
       sighting = Sighting {
         device: screen.device,
         text_percent: screen.text_percent,
         evidence: fault.evidence,
       }
 
-      groups.get_or_insert((fault.kind, screen.name, fault.subject, fault.other), []).push(sighting)
+      groups.get_or_insert((fault.kind, fault.subject[..], fault.other.map(id => id[..])), [])
+        .push(sighting)
     }
   }
 
-  var findings = groups.map(((kind, screen, subject, other), sightings) => Finding {
-    screen,
-    kind,
-    subject,
-    other,
-    sightings,
-  })
+  var findings = List<Finding>()
+  for (kind, subject, other), sightings in take groups {
+    findings.push(Finding { screen: captures[0].screen.name, kind, subject, other, sightings })
+  }
 
-  findings.sort_by(
-    finding => (Int(finding.kind), finding.screen[..], finding.subject[..], finding.other else "")
-  )
+  findings.sort_by(finding => (finding.subject[..], finding.other else ""))
   findings
 }
 
