@@ -1,6 +1,7 @@
 // Finds the faults on one screen.
 
 import ./geometry { Spacing }
+import ./ids
 import ./layers { Member }
 import ./layout { Node }
 import ./reach { Obstacle }
@@ -47,14 +48,12 @@ pub fn find(screen: Screen, limits: Limits) -> List<Fault> fails DuplicateId {
 }
 
 fn repeated_id(nodes: [Node]) -> Text? {
-  var seen = Set<Text>()
+  var names = List<Str>()
   for node in nodes {
-    element = node.element
-    can_be_reported = element.role.is_drawn or element.required
-    if can_be_reported and not seen.add(element.id) { return element.id }
+    if node.element.role.is_drawn or node.element.required { names.push(node.element.id) }
   }
 
-  none
+  try ids.first_repeat(names)
 }
 
 fn add_pair_faults(
