@@ -40,6 +40,20 @@ pub inline fn Block.put(edit self, lane: Lane16, box: Edges) {
   @bottom[lane] = box.bottom
 }
 
+// The block with every lane outside the mask unused.
+pub inline fn Block.only(self, mask: u64) -> Block {
+  var block = Block {}
+  for lane in 0..lanes {
+    is_kept = has_lane(mask, lane)
+    block.left[lane] = if is_kept { @left[lane] } else { block.left[lane] }
+    block.top[lane] = if is_kept { @top[lane] } else { block.top[lane] }
+    block.right[lane] = if is_kept { @right[lane] } else { block.right[lane] }
+    block.bottom[lane] = if is_kept { @bottom[lane] } else { block.bottom[lane] }
+  }
+
+  block
+}
+
 // Whatever is near one of the block's boxes is at least as near to this.
 pub inline fn Block.hull(self) -> Edges {
   var hull = @edges(0)
@@ -72,6 +86,8 @@ pub inline fn lanes_between(start: Int, end: Int) -> u64 {
   ((u64(1) << end.clamp(0, lanes)) - 1) & ~((u64(1) << start.clamp(0, lanes)) - 1)
 }
 
+pub inline fn has_lane(mask: u64, lane: Lane16) -> Bool { u32.wrap(mask) & (u32(1) << lane) != 0 }
+
 pub inline fn each_lane(mask: u64, visit: fn(Lane16)) {
   var rest = mask & 0xffff
   while rest != 0 {
@@ -102,6 +118,11 @@ pub inline fn Boxes.fill<T: Any>(edit self, items: [T], edges: fn(T) -> Edges) {
   for at, block in @blocks { @hulls[at / lanes].put(at % lanes, block.hull()) }
 }
 
+pub inline fn Boxes.replace(edit self, at: Size, block: Block) {
+  @blocks[at] = block
+  @hulls[at / lanes].put(at % lanes, block.hull())
+}
+
 pub inline fn Boxes.hull(self, at: Size) -> Edges { @hulls[at / lanes].edges(at % lanes) }
 
 // Visits in order the blocks from `start` up to `end` that may have a box within `max_gap` of
@@ -121,4 +142,20 @@ pub inline fn Boxes.each_near_block(
     first = group * lanes
     each_lane(near & lanes_between(start - first, end - first), lane => visit(first + lane))
   }
+}
+
+// Replaces `found` with the boxes from `start` up to `end` that overlap `box`, in order.
+pub simd fn Boxes.find_overlapping(
+  self,
+  box: Edges,
+  start: Size,
+  end: Size,
+  edit found: List<Size>,
+) {
+  found.clear()
+  @each_near_block(box, -1, start / lanes, end.ceil_div(lanes), at => {
+    first = at * lanes
+    overlapping = @blocks[at].near_lanes(box, -1) & lanes_between(start - first, end - first)
+    each_lane(overlapping, lane => found.push(first + lane))
+  })
 }

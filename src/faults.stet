@@ -1,13 +1,14 @@
 // Finds the faults on one screen.
 
+import ./boxes { Boxes }
+import ./footprint { best_spacing }
 import ./geometry { Spacing }
 import ./ids
-import ./layers { Member }
-import ./layout { Node }
+import ./layers { Footprints }
+import ./layout { Layout, Node }
 import ./reach { Obstacle }
 import ./reading
 import ./rules { Kind, Limits, Party, PixelLimits, Relation }
-import ./scanner { Neighbor, Scanner }
 import ./screen { Screen }
 
 // Overlaps and gaps are in pixels, at the scroll position that's best for the two boxes.
@@ -23,89 +24,64 @@ DuplicateId is Shown {
 }
 
 pub fn find(screen: Screen, limits: Limits) -> List<Fault> fails DuplicateId {
-  nodes = layout.flatten(screen)
-  if repeated_id(nodes) is some(id) {
+  flat = layout.flatten(screen)
+  if ids.first_repeat(flat.ids) is some(id) {
     fail DuplicateId { screen: screen.name, device: screen.device.name, id }
   }
 
-  pixel_limits = rules.in_pixels(limits, screen.device.density)
-  all_layers = layers.split(nodes)
+  shown = flat.shown_boxes()
   var faults = List<Fault>()
-  for (index, obstacle) in reach.unreachable(nodes, all_layers) {
+  for required in flat.required {
+    obstacle = reach.obstacle(flat, shown, required) else continue
     faults.push(Fault {
       kind: :unreachable,
-      subject: nodes[index].element.id,
+      subject: required.element.id,
       other: none,
       evidence: :obstacle(obstacle),
     })
   }
 
-  for layer, members in all_layers {
-    add_pair_faults(edit faults, nodes, layer, members, pixel_limits)
-  }
-
+  add_pair_faults(edit faults, flat, shown, rules.in_pixels(limits, screen.device.density))
   faults
 }
 
-fn repeated_id(nodes: [Node]) -> Text? {
-  var names = List<Str>()
-  for node in nodes {
-    if node.element.role.is_drawn or node.element.required { names.push(node.element.id) }
-  }
+fn add_pair_faults(edit faults: List<Fault>, flat: Layout, take shown: Boxes, limits: PixelLimits) {
+  nodes = flat.nodes
+  var all = Footprints(nodes, shown, limits.control_margin())
 
-  try ids.first_repeat(names)
-}
-
-fn add_pair_faults(
-  edit faults: List<Fault>,
-  nodes: [Node],
-  layer: Size?,
-  members: [Member],
-  limits: PixelLimits,
-) {
-  scanner = Scanner(members.map(member => member.footprint))
-  max_gap = max(limits.min_gap, limits.min_risky_gap)
-  var neighbors = List<Neighbor>()
-  for lower in members {
-    scanner.find_neighbors(
-      lower.footprint,
-      layers.first_from(members, lower.first_rival),
-      max_gap,
-      edit neighbors,
-    )
-
-    // A card that covers an amount is one fault, however much is on the card.
-    var cover_end = 0
-    for neighbor in neighbors {
-      upper = members[neighbor.index]
+  // A card that covers an amount is one fault, however much is on the card. So this has the end of
+  // each node's latest cover.
+  var cover_ends = List<Size>.filled(nodes.size, 0)
+  all.search(flat.layers, (footprints, layer, suspects) => {
+    for pair in suspects {
+      lower = nodes[pair.lower]
+      upper = nodes[pair.upper]
+      (lower_box, upper_box) = (footprints.of(pair.lower), footprints.of(pair.upper))
+      spacing = best_spacing(lower_box, upper_box)
       kind = rules.judge(
-        party(nodes, lower),
-        party(nodes, upper),
-        relation(nodes, lower.node, upper.node),
-        neighbor.spacing,
+        Party(lower.element.role, lower_box),
+        Party(upper.element.role, upper_box),
+        relation(nodes, pair.lower, pair.upper),
+        spacing,
         limits,
       ) else continue
       if kind is :covered_text
-          and not reading.hides_part_for_good(nodes, nodes[lower.node], upper.footprint, layer) {
+          and not reading.hides_part_for_good(flat.layers, lower, upper_box, layer) {
         continue
       }
 
       if not kind.is_wrong_tap() {
-        if upper.node < cover_end { continue }
-        cover_end = nodes[upper.node].end
+        if pair.upper < cover_ends[pair.lower] { continue }
+        cover_ends[pair.lower] = upper.end
       }
 
-      faults.push(pair_fault(kind, nodes[lower.node], nodes[upper.node], neighbor.spacing))
+      faults.push(pair_fault(kind, lower, upper, spacing))
     }
-  }
-}
-
-fn party(nodes: [Node], member: Member) -> Party {
-  Party(nodes[member.node].element.role, member.footprint)
+  })
 }
 
 fn relation(nodes: [Node], lower: Size, upper: Size) -> Relation {
-  if nodes[upper].overlay is some(overlay) and lower < overlay { return :overlaid }
+  if lower < nodes[upper].overlay_start { return :overlaid }
   if upper < nodes[lower].end { :descendant } else { :unrelated }
 }
 

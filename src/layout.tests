@@ -9,7 +9,7 @@ test "siblings are stacked by z and then by order, each with its own children" {
     box("second", :panel, square),
     Element { ..box("bottom", :panel, square), z: -1 },
   ])
-  nodes = flatten(screen)
+  nodes = flatten(screen).nodes
   expect nodes.map(node => node.element.id)
     == ["bottom", "first", "raised", "second", "top", "label"]
   expect nodes.map(node => node.end) == [1, 3, 3, 4, 6, 6]
@@ -17,7 +17,7 @@ test "siblings are stacked by z and then by order, each with its own children" {
 
 fn last_shown(element: Element) -> Rect? {
   screen = phone([element])
-  (try flatten(screen).last()).shown
+  (try flatten(screen).nodes.last_where(node => node.element.role is :text)).shown
 }
 
 test "a box is clipped by the display and by each ancestor that clips" {

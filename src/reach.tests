@@ -3,11 +3,11 @@ import ./screen { Element, Scroll }
 
 fn obstacle_to_send(elements: List<Element>) -> Obstacle? {
   screen = phone(elements)
-  nodes = layout.flatten(screen)
-  (try unreachable(nodes, layers.split(nodes)).first()).1
+  flat = layout.flatten(screen)
+  obstacle(flat, flat.shown_boxes(), flat.required[0])
 }
 
-const display = Rect(0, 0, 320, 480)
+const whole = Rect(0, 0, 320, 480)
 const keyboard = box("keyboard", :panel, Rect(0, 300, 320, 180))
 
 fn send_at(left: Int, top: Int) -> Element {
@@ -28,13 +28,13 @@ test "a control that's taller than its viewport is cut off, though each part can
 
 test "the range has to be enough to clear the keyboard" {
   form = [send_at(0, 600)]
-  expect obstacle_to_send([scroller(display, Scroll { down: 350 }, form), keyboard]) is none
-  expect obstacle_to_send([scroller(display, Scroll { down: 349 }, form), keyboard])
+  expect obstacle_to_send([scroller(whole, Scroll { down: 350 }, form), keyboard]) is none
+  expect obstacle_to_send([scroller(whole, Scroll { down: 349 }, form), keyboard])
     == :covered_by(["keyboard"])
 }
 
 test "two covers can trap a control that could get clear of either one" {
-  form = scroller(display, Scroll { down: 900 }, [send_at(0, 600)])
+  form = scroller(whole, Scroll { down: 900 }, [send_at(0, 600)])
   expect obstacle_to_send([form, box("header", :panel, Rect(0, 0, 320, 250)), keyboard]) is none
   expect obstacle_to_send([form, box("header", :panel, Rect(0, 0, 320, 251)), keyboard])
     == :covered_by(["header", "keyboard"])
@@ -43,7 +43,7 @@ test "two covers can trap a control that could get clear of either one" {
 test "nested scrollers can work together to reach the only opening" {
   left = box("left", :panel, Rect(0, 0, 220, 480))
   carousel = scroller(Rect(0, 600, 320, 50), Scroll { right: 1_000_000 }, [send_at(5000, 600)])
-  page = scroller(display, Scroll { down: 1_000_000 }, [carousel])
+  page = scroller(whole, Scroll { down: 1_000_000 }, [carousel])
   expect obstacle_to_send([page, left, keyboard]) is none
   expect obstacle_to_send([page, left, keyboard, box("menu", :overlay, Rect(319, 0, 1, 251))])
     is some(:covered_by(_))
@@ -55,7 +55,7 @@ test "what's beneath a control, and its own contents, don't cover it" {
 }
 
 test "a cover in the middle leaves a place on each side, and it takes both to trap a control" {
-  form = scroller(display, Scroll { up: 900, down: 900 }, [send_at(0, 200)])
+  form = scroller(whole, Scroll { up: 900, down: 900 }, [send_at(0, 200)])
   banner = box("banner", :image, Rect(0, 200, 320, 80))
   above = box("above", :panel, Rect(0, 0, 320, 151))
   expect obstacle_to_send([form, banner, each(above, keyboard)]) is none
@@ -68,4 +68,11 @@ test "the last pixel of the viewport counts, and the one beyond it doesn't" {
   expect obstacle_to_send([form, box("header", :panel, Rect(0, 0, 320, 150))]) is none
   expect obstacle_to_send([form, box("header", :panel, Rect(0, 0, 320, 151))])
     == :covered_by(["header"])
+}
+
+test "a cover in another scroller counts where it was captured, as far as it shows there" {
+  rows = [box("first", :text, Rect(0, 100, 50, 20)), box("last", :text, Rect(0, 300, 50, 20))]
+  list = scroller(Rect(0, 100, 320, 200), Scroll { down: 300 }, rows)
+  expect obstacle_to_send([send_at(0, 100), list]) == :covered_by(["first"])
+  expect obstacle_to_send([send_at(0, 300), list]) is none
 }

@@ -3,32 +3,30 @@
 
 import ./footprint { Footprint, Travel }
 import ./geometry { Length, Rect, Span }
-import ./layers
-import ./layout { Node }
+import ./layout { Layer, Node }
 
 // `cover` is a footprint in `layer`, which holds the text.
-pub fn hides_part_for_good(nodes: [Node], text: Node, cover: Footprint, layer: Size?) -> Bool {
-  hidden_part(nodes, text, cover, layer) is not none
+pub fn hides_part_for_good(layers: [Layer], text: Node, cover: Footprint, layer: Size) -> Bool {
+  hidden_part(layers, text, cover, layer) is not none
 }
 
-fn hidden_part(nodes: [Node], text: Node, cover: Footprint, layer: Size?) -> Rect? {
-  var scrollers = List<Size>(), inner = text.scroller
+fn hidden_part(layers: [Layer], text: Node, cover: Footprint, layer: Size) -> Rect? {
+  var scrollers = List<Size>(), inner = text.layer
   while inner != layer {
-    scroller = inner else panic("the layer holds the text")
-    scrollers.push(scroller)
-    inner = nodes[scroller].scroller
+    scrollers.push(inner)
+    inner = layers[inner].outer
   }
 
   var hidden = Rect { x: try always_occupied(cover.x), y: try always_occupied(cover.y) }
   for scroller in reverse scrollers {
-    (viewport, scroll) = layers.scrolling(nodes[scroller])
+    (viewport, scroll) = (layers[scroller].viewport, layers[scroller].scroll)
     hidden = Rect {
       x: try hidden_contents(hidden.x, viewport.x, scroll.left, scroll.right),
       y: try hidden_contents(hidden.y, viewport.y, scroll.up, scroll.down),
     }
   }
 
-  hidden.intersection(try text.shown)
+  hidden.intersection(text.shown)
 }
 
 pub fn always_occupied(travel: Travel) -> Span? {

@@ -53,6 +53,12 @@ pub fn Party.new(role: Role, footprint: Footprint) -> Party {
 // one isn't in that overlay.
 pub type Relation = descendant | overlaid | unrelated
 
+// Whether a box can be at fault with one that's above it.
+pub fn needs_room(role: Role) -> Bool { role is :text | :amount | :control | :risky_control }
+
+// The gap from which on two controls are never at fault.
+pub fn PixelLimits.control_margin(self) -> Length { max(@min_gap, @min_risky_gap) }
+
 pub fn judge(
   lower: Party,
   upper: Party,
@@ -73,8 +79,11 @@ pub fn judge(
     }
   }
 
-  // The scanner doesn't have to find pairs that are any further apart.
-  claim if spacing.gap() > max(limits.min_gap, limits.min_risky_gap) { result is none }
+  // The search doesn't have to find any other pairs.
+  claim if result is not none { needs_room(lower.role) }
+  claim if result is not none and not spacing.overlaps() {
+    lower.role.is_control and upper.role.is_control and spacing.gap() < limits.control_margin()
+  }
 
   if relation is :overlaid or (relation is :descendant and is_inside(upper, spacing)) {
     return none
