@@ -1,5 +1,6 @@
 // Flattens a screen's tree into the order that it's drawn in, and clips each element.
 
+import hint
 import ./boxes { Boxes, Edges }
 import ./geometry { Rect }
 import ./screen { Element, Screen, Scroll }
@@ -43,85 +44,119 @@ pub simd fn Layout.shown_boxes(self) -> Boxes {
 
 // What an element's ancestors do to it. Most elements pass their own scope on to their children.
 type Scope {
-  // All that the ancestors can ever show.
-  window: Rect?,
+  // All that the ancestors can ever show, which may be nothing.
+  window: Rect,
   layer: Size,
   overlay_start: Size,
   // The nearest ancestor that's required.
   required: Size?,
 }
 
-// Siblings that are yet to be listed. `holder` is their nearest ancestor that's a node.
-type Pending { elements: [Element], scope: Size, holder: Size? }
+const nothing = Rect(0, 0, 0, 0)
+
+// Siblings that are yet to be listed. `holder` is their nearest ancestor that's a node, counting
+// from 1, or 0 if there's none.
+type Pending { elements: [Element], scope: Size, holder: Size }
 
 pub fn flatten(screen: Screen) -> Layout {
-  viewport = Rect(0, 0, screen.device.width, screen.device.height)
   var layout = Layout {}, scopes = List<Scope>(), stack = List<Pending>()
+  drawn_count = fetch(screen.elements)
+  layout.nodes.reserve(drawn_count)
+  layout.ids.reserve(drawn_count)
+
+  viewport = Rect(0, 0, screen.device.width, screen.device.height)
   layout.layers.push(Layer { viewport, scroll: Scroll {}, outer: display, start: 0, end: 0 })
   scopes.push(Scope { window: viewport, layer: display, overlay_start: 0, required: none })
-
-  var next =
-    in_stacking_order(Pending { elements: screen.elements, scope: 0, holder: none }, edit stack)
-  loop {
-    scope = scopes[next.scope]
-    start = layout.nodes.size
-    if next.elements.is_empty() {
-      // An ancestor's own children are the last to finish, so they have the last word on its end.
-      layout.layers[scope.layer].end = start
-      if scope.required is some(required) { layout.required[required].end = start }
-      if next.holder is some(holder) { layout.nodes[holder].end = start }
-      next = stack.pop() else break
-      continue
-    }
-
-    element = next.elements[0]
-    next.elements = next.elements[1..]
-    if element.role.is_drawn or element.required { layout.ids.push(element.id) }
-
-    var inside = Pending { elements: element.children, scope: next.scope, holder: next.holder }
-    shown = clip(element.frame, scope.window)
-    overlay_start = if element.role is :overlay { start } else { scope.overlay_start }
-    if element.role.is_drawn and shown is some(rect) {
-      layout.nodes.push(Node {
-        element,
-        shown: rect,
-        layer: scope.layer,
-        overlay_start,
-        end: start + 1,
-      })
-
-      inside.holder = start
-    }
-
-    if element.clips or element.required or element.scroll is not none or element.role is :overlay {
-      inside.scope = scopes.size
-      scopes.push(layout.open(element, shown, Scope { ..scope, overlay_start }))
-    }
-
-    if not inside.elements.is_empty() {
-      stack.push(next)
-      next = in_stacking_order(inside, edit stack)
-    }
-  }
-
+  push_siblings(edit stack, Pending { elements: screen.elements, scope: 0, holder: 0 })
+  while stack.pop() is some(siblings) { layout.add(siblings, edit scopes, edit stack) }
   layout
 }
 
-// Returns the siblings to list first. If they aren't all in order, the rest go on the stack.
-inline fn in_stacking_order(take siblings: Pending, edit stack: List<Pending>) -> Pending {
-  elements = siblings.elements
-  for index in 1..elements.size {
-    if elements[index - 1].z > elements[index].z {
-      push_by_z(siblings, edit stack)
-      return Pending { ..siblings, elements: elements[..0] }
+// Brings a tree into the cache, and returns how many of its elements are drawn. Going depth first
+// waits for each list of children in turn, but a level at a time, many can be on their way at once.
+fn fetch(roots: [Element]) -> Size {
+  hint.no_inline()
+
+  var queue = List<[Element]>(), at = 0, drawn_count = 0
+  queue.push(roots)
+  while at < queue.size {
+    for element in queue[at] {
+      drawn_count += Int(element.role.is_drawn)
+      if element.children.is_empty() { continue }
+
+      queue.push(element.children)
+      element.children.prefetch(0)
+      element.children.prefetch(1)
+    }
+
+    at += 1
+  }
+
+  drawn_count
+}
+
+// Lists the siblings as far as the first that has children, and leaves the rest on the stack.
+inline fn Layout.add(
+  edit self,
+  take siblings: Pending,
+  edit scopes: List<Scope>,
+  edit stack: List<Pending>,
+) {
+  for index, element in siblings.elements {
+    var holder = siblings.holder, scope = siblings.scope
+    start = @nodes.size
+    if element.role.is_drawn {
+      @add_id(element.id)
+      outer = scopes[scope]
+      if element.frame.intersection(outer.window) is some(shown) {
+        overlay_start = if element.role is :overlay { start } else { outer.overlay_start }
+        @nodes.push(Node { element, shown, layer: outer.layer, overlay_start, end: start + 1 })
+        holder = start + 1
+      }
+    }
+
+    if element.clips
+        | element.required
+        | (element.scroll is not none)
+        | (element.role is :overlay) {
+      scope = scopes.size
+      scopes.push(@open_scope(element, start, scopes[siblings.scope]))
+    }
+
+    if not element.children.is_empty() {
+      stack.push(Pending { ..siblings, elements: siblings.elements[index + 1..] })
+      push_siblings(edit stack, Pending { elements: element.children, scope, holder })
+      return
     }
   }
 
-  siblings
+  // An ancestor's own children are the last to finish, so they have the last word on its end.
+  (scope, end) = (scopes[siblings.scope], @nodes.size)
+  @layers[scope.layer].end = end
+  if scope.required is some(required) { @required[required].end = end }
+  if siblings.holder > 0 { @nodes[siblings.holder - 1].end = end }
+}
+
+// The id's bytes can come from memory while the rest of the tree is listed.
+inline fn Layout.add_id(edit self, take id: Str) {
+  id.bytes.prefetch(0)
+  id.bytes.prefetch(id.size - 1)
+  @ids.push(id)
+}
+
+inline fn push_siblings(edit stack: List<Pending>, take siblings: Pending) {
+  elements = siblings.elements
+  for index in 1..elements.size {
+    if elements[index - 1].z > elements[index].z { return push_by_z(edit stack, siblings) }
+  }
+
+  stack.push(siblings)
 }
 
 // Pushes the topmost sibling first, so that it's the last to be popped.
-fn push_by_z(take siblings: Pending, edit stack: List<Pending>) {
+fn push_by_z(edit stack: List<Pending>, take siblings: Pending) {
+  hint.no_inline()
+
   first = stack.size
   for index in reverse 0..siblings.elements.size {
     stack.push(Pending { ..siblings, elements: siblings.elements[index..index + 1] })
@@ -130,23 +165,31 @@ fn push_by_z(take siblings: Pending, edit stack: List<Pending>) {
   stack[first..].sort_with((a, b) => a.elements[0].z > b.elements[0].z)
 }
 
-fn clip(frame: Rect, window: Rect?) -> Rect? { frame.intersection(try window) }
+// Notes an element that's required or scrolls, and returns the scope of its children. `start` is
+// where its nodes start, including its own.
+fn Layout.open_scope(edit self, take element: read Element, start: Size, outer: Scope) -> Scope {
+  hint.no_inline()
 
-// Notes an element that's required or scrolls, and returns the scope of its children.
-fn Layout.open(edit self, take element: read Element, shown: Rect?, outer: Scope) -> Scope {
   var scope = outer
-  start = @nodes.size
+  shown = element.frame.intersection(outer.window)
+  end = @nodes.size
+  if element.role is :overlay { scope.overlay_start = start }
   if element.required {
+    if not element.role.is_drawn { @add_id(element.id) }
     scope.required = @required.size
-    is_clipped = shown != element.frame
-    @required.push(Required { element, is_clipped, layer: outer.layer, end: start })
+    @required.push(Required {
+      element,
+      is_clipped: shown != element.frame,
+      layer: outer.layer,
+      end,
+    })
   }
 
-  if element.clips or element.scroll is not none { scope.window = shown }
+  if element.clips or element.scroll is not none { scope.window = shown else nothing }
   if element.scroll is some(scroll) and shown is some(viewport) {
     scope.window = scrolled_window(viewport, scroll)
     scope.layer = @layers.size
-    @layers.push(Layer { viewport, scroll, outer: outer.layer, start, end: start })
+    @layers.push(Layer { viewport, scroll, outer: outer.layer, start: end, end })
   }
 
   scope
