@@ -1,7 +1,7 @@
 // Boxes in blocks of 16, so that one vector instruction works on a whole block.
 
 import masks { Lane16 }
-import ./geometry { Rect, max_coordinate }
+import ./geometry { Rect, Span, max_coordinate }
 
 pub const lanes = 16
 
@@ -123,6 +123,12 @@ pub inline fn Boxes.replace(edit self, at: Size, block: Block) {
   @hulls[at / lanes].put(at % lanes, block.hull())
 }
 
+// One of the boxes, which has to be in use and unable to travel.
+pub fn Boxes.rect(self, index: Size) -> Rect {
+  box = @blocks[index / lanes].edges(index % lanes)
+  Rect { x: Span { start: box.left, end: box.right }, y: Span { start: box.top, end: box.bottom } }
+}
+
 pub inline fn Boxes.hull(self, at: Size) -> Edges { @hulls[at / lanes].edges(at % lanes) }
 
 // Visits in order the blocks from `start` up to `end` that may have a box within `max_gap` of
@@ -158,4 +164,36 @@ pub simd fn Boxes.find_overlapping(
     overlapping = @blocks[at].near_lanes(box, -1) & lanes_between(start - first, end - first)
     each_lane(overlapping, lane => found.push(first + lane))
   })
+}
+
+// Cuts the boxes from `start` up to `end` down to a window. One that's outside it becomes unused.
+pub simd fn Boxes.clip(edit self, start: Size, end: Size, window: Edges) {
+  for at in start / lanes..end.ceil_div(lanes) {
+    chosen = lanes_between(start - at * lanes, end - at * lanes)
+    outside = chosen & ~@blocks[at].near_lanes(window, -1)
+    var block = copy @blocks[at]
+    for lane in 0..lanes {
+      is_chosen = has_lane(chosen, lane)
+      block.left[lane] = if is_chosen {
+        max(block.left[lane], window.left)
+      } else {
+        block.left[lane]
+      }
+
+      block.top[lane] = if is_chosen { max(block.top[lane], window.top) } else { block.top[lane] }
+      block.right[lane] = if is_chosen {
+        min(block.right[lane], window.right)
+      } else {
+        block.right[lane]
+      }
+
+      block.bottom[lane] = if is_chosen {
+        min(block.bottom[lane], window.bottom)
+      } else {
+        block.bottom[lane]
+      }
+    }
+
+    @replace(at, block.only(~outside))
+  }
 }

@@ -18,3 +18,23 @@ test "overlapping boxes are those that a plain loop finds, at the edges of block
       .filter(other => rect.intersection(rects[other]) is not none)
   }
 }
+
+test "clipping changes just the boxes that it's told to, and those outside are never found" {
+  var rng = random.new(each(0..50))
+  rects =
+    List.filled_by(40, _ => Rect(rng.below(20), rng.below(20), 1 + rng.below(9), 1 + rng.below(9)))
+  (start, end, window) = (rng.below(20), 20 + rng.below(21), Rect(8, 6, 7, 9))
+  var all = Boxes(), found = List<Size>()
+  all.fill(rects, rect => Edges(rect))
+  all.clip(start, end, Edges(window))
+  all.find_overlapping(Edges(Rect(0, 0, 30, 30)), 0, rects.size, edit found)
+
+  var expected = List<(Size, Rect)>()
+  for index, rect in rects {
+    expected.push(
+      (index, if start <= index < end { rect.intersection(window) else continue } else { rect })
+    )
+  }
+
+  expect found.map(index => (index, all.rect(index))) == expected
+}

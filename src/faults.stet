@@ -31,11 +31,10 @@ pub fn find(screen: Screen, limits: Limits) -> List<Fault> fails DuplicateId {
 
   shown = flat.shown_boxes()
   var faults = List<Fault>()
-  for required in flat.required {
-    obstacle = reach.obstacle(flat, shown, required) else continue
+  for (index, obstacle) in reach.unreachable(flat, shown) {
     faults.push(Fault {
       kind: :unreachable,
-      subject: required.element.id,
+      subject: flat.required[index].element.id,
       other: none,
       evidence: :obstacle(obstacle),
     })

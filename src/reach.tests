@@ -4,7 +4,7 @@ import ./screen { Element, Scroll }
 fn obstacle_to_send(elements: List<Element>) -> Obstacle? {
   screen = phone(elements)
   flat = layout.flatten(screen)
-  obstacle(flat, flat.shown_boxes(), flat.required[0])
+  (try unreachable(flat, flat.shown_boxes()).first()).1
 }
 
 const whole = Rect(0, 0, 320, 480)
