@@ -46,10 +46,11 @@ pub fn audit(screens: [Screen], limits: Limits) -> List<Finding> fails Duplicate
 
   if refusal is some((_, duplicate)) { fail duplicate }
 
-  var groups = by_name.values()
+  var groups = List<List<Capture>>(), findings = List<Finding>()
+  for _, captures in take by_name { groups.push(captures) }
   groups.sort_by(captures => captures[0].screen.name[..])
-  var findings = parallel.map(groups, screen_findings).flatten()
-  findings.sort_by(finding => Int(finding.kind))
+  for found in take parallel.map(groups, screen_findings) { findings.append(found) }
+  findings.sort_by_int(finding => Int(finding.kind))
   findings
 }
 

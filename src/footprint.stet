@@ -15,6 +15,8 @@ pub fn Travel.min_end(self) -> Coordinate { @min_start + @size }
 // Where a box that's in a scroller can be, as seen from outside it. Only positions that show all of
 // it count, since a box isn't clear of another just because it has been scrolled out of sight. A
 // box that's too long for that is taken to fill the viewport.
+//
+// This is the plain form. The audit does the same to 16 boxes at once, in layers.stet.
 pub fn Travel.scrolled(self, viewport: Span, back: Length, forward: Length) -> Travel {
   require viewport.start - back <= @min_start, @max_start + @size <= viewport.end + forward
 

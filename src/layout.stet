@@ -1,6 +1,5 @@
 // Flattens a screen's tree into the order that it's drawn in, and clips each element.
 
-import hint
 import ./boxes { Boxes, Edges }
 import ./geometry { Rect }
 import ./screen { Element, Screen, Scroll }
@@ -75,8 +74,6 @@ pub fn flatten(screen: Screen) -> Layout {
 // Brings a tree into the cache, and returns how many of its elements are drawn. Going depth first
 // waits for each list of children in turn, but a level at a time, many can be on their way at once.
 fn fetch(roots: [Element]) -> Size {
-  hint.no_inline()
-
   var queue = List<[Element]>(), at = 0, drawn_count = 0
   queue.push(roots)
   while at < queue.size {
@@ -155,8 +152,6 @@ inline fn push_siblings(edit stack: List<Pending>, take siblings: Pending) {
 
 // Pushes the topmost sibling first, so that it's the last to be popped.
 fn push_by_z(edit stack: List<Pending>, take siblings: Pending) {
-  hint.no_inline()
-
   first = stack.size
   for index in reverse 0..siblings.elements.size {
     stack.push(Pending { ..siblings, elements: siblings.elements[index..index + 1] })
@@ -168,8 +163,6 @@ fn push_by_z(edit stack: List<Pending>, take siblings: Pending) {
 // Notes an element that's required or scrolls, and returns the scope of its children. `start` is
 // where its nodes start, including its own.
 fn Layout.open_scope(edit self, take element: read Element, start: Size, outer: Scope) -> Scope {
-  hint.no_inline()
-
   var scope = outer
   shown = element.frame.intersection(outer.window)
   end = @nodes.size

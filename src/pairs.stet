@@ -15,6 +15,7 @@ const columns = sheet_blocks * lanes
 // The pairs are only listed once the sheet is full. How many a box has is hard to predict, and a
 // wrong guess costs far less if the processor doesn't have to wait for the vectors to find it out.
 type Sheet {
+  // The index of each column's box.
   seconds: [Size; columns] = [0; columns],
   x: [[i32; columns]; lanes] = [[0; columns]; lanes],
   y: [[i32; columns]; lanes] = [[0; columns]; lanes],
@@ -51,9 +52,13 @@ pub simd fn find(rects: [Rect], max_gap: Length) -> List<Pair> {
   limit = i32(max_gap)
   var all = Boxes(), sheet = Sheet {}, pairs = List<Pair>()
   all.fill(rects, rect => Edges(rect))
+
+  // A box on a screen is usually close to several others. If not, the room is given back at the
+  // end.
   pairs.reserve(min(8 * rects.size, 8192))
   for at, block in all.blocks {
-    // `overflowing` has the lanes that may be close to a box in a block that didn't fit.
+    // `used` has the columns that hold a box, and `overflowing` has the lines that may be close to
+    // a box in a block that didn't fit.
     var filled = 0, used: u64 = 0, overflowing: u64 = 0, overflow_start: Size = 0
     sheet.close = [0; lanes]
     all.each_near_block(all.hull(at), limit, at, all.blocks.size, other_at => {
