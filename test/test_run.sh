@@ -1,0 +1,19 @@
+#!/bin/sh
+# Runs the bank's whole test run through an optimized build. Only there do captures really go to
+# several cores, and boxes through vector instructions. The checksum is of what the package printed
+# before it was tuned, so it has to be taken again if the rules or bench/bank.stet change.
+set -eu
+
+expected="3311922067 378908"
+folder=$(mktemp -d)
+trap 'rm -rf "$folder"' EXIT
+
+stet build bench/test_run.stet -o "$folder/test_run"
+for cores in 1 4; do
+  STET_CORES=$cores "$folder/test_run" > "$folder/out"
+  actual=$(cksum < "$folder/out")
+  if [ "$actual" != "$expected" ]; then
+    echo "on $cores cores the checksum was $actual, and not $expected"
+    exit 1
+  fi
+done
