@@ -23,3 +23,4 @@
 - Where a box and its descendants cover the same thing, only the outermost is reported.
 - A control's size is that of the part that isn't clipped away.
 - Of two devices with the same area, the narrower is smaller. Then the smaller text size comes first, and then the device's name.
+- If several captures repeat an id, the failure names the smallest of them, and its first repeat in drawing order.
