@@ -9,6 +9,7 @@ import ./src/pairs
 import ./src/reach
 import ./src/rules
 import ./src/screen
+import ./src/sightings
 
 pub type Coordinate = geometry.Coordinate
 pub type Length = geometry.Length
@@ -29,7 +30,7 @@ pub type Limits = rules.Limits
 pub type Kind = rules.Kind
 pub type Obstacle = reach.Obstacle
 pub type Evidence = faults.Evidence
-pub type Sighting = findings.Sighting
+pub type Sighting = sightings.Sighting
 pub type Finding = findings.Finding
 pub type DuplicateId = faults.DuplicateId
 

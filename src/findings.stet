@@ -3,10 +3,8 @@
 import parallel
 import ./faults { DuplicateId, Evidence, Fault }
 import ./rules { Kind, Limits }
-import ./screen { Device, Screen }
-
-// One device and text size on which a problem shows.
-pub data Sighting { device: Device, text_percent: u16, evidence: Evidence }
+import ./screen { Screen }
+import ./sightings { Sighting, size_beside }
 
 // One problem on one screen. `subject` is the id of what's covered or unreachable, or of the risky
 // control, and `other` is its cover or its neighbor. The smallest device is the first sighting.
@@ -29,7 +27,6 @@ pub fn audit(screens: [Screen], limits: Limits) -> List<Finding> fails Duplicate
     Outcome.checked(faults.find(screen, limits)) catch e { :refused(e) }
   })
 
-  // Of several captures that repeat an id, the smallest is named.
   var by_name = Map<Str, List<Capture>>(), refusal: (Size, DuplicateId)? = none
   for index, outcome in take outcomes {
     match take outcome {
@@ -37,8 +34,8 @@ pub fn audit(screens: [Screen], limits: Limits) -> List<Finding> fails Duplicate
         by_name.get_or_insert(screens[index].name, [])
           .push(Capture { screen: screens[index], faults: found })
       }
-      :refused(duplicate) => if refusal is not some((other, _))
-          or is_smaller(screens[index], screens[other]) {
+      :refused(duplicate) => if refusal is not some((other, earlier))
+          or is_named_first(screens[index], duplicate, screens[other], earlier) {
         refusal = (index, duplicate)
       }
     }
@@ -56,13 +53,10 @@ pub fn audit(screens: [Screen], limits: Limits) -> List<Finding> fails Duplicate
 
 // Groups the faults of one screen's captures, and sorts them by their ids.
 fn screen_findings(captures: [Capture]) -> List<Finding> {
-  var order = List.filled_by(captures.size, index => index)
-  order.sort_with((a, b) => is_smaller(captures[a].screen, captures[b].screen))
-
   var groups = Map<(Kind, Str, Str?), List<Sighting>>()
-  for index in order {
-    screen = captures[index].screen
-    for fault in captures[index].faults {
+  for capture in captures {
+    screen = capture.screen
+    for fault in capture.faults {
       sighting = Sighting {
         device: screen.device,
         text_percent: screen.text_percent,
@@ -75,7 +69,9 @@ fn screen_findings(captures: [Capture]) -> List<Finding> {
   }
 
   var findings = List<Finding>()
-  for (kind, subject, other), sightings in take groups {
+  for (kind, subject, other), found in take groups {
+    var sightings = found
+    sightings.sort_with((a, b) => a.comes_before(b))
     findings.push(Finding { screen: captures[0].screen.name, kind, subject, other, sightings })
   }
 
@@ -83,17 +79,11 @@ fn screen_findings(captures: [Capture]) -> List<Finding> {
   findings
 }
 
-// Compares areas in points, since a small phone may have more pixels than a tablet. Ties go to the
-// narrower device, and then to the smaller text.
-fn is_smaller(a: Screen, b: Screen) -> Bool {
-  size_beside(a, b.device.density) < size_beside(b, a.device.density)
-}
-
-// Multiplying by the other density compares as dividing by its own would, with no rounding.
-fn size_beside(screen: Screen, other_density: Int) -> (i128, Int, u16, Str) {
-  device = screen.device
-  width = device.width * other_density
-  (i128(width) * i128(device.height * other_density), width, screen.text_percent, device.name[..])
+// Of several captures that repeat an id, the smallest is named. The names break any tie.
+fn is_named_first(a: Screen, a_repeat: DuplicateId, b: Screen, b_repeat: DuplicateId) -> Bool {
+  a_size = size_beside(a.device, a.text_percent, b.device.density)
+  b_size = size_beside(b.device, b.text_percent, a.device.density)
+  (a_size, a_repeat.screen[..], a_repeat.id[..]) < (b_size, b_repeat.screen[..], b_repeat.id[..])
 }
 
 Finding is Shown {

@@ -1,6 +1,7 @@
 import random
 import ./geometry { Rect }
 import ./helpers { box, phone }
+import ./screen { Device }
 
 const watch = Device { name: "watch", width: 400, height: 400, density: 320 }
 const sharp_phone = Device { name: "sharp phone", width: 1170, height: 2532, density: 480 }
@@ -39,6 +40,34 @@ test "of two devices with the same area, the narrower is smaller" {
   landscape = Device { name: "landscape", width: 1024, height: 768 }
   expect audit([pay(landscape, 100, 0), pay(tablet, 200, 0)], Limits {})[0].smallest().device
     == tablet
+}
+
+test "of two captures that tie, the worse sighting is first, whichever is passed first" {
+  (near, far) = (pay(tablet, 100, 3), pay(tablet, 100, 9))
+  findings = audit(each([near, far], [far, near]), Limits {})
+  expect findings[0].sightings.map(sighting => sighting.evidence) == [:gap(3), :gap(9)]
+}
+
+test "of two devices that differ only in density, the coarser is first" {
+  sharp = pay(Device { name: "tablet", width: 1536, height: 2048, density: 320 }, 100, 0)
+  coarse = pay(tablet, 100, 9)
+  expect audit(each([sharp, coarse], [coarse, sharp]), Limits {})[0].smallest().device == tablet
+}
+
+fn repeating(name: Str, id: Str) -> Screen {
+  twin = box(id, :text, Rect(0, 0, 5, 5))
+  Screen { ..phone([twin, twin]), name }
+}
+
+test "of captures that tie and repeat an id, the same one is named in any order" (seed: u8) {
+  var screens: List<Screen> = [
+    repeating("pay", "a"),
+    repeating("login", "c"),
+    repeating("login", "b"),
+  ]
+  var rng = random.new(seed)
+  rng.shuffle(edit screens)
+  expect audit(screens, Limits {}) fails DuplicateId { screen: "login", device: "phone", id: "b" }
 }
 
 test "a pair is one finding whichever is on top, but screens are kept apart" {

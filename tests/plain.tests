@@ -1,7 +1,9 @@
 // The audit in plain loops over every pair, for the fast one to be compared with. It shares the
 // rule for one pair and the arithmetic on rectangles, which model.tests checks on its own.
 
-import touchaudit { DuplicateId, Element, Evidence, Finding, Kind, Limits, Rect, Screen, Sighting }
+import touchaudit {
+  Device, DuplicateId, Element, Evidence, Finding, Kind, Limits, Rect, Screen, Sighting,
+}
 import /src/corners
 import /src/footprint { Footprint, best_spacing }
 import /src/reading
@@ -180,19 +182,32 @@ fn faults_of(screen: Screen, limits: Limits) -> List<Fault> {
   faults
 }
 
-fn size_beside(screen: Screen, other: Screen) -> (i128, Int, u16, Text) {
-  width = screen.device.width * other.device.density
-  height = screen.device.height * other.device.density
-  (i128(width) * i128(height), width, screen.text_percent, screen.device.name)
+// Two fractions with denominators below 2^32 differ by more than 2^-64, so these keep their order.
+fn size(device: Device, text_percent: u16) -> (i128, i128, u16, Text, u16) {
+  (scale, density) = (i128(1) << 64, i128(device.density))
+  area = i128(device.width * device.height) * scale / (density * density)
+  (area, i128(device.width) * scale / density, text_percent, device.name, device.density)
+}
+
+fn mildness(evidence: Evidence) -> (List<Int>, List<Text>) {
+  match evidence {
+    :obstacle(:cut_off) => ([], [])
+    :obstacle(:covered_by(ids)) => ([0], ids)
+    :overlap(width, height) => ([-width, -height], [])
+    :gap(pixels) => ([pixels], [])
+  }
 }
 
 pub fn audit(screens: [Screen], limits: Limits) -> List<Finding> fails DuplicateId {
-  var sorted = copy screens
-  sorted.sort_with((a, b) => size_beside(a, b) < size_beside(b, a))
-
   var groups = Map<(Kind, Text, Text, Text?), List<Sighting>>()
-  for screen in sorted {
-    for fault in faults_of(screen, limits) {
+  var refusals = List<(Size, DuplicateId)>()
+  for index, screen in screens {
+    faults = faults_of(screen, limits) catch duplicate {
+      refusals.push((index, duplicate))
+      continue
+    }
+
+    for fault in faults {
       groups.get_or_insert((fault.kind, screen.name, fault.subject, fault.other), [])
         .push(Sighting {
           device: screen.device,
@@ -202,13 +217,20 @@ pub fn audit(screens: [Screen], limits: Limits) -> List<Finding> fails Duplicate
     }
   }
 
+  first_refusal = refusals.min_by(((index, duplicate)) => {
+    (size(screens[index].device, screens[index].text_percent), duplicate.screen, duplicate.id)
+  })
+
+  if first_refusal is some((_, duplicate)) { fail duplicate }
   groups
     .map(((kind, screen, subject, other), sightings) => Finding {
       screen,
       kind,
       subject,
       other,
-      sightings,
+      sightings: sightings.sorted_by(seen => {
+        (size(seen.device, seen.text_percent), mildness(seen.evidence))
+      }),
     })
     .sorted_by(
       finding => (Int(finding.kind), finding.screen, finding.subject, finding.other else "")

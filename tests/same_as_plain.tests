@@ -7,10 +7,13 @@ import ./plain
 
 type Answer = found(List<Finding>) | refused(DuplicateId)
 
+fn answer(screens: [Screen], limits: Limits) -> Answer {
+  Answer.found(touchaudit.audit(screens, limits)) catch e { :refused(e) }
+}
+
 fn expect_plain_answer(screens: [Screen], limits: Limits = Limits {}) {
-  fast: Answer = Answer.found(touchaudit.audit(screens, limits)) catch e { :refused(e) }
   slow: Answer = Answer.found(plain.audit(screens, limits)) catch e { :refused(e) }
-  expect fast == slow
+  expect answer(screens, limits) == slow
 }
 
 test "a bank's screens have the plain audit's findings" {
@@ -105,4 +108,13 @@ test "and runs of hundreds of captures" {
   var rng = random.new(each(0..4))
   repeats_ids = each(false, true)
   expect_plain_answer(List.filled_by(300, _ => any_screen(edit rng, 8, repeats_ids)))
+}
+
+test "the order of the captures never changes the answer" (seed: u32) {
+  var rng = random.new(seed)
+  repeats_ids = rng.below(3) == 0
+  var screens = List.filled_by(60, _ => any_screen(edit rng, 30, repeats_ids))
+  before = answer(screens, Limits {})
+  rng.shuffle(edit screens)
+  expect answer(screens, Limits {}) == before
 }
