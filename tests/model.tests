@@ -2,9 +2,11 @@
 // The model uses the package's types, but none of its calculations.
 
 import random
-import touchaudit { Device, Element, Limits, Rect, Role, Screen, Scroll }
+import touchaudit {
+  Device, Element, Evidence, Finding, Kind, Limits, Obstacle, Rect, Role, Screen, Scroll, Sighting,
+}
 
-const screen_size = 12
+const densities: [u16; 6] = [100, 160, 160, 213, 240, 320]
 const limits = Limits { min_target: 3, min_gap: 2, min_risky_gap: 3 }
 
 data Area { left: Int, top: Int, right: Int, bottom: Int }
@@ -85,9 +87,9 @@ fn placed(items: [Item], index: Int, position: Position) -> Area {
   area_of(items[index].element.frame).moved(x, y)
 }
 
-fn visible(items: [Item], index: Int, position: Position) -> Area {
+fn visible(device: Device, items: [Item], index: Int, position: Position) -> Area {
   var area = placed(items, index, position)
-    .common(Area { left: 0, top: 0, right: screen_size, bottom: screen_size })
+    .common(Area { left: 0, top: 0, right: device.width, bottom: device.height })
   for ancestor in items[index].ancestors {
     element = items[ancestor].element
     if element.clips or element.scroll is not none {
@@ -98,30 +100,39 @@ fn visible(items: [Item], index: Int, position: Position) -> Area {
   area
 }
 
-fn can_be_uncovered(items: [Item], index: Int) -> Bool {
-  positions(items, items[index].ancestors).any(position => {
-    area = visible(items, index, position)
-    if area.size() == 0 or area != placed(items, index, position) { return false }
-    for other in index + 1..items.size {
-      can_cover = items[other].element.role is not :group and not items[other].ancestors.has(index)
-      if can_cover and area.common(visible(items, other, position)).size() > 0 { return false }
-    }
+// Why no position shows all of an item with nothing over it. The boxes to blame are the lowest
+// cover at each position that shows all of it.
+fn obstacle(device: Device, items: [Item], index: Int) -> Obstacle? {
+  var blamed = Set<Int>()
+  for position in positions(items, items[index].ancestors) {
+    area = visible(device, items, index, position)
+    if area.size() == 0 or area != placed(items, index, position) { continue }
 
-    true
-  })
+    lowest = List.filled_by(items.size, other => other).find_where(other => {
+      is_above = other > index and not items[other].ancestors.has(index)
+      is_above
+        and items[other].element.role is not :group
+        and area.common(visible(device, items, other, position)).size() > 0
+    })
+
+    _ = blamed.add(try lowest)
+  }
+
+  if blamed.is_empty() { return :cut_off }
+  :covered_by(blamed.keys().sorted().map(other => items[other].element.id))
 }
 
 // What can be seen of an item for one setting of the scrollers that the other item isn't in, and
 // where its frame then is. The scrollers that they share can't part them, so those only reveal.
 data View { part: Area, frame: Area }
 
-fn views(items: [Item], index: Int, other: Int) -> List<View> {
+fn views(device: Device, items: [Item], index: Int, other: Int) -> List<View> {
   shared = items[index].ancestors.filter(ancestor => items[other].ancestors.has(ancestor))
   own = items[index].ancestors.filter(ancestor => not shared.has(ancestor))
   var parts = Map<Position, View>()
   for position in positions(items, items[index].ancestors) {
     (x, y) = shift(position, shared)
-    part = visible(items, index, position).moved(-x, -y)
+    part = visible(device, items, index, position).moved(-x, -y)
     if part.size() == 0 { continue }
 
     frame = placed(items, index, position).moved(-x, -y)
@@ -154,85 +165,107 @@ fn has_unreadable_pixel(text: [View], covers: [Area]) -> Bool {
 
 fn is_control(role: Role) -> Bool { role is :control | :risky_control }
 
-// Returns the kind of fault and its evidence.
-fn pair_fault(items: [Item], lower: Int, upper: Int) -> (Text, Text)? {
+fn is_under(device: Device, pixels: Int, points: Int) -> Bool {
+  pixels * 160 < points * device.density
+}
+
+fn pair_fault(device: Device, items: [Item], lower: Int, upper: Int) -> (Kind, Evidence)? {
   (low, high) = (items[lower].element.role, items[upper].element.role)
   for holder in items[upper].ancestors + [upper] {
     holds_lower = holder == lower or items[lower].ancestors.has(holder)
     if items[holder].element.role is :overlay and not holds_lower { return none }
   }
 
-  lower_views = views(items, lower, upper)
-  (lows, highs) = (fullest(lower_views), fullest(views(items, upper, lower)))
+  lower_views = views(device, items, lower, upper)
+  (lows, highs) = (fullest(lower_views), fullest(views(device, items, upper, lower)))
   meetings = lows.flat_map(a => highs.map(b => a.common(b)))
   width = try meetings.map(area => area.width()).min()
   height = try meetings.map(area => area.height()).min()
   overlaps = width > 0 and height > 0
   gap = max(0, max(-width, -height))
-  evidence: Text = if overlaps { "{width}x{height}" } else { "{gap}" }
+  evidence: Evidence = if overlaps { :overlap(width, height) } else { :gap(gap) }
 
   is_descendant = items[upper].ancestors.has(lower)
   if is_descendant and width == highs[0].width() and height == highs[0].height() { return none }
   if is_control(low) and is_control(high) {
-    if (low is :risky_control or high is :risky_control) and gap < 3 {
-      return ("risky_neighbor", evidence)
+    if (low is :risky_control or high is :risky_control)
+        and is_under(device, gap, limits.min_risky_gap) {
+      return (:risky_neighbor, evidence)
     }
 
-    is_small = [lows[0], highs[0]].any(area => area.width() < 3 or area.height() < 3)
-    return if overlaps or (is_small and gap < 2) { ("crowded", evidence) } else { none }
+    is_small = [lows[0], highs[0]].any(
+      area => is_under(device, min(area.width(), area.height()), limits.min_target)
+    )
+    is_tight = is_small and is_under(device, gap, limits.min_gap)
+    return if overlaps or is_tight { (:crowded, evidence) } else { none }
   }
 
   if is_descendant or high is :group or not overlaps { return none }
-  if low is :amount { return ("covered_amount", evidence) }
-  if low is :text and has_unreadable_pixel(lower_views, highs) { return ("covered_text", evidence) }
+  if low is :amount { return (:covered_amount, evidence) }
+  if low is :text and has_unreadable_pixel(lower_views, highs) { return (:covered_text, evidence) }
   is_badged = high is :badge and 2 * width * height < lows[0].size()
-  if is_control(low) and not is_badged { ("covered_control", evidence) } else { none }
+  if is_control(low) and not is_badged { (:covered_control, evidence) } else { none }
 }
 
-fn line(kind: Str, subject: Str, other: Str, evidence: Str) -> Text {
-  is_swapped = not kind.starts_with("covered") and other < subject
-  if is_swapped {
-    "{kind} {other} {subject} {evidence}"
-  } else {
-    "{kind} {subject} {other} {evidence}"
-  }
+data Fault { kind: Kind, subject: Text, other: Text?, evidence: Evidence }
+
+// A cover is named second. Of two controls, a lone risky one is named first, or else the lesser id.
+fn is_named_first(kind: Kind, lower: Element, upper: Element) -> Bool {
+  if kind is not :risky_neighbor | :crowded { return true }
+  if lower.role == upper.role { lower.id < upper.id } else { lower.role is :risky_control }
 }
 
-fn model_lines(screen: Screen) -> List<Text> {
-  var items = List<Item>(), lines = List<Text>()
+fn model_faults(screen: Screen) -> List<Fault> {
+  var items = List<Item>(), faults = List<Fault>()
   add_items(edit items, screen.elements, [])
   for lower, item in items {
-    if item.element.required and not can_be_uncovered(items, lower) {
-      lines.push(line("unreachable", item.element.id, "", ""))
+    low = item.element
+    if low.required and obstacle(screen.device, items, lower) is some(reason) {
+      faults.push(Fault {
+        kind: :unreachable,
+        subject: low.id,
+        other: none,
+        evidence: :obstacle(reason),
+      })
     }
 
     var covers = List<Int>()
     for upper in lower + 1..items.size {
-      (kind, evidence) = pair_fault(items, lower, upper) else continue
-      if kind.starts_with("covered") {
+      (kind, evidence) = pair_fault(screen.device, items, lower, upper) else continue
+      if kind.name.starts_with("covered") {
         if items[upper].ancestors.any(ancestor => covers.has(ancestor)) { continue }
         covers.push(upper)
       }
 
-      lines.push(line(kind, item.element.id, items[upper].element.id, evidence))
+      high = items[upper].element
+      (subject, other) = if is_named_first(kind, low, high) {
+        (low.id, high.id)
+      } else {
+        (high.id, low.id)
+      }
+
+      faults.push(Fault { kind, subject, other, evidence })
     }
   }
 
-  lines.sorted()
+  in_order(faults)
 }
 
-fn audited_lines(screen: Screen) -> List<Text> {
-  lines = touchaudit.audit([screen], limits).map(finding => {
-    evidence: Text = match finding.smallest().evidence {
-      :overlap(width, height) => "{width}x{height}"
-      :gap(pixels) => "{pixels}"
-      :obstacle(_) => ""
-    }
+fn in_order(faults: [Fault]) -> List<Fault> {
+  faults.sorted_by(fault => (Int(fault.kind), fault.subject, fault.other else ""))
+}
 
-    line(finding.kind.name, finding.subject, finding.other else "", evidence)
-  })
+fn Fault.new(finding: Finding, sighting: Sighting) -> Fault {
+  Fault {
+    kind: finding.kind,
+    subject: finding.subject,
+    other: finding.other,
+    evidence: sighting.evidence,
+  }
+}
 
-  lines.sorted()
+fn audited_faults(screen: Screen) -> List<Fault> {
+  touchaudit.audit([screen], limits).map(finding => Fault(finding, finding.smallest()))
 }
 
 type Maker { rng: random.Rng, count: Int = 0 }
@@ -274,32 +307,128 @@ fn Maker.element(edit self, around: Area, depth: Int) -> Element {
   element
 }
 
+// A required control in nested scrollers, each with several small covers after it.
+fn Maker.maze(edit self, depth: Int) -> List<Element> {
+  @count += 1
+  id = "e{@count}"
+  inner = if depth == 0 {
+    frame = Rect(3 + @rng.below(4), 3 + @rng.below(4), 1 + @rng.below(3), 1 + @rng.below(3))
+    Element { id, role: :control, frame, required: true }
+  } else {
+    Element {
+      id,
+      role: :group,
+      frame: Rect(1 + @rng.below(4), 1 + @rng.below(4), 4 + @rng.below(4), 4 + @rng.below(4)),
+      scroll: Scroll {
+        up: @rng.below(2),
+        down: @rng.below(3),
+        left: @rng.below(2),
+        right: @rng.below(3),
+      },
+      children: @maze(depth - 1),
+    }
+  }
+
+  var elements: List<Element> = [inner]
+  for cover in 0..@rng.below(1 + 3 * depth) {
+    frame = Rect(1 + @rng.below(7), 1 + @rng.below(7), 1 + @rng.below(4), 1 + @rng.below(4))
+    elements.push(Element { id: "{id} cover {cover}", role: :image, frame })
+  }
+
+  elements
+}
+
 fn any_screen(seed: Int) -> Screen {
   var maker = Maker { rng: random.new(seed) }, elements = List<Element>()
   middle = Area { left: 1, top: 1, right: 9, bottom: 9 }
   while maker.count < 8 { elements.push(maker.element(middle, 0)) }
-  Screen {
-    name: "random",
-    device: Device { name: "tiny", width: screen_size, height: screen_size },
-    elements,
+  device = Device {
+    name: "tiny",
+    width: 10 + maker.rng.below(5),
+    height: 10 + maker.rng.below(5),
+    density: densities[maker.rng.below(densities.size)],
   }
+
+  Screen { name: "random", device, elements }
+}
+
+fn any_maze(seed: Int) -> Screen {
+  var maker = Maker { rng: random.new(seed) }
+  Screen { ..any_screen(seed), elements: maker.maze(1 + seed % 2) }
 }
 
 test "the audit agrees with trying every scroll position" (seed: u32) {
-  screen = any_screen(seed)
-  expect audited_lines(screen) == model_lines(screen)
+  screen = each(any_screen(seed), any_maze(seed))
+  expect audited_faults(screen) == model_faults(screen)
 }
 
-test "it agrees on fixed seeds, which between them show every kind of fault" {
+test "it agrees on fixed seeds, which between them show every kind of fault and obstacle" {
   set_time_limit(120s)
 
-  var kinds = Set<Text>()
-  for seed in 0..5_000 {
-    screen = any_screen(seed)
-    lines = audited_lines(screen)
-    expect lines == model_lines(screen)
-    for text in lines { _ = kinds.add(text.cut(' ').0) }
+  var kinds = Set<Kind>(), culprit_counts = Set<Int>()
+  for seed in 0..6_000 {
+    screen = if seed < 5_000 { any_screen(seed) } else { any_maze(seed) }
+    faults = audited_faults(screen)
+    expect faults == model_faults(screen)
+    for fault in faults {
+      _ = kinds.add(fault.kind)
+      if fault.evidence is :obstacle(reason) {
+        _ = culprit_counts.add(if reason is :covered_by(ids) { ids.size } else { 0 })
+      }
+    }
   }
 
-  expect kinds.size == touchaudit.Kind.all.size
+  expect kinds.size == Kind.all.size
+  expect [0, 1, 2, 3, 4].all(count => culprit_counts.has(count))
+}
+
+// A background can't be at fault, but it moves the other boxes to other lanes, blocks and groups.
+test "it agrees wherever the boxes fall among the vectors' lanes" {
+  set_time_limit(120s)
+
+  screen = any_screen(each(0..300))
+  expected = model_faults(screen)
+  for count in [7, 11, 13, 15, 250, 253] {
+    backgrounds = List.filled_by(count, at => Element {
+      id: "background {at}",
+      role: :panel,
+      frame: Rect(0, 0, 1, 1),
+      z: -1,
+    })
+
+    expect audited_faults(Screen { ..screen, elements: backgrounds + screen.elements }) == expected
+  }
+}
+
+fn area_in_points(device: Device) -> F64 {
+  F64(device.width * device.height * 160 * 160) / F64(Int(device.density) * Int(device.density))
+}
+
+test "a test run has each of the model's faults once, and names the smallest device" (seed: u32) {
+  var rng = random.new(seed)
+  layouts = List.filled_by(2, _ => any_screen(rng.below(1 << 32)).elements)
+  screens = List.filled_by(8, at => Screen {
+    name: "screen {rng.below(2)}",
+    device: any_screen(rng.below(1 << 32)).device,
+    text_percent: u16(100 + at),
+    elements: layouts[rng.below(2)],
+  })
+
+  findings = touchaudit.audit(screens, limits)
+  for screen in screens {
+    var sighted = List<Fault>()
+    for finding in findings {
+      for sighting in finding.sightings {
+        if sighting.text_percent != screen.text_percent { continue }
+        expect finding.screen == screen.name and sighting.device == screen.device
+        expect area_in_points(finding.smallest().device) <= area_in_points(screen.device)
+        sighted.push(Fault(finding, sighting))
+      }
+    }
+
+    expect sighted == model_faults(screen)
+  }
+
+  problems = findings.map(finding => (finding.screen, finding.kind, finding.subject, finding.other))
+  expect Set.of(problems).size == findings.size
 }
