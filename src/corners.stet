@@ -3,10 +3,53 @@
 import ./geometry { Length, Rect, Span, max_coordinate }
 import ./screen { Scroll }
 
+pub spec fn has_place(places: [Rect], x: Int, y: Int) -> Bool {
+  any place in places { place.has(x, y) }
+}
+
+// No piece is empty, so an empty set has no pieces.
+pub spec fn is_solid(places: [Rect]) -> Bool {
+  every place in places { place.has_pixels() }
+}
+
+// Whether a box of the frame's size, with its corner at x and y, overlaps the cover.
+pub spec fn is_under(cover: Rect, frame: Rect, x: Int, y: Int) -> Bool {
+  touches(x, frame.x.size(), cover.x) and touches(y, frame.y.size(), cover.y)
+}
+
+spec fn touches(start: Int, size: Int, span: Span) -> Bool {
+  start < span.end and span.start < start + size
+}
+
+// Whether such a box is wholly in the viewport.
+pub spec fn is_within(viewport: Rect, frame: Rect, x: Int, y: Int) -> Bool {
+  fits(x, frame.x.size(), viewport.x) and fits(y, frame.y.size(), viewport.y)
+}
+
+spec fn fits(start: Int, size: Int, span: Span) -> Bool {
+  span.start <= start and start + size <= span.end
+}
+
+// Whether a scroller can move its contents this far to the right and down.
+pub spec fn can_shift(scroll: Scroll, right: Int, down: Int) -> Bool {
+  -scroll.right <= right <= scroll.left and -scroll.down <= down <= scroll.up
+}
+
 // A rectangle that holds a box of the frame's size at each of the places, if there are any.
 pub fn swept_area(places: [Rect], frame: Rect) -> Rect? {
+  claim (result is none) == places.is_empty()
+  claim if result is some(area) {
+    every place in places {
+      area.contains(place)
+        and min(place.x.end + frame.x.size(), max_coordinate) <= area.x.end
+        and min(place.y.end + frame.y.size(), max_coordinate) <= area.y.end
+    }
+  }
+
   var bounds = try places.first()
-  for place in places {
+  for at, place in places {
+    invariant every done in 0..at { bounds.contains(places[done]) }
+
     bounds = Rect { x: bounds.x.hull(place.x), y: bounds.y.hull(place.y) }
   }
 
@@ -15,26 +58,22 @@ pub fn swept_area(places: [Rect], frame: Rect) -> Rect? {
 
 // The corners at which a box of the frame's size overlaps the cover.
 pub fn touching(cover: Rect, frame: Rect) -> Rect {
+  require frame.x.size() > 0, frame.y.size() > 0
+
   claim every x in -max_coordinate..max_coordinate {
-    every y in -max_coordinate..max_coordinate {
-      result.has(x, y)
-        == (touches(x, frame.x.size(), cover.x) and touches(y, frame.y.size(), cover.y))
-    }
+    every y in -max_coordinate..max_coordinate { result.has(x, y) == is_under(cover, frame, x, y) }
   }
 
   Rect { x: cover.x.widened(frame.x.size() - 1, 0), y: cover.y.widened(frame.y.size() - 1, 0) }
 }
 
-spec fn touches(start: Int, size: Int, span: Span) -> Bool {
-  start < span.end and span.start < start + size
-}
-
 // The corners at which a box of the frame's size is wholly in the viewport.
 pub fn within_viewport(viewport: Rect, frame: Rect) -> Rect? {
+  require frame.x.size() > 0, frame.y.size() > 0
+
   claim every x: Int {
     every y: Int {
-      (result is some(corners) and corners.has(x, y))
-        == (fits(x, frame.x.size(), viewport.x) and fits(y, frame.y.size(), viewport.y))
+      (result is some(corners) and corners.has(x, y)) == is_within(viewport, frame, x, y)
     }
   }
 
@@ -43,14 +82,32 @@ pub fn within_viewport(viewport: Rect, frame: Rect) -> Rect? {
   Rect(viewport.x.start, viewport.y.start, spare_width + 1, spare_height + 1)
 }
 
-spec fn fits(start: Int, size: Int, span: Span) -> Bool {
-  span.start <= start and start + size <= span.end
+// Whether scrolling can take some pixel of the piece to x and y.
+pub spec fn can_reach(piece: Rect, scroll: Scroll, x: Int, y: Int) -> Bool {
+  piece.x.start - scroll.right <= x < piece.x.end + scroll.left
+    and piece.y.start - scroll.down <= y < piece.y.end + scroll.up
 }
 
 // Where scrolling can take the places. The pieces are kept apart, or they'd multiply in each layer.
 pub fn scrolled(places: [Rect], scroll: Scroll, inside: Rect) -> List<Rect> {
+  claim is_solid(result)
+  claim every x: Int {
+    every y: Int {
+      has_place(result, x, y)
+        == (inside.has(x, y) and any place in places { can_reach(place, scroll, x, y) })
+    }
+  }
+
   var reached = List<Rect>()
-  for place in places {
+  for at, place in places {
+    invariant is_solid(reached)
+    invariant every x: Int {
+      every y: Int {
+        has_place(reached, x, y)
+          == (inside.has(x, y) and any done in 0..at { can_reach(places[done], scroll, x, y) })
+      }
+    }
+
     swept = Rect {
       x: place.x.widened(scroll.right, scroll.left),
       y: place.y.widened(scroll.down, scroll.up),
@@ -66,6 +123,14 @@ pub fn scrolled(places: [Rect], scroll: Scroll, inside: Rect) -> List<Rect> {
 
 // Cuts a hole out of the pieces, and returns whether that took anything away.
 pub fn remove(edit pieces: List<Rect>, hole: Rect) -> Bool {
+  claim if is_solid(old pieces) { is_solid(pieces) }
+  claim result == any piece in old pieces { piece.intersection(hole) is not none }
+  claim every x: Int {
+    every y: Int {
+      has_place(pieces, x, y) == (has_place(old pieces, x, y) and not hole.has(x, y))
+    }
+  }
+
   if not pieces.any(piece => piece.intersection(hole) is not none) { return false }
   pieces = pieces.flat_map(piece => without(piece, hole))
   true
@@ -73,9 +138,10 @@ pub fn remove(edit pieces: List<Rect>, hole: Rect) -> Bool {
 
 // What's left of a piece above, below, left and right of a hole.
 fn without(piece: Rect, hole: Rect) -> List<Rect> {
+  claim if piece.has_pixels() { is_solid(result) }
   claim every x: Int {
     every y: Int {
-      result.any(part => part.has(x, y)) == (piece.has(x, y) and not hole.has(x, y))
+      has_place(result, x, y) == (piece.has(x, y) and not hole.has(x, y))
     }
   }
 

@@ -50,6 +50,14 @@ pub fn Rect.new(left: Coordinate, top: Coordinate, width: Length, height: Length
 
 pub spec fn Rect.has(self, x: Int, y: Int) -> Bool { @x.has(x) and @y.has(y) }
 
+pub spec fn Rect.has_pixels(self) -> Bool { @x.start < @x.end and @y.start < @y.end }
+
+pub spec fn Span.contains(self, inner: Span) -> Bool { @start <= inner.start and inner.end <= @end }
+
+pub spec fn Rect.contains(self, inner: Rect) -> Bool {
+  @x.contains(inner.x) and @y.contains(inner.y)
+}
+
 // Returns the pixels that are in both rectangles, or none if there aren't any.
 pub fn Rect.intersection(self, other: Rect) -> Rect? {
   claim every x: Int {
