@@ -5,12 +5,13 @@ import ./geometry { Rect, Span, max_coordinate }
 
 pub const lanes = 16
 
-pub type Row = [i32; lanes]
+// A coordinate in a lane. The difference of two fits in a lane too.
+pub type Edge = i32 where -max_coordinate <= it <= max_coordinate
+pub type Row = [Edge; lanes]
 
-// Each edge is a coordinate, so the difference of two never wraps. A box that can travel has the
-// edges of its core: the last places where it can start, and the first where it can end. Those may
-// be the wrong way round.
-pub data Edges { left: i32, top: i32, right: i32, bottom: i32 }
+// A box that can travel has the edges of its core: the last places where it can start, and the
+// first where it can end. Those may be the wrong way round.
+pub data Edges { left: Edge, top: Edge, right: Edge, bottom: Edge }
 
 pub fn Edges.new(rect: Rect) -> Edges {
   Edges {
@@ -21,12 +22,28 @@ pub fn Edges.new(rect: Rect) -> Edges {
   }
 }
 
+// How far two boxes can get from each other, which is negative if they always overlap.
+pub spec fn clearance(a: Edges, b: Edges) -> Int {
+  max(max(a.left - b.right, b.left - a.right), max(a.top - b.bottom, b.top - a.bottom))
+}
+
+pub spec fn Edges.encloses(self, inner: Edges) -> Bool {
+  @left <= inner.left and @top <= inner.top and inner.right <= @right and inner.bottom <= @bottom
+}
+
 // An unused lane is as far away as a box can be.
+pub const unused = Edges {
+  left: max_coordinate,
+  top: max_coordinate,
+  right: -max_coordinate,
+  bottom: -max_coordinate,
+}
+
 pub data Block {
-  left: Row = [i32(max_coordinate); lanes],
-  top: Row = [i32(max_coordinate); lanes],
-  right: Row = [i32(-max_coordinate); lanes],
-  bottom: Row = [i32(-max_coordinate); lanes],
+  left: Row = [unused.left; lanes],
+  top: Row = [unused.top; lanes],
+  right: Row = [unused.right; lanes],
+  bottom: Row = [unused.bottom; lanes],
 }
 
 pub inline fn Block.edges(self, lane: Lane16) -> Edges {
@@ -42,6 +59,10 @@ pub inline fn Block.put(edit self, lane: Lane16, box: Edges) {
 
 // The block with every lane outside the mask unused.
 pub inline fn Block.only(self, mask: u64) -> Block {
+  claim every lane in 0..lanes {
+    result.edges(lane) == if has_bit(mask, lane) { @edges(lane) } else { unused }
+  }
+
   var block = Block {}
   for lane in 0..lanes {
     is_kept = has_lane(mask, lane)
@@ -56,6 +77,8 @@ pub inline fn Block.only(self, mask: u64) -> Block {
 
 // Whatever is near one of the block's boxes is at least as near to this.
 pub inline fn Block.hull(self) -> Edges {
+  claim every lane in 0..lanes { result.encloses(@edges(lane)) }
+
   var hull = @edges(0)
   for lane in 0..lanes { hull.left = min(hull.left, @left[lane]) }
   for lane in 0..lanes { hull.top = min(hull.top, @top[lane]) }
@@ -64,12 +87,13 @@ pub inline fn Block.hull(self) -> Edges {
   hull
 }
 
-// How far each lane's box can get from the given one, which is negative if they always overlap.
-pub inline fn Block.clearances(self, box: Edges) -> Row {
-  var row: Row = [0; lanes]
+pub inline fn Block.clearances(self, box: Edges) -> [i32; lanes] {
+  claim every lane in 0..lanes { result[lane] == clearance(@edges(lane), box) }
+
+  var row = [i32(0); lanes]
   for lane in 0..lanes {
-    x = max(box.left -% @right[lane], @left[lane] -% box.right)
-    y = max(box.top -% @bottom[lane], @top[lane] -% box.bottom)
+    x = max(box.left - @right[lane], @left[lane] - box.right)
+    y = max(box.top - @bottom[lane], @top[lane] - box.bottom)
     row[lane] = max(x, y)
   }
 
@@ -77,16 +101,28 @@ pub inline fn Block.clearances(self, box: Edges) -> Row {
 }
 
 pub inline fn Block.near_lanes(self, box: Edges, max_gap: i32) -> u64 {
+  claim every lane in 0..64 {
+    has_bit(result, lane) == (lane < lanes and clearance(@edges(lane), box) <= max_gap)
+  }
+
   row = @clearances(box)
   u64(masks.bitmask_x16(lane => row[lane] <= max_gap))
 }
 
 // A mask of the lanes from `start` up to `end`, either of which may be outside the block.
 pub inline fn lanes_between(start: Int, end: Int) -> u64 {
+  claim every lane in 0..64 {
+    has_bit(result, lane) == (lane < lanes and start <= lane < end)
+  }
+
   ((u64(1) << end.clamp(0, lanes)) - 1) & ~((u64(1) << start.clamp(0, lanes)) - 1)
 }
 
-pub inline fn has_lane(mask: u64, lane: Lane16) -> Bool { u32.wrap(mask) & (u32(1) << lane) != 0 }
+pub inline fn has_lane(mask: u64, lane: Lane16) -> Bool {
+  claim result == has_bit(mask, lane)
+
+  u32.wrap(mask) & (u32(1) << lane) != 0
+}
 
 pub inline fn each_lane(mask: u64, visit: fn(Lane16)) {
   var rest = mask & 0xffff

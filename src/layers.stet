@@ -7,30 +7,40 @@
 import masks
 import ./boxes { Block, Boxes, Row, each_lane, lanes, lanes_between }
 import ./footprint { Footprint, Travel }
-import ./geometry { Length, Span }
+import ./geometry { Length, Span, max_coordinate }
 import ./layout { Layer, Node, display }
 import ./rules
 
+// A length in a lane.
+type Distance = i32 where 0 <= it <= 2 * max_coordinate
+type Distances = [Distance; lanes]
+
 // What a block's edges don't say about its nodes.
 type Details {
-  width: Row = [0; lanes],
-  height: Row = [0; lanes],
+  width: Distances = [0; lanes],
+  height: Distances = [0; lanes],
   // Two nodes can only be at fault if their spacing is less than both of their margins.
-  margin: Row = [0; lanes],
+  margin: Distances = [0; lanes],
   // A mask of the nodes that can be at fault with a node above them.
   subjects: u64 = 0,
 }
 
-pub type Footprints { cores: Boxes, details: List<Details>, max_margin: i32 }
+pub type Footprints { cores: Boxes, details: List<Details>, max_margin: Distance }
 
 // `shown` has the nodes' rectangles.
 pub simd fn Footprints.new(nodes: [Node], take shown: Boxes, control_margin: Length) -> Footprints {
   max_margin = i32(control_margin)
   var details = List.filled(shown.blocks.size, Details {})
   for at, edit detail in details {
+    // An unused lane's edges are the wrong way round, and it's given no size.
     block = shown.blocks[at]
-    for lane in 0..lanes { detail.width[lane] = block.right[lane] -% block.left[lane] }
-    for lane in 0..lanes { detail.height[lane] = block.bottom[lane] -% block.top[lane] }
+    for lane in 0..lanes {
+      detail.width[lane] = max(block.right[lane] - block.left[lane], 0)
+    }
+
+    for lane in 0..lanes {
+      detail.height[lane] = max(block.bottom[lane] - block.top[lane], 0)
+    }
 
     part = nodes[at * lanes..]
     for lane in 0..min(part.size, lanes) {
@@ -157,11 +167,11 @@ simd fn Footprints.see_from_outside(edit self, layer: Layer) {
 }
 
 // `Travel.scrolled`, for the lanes in a mask. An edge moves by no more than the room that it has,
-// which is the difference of two coordinates, so nothing wraps in those lanes.
+// which is the difference of two coordinates, so nothing overflows.
 inline fn scroll_axis(
   edit max_start: Row,
   edit min_end: Row,
-  edit size: Row,
+  edit size: Distances,
   mask: u64,
   viewport: Span,
   back: Length,
@@ -170,11 +180,11 @@ inline fn scroll_axis(
   (start, end) = (i32(viewport.start), i32(viewport.end))
   for lane in 0..lanes {
     is_inside = boxes.has_lane(mask, lane)
-    new_size = min(size[lane], end -% start)
-    later = min(i32(back), end -% new_size -% max_start[lane])
-    earlier = min(i32(forward), min_end[lane] -% (start +% new_size))
+    new_size = min(size[lane], end - start)
+    later = min(i32(back), end - new_size - max_start[lane])
+    earlier = min(i32(forward), min_end[lane] - (start + new_size))
     size[lane] = if is_inside { new_size } else { size[lane] }
-    max_start[lane] = if is_inside { max_start[lane] +% later } else { max_start[lane] }
-    min_end[lane] = if is_inside { min_end[lane] -% earlier } else { min_end[lane] }
+    max_start[lane] = if is_inside { max_start[lane] + later } else { max_start[lane] }
+    min_end[lane] = if is_inside { min_end[lane] - earlier } else { min_end[lane] }
   }
 }

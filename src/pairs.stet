@@ -33,10 +33,10 @@ inline fn Sheet.measure(
   block: Block,
   max_gap: i32,
 ) -> u64 {
-  var x: Row = [0; lanes], y: Row = [0; lanes]
+  var x = [i32(0); lanes], y = [i32(0); lanes]
   for lane in 0..lanes {
-    x[lane] = max(block.left[lane], box.left) -% min(block.right[lane], box.right)
-    y[lane] = max(block.top[lane], box.top) -% min(block.bottom[lane], box.bottom)
+    x[lane] = max(block.left[lane], box.left) - min(block.right[lane], box.right)
+    y[lane] = max(block.top[lane], box.top) - min(block.bottom[lane], box.bottom)
   }
 
   for lane in 0..lanes { @x[line][column + lane] = x[lane] }
