@@ -1,6 +1,6 @@
 // Boxes in blocks of 16, so that one vector instruction works on a whole block.
 
-import masks { Lane16 }
+import masks { Lane16, Lane64 }
 import ./geometry { Rect, Span, max_coordinate }
 
 pub const lanes = 16
@@ -124,24 +124,56 @@ pub inline fn has_lane(mask: u64, lane: Lane16) -> Bool {
   u32.wrap(mask) & (u32(1) << lane) != 0
 }
 
-pub inline fn each_lane(mask: u64, visit: fn(Lane16)) {
-  var rest = mask & 0xffff
-  while rest != 0 {
-    decreases rest
+// The set bits of a mask, from the lowest up. Those below `done` have been visited.
+pub type Bits { rest: u64, pub readonly mask: ProofOnly<u64>, pub readonly done: ProofOnly<Size> }
+  claim every bit in 0..64 {
+    has_bit(@rest, bit) == (@done <= bit and has_bit(@mask, bit))
+  }
 
-    visit(masks.first_set_bit(rest))
-    rest = masks.clear_first_set_bit(rest)
+pub inline fn Bits.new(mask: u64) -> Bits {
+  Bits { rest: mask, mask: proof_only(mask), done: proof_only(0) }
+}
+
+pub Bits is Iterator {
+  inline fn next(edit self) -> Lane64? {
+    claim @mask == old @mask
+    claim if result is some(bit) {
+      old @done <= bit and @done == bit + 1 and has_bit(@mask, bit)
+    } else {
+      @done == old @done
+    }
+
+    claim every bit in old @done..(result else 64) { not has_bit(@mask, bit) }
+
+    if @rest == 0 { return none }
+    bit = masks.first_set_bit(@rest)
+    @rest = masks.clear_first_set_bit(@rest)
+    @done = proof_only(bit + 1)
+    bit
   }
 }
 
 // Each lane of `hulls` encloses a whole block, so one test can rule out 256 boxes. Boxes that are
 // drawn one after another are usually near each other, which keeps those hulls tight.
 pub type Boxes { pub readonly blocks: List<Block> = [], hulls: List<Block> = [] }
+  claim @hulls.size == @blocks.size.ceil_div(lanes)
+  claim every index in 0..@blocks.size * lanes {
+    box_at(@hulls, index / lanes).encloses(box_at(@blocks, index))
+  }
+
+spec fn box_at(blocks: [Block], index: Int) -> Edges {
+  if 0 <= index < blocks.size * lanes { blocks[index / lanes].edges(index % lanes) } else { unused }
+}
+
+pub spec fn Boxes.box(self, index: Int) -> Edges { box_at(@blocks, index) }
 
 pub fn Boxes.new() -> Boxes { Boxes {} }
 
 // Replaces the boxes with those of the items.
 pub inline fn Boxes.fill<T: Any>(edit self, items: [T], edges: fn(T) -> Edges) {
+  claim @blocks.size == items.size.ceil_div(lanes)
+  claim every index, item in items { @box(index) == edges(item) }
+
   @blocks.clear()
   @blocks.grow_to(items.size.ceil_div(lanes), Block {})
   @hulls.clear()
@@ -155,6 +187,10 @@ pub inline fn Boxes.fill<T: Any>(edit self, items: [T], edges: fn(T) -> Edges) {
 }
 
 pub inline fn Boxes.replace(edit self, at: Size, block: Block) {
+  require at < @blocks.size
+
+  claim @blocks == (old @blocks).with_item_at(at, block)
+
   @blocks[at] = block
   @hulls[at / lanes].put(at % lanes, block.hull())
 }
@@ -165,24 +201,94 @@ pub fn Boxes.rect(self, index: Size) -> Rect {
   Rect { x: Span { start: box.left, end: box.right }, y: Span { start: box.top, end: box.bottom } }
 }
 
-pub inline fn Boxes.hull(self, at: Size) -> Edges { @hulls[at / lanes].edges(at % lanes) }
+pub inline fn Boxes.hull(self, at: Size) -> Edges {
+  require at < @blocks.size
 
-// Visits in order the blocks from `start` up to `end` that may have a box within `max_gap` of
-// `box`.
-pub inline fn Boxes.each_near_block(
+  claim every index in at * lanes..(at + 1) * lanes { result.encloses(@box(index)) }
+
+  @hulls[at / lanes].edges(at % lanes)
+}
+
+// Lists in order the blocks from `start` up to `end` that may have a box within `max_gap` of `box`.
+pub inline fn Boxes.near_blocks(
   self,
   box: Edges,
   max_gap: i32,
   start: Size,
   end: Size,
-  visit: fn(Size),
-) {
-  for group in start / lanes..end.ceil_div(lanes) {
-    near = @hulls[group].near_lanes(box, max_gap)
-    if near == 0 { continue }
+) -> NearBlocks {
+  require end <= @blocks.size
 
-    first = group * lanes
-    each_lane(near & lanes_between(start - first, end - first), lane => visit(first + lane))
+  claim result.is_for(self, box, max_gap, end) and result.done == start
+
+  NearBlocks {
+    boxes: self,
+    box,
+    max_gap,
+    start,
+    end,
+    next_group: start / lanes,
+    near: 0,
+    done: proof_only(start),
+  }
+}
+
+// The blocks before `done` have been listed or ruled out. `near` has the lanes that are left of the
+// group before `next_group`.
+pub type NearBlocks {
+  boxes: read Boxes,
+  box: Edges,
+  max_gap: i32,
+  start: Size,
+  end: Size,
+  next_group: Size,
+  near: u64,
+  pub readonly done: ProofOnly<Size>,
+}
+  claim @end <= @boxes.blocks.size and @start <= @done
+  claim @done == @start or @done <= @next_group * lanes
+  claim every lane in 0..64 {
+    if has_bit(@near, lane) {
+      lane < lanes and @done <= (@next_group - 1) * lanes + lane < @end
+    }
+  }
+  claim every at in @done..min(@next_group * lanes, @end) {
+    clearance(box_at(@boxes.hulls, at), @box) > @max_gap
+      or has_bit(@near, at - (@next_group - 1) * lanes)
+  }
+
+pub spec fn NearBlocks.is_for(self, boxes: Boxes, box: Edges, max_gap: Int, end: Int) -> Bool {
+  identical(@boxes, boxes) and @box == box and @max_gap == max_gap and @end == end
+}
+
+pub NearBlocks is Iterator {
+  inline fn next(edit self) -> Size? {
+    claim @is_for(old @boxes, old @box, old @max_gap, old @end)
+    claim if result is some(at) {
+      old @done <= at < @end and @done == at + 1
+    } else {
+      @done == old @done
+    }
+
+    // No block is skipped if it has a box that's near.
+    claim every index in (old @done) * lanes..(result else @end) * lanes {
+      clearance(@boxes.box(index), @box) > @max_gap
+    }
+
+    while @near == 0 {
+      decreases @end.ceil_div(lanes) - @next_group
+
+      first = @next_group * lanes
+      if first >= @end { return none }
+      near = @boxes.hulls[@next_group].near_lanes(@box, @max_gap)
+      if near != 0 { @near = near & lanes_between(@start - first, @end - first) }
+      @next_group += 1
+    }
+
+    at = (@next_group - 1) * lanes + masks.first_set_bit(@near)
+    @near = masks.clear_first_set_bit(@near)
+    @done = proof_only(at + 1)
+    at
   }
 }
 
@@ -194,17 +300,66 @@ pub simd fn Boxes.find_overlapping(
   end: Size,
   edit found: List<Size>,
 ) {
+  require end <= @blocks.size * lanes
+
+  claim every index in found { start <= index < end and clearance(@box(index), box) < 0 }
+  claim every index in start..end { clearance(@box(index), box) >= 0 or found.has(index) }
+
   found.clear()
-  @each_near_block(box, -1, start / lanes, end.ceil_div(lanes), at => {
+  for at in @near_blocks(box, -1, start / lanes, end.ceil_div(lanes)) {
+    spec reached = _rest.done * lanes
+
+    invariant _rest.is_for(self, box, -1, end.ceil_div(lanes))
+    invariant every index in found { start <= index < end and clearance(@box(index), box) < 0 }
+    invariant every index in start..min(reached, end) {
+      clearance(@box(index), box) >= 0 or found.has(index)
+    }
+
     first = at * lanes
     overlapping = @blocks[at].near_lanes(box, -1) & lanes_between(start - first, end - first)
-    each_lane(overlapping, lane => found.push(first + lane))
-  })
+    for lane in Bits(overlapping) {
+      invariant _rest.mask == overlapping
+      invariant every index in found { start <= index < end and clearance(@box(index), box) < 0 }
+      invariant every index in start..min(first + min(_rest.done, lanes), end) {
+        clearance(@box(index), box) >= 0 or found.has(index)
+      }
+
+      found.push(first + lane)
+    }
+  }
+}
+
+pub spec fn Edges.clipped(self, window: Edges) -> Edges {
+  if clearance(self, window) >= 0 { return unused }
+  Edges {
+    left: max(@left, window.left),
+    top: max(@top, window.top),
+    right: min(@right, window.right),
+    bottom: min(@bottom, window.bottom),
+  }
 }
 
 // Cuts the boxes from `start` up to `end` down to a window. One that's outside it becomes unused.
 pub simd fn Boxes.clip(edit self, start: Size, end: Size, window: Edges) {
+  require start <= end <= @blocks.size * lanes
+
+  claim @blocks.size == old @blocks.size
+  claim every index in 0..@blocks.size * lanes {
+    @box(index)
+      == if start <= index < end {
+        (old self).box(index).clipped(window)
+      } else {
+        (old self).box(index)
+      }
+  }
+
   for at in start / lanes..end.ceil_div(lanes) {
+    invariant @blocks.size == old @blocks.size
+    invariant every index in 0..@blocks.size * lanes {
+      box = (old self).box(index)
+      @box(index) == if start <= index < min(end, at * lanes) { box.clipped(window) } else { box }
+    }
+
     chosen = lanes_between(start - at * lanes, end - at * lanes)
     outside = chosen & ~@blocks[at].near_lanes(window, -1)
     var block = copy @blocks[at]

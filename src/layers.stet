@@ -5,7 +5,7 @@
 // footprints are changed in place to how they look from outside it, where they can travel.
 
 import masks
-import ./boxes { Block, Boxes, Row, each_lane, lanes, lanes_between }
+import ./boxes { Bits, Block, Boxes, Row, lanes, lanes_between }
 import ./footprint { Footprint, Travel }
 import ./geometry { Length, Span, max_coordinate }
 import ./layout { Layer, Node, display }
@@ -122,20 +122,24 @@ simd fn Footprints.find_suspects(
 
   hull = block.only(subjects).hull()
   start = max(run.first_rival, first + 1)
-  @cores.each_near_block(hull, @max_margin, start / lanes, layer_end.ceil_div(lanes), other_at => {
+  for other_at in @cores.near_blocks(hull, @max_margin, start / lanes, layer_end.ceil_div(lanes)) {
+    spec done = _rest.done
+
+    decreases layer_end - done
+
     other_first = other_at * lanes
     (other, other_margins) = (@cores.blocks[other_at], @details[other_at].margin)
     from_hull = other.clearances(hull)
     rivals = u64(masks.bitmask_x16(lane => from_hull[lane] < other_margins[lane]))
-    each_lane(rivals & lanes_between(start - other_first, layer_end - other_first), rival => {
+    for rival in Bits(rivals & lanes_between(start - other_first, layer_end - other_first)) {
       upper = other_first + rival
       gaps = block.clearances(other.edges(rival))
       near = u64(masks.bitmask_x16(lane => gaps[lane] < min(margins[lane], other_margins[rival])))
-      each_lane(near & subjects & lanes_between(0, upper - first), lane => {
+      for lane in Bits(near & subjects & lanes_between(0, upper - first)) {
         suspects.push(Suspects { lower: first + lane, upper })
-      })
-    })
-  })
+      }
+    }
+  }
 }
 
 simd fn Footprints.see_from_outside(edit self, layer: Layer) {

@@ -1,7 +1,7 @@
 // Finds the rectangles that are close to each other, with vector instructions.
 
 import masks
-import ./boxes { Block, Boxes, Edges, Row, lanes, lanes_between }
+import ./boxes { Bits, Block, Boxes, Edges, lanes, lanes_between }
 import ./geometry { Length, Rect, Spacing }
 
 // Two rectangles by their indexes, of which `first` is the lower.
@@ -61,10 +61,14 @@ pub simd fn find(rects: [Rect], max_gap: Length) -> List<Pair> {
     // a box in a block that didn't fit.
     var filled = 0, used: u64 = 0, overflowing: u64 = 0, overflow_start: Size = 0
     sheet.close = [0; lanes]
-    all.each_near_block(all.hull(at), limit, at, all.blocks.size, other_at => {
+    for other_at in all.near_blocks(all.hull(at), limit, at, all.blocks.size) {
+      spec done = _rest.done
+
+      decreases all.blocks.size - done
+
       if filled >= sheet_blocks {
         overflowing |= block.near_lanes(all.hull(other_at), limit)
-        return
+        continue
       }
 
       column = filled * lanes
@@ -77,18 +81,14 @@ pub simd fn find(rects: [Rect], max_gap: Length) -> List<Pair> {
       used |= lanes_between(0, rects.size - other_at * lanes) <<% column
       filled += 1
       overflow_start = other_at + 1
-    })
+    }
 
-    for line in 0..min(rects.size - at * lanes, lanes) {
-      first: Size = at * lanes + line
+    // Counting by lines would have the compiler unroll this loop, which is slower.
+    for first in at * lanes..min(rects.size, (at + 1) * lanes) {
+      line = first % lanes
 
       // The block itself has the first columns, where only the later boxes count.
-      var close = sheet.close[line] & used & (~u64(1) <<% line)
-      while close != 0 {
-        decreases close
-
-        column = masks.first_set_bit(close)
-        close = masks.clear_first_set_bit(close)
+      for column in Bits(sheet.close[line] & used & (~u64(1) <<% line)) {
         pairs.push(Pair {
           first,
           second: sheet.seconds[column],
@@ -98,17 +98,21 @@ pub simd fn find(rects: [Rect], max_gap: Length) -> List<Pair> {
 
       if (overflowing >> line) & 1 == 0 { continue }
       box = block.edges(line)
-      all.each_near_block(box, limit, overflow_start, all.blocks.size, other_at => {
+      for other_at in all.near_blocks(box, limit, overflow_start, all.blocks.size) {
+        spec done = _rest.done
+
+        decreases all.blocks.size - done
+
         near = sheet.measure(line, 0, box, all.blocks[other_at], limit)
-        if near == 0 { return }
-        boxes.each_lane(near & lanes_between(0, rects.size - other_at * lanes), lane => {
+        if near == 0 { continue }
+        for lane in Bits(near & lanes_between(0, rects.size - other_at * lanes)) {
           pairs.push(Pair {
             first,
             second: other_at * lanes + lane,
             spacing: sheet.spacing(line, lane),
           })
-        })
-      })
+        }
+      }
     }
   }
 
