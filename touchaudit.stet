@@ -45,4 +45,28 @@ pub fn spacing(a: Rect, b: Rect) -> Spacing { geometry.spacing(a, b) }
 
 // Measures every rectangle against every other, and returns in order the pairs that overlap or are
 // at most `max_gap` pixels apart.
-pub fn close_pairs(rects: [Rect], max_gap: Length) -> List<Pair> { pairs.find(rects, max_gap) }
+pub fn close_pairs(rects: [Rect], max_gap: Length) -> List<Pair> {
+  // Each pair has the plain calculation's numbers.
+  claim every pair in result {
+    pair.first < pair.second < rects.size
+      and pair.spacing == spacing(rects[pair.first], rects[pair.second])
+      and pair.spacing.gap() <= max_gap
+  }
+
+  // No close pair is missed.
+  claim every second in 0..rects.size {
+    every first in 0..second {
+      spacing(rects[first], rects[second]).gap() > max_gap
+        or any pair in result { pair.first == first and pair.second == second }
+    }
+  }
+
+  // They're in order, and none comes twice.
+  claim every later, pair in result {
+    every earlier in result[..later] {
+      earlier.first < pair.first or (earlier.first == pair.first and earlier.second < pair.second)
+    }
+  }
+
+  pairs.find(rects, max_gap)
+}

@@ -93,9 +93,32 @@ pub fn spacing(a: Rect, b: Rect) -> Spacing {
   Spacing { x: span_spacing(a.x, b.x), y: span_spacing(a.y, b.y) }
 }
 
+// Two pixels of the rectangles always have the gap between them, across or down, and the nearest
+// two have no more.
+pub proof fn the_gap_counts_the_pixels_between(a: Rect, b: Rect, p: Pixel, q: Pixel) {
+  require a.has(p.x, p.y), b.has(q.x, q.y)
+
+  spec measured = spacing(a, b)
+  spec near_a = Pixel { x: nearest(a.x, b.x.start), y: nearest(a.y, b.y.start) }
+  spec near_b = Pixel { x: nearest(b.x, near_a.x), y: nearest(b.y, near_a.y) }
+
+  claim measured.gap() <= pixels_between(p, q)
+  claim a.has(near_a.x, near_a.y) and b.has(near_b.x, near_b.y)
+  claim measured.gap() == pixels_between(near_a, near_b)
+}
+
+pub spec data Pixel { x: Int, y: Int }
+
+spec fn pixels_between(a: Pixel, b: Pixel) -> Int {
+  max(0, max(max(a.x - b.x, b.x - a.x), max(a.y - b.y, b.y - a.y)) - 1)
+}
+
+spec fn nearest(span: Span, pixel: Int) -> Int { max(span.start, min(pixel, span.end - 1)) }
+
 fn span_spacing(a: Span, b: Span) -> i32 {
   claim if a.end <= b.start { result == b.start - a.end }
   claim if b.end <= a.start { result == a.start - b.end }
+  claim if a.intersection(b) is some(both) { result == -both.size() }
 
   i32(max(a.start, b.start) - min(a.end, b.end))
 }

@@ -1,11 +1,44 @@
 // Finds the rectangles that are close to each other, with vector instructions.
 
-import masks
-import ./boxes { Bits, Block, Boxes, Edges, lanes, lanes_between }
-import ./geometry { Length, Rect, Spacing }
+import masks { Lane16, Lane64 }
+import ./boxes { Bits, Block, Boxes, Edges, clearance, lanes, lanes_between }
+import ./geometry { Length, Rect, Spacing, spacing }
 
 // Two rectangles by their indexes, of which `first` is the lower.
 pub data Pair { first: Size, second: Size, spacing: Spacing }
+
+pub spec fn are_close(rects: [Rect], max_gap: Int, first: Int, second: Int) -> Bool {
+  0 <= first < second < rects.size and spacing(rects[first], rects[second]).gap() <= max_gap
+}
+
+spec fn Pair.is_before(self, first: Int, second: Int) -> Bool {
+  @first < first or (@first == first and @second < second)
+}
+
+// The list has each close pair that comes before the given one, in order, and nothing else.
+spec fn is_listed_up_to(
+  pairs: [Pair],
+  rects: [Rect],
+  max_gap: Int,
+  first: Int,
+  second: Int,
+) -> Bool {
+  (every pair in pairs {
+    are_close(rects, max_gap, pair.first, pair.second)
+      and pair.spacing == spacing(rects[pair.first], rects[pair.second])
+      and pair.is_before(first, second)
+  })
+    and (every later, pair in pairs {
+      every earlier in 0..later { pairs[earlier].is_before(pair.first, pair.second) }
+    })
+    and every a in 0..=first {
+      every b in 0..rects.size {
+        if (a < first or b < second) and are_close(rects, max_gap, a, b) {
+          any pair in pairs { pair.first == a and pair.second == b }
+        }
+      }
+    }
+}
 
 // A block is seldom near more than this many from itself on, and their lanes fit in one mask.
 const sheet_blocks = 4
@@ -24,31 +57,327 @@ type Sheet {
 
 type Column = Int where 0 <= it <= columns - lanes
 
-// Returns a mask of the block's boxes that are close to the given one.
-inline fn Sheet.measure(
-  edit self,
-  line: masks.Lane16,
-  column: Column,
-  box: Edges,
-  block: Block,
-  max_gap: i32,
-) -> u64 {
+// The spacings of one box from each of a block's, and a mask of those that are close.
+data Measures { x: [i32; lanes], y: [i32; lanes], close: u64 }
+
+spec fn across(a: Edges, b: Edges) -> Int { max(a.left, b.left) - min(a.right, b.right) }
+spec fn down(a: Edges, b: Edges) -> Int { max(a.top, b.top) - min(a.bottom, b.bottom) }
+
+inline fn measure(box: Edges, block: Block, max_gap: i32) -> Measures {
+  claim every lane in 0..lanes {
+    result.x[lane] == across(box, block.edges(lane))
+      and result.y[lane] == down(box, block.edges(lane))
+  }
+
+  claim every lane in 0..64 {
+    has_bit(result.close, lane) == (lane < lanes and max(result.x[lane], result.y[lane]) <= max_gap)
+  }
+
   var x = [i32(0); lanes], y = [i32(0); lanes]
   for lane in 0..lanes {
     x[lane] = max(block.left[lane], box.left) - min(block.right[lane], box.right)
     y[lane] = max(block.top[lane], box.top) - min(block.bottom[lane], box.bottom)
   }
 
-  for lane in 0..lanes { @x[line][column + lane] = x[lane] }
-  for lane in 0..lanes { @y[line][column + lane] = y[lane] }
-  u64(masks.bitmask_x16(lane => max(x[lane], y[lane]) <= max_gap))
+  Measures { x, y, close: u64(masks.bitmask_x16(lane => max(x[lane], y[lane]) <= max_gap)) }
 }
 
-inline fn Sheet.spacing(self, line: masks.Lane16, column: masks.Lane64) -> Spacing {
-  Spacing { x: @x[line][column], y: @y[line][column] }
+// The sheet has this spacing for two boxes, and marks it if it's close.
+spec fn Sheet.shows(self, line: Lane16, column: Lane64, a: Edges, b: Edges, max_gap: Int) -> Bool {
+  @x[line][column] == across(a, b)
+    and @y[line][column] == down(a, b)
+    and has_bit(@close[line], column) == (max(across(a, b), down(a, b)) <= max_gap)
+}
+
+spec fn Sheet.is_same_at(self, other: Sheet, line: Lane16, column: Lane64) -> Bool {
+  @x[line][column] == other.x[line][column]
+    and @y[line][column] == other.y[line][column]
+    and has_bit(@close[line], column) == has_bit(other.close[line], column)
+}
+
+// Measures one block against another, in the 16 columns from `start` on.
+inline fn Sheet.add(edit self, start: Column, block: Block, other: Block, max_gap: i32) {
+  proved require every line in 0..lanes {
+    every column in start..columns { not has_bit(@close[line], column) }
+  }
+
+  claim @seconds == old @seconds
+  claim every line in 0..lanes {
+    every column in 0..columns {
+      if start <= column < start + lanes {
+        @shows(line, column, block.edges(line), other.edges(column - start), max_gap)
+      } else {
+        @is_same_at(old self, line, column)
+      }
+    }
+  }
+
+  for line in 0..lanes {
+    invariant every done in 0..lanes {
+      every column in 0..columns {
+        if done < line and start <= column < start + lanes {
+          @shows(done, column, block.edges(done), other.edges(column - start), max_gap)
+        } else {
+          @is_same_at(old self, done, column)
+        }
+      }
+    }
+
+    measures = measure(block.edges(line), other, max_gap)
+    put_lanes(edit @x[line], start, measures.x)
+    put_lanes(edit @y[line], start, measures.y)
+    @close[line] = with_lanes(@close[line], measures.close, start)
+  }
+}
+
+inline fn put_lanes(edit line: [i32; columns], start: Column, row: [i32; lanes]) {
+  claim every column in 0..columns {
+    line[column]
+      == if start <= column < start + lanes { row[column - start] } else { (old line)[column] }
+  }
+
+  for lane in 0..lanes { line[start + lane] = row[lane] }
+}
+
+// Adds a block's mask to a line's, from the column `start` on.
+inline fn with_lanes(mask: u64, added: u64, start: Column) -> u64 {
+  claim every column in 0..columns {
+    has_bit(result, column) == (has_bit(mask, column) or has_bit(added, column - start))
+  }
+
+  mask | (added <<% start)
+}
+
+// `used` has the columns that hold a box. `overflowing` has the lines that may be close to a box
+// in a block that didn't fit, and those blocks are from `overflow_start` on.
+data Extent { used: u64 = 0, overflowing: u64 = 0, overflow_start: Size }
+
+spec fn has_boxes_of(all: Boxes, rects: [Rect]) -> Bool {
+  all.blocks.size == rects.size.ceil_div(lanes)
+    and every index, rect in rects { all.box(index) == Edges(rect) }
+}
+
+// The columns have the block `at` and then later boxes, in order, each measured against that block.
+spec fn Sheet.is_right(
+  self,
+  extent: Extent,
+  all: Boxes,
+  count: Int,
+  max_gap: Int,
+  at: Int,
+) -> Bool {
+  every column in 0..columns {
+    second = @seconds[column]
+    if has_bit(extent.used, column) {
+      second < min(extent.overflow_start * lanes, count)
+        and (if column < lanes {
+          second == at * lanes + column
+        } else {
+          second >= (at + 1) * lanes
+        })
+        and (every earlier in 0..column {
+          not has_bit(extent.used, earlier) or @seconds[earlier] < second
+        })
+        and every line in 0..lanes {
+          @shows(line, column, all.box(at * lanes + line), all.box(second), max_gap)
+        }
+    }
+  }
+}
+
+spec fn Sheet.has_column(self, used: u64, second: Int) -> Bool {
+  any column in 0..columns { has_bit(used, column) and @seconds[column] == second }
+}
+
+// Each close pair of the block `at` with one before `done` is on the sheet, or left to the
+// overflow.
+spec fn Sheet.is_full(
+  self,
+  extent: Extent,
+  rects: [Rect],
+  max_gap: Int,
+  at: Int,
+  done: Int,
+) -> Bool {
+  every first in at * lanes..(at + 1) * lanes {
+    every second in 0..done * lanes {
+      if are_close(rects, max_gap, first, second) {
+        if second < extent.overflow_start * lanes {
+          @has_column(extent.used, second)
+        } else {
+          has_bit(extent.overflowing, first - at * lanes)
+        }
+      }
+    }
+  }
+}
+
+// Measures the block `at` against itself and the later blocks that are near it.
+inline fn Sheet.fill(edit self, all: Boxes, rects: [Rect], at: Size, max_gap: i32) -> Extent {
+  require at < all.blocks.size
+  proved require has_boxes_of(all, rects), max_gap >= 0
+
+  claim at < result.overflow_start
+  claim @is_right(result, all, rects.size, max_gap, at)
+  claim @is_full(result, rects, max_gap, at, all.blocks.size)
+
+  (block, hull) = (all.blocks[at], all.hull(at))
+  var extent = Extent { overflow_start: at }, filled = 0
+  @close = [0; lanes]
+  for other_at in all.near_blocks(hull, max_gap, at, all.blocks.size) {
+    spec done = _rest.done
+
+    invariant _rest.is_for(all, hull, max_gap, all.blocks.size)
+    invariant 0 <= filled <= sheet_blocks and at <= extent.overflow_start <= done
+    invariant (filled == 0) == (extent.overflow_start == at)
+    invariant filled == sheet_blocks or extent.overflow_start == done
+    invariant every column in filled * lanes..columns { not has_bit(extent.used, column) }
+    invariant every line in 0..lanes {
+      every column in filled * lanes..columns { not has_bit(@close[line], column) }
+    }
+
+    invariant @is_right(extent, all, rects.size, max_gap, at)
+    invariant @is_full(extent, rects, max_gap, at, done)
+    decreases all.blocks.size - done
+
+    // The block is near itself, so it comes first. Those that were skipped have no close box.
+    prove clearance(all.box(at * lanes), hull) <= 0
+    prove (filled == 0) == (other_at == at)
+    prove every first in at * lanes..(at + 1) * lanes {
+      every second in done * lanes..other_at * lanes {
+        not are_close(rects, max_gap, first, second)
+      }
+    }
+
+    if filled >= sheet_blocks {
+      near = block.near_lanes(all.hull(other_at), max_gap)
+      prove every first in at * lanes..(at + 1) * lanes {
+        every second in other_at * lanes..(other_at + 1) * lanes {
+          if are_close(rects, max_gap, first, second) { has_bit(near, first - at * lanes) }
+        }
+      }
+
+      extent.overflowing = with_lanes(extent.overflowing, near, 0)
+      continue
+    }
+
+    spec (earlier, earlier_used) = (self, extent.used)
+    start = filled * lanes
+    @add(start, block, all.blocks[other_at], max_gap)
+    for lane in 0..lanes { @seconds[start + lane] = other_at * lanes + lane }
+    prove every column in 0..start { @seconds[column] == earlier.seconds[column] }
+    prove every column in start..start + lanes {
+      @seconds[column] == other_at * lanes + column - start
+    }
+
+    extent.used = with_lanes(extent.used, lanes_between(0, rects.size - other_at * lanes), start)
+    extent.overflow_start = other_at + 1
+    filled += 1
+    prove every second in other_at * lanes..min((other_at + 1) * lanes, rects.size) {
+      column = start + second - other_at * lanes
+      has_bit(extent.used, column) and @seconds[column] == second
+    }
+
+    prove every second in 0..min((other_at + 1) * lanes, rects.size) {
+      if second >= other_at * lanes or earlier.has_column(earlier_used, second) {
+        @has_column(extent.used, second)
+      }
+    }
+  }
+
+  extent
+}
+
+// Lists a box's pairs that are on the sheet.
+inline fn Sheet.list(
+  self,
+  extent: Extent,
+  first: Size,
+  edit pairs: List<Pair>,
+  all: Boxes,
+  rects: [Rect],
+  max_gap: i32,
+) {
+  proved require has_boxes_of(all, rects), max_gap >= 0, first < rects.size
+  proved require @is_right(extent, all, rects.size, max_gap, first / lanes)
+  proved require @is_full(extent, rects, max_gap, first / lanes, all.blocks.size)
+  proved require is_listed_up_to(pairs, rects, max_gap, first, 0)
+
+  claim is_listed_up_to(pairs, rects, max_gap, first, extent.overflow_start * lanes)
+
+  // The block itself has the first columns, where only the later boxes count.
+  line = first % lanes
+  close = @close[line] & extent.used & (~u64(1) <<% line)
+  prove every column in 0..columns {
+    has_bit(close, column)
+      == (has_bit(extent.used, column) and are_close(rects, max_gap, first, @seconds[column]))
+  }
+
+  for column in Bits(close) {
+    spec done = _rest.done
+
+    invariant _rest.mask == close and (done == 0 or has_bit(close, done - 1))
+    invariant is_listed_up_to(
+      pairs,
+      rects,
+      max_gap,
+      first,
+      if done == 0 { 0 } else { @seconds[done - 1] + 1 },
+    )
+
+    // The columns that were skipped have no close box.
+    prove every second in (if done == 0 { 0 } else { @seconds[done - 1] + 1 })..@seconds[column] {
+      not are_close(rects, max_gap, first, second)
+    }
+
+    pairs.push(Pair {
+      first,
+      second: @seconds[column],
+      spacing: Spacing { x: @x[line][column], y: @y[line][column] },
+    })
+  }
+}
+
+// Lists a box's pairs with the boxes of the blocks from `start` on.
+inline fn list_overflow(
+  first: Size,
+  start: Size,
+  edit pairs: List<Pair>,
+  all: Boxes,
+  rects: [Rect],
+  max_gap: i32,
+) {
+  proved require has_boxes_of(all, rects), max_gap >= 0, first < rects.size, first < start * lanes
+  proved require is_listed_up_to(pairs, rects, max_gap, first, start * lanes)
+
+  claim is_listed_up_to(pairs, rects, max_gap, first + 1, 0)
+
+  box = all.blocks[first / lanes].edges(first % lanes)
+  for at in all.near_blocks(box, max_gap, start, all.blocks.size) {
+    spec done = _rest.done
+
+    invariant _rest.is_for(all, box, max_gap, all.blocks.size) and start <= done
+    invariant is_listed_up_to(pairs, rects, max_gap, first, done * lanes)
+    decreases all.blocks.size - done
+
+    prove is_listed_up_to(pairs, rects, max_gap, first, at * lanes)
+    measures = measure(box, all.blocks[at], max_gap)
+    if measures.close == 0 { continue }
+
+    close = measures.close & lanes_between(0, rects.size - at * lanes)
+    for lane in Bits(close) {
+      invariant _rest.mask == close and _rest.done <= lanes
+      invariant is_listed_up_to(pairs, rects, max_gap, first, at * lanes + _rest.done)
+
+      measured = Spacing { x: measures.x[lane], y: measures.y[lane] }
+      pairs.push(Pair { first, second: at * lanes + lane, spacing: measured })
+    }
+  }
 }
 
 pub simd fn find(rects: [Rect], max_gap: Length) -> List<Pair> {
+  claim is_listed_up_to(result, rects, max_gap, rects.size, 0)
+
   limit = i32(max_gap)
   var all = Boxes(), sheet = Sheet {}, pairs = List<Pair>()
   all.fill(rects, rect => Edges(rect))
@@ -56,62 +385,18 @@ pub simd fn find(rects: [Rect], max_gap: Length) -> List<Pair> {
   // A box on a screen is usually close to several others. If not, the room is given back at the
   // end.
   pairs.reserve(min(8 * rects.size, 8192))
-  for at, block in all.blocks {
-    // `used` has the columns that hold a box, and `overflowing` has the lines that may be close to
-    // a box in a block that didn't fit.
-    var filled = 0, used: u64 = 0, overflowing: u64 = 0, overflow_start: Size = 0
-    sheet.close = [0; lanes]
-    for other_at in all.near_blocks(all.hull(at), limit, at, all.blocks.size) {
-      spec done = _rest.done
+  for at in 0..all.blocks.size {
+    invariant is_listed_up_to(pairs, rects, max_gap, min(at * lanes, rects.size), 0)
 
-      decreases all.blocks.size - done
-
-      if filled >= sheet_blocks {
-        overflowing |= block.near_lanes(all.hull(other_at), limit)
-        continue
-      }
-
-      column = filled * lanes
-      other = all.blocks[other_at]
-      for line in 0..lanes {
-        sheet.close[line] |= sheet.measure(line, column, block.edges(line), other, limit) <<% column
-      }
-
-      for lane in 0..lanes { sheet.seconds[column + lane] = other_at * lanes + lane }
-      used |= lanes_between(0, rects.size - other_at * lanes) <<% column
-      filled += 1
-      overflow_start = other_at + 1
-    }
+    extent = sheet.fill(all, rects, at, limit)
 
     // Counting by lines would have the compiler unroll this loop, which is slower.
     for first in at * lanes..min(rects.size, (at + 1) * lanes) {
-      line = first % lanes
+      invariant is_listed_up_to(pairs, rects, max_gap, first, 0)
 
-      // The block itself has the first columns, where only the later boxes count.
-      for column in Bits(sheet.close[line] & used & (~u64(1) <<% line)) {
-        pairs.push(Pair {
-          first,
-          second: sheet.seconds[column],
-          spacing: sheet.spacing(line, column),
-        })
-      }
-
-      if (overflowing >> line) & 1 == 0 { continue }
-      box = block.edges(line)
-      for other_at in all.near_blocks(box, limit, overflow_start, all.blocks.size) {
-        spec done = _rest.done
-
-        decreases all.blocks.size - done
-
-        near = sheet.measure(line, 0, box, all.blocks[other_at], limit)
-        if near == 0 { continue }
-        for lane in Bits(near & lanes_between(0, rects.size - other_at * lanes)) {
-          pairs.push(Pair {
-            first,
-            second: other_at * lanes + lane,
-            spacing: sheet.spacing(line, lane),
-          })
-        }
+      sheet.list(extent, first, edit pairs, all, rects, limit)
+      if boxes.has_lane(extent.overflowing, first % lanes) {
+        list_overflow(first, extent.overflow_start, edit pairs, all, rects, limit)
       }
     }
   }
