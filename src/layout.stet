@@ -1,5 +1,7 @@
 // Flattens a screen's tree into the order that it's drawn in, and clips each element.
 
+part proofs/layout
+
 import ./boxes { Boxes, Edges }
 import ./geometry { Rect }
 import ./screen { Element, Screen, Scroll }
@@ -21,6 +23,11 @@ pub data Node {
 // which may be in layers inside it.
 pub data Layer { viewport: Rect, scroll: Scroll, outer: Size, start: Size, end: Size }
 
+pub spec fn Layer.has(self, node: Int) -> Bool { @start <= node < @end }
+
+// The part of the contents that can be brought into the viewport.
+pub fn Layer.window(self) -> Rect { scrolled_window(@viewport, @scroll) }
+
 // The display is the first layer, and the rest are in drawing order.
 pub const display = 0
 
@@ -35,7 +42,47 @@ pub data Layout {
   ids: List<Str> = [],
 }
 
+// The layers nest, and each node is in the innermost one that has it, where scrolling can show it.
+pub spec fn Layout.is_valid(self) -> Bool {
+  are_nested(@layers, @nodes.size)
+    and (every index, node in @nodes {
+      node.layer < @layers.size
+        and @layers[node.layer].has(index)
+        and (every later in node.layer + 1..@layers.size { not @layers[later].has(index) })
+        and node.shown.has_pixels()
+        and @layers[node.layer].window().contains(node.shown)
+    })
+    and every required in @required { @is_required_valid(required) }
+}
+
+pub spec fn are_nested(layers: [Layer], node_count: Int) -> Bool {
+  layers.size > 0
+    and layers[display].start == 0
+    and layers[display].end == node_count
+    and every index in 1..layers.size {
+      layer = layers[index]
+      layer.outer < index
+        and layers[layer.outer].start <= layer.start <= layer.end <= layers[layer.outer].end
+        and layer.end <= node_count
+        and layers[layer.outer].window().contains(layer.viewport)
+        and every between in layer.outer + 1..index {
+          layers[between].end <= layer.start and layers[between].outer >= layer.outer
+        }
+    }
+}
+
+spec fn Layout.is_required_valid(self, required: Required) -> Bool {
+  required.layer < @layers.size and (required.is_clipped or required.element.frame.has_pixels())
+}
+
+pub spec fn Layout.has_shown_boxes(self, shown: Boxes) -> Bool {
+  shown.blocks.size == @nodes.size.ceil_div(boxes.lanes)
+    and every index, node in @nodes { shown.box(index) == Edges(node.shown) }
+}
+
 pub simd fn Layout.shown_boxes(self) -> Boxes {
+  claim @has_shown_boxes(result)
+
   var shown = Boxes()
   shown.fill(@nodes, node => Edges(node.shown))
   shown
@@ -54,10 +101,12 @@ type Scope {
 const nothing = Rect(0, 0, 0, 0)
 
 // Siblings that are yet to be listed. `holder` is their nearest ancestor that's a node, counting
-// from 1, or 0 if there's none.
-type Pending { elements: [Element], scope: Size, holder: Size }
+// from 1, or 0 if there's none. `outside` is the scope that `scope` stands for.
+type Pending { elements: [Element], scope: Size, holder: Size, outside: ProofOnly<Scope> }
 
 pub fn flatten(screen: Screen) -> Layout {
+  claim result.is_valid()
+
   var layout = Layout {}, scopes = List<Scope>(), stack = List<Pending>()
   drawn_count = fetch(screen.elements)
   layout.nodes.reserve(drawn_count)
@@ -66,19 +115,40 @@ pub fn flatten(screen: Screen) -> Layout {
   viewport = Rect(0, 0, screen.device.width, screen.device.height)
   layout.layers.push(Layer { viewport, scroll: Scroll {}, outer: display, start: 0, end: 0 })
   scopes.push(Scope { window: viewport, layer: display, overlay_start: 0, required: none })
-  push_siblings(edit stack, Pending { elements: screen.elements, scope: 0, holder: 0 })
-  while stack.pop() is some(siblings) { layout.add(siblings, edit scopes, edit stack) }
+  push_siblings(edit stack, Pending {
+    elements: screen.elements,
+    scope: 0,
+    holder: 0,
+    outside: proof_only(scopes[0]),
+  })
+
+  while stack.pop() is some(siblings) {
+    invariant layout.leads_inward(scopes, stack) and layout.is_valid_so_far(stack)
+    decreases pending_work(stack)
+
+    layout.add(siblings, edit scopes, edit stack)
+  }
+
   layout
 }
 
 // Brings a tree into the cache, and returns how many of its elements are drawn. Going depth first
 // waits for each list of children in turn, but a level at a time, many can be on their way at once.
-fn fetch(roots: [Element]) -> Size {
-  var queue = List<[Element]>(), at = 0, drawn_count = 0
+// The count only says how much room to reserve, so it may wrap.
+fn fetch(roots: [Element]) -> u32 {
+  var queue = List<[Element]>(), at = 0, drawn_count: u32 = 0
   queue.push(roots)
   while at < queue.size {
-    for element in queue[at] {
-      drawn_count += Int(element.role.is_drawn)
+    decreases queue[at..].sum(elements => 1 + work(elements))
+
+    spec later = queue[at + 1..].sum(elements => 1 + work(elements))
+    siblings = queue[at]
+    for index, element in siblings {
+      invariant at < queue.size
+      invariant queue[at + 1..].sum(elements => 1 + work(elements))
+        <= later + work(siblings[..index])
+
+      drawn_count +%= u32(Int(element.role.is_drawn))
       if element.children.is_empty() { continue }
 
       queue.push(element.children)
@@ -99,7 +169,17 @@ inline fn Layout.add(
   edit scopes: List<Scope>,
   edit stack: List<Pending>,
 ) {
+  spec open = old stack + [old siblings]
+
+  proved require @leads_inward(scopes, stack + [siblings]), @is_valid_so_far(stack + [siblings])
+
+  claim @leads_inward(scopes, stack) and @is_valid_so_far(stack)
+  claim pending_work(stack) < pending_work(open)
+
   for index, element in siblings.elements {
+    invariant identical(stack, old stack)
+    invariant @leads_inward(scopes, open) and @is_valid_so_far(open)
+
     var holder = siblings.holder, scope = siblings.scope
     start = @nodes.size
     if element.role.is_drawn {
@@ -112,6 +192,7 @@ inline fn Layout.add(
       }
     }
 
+    prove @leads_inward(scopes, open) and @is_valid_so_far(open)
     if element.clips
         | element.required
         | (element.scroll is not none)
@@ -120,9 +201,16 @@ inline fn Layout.add(
       scopes.push(@open_scope(element, start, scopes[siblings.scope]))
     }
 
+    prove @leads_inward(scopes, open) and @is_valid_so_far(open)
     if not element.children.is_empty() {
       stack.push(Pending { ..siblings, elements: siblings.elements[index + 1..] })
-      push_siblings(edit stack, Pending { elements: element.children, scope, holder })
+      push_siblings(edit stack, Pending {
+        elements: element.children,
+        scope,
+        holder,
+        outside: proof_only(scopes[scope]),
+      })
+
       return
     }
   }
@@ -142,6 +230,8 @@ inline fn Layout.add_id(edit self, take id: Str) {
 }
 
 inline fn push_siblings(edit stack: List<Pending>, take siblings: Pending) {
+  claim is_pushed(stack, old stack, siblings)
+
   elements = siblings.elements
   for index in 1..elements.size {
     if elements[index - 1].z > elements[index].z { return push_by_z(edit stack, siblings) }
@@ -152,8 +242,21 @@ inline fn push_siblings(edit stack: List<Pending>, take siblings: Pending) {
 
 // Pushes the topmost sibling first, so that it's the last to be popped.
 fn push_by_z(edit stack: List<Pending>, take siblings: Pending) {
+  require siblings.elements.size > 0
+
+  claim is_pushed(stack, old stack, siblings)
+
   first = stack.size
   for index in reverse 0..siblings.elements.size {
+    invariant stack.size == first + siblings.elements.size - index
+      and identical(stack[..first], old stack)
+    invariant every pending in stack[first..] {
+      pending.is_like(siblings) and pending.elements.size == 1
+    }
+
+    invariant stack[first..].sum(pending => work(pending.elements))
+      == work(siblings.elements[index..])
+
     stack.push(Pending { ..siblings, elements: siblings.elements[index..index + 1] })
   }
 

@@ -1,0 +1,103 @@
+// What's true of a layout while it's being made.
+
+part of layout
+
+// A layer is open while some of its siblings are pending, and until then its end may be too small.
+spec fn is_open(stack: [Pending], layer: Int) -> Bool {
+  any pending in stack { pending.outside.layer == layer }
+}
+
+// The pending siblings' layers lead from the display inward, with none left out.
+spec fn Layout.leads_inward(self, scopes: [Scope], stack: [Pending]) -> Bool {
+  every at, pending in stack {
+    scope = pending.outside
+    scopes.get(pending.scope) == scope
+      and pending.holder <= @nodes.size
+      and @has_scope(scope)
+      and (every below in 0..at { stack[below].outside.layer <= scope.layer })
+      and if at == 0 {
+        scope.layer == display
+      } else {
+        below = stack[at - 1].outside.layer
+        below == scope.layer or below == @layers[scope.layer].outer
+      }
+  }
+}
+
+spec fn Layout.has_scope(self, scope: Scope) -> Bool {
+  scope.layer < @layers.size
+    and (not scope.window.has_pixels() or @layers[scope.layer].window().contains(scope.window))
+    and (scope.required else -1) < @required.size
+}
+
+// `is_valid`, with the ends of the open layers left out.
+spec fn Layout.is_valid_so_far(self, stack: [Pending]) -> Bool {
+  @layers.size > 0
+    and @layers[display].start == 0
+    and (is_open(stack, display) or @layers[display].end == @nodes.size)
+    and (every index, layer in @layers {
+      layer.start <= layer.end <= @nodes.size
+        and (index == display or @is_layer_valid_so_far(stack, index))
+    })
+    and (every index in 0..@nodes.size { @is_node_valid_so_far(stack, index) })
+    and (every required in @required { @is_required_valid(required) })
+    and every pending in stack {
+      every later in pending.outside.layer + 1..@layers.size {
+        @layers[later].outer >= pending.outside.layer
+      }
+    }
+}
+
+spec fn Layout.is_layer_valid_so_far(self, stack: [Pending], index: Int) -> Bool {
+  require 0 < index < @layers.size
+
+  layer = @layers[index]
+  layer.outer < index
+    and @layers[layer.outer].start <= layer.start
+    and (is_open(stack, layer.outer)
+      or (not is_open(stack, index) and layer.end <= @layers[layer.outer].end))
+    and @layers[layer.outer].window().contains(layer.viewport)
+    and every between in layer.outer + 1..index {
+      not is_open(stack, between)
+        and @layers[between].end <= layer.start
+        and @layers[between].outer >= layer.outer
+    }
+}
+
+spec fn Layout.is_node_valid_so_far(self, stack: [Pending], index: Int) -> Bool {
+  require 0 <= index < @nodes.size
+
+  node = @nodes[index]
+  node.layer < @layers.size
+    and @layers[node.layer].start <= index
+    and (is_open(stack, node.layer) or index < @layers[node.layer].end)
+    and node.shown.has_pixels()
+    and @layers[node.layer].window().contains(node.shown)
+    and every later in node.layer + 1..@layers.size {
+      index < @layers[later].start or (not is_open(stack, later) and @layers[later].end <= index)
+    }
+}
+
+// The steps that it takes to list the elements, at most.
+spec fn work(elements: [Element]) -> Int {
+  claim result >= 0
+
+  elements.sum(element => 1 + element.children.size + work(element.children))
+}
+
+spec fn pending_work(stack: [Pending]) -> Int {
+  stack.size + stack.sum(pending => work(pending.elements))
+}
+
+spec fn Pending.is_like(self, other: Pending) -> Bool {
+  identical(Pending { ..self, elements: other.elements }, other)
+}
+
+// The siblings are on top of the stack, in one piece or several.
+spec fn is_pushed(stack: [Pending], before: [Pending], siblings: Pending) -> Bool {
+  stack.size > before.size
+    and identical(stack[..before.size], before)
+    and (every at in before.size..stack.size { stack[at].is_like(siblings) })
+    and pending_work(stack)
+      <= pending_work(before) + max(siblings.elements.size, 1) + work(siblings.elements)
+}
