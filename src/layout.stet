@@ -1,9 +1,10 @@
 // Flattens a screen's tree into the order that it's drawn in, and clips each element.
 
-part proofs/layout
+part proofs/layout, proofs/walk
 
 import ./boxes { Boxes, Edges }
 import ./geometry { Rect }
+import ./outline { Outline, is_beneath, top }
 import ./screen { Element, Screen, Scroll }
 
 // An element that's drawn, and isn't all clipped away. Nodes are listed from the bottom of the
@@ -40,6 +41,7 @@ pub data Layout {
   required: List<Required> = [],
   // The ids that a finding could name, in drawing order.
   ids: List<Str> = [],
+  outline: ProofOnly<Outline>,
 }
 
 // The layers nest, and each node is in the innermost one that has it, where scrolling can show it.
@@ -101,13 +103,15 @@ type Scope {
 const nothing = Rect(0, 0, 0, 0)
 
 // Siblings that are yet to be listed. `holder` is their nearest ancestor that's a node, counting
-// from 1, or 0 if there's none. `outside` is the scope that `scope` stands for.
-type Pending { elements: [Element], scope: Size, holder: Size, outside: ProofOnly<Scope> }
+// from 1, or 0 if there's none.
+type Pending { elements: [Element], scope: Size, holder: Size, origin: ProofOnly<Origin> }
 
 pub fn flatten(screen: Screen) -> Layout {
   claim result.is_valid()
+  claim identical(result.outline.screen, screen) and result.outline.is_whole()
 
-  var layout = Layout {}, scopes = List<Scope>(), stack = List<Pending>()
+  var layout = Layout { outline: proof_only(Outline { screen }) }
+  var scopes = List<Scope>(), stack = List<Pending>()
   drawn_count = fetch(screen.elements)
   layout.nodes.reserve(drawn_count)
   layout.ids.reserve(drawn_count)
@@ -119,11 +123,12 @@ pub fn flatten(screen: Screen) -> Layout {
     elements: screen.elements,
     scope: 0,
     holder: 0,
-    outside: proof_only(scopes[0]),
+    origin: proof_only(Origin { scope: scopes[0], parent: top, first: 0 }),
   })
 
   while stack.pop() is some(siblings) {
-    invariant layout.leads_inward(scopes, stack) and layout.is_valid_so_far(stack)
+    invariant layout.is_growing(scopes, stack)
+    invariant identical(layout.outline.screen, screen) and is_walking(stack, layout.outline)
     decreases pending_work(stack)
 
     layout.add(siblings, edit scopes, edit stack)
@@ -171,51 +176,96 @@ inline fn Layout.add(
 ) {
   spec open = old stack + [old siblings]
 
-  proved require @leads_inward(scopes, stack + [siblings]), @is_valid_so_far(stack + [siblings])
+  proved require @is_growing(scopes, stack + [siblings])
+  proved require is_walking(stack + [siblings], @outline)
 
-  claim @leads_inward(scopes, stack) and @is_valid_so_far(stack)
+  claim @is_growing(scopes, stack)
+  claim identical(@outline.screen, old @outline.screen) and is_walking(stack, @outline)
   claim pending_work(stack) < pending_work(open)
 
   for index, element in siblings.elements {
     invariant identical(stack, old stack)
-    invariant @leads_inward(scopes, open) and @is_valid_so_far(open)
+    invariant @is_growing(scopes, open)
+    invariant identical(@outline.screen, old @outline.screen)
+    invariant is_walking(stack + [siblings.without(index)], @outline)
 
-    var holder = siblings.holder, scope = siblings.scope
-    start = @nodes.size
-    if element.role.is_drawn {
-      @add_id(element.id)
-      outer = scopes[scope]
-      if element.frame.intersection(outer.window) is some(shown) {
-        overlay_start = if element.role is :overlay { start } else { outer.overlay_start }
-        @nodes.push(Node { element, shown, layer: outer.layer, overlay_start, end: start + 1 })
-        holder = start + 1
-      }
-    }
-
-    prove @leads_inward(scopes, open) and @is_valid_so_far(open)
-    if element.clips
-        | element.required
-        | (element.scroll is not none)
-        | (element.role is :overlay) {
-      scope = scopes.size
-      scopes.push(@open_scope(element, start, scopes[siblings.scope]))
-    }
-
-    prove @leads_inward(scopes, open) and @is_valid_so_far(open)
+    spec (outline, below, current) = (@outline, stack, siblings.without(index))
+    children = @visit(element, proof_only(current), siblings, edit scopes, proof_only(stack))
     if not element.children.is_empty() {
-      stack.push(Pending { ..siblings, elements: siblings.elements[index + 1..] })
-      push_siblings(edit stack, Pending {
-        elements: element.children,
-        scope,
-        holder,
-        outside: proof_only(scopes[scope]),
+      stack.push(Pending {
+        ..siblings,
+        elements: siblings.elements[index + 1..],
+        origin: proof_only(siblings.without(index + 1).origin),
       })
+
+      push_siblings(edit stack, children)
+      proof {
+        visiting(outline, below, current, stack)
+        descending(self, scopes, below, siblings, children, stack)
+        splitting(siblings.elements, index)
+      }
 
       return
     }
+
+    proof visiting(outline, below, current, below + [siblings.without(index + 1)])
   }
 
-  // An ancestor's own children are the last to finish, so they have the last word on its end.
+  proof finishing(@outline, stack, siblings.without(siblings.elements.size))
+  @finish(siblings, scopes, proof_only(stack))
+}
+
+// Lists one of the siblings, and returns its children.
+inline fn Layout.visit(
+  edit self,
+  take element: read Element,
+  current: ProofOnly<Pending>,
+  siblings: Pending,
+  edit scopes: List<Scope>,
+  stack: ProofOnly<List<Pending>>,
+) -> Pending {
+  from element
+
+  proved require @is_growing(scopes, stack + [siblings])
+
+  claim @is_growing(scopes, stack + [siblings]) and @can_follow(scopes, result, siblings)
+  claim identical(@outline, with_first(old @outline, current))
+  claim identical(result.elements, element.children)
+  claim result.origin.parent == old @outline.entries.size and result.origin.first == 0
+
+  var holder = siblings.holder, scope = siblings.scope
+  start = @nodes.size
+  if element.role.is_drawn {
+    @add_id(element.id)
+    outer = scopes[scope]
+    if element.frame.intersection(outer.window) is some(shown) {
+      overlay_start = if element.role is :overlay { start } else { outer.overlay_start }
+      @nodes.push(Node { element, shown, layer: outer.layer, overlay_start, end: start + 1 })
+      holder = start + 1
+    }
+  }
+
+  if element.clips | element.required | (element.scroll is not none) | (element.role is :overlay) {
+    scope = scopes.size
+    scopes.push(@open_scope(element, start, scopes[siblings.scope]))
+  }
+
+  spec origin = Origin { scope: scopes[scope], parent: @outline.entries.size, first: 0 }
+  @outline = proof_only(with_first(@outline, current))
+  Pending { elements: element.children, scope, holder, origin: proof_only(origin) }
+}
+
+// An ancestor's own children are the last to finish, so they have the last word on its end.
+inline fn Layout.finish(
+  edit self,
+  siblings: Pending,
+  scopes: [Scope],
+  stack: ProofOnly<List<Pending>>,
+) {
+  proved require @is_growing(scopes, stack + [siblings])
+
+  claim @is_growing(scopes, stack) and identical(@outline, old @outline)
+
   (scope, end) = (scopes[siblings.scope], @nodes.size)
   @layers[scope.layer].end = end
   if scope.required is some(required) { @required[required].end = end }
@@ -230,10 +280,17 @@ inline fn Layout.add_id(edit self, take id: Str) {
 }
 
 inline fn push_siblings(edit stack: List<Pending>, take siblings: Pending) {
+  proved require siblings.origin.first == 0
+
   claim is_pushed(stack, old stack, siblings)
+  claim has_children(stack, old stack.size, siblings.origin.parent, siblings.elements)
 
   elements = siblings.elements
   for index in 1..elements.size {
+    invariant every upper in 0..min(index, elements.size) {
+      every lower in 0..upper { elements[lower].z <= elements[upper].z }
+    }
+
     if elements[index - 1].z > elements[index].z { return push_by_z(edit stack, siblings) }
   }
 
@@ -243,24 +300,46 @@ inline fn push_siblings(edit stack: List<Pending>, take siblings: Pending) {
 // Pushes the topmost sibling first, so that it's the last to be popped.
 fn push_by_z(edit stack: List<Pending>, take siblings: Pending) {
   require siblings.elements.size > 0
+  proved require siblings.origin.first == 0
 
   claim is_pushed(stack, old stack, siblings)
+  claim has_children(stack, old stack.size, siblings.origin.parent, siblings.elements)
 
+  spec count = siblings.elements.size
   first = stack.size
   for index in reverse 0..siblings.elements.size {
-    invariant stack.size == first + siblings.elements.size - index
-      and identical(stack[..first], old stack)
-    invariant every pending in stack[first..] {
-      pending.is_like(siblings) and pending.elements.size == 1
+    invariant stack.size == first + count - index and identical(stack[..first], old stack)
+    invariant every at, pending in stack[first..] {
+      identical(pending, siblings.only(count - 1 - at))
     }
 
     invariant stack[first..].sum(pending => work(pending.elements))
       == work(siblings.elements[index..])
 
-    stack.push(Pending { ..siblings, elements: siblings.elements[index..index + 1] })
+    stack.push(Pending {
+      ..siblings,
+      elements: siblings.elements[index..index + 1],
+      origin: proof_only(siblings.only(index).origin),
+    })
   }
 
+  spec unsorted = stack[first..]
   stack[first..].sort_with((a, b) => a.elements[0].z > b.elements[0].z)
+  spec sorted = stack[first..]
+  prove every pending in sorted {
+    0 <= pending.origin.first < count and identical(pending, siblings.only(pending.origin.first))
+  }
+
+  prove every at, pending in sorted {
+    every below in 0..at {
+      is_beneath(siblings.elements, pending.origin.first, sorted[below].origin.first)
+    }
+  }
+
+  prove every position in 0..count {
+    unsorted[count - 1 - position].origin.first == position
+      and any pending in sorted { pending.origin.first == position }
+  }
 }
 
 // Notes an element that's required or scrolls, and returns the scope of its children. `start` is

@@ -4,21 +4,21 @@ part of layout
 
 // A layer is open while some of its siblings are pending, and until then its end may be too small.
 spec fn is_open(stack: [Pending], layer: Int) -> Bool {
-  any pending in stack { pending.outside.layer == layer }
+  any pending in stack { pending.origin.scope.layer == layer }
 }
 
 // The pending siblings' layers lead from the display inward, with none left out.
 spec fn Layout.leads_inward(self, scopes: [Scope], stack: [Pending]) -> Bool {
   every at, pending in stack {
-    scope = pending.outside
+    scope = pending.origin.scope
     scopes.get(pending.scope) == scope
       and pending.holder <= @nodes.size
       and @has_scope(scope)
-      and (every below in 0..at { stack[below].outside.layer <= scope.layer })
+      and (every below in 0..at { stack[below].origin.scope.layer <= scope.layer })
       and if at == 0 {
         scope.layer == display
       } else {
-        below = stack[at - 1].outside.layer
+        below = stack[at - 1].origin.scope.layer
         below == scope.layer or below == @layers[scope.layer].outer
       }
   }
@@ -42,8 +42,8 @@ spec fn Layout.is_valid_so_far(self, stack: [Pending]) -> Bool {
     and (every index in 0..@nodes.size { @is_node_valid_so_far(stack, index) })
     and (every required in @required { @is_required_valid(required) })
     and every pending in stack {
-      every later in pending.outside.layer + 1..@layers.size {
-        @layers[later].outer >= pending.outside.layer
+      every later in pending.origin.scope.layer + 1..@layers.size {
+        @layers[later].outer >= pending.origin.scope.layer
       }
     }
 }
@@ -78,6 +78,73 @@ spec fn Layout.is_node_valid_so_far(self, stack: [Pending], index: Int) -> Bool 
     }
 }
 
+spec fn Layout.is_growing(self, scopes: [Scope], stack: [Pending]) -> Bool {
+  opaque
+
+  @leads_inward(scopes, stack) and @is_valid_so_far(stack)
+}
+
+// The children can go on the stack above their parent's siblings.
+spec fn Layout.can_follow(self, scopes: [Scope], children: Pending, siblings: Pending) -> Bool {
+  (scope, outer) = (children.origin.scope, siblings.origin.scope.layer)
+  scopes.get(children.scope) == scope
+    and children.holder <= @nodes.size
+    and @has_scope(scope)
+    and (scope.layer == outer
+      or (scope.layer == @layers.size - 1
+        and @layers[scope.layer].outer == outer
+        and @layers[scope.layer].start == @nodes.size
+        and outer < scope.layer))
+}
+
+proof fn descending(
+  layout: Layout,
+  scopes: [Scope],
+  below: [Pending],
+  siblings: Pending,
+  children: Pending,
+  stack: [Pending],
+) {
+  require layout.is_growing(scopes, below + [siblings]),
+    layout.can_follow(scopes, children, siblings)
+  require is_pushed_on(stack, below, siblings, children)
+
+  claim layout.is_growing(scopes, stack)
+
+  before = below + [siblings]
+  prove layout.leads_inward(scopes, before) and layout.is_valid_so_far(before)
+  prove identical(before[below.size], siblings)
+  prove layout.leads_inward(scopes, stack)
+  prove every layer in 0..layout.layers.size {
+    is_open(stack, layer) == (is_open(before, layer) or layer == children.origin.scope.layer)
+  } by {
+    prove stack[below.size + 1].is_like(children)
+  }
+
+  prove layout.is_valid_so_far(stack)
+}
+
+// The rest of the siblings are on the stack, with the children above them.
+spec fn is_pushed_on(
+  stack: [Pending],
+  below: [Pending],
+  siblings: Pending,
+  children: Pending,
+) -> Bool {
+  stack.size > below.size + 1
+    and identical(stack[..below.size], below)
+    and stack[below.size].is_like(siblings)
+    and every at in below.size + 1..stack.size { stack[at].is_like(children) }
+}
+
+proof fn splitting(elements: [Element], index: Int) {
+  require 0 <= index < elements.size
+
+  spec children = elements[index].children
+
+  claim work(elements) >= 1 + children.size + work(children) + work(elements[index + 1..])
+}
+
 // The steps that it takes to list the elements, at most.
 spec fn work(elements: [Element]) -> Int {
   claim result >= 0
@@ -90,7 +157,7 @@ spec fn pending_work(stack: [Pending]) -> Int {
 }
 
 spec fn Pending.is_like(self, other: Pending) -> Bool {
-  identical(Pending { ..self, elements: other.elements }, other)
+  @scope == other.scope and @holder == other.holder and @origin.scope == other.origin.scope
 }
 
 // The siblings are on top of the stack, in one piece or several.
