@@ -1,10 +1,10 @@
 // Flattens a screen's tree into the order that it's drawn in, and clips each element.
 
-part proofs/layout, proofs/walk
+part meaning, proofs/layout, proofs/sources, proofs/walk
 
 import ./boxes { Boxes, Edges }
 import ./geometry { Rect }
-import ./outline { Outline, is_beneath, top }
+import ./outline { Entry, Outline, is_beneath, top }
 import ./screen { Element, Screen, Scroll }
 
 // An element that's drawn, and isn't all clipped away. Nodes are listed from the bottom of the
@@ -42,6 +42,7 @@ pub data Layout {
   // The ids that a finding could name, in drawing order.
   ids: List<Str> = [],
   outline: ProofOnly<Outline>,
+  sources: ProofOnly<Sources> = proof_only(Sources {}),
 }
 
 // The layers nest, and each node is in the innermost one that has it, where scrolling can show it.
@@ -107,8 +108,7 @@ const nothing = Rect(0, 0, 0, 0)
 type Pending { elements: [Element], scope: Size, holder: Size, origin: ProofOnly<Origin> }
 
 pub fn flatten(screen: Screen) -> Layout {
-  claim result.is_valid()
-  claim identical(result.outline.screen, screen) and result.outline.is_whole()
+  claim result.is_valid() and result.is_of(screen)
 
   var layout = Layout { outline: proof_only(Outline { screen }) }
   var scopes = List<Scope>(), stack = List<Pending>()
@@ -127,7 +127,7 @@ pub fn flatten(screen: Screen) -> Layout {
   })
 
   while stack.pop() is some(siblings) {
-    invariant layout.is_growing(scopes, stack)
+    invariant layout.is_growing(scopes, stack) and layout.is_traced(stack)
     invariant identical(layout.outline.screen, screen) and is_walking(stack, layout.outline)
     decreases pending_work(stack)
 
@@ -177,15 +177,15 @@ inline fn Layout.add(
   spec open = old stack + [old siblings]
 
   proved require @is_growing(scopes, stack + [siblings])
-  proved require is_walking(stack + [siblings], @outline)
+  proved require is_walking(stack + [siblings], @outline), @is_traced(stack + [siblings])
 
-  claim @is_growing(scopes, stack)
+  claim @is_growing(scopes, stack) and @is_traced(stack)
   claim identical(@outline.screen, old @outline.screen) and is_walking(stack, @outline)
   claim pending_work(stack) < pending_work(open)
 
   for index, element in siblings.elements {
     invariant identical(stack, old stack)
-    invariant @is_growing(scopes, open)
+    invariant @is_growing(scopes, open) and @is_traced(open)
     invariant identical(@outline.screen, old @outline.screen)
     invariant is_walking(stack + [siblings.without(index)], @outline)
 
@@ -202,6 +202,7 @@ inline fn Layout.add(
       proof {
         visiting(outline, below, current, stack)
         descending(self, scopes, below, siblings, children, stack)
+        entering(self, below, siblings, children, stack)
         splitting(siblings.elements, index)
       }
 
@@ -226,13 +227,21 @@ inline fn Layout.visit(
 ) -> Pending {
   from element
 
-  proved require @is_growing(scopes, stack + [siblings])
+  proved require @is_growing(scopes, stack + [siblings]), @is_traced(stack + [siblings])
+  proved require is_walking(stack + [current], @outline), current.is_like(siblings)
+  proved require current.elements.size > 0 and identical(element, current.elements[0])
 
   claim @is_growing(scopes, stack + [siblings]) and @can_follow(scopes, result, siblings)
+  claim @is_traced(stack + [siblings]) and @lists_entries() and @is_home_of(result)
+  claim @outline.lineage(result.origin.parent)
+    == (old @outline).lineage(siblings.origin.parent) + [result.origin.parent]
+  claim @outline.lineage(siblings.origin.parent) == (old @outline).lineage(siblings.origin.parent)
+  claim @outline.entries.size == old @outline.entries.size + 1
   claim identical(@outline, with_first(old @outline, current))
   claim identical(result.elements, element.children)
   claim result.origin.parent == old @outline.entries.size and result.origin.first == 0
 
+  spec before = self
   var holder = siblings.holder, scope = siblings.scope
   start = @nodes.size
   if element.role.is_drawn {
@@ -251,8 +260,15 @@ inline fn Layout.visit(
   }
 
   spec origin = Origin { scope: scopes[scope], parent: @outline.entries.size, first: 0 }
+  @sources = proof_only(@sources_with(origin.parent))
   @outline = proof_only(with_first(@outline, current))
-  Pending { elements: element.children, scope, holder, origin: proof_only(origin) }
+  children = Pending { elements: element.children, scope, holder, origin: proof_only(origin) }
+  proof {
+    next_entry(before.outline, stack, current)
+    listing(before, self, stack, siblings, children)
+  }
+
+  children
 }
 
 // An ancestor's own children are the last to finish, so they have the last word on its end.
@@ -262,14 +278,18 @@ inline fn Layout.finish(
   scopes: [Scope],
   stack: ProofOnly<List<Pending>>,
 ) {
-  proved require @is_growing(scopes, stack + [siblings])
+  proved require @is_growing(scopes, stack + [siblings]), @is_traced(stack + [siblings])
+  proved require ends_inside(@outline, siblings.origin.parent)
 
-  claim @is_growing(scopes, stack) and identical(@outline, old @outline)
+  claim @is_growing(scopes, stack) and @is_traced(stack) and identical(@outline, old @outline)
+
+  spec before = self
 
   (scope, end) = (scopes[siblings.scope], @nodes.size)
   @layers[scope.layer].end = end
   if scope.required is some(required) { @required[required].end = end }
   if siblings.holder > 0 { @nodes[siblings.holder - 1].end = end }
+  proof closing(before, self, stack, siblings)
 }
 
 // The id's bytes can come from memory while the rest of the tree is listed.

@@ -61,6 +61,10 @@ pub spec fn Outline.holds(self, ancestor: Int, entry: Int) -> Bool {
   0 <= entry < @entries.size and @entries[entry].ancestors.has(ancestor)
 }
 
+pub spec fn Outline.is_overlay(self, entry: Int) -> Bool {
+  0 <= entry < @entries.size and @entries[entry].element.role is :overlay
+}
+
 // Of two siblings, the one with the higher z is on top, or else the later one.
 pub spec fn is_beneath(siblings: [Element], lower: Int, upper: Int) -> Bool {
   0 <= lower < siblings.size
@@ -76,6 +80,7 @@ pub spec fn Outline.is_in_order(self) -> Bool {
     top <= entry.parent < index
       and 0 <= entry.position < @children(entry.parent).size
       and identical(entry, @child(entry.parent, entry.position))
+      and (every ancestor in entry.ancestors { 0 <= ancestor <= entry.parent })
       and every between in entry.parent + 1..index {
         other = @entries[between]
         (entry.parent == top or @holds(entry.parent, between))

@@ -157,7 +157,10 @@ spec fn pending_work(stack: [Pending]) -> Int {
 }
 
 spec fn Pending.is_like(self, other: Pending) -> Bool {
-  @scope == other.scope and @holder == other.holder and @origin.scope == other.origin.scope
+  @scope == other.scope
+    and @holder == other.holder
+    and @origin.scope == other.origin.scope
+    and @origin.parent == other.origin.parent
 }
 
 // The siblings are on top of the stack, in one piece or several.

@@ -107,6 +107,11 @@ spec fn with_first(outline: Outline, pending: Pending) -> Outline {
   Outline { ..outline, entries: outline.entries + [outline.child(parent, position)] }
 }
 
+// All the entries after this one are its descendants.
+spec fn ends_inside(outline: Outline, entry: Int) -> Bool {
+  entry == top or every later in entry + 1..outline.entries.size { outline.holds(entry, later) }
+}
+
 // Visiting an element swaps it for its children.
 proof fn visiting(outline: Outline, below: [Pending], current: Pending, stack: [Pending]) {
   require is_walking(below + [current], outline), current.elements.size > 0
@@ -134,5 +139,29 @@ proof fn visiting(outline: Outline, below: [Pending], current: Pending, stack: [
 proof fn finishing(outline: Outline, below: [Pending], current: Pending) {
   require is_walking(below + [current], outline), current.elements.is_empty()
 
-  claim is_walking(below, outline)
+  claim is_walking(below, outline) and ends_inside(outline, current.origin.parent)
+
+  prove identical((below + [current])[below.size], current)
+}
+
+proof fn next_entry(outline: Outline, below: [Pending], current: Pending) {
+  require is_walking(below + [current], outline), current.elements.size > 0
+
+  spec parent = current.origin.parent
+  spec entries = with_first(outline, current).entries
+
+  claim outline.is_in_order() and extends(with_first(outline, current), outline, parent)
+  claim identical(entries[outline.entries.size].element, current.elements[0])
+
+  prove identical((below + [current])[below.size], current)
+}
+
+// The outline has one more entry than before, which is a child of `parent`.
+spec fn extends(outline: Outline, before: Outline, parent: Int) -> Bool {
+  count = before.entries.size
+  identical(outline.screen, before.screen)
+    and outline.entries.size == count + 1
+    and identical(outline.entries[..count], before.entries)
+    and outline.entries[count].ancestors == before.lineage(parent)
+    and outline.entries[count].window == before.window_in(parent)
 }
