@@ -197,6 +197,11 @@ pub inline fn Boxes.replace(edit self, at: Size, block: Block) {
 
 // One of the boxes, which has to be in use and unable to travel.
 pub fn Boxes.rect(self, index: Size) -> Rect {
+  proved require index < @blocks.size * lanes
+  proved require @box(index).left <= @box(index).right and @box(index).top <= @box(index).bottom
+
+  claim Edges(result) == @box(index)
+
   box = @blocks[index / lanes].edges(index % lanes)
   Rect { x: Span { start: box.left, end: box.right }, y: Span { start: box.top, end: box.bottom } }
 }

@@ -82,20 +82,45 @@ pub fn within_viewport(viewport: Rect, frame: Rect) -> Rect? {
   Rect(viewport.x.start, viewport.y.start, spare_width + 1, spare_height + 1)
 }
 
-// Whether scrolling can take some pixel of the piece to x and y.
-pub spec fn can_reach(piece: Rect, scroll: Scroll, x: Int, y: Int) -> Bool {
+// Whether scrolling can take one of the places to this one.
+pub spec fn can_arrive(places: [Rect], scroll: Scroll, to_x: Int, to_y: Int) -> Bool {
+  any x: Int {
+    any y: Int {
+      has_place(places, x, y) and can_shift(scroll, to_x - x, to_y - y)
+    }
+  }
+}
+
+proof fn arriving(places: [Rect], scroll: Scroll, to_x: Int, to_y: Int) {
+  require is_solid(places)
+
+  claim can_arrive(places, scroll, to_x, to_y)
+    == any place in places { can_reach(place, scroll, to_x, to_y) }
+
+  // The pixel to start from is the piece's nearest.
+  prove every place in places {
+    (x, y) = (geometry.nearest(place.x, to_x), geometry.nearest(place.y, to_y))
+    has_place(places, x, y)
+      and can_reach(place, scroll, to_x, to_y) == can_shift(scroll, to_x - x, to_y - y)
+  }
+}
+
+spec fn can_reach(piece: Rect, scroll: Scroll, x: Int, y: Int) -> Bool {
   piece.x.start - scroll.right <= x < piece.x.end + scroll.left
     and piece.y.start - scroll.down <= y < piece.y.end + scroll.up
 }
 
 // Where scrolling can take the places. The pieces are kept apart, or they'd multiply in each layer.
 pub fn scrolled(places: [Rect], scroll: Scroll, inside: Rect) -> List<Rect> {
+  proved require is_solid(places)
+
   claim is_solid(result)
   claim every x: Int {
     every y: Int {
-      has_place(result, x, y)
-        == (inside.has(x, y) and any place in places { can_reach(place, scroll, x, y) })
+      has_place(result, x, y) == (inside.has(x, y) and can_arrive(places, scroll, x, y))
     }
+  } by {
+    arriving(places, scroll, x, y)
   }
 
   var reached = List<Rect>()

@@ -113,7 +113,7 @@ spec fn pixels_between(a: Pixel, b: Pixel) -> Int {
   max(0, max(max(a.x - b.x, b.x - a.x), max(a.y - b.y, b.y - a.y)) - 1)
 }
 
-spec fn nearest(span: Span, pixel: Int) -> Int { max(span.start, min(pixel, span.end - 1)) }
+pub spec fn nearest(span: Span, pixel: Int) -> Int { max(span.start, min(pixel, span.end - 1)) }
 
 fn span_spacing(a: Span, b: Span) -> i32 {
   claim if a.end <= b.start { result == b.start - a.end }

@@ -67,6 +67,7 @@ pub spec fn are_nested(layers: [Layer], node_count: Int) -> Bool {
       layer.outer < index
         and layers[layer.outer].start <= layer.start <= layer.end <= layers[layer.outer].end
         and layer.end <= node_count
+        and layer.viewport.has_pixels()
         and layers[layer.outer].window().contains(layer.viewport)
         and every between in layer.outer + 1..index {
           layers[between].end <= layer.start and layers[between].outer >= layer.outer

@@ -5,13 +5,88 @@
 // outward from its own layer. Each layer's boxes take places away, and each scroller spreads out
 // the ones that are left. The answer is exact, and its cost doesn't depend on the scroll ranges.
 
+part proofs/reach
+
 import ./boxes { Boxes, Edges }
-import ./corners
+import ./corners { can_shift, has_place, is_under, is_within }
 import ./geometry { Rect }
-import ./layout { Layout, display }
+import ./layout { Layer, Layout, Required, display }
 
 // `covered_by` has the ids of the boxes that between them hide it wherever it goes.
 pub type Obstacle = cut_off | covered_by(List<Text>)
+
+// Whether some setting of the scrollers that hold a required element shows all of it, with nothing
+// over it.
+pub spec fn can_be_uncovered(layout: Layout, required: Required) -> Bool {
+  frame = required.element.frame
+  not required.is_clipped
+    and can_get_clear(layout, frame, required.layer, required.end, frame.x.start, frame.y.start)
+}
+
+// With its corner at x and y in a layer, a box is under none of that layer's nodes from
+// `first_above` on. The layer can then be scrolled to a place where it shows all of the box, and
+// the same goes for the layer outside it.
+spec fn can_get_clear(
+  layout: Layout,
+  frame: Rect,
+  layer: Int,
+  first_above: Int,
+  x: Int,
+  y: Int,
+) -> Bool {
+  decreases layer
+
+  Layer { viewport, scroll, outer, end, .. } = layout.layers.get(layer) else return false
+  is_clear(layout, frame, layer, first_above, end, x, y)
+    and (layer == display
+      or outer < layer and any to_x: Int {
+        any to_y: Int {
+          can_shift(scroll, to_x - x, to_y - y)
+            and is_within(viewport, frame, to_x, to_y)
+            and can_get_clear(layout, frame, outer, end, to_x, to_y)
+        }
+      })
+}
+
+spec fn is_clear(
+  layout: Layout,
+  frame: Rect,
+  layer: Int,
+  start: Int,
+  end: Int,
+  x: Int,
+  y: Int,
+) -> Bool {
+  every node in start..end { not is_covered_by(layout, frame, layer, node, x, y) }
+}
+
+spec fn is_covered_by(layout: Layout, frame: Rect, layer: Int, node: Int, x: Int, y: Int) -> Bool {
+  at_rest(layout, node, layer) is some(cover) and is_under(cover, frame, x, y)
+}
+
+// What a layer sees of a node, while the scrollers inside it stay where they were captured.
+spec fn at_rest(layout: Layout, node: Int, layer: Int) -> Rect? {
+  decreases layout.layers.size - layer
+  claim if result is some(rect) {
+    0 <= node < layout.nodes.size
+      and layout.nodes[node].shown.contains(rect)
+      and rect.has_pixels() == layout.nodes[node].shown.has_pixels()
+  }
+
+  inner = layout.layers.get(layer + 1) else return (try layout.nodes.get(node)).shown
+  rect = try at_rest(layout, node, layer + 1)
+  if inner.has(node) { rect.intersection(inner.viewport) } else { rect }
+}
+
+pub spec fn is_found(found: [(Size, Obstacle)], required: Int) -> Bool {
+  any (index, _) in found { index == required }
+}
+
+pub spec fn are_all_stuck(layout: Layout, found: [(Size, Obstacle)]) -> Bool {
+  every (index, _) in found {
+    index < layout.required.size and not can_be_uncovered(layout, layout.required[index])
+  }
+}
 
 // A required element on its way outward. `first_above` is the first node that can still cover it.
 type Attempt { required: Size, places: List<Rect>, culprits: List<Size> = [], first_above: Size }
@@ -21,9 +96,19 @@ type Attempt { required: Size, places: List<Rect>, culprits: List<Size> = [], fi
 // `resting` starts as the nodes' shown rectangles. Each layer clips its own once it's finished, so
 // that outer layers see what shows while the inner ones stay where they were captured.
 pub fn unreachable(layout: Layout, take resting: Boxes) -> List<(Size, Obstacle)> {
+  proved require layout.is_valid(), layout.has_shown_boxes(resting)
+
+  claim are_all_stuck(layout, result)
+  claim every index, required in layout.required {
+    can_be_uncovered(layout, required) or is_found(result, index)
+  }
+
   var found = List<(Size, Obstacle)>(), covers = List<Size>()
   var waiting = List.filled_by(layout.layers.size, _ => List<Attempt>())
   for index, required in layout.required {
+    invariant are_all_stuck(layout, found) and are_waiting(layout, waiting, layout.layers.size)
+    invariant every done in 0..index { is_in_hand(layout, found, waiting, done) }
+
     if required.is_clipped {
       found.push((index, :cut_off))
       continue
@@ -31,25 +116,39 @@ pub fn unreachable(layout: Layout, take resting: Boxes) -> List<(Size, Obstacle)
 
     frame = required.element.frame
     places: List<Rect> = [Rect(frame.x.start, frame.y.start, 1, 1)]
-    waiting[required.layer].push(Attempt { required: index, places, first_above: required.end })
+    attempt = Attempt { required: index, places, first_above: required.end }
+    prove has_place(attempt.places, frame.x.start, frame.y.start)
+    wait(edit waiting, required.layer, attempt)
   }
 
   for index, layer in reverse layout.layers {
+    invariant are_all_stuck(layout, found) and are_waiting(layout, waiting, index)
+    invariant every required in 0..layout.required.size {
+      is_in_hand(layout, found, waiting, required)
+    }
+
+    invariant index == 0 or is_at_rest(layout, resting, index - 1)
+
+    spec before = waiting
     var attempts = waiting[index].take()
+    prove every required in 0..layout.required.size {
+      if is_waiting(before, required) {
+        is_waiting(waiting, required) or has_attempt(attempts, required)
+      }
+    }
+
     while attempts.pop() is some(next) {
+      invariant are_all_stuck(layout, found) and are_waiting(layout, waiting, index)
+      invariant every attempt in attempts { attempt.is_on_course(layout, index) }
+      invariant every required in 0..layout.required.size {
+        is_in_hand(layout, found, waiting, required) or has_attempt(attempts, required)
+      }
+
       var attempt = next
-      frame = layout.required[attempt.required].element.frame
-      attempt.avoid_covers(frame, resting, layer.end, edit covers)
-      if index == display {
-        if not attempt.places.is_empty() { continue }
-        ids = attempt.culprits.map(node => layout.nodes[node].element.id)
-        found.push((attempt.required, :covered_by(ids)))
-      } else if corners.within_viewport(layer.viewport, frame) is some(inside) {
-        attempt.places = corners.scrolled(attempt.places, layer.scroll, inside)
-        attempt.first_above = layer.end
-        waiting[layer.outer].push(attempt)
-      } else {
-        found.push((attempt.required, :cut_off))
+      if attempt.cross(layout, index, resting, edit covers) is some(obstacle) {
+        found.push((attempt.required, obstacle))
+      } else if index != display {
+        wait(edit waiting, layer.outer, attempt)
       }
     }
 
@@ -59,6 +158,55 @@ pub fn unreachable(layout: Layout, take resting: Boxes) -> List<(Size, Obstacle)
   found
 }
 
+inline fn wait(edit waiting: List<List<Attempt>>, layer: Size, take attempt: Attempt) {
+  proved require layer < waiting.size
+
+  claim identical(waiting, (old waiting).with_item_at(layer, (old waiting)[layer] + [attempt]))
+  claim is_waiting(waiting, attempt.required)
+  claim every required: Size {
+    if is_waiting(old waiting, required) { is_waiting(waiting, required) }
+  }
+
+  waiting[layer].push(attempt)
+}
+
+// Takes an attempt past a layer's boxes and out through its viewport, or says what stops it.
+inline fn Attempt.cross(
+  edit self,
+  layout: Layout,
+  index: Size,
+  resting: Boxes,
+  edit covers: List<Size>,
+) -> Obstacle? {
+  proved require layout.is_valid(), index < layout.layers.size
+  proved require is_at_rest(layout, resting, index), @is_on_course(layout, index)
+
+  claim @required == old @required
+  claim if result is not none {
+    not can_be_uncovered(layout, layout.required[@required])
+  } else if index == display {
+    can_be_uncovered(layout, layout.required[@required])
+  } else {
+    @is_on_course(layout, layout.layers[index].outer)
+  }
+
+  spec before = self
+  (layer, frame) = (layout.layers[index], layout.required[@required].element.frame)
+  @avoid_covers(frame, resting, layer.end, edit covers, proof_only(layout), proof_only(index))
+  if index == display {
+    prove every place in @places { has_place(@places, place.x.start, place.y.start) }
+    if not @places.is_empty() { return none }
+    return :covered_by(@culprits.map(node => layout.nodes[node].element.id))
+  }
+
+  inside = corners.within_viewport(layer.viewport, frame) else return :cut_off
+  spec clear = @places
+  @places = corners.scrolled(@places, layer.scroll, inside)
+  @first_above = layer.end
+  proof crossing(layout, frame, index, before, clear, self)
+  none
+}
+
 // Takes away the places where a node of the layer would cover it. `covers` is scratch space.
 fn Attempt.avoid_covers(
   edit self,
@@ -66,10 +214,45 @@ fn Attempt.avoid_covers(
   resting: Boxes,
   layer_end: Size,
   edit covers: List<Size>,
+  layout: ProofOnly<Layout>,
+  layer: ProofOnly<Size>,
 ) {
+  proved require layout.is_valid(),
+    is_at_rest(layout, resting, layer),
+    layer_end <= layout.nodes.size
+  proved require frame.has_pixels(), @is_valid(layout)
+
+  claim @is_valid(layout) and @required == old @required and @first_above == old @first_above
+  claim every x: Int {
+    every y: Int {
+      has_place(@places, x, y)
+        == (has_place(old @places, x, y)
+          and is_clear(layout, frame, layer, @first_above, layer_end, x, y))
+    }
+  }
+
   area = corners.swept_area(@places, frame) else return
   resting.find_overlapping(Edges(area), @first_above, layer_end, edit covers)
-  for cover in covers {
+  prove every x: Int {
+    every y: Int {
+      every node in @first_above..layer_end {
+        if has_place(@places, x, y) and is_covered_by(layout, frame, layer, node, x, y) {
+          covers.has(node)
+        }
+      }
+    }
+  }
+
+  for at, cover in covers {
+    invariant @is_valid(layout) and @required == old @required and @first_above == old @first_above
+    invariant every x: Int {
+      every y: Int {
+        has_place(@places, x, y)
+          == (has_place(old @places, x, y)
+            and every done in 0..at { not is_covered_by(layout, frame, layer, covers[done], x, y) })
+      }
+    }
+
     hole = corners.touching(resting.rect(cover), frame)
     if corners.remove(edit @places, hole) { @culprits.push(cover) }
   }

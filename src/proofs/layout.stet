@@ -56,6 +56,7 @@ spec fn Layout.is_layer_valid_so_far(self, stack: [Pending], index: Int) -> Bool
     and @layers[layer.outer].start <= layer.start
     and (is_open(stack, layer.outer)
       or (not is_open(stack, index) and layer.end <= @layers[layer.outer].end))
+    and layer.viewport.has_pixels()
     and @layers[layer.outer].window().contains(layer.viewport)
     and every between in layer.outer + 1..index {
       not is_open(stack, between)

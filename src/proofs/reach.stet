@@ -1,0 +1,93 @@
+// Why a required element is reported just when it can't be uncovered.
+
+part of reach
+
+// The boxes are the nodes as this layer sees them.
+spec fn is_at_rest(layout: Layout, resting: Boxes, layer: Int) -> Bool {
+  resting.blocks.size == layout.nodes.size.ceil_div(boxes.lanes)
+    and every node in 0..layout.nodes.size {
+      resting.box(node)
+        == if at_rest(layout, node, layer) is some(rect) { Edges(rect) } else { boxes.unused }
+    }
+}
+
+spec fn Attempt.is_valid(self, layout: Layout) -> Bool {
+  corners.is_solid(@places) and every node in @culprits { node < layout.nodes.size }
+}
+
+spec fn Attempt.can_succeed(self, layout: Layout, frame: Rect, layer: Int) -> Bool {
+  any x: Int {
+    any y: Int {
+      has_place(@places, x, y) and can_get_clear(layout, frame, layer, @first_above, x, y)
+    }
+  }
+}
+
+// The element can be uncovered just if one of the places in this layer leads there.
+spec fn Attempt.is_on_course(self, layout: Layout, layer: Int) -> Bool {
+  required = layout.required.get(@required) else return false
+  not required.is_clipped
+    and @is_valid(layout)
+    and @can_succeed(layout, required.element.frame, layer) == can_be_uncovered(layout, required)
+}
+
+// Attempts wait only at the layers before `end`.
+spec fn are_waiting(layout: Layout, waiting: [List<Attempt>], end: Int) -> Bool {
+  waiting.size == layout.layers.size and every layer, attempts in waiting {
+    every attempt in attempts { layer < end and attempt.is_on_course(layout, layer) }
+  }
+}
+
+spec fn has_attempt(attempts: [Attempt], required: Int) -> Bool {
+  any attempt in attempts { attempt.required == required }
+}
+
+spec fn is_waiting(waiting: [List<Attempt>], required: Int) -> Bool {
+  any attempts in waiting { has_attempt(attempts, required) }
+}
+
+spec fn is_in_hand(
+  layout: Layout,
+  found: [(Size, Obstacle)],
+  waiting: [List<Attempt>],
+  required: Int,
+) -> Bool {
+  require 0 <= required < layout.required.size
+
+  can_be_uncovered(layout, layout.required[required])
+    or is_found(found, required)
+    or is_waiting(waiting, required)
+}
+
+// `clear` has the places that the layer's boxes leave, and `after` has where scrolling takes those.
+proof fn crossing(
+  layout: Layout,
+  frame: Rect,
+  index: Int,
+  before: Attempt,
+  clear: [Rect],
+  after: Attempt,
+) {
+  require 0 < index < layout.layers.size, layout.layers[index].outer < index
+
+  spec layer = layout.layers[index]
+
+  require after.first_above == layer.end
+  require every x: Int {
+    every y: Int {
+      has_place(clear, x, y)
+        == (has_place(before.places, x, y)
+          and is_clear(layout, frame, index, before.first_above, layer.end, x, y))
+    }
+  }
+
+  require every x: Int {
+    every y: Int {
+      has_place(after.places, x, y)
+        == (is_within(layer.viewport, frame, x, y)
+          and corners.can_arrive(clear, layer.scroll, x, y))
+    }
+  }
+
+  claim after.can_succeed(layout, frame, layer.outer) == before.can_succeed(layout, frame, index)
+}
