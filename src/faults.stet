@@ -46,7 +46,7 @@ pub fn find(screen: Screen, limits: Limits) -> List<Fault> fails DuplicateId {
 
 fn add_pair_faults(edit faults: List<Fault>, flat: Layout, take shown: Boxes, limits: PixelLimits) {
   nodes = flat.nodes
-  var all = Footprints(nodes, shown, limits.control_margin())
+  var all = Footprints(flat, shown, limits.control_margin())
 
   // A card that covers an amount is one fault, however much is on the card. So this has the end of
   // each node's latest cover.

@@ -12,16 +12,31 @@ pub fn Travel.fixed(span: Span) -> Travel {
 
 pub fn Travel.min_end(self) -> Coordinate { @min_start + @size }
 
+pub spec fn Travel.can_start_at(self, start: Int) -> Bool { @min_start <= start <= @max_start }
+
+pub spec fn Travel.stays_in(self, span: Span) -> Bool {
+  span.start <= @min_start and @max_start + @size <= span.end
+}
+
 // Where a box that's in a scroller can be, as seen from outside it. Only positions that show all of
 // it count, since a box isn't clear of another just because it has been scrolled out of sight. A
 // box that's too long for that is taken to fill the viewport.
 //
-// This is the plain form. The audit does the same to 16 boxes at once, in layers.stet.
+// This is the plain form. `scroll_axis` in layers.stet is proved to do the same to 16 boxes at
+// once.
 pub fn Travel.scrolled(self, viewport: Span, back: Length, forward: Length) -> Travel {
   require viewport.start - back <= @min_start, @max_start + @size <= viewport.end + forward
 
   claim result.size == min(@size, viewport.size())
-  claim viewport.start <= result.min_start and result.max_start + result.size <= viewport.end
+  claim result.stays_in(viewport)
+  claim if @size <= viewport.size() {
+    every start: Int {
+      // If any of its places can be scrolled to this one, the nearest can.
+      nearest = max(@min_start, min(start, @max_start))
+      result.can_start_at(start)
+        == (viewport.start <= start <= viewport.end - @size and -forward <= start - nearest <= back)
+    }
+  }
 
   if @size > viewport.size() { return Travel.fixed(viewport) }
   Travel {
@@ -35,6 +50,10 @@ pub data Footprint { x: Travel, y: Travel }
 
 pub fn Footprint.fixed(rect: Rect) -> Footprint {
   Footprint { x: Travel.fixed(rect.x), y: Travel.fixed(rect.y) }
+}
+
+pub spec fn Footprint.stays_in(self, rect: Rect) -> Bool {
+  @x.stays_in(rect.x) and @y.stays_in(rect.y)
 }
 
 // The spacing of two boxes once they've been scrolled as far apart as they go.

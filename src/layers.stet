@@ -5,11 +5,13 @@
 // footprints are changed in place to how they look from outside it, where they can travel.
 
 import masks
-import ./boxes { Bits, Block, Boxes, Row, lanes, lanes_between }
+import ./boxes { Bits, Block, Boxes, Edges, Row, lanes, lanes_between }
 import ./footprint { Footprint, Travel }
 import ./geometry { Length, Span, max_coordinate }
-import ./layout { Layer, Node, display }
+import ./layout { Layer, Layout, Node, display }
 import ./rules
+import ./screen { Role }
+import ./views { footprint_in, from_outside }
 
 // A length in a lane.
 type Distance = i32 where 0 <= it <= 2 * max_coordinate
@@ -27,34 +29,104 @@ type Details {
 
 pub type Footprints { cores: Boxes, details: List<Details>, max_margin: Distance }
 
-// `shown` has the nodes' rectangles.
-pub simd fn Footprints.new(nodes: [Node], take shown: Boxes, control_margin: Length) -> Footprints {
+spec fn is_travel(travel: Travel, max_start: Int, min_end: Int, size: Int) -> Bool {
+  travel.max_start == max_start and travel.min_end() == min_end and travel.size == size
+}
+
+spec fn Footprints.has_room_for(self, count: Int) -> Bool {
+  @cores.blocks.size == count.ceil_div(lanes) and @details.size == @cores.blocks.size
+}
+
+spec fn Footprints.holds(self, node: Int, box: Footprint) -> Bool {
+  detail = @details.get(node / lanes) else return false
+  core = @cores.box(node)
+  node >= 0
+    and is_travel(box.x, core.left, core.right, detail.width[node % lanes])
+    and is_travel(box.y, core.top, core.bottom, detail.height[node % lanes])
+}
+
+// The lanes have the nodes as this layer sees them.
+pub spec fn Footprints.are_in(self, layout: Layout, layer: Int) -> Bool {
+  @has_room_for(layout.nodes.size)
+    and every node in 0..layout.nodes.size { @holds(node, footprint_in(layout, node, layer)) }
+}
+
+spec fn Details.has_role(self, lane: masks.Lane16, role: Role, control_margin: Int) -> Bool {
+  @margin[lane] == (if role.is_control { control_margin } else { 0 })
+    and has_bit(@subjects, lane) == rules.needs_room(role)
+}
+
+pub spec fn Footprints.have_roles(self, layout: Layout, control_margin: Int) -> Bool {
+  @has_room_for(layout.nodes.size)
+    and @max_margin == control_margin
+    and every index, node in layout.nodes {
+      @details[index / lanes].has_role(index % lanes, node.element.role, control_margin)
+    }
+}
+
+pub simd fn Footprints.new(
+  layout: Layout,
+  take shown: Boxes,
+  control_margin: Length,
+) -> Footprints {
+  proved require layout.has_shown_boxes(shown)
+
+  claim result.are_in(layout, layout.layers.size - 1) and result.have_roles(layout, control_margin)
+
   max_margin = i32(control_margin)
   var details = List.filled(shown.blocks.size, Details {})
-  for at, edit detail in details {
-    // An unused lane's edges are the wrong way round, and it's given no size.
-    block = shown.blocks[at]
-    for lane in 0..lanes {
-      detail.width[lane] = max(block.right[lane] - block.left[lane], 0)
+  for at in 0..details.size {
+    invariant details.size == shown.blocks.size
+    invariant every index, node in layout.nodes {
+      (detail, lane) = (details[index / lanes], index % lanes)
+      if index < at * lanes {
+        detail.width[lane] == node.shown.x.size()
+          and detail.height[lane] == node.shown.y.size()
+          and detail.has_role(lane, node.element.role, max_margin)
+      }
     }
 
-    for lane in 0..lanes {
-      detail.height[lane] = max(block.bottom[lane] - block.top[lane], 0)
-    }
-
-    part = nodes[at * lanes..]
-    for lane in 0..min(part.size, lanes) {
-      role = part[lane].element.role
-      detail.margin[lane] = if role.is_control { max_margin } else { 0 }
-      detail.subjects |= u64(Int(rules.needs_room(role))) << lane
-    }
+    details[at] = Details(shown.blocks[at], layout.nodes[at * lanes..], max_margin)
   }
 
   Footprints { cores: shown, details, max_margin }
 }
 
+// The details of a block, which has the first of the nodes.
+inline fn Details.new(block: Block, nodes: [Node], max_margin: Distance) -> Details {
+  claim every lane in 0..min(nodes.size, lanes) {
+    result.width[lane] == max(block.right[lane] - block.left[lane], 0)
+      and result.height[lane] == max(block.bottom[lane] - block.top[lane], 0)
+      and result.has_role(lane, nodes[lane].element.role, max_margin)
+  }
+
+  // An unused lane's edges are the wrong way round, and it's given no size.
+  var width: Distances = [0; lanes], height: Distances = [0; lanes]
+  for lane in 0..lanes { width[lane] = max(block.right[lane] - block.left[lane], 0) }
+  for lane in 0..lanes { height[lane] = max(block.bottom[lane] - block.top[lane], 0) }
+
+  var detail = Details { width, height }
+  for lane in 0..min(nodes.size, lanes) {
+    invariant detail.width == width and detail.height == height
+    invariant every done in 0..lane { detail.has_role(done, nodes[done].element.role, max_margin) }
+    invariant every later in lane..lanes { not has_bit(detail.subjects, later) }
+
+    role = nodes[lane].element.role
+    detail.margin[lane] = if role.is_control { max_margin } else { 0 }
+    detail.subjects |= if rules.needs_room(role) { u64(1) <<% lane } else { 0 }
+  }
+
+  detail
+}
+
 // A node's footprint in the layer that's being searched.
 pub fn Footprints.of(self, node: Size) -> Footprint {
+  proved require node < @cores.blocks.size * lanes, any box: Footprint { @holds(node, box) }
+
+  claim every box: Footprint {
+    if @holds(node, box) { result == box }
+  }
+
   (at, lane) = (node / lanes, node % lanes)
   core = @cores.blocks[at].edges(lane)
   Footprint {
@@ -63,7 +135,7 @@ pub fn Footprints.of(self, node: Size) -> Footprint {
   }
 }
 
-fn travel(max_start: Int, min_end: Int, size: Int) -> Travel {
+inline fn travel(max_start: Int, min_end: Int, size: Int) -> Travel {
   Travel { min_start: min_end - size, max_start, size }
 }
 
@@ -142,9 +214,37 @@ simd fn Footprints.find_suspects(
   }
 }
 
+// The layer's nodes before `done` have been taken out through it, and nothing else has changed.
+spec fn Footprints.is_moved(self, before: Footprints, layer: Layer, done: Int) -> Bool {
+  @cores.blocks.size == before.cores.blocks.size
+    and @details.size == before.details.size
+    and @max_margin == before.max_margin
+    and (every at, detail in @details {
+      detail.margin == before.details[at].margin and detail.subjects == before.details[at].subjects
+    })
+    and every node in 0..@details.size * lanes {
+      every box: Footprint {
+        if before.holds(node, box) {
+          if layer.start <= node < done {
+            not box.stays_in(layer.window()) or @holds(node, from_outside(box, layer))
+          } else {
+            @holds(node, box)
+          }
+        }
+      }
+    }
+}
+
 simd fn Footprints.see_from_outside(edit self, layer: Layer) {
+  proved require layer.start <= layer.end <= @cores.blocks.size * lanes,
+    @details.size == @cores.blocks.size
+
+  claim @is_moved(old self, layer, layer.end)
+
   (viewport, scroll) = (layer.viewport, layer.scroll)
   for at in layer.start / lanes..layer.end.ceil_div(lanes) {
+    invariant @is_moved(old self, layer, min(at * lanes, layer.end))
+
     inside = lanes_between(layer.start - at * lanes, layer.end - at * lanes)
     var block = copy @cores.blocks[at]
     edit detail = @details[at]
@@ -181,6 +281,24 @@ inline fn scroll_axis(
   back: Length,
   forward: Length,
 ) {
+  claim every lane in 0..lanes {
+    every before: Travel {
+      if is_travel(before, (old max_start)[lane], (old min_end)[lane], (old size)[lane]) {
+        if has_bit(mask, lane) {
+          not before.stays_in(viewport.widened(back, forward))
+            or is_travel(
+              before.scrolled(viewport, back, forward),
+              max_start[lane],
+              min_end[lane],
+              size[lane],
+            )
+        } else {
+          is_travel(before, max_start[lane], min_end[lane], size[lane])
+        }
+      }
+    }
+  }
+
   (start, end) = (i32(viewport.start), i32(viewport.end))
   for lane in 0..lanes {
     is_inside = boxes.has_lane(mask, lane)

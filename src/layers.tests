@@ -6,7 +6,7 @@ import ./screen { Element, Scroll }
 fn searched(element: Element) -> (List<Footprint>, List<(Size, Suspects)>) {
   screen = phone([element])
   flat = layout.flatten(screen)
-  var all = Footprints(flat.nodes, flat.shown_boxes(), 16), found = List<(Size, Suspects)>()
+  var all = Footprints(flat, flat.shown_boxes(), 16), found = List<(Size, Suspects)>()
   all.search(flat.layers, (_, layer, suspects) => {
     for pair in suspects { found.push((layer, pair)) }
   })

@@ -1,0 +1,42 @@
+// How the nodes look from each layer, for claims to use.
+
+import ./footprint { Footprint }
+import ./layout { Layer, Layout }
+
+// Where a node can be in a layer: its shown part, taken out through each scroller inside that layer
+// that holds it, from the innermost on.
+pub spec fn footprint_in(layout: Layout, node: Int, layer: Int) -> Footprint {
+  require 0 <= node < layout.nodes.size
+  decreases layout.layers.size - layer
+
+  inner = layout.layers.get(layer + 1) else return Footprint.fixed(layout.nodes[node].shown)
+  box = footprint_in(layout, node, layer + 1)
+
+  // A valid layout's nodes are always in the window, as `stays_in_its_window` shows.
+  if inner.has(node) and box.stays_in(inner.window()) { from_outside(box, inner) } else { box }
+}
+
+pub spec fn from_outside(box: Footprint, layer: Layer) -> Footprint {
+  require box.stays_in(layer.window())
+
+  Footprint {
+    x: box.x.scrolled(layer.viewport.x, layer.scroll.left, layer.scroll.right),
+    y: box.y.scrolled(layer.viewport.y, layer.scroll.up, layer.scroll.down),
+  }
+}
+
+// `holder` is the last layer up to `layer` that has the node.
+pub proof fn stays_in_its_window(layout: Layout, node: Int, holder: Int, layer: Int) {
+  require layout.is_valid(),
+    0 <= node < layout.nodes.size,
+    0 <= holder <= layer < layout.layers.size
+  require layout.layers[holder].has(node)
+  require every later in holder + 1..=layer { not layout.layers[later].has(node) }
+  decreases layout.layers.size - layer
+
+  claim footprint_in(layout, node, layer).stays_in(layout.layers[holder].window())
+
+  if layout.layers.get(layer + 1) is some(inner) {
+    stays_in_its_window(layout, node, if inner.has(node) { layer + 1 } else { holder }, layer + 1)
+  }
+}
