@@ -1,14 +1,11 @@
 // Finds the faults on one screen.
 
-import ./boxes { Boxes }
-import ./footprint { best_spacing }
 import ./geometry { Spacing }
 import ./ids
-import ./layers { Footprints }
-import ./layout { Layout, Node }
+import ./layers
+import ./layout { Node }
 import ./reach { Obstacle }
-import ./reading
-import ./rules { Kind, Limits, Party, PixelLimits, Relation }
+import ./rules { Kind, Limits }
 import ./screen { Screen }
 
 // Overlaps and gaps are in pixels, at the scroll position that's best for the two boxes.
@@ -40,48 +37,12 @@ pub fn find(screen: Screen, limits: Limits) -> List<Fault> fails DuplicateId {
     })
   }
 
-  add_pair_faults(edit faults, flat, shown, rules.in_pixels(limits, screen.device.density))
+  for verdict in layers.search(flat, shown, rules.in_pixels(limits, screen.device.density)) {
+    (lower, upper) = (flat.nodes[verdict.lower], flat.nodes[verdict.upper])
+    faults.push(pair_fault(verdict.kind, lower, upper, verdict.spacing))
+  }
+
   faults
-}
-
-fn add_pair_faults(edit faults: List<Fault>, flat: Layout, take shown: Boxes, limits: PixelLimits) {
-  nodes = flat.nodes
-  var all = Footprints(flat, shown, limits.control_margin())
-
-  // A card that covers an amount is one fault, however much is on the card. So this has the end of
-  // each node's latest cover.
-  var cover_ends = List<Size>.filled(nodes.size, 0)
-  all.search(flat.layers, (footprints, layer, suspects) => {
-    for pair in suspects {
-      lower = nodes[pair.lower]
-      upper = nodes[pair.upper]
-      (lower_box, upper_box) = (footprints.of(pair.lower), footprints.of(pair.upper))
-      spacing = best_spacing(lower_box, upper_box)
-      kind = rules.judge(
-        Party(lower.element.role, lower_box),
-        Party(upper.element.role, upper_box),
-        relation(nodes, pair.lower, pair.upper),
-        spacing,
-        limits,
-      ) else continue
-      if kind is :covered_text
-          and not reading.hides_part_for_good(flat.layers, lower, upper_box, layer) {
-        continue
-      }
-
-      if not kind.is_wrong_tap() {
-        if pair.upper < cover_ends[pair.lower] { continue }
-        cover_ends[pair.lower] = upper.end
-      }
-
-      faults.push(pair_fault(kind, lower, upper, spacing))
-    }
-  })
-}
-
-fn relation(nodes: [Node], lower: Size, upper: Size) -> Relation {
-  if lower < nodes[upper].overlay_start { return :overlaid }
-  if upper < nodes[lower].end { :descendant } else { :unrelated }
 }
 
 fn pair_fault(kind: Kind, lower: Node, upper: Node, spacing: Spacing) -> Fault {

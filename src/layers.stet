@@ -4,14 +4,17 @@
 // that has them both. The layers are searched from the inside out. Once one is finished, its nodes'
 // footprints are changed in place to how they look from outside it, where they can travel.
 
+part proofs/layers
+
 import masks
-import ./boxes { Bits, Block, Boxes, Edges, Row, lanes, lanes_between }
+import ./boxes { Bits, Block, Boxes, Edges, Row, clearance, lanes, lanes_between }
 import ./footprint { Footprint, Travel }
 import ./geometry { Length, Span, max_coordinate }
 import ./layout { Layer, Layout, Node, display }
-import ./rules
+import ./rules { PixelLimits }
 import ./screen { Role }
-import ./views { footprint_in, from_outside }
+import ./verdicts { Judge, Side, Verdict, deal_with, fault_between }
+import ./views { footprint_in, from_outside, meeting_layer }
 
 // A length in a lane.
 type Distance = i32 where 0 <= it <= 2 * max_coordinate
@@ -146,35 +149,232 @@ pub data Suspects { lower: Size, upper: Size }
 // `first_rival` on.
 type Run { start: Size, end: Size, first_rival: Size }
 
-// Passes each layer's suspects to `judge`, a batch at a time. A lower node's uppers come in order.
-pub fn Footprints.search(edit self, layers: [Layer], judge: fn(Footprints, Size, [Suspects])) {
-  // `finished` has the layers whose outer layers aren't, with the first to be drawn on top.
-  var finished = List<Size>(), runs = List<Run>(), suspects = List<Suspects>()
-  for index, layer in reverse layers {
-    runs.clear()
-    var start = layer.start
-    while finished.last() is some(last) and layers[last].outer == index {
-      decreases finished.size
+// Returns the pairs of nodes that are at fault. `shown` has the nodes' rectangles.
+pub fn search(layout: Layout, take shown: Boxes, limits: PixelLimits) -> List<Verdict> {
+  proved require layout.is_valid(), layout.has_shown_boxes(shown)
 
-      inner = layers[last]
-      finished.pop()
-      runs.push(Run { start, end: inner.start, first_rival: start })
-      runs.push(Run { start: inner.start, end: inner.end, first_rival: inner.end })
-      start = inner.end
+  claim verdicts.are_right(result, layout, limits)
+  claim every upper in 0..layout.nodes.size {
+    every lower in 0..upper { deal_with(result, layout, limits, lower, upper) }
+  }
+
+  var footprints = Footprints(layout, shown, limits.control_margin()), judge = Judge(layout)
+  var finished = List<Size>(), runs = List<Run>(), suspects = List<Suspects>()
+  for index, layer in reverse layout.layers {
+    invariant index == 0 or footprints.are_in(layout, index - 1)
+    invariant footprints.have_roles(layout, limits.control_margin())
+    invariant index == 0 or are_finished(finished, layout.layers, index, index)
+    invariant has_searched(judge, layout, limits, index - 1, 0)
+
+    split(layout, index, edit finished, edit runs)
+    for at, run in runs {
+      invariant has_searched(
+        judge,
+        layout,
+        limits,
+        index,
+        if at < runs.size { runs[at].start } else { layer.end },
+      )
+
+      footprints.search_run(layout, limits, index, run, edit suspects, edit judge)
     }
 
-    runs.push(Run { start, end: layer.end, first_rival: start })
-    for run in runs {
-      if run.first_rival == layer.end { continue }
-      for at in run.start / lanes..run.end.ceil_div(lanes) {
-        @find_suspects(at, run, layer.end, edit suspects)
-        if not suspects.is_empty() { judge(self, index, suspects) }
+    prove has_searched(judge, layout, limits, index - 1, 0)
+    if index != display {
+      prove every node in layer.start..layer.end {
+        footprint_in(layout, node, index).stays_in(layer.window())
+      } by {
+        views.stays_in_its_window(layout, node, index, index)
+      }
+
+      footprints.see_from_outside(layer)
+    }
+
+    finished.push(index)
+  }
+
+  judge.into_verdicts()
+}
+
+// Replaces `runs` with a layer's. `finished` has the layers whose outer layers aren't, with the
+// first to be drawn on top, and loses those that are in this one.
+inline fn split(layout: Layout, index: Size, edit finished: List<Size>, edit runs: List<Run>) {
+  proved require layout.is_valid(), index < layout.layers.size
+  proved require are_finished(finished, layout.layers, index + 1, index + 1)
+
+  claim are_finished(finished, layout.layers, index + 1, index)
+  claim runs.size > 0 and lead_up_to(runs, layout, index, layout.layers[index].end)
+
+  (layers, layer) = (layout.layers, layout.layers[index])
+  runs.clear()
+  var start = layer.start
+  spec var next = index + 1
+  while finished.last() is some(last) and layers[last].outer == index {
+    invariant index < next and are_finished(finished, layers, next, index + 1)
+    invariant lead_up_to(runs, layout, index, start) and layer.start <= start <= layer.end
+    invariant every other in index + 1..layers.size {
+      if other < next { layers[other].outer >= index }
+        and if layers[other].outer == index {
+          if other < next { layers[other].end <= start } else { start <= layers[other].start }
+        }
+    }
+
+    decreases finished.size
+
+    inner = layers[last]
+    prove every other in next..last { layers[other].outer > index }
+    proof {
+      own_run(layout, index, start, inner.start)
+      inner_run(layout, last)
+    }
+
+    finished.pop()
+    runs.push(Run { start, end: inner.start, first_rival: start })
+    runs.push(Run { start: inner.start, end: inner.end, first_rival: inner.end })
+    start = inner.end
+    spec next = last + 1
+  }
+
+  prove every other in finished { layers[other].outer < index }
+  proof own_run(layout, index, start, layer.end)
+  runs.push(Run { start, end: layer.end, first_rival: start })
+}
+
+// Has the judge hear a run's suspects, a block at a time. `suspects` is scratch space.
+inline fn Footprints.search_run(
+  self,
+  layout: Layout,
+  limits: PixelLimits,
+  layer: Size,
+  run: Run,
+  edit suspects: List<Suspects>,
+  edit judge: Judge,
+) {
+  proved require layout.is_valid(), layer < layout.layers.size, run.is_in(layout, layer)
+  proved require @are_in(layout, layer), @have_roles(layout, limits.control_margin())
+  proved require has_searched(judge, layout, limits, layer, run.start)
+
+  claim has_searched(judge, layout, limits, layer, run.end)
+
+  layer_end = layout.layers[layer].end
+  if run.first_rival == layer_end { return }
+  for at in run.start / lanes..run.end.ceil_div(lanes) {
+    invariant has_searched(judge, layout, limits, layer, min(max(at * lanes, run.start), run.end))
+
+    spec (start, end) = (max(at * lanes, run.start), min((at + 1) * lanes, run.end))
+    @find_suspects(at, run, layer_end, edit suspects)
+    prove every lower in start..end {
+      every upper in lower + 1..layout.nodes.size {
+        if meeting_layer(layout, lower, upper) == layer {
+          fault_between(layout, limits, lower, upper) is none or has_pair(suspects, lower, upper)
+        }
+      }
+    } by {
+      if meeting_layer(layout, lower, upper) == layer {
+        faults_are_near(self, layout, limits, lower, upper)
       }
     }
 
-    if index != display { @see_from_outside(layer) }
-    finished.push(index)
+    @bring(layout, limits, layer, suspects, edit judge, proof_only(start), proof_only(end))
   }
+}
+
+// The suspects have all the faults of this layer whose lower nodes are from `start` up to `end`.
+inline fn Footprints.bring(
+  self,
+  layout: Layout,
+  limits: PixelLimits,
+  layer: Size,
+  suspects: [Suspects],
+  edit judge: Judge,
+  start: ProofOnly<Size>,
+  end: ProofOnly<Size>,
+) {
+  proved require layout.is_valid(), @are_in(layout, layer), start <= end
+  proved require has_searched(judge, layout, limits, layer, start), are_in_order(suspects)
+  proved require every pair in suspects {
+    start <= pair.lower < end
+      and pair.lower < pair.upper < layout.nodes.size
+      and meeting_layer(layout, pair.lower, pair.upper) == layer
+  }
+
+  proved require every lower in start..end {
+    every upper in lower + 1..layout.nodes.size {
+      if meeting_layer(layout, lower, upper) == layer {
+        fault_between(layout, limits, lower, upper) is none or has_pair(suspects, lower, upper)
+      }
+    }
+  }
+
+  claim has_searched(judge, layout, limits, layer, end)
+
+  for at, pair in suspects {
+    invariant judge.is_right(layout, limits) and (old judge.verdicts).is_prefix_of(judge.verdicts)
+    invariant every new in old judge.verdicts.size..judge.verdicts.size {
+      has_pair(suspects[..at], judge.verdicts[new].lower, judge.verdicts[new].upper)
+    }
+
+    invariant every done in 0..at {
+      deal_with(judge.verdicts, layout, limits, suspects[done].lower, suspects[done].upper)
+    }
+
+    lower = Side { node: pair.lower, box: @of(pair.lower) }
+    upper = Side { node: pair.upper, box: @of(pair.upper) }
+    judge.hear(layout, limits, layer, lower, upper)
+  }
+}
+
+// Whether the lanes leave it open that two nodes are at fault.
+spec fn Footprints.are_near(self, lower: Int, upper: Int) -> Bool {
+  low = @details.get(lower / lanes) else return false
+  high = @details.get(upper / lanes) else return false
+  0 <= lower < upper
+    and has_bit(low.subjects, lower % lanes)
+    and clearance(@cores.box(lower), @cores.box(upper))
+      < min(low.margin[lower % lanes], high.margin[upper % lanes])
+    and high.margin[upper % lanes] <= @max_margin
+}
+
+spec fn has_pair(suspects: [Suspects], lower: Int, upper: Int) -> Bool {
+  any pair in suspects { pair.lower == lower and pair.upper == upper }
+}
+
+spec fn Suspects.is_before(self, lower: Int, upper: Int) -> Bool {
+  @upper < upper or (@upper == upper and @lower < lower)
+}
+
+spec fn are_in_order(suspects: [Suspects]) -> Bool {
+  every at, pair in suspects {
+    every earlier in 0..at { suspects[earlier].is_before(pair.lower, pair.upper) }
+  }
+}
+
+// The suspects are pairs of a node in both the block and the run with one of its rivals. They're in
+// order, and have every such pair that's near and comes before the given one.
+spec fn Footprints.has_listed(
+  self,
+  suspects: [Suspects],
+  at: Int,
+  run: Run,
+  layer_end: Int,
+  next_lower: Int,
+  next_upper: Int,
+) -> Bool {
+  (start, end) = (max(at * lanes, run.start), min((at + 1) * lanes, run.end))
+  are_in_order(suspects)
+    and (every pair in suspects {
+      start <= pair.lower < end
+        and max(pair.lower + 1, run.first_rival) <= pair.upper < layer_end
+        and pair.is_before(next_lower, next_upper)
+    })
+    and every lower in start..end {
+      every upper in run.first_rival..layer_end {
+        if (upper < next_upper or (upper == next_upper and lower < next_lower))
+            and @are_near(lower, upper) {
+          has_pair(suspects, lower, upper)
+        }
+      }
+    }
 }
 
 // Replaces `suspects` with the pairs whose lower nodes are in both a block and a run. Each rival
@@ -186,6 +386,12 @@ simd fn Footprints.find_suspects(
   layer_end: Size,
   edit suspects: List<Suspects>,
 ) {
+  require at < @details.size,
+    @details.size == @cores.blocks.size,
+    layer_end <= @details.size * lanes
+
+  claim @has_listed(suspects, at, run, layer_end, 0, layer_end)
+
   suspects.clear()
   first = at * lanes
   (block, margins) = (@cores.blocks[at], @details[at].margin)
@@ -193,21 +399,44 @@ simd fn Footprints.find_suspects(
   if subjects == 0 { return }
 
   hull = block.only(subjects).hull()
+  prove every lower in max(first, run.start)..min(first + lanes, run.end) {
+    every upper in 0..layer_end {
+      if @are_near(lower, upper) {
+        has_bit(subjects, lower - first)
+          and clearance(@cores.box(upper), hull) < @details[upper / lanes].margin[upper % lanes]
+      }
+    }
+  }
+
   start = max(run.first_rival, first + 1)
   for other_at in @cores.near_blocks(hull, @max_margin, start / lanes, layer_end.ceil_div(lanes)) {
     spec done = _rest.done
 
+    invariant _rest.is_for(@cores, hull, @max_margin, layer_end.ceil_div(lanes))
+    invariant @has_listed(suspects, at, run, layer_end, 0, done * lanes)
     decreases layer_end - done
 
     other_first = other_at * lanes
     (other, other_margins) = (@cores.blocks[other_at], @details[other_at].margin)
     from_hull = other.clearances(hull)
-    rivals = u64(masks.bitmask_x16(lane => from_hull[lane] < other_margins[lane]))
-    for rival in Bits(rivals & lanes_between(start - other_first, layer_end - other_first)) {
+    near_hull = u64(masks.bitmask_x16(lane => from_hull[lane] < other_margins[lane]))
+    rivals = near_hull & lanes_between(start - other_first, layer_end - other_first)
+    for rival in Bits(rivals) {
+      invariant _rest.mask == rivals and _rest.done <= lanes
+      invariant @has_listed(suspects, at, run, layer_end, 0, other_first + _rest.done)
+
       upper = other_first + rival
       gaps = block.clearances(other.edges(rival))
       near = u64(masks.bitmask_x16(lane => gaps[lane] < min(margins[lane], other_margins[rival])))
-      for lane in Bits(near & subjects & lanes_between(0, upper - first)) {
+      lowers = near & subjects & lanes_between(0, upper - first)
+      prove every lower in max(first, run.start)..min(first + lanes, run.end) {
+        not @are_near(lower, upper) or has_bit(lowers, lower - first)
+      }
+
+      for lane in Bits(lowers) {
+        invariant _rest.mask == lowers
+        invariant @has_listed(suspects, at, run, layer_end, first + _rest.done, upper)
+
         suspects.push(Suspects { lower: first + lane, upper })
       }
     }

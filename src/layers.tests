@@ -1,20 +1,15 @@
-import ./geometry { Rect }
+import ./geometry { Rect, Spacing }
 import ./helpers { box, phone, scroller }
 import ./screen { Element, Scroll }
 
-// Each node's footprint on the display, and the suspects of each layer.
-fn searched(element: Element) -> (List<Footprint>, List<(Size, Suspects)>) {
+// Each node's footprint on the display.
+fn on_display(element: Element) -> List<Footprint> {
   screen = phone([element])
   flat = layout.flatten(screen)
-  var all = Footprints(flat, flat.shown_boxes(), 16), found = List<(Size, Suspects)>()
-  all.search(flat.layers, (_, layer, suspects) => {
-    for pair in suspects { found.push((layer, pair)) }
-  })
-
-  (List.filled_by(flat.nodes.size, node => all.of(node)), found)
+  var all = Footprints(flat, flat.shown_boxes(), 16)
+  for layer in reverse flat.layers[1..] { all.see_from_outside(layer) }
+  List.filled_by(flat.nodes.size, node => all.of(node))
 }
-
-fn on_display(element: Element) -> List<Footprint> { searched(element).0 }
 
 const viewport = Rect(0, 100, 320, 200)
 
@@ -41,7 +36,11 @@ test "nested scrollers add up" {
 }
 
 test "the contents of a scroller are compared with each other there, and not outside it" {
-  texts = [box("a", :text, Rect(0, 100, 50, 20)), box("b", :text, Rect(40, 100, 50, 20))]
-  nested = scroller(viewport, Scroll {}, [scroller(viewport, Scroll {}, texts)])
-  expect searched(nested).1 == [(2, Suspects { lower: 0, upper: 1 })]
+  keys = [box("a", :control, Rect(0, 100, 50, 20)), box("b", :control, Rect(40, 100, 50, 20))]
+  screen = phone([
+    scroller(viewport, Scroll { down: 90 }, [scroller(viewport, Scroll { right: 90 }, keys)]),
+  ])
+  flat = layout.flatten(screen)
+  expect search(flat, flat.shown_boxes(), rules.in_pixels(rules.Limits {}, 160))
+    == [Verdict { lower: 0, upper: 1, kind: :crowded, spacing: Spacing { x: -10, y: -20 } }]
 }

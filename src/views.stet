@@ -1,7 +1,7 @@
 // How the nodes look from each layer, for claims to use.
 
 import ./footprint { Footprint }
-import ./layout { Layer, Layout }
+import ./layout { Layer, Layout, display }
 
 // Where a node can be in a layer: its shown part, taken out through each scroller inside that layer
 // that holds it, from the innermost on.
@@ -39,4 +39,17 @@ pub proof fn stays_in_its_window(layout: Layout, node: Int, holder: Int, layer: 
   if layout.layers.get(layer + 1) is some(inner) {
     stays_in_its_window(layout, node, if inner.has(node) { layer + 1 } else { holder }, layer + 1)
   }
+}
+
+// The innermost layer that has both nodes. Scrolling that one moves them together.
+pub spec fn meeting_layer(layout: Layout, lower: Int, upper: Int) -> Int {
+  opaque
+
+  claim 0 <= result < max(layout.layers.size, 1)
+  claim result == display or (layout.layers[result].has(lower) and layout.layers[result].has(upper))
+  claim every later in result + 1..layout.layers.size {
+    not (layout.layers[later].has(lower) and layout.layers[later].has(upper))
+  }
+
+  layout.layers.find_last_where(layer => layer.has(lower) and layer.has(upper)) else display
 }

@@ -1,0 +1,149 @@
+// Judges the pairs of nodes that the search finds, and keeps those that are at fault.
+
+import ./footprint { Footprint, best_spacing }
+import ./geometry { Spacing }
+import ./layout { Layout, Node }
+import ./reading
+import ./rules { Kind, Party, PixelLimits, Relation }
+import ./views { footprint_in, meeting_layer }
+
+// Two nodes that are at fault, and their spacing at the scroll position that's best for them.
+pub data Verdict { lower: Size, upper: Size, kind: Kind, spacing: Spacing }
+
+// The plain calculation for any two nodes.
+pub spec fn spacing_between(layout: Layout, lower: Int, upper: Int) -> Spacing {
+  require 0 <= lower < upper < layout.nodes.size
+
+  layer = meeting_layer(layout, lower, upper)
+  best_spacing(footprint_in(layout, lower, layer), footprint_in(layout, upper, layer))
+}
+
+pub spec fn fault_between(layout: Layout, limits: PixelLimits, lower: Int, upper: Int) -> Kind? {
+  opaque
+
+  if not 0 <= lower < upper < layout.nodes.size { return none }
+  layer = meeting_layer(layout, lower, upper)
+  (low, high) = (layout.nodes[lower], layout.nodes[upper])
+  (low_box, high_box) = (footprint_in(layout, lower, layer), footprint_in(layout, upper, layer))
+  kind = try rules.judge(
+    Party(low.element.role, low_box),
+    Party(high.element.role, high_box),
+    relation(low, lower, high, upper),
+    best_spacing(low_box, high_box),
+    limits,
+  )
+
+  if kind is :covered_text and not reading.is_hidden_for_good(layout.layers, low, high_box, layer) {
+    return none
+  }
+
+  kind
+}
+
+fn relation(low: Node, lower: Size, high: Node, upper: Size) -> Relation {
+  if lower < high.overlay_start { return :overlaid }
+  if upper < low.end { :descendant } else { :unrelated }
+}
+
+// Each verdict is the plain calculation's, and no pair has two.
+pub spec fn are_right(verdicts: [Verdict], layout: Layout, limits: PixelLimits) -> Bool {
+  every at, verdict in verdicts {
+    verdict.lower < verdict.upper < layout.nodes.size
+      and fault_between(layout, limits, verdict.lower, verdict.upper) == verdict.kind
+      and verdict.spacing == spacing_between(layout, verdict.lower, verdict.upper)
+      and every earlier in 0..at {
+        verdicts[earlier].lower != verdict.lower or verdicts[earlier].upper < verdict.upper
+      }
+  }
+}
+
+// If the pair is at fault, it has a verdict. A card that covers an amount is one fault, however
+// much is on the card, so a cover's verdict stands for those of its descendants.
+pub spec fn deal_with(
+  verdicts: [Verdict],
+  layout: Layout,
+  limits: PixelLimits,
+  lower: Int,
+  upper: Int,
+) -> Bool {
+  kind = fault_between(layout, limits, lower, upper) else return true
+  any verdict in verdicts {
+    verdict.lower == lower
+      and (verdict.upper == upper
+        or (not kind.is_wrong_tap() and verdict.upper < upper < cover_end(verdict, layout)))
+  }
+}
+
+spec fn cover_end(verdict: Verdict, layout: Layout) -> Int {
+  cover = layout.nodes.get(verdict.upper) else return 0
+  if verdict.kind.is_wrong_tap() { 0 } else { cover.end }
+}
+
+// `cover_ends` has the end of each node's latest cover.
+pub type Judge { pub readonly verdicts: List<Verdict> = [], cover_ends: List<Size> }
+
+pub spec fn Judge.is_right(self, layout: Layout, limits: PixelLimits) -> Bool {
+  are_right(@verdicts, layout, limits)
+    and @cover_ends.size == layout.nodes.size
+    and every lower, end in @cover_ends {
+      end == 0
+        or any verdict in @verdicts { verdict.lower == lower and cover_end(verdict, layout) == end }
+    }
+}
+
+pub fn Judge.new(layout: Layout) -> Judge {
+  claim result.verdicts.is_empty() and every limits: PixelLimits { result.is_right(layout, limits) }
+
+  Judge { cover_ends: List.filled(layout.nodes.size, 0) }
+}
+
+pub fn Judge.into_verdicts(take self) -> List<Verdict> { take @verdicts }
+
+// A node, with its footprint in the layer where it meets another.
+pub data Side { node: Size, box: Footprint }
+
+pub inline fn Judge.hear(
+  edit self,
+  layout: Layout,
+  limits: PixelLimits,
+  layer: Size,
+  lower: Side,
+  upper: Side,
+) {
+  proved require layout.is_valid(), @is_right(layout, limits)
+  proved require lower.node < upper.node < layout.nodes.size
+  proved require layer == meeting_layer(layout, lower.node, upper.node)
+  proved require lower.box == footprint_in(layout, lower.node, layer)
+  proved require upper.box == footprint_in(layout, upper.node, layer)
+  proved require every verdict in @verdicts {
+    verdict.lower != lower.node or verdict.upper < upper.node
+  }
+
+  claim @is_right(layout, limits) and deal_with(@verdicts, layout, limits, lower.node, upper.node)
+  claim (old @verdicts).is_prefix_of(@verdicts)
+  claim every at in old @verdicts.size..@verdicts.size {
+    @verdicts[at].lower == lower.node and @verdicts[at].upper == upper.node
+  }
+
+  (low, high) = (layout.nodes[lower.node], layout.nodes[upper.node])
+  spacing = best_spacing(lower.box, upper.box)
+  kind = rules.judge(
+    Party(low.element.role, lower.box),
+    Party(high.element.role, upper.box),
+    relation(low, lower.node, high, upper.node),
+    spacing,
+    limits,
+  ) else return
+  if kind is :covered_text
+      and not reading.hides_part_for_good(layout.layers, low, upper.box, layer) {
+    return
+  }
+
+  prove fault_between(layout, limits, lower.node, upper.node) == kind
+  if not kind.is_wrong_tap() {
+    if upper.node < @cover_ends[lower.node] { return }
+    @cover_ends[lower.node] = high.end
+  }
+
+  @verdicts.push(Verdict { lower: lower.node, upper: upper.node, kind, spacing })
+}
