@@ -1,24 +1,82 @@
 // Finds an id that's used twice, without copying any of them.
 
+pub spec fn are_distinct(ids: [Str]) -> Bool {
+  every later, id in ids {
+    every earlier in 0..later { ids[earlier] != id }
+  }
+}
+
 // Returns the first id that equals an earlier one.
 pub fn first_repeat(ids: [Str]) -> Str? {
+  claim if result is some(repeat) {
+    any index, id in ids {
+      id == repeat and ids[..index].has(id) and are_distinct(ids[..index])
+    }
+  } else {
+    are_distinct(ids)
+  }
+
   // A slot holds part of a hash, or 0. The table is kept sparse so that the first try usually finds
   // a free one.
   var slots = List.filled(1 << u64(4 * ids.size).bit_width(), u32(0))
   last = slots.size - 1
+  spec var places: [Int] = []
   for index, id in ids {
+    invariant slots.size == last + 1 and slots.count(slot => slot != 0) <= index
+    invariant are_distinct(ids[..index]) and places.size == index
+    invariant every done in 0..index { is_stored(slots, hash(ids[done]), places[done]) }
+
     code = hash(id)
-    tag = u32(code >> 32) | 1
-    var at = Int(code & u64(last))
+    tag = tag_of(code)
+    var at = home_of(code, last)
+    prove slots.has(0)
+    spec (home, free) = (at, slots.find(0) else 0)
     while slots[at] != 0 {
+      invariant 0 <= at <= last and steps(home, at, last) <= steps(home, free, last)
+      invariant every done in 0..index {
+        ids[done] != id or steps(home, at, last) <= steps(home, places[done], last)
+      }
+
+      invariant is_full_between(slots, home, at)
+      decreases steps(at, free, last)
+
       if slots[at] == tag and ids[..index].has(id) { return id }
-      at = (at + 1) & last
+      at = if at == last { 0 } else { at + 1 }
     }
 
     slots[at] = tag
+    spec places = places + [at]
   }
 
   none
+}
+
+inline fn tag_of(code: u64) -> u32 {
+  claim result != 0
+
+  u32(code >> 32) | 1
+}
+
+inline fn home_of(code: u64, last: Size) -> Size {
+  claim result <= last
+
+  Int(code & u64(last))
+}
+
+// A search goes from one slot to the next, and round from the last to the first.
+spec fn steps(from: Int, to: Int, last: Int) -> Int {
+  if from <= to { to - from } else { to - from + last + 1 }
+}
+
+spec fn is_full_between(slots: [u32], start: Int, end: Int) -> Bool {
+  every at, slot in slots {
+    slot != 0 or steps(start, at, slots.size - 1) >= steps(start, end, slots.size - 1)
+  }
+}
+
+// A search for this hash gets to its tag at `place`, before it meets a free slot.
+spec fn is_stored(slots: [u32], code: u64, place: Int) -> Bool {
+  slots.get(place) == tag_of(code) and is_full_between(slots, home_of(code, slots.size - 1), place)
 }
 
 // Each key has a byte that text never has, so no id can cancel one out and zero a product.
