@@ -3,10 +3,11 @@
 import ./geometry { Spacing }
 import ./ids
 import ./layers
-import ./layout { Node }
-import ./reach { Obstacle }
-import ./rules { Kind, Limits }
+import ./layout { Layout, Node }
+import ./reach { Obstacle, can_be_uncovered }
+import ./rules { Kind, Limits, PixelLimits }
 import ./screen { Screen }
+import ./verdicts { fault_between, spacing_between }
 
 // Overlaps and gaps are in pixels, at the scroll position that's best for the two boxes.
 pub type Evidence = overlap(Int, Int) | gap(Int) | obstacle(Obstacle)
@@ -20,15 +21,114 @@ DuplicateId is Shown {
   fn text(self) -> Text { "{@screen} on {@device} has two elements with the id {@id}" }
 }
 
+pub spec fn Fault.is_about(self, a: Str, b: Str) -> Bool {
+  @other is some(other) and ((@subject == a and other == b) or (@subject == b and other == a))
+}
+
+pub spec fn Fault.is_unreachable(self, id: Str) -> Bool {
+  @kind is :unreachable and @subject == id and @other is none and @evidence is :obstacle(_)
+}
+
+// The fault is the one between two nodes, with the plain calculation's pixels. A cover comes
+// second.
+pub spec fn Fault.is_between(
+  self,
+  layout: Layout,
+  limits: PixelLimits,
+  lower: Int,
+  upper: Int,
+) -> Bool {
+  if not 0 <= lower < upper < layout.nodes.size { return false }
+  (low, high) = (layout.nodes[lower].element, layout.nodes[upper].element)
+  spacing = spacing_between(layout, lower, upper)
+  fault_between(layout, limits, lower, upper) == @kind
+    and @is_about(low.id, high.id)
+    and (@kind.is_wrong_tap() or @subject == low.id)
+    and match @evidence {
+      :overlap(width, height) => spacing.overlaps() and width == -spacing.x and height == -spacing.y
+      :gap(pixels) => not spacing.overlaps() and pixels == spacing.gap()
+      :obstacle(_) => false
+    }
+}
+
+pub spec fn Fault.is_real(self, layout: Layout, limits: PixelLimits) -> Bool {
+  (any required in layout.required {
+    @is_unreachable(required.element.id) and not can_be_uncovered(layout, required)
+  })
+    or any upper in 0..layout.nodes.size {
+      any lower in 0..upper { @is_between(layout, limits, lower, upper) }
+    }
+}
+
+pub spec fn has_pair(
+  faults: [Fault],
+  layout: Layout,
+  limits: PixelLimits,
+  lower: Int,
+  upper: Int,
+) -> Bool {
+  any fault in faults { fault.is_between(layout, limits, lower, upper) }
+}
+
+// Each fault is real, and none is missed. But if a cover's ancestor is reported, it needn't be.
+pub spec fn are_faults_of(faults: [Fault], layout: Layout, limits: PixelLimits) -> Bool {
+  (every fault in faults { fault.is_real(layout, limits) })
+    and (every required in layout.required {
+      can_be_uncovered(layout, required)
+        or any fault in faults { fault.is_unreachable(required.element.id) }
+    })
+    and every upper in 0..layout.nodes.size {
+      every lower in 0..upper {
+        if fault_between(layout, limits, lower, upper) is some(kind) {
+          has_pair(faults, layout, limits, lower, upper)
+            or (not kind.is_wrong_tap() and any cover in 0..upper {
+              upper < layout.nodes[cover].end and has_pair(faults, layout, limits, lower, cover)
+            })
+        }
+      }
+    }
+}
+
 pub fn find(screen: Screen, limits: Limits) -> List<Fault> fails DuplicateId {
+  claim any flat: Layout {
+    flat.is_valid()
+      and flat.is_of(screen)
+      and succeeds == flat.outline.has_distinct_ids()
+      and if succeeds {
+        are_faults_of(result, flat, rules.in_pixels(limits, screen.device.density))
+      }
+  }
+
   flat = layout.flatten(screen)
+  proof distinct_ids(flat)
   if ids.first_repeat(flat.ids) is some(id) {
     fail DuplicateId { screen: screen.name, device: screen.device.name, id }
   }
 
+  faults_of(flat, rules.in_pixels(limits, screen.device.density))
+}
+
+proof fn distinct_ids(flat: Layout) {
+  require flat.lists_entries()
+
+  claim ids.are_distinct(flat.ids) == flat.outline.has_distinct_ids()
+}
+
+fn faults_of(flat: Layout, limits: PixelLimits) -> List<Fault> {
+  proved require flat.is_valid()
+
+  claim are_faults_of(result, flat, limits)
+
   shown = flat.shown_boxes()
+  stuck = reach.unreachable(flat, shown)
+  spec reasons = stuck
   var faults = List<Fault>()
-  for (index, obstacle) in reach.unreachable(flat, shown) {
+  for at, (index, obstacle) in take stuck {
+    invariant faults.size == at
+    invariant every done, fault in faults {
+      fault.is_unreachable(flat.required[reasons[done].0].element.id)
+    }
+
     faults.push(Fault {
       kind: :unreachable,
       subject: flat.required[index].element.id,
@@ -37,11 +137,25 @@ pub fn find(screen: Screen, limits: Limits) -> List<Fault> fails DuplicateId {
     })
   }
 
-  for verdict in layers.search(flat, shown, rules.in_pixels(limits, screen.device.density)) {
+  spec first = faults
+  found = layers.search(flat, shown, limits)
+  for at, verdict in found {
+    invariant faults.size == first.size + at and first.is_prefix_of(faults)
+    invariant every done in 0..at {
+      faults[first.size + done].is_between(flat, limits, found[done].lower, found[done].upper)
+    }
+
     (lower, upper) = (flat.nodes[verdict.lower], flat.nodes[verdict.upper])
     faults.push(pair_fault(verdict.kind, lower, upper, verdict.spacing))
   }
 
+  prove every at in first.size..faults.size {
+    verdict = found[at - first.size]
+    faults[at].is_between(flat, limits, verdict.lower, verdict.upper)
+  }
+
+  prove every verdict in found { has_pair(faults, flat, limits, verdict.lower, verdict.upper) }
+  prove every at, fault in first { identical(faults[at], fault) }
   faults
 }
 

@@ -2,8 +2,13 @@
 
 part of layout
 
-// The outline's entry for each node, layer and required element. The display's is `top`.
-pub spec data Sources { nodes: List<Int> = [], layers: List<Int> = [top], required: List<Int> = [] }
+// The outline's entry for each node, layer, required element and id. The display's is `top`.
+pub spec data Sources {
+  nodes: List<Int> = [],
+  layers: List<Int> = [top],
+  required: List<Int> = [],
+  ids: List<Int> = [],
+}
 
 // The layout is exactly that of the screen's tree.
 pub spec fn Layout.is_of(self, screen: Screen) -> Bool {
@@ -26,6 +31,8 @@ pub spec fn Layout.lists_entries(self) -> Bool {
   @sources.nodes.size == @nodes.size
     and @sources.layers.size == @layers.size
     and @sources.required.size == @required.size
+    and @sources.ids.size == @ids.size
+    and is_rising(@sources.ids)
     and is_rising(@sources.nodes)
     and is_rising(@sources.layers)
     and is_rising(@sources.required)
@@ -43,11 +50,17 @@ pub spec fn Layout.lists_entries(self) -> Bool {
     and (every index, entry in @sources.required {
       0 <= entry < entries.size and @required[index].stands_for(entries[entry])
     })
+    and (every index, entry in @sources.ids {
+      0 <= entry < entries.size
+        and entries[entry].is_named()
+        and @ids[index] == entries[entry].element.id
+    })
     and every index, entry in entries {
       (element, shows) = (entry.element, entry.shown() is not none)
       (not (element.role.is_drawn and shows) or @sources.nodes.has(index))
         and (not (element.scroll is not none and shows) or @sources.layers.has(index))
         and (not element.required or @sources.required.has(index))
+        and (not entry.is_named() or @sources.ids.has(index))
     }
 }
 

@@ -20,6 +20,9 @@ pub spec data Entry {
 // The part of the frame that some scroll position shows. The rest is clipped away.
 pub spec fn Entry.shown(self) -> Rect? { @element.frame.intersection(try @window) }
 
+// Whether a finding could name it.
+pub spec fn Entry.is_named(self) -> Bool { @element.role.is_drawn or @element.required }
+
 pub spec fn Entry.inner_window(self) -> Rect? {
   scroll = @element.scroll else return if @element.clips { @shown() } else { @window }
   viewport = try @shown()
@@ -92,6 +95,16 @@ pub spec fn Outline.is_in_order(self) -> Bool {
 
 pub spec fn Outline.has_child(self, parent: Int, position: Int) -> Bool {
   any entry in @entries { entry.parent == parent and entry.position == position }
+}
+
+// No two elements that a finding could name have the same id.
+pub spec fn Outline.has_distinct_ids(self) -> Bool {
+  every later, entry in @entries {
+    every earlier in 0..later {
+      other = @entries[earlier]
+      not (entry.is_named() and other.is_named() and entry.element.id == other.element.id)
+    }
+  }
 }
 
 // The entries are all the screen's elements, each once, from the bottom of the stack to the top.

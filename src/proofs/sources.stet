@@ -64,22 +64,15 @@ spec fn Layout.is_traced(self, stack: [Pending]) -> Bool {
 // The sources, with `entry` for whatever has just been added to the layout.
 spec fn Layout.sources_with(self, entry: Int) -> Sources {
   Sources {
-    nodes: if @nodes.size > @sources.nodes.size {
-      @sources.nodes + [entry]
-    } else {
-      @sources.nodes
-    },
-    layers: if @layers.size > @sources.layers.size {
-      @sources.layers + [entry]
-    } else {
-      @sources.layers
-    },
-    required: if @required.size > @sources.required.size {
-      @sources.required + [entry]
-    } else {
-      @sources.required
-    },
+    nodes: grown(@sources.nodes, @nodes.size, entry),
+    layers: grown(@sources.layers, @layers.size, entry),
+    required: grown(@sources.required, @required.size, entry),
+    ids: grown(@sources.ids, @ids.size, entry),
   }
+}
+
+spec fn grown(sources: [Int], size: Int, entry: Int) -> [Int] {
+  if size > sources.size { sources + [entry] } else { sources }
 }
 
 spec fn is_one_more(sources: [Int], before: [Int], entry: Int, is_added: Bool) -> Bool {
@@ -100,6 +93,10 @@ spec fn Layout.is_visited(self, before: Layout, siblings: Pending, children: Pen
     and is_one_more(@sources.nodes, before.sources.nodes, index, is_node)
     and is_one_more(@sources.layers, before.sources.layers, index, is_layer)
     and is_one_more(@sources.required, before.sources.required, index, is_required)
+    and is_one_more(@sources.ids, before.sources.ids, index, entry.is_named())
+    and @ids.size == before.ids.size + Int(entry.is_named())
+    and @ids[..before.ids.size] == before.ids
+    and (every id in @ids[before.ids.size..] { id == entry.element.id })
     and @nodes.size == before.nodes.size + Int(is_node)
     and @layers.size == before.layers.size + Int(is_layer)
     and @required.size == before.required.size + Int(is_required)
@@ -198,6 +195,7 @@ spec fn Layout.is_finished(self, before: Layout, siblings: Pending) -> Bool {
   (scope, end) = (siblings.origin.scope, @nodes.size)
   identical(@outline, before.outline)
     and identical(@sources, before.sources)
+    and @ids == before.ids
     and @nodes.size == before.nodes.size
     and @layers.size == before.layers.size
     and @required.size == before.required.size
