@@ -53,3 +53,14 @@ pub spec fn meeting_layer(layout: Layout, lower: Int, upper: Int) -> Int {
 
   layout.layers.find_last_where(layer => layer.has(lower) and layer.has(upper)) else display
 }
+
+// A node looks the same from two layers, if none of those between them has it.
+pub proof fn looks_the_same(layout: Layout, node: Int, outer: Int, inner: Int) {
+  require 0 <= node < layout.nodes.size, 0 <= outer <= inner < layout.layers.size
+  require every between in outer + 1..=inner { not layout.layers[between].has(node) }
+  decreases inner - outer
+
+  claim footprint_in(layout, node, outer) == footprint_in(layout, node, inner)
+
+  if outer < inner { looks_the_same(layout, node, outer + 1, inner) }
+}

@@ -91,3 +91,23 @@ proof fn crossing(
 
   claim after.can_succeed(layout, frame, layer.outer) == before.can_succeed(layout, frame, index)
 }
+
+// A required element that no scroller holds can't get out from under a node that none holds either.
+pub proof fn is_stuck_under(layout: Layout, required: Required, node: Int) {
+  require layout.is_valid(), required.end <= node < layout.nodes.size
+  require required.layer == display and layout.nodes[node].layer == display
+  require layout.nodes[node].shown.intersection(required.element.frame) is not none
+
+  claim not can_be_uncovered(layout, required)
+
+  rests_in_full(layout, node, display)
+}
+
+proof fn rests_in_full(layout: Layout, node: Int, layer: Int) {
+  require layout.is_valid(), 0 <= node < layout.nodes.size, layout.nodes[node].layer <= layer
+  decreases layout.layers.size - layer
+
+  claim at_rest(layout, node, layer) == layout.nodes[node].shown
+
+  if layer + 1 < layout.layers.size { rests_in_full(layout, node, layer + 1) }
+}

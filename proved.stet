@@ -1,0 +1,206 @@
+// The promises about one capture, in terms of its tree. `faults.find` claims that its answer makes
+// a right `Audit`, and `findings.audit` that the findings have just those faults.
+
+import ./src/faults { Fault, are_faults_of }
+import ./src/geometry { Rect, spacing }
+import ./src/layout { Layout, display }
+import ./src/outline { Outline, top }
+import ./src/reach
+import ./src/rules { PixelLimits }
+import ./src/verdicts { fault_between }
+import ./src/views { footprint_in, meeting_layer }
+
+pub spec data Audit { layout: Layout, limits: PixelLimits, faults: List<Fault> }
+
+pub spec fn Audit.is_right(self) -> Bool {
+  @layout.is_valid()
+    and @layout.is_of(@layout.outline.screen)
+    and @layout.outline.has_distinct_ids()
+    and are_faults_of(@faults, @layout, @limits)
+}
+
+// A child that lies inside its parent is never reported against it, however either of them is
+// clipped or scrolled. Nor is any child of a parent that clips or scrolls.
+pub proof fn a_child_inside_its_parent_is_no_fault(audit: Audit, entry: Int) {
+  spec entries = audit.layout.outline.entries
+
+  require audit.is_right(), 0 <= entry < entries.size, entries[entry].parent != top
+
+  spec child = entries[entry].element
+  spec parent = entries[entries[entry].parent].element
+
+  require child.role.is_drawn and parent.role.is_drawn
+  require parent.frame.contains(child.frame) or parent.clips or parent.scroll is not none
+
+  claim every fault in audit.faults { not fault.is_about(parent.id, child.id) }
+
+  layout = audit.layout
+  prove every upper in 0..layout.nodes.size {
+    every lower in 0..upper {
+      if layout.sources.nodes[upper] == entry
+          and layout.sources.nodes[lower] == entries[entry].parent {
+        fault_between(layout, audit.limits, lower, upper) is none
+      }
+    }
+  } by {
+    child_is_inside(layout, audit.limits, lower, upper)
+  }
+}
+
+proof fn child_is_inside(layout: Layout, limits: PixelLimits, lower: Int, upper: Int) {
+  require layout.is_valid(),
+    layout.is_of(layout.outline.screen),
+    0 <= lower < upper < layout.nodes.size
+
+  spec parent = layout.nodes[lower]
+  spec child = layout.nodes[upper]
+
+  require layout.outline.entries[layout.sources.nodes[upper]].parent == layout.sources.nodes[lower]
+  require parent.element.frame.contains(child.element.frame)
+    or parent.element.clips
+    or parent.element.scroll is not none
+
+  claim fault_between(layout, limits, lower, upper) is none
+
+  prove upper < parent.end
+  prove if parent.element.scroll is none {
+    child.layer == parent.layer and parent.shown.contains(child.shown)
+  } else {
+    child.layer > display
+      and layout.layers[child.layer].outer == parent.layer
+      and layout.layers[child.layer].viewport == parent.shown
+  }
+
+  prove meeting_layer(layout, lower, upper) == parent.layer
+  views.looks_the_same(layout, lower, parent.layer, layout.layers.size - 1)
+  views.looks_the_same(layout, upper, child.layer, layout.layers.size - 1)
+  if parent.element.scroll is not none {
+    views.looks_the_same(layout, upper, parent.layer, child.layer - 1)
+  }
+
+  prove footprint_in(layout, upper, parent.layer).stays_in(parent.shown)
+}
+
+// An element that's all clipped away never covers, is covered by or crowds anything.
+pub proof fn a_clipped_away_element_is_in_no_pair(audit: Audit, entry: Int) {
+  spec entries = audit.layout.outline.entries
+
+  require audit.is_right(), 0 <= entry < entries.size
+  require entries[entry].is_named() and entries[entry].shown() is none
+
+  spec id = entries[entry].element.id
+
+  claim every fault in audit.faults {
+    if fault.other is some(other) { fault.subject != id and other != id }
+  }
+}
+
+// Two elements that scroll together, or not at all, are measured by just the parts that show.
+pub proof fn only_the_shown_parts_are_measured(layout: Layout, lower: Int, upper: Int) {
+  require layout.is_valid(), 0 <= lower < upper < layout.nodes.size
+  require layout.nodes[lower].layer == layout.nodes[upper].layer
+
+  claim verdicts.spacing_between(layout, lower, upper)
+    == spacing(layout.nodes[lower].shown, layout.nodes[upper].shown)
+
+  layer = layout.nodes[lower].layer
+  prove meeting_layer(layout, lower, upper) == layer
+  views.looks_the_same(layout, lower, layer, layout.layers.size - 1)
+  views.looks_the_same(layout, upper, layer, layout.layers.size - 1)
+}
+
+spec fn is_fixed(outline: Outline, entry: Int) -> Bool {
+  every index, other in outline.entries {
+    not outline.holds(index, entry) or other.element.scroll is none
+  }
+}
+
+// Where nothing scrolls, an element's window has just the pixels that are on the display and in
+// each ancestor that clips.
+pub proof fn clipping_keeps_the_pixels_in_every_clip(outline: Outline, entry: Int, x: Int, y: Int) {
+  require outline.is_in_order(), 0 <= entry < outline.entries.size, is_fixed(outline, entry)
+  decreases entry
+
+  spec device = outline.screen.device
+
+  claim (outline.entries[entry].window is some(window) and window.has(x, y))
+    == (0 <= x < device.width and 0 <= y < device.height and every index, other in outline.entries {
+      if outline.holds(index, entry) and other.element.clips { other.element.frame.has(x, y) }
+    })
+
+  parent = outline.entries[entry].parent
+  if parent != top {
+    clipping_keeps_the_pixels_in_every_clip(outline, parent, x, y)
+  }
+}
+
+// Two elements that no scroller holds both show this pixel, and the upper is drawn over the lower
+// without being part of it.
+spec fn hides_pixel(outline: Outline, lower: Int, upper: Int, x: Int, y: Int) -> Bool {
+  0 <= lower < upper < outline.entries.size
+    and is_fixed(outline, lower)
+    and is_fixed(outline, upper)
+    and not outline.holds(lower, upper)
+    and outline.entries[upper].element.role.is_drawn
+    and [lower, upper].all(
+      entry => outline.entries[entry].shown() is some(shown) and shown.has(x, y)
+    )
+}
+
+// Where nothing scrolls, one hidden pixel of a required element is enough to have it reported.
+pub proof fn a_hidden_required_pixel_is_reported(
+  audit: Audit,
+  entry: Int,
+  cover: Int,
+  x: Int,
+  y: Int,
+) {
+  require audit.is_right(), hides_pixel(audit.layout.outline, entry, cover, x, y)
+
+  spec element = audit.layout.outline.entries[entry].element
+
+  require element.required
+
+  claim any fault in audit.faults { fault.is_unreachable(element.id) }
+
+  layout = audit.layout
+  required = layout.required[layout.sources.required.find(entry) else 0]
+  node = layout.sources.nodes.find(cover) else 0
+  prove required.layer == display and layout.nodes[node].layer == display and required.end <= node
+  reach.is_stuck_under(layout, required, node)
+}
+
+// So is one hidden pixel of an amount, unless a dialog or a menu is meant to cover it.
+pub proof fn a_hidden_amount_pixel_is_reported(
+  audit: Audit,
+  entry: Int,
+  cover: Int,
+  x: Int,
+  y: Int,
+) {
+  spec outline = audit.layout.outline
+
+  require audit.is_right(), hides_pixel(outline, entry, cover, x, y)
+  require outline.entries[entry].element.role is :amount
+  require every holder in outline.lineage(cover) {
+    holder <= entry or not outline.is_overlay(holder)
+  }
+
+  claim any fault in audit.faults {
+    fault.kind is :covered_amount and fault.subject == outline.entries[entry].element.id
+  }
+
+  layout = audit.layout
+  (lower, upper) =
+    (layout.sources.nodes.find(entry) else 0, layout.sources.nodes.find(cover) else 0)
+  prove lower < upper < layout.nodes.size
+    and layout.sources.nodes[lower] == entry
+    and layout.sources.nodes[upper] == cover
+  prove layout.nodes[lower].layer == display and layout.nodes[upper].layer == display
+  prove layout.nodes[upper].overlay_start <= lower and layout.nodes[lower].end <= upper
+  only_the_shown_parts_are_measured(layout, lower, upper)
+  prove fault_between(layout, audit.limits, lower, upper) == :covered_amount
+  prove every other in 0..layout.nodes.size {
+    if fault_between(layout, audit.limits, lower, other) is some(kind) { kind is :covered_amount }
+  }
+}
