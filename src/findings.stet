@@ -70,9 +70,15 @@ fn screen_findings(captures: [Capture]) -> List<Finding> {
 
   var findings = List<Finding>()
   for (kind, subject, other), found in take groups {
-    var sightings = found
-    sightings.sort_with((a, b) => a.comes_before(b))
-    findings.push(Finding { screen: captures[0].screen.name, kind, subject, other, sightings })
+    var sorted = found
+    sightings.sort(edit sorted)
+    findings.push(Finding {
+      screen: captures[0].screen.name,
+      kind,
+      subject,
+      other,
+      sightings: sorted,
+    })
   }
 
   findings.sort_by(finding => (finding.subject[..], finding.other else ""))
