@@ -5,6 +5,7 @@ pub module
 import ./src/faults
 import ./src/findings
 import ./src/geometry
+import ./src/grouping
 import ./src/pairs
 import ./src/reach
 import ./src/rules
@@ -37,6 +38,25 @@ pub type DuplicateId = faults.DuplicateId
 // Audits each capture of each screen. Captures with the same name are the same screen, and share
 // their findings. The most serious kinds come first.
 pub fn audit(screens: [Screen], limits: Limits = Limits {}) -> List<Finding> fails DuplicateId {
+  // The findings have each fault of each capture and nothing else. proved.stet draws the promises
+  // about children, clipping and required elements from that.
+  claim if succeeds {
+    any captures: List<grouping.Capture> {
+      findings.are_captures_of(captures, screens, limits)
+        and grouping.are_findings_of(result, captures)
+    }
+  } else {
+    any capture in screens { faults.repeats_an_id(capture) }
+  }
+
+  claim if succeeds {
+    every finding in result {
+      every sighting in finding.sightings {
+        sightings.is_no_larger(finding.smallest().device, sighting.device)
+      }
+    }
+  }
+
   findings.audit(screens, limits)
 }
 

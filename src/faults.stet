@@ -89,15 +89,25 @@ pub spec fn are_faults_of(faults: [Fault], layout: Layout, limits: PixelLimits) 
     }
 }
 
-pub fn find(screen: Screen, limits: Limits) -> List<Fault> fails DuplicateId {
-  claim any flat: Layout {
+pub spec fn is_audit_of(faults: [Fault], screen: Screen, limits: Limits) -> Bool {
+  opaque
+
+  any flat: Layout {
     flat.is_valid()
       and flat.is_of(screen)
-      and succeeds == flat.outline.has_distinct_ids()
-      and if succeeds {
-        are_faults_of(result, flat, rules.in_pixels(limits, screen.device.density))
-      }
+      and flat.outline.has_distinct_ids()
+      and are_faults_of(faults, flat, rules.in_pixels(limits, screen.device.density))
   }
+}
+
+pub spec fn repeats_an_id(screen: Screen) -> Bool {
+  opaque
+
+  any flat: Layout { flat.is_of(screen) and not flat.outline.has_distinct_ids() }
+}
+
+pub fn find(screen: Screen, limits: Limits) -> List<Fault> fails DuplicateId {
+  claim if succeeds { is_audit_of(result, screen, limits) } else { repeats_an_id(screen) }
 
   flat = layout.flatten(screen)
   proof distinct_ids(flat)

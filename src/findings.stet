@@ -1,7 +1,8 @@
-// Groups the faults from all the devices and text sizes.
+// Audits a test run's captures, and words the findings.
 
 import parallel
-import ./faults { DuplicateId, Evidence, Fault }
+import ./faults { DuplicateId, Evidence, Fault, is_audit_of, repeats_an_id }
+import ./grouping { Capture }
 import ./rules { Kind, Limits }
 import ./screen { Screen }
 import ./sightings { Sighting, size_beside }
@@ -19,21 +20,29 @@ pub data Finding {
 // The smallest device that shows the problem, at the smallest text size that does so there.
 pub fn Finding.smallest(self) -> read Sighting { @sightings[0] }
 
-data Capture { screen: read Screen, faults: List<Fault> }
 type Outcome = checked(List<Fault>) | refused(DuplicateId)
 
 pub fn audit(screens: [Screen], limits: Limits) -> List<Finding> fails DuplicateId {
-  outcomes = parallel.map(screens, screen => {
-    Outcome.checked(faults.find(screen, limits)) catch e { :refused(e) }
-  })
+  claim if succeeds {
+    any captures: List<Capture> {
+      are_captures_of(captures, screens, limits) and grouping.are_findings_of(result, captures)
+    }
+  } else {
+    any screen in screens { repeats_an_id(screen) }
+  }
 
-  var by_name = Map<Str, List<Capture>>(), refusal: (Size, DuplicateId)? = none
+  outcomes = parallel.map(screens, screen => check(screen, limits))
+  var captures = List<Capture>(), refusal: (Size, DuplicateId)? = none
+  captures.reserve(screens.size)
   for index, outcome in take outcomes {
+    invariant if refusal is some((other, _)) {
+      other < index and repeats_an_id(screens[other])
+    } else {
+      are_captures_of(captures, screens[..index], limits)
+    }
+
     match take outcome {
-      :checked(found) => if not found.is_empty() {
-        by_name.get_or_insert(screens[index].name, [])
-          .push(Capture { screen: screens[index], faults: found })
-      }
+      :checked(found) => captures.push(Capture { screen: screens[index], faults: found })
       :refused(duplicate) => if refusal is not some((other, earlier))
           or is_named_first(screens[index], duplicate, screens[other], earlier) {
         refusal = (index, duplicate)
@@ -42,47 +51,24 @@ pub fn audit(screens: [Screen], limits: Limits) -> List<Finding> fails Duplicate
   }
 
   if refusal is some((_, duplicate)) { fail duplicate }
-
-  var groups = List<List<Capture>>(), findings = List<Finding>()
-  for _, captures in take by_name { groups.push(captures) }
-  groups.sort_by(captures => captures[0].screen.name[..])
-  for found in take parallel.map(groups, screen_findings) { findings.append(found) }
-  findings.sort_by_int(finding => Int(finding.kind))
-  findings
+  grouping.group(captures)
 }
 
-// Groups the faults of one screen's captures, and sorts them by their ids.
-fn screen_findings(captures: [Capture]) -> List<Finding> {
-  var groups = Map<(Kind, Str, Str?), List<Sighting>>()
-  for capture in captures {
-    screen = capture.screen
-    for fault in capture.faults {
-      sighting = Sighting {
-        device: screen.device,
-        text_percent: screen.text_percent,
-        evidence: fault.evidence,
-      }
+// Each screen has a capture, with just its faults.
+pub spec fn are_captures_of(captures: [Capture], screens: [Screen], limits: Limits) -> Bool {
+  captures.size == screens.size and every index, capture in captures {
+    identical(capture.screen, screens[index])
+      and is_audit_of(capture.faults, screens[index], limits)
+  }
+}
 
-      groups.get_or_insert((fault.kind, fault.subject[..], fault.other.map(id => id[..])), [])
-        .push(sighting)
-    }
+fn check(screen: Screen, limits: Limits) -> Outcome {
+  claim match result {
+    :checked(found) => is_audit_of(found, screen, limits)
+    :refused(_) => repeats_an_id(screen)
   }
 
-  var findings = List<Finding>()
-  for (kind, subject, other), found in take groups {
-    var sorted = found
-    sightings.sort(edit sorted)
-    findings.push(Finding {
-      screen: captures[0].screen.name,
-      kind,
-      subject,
-      other,
-      sightings: sorted,
-    })
-  }
-
-  findings.sort_by(finding => (finding.subject[..], finding.other else ""))
-  findings
+  Outcome.checked(faults.find(screen, limits)) catch e { :refused(e) }
 }
 
 // Of several captures that repeat an id, the smallest is named. The names break any tie.
