@@ -2,6 +2,9 @@
 
 pub module
 
+must only panic explicitly
+must terminate
+
 import ./src/faults
 import ./src/findings
 import ./src/geometry

@@ -312,13 +312,15 @@ pub simd fn Boxes.find_overlapping(
 
   found.clear()
   for at in @near_blocks(box, -1, start / lanes, end.ceil_div(lanes)) {
-    spec reached = _rest.done * lanes
+    spec done = _rest.done
 
     invariant _rest.is_for(self, box, -1, end.ceil_div(lanes))
     invariant every index in found { start <= index < end and clearance(@box(index), box) < 0 }
-    invariant every index in start..min(reached, end) {
+    invariant every index in start..min(done * lanes, end) {
       clearance(@box(index), box) >= 0 or found.has(index)
     }
+
+    decreases end - done
 
     first = at * lanes
     overlapping = @blocks[at].near_lanes(box, -1) & lanes_between(start - first, end - first)

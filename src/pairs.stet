@@ -313,29 +313,32 @@ inline fn Sheet.list(
       == (has_bit(extent.used, column) and are_close(rects, max_gap, first, @seconds[column]))
   }
 
+  spec var listed = 0
   for column in Bits(close) {
     spec done = _rest.done
 
     invariant _rest.mask == close and (done == 0 or has_bit(close, done - 1))
-    invariant is_listed_up_to(
-      pairs,
-      rects,
-      max_gap,
-      first,
-      if done == 0 { 0 } else { @seconds[done - 1] + 1 },
-    )
+    invariant listed == if done == 0 { 0 } else { @seconds[done - 1] + 1 }
+    invariant is_listed_up_to(pairs, rects, max_gap, first, listed)
+
+    measured = Spacing { x: @x[line][column], y: @y[line][column] }
+    pair = Pair { first, second: @seconds[column], spacing: measured }
 
     // The columns that were skipped have no close box.
-    prove every second in (if done == 0 { 0 } else { @seconds[done - 1] + 1 })..@seconds[column] {
-      not are_close(rects, max_gap, first, second)
-    }
-
-    pairs.push(Pair {
-      first,
-      second: @seconds[column],
-      spacing: Spacing { x: @x[line][column], y: @y[line][column] },
-    })
+    prove every second in listed..pair.second { not are_close(rects, max_gap, first, second) }
+    proof one_more(pairs, rects, max_gap, listed, pair)
+    spec listed = pair.second + 1
+    pairs.push(pair)
   }
+}
+
+proof fn one_more(pairs: [Pair], rects: [Rect], max_gap: Int, listed: Int, pair: Pair) {
+  require is_listed_up_to(pairs, rects, max_gap, pair.first, listed), listed <= pair.second
+  require every second in listed..pair.second { not are_close(rects, max_gap, pair.first, second) }
+  require are_close(rects, max_gap, pair.first, pair.second)
+  require pair.spacing == spacing(rects[pair.first], rects[pair.second])
+
+  claim is_listed_up_to(pairs + [pair], rects, max_gap, pair.first, pair.second + 1)
 }
 
 // Lists a box's pairs with the boxes of the blocks from `start` on.
@@ -365,12 +368,16 @@ inline fn list_overflow(
     if measures.close == 0 { continue }
 
     close = measures.close & lanes_between(0, rects.size - at * lanes)
+    spec var listed = at * lanes
     for lane in Bits(close) {
-      invariant _rest.mask == close and _rest.done <= lanes
-      invariant is_listed_up_to(pairs, rects, max_gap, first, at * lanes + _rest.done)
+      invariant _rest.mask == close and _rest.done <= lanes and listed == at * lanes + _rest.done
+      invariant is_listed_up_to(pairs, rects, max_gap, first, listed)
 
       measured = Spacing { x: measures.x[lane], y: measures.y[lane] }
-      pairs.push(Pair { first, second: at * lanes + lane, spacing: measured })
+      pair = Pair { first, second: at * lanes + lane, spacing: measured }
+      proof one_more(pairs, rects, max_gap, listed, pair)
+      spec listed = pair.second + 1
+      pairs.push(pair)
     }
   }
 }

@@ -194,7 +194,7 @@ inline fn Attempt.cross(
   (layer, frame) = (layout.layers[index], layout.required[@required].element.frame)
   @avoid_covers(frame, resting, layer.end, edit covers, proof_only(layout), proof_only(index))
   if index == display {
-    prove every place in @places { has_place(@places, place.x.start, place.y.start) }
+    prove @places.is_empty() or has_place(@places, @places[0].x.start, @places[0].y.start)
     if not @places.is_empty() { return none }
     return :covered_by(@culprits.map(node => layout.nodes[node].element.id))
   }
