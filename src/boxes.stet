@@ -245,9 +245,9 @@ pub type NearBlocks {
   box: Edges,
   max_gap: i32,
   start: Size,
-  end: Size,
-  next_group: Size,
-  near: u64,
+  pub readonly end: Size,
+  pub readonly next_group: Size,
+  pub readonly near: u64,
   pub readonly done: ProofOnly<Size>,
 }
   claim @end <= @boxes.blocks.size and @start <= @done
@@ -311,16 +311,17 @@ pub simd fn Boxes.find_overlapping(
   claim every index in start..end { clearance(@box(index), box) >= 0 or found.has(index) }
 
   found.clear()
-  for at in @near_blocks(box, -1, start / lanes, end.ceil_div(lanes)) {
-    spec done = _rest.done
+  var blocks = @near_blocks(box, -1, start / lanes, end.ceil_div(lanes))
+  while blocks.next() is some(at) {
+    spec done = blocks.done
 
-    invariant _rest.is_for(self, box, -1, end.ceil_div(lanes))
+    invariant blocks.is_for(self, box, -1, end.ceil_div(lanes))
     invariant every index in found { start <= index < end and clearance(@box(index), box) < 0 }
     invariant every index in start..min(done * lanes, end) {
       clearance(@box(index), box) >= 0 or found.has(index)
     }
 
-    decreases end - done
+    decreases (max(blocks.end - blocks.next_group, 0), blocks.near)
 
     first = at * lanes
     overlapping = @blocks[at].near_lanes(box, -1) & lanes_between(start - first, end - first)

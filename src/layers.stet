@@ -138,8 +138,8 @@ pub fn Footprints.of(self, node: Size) -> Footprint {
   }
 }
 
-inline fn travel(max_start: Int, min_end: Int, size: Int) -> Travel {
-  Travel { min_start: min_end - size, max_start, size }
+inline fn travel(max_start: boxes.Edge, min_end: boxes.Edge, size: Distance) -> Travel {
+  Travel { min_start: Int(min_end) - Int(size), max_start, size }
 }
 
 // Two nodes that may be at fault.
@@ -409,12 +409,13 @@ simd fn Footprints.find_suspects(
   }
 
   start = max(run.first_rival, first + 1)
-  for other_at in @cores.near_blocks(hull, @max_margin, start / lanes, layer_end.ceil_div(lanes)) {
-    spec done = _rest.done
+  var blocks = @cores.near_blocks(hull, @max_margin, start / lanes, layer_end.ceil_div(lanes))
+  while blocks.next() is some(other_at) {
+    spec done = blocks.done
 
-    invariant _rest.is_for(@cores, hull, @max_margin, layer_end.ceil_div(lanes))
+    invariant blocks.is_for(@cores, hull, @max_margin, layer_end.ceil_div(lanes))
     invariant @has_listed(suspects, at, run, layer_end, 0, done * lanes)
-    decreases layer_end - done
+    decreases (max(blocks.end - blocks.next_group, 0), blocks.near)
 
     other_first = other_at * lanes
     (other, other_margins) = (@cores.blocks[other_at], @details[other_at].margin)

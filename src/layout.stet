@@ -345,7 +345,7 @@ fn push_by_z(edit stack: List<Pending>, take siblings: Pending) {
   }
 
   spec unsorted = stack[first..]
-  stack[first..].sort_with((a, b) => a.elements[0].z > b.elements[0].z)
+  stack[first..].sort_with((a, b) => a.lowest_z() > b.lowest_z())
   spec sorted = stack[first..]
   prove every pending in sorted {
     0 <= pending.origin.first < count and identical(pending, siblings.only(pending.origin.first))
@@ -362,6 +362,9 @@ fn push_by_z(edit stack: List<Pending>, take siblings: Pending) {
       and any pending in sorted { pending.origin.first == position }
   }
 }
+
+// The siblings are in order, so the first is the lowest.
+fn Pending.lowest_z(self) -> Int { @elements.first()?.z else Int.max_value() }
 
 // Notes an element that's required or scrolls, and returns the scope of its children. `start` is
 // where its nodes start, including its own.

@@ -224,10 +224,11 @@ inline fn Sheet.fill(edit self, all: Boxes, rects: [Rect], at: Size, max_gap: i3
   (block, hull) = (all.blocks[at], all.hull(at))
   var extent = Extent { overflow_start: at }, filled = 0
   @close = [0; lanes]
-  for other_at in all.near_blocks(hull, max_gap, at, all.blocks.size) {
-    spec done = _rest.done
+  var blocks = all.near_blocks(hull, max_gap, at, all.blocks.size)
+  while blocks.next() is some(other_at) {
+    spec done = blocks.done
 
-    invariant _rest.is_for(all, hull, max_gap, all.blocks.size)
+    invariant blocks.is_for(all, hull, max_gap, all.blocks.size)
     invariant 0 <= filled <= sheet_blocks and at <= extent.overflow_start <= done
     invariant (filled == 0) == (extent.overflow_start == at)
     invariant filled == sheet_blocks or extent.overflow_start == done
@@ -238,7 +239,7 @@ inline fn Sheet.fill(edit self, all: Boxes, rects: [Rect], at: Size, max_gap: i3
 
     invariant @is_right(extent, all, rects.size, max_gap, at)
     invariant @is_full(extent, rects, max_gap, at, done)
-    decreases all.blocks.size - done
+    decreases (max(blocks.end - blocks.next_group, 0), blocks.near)
 
     // The block is near itself, so it comes first. Those that were skipped have no close box.
     prove clearance(all.box(at * lanes), hull) <= 0
@@ -356,12 +357,13 @@ inline fn list_overflow(
   claim is_listed_up_to(pairs, rects, max_gap, first + 1, 0)
 
   box = all.blocks[first / lanes].edges(first % lanes)
-  for at in all.near_blocks(box, max_gap, start, all.blocks.size) {
-    spec done = _rest.done
+  var blocks = all.near_blocks(box, max_gap, start, all.blocks.size)
+  while blocks.next() is some(at) {
+    spec done = blocks.done
 
-    invariant _rest.is_for(all, box, max_gap, all.blocks.size) and start <= done
+    invariant blocks.is_for(all, box, max_gap, all.blocks.size) and start <= done
     invariant is_listed_up_to(pairs, rects, max_gap, first, done * lanes)
-    decreases all.blocks.size - done
+    decreases (max(blocks.end - blocks.next_group, 0), blocks.near)
 
     prove is_listed_up_to(pairs, rects, max_gap, first, at * lanes)
     measures = measure(box, all.blocks[at], max_gap)
