@@ -45,6 +45,12 @@ pub data Rect { x: Span, y: Span }
 pub fn Rect.new(left: Coordinate, top: Coordinate, width: Length, height: Length) -> Rect {
   require left + width <= max_coordinate, top + height <= max_coordinate
 
+  claim every x: Int {
+    every y: Int {
+      result.has(x, y) == (left <= x < left + width and top <= y < top + height)
+    }
+  }
+
   Rect { x: Span { start: left, end: left + width }, y: Span { start: top, end: top + height } }
 }
 
@@ -87,7 +93,10 @@ pub fn Spacing.gap(self) -> Int { max(0, Int(max(@x, @y))) }
 pub fn spacing(a: Rect, b: Rect) -> Spacing {
   claim result.overlaps() == (a.intersection(b) is not none)
   claim if a.intersection(b) is some(both) {
-    result.x == -both.x.size() and result.y == -both.y.size()
+    (width, height) = (both.x.end - both.x.start, both.y.end - both.y.start)
+    result.x == -width and result.y == -height and result.overlap_area() == width * height
+  } else {
+    result.overlap_area() == 0
   }
 
   Spacing { x: span_spacing(a.x, b.x), y: span_spacing(a.y, b.y) }

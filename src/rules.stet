@@ -79,6 +79,19 @@ pub fn judge(
     }
   }
 
+  // Two other controls are crowded if they overlap, or if one is small and they're too near.
+  claim if relation is :unrelated and lower.role is :control and upper.role is :control {
+    least = min(min(lower.width, lower.height), min(upper.width, upper.height))
+    (result == :crowded)
+      == (spacing.overlaps() or (least < limits.min_target and spacing.gap() < limits.min_gap))
+  }
+
+  // Only two controls can invite a wrong tap.
+  claim if result is some(kind) {
+    kind is not :unreachable
+      and kind.is_wrong_tap() == (lower.role.is_control and upper.role.is_control)
+  }
+
   // The search doesn't have to find any other pairs.
   claim if result is not none { needs_room(lower.role) }
   claim if result is not none and not spacing.overlaps() {

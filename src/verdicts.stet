@@ -45,6 +45,20 @@ fn relation(low: Node, lower: Size, high: Node, upper: Size) -> Relation {
   if upper < low.end { :descendant } else { :unrelated }
 }
 
+// The relation that's worked out from two nodes' numbers is the one that they have in the tree.
+pub proof fn relation_is_the_trees(layout: Layout, lower: Size, upper: Size) {
+  require layout.is_of(layout.outline.screen), lower < upper < layout.nodes.size
+
+  spec outline = layout.outline
+  spec low = layout.sources.nodes[lower]
+  spec high = layout.sources.nodes[upper]
+  spec found = relation(layout.nodes[lower], lower, layout.nodes[upper], upper)
+
+  claim (found is :overlaid)
+    == any holder in outline.lineage(high) { low < holder and outline.is_overlay(holder) }
+  claim found is :overlaid or (found is :descendant) == outline.holds(low, high)
+}
+
 // Each verdict is the plain calculation's, and no pair has two.
 pub spec fn are_right(verdicts: [Verdict], layout: Layout, limits: PixelLimits) -> Bool {
   every at, verdict in verdicts {
