@@ -23,5 +23,5 @@
 - Where a box and its descendants cover the same thing, only the outermost is reported.
 - A control's size is that of the part that isn't clipped away.
 - Of two devices with the same area, the narrower is smaller. Then the smaller text size comes first, then the device's name, and then the lower density.
-- Of two captures on the same device at the same text size, the worse sighting comes first: cut off, then covered, then the wider overlap, then the narrower gap.
+- Of two captures on the same device at the same text size, the worse sighting comes first: cut off, then covered, then the wider or else the taller overlap, then the narrower gap.
 - If several captures repeat an id, the failure names the smallest of them, and its first repeat in drawing order. A tie goes to the screen's name that sorts first, and then to the id.
