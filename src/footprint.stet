@@ -22,7 +22,7 @@ pub spec fn Travel.stays_in(self, span: Span) -> Bool {
 // it count, since a box isn't clear of another just because it has been scrolled out of sight. A
 // box that's too long for that is taken to fill the viewport.
 //
-// This is the plain form. `scroll_axis` in layers.stet is proved to do the same to 16 boxes at
+// This is the plain form. `scroll_axis` in suspects.stet is proved to do the same to 16 boxes at
 // once.
 pub fn Travel.scrolled(self, viewport: Span, back: Length, forward: Length) -> Travel {
   require viewport.start - back <= @min_start, @max_start + @size <= viewport.end + forward

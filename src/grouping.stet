@@ -1,5 +1,7 @@
 // Groups the faults from all the devices and text sizes into findings.
 
+part proofs/grouping
+
 import parallel
 import ./faults { Fault }
 import ./findings { Finding }
@@ -137,16 +139,6 @@ fn by_screen(take captures: List<Capture>) -> List<Group> {
   groups
 }
 
-spec fn has_capture(captures: [Capture], capture: Capture) -> Bool {
-  any other in captures { identical(other, capture) }
-}
-
-spec fn Group.is_part_of(self, captures: [Capture]) -> Bool {
-  every capture in @captures {
-    capture.screen.name == @name and has_capture(captures, capture)
-  }
-}
-
 // Groups the faults of one screen's captures, and sorts them by their ids.
 fn screen_findings(group: Group) -> List<Finding> {
   claim every finding in result { finding.screen == group.name }
@@ -179,39 +171,12 @@ fn screen_findings(group: Group) -> List<Finding> {
   findings
 }
 
-spec fn Group.has_one_name(self) -> Bool {
-  every capture in @captures { capture.screen.name == @name }
-}
-
-spec fn is_made_from(finding: Finding, screen: Str, problem: Problem, seen: [Sighting]) -> Bool {
-  finding.screen == screen
-    and Problem { kind: finding.kind, subject: finding.subject, other: finding.other } == problem
-    and is_permutation(finding.sightings, seen)
-    and sightings.are_in_order(finding.sightings)
-}
-
 fn Problem.new(fault: Fault) -> Problem {
   Problem {
     kind: fault.kind,
     subject: fault.subject,
     other: if fault.other is some(id) { id[..] } else { none },
   }
-}
-
-spec fn has_only_faults(problems: Map<Problem, List<Sighting>>, captures: [Capture]) -> Bool {
-  every problem, seen in problems {
-    seen.size > 0 and every sighting in seen {
-      any capture in captures {
-        any fault in capture.faults {
-          problem == Problem(fault) and sighting == capture.sighting(fault)
-        }
-      }
-    }
-  }
-}
-
-spec fn has_fault(problems: Map<Problem, List<Sighting>>, capture: Capture, fault: Fault) -> Bool {
-  problems.get(Problem(fault)) is some(seen) and seen.has(capture.sighting(fault))
 }
 
 fn sightings_by_problem(captures: [Capture]) -> Map<Problem, List<Sighting>> {

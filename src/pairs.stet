@@ -1,5 +1,7 @@
 // Finds the rectangles that are close to each other, with vector instructions.
 
+part proofs/pairs
+
 import masks { Lane16, Lane64 }
 import ./boxes { Bits, Block, Boxes, Edges, clearance, lanes, lanes_between }
 import ./geometry { Length, Rect, Spacing, spacing }
@@ -60,9 +62,6 @@ type Column = Int where 0 <= it <= columns - lanes
 // The spacings of one box from each of a block's, and a mask of those that are close.
 data Measures { x: [i32; lanes], y: [i32; lanes], close: u64 }
 
-spec fn across(a: Edges, b: Edges) -> Int { max(a.left, b.left) - min(a.right, b.right) }
-spec fn down(a: Edges, b: Edges) -> Int { max(a.top, b.top) - min(a.bottom, b.bottom) }
-
 inline fn measure(box: Edges, block: Block, max_gap: i32) -> Measures {
   claim every lane in 0..lanes {
     result.x[lane] == across(box, block.edges(lane))
@@ -80,19 +79,6 @@ inline fn measure(box: Edges, block: Block, max_gap: i32) -> Measures {
   }
 
   Measures { x, y, close: u64(masks.bitmask_x16(lane => max(x[lane], y[lane]) <= max_gap)) }
-}
-
-// The sheet has this spacing for two boxes, and marks it if it's close.
-spec fn Sheet.shows(self, line: Lane16, column: Lane64, a: Edges, b: Edges, max_gap: Int) -> Bool {
-  @x[line][column] == across(a, b)
-    and @y[line][column] == down(a, b)
-    and has_bit(@close[line], column) == (max(across(a, b), down(a, b)) <= max_gap)
-}
-
-spec fn Sheet.is_same_at(self, other: Sheet, line: Lane16, column: Lane64) -> Bool {
-  @x[line][column] == other.x[line][column]
-    and @y[line][column] == other.y[line][column]
-    and has_bit(@close[line], column) == has_bit(other.close[line], column)
 }
 
 // Measures one block against another, in the 16 columns from `start` on.
@@ -151,66 +137,6 @@ inline fn with_lanes(mask: u64, added: u64, start: Column) -> u64 {
 // `used` has the columns that hold a box. `overflowing` has the lines that may be close to a box
 // in a block that didn't fit, and those blocks are from `overflow_start` on.
 data Extent { used: u64 = 0, overflowing: u64 = 0, overflow_start: Size }
-
-spec fn has_boxes_of(all: Boxes, rects: [Rect]) -> Bool {
-  all.blocks.size == rects.size.ceil_div(lanes)
-    and every index, rect in rects { all.box(index) == Edges(rect) }
-}
-
-// The columns have the block `at` and then later boxes, in order, each measured against that block.
-spec fn Sheet.is_right(
-  self,
-  extent: Extent,
-  all: Boxes,
-  count: Int,
-  max_gap: Int,
-  at: Int,
-) -> Bool {
-  every column in 0..columns {
-    second = @seconds[column]
-    if has_bit(extent.used, column) {
-      second < min(extent.overflow_start * lanes, count)
-        and (if column < lanes {
-          second == at * lanes + column
-        } else {
-          second >= (at + 1) * lanes
-        })
-        and (every earlier in 0..column {
-          not has_bit(extent.used, earlier) or @seconds[earlier] < second
-        })
-        and every line in 0..lanes {
-          @shows(line, column, all.box(at * lanes + line), all.box(second), max_gap)
-        }
-    }
-  }
-}
-
-spec fn Sheet.has_column(self, used: u64, second: Int) -> Bool {
-  any column in 0..columns { has_bit(used, column) and @seconds[column] == second }
-}
-
-// Each close pair of the block `at` with one before `done` is on the sheet, or left to the
-// overflow.
-spec fn Sheet.is_full(
-  self,
-  extent: Extent,
-  rects: [Rect],
-  max_gap: Int,
-  at: Int,
-  done: Int,
-) -> Bool {
-  every first in at * lanes..(at + 1) * lanes {
-    every second in 0..done * lanes {
-      if are_close(rects, max_gap, first, second) {
-        if second < extent.overflow_start * lanes {
-          @has_column(extent.used, second)
-        } else {
-          has_bit(extent.overflowing, first - at * lanes)
-        }
-      }
-    }
-  }
-}
 
 // Measures the block `at` against itself and the later blocks that are near it.
 inline fn Sheet.fill(edit self, all: Boxes, rects: [Rect], at: Size, max_gap: i32) -> Extent {
@@ -331,15 +257,6 @@ inline fn Sheet.list(
     spec listed = pair.second + 1
     pairs.push(pair)
   }
-}
-
-proof fn one_more(pairs: [Pair], rects: [Rect], max_gap: Int, listed: Int, pair: Pair) {
-  require is_listed_up_to(pairs, rects, max_gap, pair.first, listed), listed <= pair.second
-  require every second in listed..pair.second { not are_close(rects, max_gap, pair.first, second) }
-  require are_close(rects, max_gap, pair.first, pair.second)
-  require pair.spacing == spacing(rects[pair.first], rects[pair.second])
-
-  claim is_listed_up_to(pairs + [pair], rects, max_gap, pair.first, pair.second + 1)
 }
 
 // Lists a box's pairs with the boxes of the blocks from `start` on.
