@@ -104,7 +104,6 @@ pub proof fn only_the_shown_parts_are_measured(layout: Layout, lower: Int, upper
     == spacing(layout.nodes[lower].shown, layout.nodes[upper].shown)
 
   layer = layout.nodes[lower].layer
-  prove meeting_layer(layout, lower, upper) == layer
   views.looks_the_same(layout, lower, layer, layout.layers.size - 1)
   views.looks_the_same(layout, upper, layer, layout.layers.size - 1)
 }

@@ -315,7 +315,6 @@ pub simd fn Boxes.find_overlapping(
   while blocks.next() is some(at) {
     spec done = blocks.done
 
-    invariant blocks.is_for(self, box, -1, end.ceil_div(lanes))
     invariant every index in found { start <= index < end and clearance(@box(index), box) < 0 }
     invariant every index in start..min(done * lanes, end) {
       clearance(@box(index), box) >= 0 or found.has(index)
@@ -326,8 +325,6 @@ pub simd fn Boxes.find_overlapping(
     first = at * lanes
     overlapping = @blocks[at].near_lanes(box, -1) & lanes_between(start - first, end - first)
     for lane in Bits(overlapping) {
-      invariant _rest.mask == overlapping
-      invariant every index in found { start <= index < end and clearance(@box(index), box) < 0 }
       invariant every index in start..min(first + min(_rest.done, lanes), end) {
         clearance(@box(index), box) >= 0 or found.has(index)
       }
@@ -362,7 +359,6 @@ pub simd fn Boxes.clip(edit self, start: Size, end: Size, window: Edges) {
   }
 
   for at in start / lanes..end.ceil_div(lanes) {
-    invariant @blocks.size == old @blocks.size
     invariant every index in 0..@blocks.size * lanes {
       box = (old self).box(index)
       @box(index) == if start <= index < min(end, at * lanes) { box.clipped(window) } else { box }

@@ -47,9 +47,7 @@ pub fn swept_area(places: [Rect], frame: Rect) -> Rect? {
   }
 
   var bounds = try places.first()
-  for at, place in places {
-    invariant every done in 0..at { bounds.contains(places[done]) }
-
+  for place in places {
     bounds = Rect { x: bounds.x.hull(place.x), y: bounds.y.hull(place.y) }
   }
 
@@ -125,7 +123,6 @@ pub fn scrolled(places: [Rect], scroll: Scroll, inside: Rect) -> List<Rect> {
 
   var reached = List<Rect>()
   for at, place in places {
-    invariant is_solid(reached)
     invariant every x: Int {
       every y: Int {
         has_place(reached, x, y)

@@ -110,18 +110,11 @@ pub fn find(screen: Screen, limits: Limits) -> List<Fault> fails DuplicateId {
   claim if succeeds { is_audit_of(result, screen, limits) } else { repeats_an_id(screen) }
 
   flat = layout.flatten(screen)
-  proof distinct_ids(flat)
   if ids.first_repeat(flat.ids) is some(id) {
     fail DuplicateId { screen: screen.name, device: screen.device.name, id }
   }
 
   faults_of(flat, rules.in_pixels(limits, screen.device.density))
-}
-
-proof fn distinct_ids(flat: Layout) {
-  require flat.lists_entries()
-
-  claim ids.are_distinct(flat.ids) == flat.outline.has_distinct_ids()
 }
 
 fn faults_of(flat: Layout, limits: PixelLimits) -> List<Fault> {
@@ -159,13 +152,7 @@ fn faults_of(flat: Layout, limits: PixelLimits) -> List<Fault> {
     faults.push(pair_fault(verdict.kind, lower, upper, verdict.spacing))
   }
 
-  prove every at in first.size..faults.size {
-    verdict = found[at - first.size]
-    faults[at].is_between(flat, limits, verdict.lower, verdict.upper)
-  }
-
   prove every verdict in found { has_pair(faults, flat, limits, verdict.lower, verdict.upper) }
-  prove every at, fault in first { identical(faults[at], fault) }
   faults
 }
 

@@ -29,10 +29,11 @@ pub fn first_repeat(ids: [Str]) -> Str? {
     code = hash(id)
     tag = tag_of(code)
     var at = home_of(code, last)
+
+    // The table is never full, so the search stops at a free slot if not before.
     prove slots.has(0)
     spec (home, free) = (at, slots.find(0) else 0)
     while slots[at] != 0 {
-      invariant 0 <= at <= last and steps(home, at, last) <= steps(home, free, last)
       invariant every done in 0..index {
         ids[done] != id or steps(home, at, last) <= steps(home, places[done], last)
       }

@@ -50,7 +50,6 @@ pub fn search(layout: Layout, take shown: Boxes, limits: PixelLimits) -> List<Ve
       footprints.search_run(layout, limits, index, run, edit suspects, edit judge)
     }
 
-    prove has_searched(judge, layout, limits, index - 1, 0)
     if index != display {
       prove every node in layer.start..layer.end {
         footprint_in(layout, node, index).stays_in(layer.window())
@@ -93,7 +92,6 @@ inline fn split(layout: Layout, index: Size, edit finished: List<Size>, edit run
     decreases finished.size
 
     inner = layers[last]
-    prove every other in next..last { layers[other].outer > index }
     proof {
       own_run(layout, index, start, inner.start)
       inner_run(layout, last)
@@ -106,7 +104,6 @@ inline fn split(layout: Layout, index: Size, edit finished: List<Size>, edit run
     spec next = last + 1
   }
 
-  prove every other in finished { layers[other].outer < index }
   proof own_run(layout, index, start, layer.end)
   runs.push(Run { start, end: layer.end, first_rival: start })
 }

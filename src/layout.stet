@@ -150,7 +150,6 @@ fn fetch(roots: [Element]) -> u32 {
     spec later = queue[at + 1..].sum(elements => 1 + work(elements))
     siblings = queue[at]
     for index, element in siblings {
-      invariant at < queue.size
       invariant queue[at + 1..].sum(elements => 1 + work(elements))
         <= later + work(siblings[..index])
 

@@ -99,16 +99,6 @@ inline fn Sheet.add(edit self, start: Column, block: Block, other: Block, max_ga
   }
 
   for line in 0..lanes {
-    invariant every done in 0..lanes {
-      every column in 0..columns {
-        if done < line and start <= column < start + lanes {
-          @shows(done, column, block.edges(done), other.edges(column - start), max_gap)
-        } else {
-          @is_same_at(old self, done, column)
-        }
-      }
-    }
-
     measures = measure(block.edges(line), other, max_gap)
     put_lanes(edit @x[line], start, measures.x)
     put_lanes(edit @y[line], start, measures.y)

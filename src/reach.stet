@@ -106,7 +106,6 @@ pub fn unreachable(layout: Layout, take resting: Boxes) -> List<(Size, Obstacle)
   var found = List<(Size, Obstacle)>(), covers = List<Size>()
   var waiting = List.filled_by(layout.layers.size, _ => List<Attempt>())
   for index, required in layout.required {
-    invariant are_all_stuck(layout, found) and are_waiting(layout, waiting, layout.layers.size)
     invariant every done in 0..index { is_in_hand(layout, found, waiting, done) }
 
     if required.is_clipped {
@@ -123,23 +122,16 @@ pub fn unreachable(layout: Layout, take resting: Boxes) -> List<(Size, Obstacle)
 
   for index, layer in reverse layout.layers {
     invariant are_all_stuck(layout, found) and are_waiting(layout, waiting, index)
+
+    // No required element is dropped on the way out.
     invariant every required in 0..layout.required.size {
       is_in_hand(layout, found, waiting, required)
     }
 
     invariant index == 0 or is_at_rest(layout, resting, index - 1)
 
-    spec before = waiting
     var attempts = waiting[index].take()
-    prove every required in 0..layout.required.size {
-      if is_waiting(before, required) {
-        is_waiting(waiting, required) or has_attempt(attempts, required)
-      }
-    }
-
     while attempts.pop() is some(next) {
-      invariant are_all_stuck(layout, found) and are_waiting(layout, waiting, index)
-      invariant every attempt in attempts { attempt.is_on_course(layout, index) }
       invariant every required in 0..layout.required.size {
         is_in_hand(layout, found, waiting, required) or has_attempt(attempts, required)
       }
@@ -233,6 +225,8 @@ fn Attempt.avoid_covers(
 
   area = corners.swept_area(@places, frame) else return
   resting.find_overlapping(Edges(area), @first_above, layer_end, edit covers)
+
+  // The area is large enough that every node which covers one of the places is among those.
   prove every x: Int {
     every y: Int {
       every node in @first_above..layer_end {
@@ -244,7 +238,6 @@ fn Attempt.avoid_covers(
   }
 
   for at, cover in covers {
-    invariant @is_valid(layout) and @required == old @required and @first_above == old @first_above
     invariant every x: Int {
       every y: Int {
         has_place(@places, x, y)

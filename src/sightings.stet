@@ -39,8 +39,6 @@ pub fn sort(edit sightings: List<Sighting>) {
       not (a.comes_before(b) and b.comes_before(a))
         and (b.comes_before(a) or is_no_larger(a.device, b.device))
     }
-  } by {
-    only_equals_tie(a, b)
   }
 
   sightings.sort_with((a, b) => a.comes_before(b))

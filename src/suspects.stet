@@ -30,7 +30,6 @@ pub simd fn Footprints.new(
   max_margin = i32(control_margin)
   var details = List.filled(shown.blocks.size, Details {})
   for at in 0..details.size {
-    invariant details.size == shown.blocks.size
     invariant every index, node in layout.nodes {
       (detail, lane) = (details[index / lanes], index % lanes)
       if index < at * lanes {
@@ -61,7 +60,6 @@ inline fn Details.new(block: Block, nodes: [Node], max_margin: Distance) -> Deta
 
   var detail = Details { width, height }
   for lane in 0..min(nodes.size, lanes) {
-    invariant detail.width == width and detail.height == height
     invariant every done in 0..lane { detail.has_role(done, nodes[done].element.role, max_margin) }
     invariant every later in lane..lanes { not has_bit(detail.subjects, later) }
 
@@ -132,7 +130,6 @@ simd fn Footprints.find_suspects(
   while blocks.next() is some(other_at) {
     spec done = blocks.done
 
-    invariant blocks.is_for(@cores, hull, @max_margin, layer_end.ceil_div(lanes))
     invariant @has_listed(suspects, at, run, layer_end, 0, done * lanes)
     decreases (max(blocks.end - blocks.next_group, 0), blocks.near)
 
@@ -154,7 +151,6 @@ simd fn Footprints.find_suspects(
       }
 
       for lane in Bits(lowers) {
-        invariant _rest.mask == lowers
         invariant @has_listed(suspects, at, run, layer_end, first + _rest.done, upper)
 
         suspects.push(Suspects { lower: first + lane, upper })

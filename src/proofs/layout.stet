@@ -114,12 +114,8 @@ proof fn descending(
 
   before = below + [siblings]
   prove layout.leads_inward(scopes, before) and layout.is_valid_so_far(before)
-  prove identical(before[below.size], siblings)
-  prove layout.leads_inward(scopes, stack)
   prove every layer in 0..layout.layers.size {
     is_open(stack, layer) == (is_open(before, layer) or layer == children.origin.scope.layer)
-  } by {
-    prove stack[below.size + 1].is_like(children)
   }
 
   prove layout.is_valid_so_far(stack)

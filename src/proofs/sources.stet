@@ -184,9 +184,6 @@ proof fn entering(
 
   claim layout.is_traced(stack)
 
-  before = below + [siblings]
-  prove identical(before[below.size], siblings)
-  prove every at, pending in before { stack[at].is_like(pending) }
   prove layout.has_right_ends_so_far(stack)
 }
 
@@ -224,8 +221,6 @@ proof fn closing(before: Layout, after: Layout, below: [Pending], siblings: Pend
 
   stack = below + [siblings]
   parent = siblings.origin.parent
-  prove identical(stack[below.size], siblings)
-  prove every at, pending in below { identical(stack[at], pending) }
   prove before.lists_entries()
     and before.has_right_holders()
     and before.has_right_ends_so_far(stack)
@@ -234,9 +229,6 @@ proof fn closing(before: Layout, after: Layout, below: [Pending], siblings: Pend
     ancestor == parent or has_children_pending(below, ancestor)
   }
 
-  prove after.lists_entries()
-  prove after.has_right_holders()
   prove parent == top or after.is_end(after.nodes.size, parent)
   prove after.has_right_ends_so_far(below)
-  prove every pending in below { after.is_home_of(pending) }
 }

@@ -124,7 +124,6 @@ proof fn visiting(outline: Outline, below: [Pending], current: Pending, stack: [
   before = below + [current]
   next = with_first(outline, current)
   prove outline.is_in_order() and follows(before, outline) and loses_nothing(before, outline)
-  prove identical(before[below.size], current)
   prove next.entries.size == outline.entries.size + 1
   prove every parent in top..outline.entries.size {
     identical(next.children(parent), outline.children(parent))
@@ -132,7 +131,6 @@ proof fn visiting(outline: Outline, below: [Pending], current: Pending, stack: [
 
   prove identical(next.children(outline.entries.size), current.elements[0].children)
   prove next.is_in_order()
-  prove follows(stack, next)
   prove loses_nothing(stack, next)
 }
 
@@ -140,8 +138,6 @@ proof fn finishing(outline: Outline, below: [Pending], current: Pending) {
   require is_walking(below + [current], outline), current.elements.is_empty()
 
   claim is_walking(below, outline) and ends_inside(outline, current.origin.parent)
-
-  prove identical((below + [current])[below.size], current)
 }
 
 proof fn next_entry(outline: Outline, below: [Pending], current: Pending) {
@@ -152,8 +148,6 @@ proof fn next_entry(outline: Outline, below: [Pending], current: Pending) {
 
   claim outline.is_in_order() and extends(with_first(outline, current), outline, parent)
   claim identical(entries[outline.entries.size].element, current.elements[0])
-
-  prove identical((below + [current])[below.size], current)
 }
 
 // The outline has one more entry than before, which is a child of `parent`.
