@@ -232,14 +232,14 @@ pub inline fn Boxes.near_blocks(
     max_gap,
     start,
     end,
-    next_group: start / lanes,
+    next_group: start - start % lanes,
     near: 0,
     done: proof_only(start),
   }
 }
 
 // The blocks before `done` have been listed or ruled out. `near` has the lanes that are left of the
-// group before `next_group`.
+// group before the one that starts at the block `next_group`.
 pub type NearBlocks {
   boxes: read Boxes,
   box: Edges,
@@ -251,15 +251,13 @@ pub type NearBlocks {
   pub readonly done: ProofOnly<Size>,
 }
   claim @end <= @boxes.blocks.size and @start <= @done
-  claim @done == @start or @done <= @next_group * lanes
+  claim @next_group % lanes == 0 and (@done == @start or @done <= @next_group)
   claim every lane in 0..64 {
-    if has_bit(@near, lane) {
-      lane < lanes and @done <= (@next_group - 1) * lanes + lane < @end
-    }
+    if has_bit(@near, lane) { lane < lanes and @done <= @next_group - lanes + lane < @end }
   }
-  claim every at in @done..min(@next_group * lanes, @end) {
+  claim every at in @done..min(@next_group, @end) {
     clearance(box_at(@boxes.hulls, at), @box) > @max_gap
-      or has_bit(@near, at - (@next_group - 1) * lanes)
+      or has_bit(@near, at - (@next_group - lanes))
   }
 
 pub spec fn NearBlocks.is_for(self, boxes: Boxes, box: Edges, max_gap: Int, end: Int) -> Bool {
@@ -267,7 +265,7 @@ pub spec fn NearBlocks.is_for(self, boxes: Boxes, box: Edges, max_gap: Int, end:
 }
 
 pub NearBlocks is Iterator {
-  inline fn next(edit self) -> Size? {
+  inline fn next(edit self) -> Int? {
     claim @is_for(old @boxes, old @box, old @max_gap, old @end)
     claim if result is some(at) {
       old @done <= at < @end and @done == at + 1
@@ -281,16 +279,16 @@ pub NearBlocks is Iterator {
     }
 
     while @near == 0 {
-      decreases @end.ceil_div(lanes) - @next_group
+      decreases @end - @next_group + lanes
 
-      first = @next_group * lanes
+      first = @next_group
       if first >= @end { return none }
-      near = @boxes.hulls[@next_group].near_lanes(@box, @max_gap)
+      near = @boxes.hulls[first / lanes].near_lanes(@box, @max_gap)
       if near != 0 { @near = near & lanes_between(@start - first, @end - first) }
-      @next_group += 1
+      @next_group += lanes
     }
 
-    at = (@next_group - 1) * lanes + masks.first_set_bit(@near)
+    at = @next_group - lanes + masks.first_set_bit(@near)
     @near = masks.clear_first_set_bit(@near)
     @done = proof_only(at + 1)
     at
