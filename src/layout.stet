@@ -345,21 +345,9 @@ fn push_by_z(edit stack: List<Pending>, take siblings: Pending) {
 
   spec unsorted = stack[first..]
   stack[first..].sort_with((a, b) => a.lowest_z() > b.lowest_z())
-  spec sorted = stack[first..]
-  prove every pending in sorted {
-    0 <= pending.origin.first < count and identical(pending, siblings.only(pending.origin.first))
-  }
-
-  prove every at, pending in sorted {
-    every below in 0..at {
-      is_beneath(siblings.elements, pending.origin.first, sorted[below].origin.first)
-    }
-  }
-
-  prove every position in 0..count {
-    unsorted[count - 1 - position].origin.first == position
-      and any pending in sorted { pending.origin.first == position }
-  }
+  proof sorting(siblings, unsorted, stack[first..])
+  prove identical(stack, old stack + stack[first..])
+  proof stacking(siblings, old stack, stack[first..])
 }
 
 // The siblings are in order, so the first is the lowest.

@@ -159,3 +159,55 @@ spec fn extends(outline: Outline, before: Outline, parent: Int) -> Bool {
     and outline.entries[count].ancestors == before.lineage(parent)
     and outline.entries[count].window == before.window_in(parent)
 }
+
+// Each sibling is in a piece of its own, with the topmost first.
+spec fn are_split_by_z(pieces: [Pending], siblings: Pending) -> Bool {
+  count = siblings.elements.size
+  pieces.size == count
+    and (every at, piece in pieces {
+      0 <= piece.origin.first < count
+        and identical(piece, siblings.only(piece.origin.first))
+        and every below in 0..at {
+          is_beneath(siblings.elements, piece.origin.first, pieces[below].origin.first)
+        }
+    })
+    and (every position in 0..count { has_piece(pieces, position) })
+    and pieces.sum(piece => work(piece.elements)) == work(siblings.elements)
+}
+
+spec fn has_piece(pieces: [Pending], position: Int) -> Bool {
+  any piece in pieces { piece.origin.first == position }
+}
+
+// The sort is stable, so of two siblings with one z, the later is still nearer the bottom.
+proof fn sorting(siblings: Pending, unsorted: [Pending], pieces: [Pending]) {
+  spec count = siblings.elements.size
+
+  require siblings.origin.first == 0, unsorted.size == count, pieces.size == count
+  require every at, piece in unsorted { identical(piece, siblings.only(count - 1 - at)) }
+  require unsorted.sum(piece => work(piece.elements)) == work(siblings.elements)
+  require keeps_ties(pieces, unsorted, (a, b) => a.lowest_z() > b.lowest_z())
+  require every at, piece in pieces {
+    every below in 0..at { pieces[below].lowest_z() >= piece.lowest_z() }
+  }
+
+  claim are_split_by_z(pieces, siblings)
+
+  // The sort loses no piece, and makes none up.
+  prove every position in 0..count { has_piece(pieces, position) } by {
+    prove any piece in pieces { identical(piece, unsorted[count - 1 - position]) }
+  }
+
+  prove every piece in pieces {
+    0 <= piece.origin.first < count and identical(piece, siblings.only(piece.origin.first))
+  }
+}
+
+proof fn stacking(siblings: Pending, below: [Pending], pieces: [Pending]) {
+  require siblings.origin.first == 0, siblings.elements.size > 0, are_split_by_z(pieces, siblings)
+
+  claim is_pushed(below + pieces, below, siblings)
+  claim has_children(below + pieces, below.size, siblings.origin.parent, siblings.elements)
+
+  prove every at, piece in pieces { identical((below + pieces)[below.size + at], piece) }
+}
