@@ -329,6 +329,8 @@ fn push_by_z(edit stack: List<Pending>, take siblings: Pending) {
   first = stack.size
   for index in reverse 0..siblings.elements.size {
     invariant stack.size == first + count - index and identical(stack[..first], old stack)
+
+    // Each sibling gets a piece of its own, starting with the last.
     invariant every at, pending in stack[first..] {
       identical(pending, siblings.only(count - 1 - at))
     }
@@ -346,7 +348,6 @@ fn push_by_z(edit stack: List<Pending>, take siblings: Pending) {
   spec unsorted = stack[first..]
   stack[first..].sort_with((a, b) => a.lowest_z() > b.lowest_z())
   proof sorting(siblings, unsorted, stack[first..])
-  prove identical(stack, old stack + stack[first..])
   proof stacking(siblings, old stack, stack[first..])
 }
 

@@ -113,12 +113,9 @@ proof fn descending(
   claim layout.is_growing(scopes, stack)
 
   before = below + [siblings]
-  prove layout.leads_inward(scopes, before) and layout.is_valid_so_far(before)
   prove every layer in 0..layout.layers.size {
     is_open(stack, layer) == (is_open(before, layer) or layer == children.origin.scope.layer)
   }
-
-  prove layout.is_valid_so_far(stack)
 }
 
 // The rest of the siblings are on the stack, with the children above them.

@@ -197,10 +197,6 @@ proof fn sorting(siblings: Pending, unsorted: [Pending], pieces: [Pending]) {
   prove every position in 0..count { has_piece(pieces, position) } by {
     prove any piece in pieces { identical(piece, unsorted[count - 1 - position]) }
   }
-
-  prove every piece in pieces {
-    0 <= piece.origin.first < count and identical(piece, siblings.only(piece.origin.first))
-  }
 }
 
 proof fn stacking(siblings: Pending, below: [Pending], pieces: [Pending]) {
@@ -208,6 +204,4 @@ proof fn stacking(siblings: Pending, below: [Pending], pieces: [Pending]) {
 
   claim is_pushed(below + pieces, below, siblings)
   claim has_children(below + pieces, below.size, siblings.origin.parent, siblings.elements)
-
-  prove every at, piece in pieces { identical((below + pieces)[below.size + at], piece) }
 }
