@@ -27,6 +27,16 @@ test "a cover is reported without its contents" {
     == ["card", "banner"]
 }
 
+test "a control that overlaps another is reported without its label" {
+  cancel = box("cancel", :control, Rect(0, 0, 100, 48))
+  send =
+    box("send", :risky_control, Rect(80, 0, 100, 48), [box("label", :text, Rect(88, 8, 84, 32))])
+
+  expect faults_in([cancel, send]) == [
+    Fault { kind: :risky_neighbor, subject: "send", other: "cancel", evidence: :overlap(20, 48) },
+  ]
+}
+
 test "a child inside its parent is no fault, whatever their roles" {
   child = box("child", each(Role.all), each(Rect(0, 0, 20, 20), Rect(5, 5, 5, 5)))
   expect faults_in([box("parent", each(Role.all), Rect(0, 0, 20, 20), [child])]).is_empty()
