@@ -7,7 +7,7 @@ import touchaudit {
 }
 
 const densities: [u16; 6] = [100, 160, 160, 213, 240, 320]
-const limits = Limits { min_target: 3, min_gap: 2, min_risky_gap: 3 }
+pub const limits = Limits { min_target: 3, min_gap: 2, min_risky_gap: 3 }
 
 data Area { left: Int, top: Int, right: Int, bottom: Int }
 
@@ -338,7 +338,7 @@ fn Maker.maze(edit self, depth: Int) -> List<Element> {
   elements
 }
 
-fn any_screen(seed: Int) -> Screen {
+pub fn any_screen(seed: Int) -> Screen {
   var maker = Maker { rng: random.new(seed) }, elements = List<Element>()
   middle = Area { left: 1, top: 1, right: 9, bottom: 9 }
   while maker.count < 8 { elements.push(maker.element(middle, 0)) }
