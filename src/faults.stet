@@ -70,7 +70,8 @@ pub spec fn has_pair(
   any fault in faults { fault.is_between(layout, limits, lower, upper) }
 }
 
-// Each fault is real, and none is missed. But if a cover's ancestor is reported, it needn't be.
+// Each fault is real, and none is missed. But a cover needn't be reported if its ancestor is, for
+// overlapping the same node.
 pub spec fn are_faults_of(faults: [Fault], layout: Layout, limits: PixelLimits) -> Bool {
   (every fault in faults { fault.is_real(layout, limits) })
     and (every required in layout.required {
@@ -82,7 +83,9 @@ pub spec fn are_faults_of(faults: [Fault], layout: Layout, limits: PixelLimits) 
         if fault_between(layout, limits, lower, upper) is some(kind) {
           has_pair(faults, layout, limits, lower, upper)
             or (not kind.is_wrong_tap() and any cover in 0..upper {
-              upper < layout.nodes[cover].end and has_pair(faults, layout, limits, lower, cover)
+              upper < layout.nodes[cover].end
+                and has_pair(faults, layout, limits, lower, cover)
+                and spacing_between(layout, lower, cover).overlaps()
             })
         }
       }

@@ -37,6 +37,21 @@ test "a control that overlaps another is reported without its label" {
   ]
 }
 
+test "a control on a cover still invites a wrong tap, and the rest of the cover is left out" {
+  send = box("send", :risky_control, Rect(80, 0, 100, 48))
+  bar = box("bar", :panel, display, [send, box("logo", :image, Rect(0, 0, 20, 20))])
+  expect faults_in([box("cancel", :control, Rect(0, 0, 100, 48)), bar]).map(fault => fault.kind)
+    == [:covered_control, :risky_neighbor]
+}
+
+test "a label that reaches over a control is reported if its own button is only near" {
+  send =
+    box("send", :risky_control, Rect(104, 0, 100, 48), [box("label", :text, Rect(90, 8, 128, 32))])
+
+  expect faults_in([box("cancel", :control, Rect(0, 0, 100, 48)), send]).map(fault => fault.kind)
+    == [:risky_neighbor, :covered_control]
+}
+
 test "a child inside its parent is no fault, whatever their roles" {
   child = box("child", each(Role.all), each(Rect(0, 0, 20, 20), Rect(5, 5, 5, 5)))
   expect faults_in([box("parent", each(Role.all), Rect(0, 0, 20, 20), [child])]).is_empty()

@@ -72,7 +72,7 @@ pub spec fn are_right(verdicts: [Verdict], layout: Layout, limits: PixelLimits) 
 }
 
 // If the pair is at fault, it has a verdict. A card that covers an amount is one fault, however
-// much is on the card, so a cover's verdict stands for those of its descendants.
+// much is on the card, so the verdict on a box that overlaps stands for its descendants' covers.
 pub spec fn deal_with(
   verdicts: [Verdict],
   layout: Layout,
@@ -90,10 +90,10 @@ pub spec fn deal_with(
 
 spec fn cover_end(verdict: Verdict, layout: Layout) -> Int {
   cover = layout.nodes.get(verdict.upper) else return 0
-  if verdict.kind.is_wrong_tap() { 0 } else { cover.end }
+  if verdict.spacing.overlaps() { cover.end } else { 0 }
 }
 
-// `cover_ends` has the end of each node's latest cover.
+// For each node, `cover_ends` has the furthest end of the boxes that were found at fault over it.
 pub type Judge { pub readonly verdicts: List<Verdict> = [], cover_ends: List<Size> }
 
 pub spec fn Judge.is_right(self, layout: Layout, limits: PixelLimits) -> Bool {
@@ -154,10 +154,10 @@ pub inline fn Judge.hear(
   }
 
   prove fault_between(layout, limits, lower.node, upper.node) == kind
-  if not kind.is_wrong_tap() {
-    if upper.node < @cover_ends[lower.node] { return }
-    @cover_ends[lower.node] = high.end
-  }
+  covered_to = @cover_ends[lower.node]
+  if not kind.is_wrong_tap() and upper.node < covered_to { return }
 
+  // A control that overlaps another is a cover too, and it may be inside an earlier one.
+  if spacing.overlaps() { @cover_ends[lower.node] = max(covered_to, high.end) }
   @verdicts.push(Verdict { lower: lower.node, upper: upper.node, kind, spacing })
 }

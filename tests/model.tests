@@ -232,10 +232,9 @@ fn model_faults(screen: Screen) -> List<Fault> {
     var covers = List<Int>()
     for upper in lower + 1..items.size {
       (kind, evidence) = pair_fault(screen.device, items, lower, upper) else continue
-      if kind.name.starts_with("covered") {
-        if items[upper].ancestors.any(ancestor => covers.has(ancestor)) { continue }
-        covers.push(upper)
-      }
+      is_on_a_cover = items[upper].ancestors.any(ancestor => covers.has(ancestor))
+      if kind.name.starts_with("covered") and is_on_a_cover { continue }
+      if evidence is :overlap(_, _) { covers.push(upper) }
 
       high = items[upper].element
       (subject, other) = if is_named_first(kind, low, high) {

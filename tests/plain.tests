@@ -167,10 +167,8 @@ fn faults_of(screen: Screen, limits: Limits) -> List<Fault> {
     for upper in lower + 1..nodes.size {
       (kind, evidence) = pair_fault(nodes, lower, upper, pixel_limits) else continue
       high = nodes[upper].element
-      if not kind.is_wrong_tap() {
-        if upper < cover_end { continue }
-        cover_end = nodes[upper].end
-      }
+      if not kind.is_wrong_tap() and upper < cover_end { continue }
+      if evidence is :overlap(_, _) { cover_end = max(cover_end, nodes[upper].end) }
 
       is_swapped = kind.is_wrong_tap()
         and (high.role is :control, high.id[..]) < (low.role is :control, low.id[..])
