@@ -70,6 +70,14 @@ test "a dialog may cover the page, but not its own contents" {
     == 1
 }
 
+const bell = box("bell", :control, Rect(0, 10, 48, 48))
+
+fn badge_with(content: Element) -> Element { box("badge", :badge, Rect(36, 4, 18, 18), [content]) }
+
+test "a badge may have a count on it" {
+  expect faults_in([bell, badge_with(box("count", :text, Rect(40, 6, 10, 14)))]).is_empty()
+}
+
 test "clipped parts don't cover and don't crowd" {
   send = box("send", :risky_control, Rect(0, 100, 100, 50))
   cancel = box("cancel", :control, Rect(0, 0, 320, 480))
