@@ -42,3 +42,27 @@ test "once a box is reported over something, its contents aren't said to cover t
     }
   }
 }
+
+// Gives each drawn box a picture that fills it, beneath its other contents.
+fn with_pictures(elements: [Element]) -> List<Element> {
+  elements.map(element => {
+    var children = with_pictures(element.children)
+    if element.role.is_drawn {
+      children.push(Element {
+        id: "{element.id} picture",
+        role: :image,
+        frame: element.frame,
+        z: -1,
+      })
+    }
+
+    Element { ..element, children }
+  })
+}
+
+test "a picture inside a box hides nothing that the box didn't, so it changes no finding" {
+  set_time_limit(120s)
+
+  screen = any_screen(each(0..3_000))
+  expect audit(Screen { ..screen, elements: with_pictures(screen.elements) }) == audit(screen)
+}
