@@ -21,6 +21,7 @@
 - Two boxes that scroll separately are measured at their best position among those that show as much of each as can be shown. A box that's longer than its viewport is taken to fill it.
 - Text may be read a part at a time. An amount or a control has to get clear all at once.
 - Where a box and its descendants cover the same thing, only the outermost is reported, even if that's a control and so is reported as a wrong tap. A wrong tap is always reported.
+- What's on a badge, such as its count, is judged as a badge too, even where it sticks out. A control on it is still a control.
 - A control's size is that of the part that isn't clipped away.
 - Of two devices with the same area, the narrower is smaller. Then the smaller text size comes first, then the device's name, and then the lower density.
 - Of two captures on the same device at the same text size, the worse sighting comes first: cut off, then covered, then the wider or else the taller overlap, then the narrower gap.

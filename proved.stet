@@ -182,7 +182,7 @@ pub proof fn a_hidden_amount_pixel_is_reported(
   require audit.is_right(), hides_pixel(outline, entry, cover, x, y)
   require outline.entries[entry].element.role is :amount
   require every holder in outline.lineage(cover) {
-    holder <= entry or not outline.is_overlay(holder)
+    holder <= entry or not outline.has_role(holder, :overlay)
   }
 
   claim any fault in audit.faults {

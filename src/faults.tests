@@ -78,6 +78,22 @@ test "a badge may have a count on it" {
   expect faults_in([bell, badge_with(box("count", :text, Rect(40, 6, 10, 14)))]).is_empty()
 }
 
+test "a count that outgrows its badge may hide less than half of the control, as a badge may" {
+  expect faults_in([bell, badge_with(box("count", :text, Rect(25, 4, 40, 60)))]).is_empty()
+  expect faults_in([bell, badge_with(box("count", :text, Rect(24, 4, 40, 60)))]) == [
+    Fault { kind: :covered_control, subject: "bell", other: "count", evidence: :overlap(24, 48) },
+  ]
+}
+
+test "a badge doesn't excuse a control on it, or a cover of its own control" {
+  corner = Rect(40, 6, 10, 14)
+  expect faults_in([bell, badge_with(box("close", :control, corner))]).map(fault => fault.kind)
+    == [:crowded]
+  expect faults_in([box("tag", :badge, display, [bell, box("count", :text, corner)])])
+      .map(fault => fault.kind)
+    == [:covered_control]
+}
+
 test "clipped parts don't cover and don't crowd" {
   send = box("send", :risky_control, Rect(0, 100, 100, 50))
   cancel = box("cancel", :control, Rect(0, 0, 320, 480))

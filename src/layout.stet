@@ -5,7 +5,7 @@ part meaning, proofs/layout, proofs/sources, proofs/walk
 import ./boxes { Boxes, Edges }
 import ./geometry { Rect }
 import ./outline { Entry, Outline, is_beneath, top }
-import ./screen { Element, Screen, Scroll }
+import ./screen { Element, Role, Screen, Scroll }
 
 // An element that's drawn, and isn't all clipped away. Nodes are listed from the bottom of the
 // stack to the top, so a node's descendants come straight after it.
@@ -16,6 +16,8 @@ pub data Node {
   layer: Size,
   // The first node in the nearest overlay, which may be this one, or 0 if there's no overlay.
   overlay_start: Size,
+  // The same for the nearest badge.
+  badge_start: Size,
   // One past the last descendant.
   end: Size,
 }
@@ -98,6 +100,7 @@ type Scope {
   window: Rect,
   layer: Size,
   overlay_start: Size,
+  badge_start: Size,
   // The nearest ancestor that's required.
   required: Size?,
 }
@@ -119,7 +122,14 @@ pub fn flatten(screen: Screen) -> Layout {
 
   viewport = Rect(0, 0, screen.device.width, screen.device.height)
   layout.layers.push(Layer { viewport, scroll: Scroll {}, outer: display, start: 0, end: 0 })
-  scopes.push(Scope { window: viewport, layer: display, overlay_start: 0, required: none })
+  scopes.push(Scope {
+    window: viewport,
+    layer: display,
+    overlay_start: 0,
+    badge_start: 0,
+    required: none,
+  })
+
   push_siblings(edit stack, Pending {
     elements: screen.elements,
     scope: 0,
@@ -249,12 +259,22 @@ inline fn Layout.visit(
     outer = scopes[scope]
     if element.frame.intersection(outer.window) is some(shown) {
       overlay_start = if element.role is :overlay { start } else { outer.overlay_start }
-      @nodes.push(Node { element, shown, layer: outer.layer, overlay_start, end: start + 1 })
+      badge_start = if element.role is :badge { start } else { outer.badge_start }
+      @nodes.push(Node {
+        element,
+        shown,
+        layer: outer.layer,
+        overlay_start,
+        badge_start,
+        end: start + 1,
+      })
+
       holder = start + 1
     }
   }
 
-  if element.clips | element.required | (element.scroll is not none) | (element.role is :overlay) {
+  is_meant_to_cover = element.role is :overlay | :badge
+  if element.clips | element.required | (element.scroll is not none) | is_meant_to_cover {
     scope = scopes.size
     scopes.push(@open_scope(element, start, scopes[siblings.scope]))
   }
@@ -361,6 +381,7 @@ fn Layout.open_scope(edit self, take element: read Element, start: Size, outer: 
   shown = element.frame.intersection(outer.window)
   end = @nodes.size
   if element.role is :overlay { scope.overlay_start = start }
+  if element.role is :badge { scope.badge_start = start }
   if element.required {
     if not element.role.is_drawn { @add_id(element.id) }
     scope.required = @required.size

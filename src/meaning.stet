@@ -78,14 +78,16 @@ spec fn Required.stands_for(self, entry: Entry) -> Bool {
     and @is_clipped == (entry.shown() != @element.frame)
 }
 
-// Each is in the layer of its nearest ancestor that scrolls, and a node knows its nearest overlay.
+// Each is in the layer of its nearest ancestor that scrolls, and a node knows its nearest overlay
+// and badge.
 pub spec fn Layout.has_right_holders(self) -> Bool {
   require @lists_entries()
 
   entries = @outline.entries
   (every index, entry in @sources.nodes {
     @is_layer_under(@nodes[index].layer, entries[entry].ancestors)
-      and @is_overlay_start(@nodes[index].overlay_start, @outline.lineage(entry))
+      and @is_start_of(:overlay, @nodes[index].overlay_start, @outline.lineage(entry))
+      and @is_start_of(:badge, @nodes[index].badge_start, @outline.lineage(entry))
   })
     and (every index in 1..@layers.size {
       entry = @sources.layers[index]
@@ -104,10 +106,11 @@ spec fn Layout.is_layer_under(self, layer: Int, ancestors: [Int]) -> Bool {
     and every later in layer + 1..@sources.layers.size { not ancestors.has(@sources.layers[later]) }
 }
 
-// The nodes before `start` are those that are drawn before some overlay of the lineage.
-spec fn Layout.is_overlay_start(self, start: Int, lineage: [Int]) -> Bool {
+// The nodes before `start` are those that are drawn before some entry of the lineage with this
+// role.
+spec fn Layout.is_start_of(self, role: Role, start: Int, lineage: [Int]) -> Bool {
   start <= @sources.nodes.size and every node, its in @sources.nodes {
-    (node < start) == any entry in lineage { its < entry and @outline.is_overlay(entry) }
+    (node < start) == any entry in lineage { its < entry and @outline.has_role(entry, role) }
   }
 }
 

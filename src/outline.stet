@@ -2,7 +2,7 @@
 // them hold which, and what's clipped away.
 
 import ./geometry { Rect }
-import ./screen { Element, Screen }
+import ./screen { Element, Role, Screen }
 
 // The parent of the screen's own elements.
 pub const top = -1
@@ -64,8 +64,8 @@ pub spec fn Outline.holds(self, ancestor: Int, entry: Int) -> Bool {
   0 <= entry < @entries.size and @entries[entry].ancestors.has(ancestor)
 }
 
-pub spec fn Outline.is_overlay(self, entry: Int) -> Bool {
-  0 <= entry < @entries.size and @entries[entry].element.role is :overlay
+pub spec fn Outline.has_role(self, entry: Int, role: Role) -> Bool {
+  0 <= entry < @entries.size and @entries[entry].element.role == role
 }
 
 // Of two siblings, the one with the higher z is on top, or else the later one.

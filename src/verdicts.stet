@@ -5,6 +5,7 @@ import ./geometry { Spacing }
 import ./layout { Layout, Node }
 import ./reading
 import ./rules { Kind, Party, PixelLimits, Relation }
+import ./screen { Role }
 import ./views { footprint_in, meeting_layer }
 
 // Two nodes that are at fault, and their spacing at the scroll position that's best for them.
@@ -27,7 +28,7 @@ pub spec fn fault_between(layout: Layout, limits: PixelLimits, lower: Int, upper
   (low_box, high_box) = (footprint_in(layout, lower, layer), footprint_in(layout, upper, layer))
   kind = try rules.judge(
     Party(low.element.role, low_box),
-    Party(high.element.role, high_box),
+    Party(role_over(high, lower), high_box),
     relation(low, lower, high, upper),
     best_spacing(low_box, high_box),
     limits,
@@ -45,7 +46,17 @@ fn relation(low: Node, lower: Size, high: Node, upper: Size) -> Relation {
   if upper < low.end { :descendant } else { :unrelated }
 }
 
-// The relation that's worked out from two nodes' numbers is the one that they have in the tree.
+// To a box beneath a badge, the badge's count or icon is a badge too. A control can still be
+// tapped.
+fn role_over(high: Node, lower: Size) -> Role {
+  if lower < high.badge_start and not high.element.role.is_control {
+    :badge
+  } else {
+    high.element.role
+  }
+}
+
+// The relation and the role that are worked out from two nodes' numbers are those in the tree.
 pub proof fn relation_is_the_trees(layout: Layout, lower: Size, upper: Size) {
   require layout.is_of(layout.outline.screen), lower < upper < layout.nodes.size
 
@@ -53,10 +64,16 @@ pub proof fn relation_is_the_trees(layout: Layout, lower: Size, upper: Size) {
   spec low = layout.sources.nodes[lower]
   spec high = layout.sources.nodes[upper]
   spec found = relation(layout.nodes[lower], lower, layout.nodes[upper], upper)
+  spec role = outline.entries[high].element.role
+  spec is_on_a_badge = any holder in outline.lineage(high) {
+    low < holder and outline.has_role(holder, :badge)
+  }
 
   claim (found is :overlaid)
-    == any holder in outline.lineage(high) { low < holder and outline.is_overlay(holder) }
+    == any holder in outline.lineage(high) { low < holder and outline.has_role(holder, :overlay) }
   claim found is :overlaid or (found is :descendant) == outline.holds(low, high)
+  claim role_over(layout.nodes[upper], lower)
+    == if is_on_a_badge and not role.is_control { :badge } else { role }
 }
 
 // Each verdict is the plain calculation's, and no pair has two.
@@ -143,7 +160,7 @@ pub inline fn Judge.hear(
   spacing = best_spacing(lower.box, upper.box)
   kind = rules.judge(
     Party(low.element.role, lower.box),
-    Party(high.element.role, upper.box),
+    Party(role_over(high, lower.node), upper.box),
     relation(low, lower.node, high, upper.node),
     spacing,
     limits,

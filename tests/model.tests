@@ -203,7 +203,11 @@ fn pair_fault(device: Device, items: [Item], lower: Int, upper: Int) -> (Kind, E
   if is_descendant or high is :group or not overlaps { return none }
   if low is :amount { return (:covered_amount, evidence) }
   if low is :text and has_unreadable_pixel(lower_views, highs) { return (:covered_text, evidence) }
-  is_badged = high is :badge and 2 * width * height < lows[0].size()
+  is_in_a_badge = (items[upper].ancestors + [upper]).any(holder => {
+    items[holder].element.role is :badge and not items[lower].ancestors.has(holder)
+  })
+
+  is_badged = is_in_a_badge and 2 * width * height < lows[0].size()
   if is_control(low) and not is_badged { (:covered_control, evidence) } else { none }
 }
 

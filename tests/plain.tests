@@ -2,7 +2,7 @@
 // rule for one pair and the arithmetic on rectangles, which model.tests checks on its own.
 
 import touchaudit {
-  Device, DuplicateId, Element, Evidence, Finding, Kind, Limits, Rect, Screen, Sighting,
+  Device, DuplicateId, Element, Evidence, Finding, Kind, Limits, Rect, Role, Screen, Sighting,
 }
 import /src/corners
 import /src/footprint { Footprint, best_spacing }
@@ -15,6 +15,7 @@ type Node {
   shown: Rect?,
   scrollers: List<Size>,
   overlay: Size?,
+  badge: Size?,
   end: Size = 0,
 }
 
@@ -24,6 +25,7 @@ fn add_nodes(
   window: Rect?,
   scrollers: List<Size>,
   outer_overlay: Size?,
+  outer_badge: Size?,
 ) {
   from siblings
 
@@ -31,7 +33,8 @@ fn add_nodes(
     (index, element) = (nodes.size, siblings[position])
     shown = if window is some(area) { element.frame.intersection(area) } else { none }
     overlay: Size? = if element.role is :overlay { index } else { outer_overlay }
-    nodes.push(Node { element: siblings[position], shown, scrollers, overlay })
+    badge: Size? = if element.role is :badge { index } else { outer_badge }
+    nodes.push(Node { element: siblings[position], shown, scrollers, overlay, badge })
     children = siblings[position].children
     if element.scroll is some(scroll) {
       contents = shown.map(viewport => Rect {
@@ -41,10 +44,10 @@ fn add_nodes(
 
       var inner = copy scrollers
       inner.insert(0, index)
-      add_nodes(edit nodes, children, contents, inner, overlay)
+      add_nodes(edit nodes, children, contents, inner, overlay, badge)
     } else {
       window_inside = if element.clips { shown } else { window }
-      add_nodes(edit nodes, children, window_inside, scrollers, overlay)
+      add_nodes(edit nodes, children, window_inside, scrollers, overlay, badge)
     }
 
     nodes[index].end = nodes.size
@@ -131,7 +134,9 @@ fn pair_fault(nodes: [Node], lower: Size, upper: Size, limits: PixelLimits) -> (
     :unrelated
   }
 
-  (low_party, high_party) = (Party(low.element.role, low_box), Party(high.element.role, high_box))
+  is_on_a_badge = high.badge is some(badge) and lower < badge and not high.element.role.is_control
+  high_role = if is_on_a_badge { Role.badge } else { high.element.role }
+  (low_party, high_party) = (Party(low.element.role, low_box), Party(high_role, high_box))
   kind = try rules.judge(low_party, high_party, relation, spacing, limits)
   if kind is :covered_text { _ = try unreadable_part(nodes, low, low_scrollers, high_box) }
   if spacing.overlaps() {
@@ -146,7 +151,7 @@ data Fault { kind: Kind, subject: Text, other: Text?, evidence: Evidence }
 fn faults_of(screen: Screen, limits: Limits) -> List<Fault> {
   var nodes = List<Node>(), ids = Set<Text>(), faults = List<Fault>()
   display = Rect(0, 0, screen.device.width, screen.device.height)
-  add_nodes(edit nodes, screen.elements, display, [], none)
+  add_nodes(edit nodes, screen.elements, display, [], none, none)
   pixel_limits = rules.in_pixels(limits, screen.device.density)
   for lower, node in nodes {
     low = node.element

@@ -30,7 +30,8 @@ spec fn Layout.is_home_of(self, pending: Pending) -> Bool {
   lineage = @outline.lineage(parent)
   scope.window == (@outline.window_in(parent) else nothing)
     and @is_layer_under(scope.layer, lineage)
-    and @is_overlay_start(scope.overlay_start, lineage)
+    and @is_start_of(:overlay, scope.overlay_start, lineage)
+    and @is_start_of(:badge, scope.badge_start, lineage)
     and is_nearest(@sources.nodes, pending.holder - 1, lineage, parent)
     and is_nearest(@sources.required, scope.required else -1, lineage, parent)
     and (every layer in 1..@layers.size {
@@ -106,6 +107,8 @@ spec fn Layout.is_visited(self, before: Layout, siblings: Pending, children: Pen
     and inner.window == (entry.inner_window() else nothing)
     and inner.overlay_start
       == (if entry.element.role is :overlay { before.nodes.size } else { outer.overlay_start })
+    and inner.badge_start
+      == (if entry.element.role is :badge { before.nodes.size } else { outer.badge_start })
     and children.holder == (if is_node { end } else { siblings.holder })
     and inner.layer == (if is_layer { before.layers.size } else { outer.layer })
     and (inner.required else -1)
@@ -114,6 +117,7 @@ spec fn Layout.is_visited(self, before: Layout, siblings: Pending, children: Pen
       node.stands_for(entry)
         and node.layer == outer.layer
         and node.overlay_start == inner.overlay_start
+        and node.badge_start == inner.badge_start
         and node.end == end
     })
     and (every layer in @layers[before.layers.size..] {
@@ -151,19 +155,28 @@ proof fn listing(
   prove every entry in top..index {
     after.outline.lineage(entry) == before.outline.lineage(entry)
       and after.outline.window_in(entry) == before.outline.window_in(entry)
-      and after.outline.is_overlay(entry) == before.outline.is_overlay(entry)
+      and every role: Role {
+        after.outline.has_role(entry, role) == before.outline.has_role(entry, role)
+      }
   }
 
   prove after.lists_entries()
   prove every entry in top..index {
     every start: Size {
-      if before.is_overlay_start(start, before.outline.lineage(entry)) {
-        after.is_overlay_start(start, after.outline.lineage(entry))
+      every role: Role {
+        if before.is_start_of(role, start, before.outline.lineage(entry)) {
+          after.is_start_of(role, start, after.outline.lineage(entry))
+        }
       }
     }
   }
 
-  prove after.is_overlay_start(children.origin.scope.overlay_start, after.outline.lineage(index))
+  prove after.is_start_of(
+    :overlay,
+    children.origin.scope.overlay_start,
+    after.outline.lineage(index),
+  )
+  prove after.is_start_of(:badge, children.origin.scope.badge_start, after.outline.lineage(index))
   prove after.has_right_holders()
   prove after.has_right_ends_so_far(stack)
   prove every pending in stack { after.is_home_of(pending) }
