@@ -121,6 +121,20 @@ test "a row that scrolls under a fixed button is a fault only if it can't get cl
     == [:gap(15)]
 }
 
+const balance = box("balance", :amount, Rect(16, 60, 200, 40))
+
+// A sheet that starts below the balance, and slides up over it.
+fn sheet(height: Int, scrolled: Int) -> Element {
+  range = 200 + height - 480
+  scroller(display, Scroll { up: scrolled, down: range - scrolled }, [
+    box("sheet", :panel, Rect(0, 200 - scrolled, 320, height)),
+  ])
+}
+
+test "a sheet that can slide over an amount doesn't cover it" {
+  expect faults_in([balance, sheet(each(400, 1_000), each(0, 120))]).is_empty()
+}
+
 test "long text may pass under a floating button, but an amount has to be seen whole" {
   page = Rect(0, 0, 320, 900)
   button = box("help", :control, Rect(250, 430, 50, 50))
