@@ -1,7 +1,7 @@
 // What a user should never be told, tried on the model's random screens. These look only at the
 // tree and the findings, so they can't share a mistake in the rule with the model.
 
-import touchaudit { Element, Finding, Screen }
+import touchaudit { Element, Finding, Rect, Screen, Scroll }
 import ./model { any_screen, limits }
 
 fn audit(screen: Screen) -> List<Finding> { touchaudit.audit([screen], limits) }
@@ -65,4 +65,47 @@ test "a picture inside a box hides nothing that the box didn't, so it changes no
 
   screen = any_screen(each(0..3_000))
   expect audit(Screen { ..screen, elements: with_pictures(screen.elements) }) == audit(screen)
+}
+
+type Capture = same | at_the_start | at_the_end
+
+// Captures the elements again with their scrollers moved, and makes them all required.
+fn required_again(elements: [Element], capture: Capture, x: Int, y: Int) -> List<Element> {
+  elements.map(element => {
+    was = element.scroll else Scroll {}
+    (across, along) = (was.left + was.right, was.up + was.down)
+    now = match capture {
+      :same => was
+      :at_the_start => Scroll { right: across, down: along }
+      :at_the_end => Scroll { left: across, up: along }
+    }
+
+    frame = element.frame
+    Element {
+      ..element,
+      frame: Rect(frame.x.start + x, frame.y.start + y, frame.x.size(), frame.y.size()),
+      scroll: element.scroll.map(_ => now),
+      children: required_again(
+        element.children,
+        capture,
+        x + was.left - now.left,
+        y + was.up - now.up,
+      ),
+      required: true,
+    }
+  })
+}
+
+// Whether a required element can be uncovered is proved, and is worked out apart from the pairs.
+test "what can be seen whole with nothing over it is never said to be covered" {
+  set_time_limit(120s)
+
+  screen = any_screen(each(0..3_000))
+  covered = audit(screen).filter(finding => cover_in(finding) is not none)
+  for capture in Capture.all {
+    again = audit(Screen { ..screen, elements: required_again(screen.elements, capture, 0, 0) })
+    for finding in covered {
+      expect again.any(other => other.kind is :unreachable and other.subject == finding.subject)
+    }
+  }
 }
