@@ -135,6 +135,25 @@ test "a sheet that can slide over an amount doesn't cover it" {
   expect faults_in([balance, sheet(each(400, 1_000), each(0, 120))]).is_empty()
 }
 
+test "but one that can't slide far enough off it does" {
+  (tall, content) = (Rect(0, 0, 320, 1_000), Scroll { up: 99, down: 520 })
+  expect faults_in([balance, scroller(display, content, [box("sheet", :panel, tall)])])
+      .map(fault => fault.kind)
+    == [:covered_amount]
+  expect faults_in([
+    balance,
+    scroller(display, Scroll { ..content, up: 100 }, [box("sheet", :panel, tall)]),
+  ]).is_empty()
+}
+
+test "a list covers a total unless it can get all of its rows off it" {
+  total = box("total", :amount, Rect(16, 440, 200, 30))
+  rows = List.filled_by(20, row => box("row {row}", :panel, Rect(0, 50 * row, 320, 50)))
+  expect faults_in([total, scroller(display, Scroll { down: 559 }, rows)]).map(fault => fault.other)
+    == ["row 19"]
+  expect faults_in([total, scroller(display, Scroll { down: 560 }, rows)]).is_empty()
+}
+
 test "long text may pass under a floating button, but an amount has to be seen whole" {
   page = Rect(0, 0, 320, 900)
   button = box("help", :control, Rect(250, 430, 50, 50))

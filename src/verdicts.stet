@@ -6,6 +6,7 @@ import ./layout { Layout, Node }
 import ./reading
 import ./rules { Kind, Party, PixelLimits, Relation }
 import ./screen { Role }
+import ./stops { Stops }
 import ./views { footprint_in, meeting_layer }
 
 // Two nodes that are at fault, and their spacing at the scroll position that's best for them.
@@ -35,6 +36,10 @@ pub spec fn fault_between(layout: Layout, limits: PixelLimits, lower: Int, upper
   )
 
   if kind is :covered_text and not reading.is_hidden_for_good(layout.layers, low, high_box, layer) {
+    return none
+  }
+
+  if not kind.is_wrong_tap() and stops.is_clear_at_a_stop(layout, low_box, layer, high.layer) {
     return none
   }
 
@@ -111,10 +116,11 @@ spec fn cover_end(verdict: Verdict, layout: Layout) -> Int {
 }
 
 // For each node, `cover_ends` has the furthest end of the boxes that were found at fault over it.
-pub type Judge { pub readonly verdicts: List<Verdict> = [], cover_ends: List<Size> }
+pub type Judge { pub readonly verdicts: List<Verdict> = [], cover_ends: List<Size>, stops: Stops }
 
 pub spec fn Judge.is_right(self, layout: Layout, limits: PixelLimits) -> Bool {
   are_right(@verdicts, layout, limits)
+    and @stops.are_of(layout)
     and @cover_ends.size == layout.nodes.size
     and every lower, end in @cover_ends {
       end == 0
@@ -125,7 +131,7 @@ pub spec fn Judge.is_right(self, layout: Layout, limits: PixelLimits) -> Bool {
 pub fn Judge.new(layout: Layout) -> Judge {
   claim result.verdicts.is_empty() and every limits: PixelLimits { result.is_right(layout, limits) }
 
-  Judge { cover_ends: List.filled(layout.nodes.size, 0) }
+  Judge { cover_ends: List.filled(layout.nodes.size, 0), stops: Stops() }
 }
 
 pub fn Judge.into_verdicts(take self) -> List<Verdict> { take @verdicts }
@@ -169,6 +175,8 @@ pub inline fn Judge.hear(
       and not reading.hides_part_for_good(layout.layers, low, upper.box, layer) {
     return
   }
+
+  if not kind.is_wrong_tap() and @stops.can_clear(layout, lower.box, layer, high.layer) { return }
 
   prove fault_between(layout, limits, lower.node, upper.node) == kind
   covered_to = @cover_ends[lower.node]

@@ -88,9 +88,13 @@ fn placed(items: [Item], index: Int, position: Position) -> Area {
 }
 
 fn visible(device: Device, items: [Item], index: Int, position: Position) -> Area {
-  var area = placed(items, index, position)
+  clipped(items, index, items[index].ancestors, position)
     .common(Area { left: 0, top: 0, right: device.width, bottom: device.height })
-  for ancestor in items[index].ancestors {
+}
+
+fn clipped(items: [Item], index: Int, ancestors: [Int], position: Position) -> Area {
+  var area = placed(items, index, position)
+  for ancestor in ancestors {
     element = items[ancestor].element
     if element.clips or element.scroll is not none {
       area = area.common(placed(items, ancestor, position))
@@ -163,6 +167,39 @@ fn has_unreadable_pixel(text: [View], covers: [Area]) -> Bool {
   uncovered.size < seen.size
 }
 
+// A scroller and those inside it: as they were captured, at their starts and at their ends.
+fn stops(items: [Item], scroller: Int) -> List<Position> {
+  ranges = List.filled_by(items.size, index => {
+    is_moved = index == scroller or items[index].ancestors.has(scroller)
+    if is_moved { items[index].element.scroll else Scroll {} } else { Scroll {} }
+  })
+
+  [
+    ranges.map(_ => (0, 0)),
+    ranges.map(range => (Int(range.left), Int(range.up))),
+    ranges.map(range => (-range.right, -range.down)),
+  ]
+}
+
+// Whether the upper item is in a scroller that, at one of its stops, has nothing over one of the
+// places where the lower item can be.
+fn can_be_left_aside(items: [Item], lower: Int, places: [Area], upper: Int) -> Bool {
+  is_own = List.filled_by(items.size, index => not items[lower].ancestors.has(index))
+  scroller = items[upper].ancestors.first_where(
+    index => is_own[index] and items[index].element.scroll is not none
+  ) else return false
+
+  stops(items, scroller).any(position => {
+    var covers = List<Area>()
+    for index, item in items {
+      if item.element.role is :group or not item.ancestors.has(scroller) { continue }
+      covers.push(clipped(items, index, item.ancestors.filter(at => is_own[at]), position))
+    }
+
+    places.any(place => covers.all(cover => place.common(cover).size() == 0))
+  })
+}
+
 fn is_control(role: Role) -> Bool { role is :control | :risky_control }
 
 fn is_under(device: Device, pixels: Int, points: Int) -> Bool {
@@ -201,6 +238,7 @@ fn pair_fault(device: Device, items: [Item], lower: Int, upper: Int) -> (Kind, E
   }
 
   if is_descendant or high is :group or not overlaps { return none }
+  if can_be_left_aside(items, lower, lows, upper) { return none }
   if low is :amount { return (:covered_amount, evidence) }
   if low is :text and has_unreadable_pixel(lower_views, highs) { return (:covered_text, evidence) }
   is_in_a_badge = (items[upper].ancestors + [upper]).any(holder => {

@@ -2,12 +2,13 @@
 // rule for one pair and the arithmetic on rectangles, which model.tests checks on its own.
 
 import touchaudit {
-  Device, DuplicateId, Element, Evidence, Finding, Kind, Limits, Rect, Role, Screen, Sighting,
+  Device, DuplicateId, Element, Evidence, Finding, Kind, Limits, Rect, Role, Screen, Sighting, Span,
 }
 import /src/corners
 import /src/footprint { Footprint, best_spacing }
 import /src/reading
 import /src/rules { Party, PixelLimits, Relation }
+import /src/stops
 
 // `scrollers` has the ancestors that scroll, from the innermost out.
 type Node {
@@ -117,6 +118,35 @@ fn unreadable_part(nodes: [Node], text: Node, scrollers: [Size], cover: Footprin
   Rect { x, y }.intersection(try text.shown)
 }
 
+fn shifted(span: Span, shift: Int, viewport: Span) -> Span? {
+  (start, end) = (max(span.start + shift, viewport.start), min(span.end + shift, viewport.end))
+  if start < end { Span { start, end } } else { none }
+}
+
+// What shows of a node when its scrollers go all the way back, all the way forward, or neither.
+fn stopped(nodes: [Node], node: Node, scrollers: [Size], back: Int, forward: Int) -> Rect? {
+  var rect = try node.shown
+  for index in scrollers {
+    (viewport, scroll) = (nodes[index].viewport(), nodes[index].scroll())
+    rect = Rect {
+      x: try shifted(rect.x, back * scroll.left - forward * scroll.right, viewport.x),
+      y: try shifted(rect.y, back * scroll.up - forward * scroll.down, viewport.y),
+    }
+  }
+
+  rect
+}
+
+fn is_clear_at_a_stop(nodes: [Node], low: Node, low_box: Footprint, high: Node) -> Bool {
+  scroller = own_scrollers(high, low).last() else return false
+  contents = nodes[scroller + 1..nodes[scroller].end].filter(node => node.is_seen())
+  [(0, 0), (1, 0), (0, 1)].any(((back, forward)) => {
+    view =
+      contents.filter_map(node => stopped(nodes, node, own_scrollers(node, low), back, forward))
+    stops.can_get_clear(low_box, view)
+  })
+}
+
 fn pair_fault(nodes: [Node], lower: Size, upper: Size, limits: PixelLimits) -> (Kind, Evidence)? {
   low = nodes[lower]
   high = nodes[upper]
@@ -139,6 +169,7 @@ fn pair_fault(nodes: [Node], lower: Size, upper: Size, limits: PixelLimits) -> (
   (low_party, high_party) = (Party(low.element.role, low_box), Party(high_role, high_box))
   kind = try rules.judge(low_party, high_party, relation, spacing, limits)
   if kind is :covered_text { _ = try unreadable_part(nodes, low, low_scrollers, high_box) }
+  if not kind.is_wrong_tap() and is_clear_at_a_stop(nodes, low, low_box, high) { return none }
   if spacing.overlaps() {
     (kind, :overlap(-Int(spacing.x), -Int(spacing.y)))
   } else {
