@@ -2,7 +2,7 @@
 // tree and the findings, so they can't share a mistake in the rule with the model.
 
 import touchaudit { Element, Finding, Rect, Screen, Scroll }
-import ./model { any_screen, limits }
+import ./model { any_pile, any_screen, limits }
 
 fn audit(screen: Screen) -> List<Finding> { touchaudit.audit([screen], limits) }
 
@@ -65,6 +65,32 @@ test "a picture inside a box hides nothing that the box didn't, so it changes no
 
   screen = any_screen(each(0..3_000))
   expect audit(Screen { ..screen, elements: with_pictures(screen.elements) }) == audit(screen)
+}
+
+// Puts a tooltip with a picture on it into each element, over all that it can reach.
+fn with_tooltips(elements: [Element]) -> List<Element> {
+  everywhere = Rect(-100, -100, 200, 200)
+  elements.map(element => {
+    picture = Element { id: "{element.id} tooltip picture", role: :image, frame: everywhere }
+    tooltip = Element {
+      id: "{element.id} tooltip",
+      role: :overlay,
+      frame: everywhere,
+      children: [picture],
+    }
+
+    Element { ..element, children: with_tooltips(element.children) + [tooltip] }
+  })
+}
+
+test "an overlay is meant to cover the page, so it matters only to what's required" {
+  set_time_limit(120s)
+
+  seed = each(0..3_000)
+  screen = each(any_screen(seed), any_pile(seed))
+  with_them = audit(Screen { ..screen, elements: with_tooltips(screen.elements) })
+  expect with_them.filter(finding => finding.kind is not :unreachable)
+    == audit(screen).filter(finding => finding.kind is not :unreachable)
 }
 
 type Capture = same | at_the_start | at_the_end

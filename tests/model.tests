@@ -181,6 +181,14 @@ fn stops(items: [Item], scroller: Int) -> List<Position> {
   ]
 }
 
+// Whether the upper item is an overlay that the lower one isn't in, or is on one.
+fn is_overlaid(items: [Item], lower: Int, upper: Int) -> Bool {
+  (items[upper].ancestors + [upper]).any(holder => {
+    holds_lower = holder == lower or items[lower].ancestors.has(holder)
+    items[holder].element.role is :overlay and not holds_lower
+  })
+}
+
 // Whether the upper item is in a scroller that, at one of its stops, has nothing over one of the
 // places where the lower item can be.
 fn can_be_left_aside(items: [Item], lower: Int, places: [Area], upper: Int) -> Bool {
@@ -193,6 +201,7 @@ fn can_be_left_aside(items: [Item], lower: Int, places: [Area], upper: Int) -> B
     var covers = List<Area>()
     for index, item in items {
       if item.element.role is :group or not item.ancestors.has(scroller) { continue }
+      if is_overlaid(items, lower, index) { continue }
       covers.push(clipped(items, index, item.ancestors.filter(at => is_own[at]), position))
     }
 
@@ -208,10 +217,8 @@ fn is_under(device: Device, pixels: Int, points: Int) -> Bool {
 
 fn pair_fault(device: Device, items: [Item], lower: Int, upper: Int) -> (Kind, Evidence)? {
   (low, high) = (items[lower].element.role, items[upper].element.role)
-  for holder in items[upper].ancestors + [upper] {
-    holds_lower = holder == lower or items[lower].ancestors.has(holder)
-    if items[holder].element.role is :overlay and not holds_lower { return none }
-  }
+  if low is :group | :panel | :overlay | :image | :badge { return none }
+  if is_overlaid(items, lower, upper) { return none }
 
   lower_views = views(device, items, lower, upper)
   (lows, highs) = (fullest(lower_views), fullest(views(device, items, upper, lower)))
@@ -379,6 +386,64 @@ fn Maker.maze(edit self, depth: Int) -> List<Element> {
   elements
 }
 
+fn Maker.frame(edit self, least: Int, spread: Int) -> Rect {
+  (left, top) = (@rng.below(spread), @rng.below(spread))
+  Rect(left, top, least + @rng.below(spread), least + @rng.below(spread))
+}
+
+fn Maker.scroller(edit self, take children: List<Element>) -> Element {
+  @count += 1
+  (across, along) = ([0, 1, 4][@rng.below(3)], [0, 1, 4][@rng.below(3)])
+  (left, up) = (@rng.below(across + 1), @rng.below(along + 1))
+  Element {
+    id: "e{@count}",
+    role: :group,
+    frame: if @rng.below(2) == 0 { @frame(3, 4) } else { @frame(8, 2) },
+    scroll: Scroll { left, right: across - left, up, down: along - up },
+    children,
+  }
+}
+
+// Boxes and overlays, which may be on each other or in scrollers.
+fn Maker.covers(edit self, count: Int, depth: Int) -> List<Element> {
+  var covers = List<Element>()
+  for _ in 0..count {
+    inner_count = @rng.below(3)
+    if depth > 0 and @rng.below(2) == 0 {
+      contents = @covers(inner_count + 1, depth - 1)
+      covers.push(@scroller(contents))
+      continue
+    }
+
+    children = if depth > 0 { @covers(inner_count / 2, depth - 1) } else { [] }
+    @count += 1
+    role = [Role.panel, Role.image, Role.badge, Role.overlay][@rng.below(4)]
+    covers.push(Element { id: "e{@count}", role, frame: @frame(1, 7), children })
+  }
+
+  covers
+}
+
+// A box in `depth` scrollers, with covers inside it and over it at each level.
+fn Maker.pile(edit self, depth: Int) -> List<Element> {
+  (own_count, count) = (@rng.below(4) / 2, @rng.below(if depth == 0 { 2 } else { 4 }))
+  if depth > 0 {
+    contents = @pile(depth - 1)
+    scroller = @scroller(contents)
+    return [scroller] + @covers(count, 2)
+  }
+
+  subject = Element {
+    id: "subject",
+    role: [Role.amount, Role.amount, Role.amount, Role.text, Role.control][@rng.below(5)],
+    frame: @frame(1, 6),
+    required: @rng.below(2) == 0,
+    children: @covers(own_count, 2),
+  }
+
+  [subject] + @covers(count, 3)
+}
+
 pub fn any_screen(seed: Int) -> Screen {
   var maker = Maker { rng: random.new(seed) }, elements = List<Element>()
   middle = Area { left: 1, top: 1, right: 9, bottom: 9 }
@@ -396,6 +461,11 @@ pub fn any_screen(seed: Int) -> Screen {
 fn any_maze(seed: Int) -> Screen {
   var maker = Maker { rng: random.new(seed) }
   Screen { ..any_screen(seed), elements: maker.maze(1 + seed % 2) }
+}
+
+pub fn any_pile(seed: Int) -> Screen {
+  var maker = Maker { rng: random.new(seed) }
+  Screen { ..any_screen(seed), elements: maker.pile(seed % 3) }
 }
 
 test "the audit agrees with trying every scroll position" (seed: u32) {
@@ -421,6 +491,13 @@ test "it agrees on fixed seeds, which between them show every kind of fault and 
 
   expect kinds.size == Kind.all.size
   expect [0, 1, 2, 3, 4].all(count => culprit_counts.has(count))
+}
+
+test "it agrees on piles of scrollers and overlays" {
+  set_time_limit(120s)
+
+  screen = any_pile(each(0..4_000))
+  expect audited_faults(screen) == model_faults(screen)
 }
 
 // A background can't be at fault, but it moves the other boxes to other lanes, blocks and groups.
