@@ -25,7 +25,7 @@
 - Any drawn box above a required element covers it, even an overlay or a badge, unless it's the element's own descendant.
 - A descendant never covers its ancestor, even where it sticks out. But a control that isn't inside its ancestor control can crowd it.
 - Two boxes that scroll separately are measured at their best position among those that show as much of each as can be shown. A box that's longer than its viewport is taken to fill it. So a sheet that covers an amount is measured where it's pulled into view, and may overlap more than in the capture.
-- A box isn't covered by a separate scroller's contents if it can get clear of all of them at once, with that scroller as captured, at its start or at its end. The scrollers inside that one go to the same stop.
+- A box isn't covered by a separate scroller's contents if it can get clear of all of them at once, with that scroller as captured, at its start or at its end. The scrollers inside that one go to the same stop. An overlay that the box isn't in doesn't count there, nor does what's on it.
 - Text may be read a part at a time. An amount or a control has to get clear of each cover all at once.
 - Where a box and its descendants cover the same thing, only the outermost is reported, even if that's a control and so is reported as a wrong tap. A wrong tap is always reported.
 - What's on a badge, such as its count, is judged as a badge too, even where it sticks out. A control on it is still a control.

@@ -13,7 +13,7 @@ import ./layout { Layer, Layout }
 // Where a scroller is, along with all the scrollers inside it.
 type Stop = captured | start | end
 
-// The boxes that a scroller shows at one stop.
+// The boxes that a scroller shows at one stop, apart from its overlays and what's on them.
 type View = List<Rect>
 
 // `box` is a footprint in `layer`, and the cover is in the layer `inner`, somewhere inside that.
@@ -88,6 +88,7 @@ fn view_at(layout: Layout, scroller: Size, stop: Stop) -> View {
 
   var shown = List<Rect>()
   for node in layout.layers[scroller].start..layout.layers[scroller].end {
+    if layout.nodes[node].overlay_start >= layout.layers[scroller].start { continue }
     if shown_at(layout, node, scroller, stop) is some(rect) { shown.push(rect) }
   }
 

@@ -58,6 +58,7 @@ fn add_nodes(
 fn Node.viewport(self) -> Rect { @shown else panic("the scroller shows something") }
 fn Node.scroll(self) -> touchaudit.Scroll { @element.scroll else panic("it's a scroller") }
 fn Node.is_seen(self) -> Bool { @element.role.is_drawn and @shown is not none }
+fn Node.is_overlaid(self, lower: Size) -> Bool { @overlay is some(overlay) and lower < overlay }
 
 // The scrollers that move `node` but not `other`.
 fn own_scrollers(node: Node, other: Node) -> List<Size> {
@@ -137,9 +138,12 @@ fn stopped(nodes: [Node], node: Node, scrollers: [Size], back: Int, forward: Int
   rect
 }
 
-fn is_clear_at_a_stop(nodes: [Node], low: Node, low_box: Footprint, high: Node) -> Bool {
+fn is_clear_at_a_stop(nodes: [Node], lower: Size, low_box: Footprint, high: Node) -> Bool {
+  low = nodes[lower]
   scroller = own_scrollers(high, low).last() else return false
-  contents = nodes[scroller + 1..nodes[scroller].end].filter(node => node.is_seen())
+  contents = nodes[scroller + 1..nodes[scroller].end].filter(
+    node => node.is_seen() and not node.is_overlaid(lower)
+  )
   [(0, 0), (1, 0), (0, 1)].any(((back, forward)) => {
     view =
       contents.filter_map(node => stopped(nodes, node, own_scrollers(node, low), back, forward))
@@ -156,7 +160,7 @@ fn pair_fault(nodes: [Node], lower: Size, upper: Size, limits: PixelLimits) -> (
   low_box = footprint_of(nodes, low, low_scrollers)
   high_box = footprint_of(nodes, high, own_scrollers(high, low))
   spacing = best_spacing(low_box, high_box)
-  relation: Relation = if high.overlay is some(overlay) and lower < overlay {
+  relation: Relation = if high.is_overlaid(lower) {
     :overlaid
   } else if upper < low.end {
     :descendant
@@ -169,7 +173,7 @@ fn pair_fault(nodes: [Node], lower: Size, upper: Size, limits: PixelLimits) -> (
   (low_party, high_party) = (Party(low.element.role, low_box), Party(high_role, high_box))
   kind = try rules.judge(low_party, high_party, relation, spacing, limits)
   if kind is :covered_text { _ = try unreadable_part(nodes, low, low_scrollers, high_box) }
-  if not kind.is_wrong_tap() and is_clear_at_a_stop(nodes, low, low_box, high) { return none }
+  if not kind.is_wrong_tap() and is_clear_at_a_stop(nodes, lower, low_box, high) { return none }
   if spacing.overlaps() {
     (kind, :overlap(-Int(spacing.x), -Int(spacing.y)))
   } else {
