@@ -11,60 +11,205 @@ import ./geometry { Length, Rect, Span, max_coordinate }
 import ./layout { Layer, Layout }
 
 // Where a scroller is, along with all the scrollers inside it.
-type Stop = captured | start | end
+pub type Stop = captured | start | end
 
-// The boxes that a scroller shows at one stop, apart from its overlays and what's on them.
-type View = List<Rect>
+// What a layer sees of a node, with the scrollers inside it at a stop.
+pub spec fn at_stop(layout: Layout, node: Int, layer: Int, stop: Stop) -> Rect? {
+  decreases layout.layers.size - layer
 
-// `box` is a footprint in `layer`, and the cover is in the layer `inner`, somewhere inside that.
-pub spec fn is_clear_at_a_stop(layout: Layout, box: Footprint, layer: Int, inner: Int) -> Bool {
+  inner = layout.layers.get(layer + 1) else return (try layout.nodes.get(node)).shown
+  rect = try at_stop(layout, node, layer + 1, stop)
+  if not inner.has(node) { return rect }
+  match stop {
+    :captured => moved(rect, 0, 0, inner.viewport)
+    :start => moved(rect, inner.scroll.left, inner.scroll.up, inner.viewport)
+    :end => moved(rect, -inner.scroll.right, -inner.scroll.down, inner.viewport)
+  }
+}
+
+// A node that's looking for a clear place. Only the size of `frame` matters.
+pub data Subject { node: Size, frame: Rect }
+
+// An overlay that it isn't in is meant to cover it, and so is what's on that overlay.
+pub fn Subject.minds(self, layout: Layout, node: Size) -> Bool {
+  proved require node < layout.nodes.size
+
+  layout.nodes[node].overlay_start <= @node
+}
+
+// With its corner at x and y in the layer outside a scroller, it's under nothing that the scroller
+// shows at this stop.
+pub spec fn Subject.is_clear_of(
+  self,
+  layout: Layout,
+  scroller: Int,
+  stop: Stop,
+  x: Int,
+  y: Int,
+) -> Bool {
+  require layout.is_valid(), 0 < scroller < layout.layers.size
+
+  Layer { start, end, outer, .. } = layout.layers[scroller]
+  every node in start..end {
+    if @minds(layout, node) and at_stop(layout, node, outer, stop) is some(cover) {
+      not is_under(cover, @frame, x, y)
+    }
+  }
+}
+
+// The upper node is in a scroller that the lower one can get clear of. `box` is the lower one's
+// footprint in `layer`, where they meet.
+pub spec fn is_clear_at_a_stop(
+  layout: Layout,
+  lower: Size,
+  box: Footprint,
+  layer: Int,
+  upper: Int,
+) -> Bool {
   opaque
 
-  layout.is_valid()
-    and 0 <= layer < inner < layout.layers.size
-    and box.x.size > 0
-    and box.y.size > 0
-    and any view in views(layout, outermost(layout, inner, layer)) { has_clear_place(box, view) }
+  subject = Subject { node: lower, frame: first_place(box) }
+  layout.is_valid() and any scroller in 1..layout.layers.size {
+    is_outermost(layout, scroller, layer, upper) and any stop: Stop {
+      any x: Int {
+        any y: Int {
+          box.x.can_start_at(x)
+            and box.y.can_start_at(y)
+            and subject.is_clear_of(layout, scroller, stop, x, y)
+        }
+      }
+    }
+  }
+}
+
+// The scroller is directly in `layer`, and has the node.
+pub spec fn is_outermost(layout: Layout, scroller: Int, layer: Int, node: Int) -> Bool {
+  0 < scroller < layout.layers.size
+    and layout.layers[scroller].outer == layer
+    and layout.layers[scroller].has(node)
+}
+
+// What shows of a node.
+data Cover { node: Size, rect: Rect }
+
+// The view has just the nodes that a scroller shows at one stop.
+spec fn is_view(view: [Cover], layout: Layout, scroller: Int, stop: Stop) -> Bool {
+  Layer { start, end, outer, .. } = layout.layers.get(scroller) else return false
+  (every cover in view {
+    start <= cover.node < end and at_stop(layout, cover.node, outer, stop) == cover.rect
+  })
+    and every node in start..end {
+      at_stop(layout, node, outer, stop) is none or any cover in view { cover.node == node }
+    }
 }
 
 // A long scroller may be over many boxes, so its views are kept once they've been worked out.
-pub type Stops { known: Map<Size, List<View>> }
+pub type Stops { known: Map<(Size, Stop), List<Cover>> }
 
 pub fn Stops.new() -> Stops { Stops { known: Map() } }
 
 pub spec fn Stops.are_of(self, layout: Layout) -> Bool {
-  every scroller, known in @known {
-    layout.is_valid() and 0 < scroller < layout.layers.size and known == views(layout, scroller)
-  }
+  every key, view in @known { is_view(view, layout, key.0, key.1) }
 }
 
 pub fn Stops.can_clear(
   edit self,
   layout: Layout,
+  lower: Size,
   box: Footprint,
   layer: Size,
-  inner: Size,
+  upper: Size,
 ) -> Bool {
-  proved require layout.is_valid(), @are_of(layout), inner < layout.layers.size
-  proved require box.x.size > 0, box.y.size > 0
+  proved require layout.is_valid(), @are_of(layout), box.x.size > 0, box.y.size > 0
+  proved require layer < layout.layers.size, upper < layout.nodes.size
+  proved require layout.layers[layer].has(upper)
 
-  claim @are_of(layout) and result == is_clear_at_a_stop(layout, box, layer, inner)
+  claim @are_of(layout) and result == is_clear_at_a_stop(layout, lower, box, layer, upper)
 
-  if inner <= layer { return false }
-  scroller = outermost(layout, inner, layer)
-  @known
-    .get_or_insert_by(scroller, () => views(layout, scroller))
-    .any(view => can_get_clear(box, view))
+  if layout.nodes[upper].layer == layer { return false }
+  scroller = outermost(layout, layer, upper)
+  subject = Subject { node: lower, frame: first_place(box) }
+  travel = Rect {
+    x: Span { start: box.x.min_start, end: box.x.max_start + 1 },
+    y: Span { start: box.y.min_start, end: box.y.max_start + 1 },
+  }
+
+  for at, stop in Stop.all {
+    invariant @are_of(layout)
+    invariant every done in 0..at {
+      every x: Int {
+        every y: Int {
+          not (travel.has(x, y) and subject.is_clear_of(layout, scroller, Stop.all[done], x, y))
+        }
+      }
+    }
+
+    var places: List<Rect> = [travel]
+    @avoid(layout, subject, scroller, stop, edit places)
+    prove places.is_empty() or has_place(places, places[0].x.start, places[0].y.start)
+    if not places.is_empty() { return true }
+  }
+
+  prove every stop: Stop { Stop.all.has(stop) }
+  false
 }
 
-// The scroller that's directly in `layer`, and is `inner` or holds it.
-fn outermost(layout: Layout, inner: Size, layer: Size) -> Size {
-  proved require layout.is_valid(), layer < inner < layout.layers.size
+fn first_place(box: Footprint) -> Rect {
+  Rect(box.x.min_start, box.y.min_start, box.x.size, box.y.size)
+}
 
-  claim layer < result <= inner and layout.layers[result].outer <= layer
+// Takes away the places where the subject is under what a scroller shows at one stop.
+fn Stops.avoid(
+  edit self,
+  layout: Layout,
+  subject: Subject,
+  scroller: Size,
+  stop: Stop,
+  edit places: List<Rect>,
+) {
+  proved require layout.is_valid(), @are_of(layout), 0 < scroller < layout.layers.size
+  proved require subject.frame.has_pixels(), corners.is_solid(places)
 
-  var scroller = inner
+  claim @are_of(layout) and corners.is_solid(places)
+  claim every x: Int {
+    every y: Int {
+      has_place(places, x, y)
+        == (has_place(old places, x, y) and subject.is_clear_of(layout, scroller, stop, x, y))
+    }
+  }
+
+  view = @known.get_or_insert_by((scroller, stop), () => view_at(layout, scroller, stop))
+  for at, cover in view {
+    invariant corners.is_solid(places)
+    invariant every x: Int {
+      every y: Int {
+        has_place(places, x, y)
+          == (has_place(old places, x, y) and every done in 0..at {
+            not (subject.minds(layout, view[done].node)
+              and is_under(view[done].rect, subject.frame, x, y))
+          })
+      }
+    }
+
+    if not subject.minds(layout, cover.node) { continue }
+    _ = corners.remove(edit places, corners.touching(cover.rect, subject.frame))
+  }
+}
+
+// The scroller that's directly in `layer`, and has the node.
+fn outermost(layout: Layout, layer: Size, node: Size) -> Size {
+  proved require layout.is_valid(), layer < layout.layers.size, node < layout.nodes.size
+  proved require layout.layers[layer].has(node), layout.nodes[node].layer != layer
+
+  claim every scroller: Int {
+    is_outermost(layout, scroller, layer, node) == (scroller == result)
+  }
+
+  claim is_outermost(layout, result, layer, node)
+
+  var scroller = layout.nodes[node].layer
   while layout.layers[scroller].outer > layer {
+    invariant layer < scroller < layout.layers.size and layout.layers[scroller].has(node)
     decreases scroller
 
     scroller = layout.layers[scroller].outer
@@ -73,46 +218,61 @@ fn outermost(layout: Layout, inner: Size, layer: Size) -> Size {
   scroller
 }
 
-fn views(layout: Layout, scroller: Size) -> List<View> {
+fn view_at(layout: Layout, scroller: Size, stop: Stop) -> List<Cover> {
   proved require layout.is_valid(), 0 < scroller < layout.layers.size
 
-  [
-    view_at(layout, scroller, :captured),
-    view_at(layout, scroller, :start),
-    view_at(layout, scroller, :end),
-  ]
-}
+  claim is_view(result, layout, scroller, stop)
 
-fn view_at(layout: Layout, scroller: Size, stop: Stop) -> View {
-  proved require layout.is_valid(), 0 < scroller < layout.layers.size
+  Layer { start, end, outer, .. } = layout.layers[scroller]
+  var view = List<Cover>()
+  for node in start..end {
+    invariant every cover in view {
+      start <= cover.node < end and at_stop(layout, cover.node, outer, stop) == cover.rect
+    }
 
-  var shown = List<Rect>()
-  for node in layout.layers[scroller].start..layout.layers[scroller].end {
-    if layout.nodes[node].overlay_start >= layout.layers[scroller].start { continue }
-    if shown_at(layout, node, scroller, stop) is some(rect) { shown.push(rect) }
+    invariant every done in start..node {
+      at_stop(layout, done, outer, stop) is none or any cover in view { cover.node == done }
+    }
+
+    if shown_at(layout, node, outer, stop) is some(rect) { view.push(Cover { node, rect }) }
   }
 
-  shown
+  view
 }
 
-// What can be seen of a node from outside a scroller that holds it.
-fn shown_at(layout: Layout, node: Size, scroller: Size, stop: Stop) -> Rect? {
-  proved require layout.is_valid(), node < layout.nodes.size, scroller > 0
+// What can be seen of a node from a layer that has it.
+fn shown_at(layout: Layout, node: Size, layer: Size, stop: Stop) -> Rect? {
+  proved require layout.is_valid(), node < layout.nodes.size, layer < layout.layers.size
+  proved require layout.layers[layer].has(node)
 
-  var rect = layout.nodes[node].shown, inner = layout.nodes[node].layer
-  while inner >= scroller {
+  claim result == at_stop(layout, node, layer, stop)
+
+  var rect: Rect? = layout.nodes[node].shown, inner = layout.nodes[node].layer
+  proof looks_the_same(layout, node, inner, layout.layers.size - 1, stop)
+  while inner > layer {
+    invariant layer <= inner < layout.layers.size and layout.layers[inner].has(node)
+    invariant rect == at_stop(layout, node, inner, stop)
     decreases inner
 
     Layer { viewport, scroll, outer, .. } = layout.layers[inner]
-    rect = Rect {
-      x: try moved(rect.x, stop.shift(scroll.left, scroll.right), viewport.x),
-      y: try moved(rect.y, stop.shift(scroll.up, scroll.down), viewport.y),
-    }
-
+    (right, down) = (stop.shift(scroll.left, scroll.right), stop.shift(scroll.up, scroll.down))
+    rect = if rect is some(part) { moved(part, right, down, viewport) } else { none }
+    proof looks_the_same(layout, node, outer, inner - 1, stop)
     inner = outer
   }
 
   rect
+}
+
+// A node looks the same from two layers, if none of those between them has it.
+proof fn looks_the_same(layout: Layout, node: Int, outer: Int, inner: Int, stop: Stop) {
+  require 0 <= outer <= inner < layout.layers.size
+  require every between in outer + 1..=inner { not layout.layers[between].has(node) }
+  decreases inner - outer
+
+  claim at_stop(layout, node, outer, stop) == at_stop(layout, node, inner, stop)
+
+  if outer < inner { looks_the_same(layout, node, outer + 1, inner, stop) }
 }
 
 // How far the contents are from where they were captured.
@@ -126,53 +286,20 @@ fn Stop.shift(self, back: Length, forward: Length) -> Shift {
   }
 }
 
-// The part of a span that's in the viewport once it has been shifted.
-fn moved(span: Span, shift: Shift, viewport: Span) -> Span? {
+// The part of a rectangle that's in the viewport once it has been shifted.
+fn moved(rect: Rect, right: Shift, down: Shift, viewport: Rect) -> Rect? {
+  claim if result is some(part) { part.has_pixels() }
+  claim every x: Int {
+    every y: Int {
+      (result is some(part) and part.has(x, y))
+        == (viewport.has(x, y) and rect.has(x - right, y - down))
+    }
+  }
+
+  Rect { x: try moved_span(rect.x, right, viewport.x), y: try moved_span(rect.y, down, viewport.y) }
+}
+
+fn moved_span(span: Span, shift: Shift, viewport: Span) -> Span? {
   (start, end) = (max(span.start + shift, viewport.start), min(span.end + shift, viewport.end))
   if start < end { Span { start, end } } else { none }
-}
-
-// Whether a box can travel to a place where nothing in the view is over it.
-pub fn can_get_clear(box: Footprint, view: [Rect]) -> Bool {
-  require box.x.size > 0, box.y.size > 0
-
-  claim result == has_clear_place(box, view)
-
-  (across, down) = (box.x, box.y)
-  var places: List<Rect> = [
-    Rect {
-      x: Span { start: across.min_start, end: across.max_start + 1 },
-      y: Span { start: down.min_start, end: down.max_start + 1 },
-    },
-  ]
-
-  for at, cover in view {
-    invariant corners.is_solid(places)
-    invariant every x: Int {
-      every y: Int {
-        has_place(places, x, y) == is_clear_at(box, view[..at], x, y)
-      }
-    }
-
-    _ = corners.remove(edit places, corners.touching(cover, first_place(box)))
-  }
-
-  prove places.is_empty() or has_place(places, places[0].x.start, places[0].y.start)
-  not places.is_empty()
-}
-
-spec fn has_clear_place(box: Footprint, view: [Rect]) -> Bool {
-  any x: Int {
-    any y: Int { is_clear_at(box, view, x, y) }
-  }
-}
-
-spec fn is_clear_at(box: Footprint, view: [Rect], x: Int, y: Int) -> Bool {
-  box.x.can_start_at(x)
-    and box.y.can_start_at(y)
-    and every cover in view { not is_under(cover, first_place(box), x, y) }
-}
-
-fn first_place(box: Footprint) -> Rect {
-  Rect(box.x.min_start, box.y.min_start, box.x.size, box.y.size)
 }

@@ -39,7 +39,7 @@ pub spec fn fault_between(layout: Layout, limits: PixelLimits, lower: Int, upper
     return none
   }
 
-  if not kind.is_wrong_tap() and stops.is_clear_at_a_stop(layout, low_box, layer, high.layer) {
+  if not kind.is_wrong_tap() and stops.is_clear_at_a_stop(layout, lower, low_box, layer, upper) {
     return none
   }
 
@@ -176,7 +176,10 @@ pub inline fn Judge.hear(
     return
   }
 
-  if not kind.is_wrong_tap() and @stops.can_clear(layout, lower.box, layer, high.layer) { return }
+  if not kind.is_wrong_tap()
+      and @stops.can_clear(layout, lower.node, lower.box, layer, upper.node) {
+    return
+  }
 
   prove fault_between(layout, limits, lower.node, upper.node) == kind
   covered_to = @cover_ends[lower.node]

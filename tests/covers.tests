@@ -20,3 +20,20 @@ test "a tooltip doesn't make a sheet cover what's above it" {
   expect said_of([balance, scroller(full, Scroll { down: 200 }, [card])]).is_empty()
   expect said_of([balance, scroller(full, Scroll { down: 200 }, [card, tip])]).is_empty()
 }
+
+test "the scrollers inside a scroller go to the same stop" {
+  total = box("total", :amount, Rect(16, 60, 200, 40))
+  inner = scroller(full, Scroll { down: 300 }, [box("card", :panel, Rect(0, 0, 320, 300))])
+  expect said_of([total, scroller(full, Scroll { down: 10 }, [inner])]).is_empty()
+}
+
+fn list_of(count: Size) -> Element {
+  rows = List.filled_by(count, row => box("r{row}", :panel, Rect(0, 100 * row, 320, 100)))
+  scroller(full, Scroll { down: 100 * count - 568 }, rows)
+}
+
+test "a list's last row counts at its end, however long the list is" {
+  count = each(10, 256, 257, 300, 5_000, 70_000)
+  expect said_of([box("total", :amount, Rect(16, 520, 200, 40)), list_of(count)])
+    == ["s: r{count - 1} covers total (200 by 40 px overlap) on phone at 100% text"]
+}

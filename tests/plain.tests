@@ -8,7 +8,6 @@ import /src/corners
 import /src/footprint { Footprint, best_spacing }
 import /src/reading
 import /src/rules { Party, PixelLimits, Relation }
-import /src/stops
 
 // `scrollers` has the ancestors that scroll, from the innermost out.
 type Node {
@@ -144,10 +143,22 @@ fn is_clear_at_a_stop(nodes: [Node], lower: Size, low_box: Footprint, high: Node
   contents = nodes[scroller + 1..nodes[scroller].end].filter(
     node => node.is_seen() and not node.is_overlaid(lower)
   )
+  Footprint { x, y } = low_box
+  frame = Rect(x.min_start, y.min_start, x.size, y.size)
+  travel = Rect {
+    x: Span { start: x.min_start, end: x.max_start + 1 },
+    y: Span { start: y.min_start, end: y.max_start + 1 },
+  }
+
   [(0, 0), (1, 0), (0, 1)].any(((back, forward)) => {
     view =
       contents.filter_map(node => stopped(nodes, node, own_scrollers(node, low), back, forward))
-    stops.can_get_clear(low_box, view)
+    var places: List<Rect> = [travel]
+    for cover in view {
+      _ = corners.remove(edit places, corners.touching(cover, frame))
+    }
+
+    not places.is_empty()
   })
 }
 
