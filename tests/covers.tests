@@ -37,3 +37,35 @@ test "a list's last row counts at its end, however long the list is" {
   expect said_of([box("total", :amount, Rect(16, 520, 200, 40)), list_of(count)])
     == ["s: r{count - 1} covers total (200 by 40 px overlap) on phone at 100% text"]
 }
+
+const send_frame = Rect(16, 500, 288, 48)
+
+fn send_with(children: List<Element>) -> Element {
+  Element { ..box("send", :risky_control, send_frame, children), required: true }
+}
+
+test "a required control is unreachable under its own dialog, as it is under a sibling" {
+  confirm = box("confirm", :overlay, full)
+  expect said_of(each([send_with([confirm])], [send_with([]), confirm]))
+    == ["s: send can't be scrolled fully into view (under confirm) on phone at 100% text"]
+}
+
+test "what's on its own dialog covers it too" {
+  menu = box("menu", :overlay, Rect(16, 300, 200, 200), [box("arrow", :image, Rect(30, 495, 9, 9))])
+  expect said_of([send_with([menu])])
+    == ["s: send can't be scrolled fully into view (under arrow) on phone at 100% text"]
+}
+
+test "but not an overlay that stays inside it or is clipped to it, nor a label that overflows" {
+  with_dialog = send_with([box("confirm", :overlay, full)])
+  send = each(
+    send_with([box("confirm", :overlay, send_frame)]),
+    send_with([box("confirm", :overlay, send_frame, [box("label", :text, full)])]),
+    send_with([box("confirm", :text, full)]),
+    send_with([scroller(send_frame, Scroll { up: 500 }, with_dialog.children)]),
+    Element { ..with_dialog, clips: true },
+    Element { ..with_dialog, scroll: Scroll { up: 500 } },
+  )
+
+  expect said_of([send]).is_empty()
+}
