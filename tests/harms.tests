@@ -67,9 +67,10 @@ test "a picture inside a box hides nothing that the box didn't, so it changes no
   expect audit(Screen { ..screen, elements: with_pictures(screen.elements) }) == audit(screen)
 }
 
+const everywhere = Rect(-100, -100, 200, 200)
+
 // Puts a tooltip with a picture on it into each element, over all that it can reach.
 fn with_tooltips(elements: [Element]) -> List<Element> {
-  everywhere = Rect(-100, -100, 200, 200)
   elements.map(element => {
     picture = Element { id: "{element.id} tooltip picture", role: :image, frame: everywhere }
     tooltip = Element {
@@ -91,6 +92,69 @@ test "an overlay is meant to cover the page, so it matters only to what's requir
   with_them = audit(Screen { ..screen, elements: with_tooltips(screen.elements) })
   expect with_them.filter(finding => finding.kind is not :unreachable)
     == audit(screen).filter(finding => finding.kind is not :unreachable)
+}
+
+// The required elements that a child could be seen to stick out of, on the left. Nothing is clipped
+// from `left` on.
+fn open_sided(elements: [Element], left: Int) -> List<Text> {
+  elements.flat_map(element => {
+    start = element.frame.x.start
+    if element.clips or element.scroll is not none {
+      return open_sided(element.children, max(left, start))
+    }
+
+    inner = open_sided(element.children, left)
+    if element.required and left < start { inner + [element.id] } else { inner }
+  })
+}
+
+// Opens a dialog over one element, either inside a group in it or as its next sibling.
+fn with_dialog(elements: [Element], id: Str, is_inside: Bool) -> List<Element> {
+  dialog = Element { id: "dialog", role: :overlay, frame: everywhere }
+  elements.flat_map(element => {
+    var children = with_dialog(element.children, id, is_inside), all = List<Element>()
+    if element.id == id and is_inside {
+      children.push(Element {
+        id: "",
+        role: :group,
+        frame: element.frame,
+        children: [dialog],
+        z: 9,
+      })
+    }
+
+    all.push(Element { ..element, children })
+    if element.id == id and not is_inside { all.push(Element { ..dialog, z: element.z }) }
+    all
+  })
+}
+
+test "a dialog hides a required element just the same, whoever holds the dialog" {
+  set_time_limit(120s)
+
+  seed = each(0..1_500)
+  screen = each(any_screen(seed), any_pile(seed))
+  for id in open_sided(screen.elements, 0) {
+    expect audit(Screen { ..screen, elements: with_dialog(screen.elements, id, true) })
+      == audit(Screen { ..screen, elements: with_dialog(screen.elements, id, false) })
+  }
+}
+
+fn is_inside(child: Rect, parent: Rect) -> Bool { child.intersection(parent) == child }
+
+test "a child inside its parent is never named as what hides it" {
+  set_time_limit(120s)
+
+  seed = each(0..3_000)
+  screen = each(any_screen(seed), any_pile(seed))
+  for finding in audit(screen) {
+    :obstacle(:covered_by(ids)) = finding.smallest().evidence else continue
+    for parent in all_of(screen.elements).filter(element => element.id == finding.subject) {
+      expect not parent.children.any(
+        child => ids.has(child.id) and is_inside(child.frame, parent.frame)
+      )
+    }
+  }
 }
 
 type Capture = same | at_the_start | at_the_end

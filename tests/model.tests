@@ -104,9 +104,22 @@ fn clipped(items: [Item], index: Int, ancestors: [Int], position: Position) -> A
   area
 }
 
+// The overlays inside an item of which some part can be seen outside it.
+fn own_dialogs(device: Device, items: [Item], index: Int) -> List<Int> {
+  List.filled_by(items.size, other => other).filter(other => {
+    items[other].element.role is :overlay
+      and items[other].ancestors.has(index)
+      and positions(items, items[index].ancestors).any(position => {
+        area = visible(device, items, other, position)
+        area.common(placed(items, index, position)).size() < area.size()
+      })
+  })
+}
+
 // Why no position shows all of an item with nothing over it. The boxes to blame are the lowest
 // cover at each position that shows all of it.
 fn obstacle(device: Device, items: [Item], index: Int) -> Obstacle? {
+  dialogs = own_dialogs(device, items, index)
   var blamed = Set<Int>()
   for position in positions(items, items[index].ancestors) {
     area = visible(device, items, index, position)
@@ -114,7 +127,8 @@ fn obstacle(device: Device, items: [Item], index: Int) -> Obstacle? {
 
     lowest = List.filled_by(items.size, other => other).find_where(other => {
       is_above = other > index and not items[other].ancestors.has(index)
-      is_above
+      is_on_a_dialog = (items[other].ancestors + [other]).any(holder => dialogs.has(holder))
+      (is_above or is_on_a_dialog)
         and items[other].element.role is not :group
         and area.common(visible(device, items, other, position)).size() > 0
     })
