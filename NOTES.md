@@ -2,7 +2,6 @@
 
 ## Open questions
 - **Should an amount that's trapped between two covers be reported?** Today it isn't, unless it's `required`, since each cover is judged alone. If a header and a keyboard fill the display between them, an amount that scrolls under both gets no finding. Nor does a fixed one under the middle of a list. The same goes for texts and controls, and for two badges that each hide just under half of a control. Reporting these needs a finding with several covers, and every row of such a list would get one.
-- **Should a required control be reported when its own dialog hides it?** Today it isn't, if the dialog is passed in as its child. The alternative is to count a descendant that sticks out, which would also catch a label that overflows its button.
 - **May the user move another scroller to uncover a required element?** Today not. So a balance is `unreachable` if a sheet was captured over it, though the sheet could slide back. The alternative is to try the sheet's start and end too, as is done for covers.
 - **Is a tight gap fine if scrolling can widen it?** Today yes, by rule 5. A Cancel that's captured 2 points from a fixed Send passes, if it can scroll 14 points further. The alternative is to judge the captured position too, which would report any row that's passing a toolbar.
 - **How much of a control has to show when its gap is measured?** As much as can be shown. So a tappable card that's taller than its viewport crowds every fixed control that it can slide over, even if it starts well clear of them. The alternative needs a number for how much of the card is enough to tap.
@@ -23,7 +22,8 @@
 ## Other rules
 - To uncover a required element, only the scrollers that hold it are moved. The rest stay where they were captured.
 - Any drawn box above a required element covers it, even an overlay or a badge, unless it's the element's own descendant.
-- A descendant never covers its ancestor, even where it sticks out. But a control that isn't inside its ancestor control can crowd it.
+- A descendant overlay that sticks out of a required element after clipping covers it, and so does what's on that overlay. A scroller between the two stays where it was captured, and clips the overlay there.
+- Otherwise a descendant never covers its ancestor, even where it sticks out. But a control that isn't inside its ancestor control can crowd it.
 - Two boxes that scroll separately are measured at their best position among those that show as much of each as can be shown. A box that's longer than its viewport is taken to fill it. So a sheet that covers an amount is measured where it's pulled into view, and may overlap more than in the capture.
 - A box isn't covered by a separate scroller's contents if it can get clear of all of them at once, with that scroller as captured, at its start or at its end. The scrollers inside that one go to the same stop. An overlay that the box isn't in doesn't count there, nor does what's on it.
 - Text may be read a part at a time. An amount or a control has to get clear of each cover all at once.

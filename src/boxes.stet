@@ -206,6 +206,16 @@ pub fn Boxes.rect(self, index: Size) -> Rect {
   Rect { x: Span { start: box.left, end: box.right }, y: Span { start: box.top, end: box.bottom } }
 }
 
+// Whether some of a box is outside a window. An unused one never is.
+pub fn Boxes.sticks_out(self, index: Size, window: Edges) -> Bool {
+  proved require index < @blocks.size * lanes
+
+  claim result == not window.encloses(@box(index))
+
+  Edges { left, top, right, bottom } = @blocks[index / lanes].edges(index % lanes)
+  left < window.left or top < window.top or right > window.right or bottom > window.bottom
+}
+
 pub inline fn Boxes.hull(self, at: Size) -> Edges {
   require at < @blocks.size
 

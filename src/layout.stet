@@ -34,8 +34,9 @@ pub fn Layer.window(self) -> Rect { scrolled_window(@viewport, @scroll) }
 // The display is the first layer, and the rest are in drawing order.
 pub const display = 0
 
-// A required element, which needn't be a node. `end` is the first node above it and its contents.
-pub data Required { element: read Element, is_clipped: Bool, layer: Size, end: Size }
+// A required element, which needn't be a node. Its descendants are the nodes from `start` up to
+// `end`.
+pub data Required { element: read Element, is_clipped: Bool, layer: Size, start: Size, end: Size }
 
 pub data Layout {
   nodes: List<Node> = [],
@@ -78,7 +79,9 @@ pub spec fn are_nested(layers: [Layer], node_count: Int) -> Bool {
 }
 
 spec fn Layout.is_required_valid(self, required: Required) -> Bool {
-  required.layer < @layers.size and (required.is_clipped or required.element.frame.has_pixels())
+  required.layer < @layers.size
+    and required.end <= @nodes.size
+    and (required.is_clipped or required.element.frame.has_pixels())
 }
 
 pub spec fn Layout.has_shown_boxes(self, shown: Boxes) -> Bool {
@@ -389,6 +392,7 @@ fn Layout.open_scope(edit self, take element: read Element, start: Size, outer: 
       element,
       is_clipped: shown != element.frame,
       layer: outer.layer,
+      start: end,
       end,
     })
   }

@@ -97,6 +97,8 @@ pub spec fn Layout.has_right_holders(self) -> Bool {
     })
     and every index, entry in @sources.required {
       @is_layer_under(@required[index].layer, entries[entry].ancestors)
+        and @required[index].start <= @nodes.size
+        and every node, its in @sources.nodes { (node < @required[index].start) == (its <= entry) }
     }
 }
 

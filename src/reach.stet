@@ -20,7 +20,24 @@ pub type Obstacle = cut_off | covered_by(List<Text>)
 pub spec fn can_be_uncovered(layout: Layout, required: Required) -> Bool {
   frame = required.element.frame
   not required.is_clipped
+    and not is_under_own_dialog(layout, required)
     and can_get_clear(layout, frame, required.layer, required.end, frame.x.start, frame.y.start)
+}
+
+// Its descendants scroll with it, so there's no getting clear of one that covers it.
+pub spec fn is_under_own_dialog(layout: Layout, required: Required) -> Bool {
+  any node in required.start..required.end { hides_its_holder(layout, required, node) }
+}
+
+// The descendant is an overlay that sticks out, and it or what's on it is over the element.
+spec fn hides_its_holder(layout: Layout, required: Required, node: Int) -> Bool {
+  (frame, layer) = (required.element.frame, required.layer)
+  at_rest(layout, node, layer) is some(shown)
+    and layout.nodes[node].element.role is :overlay
+    and not frame.contains(shown)
+    and any part in node..min(layout.nodes[node].end, required.end) {
+      is_covered_by(layout, frame, layer, part, frame.x.start, frame.y.start)
+    }
 }
 
 // With its corner at x and y in a layer, a box is under none of that layer's nodes from
@@ -120,6 +137,7 @@ pub fn unreachable(layout: Layout, take resting: Boxes) -> List<(Size, Obstacle)
     wait(edit waiting, required.layer, attempt)
   }
 
+  overlays = overlays_of(layout)
   for index, layer in reverse layout.layers {
     invariant are_all_stuck(layout, found) and are_waiting(layout, waiting, index)
 
@@ -137,7 +155,7 @@ pub fn unreachable(layout: Layout, take resting: Boxes) -> List<(Size, Obstacle)
       }
 
       var attempt = next
-      if attempt.cross(layout, index, resting, edit covers) is some(obstacle) {
+      if attempt.cross(layout, index, resting, overlays, edit covers) is some(obstacle) {
         found.push((attempt.required, obstacle))
       } else if index != display {
         wait(edit waiting, layer.outer, attempt)
@@ -168,9 +186,10 @@ inline fn Attempt.cross(
   layout: Layout,
   index: Size,
   resting: Boxes,
+  overlays: [Size],
   edit covers: List<Size>,
 ) -> Obstacle? {
-  proved require layout.is_valid(), index < layout.layers.size
+  proved require layout.is_valid(), index < layout.layers.size, are_overlays_of(overlays, layout)
   proved require is_at_rest(layout, resting, index), @is_on_course(layout, index)
 
   claim @required == old @required
@@ -182,8 +201,15 @@ inline fn Attempt.cross(
     @is_on_course(layout, layout.layers[index].outer)
   }
 
+  required = layout.required[@required]
+  if index == required.layer
+      and own_cover(layout, required, resting, overlays, edit covers) is some(cover) {
+    @places.clear()
+    @culprits.push(cover)
+  }
+
   spec before = self
-  (layer, frame) = (layout.layers[index], layout.required[@required].element.frame)
+  (layer, frame) = (layout.layers[index], required.element.frame)
   @avoid_covers(frame, resting, layer.end, edit covers, proof_only(layout), proof_only(index))
   if index == display {
     prove @places.is_empty() or has_place(@places, @places[0].x.start, @places[0].y.start)
@@ -196,6 +222,60 @@ inline fn Attempt.cross(
   @places = corners.scrolled(@places, layer.scroll, inside)
   @first_above = layer.end
   proof crossing(layout, frame, index, before, clear, self)
+  none
+}
+
+fn overlays_of(layout: Layout) -> List<Size> {
+  claim are_overlays_of(result, layout)
+
+  var overlays = List<Size>()
+  for index, node in layout.nodes {
+    invariant overlays.is_sorted() and every overlay in overlays {
+      overlay < index and layout.nodes[overlay].element.role is :overlay
+    }
+
+    invariant every done in 0..index {
+      layout.nodes[done].element.role is not :overlay or overlays.has(done)
+    }
+
+    if node.element.role is :overlay { overlays.push(index) }
+  }
+
+  overlays
+}
+
+// The lowest of a required element's descendants that covers it. `covers` is scratch space.
+fn own_cover(
+  layout: Layout,
+  required: Required,
+  resting: Boxes,
+  overlays: [Size],
+  edit covers: List<Size>,
+) -> Size? {
+  proved require layout.is_valid(), are_overlays_of(overlays, layout)
+  proved require is_at_rest(layout, resting, required.layer), required.end <= layout.nodes.size
+  proved require required.element.frame.has_pixels()
+
+  claim (result is not none) == is_under_own_dialog(layout, required)
+  claim if result is some(cover) { cover < layout.nodes.size }
+
+  frame = Edges(required.element.frame)
+  first = overlays.partition_point(overlay => overlay < required.start)
+  for at in first..overlays.size {
+    invariant every done in first..at { not hides_its_holder(layout, required, overlays[done]) }
+
+    overlay = overlays[at]
+    if overlay >= required.end { break }
+    if not resting.sticks_out(overlay, frame) { continue }
+    resting.find_overlapping(
+      frame,
+      overlay,
+      min(layout.nodes[overlay].end, required.end),
+      edit covers,
+    )
+    if covers.first() is some(cover) { return cover }
+  }
+
   none
 }
 

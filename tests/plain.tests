@@ -83,6 +83,20 @@ fn resting(nodes: [Node], node: Node, scrollers: [Size]) -> Rect? {
   rect
 }
 
+// The overlays that stick out of a node, each followed by what's on it.
+fn own_dialogs(nodes: [Node], index: Size) -> List<Node> {
+  var found = List<Node>()
+  for inner in index + 1..nodes[index].end {
+    if nodes[inner].element.role is not :overlay { continue }
+    rect = resting(nodes, nodes[inner], own_scrollers(nodes[inner], nodes[index])) else continue
+    if rect.intersection(nodes[index].element.frame) != rect {
+      found.extend(nodes[inner..nodes[inner].end])
+    }
+  }
+
+  found
+}
+
 fn obstacle(nodes: [Node], index: Size) -> touchaudit.Obstacle? {
   node = nodes[index]
   frame = node.element.frame
@@ -90,7 +104,9 @@ fn obstacle(nodes: [Node], index: Size) -> touchaudit.Obstacle? {
 
   var places: List<Rect> = [Rect(frame.x.start, frame.y.start, 1, 1)]
   var culprits = List<Text>(), holders = node.scrollers[..]
-  for cover in nodes[node.end..] + [Node { ..node, shown: none, scrollers: [] }] {
+  for cover in own_dialogs(nodes, index)
+      + nodes[node.end..]
+      + [Node { ..node, shown: none, scrollers: [] }] {
     while holders.first() is some(holder) and not cover.scrollers.has(holder) {
       inside = corners.within_viewport(nodes[holder].viewport(), frame) else return :cut_off
       places = corners.scrolled(places, nodes[holder].scroll(), inside)

@@ -23,12 +23,27 @@ spec fn Attempt.can_succeed(self, layout: Layout, frame: Rect, layer: Int) -> Bo
   }
 }
 
-// The element can be uncovered just if one of the places in this layer leads there.
+// The list has just the nodes that are overlays, in order.
+spec fn are_overlays_of(overlays: [Size], layout: Layout) -> Bool {
+  overlays.is_sorted()
+    and (every node in overlays {
+      node < layout.nodes.size and layout.nodes[node].element.role is :overlay
+    })
+    and every index, node in layout.nodes {
+      node.element.role is not :overlay or overlays.has(index)
+    }
+}
+
+// The element can be uncovered just if one of the places in this layer leads there. Its own dialogs
+// are looked for as it crosses its own layer.
 spec fn Attempt.is_on_course(self, layout: Layout, layer: Int) -> Bool {
   required = layout.required.get(@required) else return false
   not required.is_clipped
     and @is_valid(layout)
-    and @can_succeed(layout, required.element.frame, layer) == can_be_uncovered(layout, required)
+    and layer <= required.layer
+    and can_be_uncovered(layout, required)
+      == (@can_succeed(layout, required.element.frame, layer)
+        and not (layer == required.layer and is_under_own_dialog(layout, required)))
 }
 
 // Attempts wait only at the layers before `end`.

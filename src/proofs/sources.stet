@@ -127,7 +127,10 @@ spec fn Layout.is_visited(self, before: Layout, siblings: Pending, children: Pen
         and layer.end == end
     })
     and every required in @required[before.required.size..] {
-      required.stands_for(entry) and required.layer == outer.layer and required.end == end
+      required.stands_for(entry)
+        and required.layer == outer.layer
+        and required.start == end
+        and required.end == end
     }
 }
 
