@@ -69,3 +69,62 @@ test "but not an overlay that stays inside it or is clipped to it, nor a label t
 
   expect said_of([send]).is_empty()
 }
+
+const add = box("add", :control, Rect(248, 447, 56, 56))
+const tabs = box("tabs", :panel, Rect(0, 519, 320, 49))
+const sum_is_trapped = "s: sum can't be scrolled clear (under add, tabs) on phone at 100% text"
+
+fn list_with_sum(height: Int, required: Bool = false) -> Element {
+  sum = Element { ..box("sum", :amount, Rect(230, 900, 74, height)), required }
+  scroller(full, Scroll { down: 420 }, [sum])
+}
+
+test "an amount that scrolls out from under one cover and under the next is reported" {
+  expect said_of([list_with_sum(each(17, 20)), add, tabs]) == [sum_is_trapped]
+  expect said_of([list_with_sum(20, required: true), add, tabs]) == [
+    "s: sum can't be scrolled fully into view (under add, tabs) on phone at 100% text",
+    sum_is_trapped,
+  ]
+}
+
+test "but not if it just fits between them, or one of them is an overlay" {
+  expect said_of([list_with_sum(16), add, tabs]).is_empty()
+  expect said_of([list_with_sum(20), Element { ..add, role: :overlay }, tabs]).is_empty()
+}
+
+test "a fixed amount under the middle of a list is reported" {
+  expect said_of([box("total", :amount, Rect(16, 280, 200, 40)), list_of(10)])
+    == ["s: total can't be scrolled clear (under r2) on phone at 100% text"]
+}
+
+test "a text or a control is still judged against each cover alone" {
+  expect said_of([box("note", each(:text, :control), Rect(16, 280, 200, 40)), list_of(10)])
+    .is_empty()
+}
+
+test "each separate scroller goes to its own stop" {
+  total = box("total", :amount, Rect(16, 280, 200, 40))
+  rising = scroller(full, Scroll { down: 40 }, [box("rising", :panel, Rect(0, 0, 320, 320))])
+  falling = scroller(full, Scroll { up: 40 }, [box("falling", :panel, Rect(0, 280, 320, 288))])
+  expect said_of([total, rising, falling]).is_empty()
+}
+
+test "an amount that's longer than its viewport is taken to fill it" {
+  long =
+    scroller(full, Scroll { down: 32, right: 100 }, [box("sum", :amount, Rect(110, 0, 200, 600))])
+
+  right = box("right", :panel, Rect(220, 0, 100, 1))
+  expect said_of([long, box("left", :panel, Rect(0, 567, 20, 1)), right]).is_empty()
+  expect said_of([long, box("left", :panel, Rect(0, 567, 21, 1)), right])
+    == ["s: sum can't be scrolled clear (under left, right) on phone at 100% text"]
+}
+
+test "a trapped amount is grouped, and comes before its pairs from other captures" {
+  trapped = capture([list_with_sum(20), add, tabs])
+  covered = capture([list_with_sum(20), box(each("", "ad"), :image, full)])
+  screens: List<Screen> = [covered, Screen { ..trapped, text_percent: 200 }, trapped]
+  findings = touchaudit.audit(each(screens, screens.reversed()))
+  expect findings.map(finding => (finding.kind, finding.other is none, finding.sightings.size))
+    == [(:covered_amount, true, 2), (:covered_amount, false, 1)]
+  expect "{findings[0]}" == "{sum_is_trapped}, and in 1 other capture"
+}
