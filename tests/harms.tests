@@ -2,7 +2,7 @@
 // tree and the findings, so they can't share a mistake in the rule with the model.
 
 import touchaudit { Element, Finding, Rect, Screen, Scroll }
-import ./model { any_pile, any_screen, limits }
+import ./model { any_pile, any_screen, any_thicket, limits }
 
 fn audit(screen: Screen) -> List<Finding> { touchaudit.audit([screen], limits) }
 
@@ -88,7 +88,7 @@ test "an overlay is meant to cover the page, so it matters only to what's requir
   set_time_limit(120s)
 
   seed = each(0..3_000)
-  screen = each(any_screen(seed), any_pile(seed))
+  screen = each(any_screen(seed), any_pile(seed), any_thicket(seed))
   with_them = audit(Screen { ..screen, elements: with_tooltips(screen.elements) })
   expect with_them.filter(finding => finding.kind is not :unreachable)
     == audit(screen).filter(finding => finding.kind is not :unreachable)
@@ -190,12 +190,104 @@ fn required_again(elements: [Element], capture: Capture, x: Int, y: Int) -> List
 test "what can be seen whole with nothing over it is never said to be covered" {
   set_time_limit(120s)
 
-  screen = any_screen(each(0..3_000))
-  covered = audit(screen).filter(finding => cover_in(finding) is not none)
+  seed = each(0..3_000)
+  screen = each(any_screen(seed), any_pile(seed), any_thicket(seed))
+  covered = audit(screen).filter(finding => finding.kind.name.starts_with("covered"))
   for capture in Capture.all {
     again = audit(Screen { ..screen, elements: required_again(screen.elements, capture, 0, 0) })
     for finding in covered {
       expect again.any(other => other.kind is :unreachable and other.subject == finding.subject)
     }
+  }
+}
+
+// What shows of a drawn element, and the elements that hold it, ending with itself.
+data Patch { area: Rect, lineage: List<Text>, overlay: Text? }
+
+// Draws a screen. `setting` is a number with a digit for each axis of each scroller.
+type Painter { setting: Int, patches: List<Patch> = [] }
+
+fn Painter.shift(edit self, back: Int, forward: Int) -> Int {
+  digit = @setting % (back + forward + 1)
+  @setting /= back + forward + 1
+  if digit <= back { digit } else { back - digit }
+}
+
+fn Painter.draw(edit self, elements: [Element], x: Int, y: Int, window: Rect?, holder: Patch) {
+  for element in elements.sorted_by(sibling => sibling.z) {
+    frame = element.frame
+    placed = Rect(frame.x.start + x, frame.y.start + y, frame.x.size(), frame.y.size())
+    shown = if window is some(open) { placed.intersection(open) } else { none }
+    patch = Patch {
+      area: shown else placed,
+      lineage: holder.lineage + [element.id],
+      overlay: if element.role is :overlay { element.id } else { holder.overlay },
+    }
+
+    if element.role.is_drawn and shown is not none { @patches.push(patch) }
+    scroll = element.scroll else Scroll {}
+    right = @shift(scroll.left, scroll.right)
+    down = @shift(scroll.up, scroll.down)
+    inside = if element.clips or element.scroll is not none { shown } else { window }
+    @draw(element.children, x + right, y + down, inside, patch)
+  }
+}
+
+// How many pixels of an element show at a setting, and whether any of them is hidden by something
+// other than an overlay or its own contents. Setting 0 is the capture.
+fn look(screen: Screen, id: Str, setting: Int) -> (Int, Bool) {
+  display = Rect(0, 0, screen.device.width, screen.device.height)
+  var painter = Painter { setting }
+  painter.draw(screen.elements, 0, 0, display, Patch { area: display, lineage: [], overlay: none })
+  at = painter.patches.find_where(patch => patch.lineage.last() == id) else return (0, false)
+  seen = painter.patches[at]
+  is_hidden = painter.patches[at + 1..].any(patch => {
+    not patch.lineage.has(id)
+      and (patch.overlay is not some(overlay) or seen.lineage.has(overlay))
+      and patch.area.intersection(seen.area) is not none
+  })
+
+  (seen.area.x.size() * seen.area.y.size(), is_hidden)
+}
+
+fn setting_count(screen: Screen) -> i128 {
+  var count = i128(1)
+  for element in all_of(screen.elements) {
+    Scroll { up, down, left, right } = element.scroll else continue
+    count = min(count * i128((up + down + 1) * (left + right + 1)), 1 << 60)
+  }
+
+  count
+}
+
+fn is_called_covered(findings: [Finding], id: Str) -> Bool {
+  findings.any(finding => finding.kind is :covered_amount and finding.subject == id)
+}
+
+test "an amount that's partly hidden at every scroll position is always reported" {
+  set_time_limit(120s)
+
+  seed = each(0..4_000)
+  screen = each(any_screen(seed), any_pile(seed), any_thicket(seed))
+  count = setting_count(screen)
+  if count > 250 { return }  // The model takes the screens with more.
+
+  findings = audit(screen)
+  for amount in all_of(screen.elements) {
+    if amount.role is not :amount or is_called_covered(findings, amount.id) { continue }
+    looks = List.filled_by(Int(count), setting => look(screen, amount.id, setting))
+    expect looks.has((looks.map(((pixels, _)) => pixels).max() else 0, false))
+  }
+}
+
+test "an amount that's captured whole with nothing over it is never called covered" {
+  set_time_limit(120s)
+
+  seed = each(0..4_000)
+  screen = each(any_screen(seed), any_pile(seed), any_thicket(seed))
+  findings = audit(screen)
+  for amount in all_of(screen.elements) {
+    if not is_called_covered(findings, amount.id) { continue }
+    expect look(screen, amount.id, 0) != (amount.frame.x.size() * amount.frame.y.size(), false)
   }
 }

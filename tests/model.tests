@@ -145,8 +145,16 @@ fn obstacle(device: Device, items: [Item], index: Int) -> Obstacle? {
 data View { part: Area, frame: Area }
 
 fn views(device: Device, items: [Item], index: Int, other: Int) -> List<View> {
-  shared = items[index].ancestors.filter(ancestor => items[other].ancestors.has(ancestor))
-  own = items[index].ancestors.filter(ancestor => not shared.has(ancestor))
+  views_from(device, items, index, shared_depth(items, index, other)).values()
+}
+
+fn shared_depth(items: [Item], index: Int, other: Int) -> Int {
+  items[index].ancestors.count(ancestor => items[other].ancestors.has(ancestor))
+}
+
+// The first `depth` ancestors are shared, and each view's key has the settings of the rest.
+fn views_from(device: Device, items: [Item], index: Int, depth: Int) -> Map<Position, View> {
+  (shared, own) = (items[index].ancestors[..depth], items[index].ancestors[depth..])
   var parts = Map<Position, View>()
   for position in positions(items, items[index].ancestors) {
     (x, y) = shift(position, shared)
@@ -158,7 +166,7 @@ fn views(device: Device, items: [Item], index: Int, other: Int) -> List<View> {
     view.part = view.part.joined(part)
   }
 
-  parts.values()
+  parts
 }
 
 fn fullest(all: [View]) -> List<Area> {
@@ -221,6 +229,60 @@ fn can_be_left_aside(items: [Item], lower: Int, places: [Area], upper: Int) -> B
 
     places.any(place => covers.all(cover => place.common(cover).size() == 0))
   })
+}
+
+// Something above an amount, and the depth of the ancestors that they share. If it's in a separate
+// scroller it has an area for each stop, and otherwise just the captured one.
+data Cover { item: Int, depth: Int, scroller: Int?, areas: List<Area> }
+
+fn covers_of(items: [Item], amount: Int) -> List<Cover> {
+  var covers = List<Cover>()
+  for item in amount + 1..items.size {
+    if items[item].element.role is :group or items[item].ancestors.has(amount) { continue }
+    if is_overlaid(items, amount, item) { continue }
+
+    depth = shared_depth(items, amount, item)
+    own = items[item].ancestors[depth..]
+    scroller: Int? = own.first_where(ancestor => items[ancestor].element.scroll is not none)
+    settings = if scroller is some(index) { stops(items, index) } else { positions(items, []) }
+    areas = settings.map(position => clipped(items, item, own, position))
+    covers.push(Cover { item, depth, scroller, areas })
+  }
+
+  covers
+}
+
+// Why no position that shows as much of an amount as can be shown has it clear of all its covers.
+// The boxes to blame are the lowest cover at each, with the separate scrollers as captured.
+fn trap(device: Device, items: [Item], amount: Int) -> Obstacle? {
+  ancestors = items[amount].ancestors
+  all_views = List.filled_by(ancestors.size + 1, depth => views_from(device, items, amount, depth))
+  most = all_views.map(views => views.values().map(view => view.part.size()).max())
+  covers = covers_of(items, amount)
+  var blamed = Set<Int>()
+  for position in positions(items, ancestors) {
+    var parts = List<Area>()
+    for depth, views in all_views {
+      view = views.get(ancestors[depth..].map(ancestor => position[ancestor])) else break
+      if view.part.size() == most[depth] { parts.push(view.part) }
+    }
+
+    if parts.size < all_views.size { continue }
+    over = List.filled_by(3, stop => covers.filter(cover => {
+      cover.areas.get(stop) is some(area) and area.common(parts[cover.depth]).size() > 0
+    }))
+
+    can_all_leave = over[0].all(cover => {
+      cover.scroller is not none
+        and over.any(at_stop => at_stop.all(other => other.scroller != cover.scroller))
+    })
+
+    if can_all_leave { return none }
+    _ = blamed.add(over[0][0].item)
+  }
+
+  if blamed.is_empty() { return none }
+  :covered_by(blamed.keys().sorted().map(other => items[other].element.id))
 }
 
 fn is_control(role: Role) -> Bool { role is :control | :risky_control }
@@ -307,6 +369,17 @@ fn model_faults(screen: Screen) -> List<Fault> {
       }
 
       faults.push(Fault { kind, subject, other, evidence })
+    }
+
+    if low.role is :amount
+        and covers.is_empty()
+        and trap(screen.device, items, lower) is some(reason) {
+      faults.push(Fault {
+        kind: :covered_amount,
+        subject: low.id,
+        other: none,
+        evidence: :obstacle(reason),
+      })
     }
   }
 
@@ -458,6 +531,51 @@ fn Maker.pile(edit self, depth: Int) -> List<Element> {
   [subject] + @covers(count, 3)
 }
 
+// A list that moves along one axis, far enough to take a small box off another.
+fn Maker.list(edit self, take children: List<Element>) -> Element {
+  (back, forward) = (@rng.below(3), 1 + @rng.below(3))
+  scroll = if @rng.below(2) == 0 {
+    Scroll { up: back, down: forward }
+  } else {
+    Scroll { left: back, right: forward }
+  }
+
+  Element { ..@scroller(children), scroll }
+}
+
+// Small boxes near the middle, some of which are in lists.
+fn Maker.twigs(edit self, count: Int, depth: Int) -> List<Element> {
+  var twigs = List<Element>()
+  for _ in 0..count {
+    if depth > 0 and @rng.below(3) == 0 {
+      contents = @twigs(2 * depth + 1, depth - 1)
+      twigs.push(@list(contents))
+      continue
+    }
+
+    @count += 1
+    frame = Rect(2 + @rng.below(7), 2 + @rng.below(7), 1 + @rng.below(2), 1 + @rng.below(2))
+    role = if @rng.below(8) == 0 { Role.overlay } else { Role.image }
+    twigs.push(Element { id: "e{@count}", role, frame })
+  }
+
+  twigs
+}
+
+// An amount in `depth` lists, with covers that it can mostly get clear of one at a time.
+fn Maker.thicket(edit self, depth: Int) -> List<Element> {
+  if depth == 0 {
+    width = if @rng.below(6) == 0 { 7 } else { 1 + @rng.below(3) }
+    frame = Rect(3 + @rng.below(3), 3 + @rng.below(3), width, 1 + @rng.below(3))
+    contents = @twigs(8, 1)
+    return [Element { id: "subject", role: :amount, frame }, @list(contents)]
+  }
+
+  contents = @thicket(depth - 1)
+  list = @list(contents)
+  [list] + @twigs(5, 2)
+}
+
 pub fn any_screen(seed: Int) -> Screen {
   var maker = Maker { rng: random.new(seed) }, elements = List<Element>()
   middle = Area { left: 1, top: 1, right: 9, bottom: 9 }
@@ -480,6 +598,11 @@ fn any_maze(seed: Int) -> Screen {
 pub fn any_pile(seed: Int) -> Screen {
   var maker = Maker { rng: random.new(seed) }
   Screen { ..any_screen(seed), elements: maker.pile(seed % 3) }
+}
+
+pub fn any_thicket(seed: Int) -> Screen {
+  var maker = Maker { rng: random.new(seed) }
+  Screen { ..any_screen(seed), elements: maker.thicket(seed % 3) }
 }
 
 test "the audit agrees with trying every scroll position" (seed: u32) {
@@ -512,6 +635,21 @@ test "it agrees on piles of scrollers and overlays" {
 
   screen = any_pile(each(0..4_000))
   expect audited_faults(screen) == model_faults(screen)
+}
+
+test "it agrees on amounts among small covers, hundreds of which are trapped" {
+  set_time_limit(120s)
+
+  var culprit_counts = List<Int>()
+  for seed in 0..10_000 {
+    faults = model_faults(any_thicket(seed))
+    expect audited_faults(any_thicket(seed)) == faults
+    for fault in faults {
+      if fault.evidence is :obstacle(:covered_by(ids)) { culprit_counts.push(ids.size) }
+    }
+  }
+
+  expect culprit_counts.size >= 800 and [1, 2, 3, 4].all(count => culprit_counts.has(count))
 }
 
 // A background can't be at fault, but it moves the other boxes to other lanes, blocks and groups.
