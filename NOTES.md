@@ -1,7 +1,6 @@
 # Notes
 
 ## Open questions
-- **Should an amount that's trapped between two covers be reported?** Today it isn't, unless it's `required`, since each cover is judged alone. If a header and a keyboard fill the display between them, an amount that scrolls under both gets no finding. Nor does a fixed one under the middle of a list. The same goes for texts and controls, and for two badges that each hide just under half of a control. Reporting these needs a finding with several covers, and every row of such a list would get one.
 - **May the user move another scroller to uncover a required element?** Today not. So a balance is `unreachable` if a sheet was captured over it, though the sheet could slide back. The alternative is to try the sheet's start and end too, as is done for covers.
 - **Is a tight gap fine if scrolling can widen it?** Today yes, by rule 5. A Cancel that's captured 2 points from a fixed Send passes, if it can scroll 14 points further. The alternative is to judge the captured position too, which would report any row that's passing a toolbar.
 - **How much of a control has to show when its gap is measured?** As much as can be shown. So a tappable card that's taller than its viewport crowds every fixed control that it can slide over, even if it starts well clear of them. The alternative needs a number for how much of the card is enough to tap.
@@ -18,6 +17,8 @@
 4. A required control that no scrolling can uncover is always reported.
 5. An overlap or a tight gap that I can scroll my way out of isn't reported. The rules below say which scroll positions are tried.
 6. Each problem is reported once, with the smallest device that shows it, whatever order I pass the screens in.
+7. An amount that's partly hidden at every scroll position, by anything but overlays and its own contents, is always reported.
+8. An amount that's captured whole with nothing over it is never called covered.
 
 ## Other rules
 - To uncover a required element, only the scrollers that hold it are moved. The rest stay where they were captured.
@@ -26,7 +27,10 @@
 - Otherwise a descendant never covers its ancestor, even where it sticks out. But a control that isn't inside its ancestor control can crowd it.
 - Two boxes that scroll separately are measured at their best position among those that show as much of each as can be shown. A box that's longer than its viewport is taken to fill it. So a sheet that covers an amount is measured where it's pulled into view, and may overlap more than in the capture.
 - A box isn't covered by a separate scroller's contents if it can get clear of all of them at once, with that scroller as captured, at its start or at its end. The scrollers inside that one go to the same stop. An overlay that the box isn't in doesn't count there, nor does what's on it.
-- Text may be read a part at a time. An amount or a control has to get clear of each cover all at once.
+- An amount is trapped if its scrollers can't bring it clear of all its covers at once. Each separate scroller may be as captured, at its start or at its end, whatever the others do. As for pairs, clipped-away parts don't count, an amount that's longer than its viewport is taken to fill it, and neither its descendants nor an overlay that it isn't in, nor what's on that, cover it.
+- A trapped amount's `covered_by` is chosen as a required element's is: the lowest cover at each of its places, with the other scrollers as captured.
+- A capture with a `covered_amount` pair for an amount doesn't also call it trapped. The trapped finding comes before that amount's pairs from other captures.
+- For a text or a control, each cover is judged alone, so two badges may each hide just under half of a control. Text may be read a part at a time, but a control has to get clear of each cover all at once.
 - Where a box and its descendants cover the same thing, only the outermost is reported, even if that's a control and so is reported as a wrong tap. A wrong tap is always reported.
 - What's on a badge, such as its count, is judged as a badge too, even where it sticks out. A control on it is still a control.
 - A control's size is that of the part that isn't clipped away.

@@ -35,6 +35,21 @@ pub spec fn can_shift(scroll: Scroll, right: Int, down: Int) -> Bool {
   -scroll.right <= right <= scroll.left and -scroll.down <= down <= scroll.up
 }
 
+// A rectangle that holds the places, if there are any.
+pub fn bounds(places: [Rect]) -> Rect? {
+  claim (result is none) == places.is_empty()
+  claim if result is some(area) {
+    every place in places { area.contains(place) }
+  }
+
+  var area = try places.first()
+  for place in places {
+    area = Rect { x: area.x.hull(place.x), y: area.y.hull(place.y) }
+  }
+
+  area
+}
+
 // A rectangle that holds a box of the frame's size at each of the places, if there are any.
 pub fn swept_area(places: [Rect], frame: Rect) -> Rect? {
   claim (result is none) == places.is_empty()
@@ -46,12 +61,8 @@ pub fn swept_area(places: [Rect], frame: Rect) -> Rect? {
     }
   }
 
-  var bounds = try places.first()
-  for place in places {
-    bounds = Rect { x: bounds.x.hull(place.x), y: bounds.y.hull(place.y) }
-  }
-
-  Rect { x: bounds.x.widened(0, frame.x.size()), y: bounds.y.widened(0, frame.y.size()) }
+  Rect { x, y } = try bounds(places)
+  Rect { x: x.widened(0, frame.x.size()), y: y.widened(0, frame.y.size()) }
 }
 
 // The corners at which a box of the frame's size overlaps the cover.
@@ -156,6 +167,27 @@ pub fn remove(edit pieces: List<Rect>, hole: Rect) -> Bool {
   if not pieces.any(piece => piece.intersection(hole) is not none) { return false }
   pieces = pieces.flat_map(piece => without(piece, hole))
   true
+}
+
+pub fn remove_all(edit pieces: List<Rect>, holes: [Rect]) {
+  claim if is_solid(old pieces) { is_solid(pieces) }
+  claim every x: Int {
+    every y: Int {
+      has_place(pieces, x, y) == (has_place(old pieces, x, y) and not has_place(holes, x, y))
+    }
+  }
+
+  for at, hole in holes {
+    invariant if is_solid(old pieces) { is_solid(pieces) }
+    invariant every x: Int {
+      every y: Int {
+        has_place(pieces, x, y)
+          == (has_place(old pieces, x, y) and every done in 0..at { not holes[done].has(x, y) })
+      }
+    }
+
+    _ = remove(edit pieces, hole)
+  }
 }
 
 // What's left of a piece above, below, left and right of a hole.

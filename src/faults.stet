@@ -1,5 +1,6 @@
 // Finds the faults on one screen.
 
+import ./boxes { Boxes }
 import ./geometry { Spacing }
 import ./ids
 import ./layers
@@ -7,7 +8,8 @@ import ./layout { Layout, Node }
 import ./reach { Obstacle, can_be_uncovered }
 import ./rules { Kind, Limits, PixelLimits }
 import ./screen { Screen }
-import ./verdicts { fault_between, spacing_between }
+import ./traps { Traps, is_trapped }
+import ./verdicts { Verdict, fault_between, spacing_between }
 
 // Overlaps and gaps are in pixels, at the scroll position that's best for the two boxes.
 pub type Evidence = overlap(Int, Int) | gap(Int) | obstacle(Obstacle)
@@ -27,6 +29,23 @@ pub spec fn Fault.is_about(self, a: Str, b: Str) -> Bool {
 
 pub spec fn Fault.is_unreachable(self, id: Str) -> Bool {
   @kind is :unreachable and @subject == id and @other is none and @evidence is :obstacle(_)
+}
+
+pub spec fn Fault.is_trap_of(self, id: Str) -> Bool {
+  @kind is :covered_amount
+    and @subject == id
+    and @other is none
+    and @evidence is :obstacle(:covered_by(_))
+}
+
+// The node is an amount that can't get clear of its covers, and is in no pair that says so.
+pub spec fn is_only_trapped(layout: Layout, limits: PixelLimits, node: Size) -> Bool {
+  node < layout.nodes.size
+    and layout.nodes[node].element.role is :amount
+    and is_trapped(layout, node)
+    and every upper in node + 1..layout.nodes.size {
+      fault_between(layout, limits, node, upper) is none
+    }
 }
 
 // The fault is the one between two nodes, with the plain calculation's pixels. A cover comes
@@ -55,6 +74,9 @@ pub spec fn Fault.is_real(self, layout: Layout, limits: PixelLimits) -> Bool {
   (any required in layout.required {
     @is_unreachable(required.element.id) and not can_be_uncovered(layout, required)
   })
+    or (any index, node in layout.nodes {
+      @is_trap_of(node.element.id) and is_only_trapped(layout, limits, index)
+    })
     or any upper in 0..layout.nodes.size {
       any lower in 0..upper { @is_between(layout, limits, lower, upper) }
     }
@@ -77,6 +99,10 @@ pub spec fn are_faults_of(faults: [Fault], layout: Layout, limits: PixelLimits) 
     and (every required in layout.required {
       can_be_uncovered(layout, required)
         or any fault in faults { fault.is_unreachable(required.element.id) }
+    })
+    and (every index, node in layout.nodes {
+      not is_only_trapped(layout, limits, index)
+        or any fault in faults { fault.is_trap_of(node.element.id) }
     })
     and every upper in 0..layout.nodes.size {
       every lower in 0..upper {
@@ -156,6 +182,47 @@ fn faults_of(flat: Layout, limits: PixelLimits) -> List<Fault> {
   }
 
   prove every verdict in found { has_pair(faults, flat, limits, verdict.lower, verdict.upper) }
+  faults + trapped_amounts(flat, shown, found, proof_only(limits))
+}
+
+// An amount that's in one of the verdicts has been reported already.
+fn trapped_amounts(
+  flat: Layout,
+  take shown: Boxes,
+  found: [Verdict],
+  limits: ProofOnly<PixelLimits>,
+) -> List<Fault> {
+  proved require flat.is_valid(), flat.has_shown_boxes(shown)
+  proved require verdicts.are_right(found, flat, limits)
+  proved require every upper in 0..flat.nodes.size {
+    every lower in 0..upper { verdicts.deal_with(found, flat, limits, lower, upper) }
+  }
+
+  claim every fault in result { fault.is_real(flat, limits) }
+  claim every index, node in flat.nodes {
+    not is_only_trapped(flat, limits, index)
+      or any fault in result { fault.is_trap_of(node.element.id) }
+  }
+
+  covered = Set.of(found.map(verdict => verdict.lower))
+  var traps = Traps(shown), faults = List<Fault>()
+  for index, node in flat.nodes {
+    invariant traps.are_of(flat) and every fault in faults { fault.is_real(flat, limits) }
+    invariant every done in 0..index {
+      not is_only_trapped(flat, limits, done)
+        or any fault in faults { fault.is_trap_of(flat.nodes[done].element.id) }
+    }
+
+    if node.element.role is not :amount or covered.has(index) { continue }
+    culprits = traps.culprits(flat, index) else continue
+    faults.push(Fault {
+      kind: :covered_amount,
+      subject: node.element.id,
+      other: none,
+      evidence: :obstacle(:covered_by(culprits.map(cover => flat.nodes[cover].element.id))),
+    })
+  }
+
   faults
 }
 

@@ -8,7 +8,8 @@ import ./screen { Screen }
 import ./sightings { Sighting, size_beside }
 
 // One problem on one screen. `subject` is the id of what's covered or unreachable, or of the risky
-// control, and `other` is its cover or its neighbor. The smallest device is the first sighting.
+// control, and `other` is its cover or its neighbor. Where no one box is at fault there's no
+// `other`, and the evidence names the covers. The smallest device is the first sighting.
 pub data Finding {
   screen: Text,
   kind: Kind,
@@ -93,7 +94,8 @@ Finding is Shown {
 }
 
 fn Finding.problem(self) -> Text {
-  other = @other else return "{@subject} can't be scrolled fully into view"
+  if @kind is :unreachable { return "{@subject} can't be scrolled fully into view" }
+  other = @other else return "{@subject} can't be scrolled clear"
   if @kind is :risky_neighbor { return "{other} is too close to risky control {@subject}" }
   if @kind is :crowded { "{@subject} and {other} are crowded" } else { "{other} covers {@subject}" }
 }

@@ -167,7 +167,9 @@ fn screen_findings(group: Group) -> List<Finding> {
   prove not group.has_one_name()
     or every finding in findings { is_founded(finding, group.captures) }
   prove not group.has_one_name() or every capture in group.captures { is_told(capture, findings) }
-  findings.sort_by(finding => (finding.subject[..], finding.other else ""))
+  findings.sort_by(
+    finding => (finding.subject[..], finding.other is not none, finding.other else "")
+  )
   findings
 }
 

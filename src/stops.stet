@@ -16,6 +16,10 @@ pub type Stop = captured | start | end
 // What a layer sees of a node, with the scrollers inside it at a stop.
 pub spec fn at_stop(layout: Layout, node: Int, layer: Int, stop: Stop) -> Rect? {
   decreases layout.layers.size - layer
+  claim if result is some(rect) {
+    0 <= node < layout.nodes.size
+      and (stop is not :captured or layout.nodes[node].shown.contains(rect))
+  }
 
   inner = layout.layers.get(layer + 1) else return (try layout.nodes.get(node)).shown
   rect = try at_stop(layout, node, layer + 1, stop)
@@ -27,14 +31,15 @@ pub spec fn at_stop(layout: Layout, node: Int, layer: Int, stop: Stop) -> Rect? 
   }
 }
 
-// A node that's looking for a clear place. Only the size of `frame` matters.
-pub data Subject { node: Size, frame: Rect }
+// A node that's looking for a clear place. Only the size of `frame` matters, and `first_above` is
+// the first node that can still cover it.
+pub data Subject { node: Size, frame: Rect, first_above: Size }
 
 // An overlay that it isn't in is meant to cover it, and so is what's on that overlay.
 pub fn Subject.minds(self, layout: Layout, node: Size) -> Bool {
   proved require node < layout.nodes.size
 
-  layout.nodes[node].overlay_start <= @node
+  node >= @first_above and layout.nodes[node].overlay_start <= @node
 }
 
 // With its corner at x and y in the layer outside a scroller, it's under nothing that the scroller
@@ -68,7 +73,7 @@ pub spec fn is_clear_at_a_stop(
 ) -> Bool {
   opaque
 
-  subject = Subject { node: lower, frame: first_place(box) }
+  subject = Subject { node: lower, frame: first_place(box), first_above: lower }
   layout.is_valid() and any scroller in 1..layout.layers.size {
     is_outermost(layout, scroller, layer, upper) and any stop: Stop {
       any x: Int {
@@ -128,7 +133,7 @@ pub fn Stops.can_clear(
 
   if layout.nodes[upper].layer == layer { return false }
   scroller = outermost(layout, layer, upper)
-  subject = Subject { node: lower, frame: first_place(box) }
+  subject = Subject { node: lower, frame: first_place(box), first_above: lower }
   travel = Rect {
     x: Span { start: box.x.min_start, end: box.x.max_start + 1 },
     y: Span { start: box.y.min_start, end: box.y.max_start + 1 },
@@ -144,8 +149,7 @@ pub fn Stops.can_clear(
       }
     }
 
-    var places: List<Rect> = [travel]
-    @avoid(layout, subject, scroller, stop, edit places)
+    places = @clear_places(layout, subject, scroller, stop, [travel])
     prove places.is_empty() or has_place(places, places[0].x.start, places[0].y.start)
     if not places.is_empty() { return true }
   }
@@ -158,19 +162,80 @@ fn first_place(box: Footprint) -> Rect {
   Rect(box.x.min_start, box.y.min_start, box.x.size, box.y.size)
 }
 
-// Takes away the places where the subject is under what a scroller shows at one stop.
-fn Stops.avoid(
+// Takes away the places where the subject is under a scroller's contents at each of its stops.
+pub fn Stops.avoid_for_good(
   edit self,
   layout: Layout,
   subject: Subject,
   scroller: Size,
-  stop: Stop,
   edit places: List<Rect>,
 ) {
   proved require layout.is_valid(), @are_of(layout), 0 < scroller < layout.layers.size
   proved require subject.frame.has_pixels(), corners.is_solid(places)
 
   claim @are_of(layout) and corners.is_solid(places)
+  claim every x: Int {
+    every y: Int {
+      has_place(places, x, y)
+        == (has_place(old places, x, y)
+          and any stop: Stop { subject.is_clear_of(layout, scroller, stop, x, y) })
+    }
+  }
+
+  // Working on one rectangle keeps the places from being cut up by covers that can leave.
+  bounds = corners.bounds(places) else return
+  var hidden: List<Rect> = [bounds]
+  for at, stop in Stop.all {
+    invariant @are_of(layout) and corners.is_solid(hidden)
+    invariant every x: Int {
+      every y: Int {
+        has_place(hidden, x, y)
+          == (bounds.has(x, y) and every done in 0..at {
+            not subject.is_clear_of(layout, scroller, Stop.all[done], x, y)
+          })
+      }
+    }
+
+    clear = @clear_places(layout, subject, scroller, stop, hidden)
+    corners.remove_all(edit hidden, clear)
+  }
+
+  prove every stop: Stop { Stop.all.has(stop) }
+  corners.remove_all(edit places, hidden)
+}
+
+inline fn Stops.clear_places(
+  edit self,
+  layout: Layout,
+  subject: Subject,
+  scroller: Size,
+  stop: Stop,
+  take places: List<Rect>,
+) -> List<Rect> {
+  proved require layout.is_valid(), @are_of(layout), 0 < scroller < layout.layers.size
+  proved require subject.frame.has_pixels(), corners.is_solid(places)
+
+  var clear = places, culprits = List<Size>()
+  @avoid(layout, subject, scroller, stop, edit clear, edit culprits)
+  clear
+}
+
+// Takes away the places where the subject is under what a scroller shows at one stop, and adds the
+// nodes that took any to the culprits.
+pub fn Stops.avoid(
+  edit self,
+  layout: Layout,
+  subject: Subject,
+  scroller: Size,
+  stop: Stop,
+  edit places: List<Rect>,
+  edit culprits: List<Size>,
+) {
+  proved require layout.is_valid(), @are_of(layout), 0 < scroller < layout.layers.size
+  proved require subject.frame.has_pixels(), corners.is_solid(places)
+
+  claim @are_of(layout) and corners.is_solid(places)
+  claim every node in culprits { node < layout.nodes.size or (old culprits).has(node) }
   claim every x: Int {
     every y: Int {
       has_place(places, x, y)
@@ -181,6 +246,7 @@ fn Stops.avoid(
   view = @known.get_or_insert_by((scroller, stop), () => view_at(layout, scroller, stop))
   for at, cover in view {
     invariant corners.is_solid(places)
+    invariant every node in culprits { node < layout.nodes.size or (old culprits).has(node) }
     invariant every x: Int {
       every y: Int {
         has_place(places, x, y)
@@ -192,12 +258,13 @@ fn Stops.avoid(
     }
 
     if not subject.minds(layout, cover.node) { continue }
-    _ = corners.remove(edit places, corners.touching(cover.rect, subject.frame))
+    hole = corners.touching(cover.rect, subject.frame)
+    if corners.remove(edit places, hole) { culprits.push(cover.node) }
   }
 }
 
 // The scroller that's directly in `layer`, and has the node.
-fn outermost(layout: Layout, layer: Size, node: Size) -> Size {
+pub fn outermost(layout: Layout, layer: Size, node: Size) -> Size {
   proved require layout.is_valid(), layer < layout.layers.size, node < layout.nodes.size
   proved require layout.layers[layer].has(node), layout.nodes[node].layer != layer
 

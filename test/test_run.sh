@@ -4,7 +4,7 @@
 # before it was tuned, so it has to be taken again if the rules or bench/bank.stet change.
 set -eu
 
-expected="3311922067 378908"
+expected="4258798167 382314"
 folder=$(mktemp -d)
 trap 'rm -rf "$folder"' EXIT
 

@@ -153,6 +153,26 @@ fn stopped(nodes: [Node], node: Node, scrollers: [Size], back: Int, forward: Int
   rect
 }
 
+const all_stops: List<(Int, Int)> = [(0, 0), (1, 0), (0, 1)]
+
+// The places where a box is under none of the covers, with their own scrollers at one stop.
+fn left_by(
+  nodes: [Node],
+  covers: [Node],
+  low: Node,
+  frame: Rect,
+  places: [Rect],
+  stop: (Int, Int),
+) -> List<Rect> {
+  var left = copy places
+  for cover in covers {
+    rect = stopped(nodes, cover, own_scrollers(cover, low), stop.0, stop.1) else continue
+    _ = corners.remove(edit left, corners.touching(rect, frame))
+  }
+
+  left
+}
+
 fn is_clear_at_a_stop(nodes: [Node], lower: Size, low_box: Footprint, high: Node) -> Bool {
   low = nodes[lower]
   scroller = own_scrollers(high, low).last() else return false
@@ -166,16 +186,51 @@ fn is_clear_at_a_stop(nodes: [Node], lower: Size, low_box: Footprint, high: Node
     y: Span { start: y.min_start, end: y.max_start + 1 },
   }
 
-  [(0, 0), (1, 0), (0, 1)].any(((back, forward)) => {
-    view =
-      contents.filter_map(node => stopped(nodes, node, own_scrollers(node, low), back, forward))
-    var places: List<Rect> = [travel]
-    for cover in view {
-      _ = corners.remove(edit places, corners.touching(cover, frame))
+  all_stops.any(stop => not left_by(nodes, contents, low, frame, [travel], stop).is_empty())
+}
+
+// Takes an amount past its covers in turn, with one set of places for the capture and one for any
+// stops. The covers that have the same scrollers to move are taken together.
+fn trap(nodes: [Node], index: Size) -> touchaudit.Obstacle? {
+  node = nodes[index]
+  var frame = try node.shown, holders = node.scrollers[..], culprits = List<Text>()
+  var captured: List<Rect> = [Rect(frame.x.start, frame.y.start, 1, 1)]
+  var places = copy captured
+  covers = nodes[node.end..].filter(cover => cover.is_seen() and not cover.is_overlaid(index))
+  groups = covers.chunks_by(cover => {
+    own = own_scrollers(cover, node)
+    (cover.scrollers.size - own.size, own.last() else -1)
+  })
+
+  for group in groups {
+    while holders.first() is some(holder) and not group[0].scrollers.has(holder) {
+      Rect { x, y } = nodes[holder].viewport()
+      (width, height) = (min(frame.x.size(), x.size()), min(frame.y.size(), y.size()))
+      frame = Rect(x.start, y.start, width, height)
+      inside = corners.within_viewport(Rect { x, y }, frame) else panic("it fits")
+      captured = corners.scrolled(captured, nodes[holder].scroll(), inside)
+      places = corners.scrolled(places, nodes[holder].scroll(), inside)
+      holders = holders[1..]
     }
 
-    not places.is_empty()
-  })
+    for cover in group {
+      left = left_by(nodes, [cover], node, frame, captured, (0, 0))
+      if left != captured { culprits.push(cover.element.id) }
+      captured = left
+    }
+
+    var clear = List<Rect>()
+    for stop in all_stops {
+      for piece in left_by(nodes, group, node, frame, places, stop) {
+        _ = corners.remove(edit clear, piece)
+        clear.push(piece)
+      }
+    }
+
+    places = clear
+  }
+
+  if places.is_empty() { :covered_by(culprits) } else { none }
 }
 
 fn pair_fault(nodes: [Node], lower: Size, upper: Size, limits: PixelLimits) -> (Kind, Evidence)? {
@@ -241,6 +296,15 @@ fn faults_of(screen: Screen, limits: Limits) -> List<Fault> {
         and (high.role is :control, high.id[..]) < (low.role is :control, low.id[..])
       (subject, other) = if is_swapped { (high.id, low.id) } else { (low.id, high.id) }
       faults.push(Fault { kind, subject, other, evidence })
+    }
+
+    if low.role is :amount and cover_end == 0 and trap(nodes, lower) is some(reason) {
+      faults.push(Fault {
+        kind: :covered_amount,
+        subject: low.id,
+        other: none,
+        evidence: :obstacle(reason),
+      })
     }
   }
 

@@ -1,0 +1,230 @@
+// Decides whether scrolling can bring an amount clear of all its covers at once.
+//
+// As for a required element, this keeps the set of places where the amount's corner can be, and
+// works outward from its own layer. But an amount is judged as it is in a pair: by the part that
+// isn't clipped away, without overlays, and with each separate scroller at any of its stops.
+
+part proofs/traps
+
+import ./boxes { Boxes, Edges }
+import ./corners { can_shift, has_place, is_under, is_within }
+import ./geometry { Rect }
+import ./layout { Layer, Layout, display }
+import ./stops { Stop, Stops, Subject, is_outermost }
+
+// Whether the scrollers that don't hold the amount may be moved.
+type Others = as_captured | at_any_stop
+
+// No setting of the scrollers that hold the node has it clear of all its covers.
+pub spec fn is_trapped(layout: Layout, amount: Size) -> Bool {
+  opaque
+
+  layout.is_valid() and amount < layout.nodes.size and not can_escape(layout, :at_any_stop, amount)
+}
+
+spec fn can_escape(layout: Layout, others: Others, amount: Size) -> Bool {
+  require layout.is_valid(), amount < layout.nodes.size
+
+  node = layout.nodes[amount]
+  subject = Subject { node: amount, frame: node.shown, first_above: node.end }
+  can_get_clear(layout, others, subject, node.layer, node.shown.x.start, node.shown.y.start)
+}
+
+// With its corner at x and y in a layer, the subject is clear of that layer's covers. The layer can
+// then be scrolled to a place where it shows all that fits, and the same goes for the one outside.
+spec fn can_get_clear(
+  layout: Layout,
+  others: Others,
+  subject: Subject,
+  layer: Int,
+  x: Int,
+  y: Int,
+) -> Bool {
+  require layout.is_valid(), 0 <= layer < layout.layers.size
+  decreases layer
+
+  Layer { viewport, scroll, outer, .. } = layout.layers[layer]
+  outside = from_outside(subject, layout.layers[layer])
+  is_clear(layout, others, subject, layer, x, y)
+    and (layer == display or any to_x: Int {
+      any to_y: Int {
+        can_shift(scroll, to_x - x, to_y - y)
+          and is_within(viewport, outside.frame, to_x, to_y)
+          and can_get_clear(layout, others, outside, outer, to_x, to_y)
+      }
+    })
+}
+
+// It's under none of the layer's own nodes, and each scroller in the layer can leave it clear.
+spec fn is_clear(
+  layout: Layout,
+  others: Others,
+  subject: Subject,
+  layer: Int,
+  x: Int,
+  y: Int,
+) -> Bool {
+  require layout.is_valid(), 0 <= layer < layout.layers.size
+
+  (every index, node in layout.nodes {
+    not (node.layer == layer
+      and subject.minds(layout, index)
+      and is_under(node.shown, subject.frame, x, y))
+  })
+    and every scroller in 1..layout.layers.size {
+      layout.layers[scroller].outer != layer or can_pass(layout, others, subject, scroller, x, y)
+    }
+}
+
+spec fn can_pass(
+  layout: Layout,
+  others: Others,
+  subject: Subject,
+  scroller: Int,
+  x: Int,
+  y: Int,
+) -> Bool {
+  require layout.is_valid(), 0 < scroller < layout.layers.size
+
+  match others {
+    :as_captured => subject.is_clear_of(layout, scroller, :captured, x, y)
+    :at_any_stop => any stop: Stop { subject.is_clear_of(layout, scroller, stop, x, y) }
+  }
+}
+
+// A subject that's longer than the viewport is taken to fill it.
+fn from_outside(subject: Subject, layer: Layer) -> Subject {
+  claim result.node == subject.node and result.first_above == layer.end
+  claim result.frame.x.size() == min(subject.frame.x.size(), layer.viewport.x.size())
+  claim result.frame.y.size() == min(subject.frame.y.size(), layer.viewport.y.size())
+
+  Rect { x, y } = layer.viewport
+  (width, height) = (min(subject.frame.x.size(), x.size()), min(subject.frame.y.size(), y.size()))
+  Subject { ..subject, frame: Rect(x.start, y.start, width, height), first_above: layer.end }
+}
+
+// `near` is scratch space.
+pub type Traps { shown: Boxes, stops: Stops, near: List<Size> = [] }
+
+pub spec fn Traps.are_of(self, layout: Layout) -> Bool {
+  layout.has_shown_boxes(@shown) and @stops.are_of(layout)
+}
+
+pub fn Traps.new(take shown: Boxes) -> Traps { Traps { shown, stops: Stops() } }
+
+// If the amount is trapped, returns the nodes that between them hide it wherever it goes, with the
+// other scrollers as captured.
+pub fn Traps.culprits(edit self, layout: Layout, amount: Size) -> List<Size>? {
+  proved require layout.is_valid(), @are_of(layout), amount < layout.nodes.size
+
+  claim @are_of(layout) and (result is not none) == is_trapped(layout, amount)
+  claim if result is some(nodes) { are_nodes(nodes, layout) }
+
+  if not @walk(layout, :at_any_stop, amount).places.is_empty() { return none }
+  @walk(layout, :as_captured, amount).culprits
+}
+
+// An amount on its way outward. The culprits have each taken some of its places away.
+type Walk { subject: Subject, places: List<Rect>, culprits: List<Size> = [] }
+
+// Takes an amount out to the display, or until it has no place left.
+fn Traps.walk(edit self, layout: Layout, others: Others, amount: Size) -> Walk {
+  proved require layout.is_valid(), @are_of(layout), amount < layout.nodes.size
+
+  claim @are_of(layout) and are_nodes(result.culprits, layout)
+  claim result.places.is_empty() != can_escape(layout, others, amount)
+
+  node = layout.nodes[amount]
+  var index = node.layer
+  var walk = Walk {
+    subject: Subject { node: amount, frame: node.shown, first_above: node.end },
+    places: [Rect(node.shown.x.start, node.shown.y.start, 1, 1)],
+  }
+
+  prove has_place(walk.places, node.shown.x.start, node.shown.y.start)
+  loop {
+    invariant index < layout.layers.size and @are_of(layout) and walk.is_valid(layout)
+    invariant walk.can_succeed(layout, others, index) == can_escape(layout, others, amount)
+    decreases index
+
+    spec before = walk
+    @avoid_covers(layout, others, index, edit walk)
+    prove walk.places.is_empty()
+      or has_place(walk.places, walk.places[0].x.start, walk.places[0].y.start)
+    if index == display or walk.places.is_empty() { return walk }
+
+    layer = layout.layers[index]
+    spec clear = walk.places
+    walk.subject = from_outside(walk.subject, layer)
+    inside = corners.within_viewport(layer.viewport, walk.subject.frame)
+      else panic("it was cut down to the viewport")
+    walk.places = corners.scrolled(walk.places, layer.scroll, inside)
+    proof crossing(layout, others, index, before, clear, walk)
+    index = layer.outer
+  }
+}
+
+// Takes away the places where the amount isn't clear in a layer.
+fn Traps.avoid_covers(edit self, layout: Layout, others: Others, layer: Size, edit walk: Walk) {
+  proved require layout.is_valid(), @are_of(layout), layer < layout.layers.size
+  proved require walk.is_valid(layout)
+
+  claim @are_of(layout) and walk.is_valid(layout) and walk.subject == old walk.subject
+  claim every x: Int {
+    every y: Int {
+      has_place(walk.places, x, y)
+        == (has_place(old walk.places, x, y)
+          and is_clear(layout, others, walk.subject, layer, x, y))
+    }
+  }
+
+  subject = walk.subject
+  area = corners.swept_area(walk.places, subject.frame) else return
+  Layer { start, end, .. } = layout.layers[layer]
+  @shown.find_overlapping(Edges(area), max(start, subject.first_above), end, edit @near)
+
+  // A scroller that has nothing near the amount as captured can stay there.
+  var passed: Size? = none
+  for at, node in @near {
+    invariant @stops.are_of(layout) and walk.is_valid(layout) and walk.subject == subject
+    invariant if passed is some(scroller) {
+      0 < scroller < layout.layers.size and layout.layers[scroller].outer == layer
+    }
+
+    invariant every x: Int {
+      every y: Int {
+        if has_place(walk.places, x, y) {
+          has_place(old walk.places, x, y)
+            and (passed is not some(scroller) or can_pass(layout, others, subject, scroller, x, y))
+            and every done in 0..at { is_past(layout, others, subject, layer, @near[done], x, y) }
+        } else {
+          not (has_place(old walk.places, x, y) and is_clear(layout, others, subject, layer, x, y))
+        }
+      }
+    }
+
+    if not subject.minds(layout, node) { continue }
+    if layout.nodes[node].layer == layer {
+      hole = corners.touching(layout.nodes[node].shown, subject.frame)
+      if corners.remove(edit walk.places, hole) { walk.culprits.push(node) }
+    } else if passed is not some(last)
+        or not layout.layers[last].start <= node < layout.layers[last].end {
+      scroller = stops.outermost(layout, layer, node)
+      match others {
+        :as_captured =>
+          @stops.avoid(layout, subject, scroller, :captured, edit walk.places, edit walk.culprits)
+        :at_any_stop => @stops.avoid_for_good(layout, subject, scroller, edit walk.places)
+      }
+
+      passed = scroller
+    }
+  }
+
+  prove every x: Int {
+    every y: Int {
+      if has_place(walk.places, x, y) { is_clear(layout, others, subject, layer, x, y) }
+    }
+  } by {
+    passing(layout, others, subject, layer, x, y)
+  }
+}
