@@ -342,6 +342,58 @@ pub simd fn Boxes.find_overlapping(
   }
 }
 
+const group_size = lanes * lanes
+
+// Boxes that no longer move, and may be searched once for each of them. Each of `groups` encloses
+// 256, and those have hulls in turn, so one test can rule out 65,536.
+pub type Index { pub readonly boxes: Boxes, groups: Boxes }
+  claim @boxes.blocks.size <= @groups.blocks.size * group_size
+  claim every index in 0..@boxes.blocks.size * lanes {
+    @groups.box(index / group_size).encloses(@boxes.box(index))
+  }
+
+pub simd fn Index.new(take boxes: Boxes) -> Index {
+  claim identical(result.boxes, boxes)
+
+  var groups = Boxes()
+  groups.fill(boxes.hulls, hulls => hulls.hull())
+  Index { boxes, groups }
+}
+
+// Replaces `found` with the boxes from `start` up to `end` that overlap `box`, in order.
+pub fn Index.find_overlapping(self, box: Edges, start: Size, end: Size, edit found: List<Size>) {
+  proved require end <= @boxes.blocks.size * lanes
+
+  claim every index in found {
+    start <= index < end and clearance(@boxes.box(index), box) < 0
+  }
+
+  claim every index in start..end { clearance(@boxes.box(index), box) >= 0 or found.has(index) }
+
+  if end - start <= lanes * group_size {
+    return @boxes.find_overlapping(box, start, end, edit found)
+  }
+
+  var near = List<Size>(), part = List<Size>()
+  @groups.find_overlapping(box, start / group_size, end.ceil_div(group_size), edit near)
+  found.clear()
+  for at, group in near {
+    invariant every index in found {
+      start <= index < end and clearance(@boxes.box(index), box) < 0
+    }
+
+    invariant every index in start..end {
+      clearance(@boxes.box(index), box) >= 0
+        or found.has(index)
+        or any later in at..near.size { near[later] == index / group_size }
+    }
+
+    first = group * group_size
+    @boxes.find_overlapping(box, max(start, first), min(end, first + group_size), edit part)
+    found.extend(part)
+  }
+}
+
 pub spec fn Edges.clipped(self, window: Edges) -> Edges {
   if clearance(self, window) >= 0 { return unused }
   Edges {

@@ -38,3 +38,28 @@ test "clipping changes just the boxes that it's told to, and those outside are n
 
   expect found.map(index => (index, all.rect(index))) == expected
 }
+
+test "an index finds the same boxes in the same order, at the edges of its groups" {
+  count = each(0, 4_096, 4_097, 65_536, 65_537, 70_000)
+  var rng = random.new(count)
+  rects = List.filled_by(count, i => {
+    Rect(
+      rng.below(40),
+      if rng.below(500) == 0 { rng.below(count) } else { i },
+      9,
+      1 + rng.below(30),
+    )
+  })
+
+  var all = Boxes(), expected = List<Size>(), found = List<Size>()
+  all.fill(rects, rect => Edges(rect))
+  index = Index(all)
+  for _ in 0..200 {
+    box = Edges(Rect(rng.below(40), rng.below(count + 1), 20, rng.below(600)))
+    (start, end) =
+      (rng.below(2) * rng.below(count + 1), count - rng.below(2) * rng.below(count + 1))
+    all.find_overlapping(box, start, end, edit expected)
+    index.find_overlapping(box, start, end, edit found)
+    expect found == expected
+  }
+}

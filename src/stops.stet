@@ -5,6 +5,7 @@
 // It has to be clear of all of them at once. Any one row of a list can be scrolled off a total, but
 // the next row takes its place.
 
+import ./boxes { Boxes, Edges, Index }
 import ./corners { has_place, is_under }
 import ./footprint { Footprint }
 import ./geometry { Length, Rect, Span, max_coordinate }
@@ -18,6 +19,7 @@ pub spec fn at_stop(layout: Layout, node: Int, layer: Int, stop: Stop) -> Rect? 
   decreases layout.layers.size - layer
   claim if result is some(rect) {
     0 <= node < layout.nodes.size
+      and (rect.has_pixels() or not layout.nodes[node].shown.has_pixels())
       and (stop is not :captured or layout.nodes[node].shown.contains(rect))
   }
 
@@ -108,13 +110,27 @@ spec fn is_view(view: [Cover], layout: Layout, scroller: Int, stop: Stop) -> Boo
     }
 }
 
+// A scroller that's as long as its page shows many covers, of which few are near any one box.
+type View { covers: List<Cover>, index: Index }
+  claim @index.boxes.blocks.size == @covers.size.ceil_div(boxes.lanes)
+  claim every at, cover in @covers { @index.boxes.box(at) == Edges(cover.rect) }
+
+simd fn View.new(take covers: List<Cover>) -> View {
+  claim result.covers == covers
+
+  var rects = Boxes()
+  rects.fill(covers, cover => Edges(cover.rect))
+  View { covers, index: Index(rects) }
+}
+
 // A long scroller may be over many boxes, so its views are kept once they've been worked out.
-pub type Stops { known: Map<(Size, Stop), List<Cover>> }
+// `near` is scratch space.
+pub type Stops { known: Map<(Size, Stop), View>, near: List<Size> = [] }
 
 pub fn Stops.new() -> Stops { Stops { known: Map() } }
 
 pub spec fn Stops.are_of(self, layout: Layout) -> Bool {
-  every key, view in @known { is_view(view, layout, key.0, key.1) }
+  every key, view in @known { is_view(view.covers, layout, key.0, key.1) }
 }
 
 pub fn Stops.can_clear(
@@ -243,20 +259,33 @@ pub fn Stops.avoid(
     }
   }
 
-  view = @known.get_or_insert_by((scroller, stop), () => view_at(layout, scroller, stop))
-  for at, cover in view {
+  area = corners.swept_area(places, subject.frame) else return
+  view = @known.get_or_insert_by((scroller, stop), () => View(view_at(layout, scroller, stop)))
+  view.index.find_overlapping(Edges(area), 0, view.covers.size, edit @near)
+  prove is_view(view.covers, layout, scroller, stop)
+  prove every cover in view.covers { cover.rect.has_pixels() }
+  prove every x: Int {
+    every y: Int {
+      every at, cover in view.covers {
+        if has_place(places, x, y) and is_under(cover.rect, subject.frame, x, y) { @near.has(at) }
+      }
+    }
+  }
+
+  for at, near in @near {
     invariant corners.is_solid(places)
     invariant every node in culprits { node < layout.nodes.size or (old culprits).has(node) }
     invariant every x: Int {
       every y: Int {
         has_place(places, x, y)
           == (has_place(old places, x, y) and every done in 0..at {
-            not (subject.minds(layout, view[done].node)
-              and is_under(view[done].rect, subject.frame, x, y))
+            cover = view.covers[@near[done]]
+            not (subject.minds(layout, cover.node) and is_under(cover.rect, subject.frame, x, y))
           })
       }
     }
 
+    cover = view.covers[near]
     if not subject.minds(layout, cover.node) { continue }
     hole = corners.touching(cover.rect, subject.frame)
     if corners.remove(edit places, hole) { culprits.push(cover.node) }

@@ -6,7 +6,7 @@
 
 part proofs/traps
 
-import ./boxes { Boxes, Edges }
+import ./boxes { Boxes, Edges, Index }
 import ./corners { can_shift, has_place, is_under, is_within }
 import ./geometry { Rect }
 import ./layout { Layer, Layout, display }
@@ -104,13 +104,13 @@ fn from_outside(subject: Subject, layer: Layer) -> Subject {
 }
 
 // `near` is scratch space.
-pub type Traps { shown: Boxes, stops: Stops, near: List<Size> = [] }
+pub type Traps { shown: Index, stops: Stops, near: List<Size> = [] }
 
 pub spec fn Traps.are_of(self, layout: Layout) -> Bool {
-  layout.has_shown_boxes(@shown) and @stops.are_of(layout)
+  layout.has_shown_boxes(@shown.boxes) and @stops.are_of(layout)
 }
 
-pub fn Traps.new(take shown: Boxes) -> Traps { Traps { shown, stops: Stops() } }
+pub fn Traps.new(take shown: Boxes) -> Traps { Traps { shown: Index(shown), stops: Stops() } }
 
 // If the amount is trapped, returns the nodes that between them hide it wherever it goes, with the
 // other scrollers as captured.

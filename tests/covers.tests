@@ -1,6 +1,6 @@
 // What the audit says of boxes that share a small phone with lists, sheets and dialogs.
 
-import touchaudit { Device, Element, Rect, Screen, Scroll }
+import touchaudit { Device, Element, Rect, Role, Screen, Scroll }
 import /src/helpers { box, scroller }
 
 const full = Rect(0, 0, 320, 568)
@@ -127,4 +127,29 @@ test "a trapped amount is grouped, and comes before its pairs from other capture
   expect findings.map(finding => (finding.kind, finding.other is none, finding.sightings.size))
     == [(:covered_amount, true, 2), (:covered_amount, false, 1)]
   expect "{findings[0]}" == "{sum_is_trapped}, and in 1 other capture"
+}
+
+// If each amount were tried against each cell, these would run far past a test's time limit.
+const many = 50_000
+
+fn column(name: Str, role: Role, left: Int) -> List<Element> {
+  List.filled_by(many, row => box("{name}{row}", role, Rect(left, 50 * row, 80, 20)))
+}
+
+test "each amount of a long list is trapped between a header and a keyboard" {
+  list = scroller(full, Scroll { up: 568, down: 50 * many }, column("a", :amount, 230))
+  bars: List<Element> = [
+    box("header", :panel, Rect(0, 0, 320, 280)),
+    box("keyboard", :panel, Rect(0, 299, 320, 269)),
+  ]
+
+  said = said_of([list] + bars)
+  expect said.size == many
+  expect said.all(line => line.contains("can't be scrolled clear (under header, keyboard)"))
+}
+
+test "a long table's cells can slide off a long column of amounts" {
+  cells = scroller(Rect(0, 0, 320, 50 * many), Scroll { right: 80 }, column("c", :panel, 230))
+  page = scroller(full, Scroll { down: 50 * many }, column("a", :amount, 230) + [cells])
+  expect said_of([page]).is_empty()
 }
