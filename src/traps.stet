@@ -8,7 +8,7 @@ part proofs/traps
 
 import ./boxes { Boxes, Edges, Index }
 import ./corners { can_shift, has_place, is_under, is_within }
-import ./geometry { Rect }
+import ./geometry { Length, Rect, Span }
 import ./layout { Layer, Layout, display }
 import ./stops { Stop, Stops, Subject, is_outermost }
 
@@ -120,8 +120,64 @@ pub fn Traps.culprits(edit self, layout: Layout, amount: Size) -> List<Size>? {
   claim @are_of(layout) and (result is not none) == is_trapped(layout, amount)
   claim if result is some(nodes) { are_nodes(nodes, layout) }
 
+  if @is_clear_in_the_middle(layout, amount) { return none }
   if not @walk(layout, :at_any_stop, amount).places.is_empty() { return none }
   @walk(layout, :as_captured, amount).culprits
+}
+
+// Most amounts have nothing near them once they're scrolled toward the middle of each viewport.
+// Trying just that place is much quicker than keeping them all.
+fn Traps.is_clear_in_the_middle(edit self, layout: Layout, amount: Size) -> Bool {
+  proved require layout.is_valid(), @are_of(layout), amount < layout.nodes.size
+
+  claim @are_of(layout) and (not result or can_escape(layout, :at_any_stop, amount))
+
+  node = layout.nodes[amount]
+  var index = node.layer, place = node.shown
+  var subject = Subject { node: amount, frame: node.shown, first_above: node.end }
+  loop {
+    invariant index < layout.layers.size and @are_of(layout)
+    invariant layout.layers[index].window().contains(place) and place.has_pixels()
+    invariant place.x.size() == subject.frame.x.size() and place.y.size() == subject.frame.y.size()
+    invariant can_escape(layout, :at_any_stop, amount)
+      or not can_get_clear(layout, :at_any_stop, subject, index, place.x.start, place.y.start)
+    decreases index
+
+    layer = layout.layers[index]
+    @shown.find_overlapping(
+      Edges(place),
+      max(layer.start, subject.first_above),
+      layer.end,
+      edit @near,
+    )
+    if @near.any(other => subject.minds(layout, other)) { return false }
+    prove is_clear(layout, :at_any_stop, subject, index, place.x.start, place.y.start) by {
+      passing(layout, :at_any_stop, subject, index, place.x.start, place.y.start)
+    }
+
+    if index == display { return true }
+
+    subject = from_outside(subject, layer)
+    place = Rect {
+      x: toward_middle(place.x, layer.viewport.x, layer.scroll.left, layer.scroll.right),
+      y: toward_middle(place.y, layer.viewport.y, layer.scroll.up, layer.scroll.down),
+    }
+
+    index = layer.outer
+  }
+}
+
+// The part of the viewport that a span takes up, when it's scrolled as near the middle as it goes.
+fn toward_middle(span: Span, viewport: Span, back: Length, forward: Length) -> Span {
+  proved require viewport.widened(back, forward).contains(span)
+
+  claim viewport.contains(result) and result.size() == min(span.size(), viewport.size())
+  claim -forward <= result.start - span.start <= back
+
+  size = min(span.size(), viewport.size())
+  middle = viewport.start + (viewport.size() - size) / 2
+  start = max(span.start - forward, min(middle, span.start + back))
+  Span { start, end: start + size }
 }
 
 // An amount on its way outward. The culprits have each taken some of its places away.
