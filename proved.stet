@@ -7,6 +7,7 @@ import ./src/layout { Layout, display }
 import ./src/outline { Outline, top }
 import ./src/reach
 import ./src/rules { PixelLimits }
+import ./src/traps
 import ./src/verdicts { fault_between }
 import ./src/views { footprint_in, meeting_layer }
 
@@ -202,4 +203,45 @@ pub proof fn a_hidden_amount_pixel_is_reported(
   prove every other in 0..layout.nodes.size {
     if fault_between(layout, audit.limits, lower, other) is some(kind) { kind is :covered_amount }
   }
+}
+
+// An amount that's captured whole, with nothing over it but overlays and its own contents, is never
+// called trapped.
+pub proof fn an_amount_in_plain_view_is_not_trapped(audit: Audit, amount: Size) {
+  require audit.is_right(), amount < audit.layout.nodes.size
+  require traps.is_in_plain_view(audit.layout, amount)
+
+  claim every fault in audit.faults { not fault.is_trap_of(audit.layout.nodes[amount].element.id) }
+
+  traps.plain_view_is_no_trap(audit.layout, amount)
+}
+
+// Where nothing scrolls, a required element is reported if its own dialog shows both over it and
+// outside it.
+pub proof fn a_required_element_under_its_dialog_is_reported(
+  audit: Audit,
+  entry: Int,
+  dialog: Int,
+) {
+  spec outline = audit.layout.outline
+
+  require audit.is_right(), 0 <= entry < dialog, outline.holds(entry, dialog)
+  require is_fixed(outline, dialog), is_fixed(outline, entry), outline.has_role(dialog, :overlay)
+
+  spec element = outline.entries[entry].element
+
+  require element.required
+  require outline.entries[dialog].shown() is some(shown)
+    and shown.intersection(element.frame) is not none
+    and not element.frame.contains(shown)
+
+  claim any fault in audit.faults { fault.is_unreachable(element.id) }
+
+  layout = audit.layout
+  required = layout.required[layout.sources.required.find(entry) else 0]
+  node = layout.sources.nodes.find(dialog) else 0
+  prove layout.sources.nodes[node] == dialog
+  prove required.layer == display and layout.nodes[node].layer == display
+  prove required.start <= node < required.end and node < layout.nodes[node].end
+  reach.is_stuck_under_own(layout, required, node)
 }

@@ -93,6 +93,19 @@ pub spec fn Outline.is_in_order(self) -> Bool {
   }
 }
 
+// An element holds whatever its descendants do.
+pub proof fn holding_chains(outline: Outline, outer: Int, middle: Int, inner: Int) {
+  require outline.is_in_order(), 0 <= inner < outline.entries.size
+  decreases inner
+
+  claim if outline.holds(outer, middle) and outline.holds(middle, inner) {
+    outline.holds(outer, inner)
+  }
+
+  parent = outline.entries[inner].parent
+  if parent != top { holding_chains(outline, outer, middle, parent) }
+}
+
 pub spec fn Outline.has_child(self, parent: Int, position: Int) -> Bool {
   any entry in @entries { entry.parent == parent and entry.position == position }
 }

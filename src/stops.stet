@@ -44,6 +44,19 @@ pub fn Subject.minds(self, layout: Layout, node: Size) -> Bool {
   node >= @first_above and layout.nodes[node].overlay_start <= @node
 }
 
+// Which nodes are on such an overlay is worked out from their numbers, and is as in the tree.
+pub proof fn it_minds_all_but_overlays(layout: Layout, subject: Subject, node: Size) {
+  require layout.is_of(layout.outline.screen), subject.node < layout.nodes.size
+  require node < layout.nodes.size
+
+  spec outline = layout.outline
+  spec is_overlaid = any holder in outline.lineage(layout.sources.nodes[node]) {
+    layout.sources.nodes[subject.node] < holder and outline.has_role(holder, :overlay)
+  }
+
+  claim subject.minds(layout, node) == (node >= subject.first_above and not is_overlaid)
+}
+
 // With its corner at x and y in the layer outside a scroller, it's under nothing that the scroller
 // shows at this stop.
 pub spec fn Subject.is_clear_of(
@@ -175,6 +188,8 @@ pub fn Stops.can_clear(
 }
 
 fn first_place(box: Footprint) -> Rect {
+  claim result.x.size() == box.x.size and result.y.size() == box.y.size
+
   Rect(box.x.min_start, box.y.min_start, box.x.size, box.y.size)
 }
 
@@ -361,7 +376,7 @@ fn shown_at(layout: Layout, node: Size, layer: Size, stop: Stop) -> Rect? {
 }
 
 // A node looks the same from two layers, if none of those between them has it.
-proof fn looks_the_same(layout: Layout, node: Int, outer: Int, inner: Int, stop: Stop) {
+pub proof fn looks_the_same(layout: Layout, node: Int, outer: Int, inner: Int, stop: Stop) {
   require 0 <= outer <= inner < layout.layers.size
   require every between in outer + 1..=inner { not layout.layers[between].has(node) }
   decreases inner - outer

@@ -10,6 +10,7 @@ import ./boxes { Boxes, Edges, Index }
 import ./corners { can_shift, has_place, is_under, is_within }
 import ./geometry { Length, Rect, Span }
 import ./layout { Layer, Layout, display }
+import ./outline
 import ./stops { Stop, Stops, Subject, is_outermost }
 
 // Whether the scrollers that don't hold the amount may be moved.

@@ -118,6 +118,20 @@ pub proof fn is_stuck_under(layout: Layout, required: Required, node: Int) {
   rests_in_full(layout, node, display)
 }
 
+// Nor from under an overlay of its own that sticks out.
+pub proof fn is_stuck_under_own(layout: Layout, required: Required, node: Int) {
+  require layout.is_valid(), required.start <= node < required.end <= layout.nodes.size
+  require required.layer == display and layout.nodes[node].layer == display
+  require layout.nodes[node].element.role is :overlay and node < layout.nodes[node].end
+  require layout.nodes[node].shown.intersection(required.element.frame) is not none
+  require not required.element.frame.contains(layout.nodes[node].shown)
+
+  claim not can_be_uncovered(layout, required)
+
+  rests_in_full(layout, node, display)
+  prove hides_its_holder(layout, required, node)
+}
+
 proof fn rests_in_full(layout: Layout, node: Int, layer: Int) {
   require layout.is_valid(), 0 <= node < layout.nodes.size, layout.nodes[node].layer <= layer
   decreases layout.layers.size - layer

@@ -87,3 +87,122 @@ proof fn crossing(
 
   claim after.can_succeed(layout, others, layer.outer) == before.can_succeed(layout, others, index)
 }
+
+// As captured, every viewport has all of the node, and nothing that it minds is over it.
+pub spec fn is_in_plain_view(layout: Layout, amount: Size) -> Bool {
+  require amount < layout.nodes.size
+
+  node = layout.nodes[amount]
+  (every layer in layout.layers {
+    if layer.has(amount) { layer.viewport.contains(node.shown) }
+  })
+    and every above in node.end..layout.nodes.size {
+      if layout.nodes[above].overlay_start <= amount
+          and stops.at_stop(layout, above, display, :captured) is some(cover) {
+        cover.intersection(node.shown) is none
+      }
+    }
+}
+
+// It can stay where it is in each layer that has it.
+pub proof fn plain_view_is_no_trap(layout: Layout, amount: Size) {
+  require layout.is_valid(), layout.is_of(layout.outline.screen)
+  require amount < layout.nodes.size, is_in_plain_view(layout, amount)
+
+  claim not is_trapped(layout, amount)
+
+  node = layout.nodes[amount]
+  prove every layer in 0..layout.layers.size {
+    if layout.layers[layer].has(amount) { node.end <= layout.layers[layer].end }
+  } by {
+    ends_in_its_layer(layout, amount, layer)
+  }
+
+  staying(layout, Subject { node: amount, frame: node.shown, first_above: node.end }, node.layer)
+}
+
+// A layer that has a node has its descendants too.
+proof fn ends_in_its_layer(layout: Layout, node: Int, layer: Int) {
+  require layout.is_valid(), layout.is_of(layout.outline.screen)
+  require 0 <= node < layout.nodes.size, 0 <= layer < layout.layers.size
+
+  claim not layout.layers[layer].has(node) or layout.nodes[node].end <= layout.layers[layer].end
+
+  (sources, end) = (layout.sources, layout.layers[layer].end)
+  if layer != display and layout.layers[layer].has(node) and end < layout.nodes.size {
+    outline.holding_chains(
+      layout.outline,
+      sources.layers[layer],
+      sources.nodes[node],
+      sources.nodes[end],
+    )
+  }
+}
+
+proof fn staying(layout: Layout, subject: Subject, layer: Int) {
+  require layout.is_valid(), subject.node < layout.nodes.size, 0 <= layer < layout.layers.size
+  require is_in_plain_view(layout, subject.node), layout.layers[layer].has(subject.node)
+
+  spec shown = layout.nodes[subject.node].shown
+
+  require subject.first_above >= layout.nodes[subject.node].end
+  require every holder in layout.layers {
+    not holder.has(subject.node) or layout.nodes[subject.node].end <= holder.end
+  }
+
+  require subject.frame.x.size() == shown.x.size() and subject.frame.y.size() == shown.y.size()
+  decreases layer
+
+  claim can_get_clear(layout, :at_any_stop, subject, layer, shown.x.start, shown.y.start)
+
+  prove every above in layout.layers[layer].start..layout.layers[layer].end {
+    if subject.minds(layout, above)
+        and stops.at_stop(layout, above, layer, :captured) is some(cover) {
+      cover.intersection(shown) is none
+    }
+  } by {
+    still_over(layout, subject.node, above, layer)
+  }
+
+  prove every index, node in layout.nodes {
+    if node.layer == layer { stops.at_stop(layout, index, layer, :captured) == node.shown }
+  } by {
+    stops.looks_the_same(layout, index, layer, layout.layers.size - 1, :captured)
+  }
+
+  prove every scroller in 1..layout.layers.size {
+    if layout.layers[scroller].outer == layer {
+      subject.is_clear_of(layout, scroller, :captured, shown.x.start, shown.y.start)
+    }
+  }
+
+  prove is_clear(layout, :at_any_stop, subject, layer, shown.x.start, shown.y.start)
+  if layer != display {
+    staying(layout, from_outside(subject, layout.layers[layer]), layout.layers[layer].outer)
+  }
+}
+
+// The layers that have them both can't clip a cover off what's in plain view.
+proof fn still_over(layout: Layout, amount: Size, above: Int, layer: Int) {
+  require layout.is_valid(), amount < layout.nodes.size, 0 <= layer < layout.layers.size
+  require layout.layers[layer].has(amount), layout.layers[layer].has(above)
+
+  spec shown = layout.nodes[amount].shown
+
+  require every holder in layout.layers {
+    not holder.has(amount) or holder.viewport.contains(shown)
+  }
+
+  decreases layer
+
+  claim if stops.at_stop(layout, above, layer, :captured) is some(cover)
+      and cover.intersection(shown) is not none {
+    stops.at_stop(layout, above, display, :captured) is some(seen)
+      and seen.intersection(shown) is not none
+  }
+
+  if layer != display {
+    stops.looks_the_same(layout, above, layout.layers[layer].outer, layer - 1, :captured)
+    still_over(layout, amount, above, layout.layers[layer].outer)
+  }
+}
