@@ -1,14 +1,7 @@
 # Notes
 
 ## Open questions
-- **May the user move another scroller to uncover a required element?** Today not. So a balance is `unreachable` if a sheet was captured over it, though the sheet could slide back. The alternative is to try the sheet's start and end too, as is done for covers.
-- **Is a tight gap fine if scrolling can widen it?** Today yes, by rule 5. A Cancel that's captured 2 points from a fixed Send passes, if it can scroll 14 points further. The alternative is to judge the captured position too, which would report any row that's passing a toolbar.
-- **How much of a control has to show when its gap is measured?** As much as can be shown. So a tappable card that's taller than its viewport crowds every fixed control that it can slide over, even if it starts well clear of them. The alternative needs a number for how much of the card is enough to tap.
-- **Can the page be tapped while an overlay is open?** It's taken not to be, so a menu's item that's 2 points from the page's Delete passes. Pass a menu or a toast that leaves the page live as a `panel`.
-- **How much of a required control has to be uncovered?** All of it, at one scroll position. So one that's always cut off by a pixel is reported, and so is one behind a dialog. Here alone a clipped part matters, since otherwise a control that's wholly off the screen would pass.
-- **Is what's below the fold "clipped away"?** Not if scrolling can show it, since large text pushes the very buttons that matter down there. Only what no scroll position shows is clipped away.
-- **How close is too close?** The spec gives no numbers. The defaults are 8 points beside a control smaller than 44 points, and 16 points beside a risky one. Callers can change all three.
-- **Which device is the smallest?** The one with the least screen area in points, and not in pixels.
+None.
 
 ## Rules that must always hold
 1. Every overlap and gap is the number of pixels that I'd get by a plain calculation, and no close pair is missed.
@@ -21,11 +14,17 @@
 8. An amount that's captured whole with nothing over it is never called covered.
 
 ## Other rules
+- Only what no scroll position shows is clipped away, so what's below the fold counts if scrolling can show it.
+- All of a required element has to be uncovered, at one scroll position. So one that's always cut off by a pixel is reported, and so is one behind a dialog. Here alone a clipped part matters.
 - To uncover a required element, only the scrollers that hold it are moved. The rest stay where they were captured.
 - Any drawn box above a required element covers it, even an overlay or a badge, unless it's the element's own descendant.
 - A descendant overlay that sticks out of a required element after clipping covers it, and so does what's on that overlay. A scroller between the two stays where it was captured, and clips the overlay there.
 - Otherwise a descendant never covers its ancestor, even where it sticks out. But a control that isn't inside its ancestor control can crowd it.
 - Two boxes that scroll separately are measured at their best position among those that show as much of each as can be shown. A box that's longer than its viewport is taken to fill it. So a sheet that covers an amount is measured where it's pulled into view, and may overlap more than in the capture.
+- A tight gap is fine if scrolling can widen it. A Cancel that's captured 2 points from a fixed Send passes, if it can scroll 14 points further.
+- A control's gap is measured with as much of it showing as can be shown.
+- The page can't be tapped while an overlay is open, so a menu's item that's 2 points from the page's Delete passes. A menu or a toast that leaves the page live should be passed as a `panel`.
+- A control that's smaller than 44 points needs a gap of 8, and a risky one needs 16. Callers can change all three.
 - A box isn't covered by a separate scroller's contents if it can get clear of all of them at once, with that scroller as captured, at its start or at its end. The scrollers inside that one go to the same stop. An overlay that the box isn't in doesn't count there, nor does what's on it.
 - An amount is trapped if its scrollers can't bring it clear of all its covers at once. Each separate scroller may be as captured, at its start or at its end, whatever the others do. As for pairs, clipped-away parts don't count, an amount that's longer than its viewport is taken to fill it, and neither its descendants nor an overlay that it isn't in, nor what's on that, cover it.
 - A trapped amount's `covered_by` is chosen as a required element's is: the lowest cover at each of its places, with the other scrollers as captured.
@@ -34,6 +33,6 @@
 - Where a box and its descendants cover the same thing, only the outermost is reported, even if that's a control and so is reported as a wrong tap. A wrong tap is always reported.
 - What's on a badge, such as its count, is judged as a badge too, even where it sticks out. A control on it is still a control.
 - A control's size is that of the part that isn't clipped away.
-- Of two devices with the same area, the narrower is smaller. Then the smaller text size comes first, then the device's name, and then the lower density.
+- The smallest device is the one with the least screen area in points, and not in pixels. Of two with the same area, the narrower is smaller. Then the smaller text size comes first, then the device's name, and then the lower density.
 - Of two captures on the same device at the same text size, the worse sighting comes first: cut off, then covered, then the wider or else the taller overlap, then the narrower gap.
 - If several captures repeat an id, the failure names the smallest of them, and its first repeat in drawing order. A tie goes to the screen's name that sorts first, and then to the id.
