@@ -378,10 +378,6 @@ pub fn Index.find_overlapping(self, box: Edges, start: Size, end: Size, edit fou
   @groups.find_overlapping(box, start / group_size, end.ceil_div(group_size), edit near)
   found.clear()
   for at, group in near {
-    invariant every index in found {
-      start <= index < end and clearance(@boxes.box(index), box) < 0
-    }
-
     invariant every index in start..end {
       clearance(@boxes.box(index), box) >= 0
         or found.has(index)

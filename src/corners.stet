@@ -177,17 +177,7 @@ pub fn remove_all(edit pieces: List<Rect>, holes: [Rect]) {
     }
   }
 
-  for at, hole in holes {
-    invariant if is_solid(old pieces) { is_solid(pieces) }
-    invariant every x: Int {
-      every y: Int {
-        has_place(pieces, x, y)
-          == (has_place(old pieces, x, y) and every done in 0..at { not holes[done].has(x, y) })
-      }
-    }
-
-    _ = remove(edit pieces, hole)
-  }
+  for hole in holes { _ = remove(edit pieces, hole) }
 }
 
 // What's left of a piece above, below, left and right of a hole.

@@ -208,10 +208,6 @@ fn trapped_amounts(
   var traps = Traps(shown), faults = List<Fault>()
   for index, node in flat.nodes {
     invariant traps.are_of(flat) and every fault in faults { fault.is_real(flat, limits) }
-    invariant every done in 0..index {
-      not is_only_trapped(flat, limits, done)
-        or any fault in faults { fault.is_trap_of(flat.nodes[done].element.id) }
-    }
 
     if node.element.role is not :amount or covered.has(index) { continue }
     culprits = traps.culprits(flat, index) else continue

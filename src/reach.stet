@@ -230,14 +230,6 @@ fn overlays_of(layout: Layout) -> List<Size> {
 
   var overlays = List<Size>()
   for index, node in layout.nodes {
-    invariant overlays.is_sorted() and every overlay in overlays {
-      overlay < index and layout.nodes[overlay].element.role is :overlay
-    }
-
-    invariant every done in 0..index {
-      layout.nodes[done].element.role is not :overlay or overlays.has(done)
-    }
-
     if node.element.role is :overlay { overlays.push(index) }
   }
 

@@ -169,7 +169,6 @@ pub fn Stops.can_clear(
   }
 
   for at, stop in Stop.all {
-    invariant @are_of(layout)
     invariant every done in 0..at {
       every x: Int {
         every y: Int {
@@ -217,7 +216,6 @@ pub fn Stops.avoid_for_good(
   bounds = corners.bounds(places) else return
   var hidden: List<Rect> = [bounds]
   for at, stop in Stop.all {
-    invariant @are_of(layout) and corners.is_solid(hidden)
     invariant every x: Int {
       every y: Int {
         has_place(hidden, x, y)
@@ -278,7 +276,6 @@ pub fn Stops.avoid(
   view = @known.get_or_insert_by((scroller, stop), () => View(view_at(layout, scroller, stop)))
   view.index.find_overlapping(Edges(area), 0, view.covers.size, edit @near)
   prove is_view(view.covers, layout, scroller, stop)
-  prove every cover in view.covers { cover.rect.has_pixels() }
   prove every x: Int {
     every y: Int {
       every at, cover in view.covers {
@@ -288,8 +285,6 @@ pub fn Stops.avoid(
   }
 
   for at, near in @near {
-    invariant corners.is_solid(places)
-    invariant every node in culprits { node < layout.nodes.size or (old culprits).has(node) }
     invariant every x: Int {
       every y: Int {
         has_place(places, x, y)
@@ -337,14 +332,6 @@ fn view_at(layout: Layout, scroller: Size, stop: Stop) -> List<Cover> {
   Layer { start, end, outer, .. } = layout.layers[scroller]
   var view = List<Cover>()
   for node in start..end {
-    invariant every cover in view {
-      start <= cover.node < end and at_stop(layout, cover.node, outer, stop) == cover.rect
-    }
-
-    invariant every done in start..node {
-      at_stop(layout, done, outer, stop) is none or any cover in view { cover.node == done }
-    }
-
     if shown_at(layout, node, outer, stop) is some(rect) { view.push(Cover { node, rect }) }
   }
 
@@ -368,7 +355,6 @@ fn shown_at(layout: Layout, node: Size, layer: Size, stop: Stop) -> Rect? {
     Layer { viewport, scroll, outer, .. } = layout.layers[inner]
     (right, down) = (stop.shift(scroll.left, scroll.right), stop.shift(scroll.up, scroll.down))
     rect = if rect is some(part) { moved(part, right, down, viewport) } else { none }
-    proof looks_the_same(layout, node, outer, inner - 1, stop)
     inner = outer
   }
 

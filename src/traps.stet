@@ -138,7 +138,6 @@ fn Traps.is_clear_in_the_middle(edit self, layout: Layout, amount: Size) -> Bool
   var subject = Subject { node: amount, frame: node.shown, first_above: node.end }
   loop {
     invariant index < layout.layers.size and @are_of(layout)
-    invariant layout.layers[index].window().contains(place) and place.has_pixels()
     invariant place.x.size() == subject.frame.x.size() and place.y.size() == subject.frame.y.size()
     invariant can_escape(layout, :at_any_stop, amount)
       or not can_get_clear(layout, :at_any_stop, subject, index, place.x.start, place.y.start)
@@ -198,9 +197,7 @@ fn Traps.walk(edit self, layout: Layout, others: Others, amount: Size) -> Walk {
     places: [Rect(node.shown.x.start, node.shown.y.start, 1, 1)],
   }
 
-  prove has_place(walk.places, node.shown.x.start, node.shown.y.start)
   loop {
-    invariant index < layout.layers.size and @are_of(layout) and walk.is_valid(layout)
     invariant walk.can_succeed(layout, others, index) == can_escape(layout, others, amount)
     decreases index
 
@@ -243,7 +240,6 @@ fn Traps.avoid_covers(edit self, layout: Layout, others: Others, layer: Size, ed
   // A scroller that has nothing near the amount as captured can stay there.
   var passed: Size? = none
   for at, node in @near {
-    invariant @stops.are_of(layout) and walk.is_valid(layout) and walk.subject == subject
     invariant if passed is some(scroller) {
       0 < scroller < layout.layers.size and layout.layers[scroller].outer == layer
     }

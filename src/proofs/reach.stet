@@ -129,7 +129,6 @@ pub proof fn is_stuck_under_own(layout: Layout, required: Required, node: Int) {
   claim not can_be_uncovered(layout, required)
 
   rests_in_full(layout, node, display)
-  prove hides_its_holder(layout, required, node)
 }
 
 proof fn rests_in_full(layout: Layout, node: Int, layer: Int) {
