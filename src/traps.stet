@@ -210,8 +210,9 @@ fn Traps.walk(edit self, layout: Layout, others: Others, amount: Size) -> Walk {
     layer = layout.layers[index]
     spec clear = walk.places
     walk.subject = from_outside(walk.subject, layer)
-    inside = corners.within_viewport(layer.viewport, walk.subject.frame)
-      else panic("it was cut down to the viewport")
+    (viewport, frame) = (layer.viewport, walk.subject.frame)
+    (spare_x, spare_y) = (viewport.x.size() - frame.x.size(), viewport.y.size() - frame.y.size())
+    inside = Rect(viewport.x.start, viewport.y.start, spare_x + 1, spare_y + 1)
     walk.places = corners.scrolled(walk.places, layer.scroll, inside)
     proof crossing(layout, others, index, before, clear, walk)
     index = layer.outer
