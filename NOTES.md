@@ -12,6 +12,9 @@ None.
 6. Each problem is reported once, with the smallest device that shows it, whatever order I pass the screens in.
 7. An amount that's partly hidden at every scroll position, by anything but overlays and its own contents, is always reported.
 8. An amount that's captured whole with nothing over it is never called covered.
+9. Giving a control a tap area never changes what's reported as covered or unreachable.
+10. It never takes away a risky neighbor, and never makes a control too small.
+11. No two tap areas that are at fault are missed, however far apart their frames are, and their pixels equal a plain calculation.
 
 ## Other rules
 - Only what no scroll position shows is clipped away, so what's below the fold counts if scrolling can show it.
@@ -22,9 +25,14 @@ None.
 - Otherwise a descendant never covers its ancestor, even where it sticks out. But a control that isn't inside its ancestor control can crowd it.
 - Two boxes that scroll separately are measured at their best position among those that show as much of each as can be shown. A box that's longer than its viewport is taken to fill it. So a sheet that covers an amount is measured where it's pulled into view, and may overlap more than in the capture.
 - A tight gap is fine if scrolling can widen it. A Cancel that's captured 2 points from a fixed Send passes, if it can scroll 14 points further.
-- A control's gap is measured with as much of it showing as can be shown.
+- Wrong taps (`risky_neighbor` and `crowded`) go by tap areas: the overlap, the gap, and whether a control is small. They're measured with as much of each tap area showing as can be shown, and one that's longer than its viewport is taken to fill it.
+- All the other pairs go by frames. So does whether a control is inside its ancestor, whether it overlaps another and so stands for its contents, the half that a badge may hide, and what a required element has to show.
+- A control's tap area is the smallest rectangle that holds its frame and the `tap_area` that it's given, unless that has no pixels. It scrolls and is clipped as the frame is.
+- A control whose frame is all clipped away has no tap area, and is never too small. A frame with no pixels counts as all clipped away.
+- A wrong tap's sighting is marked "by tap area" if either tap area is larger than its frame before clipping, even where that changes no number. Marked and unmarked sightings belong to one finding.
 - The page can't be tapped while an overlay is open, so a menu's item that's 2 points from the page's Delete passes. A menu or a toast that leaves the page live should be passed as a `panel`.
 - A control that's smaller than 44 points needs a gap of 8, and a risky one needs 16. Callers can change all three.
+- A control is too small if the most of its tap area that can show at once is under 24 points wide or tall. That goes for one inside another control or under an overlay too, whatever else is reported about it. Callers can change the 24, and at 0 nothing is too small.
 - A box isn't covered by a separate scroller's contents if it can get clear of all of them at once, with that scroller as captured, at its start or at its end. The scrollers inside that one go to the same stop. An overlay that the box isn't in doesn't count there, nor does what's on it.
 - An amount is trapped if its scrollers can't bring it clear of all its covers at once. Each separate scroller may be as captured, at its start or at its end, whatever the others do. As for pairs, clipped-away parts don't count, an amount that's longer than its viewport is taken to fill it, and neither its descendants nor an overlay that it isn't in, nor what's on that, cover it.
 - A trapped amount's `covered_by` is chosen as a required element's is: the lowest cover at each of its places, with the other scrollers as captured.
@@ -32,7 +40,7 @@ None.
 - For a text or a control, each cover is judged alone, so two badges may each hide just under half of a control. Text may be read a part at a time, but a control has to get clear of each cover all at once.
 - Where a box and its descendants cover the same thing, only the outermost is reported, even if that's a control and so is reported as a wrong tap. A wrong tap is always reported.
 - What's on a badge, such as its count, is judged as a badge too, even where it sticks out. A control on it is still a control.
-- A control's size is that of the part that isn't clipped away.
+- A control's size is that of the part of its tap area that isn't clipped away. For `crowded`, the viewport of a scroller that holds both controls doesn't limit that size. For `too_small`, every viewport does.
 - The smallest device is the one with the least screen area in points, and not in pixels. Of two with the same area, the narrower is smaller. Then the smaller text size comes first, then the device's name, and then the lower density.
-- Of two captures on the same device at the same text size, the worse sighting comes first: cut off, then covered, then the wider or else the taller overlap, then the narrower gap.
+- Of two captures on the same device at the same text size, the worse sighting comes first: cut off, then covered, then the wider or else the taller overlap, then the narrower gap. Of two that are too small, it's the narrower and then the shorter. If they still tie, the one that isn't marked "by tap area" is first.
 - If several captures repeat an id, the failure names the smallest of them, and its first repeat in drawing order. A tie goes to the screen's name that sorts first, and then to the id.
