@@ -19,3 +19,5 @@ pub fn clipper(frame: Rect, children: List<Element>) -> Element {
 pub fn scroller(frame: Rect, scroll: Scroll, children: List<Element>) -> Element {
   Element { id: "scroller", role: :group, frame, children, scroll }
 }
+
+pub fn tappable(element: Element, tap_area: Rect) -> Element { Element { ..element, tap_area } }

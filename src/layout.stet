@@ -13,6 +13,8 @@ pub data Node {
   element: read Element,
   // The part of the frame that some scroll position shows.
   shown: Rect,
+  // The same of the tap area.
+  tap: Rect,
   layer: Size,
   // The first node in the nearest overlay, which may be this one, or 0 if there's no overlay.
   overlay_start: Size,
@@ -56,7 +58,8 @@ pub spec fn Layout.is_valid(self) -> Bool {
         and @layers[node.layer].has(index)
         and (every later in node.layer + 1..@layers.size { not @layers[later].has(index) })
         and node.shown.has_pixels()
-        and @layers[node.layer].window().contains(node.shown)
+        and node.tap.contains(node.shown)
+        and @layers[node.layer].window().contains(node.tap)
     })
     and every required in @required { @is_required_valid(required) }
 }
@@ -260,12 +263,14 @@ inline fn Layout.visit(
   if element.role.is_drawn {
     @add_id(element.id)
     outer = scopes[scope]
-    if element.frame.intersection(outer.window) is some(shown) {
+    if element.frame.intersection(outer.window) is some(shown)
+        and element.whole_tap_area().intersection(outer.window) is some(tap) {
       overlay_start = if element.role is :overlay { start } else { outer.overlay_start }
       badge_start = if element.role is :badge { start } else { outer.badge_start }
       @nodes.push(Node {
         element,
         shown,
+        tap,
         layer: outer.layer,
         overlay_start,
         badge_start,

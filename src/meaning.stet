@@ -65,7 +65,10 @@ pub spec fn Layout.lists_entries(self) -> Bool {
 }
 
 spec fn Node.stands_for(self, entry: Entry) -> Bool {
-  identical(@element, entry.element) and @element.role.is_drawn and entry.shown() == @shown
+  identical(@element, entry.element)
+    and @element.role.is_drawn
+    and entry.shown() == @shown
+    and entry.tap() == @tap
 }
 
 spec fn Layer.stands_for(self, entry: Entry) -> Bool {

@@ -20,6 +20,11 @@ pub spec data Entry {
 // The part of the frame that some scroll position shows. The rest is clipped away.
 pub spec fn Entry.shown(self) -> Rect? { @element.frame.intersection(try @window) }
 
+// The same of the tap area. There's none if the frame is all clipped away.
+pub spec fn Entry.tap(self) -> Rect? {
+  if @shown() is none { none } else { @element.whole_tap_area().intersection(try @window) }
+}
+
 // Whether a finding could name it.
 pub spec fn Entry.is_named(self) -> Bool { @element.role.is_drawn or @element.required }
 

@@ -34,6 +34,24 @@ pub data Element {
   scroll: Scroll? = none,
   // Whether the user has to be able to see all of it at once.
   required: Bool = false,
+  // Where a control takes taps besides its frame, in the same pixels. Other roles ignore it.
+  tap_area: Rect? = none,
+}
+
+// The tap area before any clipping. It's the frame, unless a control is given one that has pixels.
+pub inline fn Element.whole_tap_area(self) -> Rect {
+  // It's the smallest rectangle that holds both.
+  claim if @role.is_control and @tap_area is some(given) and given.has_pixels() {
+    every rect: Rect {
+      rect.contains(result) == (rect.contains(@frame) and rect.contains(given))
+    }
+  } else {
+    result == @frame
+  }
+
+  given = @tap_area else return @frame
+  if not @role.is_control or given.x.size() == 0 or given.y.size() == 0 { return @frame }
+  Rect { x: @frame.x.hull(given.x), y: @frame.y.hull(given.y) }
 }
 
 // Pixels for every 160 points, as on Android. An iPhone's 2x is 320, and its 3x is 480.

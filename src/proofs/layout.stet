@@ -73,7 +73,8 @@ spec fn Layout.is_node_valid_so_far(self, stack: [Pending], index: Int) -> Bool 
     and @layers[node.layer].start <= index
     and (is_open(stack, node.layer) or index < @layers[node.layer].end)
     and node.shown.has_pixels()
-    and @layers[node.layer].window().contains(node.shown)
+    and node.tap.contains(node.shown)
+    and @layers[node.layer].window().contains(node.tap)
     and every later in node.layer + 1..@layers.size {
       index < @layers[later].start or (not is_open(stack, later) and @layers[later].end <= index)
     }
