@@ -3,7 +3,7 @@
 
 import ./src/faults { Fault, are_faults_of }
 import ./src/geometry { Rect, spacing }
-import ./src/layout { Layout, display }
+import ./src/layout { Area, Layout, display }
 import ./src/outline { Outline, top }
 import ./src/reach
 import ./src/rules { PixelLimits }
@@ -73,13 +73,13 @@ proof fn child_is_inside(layout: Layout, limits: PixelLimits, lower: Int, upper:
   }
 
   prove meeting_layer(layout, lower, upper) == parent.layer
-  views.looks_the_same(layout, lower, parent.layer, layout.layers.size - 1)
-  views.looks_the_same(layout, upper, child.layer, layout.layers.size - 1)
+  views.looks_the_same(layout, :frame, lower, parent.layer, layout.layers.size - 1)
+  views.looks_the_same(layout, :frame, upper, child.layer, layout.layers.size - 1)
   if parent.element.scroll is not none {
-    views.looks_the_same(layout, upper, parent.layer, child.layer - 1)
+    views.looks_the_same(layout, :frame, upper, parent.layer, child.layer - 1)
   }
 
-  prove footprint_in(layout, upper, parent.layer).stays_in(parent.shown)
+  prove footprint_in(layout, :frame, upper, parent.layer).stays_in(parent.shown)
 }
 
 // An element that's all clipped away never covers, is covered by or crowds anything.
@@ -97,16 +97,16 @@ pub proof fn a_clipped_away_element_is_in_no_pair(audit: Audit, entry: Int) {
 }
 
 // Two elements that scroll together, or not at all, are measured by just the parts that show.
-pub proof fn only_the_shown_parts_are_measured(layout: Layout, lower: Int, upper: Int) {
+pub proof fn only_the_shown_parts_are_measured(layout: Layout, area: Area, lower: Int, upper: Int) {
   require layout.is_valid(), 0 <= lower < upper < layout.nodes.size
   require layout.nodes[lower].layer == layout.nodes[upper].layer
 
-  claim verdicts.spacing_between(layout, lower, upper)
-    == spacing(layout.nodes[lower].shown, layout.nodes[upper].shown)
+  claim verdicts.spacing_between(layout, area, lower, upper)
+    == spacing(layout.nodes[lower].rect(area), layout.nodes[upper].rect(area))
 
   layer = layout.nodes[lower].layer
-  views.looks_the_same(layout, lower, layer, layout.layers.size - 1)
-  views.looks_the_same(layout, upper, layer, layout.layers.size - 1)
+  views.looks_the_same(layout, area, lower, layer, layout.layers.size - 1)
+  views.looks_the_same(layout, area, upper, layer, layout.layers.size - 1)
 }
 
 spec fn is_fixed(outline: Outline, entry: Int) -> Bool {
@@ -198,7 +198,7 @@ pub proof fn a_hidden_amount_pixel_is_reported(
     and layout.sources.nodes[upper] == cover
   prove layout.nodes[lower].layer == display and layout.nodes[upper].layer == display
   prove layout.nodes[upper].overlay_start <= lower and layout.nodes[lower].end <= upper
-  only_the_shown_parts_are_measured(layout, lower, upper)
+  only_the_shown_parts_are_measured(layout, :frame, lower, upper)
   prove fault_between(layout, audit.limits, lower, upper) == :covered_amount
   prove every other in 0..layout.nodes.size {
     if fault_between(layout, audit.limits, lower, other) is some(kind) { kind is :covered_amount }

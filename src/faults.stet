@@ -59,7 +59,7 @@ pub spec fn Fault.is_between(
 ) -> Bool {
   if not 0 <= lower < upper < layout.nodes.size { return false }
   (low, high) = (layout.nodes[lower].element, layout.nodes[upper].element)
-  spacing = spacing_between(layout, lower, upper)
+  spacing = spacing_between(layout, verdicts.area_for(@kind), lower, upper)
   fault_between(layout, limits, lower, upper) == @kind
     and @is_about(low.id, high.id)
     and (@kind.is_wrong_tap() or @subject == low.id)
@@ -92,8 +92,8 @@ pub spec fn has_pair(
   any fault in faults { fault.is_between(layout, limits, lower, upper) }
 }
 
-// Each fault is real, and none is missed. But a cover needn't be reported if its ancestor is, for
-// overlapping the same node.
+// Each fault is real, and none is missed. But a cover needn't be reported if its ancestor is, and
+// its frame overlaps the same node's.
 pub spec fn are_faults_of(faults: [Fault], layout: Layout, limits: PixelLimits) -> Bool {
   (every fault in faults { fault.is_real(layout, limits) })
     and (every required in layout.required {
@@ -111,7 +111,7 @@ pub spec fn are_faults_of(faults: [Fault], layout: Layout, limits: PixelLimits) 
             or (not kind.is_wrong_tap() and any cover in 0..upper {
               upper < layout.nodes[cover].end
                 and has_pair(faults, layout, limits, lower, cover)
-                and spacing_between(layout, lower, cover).overlaps()
+                and spacing_between(layout, :frame, lower, cover).overlaps()
             })
         }
       }

@@ -18,6 +18,11 @@ pub spec fn Travel.stays_in(self, span: Span) -> Bool {
   span.start <= @min_start and @max_start + @size <= span.end
 }
 
+// It's no shorter than the other, and can't get further from anything.
+pub spec fn Travel.holds(self, inner: Travel) -> Bool {
+  @size >= inner.size and @max_start <= inner.max_start and @min_end() >= inner.min_end()
+}
+
 // Where a box that's in a scroller can be, as seen from outside it. Only positions that show all of
 // it count, since a box isn't clear of another just because it has been scrolled out of sight. A
 // box that's too long for that is taken to fill the viewport.
@@ -54,6 +59,10 @@ pub fn Footprint.fixed(rect: Rect) -> Footprint {
 
 pub spec fn Footprint.stays_in(self, rect: Rect) -> Bool {
   @x.stays_in(rect.x) and @y.stays_in(rect.y)
+}
+
+pub spec fn Footprint.holds(self, inner: Footprint) -> Bool {
+  @x.holds(inner.x) and @y.holds(inner.y)
 }
 
 // The spacing of two boxes once they've been scrolled as far apart as they go.

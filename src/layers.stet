@@ -3,6 +3,9 @@
 // Scrolling moves everything in a layer together, so two nodes are compared in the innermost layer
 // that has them both. The layers are searched from the inside out. Once one is finished, its nodes'
 // footprints are changed in place to how they look from outside it, where they can travel.
+//
+// A node's tap area holds its frame, so it's the tap areas that are searched for near pairs. The
+// frames are only kept in step with them, for the judge.
 
 part suspects, proofs/layers, proofs/suspects
 
@@ -10,7 +13,7 @@ import masks
 import ./boxes { Bits, Block, Boxes, Edges, Row, clearance, lanes, lanes_between }
 import ./footprint { Footprint, Travel }
 import ./geometry { Length, Span, max_coordinate }
-import ./layout { Layer, Layout, Node, display }
+import ./layout { Area, Layer, Layout, Node, display }
 import ./rules { PixelLimits }
 import ./screen { Role }
 import ./verdicts { Judge, Side, Verdict, deal_with, fault_between }
@@ -20,7 +23,7 @@ import ./views { footprint_in, from_outside, meeting_layer }
 // `first_rival` on.
 type Run { start: Size, end: Size, first_rival: Size }
 
-// Returns the pairs of nodes that are at fault. `shown` has the nodes' rectangles.
+// Returns the pairs of nodes that are at fault. `shown` has the nodes' frames.
 pub fn search(layout: Layout, take shown: Boxes, limits: PixelLimits) -> List<Verdict> {
   proved require layout.is_valid(), layout.has_shown_boxes(shown)
 
@@ -29,11 +32,14 @@ pub fn search(layout: Layout, take shown: Boxes, limits: PixelLimits) -> List<Ve
     every lower in 0..upper { deal_with(result, layout, limits, lower, upper) }
   }
 
-  var footprints = Footprints(layout, shown, limits.control_margin()), judge = Judge(layout)
+  var frames = Footprints(layout, proof_only(Area.frame), shown, limits.control_margin())
+  var taps = Footprints(layout, proof_only(Area.tap), layout.tap_boxes(), limits.control_margin())
+  var judge = Judge(layout)
   var finished = List<Size>(), runs = List<Run>(), suspects = List<Suspects>()
   for index, layer in reverse layout.layers {
-    invariant index == 0 or footprints.are_in(layout, index - 1)
-    invariant footprints.have_roles(layout, limits.control_margin())
+    invariant index == 0 or frames.are_in(layout, :frame, index - 1)
+    invariant index == 0 or taps.are_in(layout, :tap, index - 1)
+    invariant taps.have_roles(layout, limits.control_margin())
     invariant index == 0 or are_finished(finished, layout.layers, index, index)
     invariant has_searched(judge, layout, limits, index - 1, 0)
 
@@ -47,17 +53,20 @@ pub fn search(layout: Layout, take shown: Boxes, limits: PixelLimits) -> List<Ve
         if at < runs.size { runs[at].start } else { layer.end },
       )
 
-      footprints.search_run(layout, limits, index, run, edit suspects, edit judge)
+      taps.search_run(frames, layout, limits, index, run, edit suspects, edit judge)
     }
 
     if index != display {
       prove every node in layer.start..layer.end {
-        footprint_in(layout, node, index).stays_in(layer.window())
+        footprint_in(layout, :frame, node, index).stays_in(layer.window())
+          and footprint_in(layout, :tap, node, index).stays_in(layer.window())
       } by {
-        views.stays_in_its_window(layout, node, index, index)
+        views.stays_in_its_window(layout, :frame, node, index, index)
+        views.stays_in_its_window(layout, :tap, node, index, index)
       }
 
-      footprints.see_from_outside(layer)
+      frames.see_from_outside(layer)
+      taps.see_from_outside(layer)
     }
 
     finished.push(index)
@@ -108,9 +117,11 @@ inline fn split(layout: Layout, index: Size, edit finished: List<Size>, edit run
   runs.push(Run { start, end: layer.end, first_rival: start })
 }
 
-// Has the judge hear a run's suspects, a block at a time. `suspects` is scratch space.
+// Has the judge hear a run's suspects, a block at a time. `self` has the tap areas, and `suspects`
+// is scratch space.
 inline fn Footprints.search_run(
   self,
+  frames: Footprints,
   layout: Layout,
   limits: PixelLimits,
   layer: Size,
@@ -119,7 +130,8 @@ inline fn Footprints.search_run(
   edit judge: Judge,
 ) {
   proved require layout.is_valid(), layer < layout.layers.size, run.is_in(layout, layer)
-  proved require @are_in(layout, layer), @have_roles(layout, limits.control_margin())
+  proved require @are_in(layout, :tap, layer), frames.are_in(layout, :frame, layer)
+  proved require @have_roles(layout, limits.control_margin())
   proved require has_searched(judge, layout, limits, layer, run.start)
 
   claim has_searched(judge, layout, limits, layer, run.end)
@@ -143,13 +155,14 @@ inline fn Footprints.search_run(
       }
     }
 
-    @bring(layout, limits, layer, suspects, edit judge, proof_only(start), proof_only(end))
+    @bring(frames, layout, limits, layer, suspects, edit judge, proof_only(start), proof_only(end))
   }
 }
 
 // The suspects have all the faults of this layer whose lower nodes are from `start` up to `end`.
 inline fn Footprints.bring(
   self,
+  frames: Footprints,
   layout: Layout,
   limits: PixelLimits,
   layer: Size,
@@ -158,7 +171,8 @@ inline fn Footprints.bring(
   start: ProofOnly<Size>,
   end: ProofOnly<Size>,
 ) {
-  proved require layout.is_valid(), @are_in(layout, layer), start <= end
+  proved require layout.is_valid(), start <= end
+  proved require @are_in(layout, :tap, layer), frames.are_in(layout, :frame, layer)
   proved require has_searched(judge, layout, limits, layer, start), are_in_order(suspects)
   proved require every pair in suspects {
     start <= pair.lower < end
@@ -186,8 +200,8 @@ inline fn Footprints.bring(
       deal_with(judge.verdicts, layout, limits, suspects[done].lower, suspects[done].upper)
     }
 
-    lower = Side { node: pair.lower, box: @of(pair.lower) }
-    upper = Side { node: pair.upper, box: @of(pair.upper) }
+    lower = Side { node: pair.lower, box: frames.of(pair.lower), tap: @of(pair.lower) }
+    upper = Side { node: pair.upper, box: frames.of(pair.upper), tap: @of(pair.upper) }
     judge.hear(layout, limits, layer, lower, upper)
   }
 }

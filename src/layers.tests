@@ -6,7 +6,7 @@ import ./screen { Element, Scroll }
 fn on_display(element: Element) -> List<Footprint> {
   screen = phone([element])
   flat = layout.flatten(screen)
-  var all = Footprints(flat, flat.shown_boxes(), 16)
+  var all = Footprints(flat, proof_only(Area.frame), flat.shown_boxes(), 16)
   for layer in reverse flat.layers[1..] { all.see_from_outside(layer) }
   List.filled_by(flat.nodes.size, node => all.of(node))
 }

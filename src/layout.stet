@@ -24,6 +24,13 @@ pub data Node {
   end: Size,
 }
 
+// Wrong taps go by a node's tap area, and all else by its frame.
+pub type Area = frame | tap
+
+pub inline fn Node.rect(self, area: Area) -> Rect {
+  if area is :tap { @tap } else { @shown }
+}
+
 // The display, or the contents of a scroller. It has the nodes from `start` up to `end`, some of
 // which may be in layers inside it.
 pub data Layer { viewport: Rect, scroll: Scroll, outer: Size, start: Size, end: Size }
@@ -87,10 +94,12 @@ spec fn Layout.is_required_valid(self, required: Required) -> Bool {
     and (required.is_clipped or required.element.frame.has_pixels())
 }
 
-pub spec fn Layout.has_shown_boxes(self, shown: Boxes) -> Bool {
-  shown.blocks.size == @nodes.size.ceil_div(boxes.lanes)
-    and every index, node in @nodes { shown.box(index) == Edges(node.shown) }
+pub spec fn Layout.has_boxes(self, area: Area, all: Boxes) -> Bool {
+  all.blocks.size == @nodes.size.ceil_div(boxes.lanes)
+    and every index, node in @nodes { all.box(index) == Edges(node.rect(area)) }
 }
+
+pub spec fn Layout.has_shown_boxes(self, shown: Boxes) -> Bool { @has_boxes(:frame, shown) }
 
 pub simd fn Layout.shown_boxes(self) -> Boxes {
   claim @has_shown_boxes(result)
@@ -98,6 +107,14 @@ pub simd fn Layout.shown_boxes(self) -> Boxes {
   var shown = Boxes()
   shown.fill(@nodes, node => Edges(node.shown))
   shown
+}
+
+pub simd fn Layout.tap_boxes(self) -> Boxes {
+  claim @has_boxes(:tap, result)
+
+  var taps = Boxes()
+  taps.fill(@nodes, node => Edges(node.tap))
+  taps
 }
 
 // What an element's ancestors do to it. Most elements pass their own scope on to their children.

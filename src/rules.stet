@@ -42,11 +42,12 @@ fn pixels(points: u16, density: Density) -> Length {
   (Int(points) * Int(density)).ceil_div(160)
 }
 
-// One of the two boxes, with the size of the part that isn't clipped.
-pub data Party { role: Role, width: Length, height: Length }
+// One of the two boxes, with the size of its frame and the shorter side of its tap area. What's
+// clipped is left out of both.
+pub data Party { role: Role, width: Length, height: Length, tap_side: Length }
 
-pub fn Party.new(role: Role, footprint: Footprint) -> Party {
-  Party { role, width: footprint.x.size, height: footprint.y.size }
+pub fn Party.new(role: Role, frame: Footprint, tap: Footprint) -> Party {
+  Party { role, width: frame.x.size, height: frame.y.size, tap_side: min(tap.x.size, tap.y.size) }
 }
 
 // What the upper box is to the lower one. `overlaid` means that it's in an overlay and the lower
@@ -59,11 +60,13 @@ pub fn needs_room(role: Role) -> Bool { role is :text | :amount | :control | :ri
 // The gap from which on two controls are never at fault.
 pub fn PixelLimits.control_margin(self) -> Length { max(@min_gap, @min_risky_gap) }
 
+// `spacing` is between the frames, and `tap_spacing` is between the tap areas.
 pub fn judge(
   lower: Party,
   upper: Party,
   relation: Relation,
   spacing: Spacing,
+  tap_spacing: Spacing,
   limits: PixelLimits,
 ) -> Kind? {
   // No role lets a box off for hiding an amount, even by one pixel.
@@ -72,7 +75,7 @@ pub fn judge(
   }
 
   // Nor does any size let a control off for being too near a risky one.
-  claim if relation is :unrelated and spacing.gap() < limits.min_risky_gap {
+  claim if relation is :unrelated and tap_spacing.gap() < limits.min_risky_gap {
     if (lower.role is :risky_control and upper.role.is_control)
         or (upper.role is :risky_control and lower.role.is_control) {
       result == :risky_neighbor
@@ -81,9 +84,10 @@ pub fn judge(
 
   // Two other controls are crowded if they overlap, or if one is small and they're too near.
   claim if relation is :unrelated and lower.role is :control and upper.role is :control {
-    least = min(min(lower.width, lower.height), min(upper.width, upper.height))
+    least = min(lower.tap_side, upper.tap_side)
     (result == :crowded)
-      == (spacing.overlaps() or (least < limits.min_target and spacing.gap() < limits.min_gap))
+      == (tap_spacing.overlaps()
+        or (least < limits.min_target and tap_spacing.gap() < limits.min_gap))
   }
 
   // Only two controls can invite a wrong tap.
@@ -94,8 +98,12 @@ pub fn judge(
 
   // The search doesn't have to find any other pairs.
   claim if result is not none { needs_room(lower.role) }
-  claim if result is not none and not spacing.overlaps() {
-    lower.role.is_control and upper.role.is_control and spacing.gap() < limits.control_margin()
+  claim if result is some(kind) {
+    if kind.is_wrong_tap() {
+      tap_spacing.overlaps() or tap_spacing.gap() < limits.control_margin()
+    } else {
+      spacing.overlaps()
+    }
   }
 
   if relation is :overlaid or (relation is :descendant and is_inside(upper, spacing)) {
@@ -103,7 +111,7 @@ pub fn judge(
   }
 
   if lower.role.is_control and upper.role.is_control {
-    return judge_taps(lower, upper, spacing, limits)
+    return judge_taps(lower, upper, tap_spacing, limits)
   }
 
   // A descendant that sticks out is still its ancestor's content, and so doesn't cover it.
@@ -130,9 +138,7 @@ fn judge_taps(a: Party, b: Party, spacing: Spacing, limits: PixelLimits) -> Kind
   if spacing.overlaps() or (needs_gap and spacing.gap() < limits.min_gap) { :crowded } else { none }
 }
 
-fn is_small(party: Party, limits: PixelLimits) -> Bool {
-  min(party.width, party.height) < limits.min_target
-}
+fn is_small(party: Party, limits: PixelLimits) -> Bool { party.tap_side < limits.min_target }
 
 fn is_inside(party: Party, spacing: Spacing) -> Bool {
   spacing.x == -party.width and spacing.y == -party.height
@@ -145,8 +151,10 @@ fn is_corner_badge(upper: Party, control: Party, spacing: Spacing) -> Bool {
 
 pub proof fn a_child_inside_its_parent_is_no_fault(
   parent: Rect,
+  parent_tap: Footprint,
   parent_role: Role,
   child: Rect,
+  child_tap: Footprint,
   child_role: Role,
   limits: PixelLimits,
 ) {
@@ -157,10 +165,11 @@ pub proof fn a_child_inside_its_parent_is_no_fault(
   spec upper = Footprint.fixed(child)
 
   claim judge(
-    Party(parent_role, lower),
-    Party(child_role, upper),
+    Party(parent_role, lower, parent_tap),
+    Party(child_role, upper, child_tap),
     :descendant,
     best_spacing(lower, upper),
+    best_spacing(parent_tap, child_tap),
     limits,
   ) is none
 }

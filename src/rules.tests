@@ -2,9 +2,10 @@
 fn side_by_side(lower: Role, upper: Role, size: Length, gap: i32) -> Kind? {
   spacing = Spacing { x: gap, y: i32(-size) }
   judge(
-    Party { role: lower, width: size, height: size },
-    Party { role: upper, width: size, height: size },
+    Party { role: lower, width: size, height: size, tap_side: size },
+    Party { role: upper, width: size, height: size, tap_side: size },
     :unrelated,
+    spacing,
     spacing,
     in_pixels(Limits {}, 160),
   )

@@ -20,12 +20,14 @@ pub type Footprints { cores: Boxes, details: List<Details>, max_margin: Distance
 
 pub simd fn Footprints.new(
   layout: Layout,
+  area: ProofOnly<Area>,
   take shown: Boxes,
   control_margin: Length,
 ) -> Footprints {
-  proved require layout.has_shown_boxes(shown)
+  proved require layout.has_boxes(area, shown)
 
-  claim result.are_in(layout, layout.layers.size - 1) and result.have_roles(layout, control_margin)
+  claim result.are_in(layout, area, layout.layers.size - 1)
+    and result.have_roles(layout, control_margin)
 
   max_margin = i32(control_margin)
   var details = List.filled(shown.blocks.size, Details {})
@@ -33,8 +35,8 @@ pub simd fn Footprints.new(
     invariant every index, node in layout.nodes {
       (detail, lane) = (details[index / lanes], index % lanes)
       if index < at * lanes {
-        detail.width[lane] == node.shown.x.size()
-          and detail.height[lane] == node.shown.y.size()
+        detail.width[lane] == node.rect(area).x.size()
+          and detail.height[lane] == node.rect(area).y.size()
           and detail.has_role(lane, node.element.role, max_margin)
       }
     }

@@ -2,7 +2,7 @@
 
 import ./footprint { Footprint, best_spacing }
 import ./geometry { Spacing }
-import ./layout { Layout, Node }
+import ./layout { Area, Layout, Node }
 import ./reading
 import ./rules { Kind, Party, PixelLimits, Relation }
 import ./screen { Role }
@@ -12,12 +12,17 @@ import ./views { footprint_in, meeting_layer }
 // Two nodes that are at fault, and their spacing at the scroll position that's best for them.
 pub data Verdict { lower: Size, upper: Size, kind: Kind, spacing: Spacing }
 
+// What a kind of fault is measured between.
+pub spec fn area_for(kind: Kind) -> Area {
+  if kind.is_wrong_tap() { :tap } else { :frame }
+}
+
 // The plain calculation for any two nodes.
-pub spec fn spacing_between(layout: Layout, lower: Int, upper: Int) -> Spacing {
+pub spec fn spacing_between(layout: Layout, area: Area, lower: Int, upper: Int) -> Spacing {
   require 0 <= lower < upper < layout.nodes.size
 
   layer = meeting_layer(layout, lower, upper)
-  best_spacing(footprint_in(layout, lower, layer), footprint_in(layout, upper, layer))
+  best_spacing(footprint_in(layout, area, lower, layer), footprint_in(layout, area, upper, layer))
 }
 
 pub spec fn fault_between(layout: Layout, limits: PixelLimits, lower: Int, upper: Int) -> Kind? {
@@ -26,12 +31,16 @@ pub spec fn fault_between(layout: Layout, limits: PixelLimits, lower: Int, upper
   if not 0 <= lower < upper < layout.nodes.size { return none }
   layer = meeting_layer(layout, lower, upper)
   (low, high) = (layout.nodes[lower], layout.nodes[upper])
-  (low_box, high_box) = (footprint_in(layout, lower, layer), footprint_in(layout, upper, layer))
+  low_box = footprint_in(layout, :frame, lower, layer)
+  high_box = footprint_in(layout, :frame, upper, layer)
+  low_tap = footprint_in(layout, :tap, lower, layer)
+  high_tap = footprint_in(layout, :tap, upper, layer)
   kind = try rules.judge(
-    Party(low.element.role, low_box),
-    Party(role_over(high, lower), high_box),
+    Party(low.element.role, low_box, low_tap),
+    Party(role_over(high, lower), high_box, high_tap),
     relation(low, lower, high, upper),
     best_spacing(low_box, high_box),
+    best_spacing(low_tap, high_tap),
     limits,
   )
 
@@ -86,7 +95,8 @@ pub spec fn are_right(verdicts: [Verdict], layout: Layout, limits: PixelLimits) 
   every at, verdict in verdicts {
     verdict.lower < verdict.upper < layout.nodes.size
       and fault_between(layout, limits, verdict.lower, verdict.upper) == verdict.kind
-      and verdict.spacing == spacing_between(layout, verdict.lower, verdict.upper)
+      and verdict.spacing
+        == spacing_between(layout, area_for(verdict.kind), verdict.lower, verdict.upper)
       and every earlier in 0..at {
         verdicts[earlier].lower != verdict.lower or verdicts[earlier].upper < verdict.upper
       }
@@ -94,7 +104,8 @@ pub spec fn are_right(verdicts: [Verdict], layout: Layout, limits: PixelLimits) 
 }
 
 // If the pair is at fault, it has a verdict. A card that covers an amount is one fault, however
-// much is on the card, so the verdict on a box that overlaps stands for its descendants' covers.
+// much is on the card, so the verdict on a box whose frame overlaps stands for its descendants'
+// covers.
 pub spec fn deal_with(
   verdicts: [Verdict],
   layout: Layout,
@@ -111,8 +122,9 @@ pub spec fn deal_with(
 }
 
 spec fn cover_end(verdict: Verdict, layout: Layout) -> Int {
-  cover = layout.nodes.get(verdict.upper) else return 0
-  if verdict.spacing.overlaps() { cover.end } else { 0 }
+  if not verdict.lower < verdict.upper < layout.nodes.size { return 0 }
+  overlaps = spacing_between(layout, :frame, verdict.lower, verdict.upper).overlaps()
+  if overlaps { layout.nodes[verdict.upper].end } else { 0 }
 }
 
 // For each node, `cover_ends` has the furthest end of the boxes that were found at fault over it.
@@ -136,8 +148,14 @@ pub fn Judge.new(layout: Layout) -> Judge {
 
 pub fn Judge.into_verdicts(take self) -> List<Verdict> { take @verdicts }
 
-// A node, with its footprint in the layer where it meets another.
-pub data Side { node: Size, box: Footprint }
+// A node, with the footprints of its frame and its tap area in the layer where it meets another.
+pub data Side { node: Size, box: Footprint, tap: Footprint }
+
+spec fn Side.is_in(self, layout: Layout, layer: Int) -> Bool {
+  @node < layout.nodes.size
+    and @box == footprint_in(layout, :frame, @node, layer)
+    and @tap == footprint_in(layout, :tap, @node, layer)
+}
 
 pub inline fn Judge.hear(
   edit self,
@@ -150,8 +168,7 @@ pub inline fn Judge.hear(
   proved require layout.is_valid(), @is_right(layout, limits)
   proved require lower.node < upper.node < layout.nodes.size
   proved require layer == meeting_layer(layout, lower.node, upper.node)
-  proved require lower.box == footprint_in(layout, lower.node, layer)
-  proved require upper.box == footprint_in(layout, upper.node, layer)
+  proved require lower.is_in(layout, layer), upper.is_in(layout, layer)
   proved require every verdict in @verdicts {
     verdict.lower != lower.node or verdict.upper < upper.node
   }
@@ -164,11 +181,13 @@ pub inline fn Judge.hear(
 
   (low, high) = (layout.nodes[lower.node], layout.nodes[upper.node])
   spacing = best_spacing(lower.box, upper.box)
+  tap_spacing = best_spacing(lower.tap, upper.tap)
   kind = rules.judge(
-    Party(low.element.role, lower.box),
-    Party(role_over(high, lower.node), upper.box),
+    Party(low.element.role, lower.box, lower.tap),
+    Party(role_over(high, lower.node), upper.box, upper.tap),
     relation(low, lower.node, high, upper.node),
     spacing,
+    tap_spacing,
     limits,
   ) else return
   if kind is :covered_text
@@ -185,7 +204,8 @@ pub inline fn Judge.hear(
   covered_to = @cover_ends[lower.node]
   if not kind.is_wrong_tap() and upper.node < covered_to { return }
 
-  // A control that overlaps another is a cover too, and it may be inside an earlier one.
+  // A control whose frame overlaps another's is a cover too, and it may be inside an earlier one.
   if spacing.overlaps() { @cover_ends[lower.node] = max(covered_to, high.end) }
-  @verdicts.push(Verdict { lower: lower.node, upper: upper.node, kind, spacing })
+  measured = if kind.is_wrong_tap() { tap_spacing } else { spacing }
+  @verdicts.push(Verdict { lower: lower.node, upper: upper.node, kind, spacing: measured })
 }

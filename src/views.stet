@@ -1,16 +1,16 @@
 // How the nodes look from each layer, for claims to use.
 
 import ./footprint { Footprint }
-import ./layout { Layer, Layout, display }
+import ./layout { Area, Layer, Layout, display }
 
-// Where a node can be in a layer: its shown part, taken out through each scroller inside that layer
-// that holds it, from the innermost on.
-pub spec fn footprint_in(layout: Layout, node: Int, layer: Int) -> Footprint {
+// Where a node can be in a layer: what shows of its frame or its tap area, taken out through each
+// scroller inside that layer that holds it, from the innermost on.
+pub spec fn footprint_in(layout: Layout, area: Area, node: Int, layer: Int) -> Footprint {
   require 0 <= node < layout.nodes.size
   decreases layout.layers.size - layer
 
-  inner = layout.layers.get(layer + 1) else return Footprint.fixed(layout.nodes[node].shown)
-  box = footprint_in(layout, node, layer + 1)
+  inner = layout.layers.get(layer + 1) else return Footprint.fixed(layout.nodes[node].rect(area))
+  box = footprint_in(layout, area, node, layer + 1)
 
   // A valid layout's nodes are always in the window, as `stays_in_its_window` shows.
   if inner.has(node) and box.stays_in(inner.window()) { from_outside(box, inner) } else { box }
@@ -26,7 +26,7 @@ pub spec fn from_outside(box: Footprint, layer: Layer) -> Footprint {
 }
 
 // `holder` is the last layer up to `layer` that has the node.
-pub proof fn stays_in_its_window(layout: Layout, node: Int, holder: Int, layer: Int) {
+pub proof fn stays_in_its_window(layout: Layout, area: Area, node: Int, holder: Int, layer: Int) {
   require layout.is_valid(),
     0 <= node < layout.nodes.size,
     0 <= holder <= layer < layout.layers.size
@@ -34,10 +34,16 @@ pub proof fn stays_in_its_window(layout: Layout, node: Int, holder: Int, layer: 
   require every later in holder + 1..=layer { not layout.layers[later].has(node) }
   decreases layout.layers.size - layer
 
-  claim footprint_in(layout, node, layer).stays_in(layout.layers[holder].window())
+  claim footprint_in(layout, area, node, layer).stays_in(layout.layers[holder].window())
 
   if layout.layers.get(layer + 1) is some(inner) {
-    stays_in_its_window(layout, node, if inner.has(node) { layer + 1 } else { holder }, layer + 1)
+    stays_in_its_window(
+      layout,
+      area,
+      node,
+      if inner.has(node) { layer + 1 } else { holder },
+      layer + 1,
+    )
   }
 }
 
@@ -55,12 +61,28 @@ pub spec fn meeting_layer(layout: Layout, lower: Int, upper: Int) -> Int {
 }
 
 // A node looks the same from two layers, if none of those between them has it.
-pub proof fn looks_the_same(layout: Layout, node: Int, outer: Int, inner: Int) {
+pub proof fn looks_the_same(layout: Layout, area: Area, node: Int, outer: Int, inner: Int) {
   require 0 <= node < layout.nodes.size, 0 <= outer <= inner < layout.layers.size
   require every between in outer + 1..=inner { not layout.layers[between].has(node) }
   decreases inner - outer
 
-  claim footprint_in(layout, node, outer) == footprint_in(layout, node, inner)
+  claim footprint_in(layout, area, node, outer) == footprint_in(layout, area, node, inner)
 
-  if outer < inner { looks_the_same(layout, node, outer + 1, inner) }
+  if outer < inner { looks_the_same(layout, area, node, outer + 1, inner) }
+}
+
+// From any layer, a tap area reaches at least as far as its frame does.
+pub proof fn the_tap_area_holds_the_frame(layout: Layout, node: Int, layer: Int) {
+  require layout.is_valid(), 0 <= node < layout.nodes.size, 0 <= layer < layout.layers.size
+  decreases layout.layers.size - layer
+
+  claim footprint_in(layout, :tap, node, layer).holds(footprint_in(layout, :frame, node, layer))
+
+  if layout.layers.get(layer + 1) is some(inner) {
+    the_tap_area_holds_the_frame(layout, node, layer + 1)
+    if inner.has(node) {
+      stays_in_its_window(layout, :tap, node, layer + 1, layer + 1)
+      stays_in_its_window(layout, :frame, node, layer + 1, layer + 1)
+    }
+  }
 }

@@ -28,6 +28,10 @@ fn any_element(edit rng: random.Rng, id: Str) -> Element {
     }
   }
 
+  if rng.below(2) == 0 {
+    element.tap_area = Rect { x: any_span(edit rng), y: any_span(edit rng) }
+  }
+
   if id.size < 4 {
     element.children = [0, 1, 2].map(child => any_element(edit rng, "{id}{child}"))
   }

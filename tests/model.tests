@@ -291,6 +291,50 @@ fn is_under(device: Device, pixels: Int, points: Int) -> Bool {
   pixels * 160 < points * device.density
 }
 
+fn whole_tap_area(element: Element) -> Area {
+  frame = area_of(element.frame)
+  given = area_of(element.tap_area else element.frame)
+  if is_control(element.role) and given.size() > 0 { frame.joined(given) } else { frame }
+}
+
+// The items with one's tap area in place of its frame. That's only right for looking at that one,
+// since it still clips its children at its frame.
+fn with_tap_as_frame(items: [Item], index: Int) -> List<Item> {
+  area = whole_tap_area(items[index].element)
+  var all = copy items
+  all[index].element.frame = Rect(area.left, area.top, area.width(), area.height())
+  all
+}
+
+// The least that two boxes share across and down, of all their places. A gap is negative.
+fn least_shared(lows: [Area], highs: [Area]) -> (Int, Int)? {
+  meetings = lows.flat_map(a => highs.map(b => a.common(b)))
+  (try meetings.map(area => area.width()).min(), try meetings.map(area => area.height()).min())
+}
+
+fn wrong_tap(device: Device, items: [Item], lower: Int, upper: Int) -> (Kind, Evidence)? {
+  lows = fullest(views(device, with_tap_as_frame(items, lower), lower, upper))
+  highs = fullest(views(device, with_tap_as_frame(items, upper), upper, lower))
+  (width, height) = try least_shared(lows, highs)
+  overlaps = width > 0 and height > 0
+  gap = max(0, max(-width, -height))
+  evidence: Evidence = if overlaps { :overlap(width, height) } else { :gap(gap) }
+  is_risky = [lower, upper].any(index => items[index].element.role is :risky_control)
+  if is_risky and is_under(device, gap, limits.min_risky_gap) { return (:risky_neighbor, evidence) }
+
+  is_small = [lows[0], highs[0]].any(
+    area => is_under(device, min(area.width(), area.height()), limits.min_target)
+  )
+  is_tight = is_small and is_under(device, gap, limits.min_gap)
+  if overlaps or is_tight { (:crowded, evidence) } else { none }
+}
+
+fn frames_overlap(device: Device, items: [Item], lower: Int, upper: Int) -> Bool {
+  lows = fullest(views(device, items, lower, upper))
+  highs = fullest(views(device, items, upper, lower))
+  least_shared(lows, highs) is some((width, height)) and width > 0 and height > 0
+}
+
 fn pair_fault(device: Device, items: [Item], lower: Int, upper: Int) -> (Kind, Evidence)? {
   (low, high) = (items[lower].element.role, items[upper].element.role)
   if low is :group | :panel | :overlay | :image | :badge { return none }
@@ -298,29 +342,13 @@ fn pair_fault(device: Device, items: [Item], lower: Int, upper: Int) -> (Kind, E
 
   lower_views = views(device, items, lower, upper)
   (lows, highs) = (fullest(lower_views), fullest(views(device, items, upper, lower)))
-  meetings = lows.flat_map(a => highs.map(b => a.common(b)))
-  width = try meetings.map(area => area.width()).min()
-  height = try meetings.map(area => area.height()).min()
-  overlaps = width > 0 and height > 0
-  gap = max(0, max(-width, -height))
-  evidence: Evidence = if overlaps { :overlap(width, height) } else { :gap(gap) }
-
+  (width, height) = try least_shared(lows, highs)
   is_descendant = items[upper].ancestors.has(lower)
   if is_descendant and width == highs[0].width() and height == highs[0].height() { return none }
-  if is_control(low) and is_control(high) {
-    if (low is :risky_control or high is :risky_control)
-        and is_under(device, gap, limits.min_risky_gap) {
-      return (:risky_neighbor, evidence)
-    }
+  if is_control(low) and is_control(high) { return wrong_tap(device, items, lower, upper) }
+  if is_descendant or high is :group or width <= 0 or height <= 0 { return none }
 
-    is_small = [lows[0], highs[0]].any(
-      area => is_under(device, min(area.width(), area.height()), limits.min_target)
-    )
-    is_tight = is_small and is_under(device, gap, limits.min_gap)
-    return if overlaps or is_tight { (:crowded, evidence) } else { none }
-  }
-
-  if is_descendant or high is :group or not overlaps { return none }
+  evidence = Evidence.overlap(width, height)
   if can_be_left_aside(items, lower, lows, upper) { return none }
   if low is :amount { return (:covered_amount, evidence) }
   if low is :text and has_unreadable_pixel(lower_views, highs) { return (:covered_text, evidence) }
@@ -359,7 +387,7 @@ fn model_faults(screen: Screen) -> List<Fault> {
       (kind, evidence) = pair_fault(screen.device, items, lower, upper) else continue
       is_on_a_cover = items[upper].ancestors.any(ancestor => covers.has(ancestor))
       if kind.name.starts_with("covered") and is_on_a_cover { continue }
-      if evidence is :overlap(_, _) { covers.push(upper) }
+      if frames_overlap(screen.device, items, lower, upper) { covers.push(upper) }
 
       high = items[upper].element
       (subject, other) = if is_named_first(kind, low, high) {
@@ -605,8 +633,48 @@ pub fn any_thicket(seed: Int) -> Screen {
   Screen { ..any_screen(seed), elements: maker.thicket(seed % 3) }
 }
 
+// Gives most elements a tap area, whatever their roles. It may be empty, or miss the frame.
+fn Maker.tappable(edit self, elements: [Element]) -> List<Element> {
+  var all = copy elements
+  for edit element in all {
+    element.children = @tappable(element.children)
+    if @rng.below(4) == 0 { continue }
+
+    Rect { x, y } = element.frame
+    reach = if @rng.below(5) == 0 { 8 } else { 2 }
+    (left, top) = (x.start + 1 - @rng.below(reach + 2), y.start + 1 - @rng.below(reach + 2))
+    (width, height) = (@rng.below(x.size() + 2 * reach), @rng.below(y.size() + 2 * reach))
+    element.tap_area = Rect(left, top, width, height)
+  }
+
+  all
+}
+
+pub fn with_tap_areas(screen: Screen, seed: Int) -> Screen {
+  var maker = Maker { rng: random.new(seed) }
+  Screen { ..screen, elements: maker.tappable(screen.elements) }
+}
+
+fn as_controls(elements: [Element]) -> List<Element> {
+  elements.map(element => Element {
+    ..element,
+    role: match element.role {
+      :image | :amount => Role.control
+      :panel => Role.risky_control
+      else => element.role
+    },
+    children: as_controls(element.children),
+  })
+}
+
+// Controls in nested and separate scrollers.
+pub fn any_keypad(seed: Int) -> Screen {
+  pile = any_pile(seed)
+  Screen { ..pile, elements: as_controls(pile.elements) }
+}
+
 test "the audit agrees with trying every scroll position" (seed: u32) {
-  screen = each(any_screen(seed), any_maze(seed))
+  screen = each(any_screen(seed), any_maze(seed), with_tap_areas(any_screen(seed), seed))
   expect audited_faults(screen) == model_faults(screen)
 }
 
@@ -637,6 +705,14 @@ test "it agrees on piles of scrollers and overlays" {
   expect audited_faults(screen) == model_faults(screen)
 }
 
+test "it agrees on screens with tap areas" {
+  set_time_limit(120s)
+
+  seed = each(0..3_600)
+  screen = with_tap_areas(if seed < 3_000 { any_screen(seed) } else { any_keypad(seed) }, seed)
+  expect audited_faults(screen) == model_faults(screen)
+}
+
 test "it agrees on amounts among small covers, hundreds of which are trapped" {
   set_time_limit(120s)
 
@@ -656,7 +732,8 @@ test "it agrees on amounts among small covers, hundreds of which are trapped" {
 test "it agrees wherever the boxes fall among the vectors' lanes" {
   set_time_limit(120s)
 
-  screen = any_screen(each(0..300))
+  seed = each(0..300)
+  screen = each(any_screen(seed), with_tap_areas(any_screen(seed), seed))
   expected = model_faults(screen)
   for count in [7, 11, 13, 15, 250, 253] {
     backgrounds = List.filled_by(count, at => Element {

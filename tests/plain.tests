@@ -13,6 +13,7 @@ import /src/rules { Party, PixelLimits, Relation }
 type Node {
   element: read Element,
   shown: Rect?,
+  tap: Rect?,
   scrollers: List<Size>,
   overlay: Size?,
   badge: Size?,
@@ -32,9 +33,10 @@ fn add_nodes(
   for position in List.filled_by(siblings.size, at => at).sorted_by(at => siblings[at].z) {
     (index, element) = (nodes.size, siblings[position])
     shown = if window is some(area) { element.frame.intersection(area) } else { none }
+    tap = if window is some(area) { element.whole_tap_area().intersection(area) } else { none }
     overlay: Size? = if element.role is :overlay { index } else { outer_overlay }
     badge: Size? = if element.role is :badge { index } else { outer_badge }
-    nodes.push(Node { element: siblings[position], shown, scrollers, overlay, badge })
+    nodes.push(Node { element: siblings[position], shown, tap, scrollers, overlay, badge })
     children = siblings[position].children
     if element.scroll is some(scroll) {
       contents = shown.map(viewport => Rect {
@@ -64,8 +66,8 @@ fn own_scrollers(node: Node, other: Node) -> List<Size> {
   node.scrollers.filter(scroller => not other.scrollers.has(scroller))
 }
 
-fn footprint_of(nodes: [Node], node: Node, scrollers: [Size]) -> Footprint {
-  var box = Footprint.fixed(node.viewport())
+fn footprint_of(nodes: [Node], rect: Rect?, scrollers: [Size]) -> Footprint {
+  var box = Footprint.fixed(rect else panic("the node is seen"))
   for index in scrollers {
     (viewport, scroll) = (nodes[index].viewport(), nodes[index].scroll())
     box = Footprint {
@@ -233,15 +235,23 @@ fn trap(nodes: [Node], index: Size) -> touchaudit.Obstacle? {
   if places.is_empty() { :covered_by(culprits) } else { none }
 }
 
-fn pair_fault(nodes: [Node], lower: Size, upper: Size, limits: PixelLimits) -> (Kind, Evidence)? {
+// The last part of the answer says whether the frames overlap.
+fn pair_fault(
+  nodes: [Node],
+  lower: Size,
+  upper: Size,
+  limits: PixelLimits,
+) -> (Kind, Evidence, Bool)? {
   low = nodes[lower]
   high = nodes[upper]
   if not low.is_seen() or not high.is_seen() { return none }
 
-  low_scrollers = own_scrollers(low, high)
-  low_box = footprint_of(nodes, low, low_scrollers)
-  high_box = footprint_of(nodes, high, own_scrollers(high, low))
-  spacing = best_spacing(low_box, high_box)
+  (low_scrollers, high_scrollers) = (own_scrollers(low, high), own_scrollers(high, low))
+  low_box = footprint_of(nodes, low.shown, low_scrollers)
+  high_box = footprint_of(nodes, high.shown, high_scrollers)
+  low_tap = footprint_of(nodes, low.tap, low_scrollers)
+  high_tap = footprint_of(nodes, high.tap, high_scrollers)
+  (frames, taps) = (best_spacing(low_box, high_box), best_spacing(low_tap, high_tap))
   relation: Relation = if high.is_overlaid(lower) {
     :overlaid
   } else if upper < low.end {
@@ -252,14 +262,16 @@ fn pair_fault(nodes: [Node], lower: Size, upper: Size, limits: PixelLimits) -> (
 
   is_on_a_badge = high.badge is some(badge) and lower < badge and not high.element.role.is_control
   high_role = if is_on_a_badge { Role.badge } else { high.element.role }
-  (low_party, high_party) = (Party(low.element.role, low_box), Party(high_role, high_box))
-  kind = try rules.judge(low_party, high_party, relation, spacing, limits)
+  low_party = Party(low.element.role, low_box, low_tap)
+  high_party = Party(high_role, high_box, high_tap)
+  kind = try rules.judge(low_party, high_party, relation, frames, taps, limits)
   if kind is :covered_text { _ = try unreadable_part(nodes, low, low_scrollers, high_box) }
   if not kind.is_wrong_tap() and is_clear_at_a_stop(nodes, lower, low_box, high) { return none }
+  spacing = if kind.is_wrong_tap() { taps } else { frames }
   if spacing.overlaps() {
-    (kind, :overlap(-Int(spacing.x), -Int(spacing.y)))
+    (kind, :overlap(-Int(spacing.x), -Int(spacing.y)), frames.overlaps())
   } else {
-    (kind, :gap(spacing.gap()))
+    (kind, :gap(spacing.gap()), frames.overlaps())
   }
 }
 
@@ -287,10 +299,10 @@ fn faults_of(screen: Screen, limits: Limits) -> List<Fault> {
 
     var cover_end = 0
     for upper in lower + 1..nodes.size {
-      (kind, evidence) = pair_fault(nodes, lower, upper, pixel_limits) else continue
+      (kind, evidence, is_cover) = pair_fault(nodes, lower, upper, pixel_limits) else continue
       high = nodes[upper].element
       if not kind.is_wrong_tap() and upper < cover_end { continue }
-      if evidence is :overlap(_, _) { cover_end = max(cover_end, nodes[upper].end) }
+      if is_cover { cover_end = max(cover_end, nodes[upper].end) }
 
       is_swapped = kind.is_wrong_tap()
         and (high.role is :control, high.id[..]) < (low.role is :control, low.id[..])

@@ -59,6 +59,13 @@ fn Maker.element(edit self, around: Rect, depth: Int) -> Element {
     element.scroll = Scroll { up: @range(), down: @range(), left: @range(), right: @range() }
   }
 
+  // Most tap areas are around their frames, and some are anywhere.
+  if @rng.below(3) == 0 {
+    (reach, size) = (if @rng.below(6) == 0 { 300 } else { 20 }, @rng.below(spread + 30))
+    (x, y) = (left + reach / 4 - @rng.below(reach), top + reach / 4 - @rng.below(reach))
+    element.tap_area = Rect(x, y, size, @rng.below(spread + 30))
+  }
+
   for _ in 0..child_count { element.children.push(@element(element.frame, depth + 1)) }
   element
 }

@@ -92,17 +92,20 @@ proof fn inner_run(layout: Layout, index: Int) {
   }
 }
 
-// A pair that's at fault is never ruled out by its lanes.
+// A pair that's at fault is never ruled out by its tap areas' lanes.
 proof fn faults_are_near(
-  footprints: Footprints,
+  taps: Footprints,
   layout: Layout,
   limits: PixelLimits,
   lower: Int,
   upper: Int,
 ) {
-  require 0 <= lower < upper < layout.nodes.size
-  require footprints.are_in(layout, meeting_layer(layout, lower, upper))
-  require footprints.have_roles(layout, limits.control_margin())
+  require layout.is_valid(), 0 <= lower < upper < layout.nodes.size
+  require taps.are_in(layout, :tap, meeting_layer(layout, lower, upper))
+  require taps.have_roles(layout, limits.control_margin())
 
-  claim fault_between(layout, limits, lower, upper) is none or footprints.are_near(lower, upper)
+  claim fault_between(layout, limits, lower, upper) is none or taps.are_near(lower, upper)
+
+  views.the_tap_area_holds_the_frame(layout, lower, meeting_layer(layout, lower, upper))
+  views.the_tap_area_holds_the_frame(layout, upper, meeting_layer(layout, lower, upper))
 }

@@ -19,9 +19,9 @@ spec fn Footprints.holds(self, node: Int, box: Footprint) -> Bool {
 }
 
 // The lanes have the nodes as this layer sees them.
-pub spec fn Footprints.are_in(self, layout: Layout, layer: Int) -> Bool {
+pub spec fn Footprints.are_in(self, layout: Layout, area: Area, layer: Int) -> Bool {
   @has_room_for(layout.nodes.size)
-    and every node in 0..layout.nodes.size { @holds(node, footprint_in(layout, node, layer)) }
+    and every node in 0..layout.nodes.size { @holds(node, footprint_in(layout, area, node, layer)) }
 }
 
 spec fn Details.has_role(self, lane: masks.Lane16, role: Role, control_margin: Int) -> Bool {

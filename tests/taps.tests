@@ -1,0 +1,79 @@
+// What the audit says of controls that have tap areas.
+
+import touchaudit { Device, Element, Rect, Screen, Scroll }
+import /src/helpers { box, scroller, tappable }
+
+fn capture(elements: List<Element>) -> Screen {
+  Screen { name: "s", device: Device { name: "phone", width: 320, height: 568 }, elements }
+}
+
+fn said_of(elements: List<Element>) -> List<Text> {
+  touchaudit.audit([capture(elements)]).map(finding => "{finding}")
+}
+
+const edit_icon = box("edit", :control, Rect(224, 18, 24, 24))
+const delete_icon = box("delete", :risky_control, Rect(272, 18, 24, 24))
+
+test "two icons are too close if their tap areas touch" {
+  expect said_of([edit_icon, delete_icon]).is_empty()
+  expect said_of([
+    tappable(edit_icon, Rect(212, 6, 48, 48)),
+    tappable(delete_icon, Rect(260, 6, 48, 48)),
+  ]) == ["s: edit is too close to risky control delete (0 px apart) on phone at 100% text"]
+}
+
+test "a control with a large tap area isn't small, but it mustn't overlap another" {
+  (a, b) = (box("a", :control, Rect(100, 100, 40, 40)), box("b", :control, Rect(144, 100, 40, 40)))
+  expect said_of([a, b]) == ["s: a and b are crowded (4 px apart) on phone at 100% text"]
+
+  large = tappable(a, Rect(94, 96, 48, 48))
+  expect said_of([large, tappable(b, Rect(142, 96, 48, 48))]).is_empty()
+  expect said_of([large, tappable(b, Rect(140, 96, 48, 48))])
+    == ["s: a and b are crowded (2 by 48 px overlap) on phone at 100% text"]
+}
+
+test "a tap area covers nothing, and needn't all show" {
+  delete = Element { ..tappable(delete_icon, Rect(260, 6, 80, 48)), required: true }
+  expect said_of([box("sum", :amount, Rect(200, 20, 64, 20)), delete]).is_empty()
+}
+
+test "a control stands for its label only if its frame overlaps" {
+  b = box("b", :control, Rect(104, 100, 100, 48), [box("label", :text, Rect(90, 110, 60, 20))])
+  expect said_of([box("a", :control, Rect(0, 100, 100, 48)), tappable(b, Rect(96, 100, 108, 48))])
+    == [
+      "s: label covers a (10 by 20 px overlap) on phone at 100% text",
+      "s: a and b are crowded (4 by 48 px overlap) on phone at 100% text",
+    ]
+}
+
+test "the half that a badge may hide is of the frame" {
+  badge = box("count", :badge, Rect(224, 18, 12, 24))
+  expect said_of([tappable(edit_icon, Rect(212, 6, 48, 48)), badge])
+    == ["s: count covers edit (12 by 24 px overlap) on phone at 100% text"]
+}
+
+test "a tap area may stick out of the row that holds its frame, and then meets the next row" {
+  delete = tappable(box("delete", :risky_control, Rect(284, 30, 24, 24)), Rect(272, 18, 48, 48))
+  row = box("row", :control, Rect(0, 0, 320, 60), [delete])
+  next = box("next", :control, Rect(0, 70, 320, 60))
+  expect said_of([row, next])
+    == ["s: next is too close to risky control delete (4 px apart) on phone at 100% text"]
+  expect said_of([Element { ..row, clips: true }, next])
+    == ["s: next is too close to risky control delete (10 px apart) on phone at 100% text"]
+}
+
+test "a tap area scrolls with its control" {
+  cancel = tappable(box("cancel", :control, Rect(16, 464, 142, 32)), Rect(16, 452, 142, 56))
+  send = box("send", :risky_control, Rect(16, 512, 288, 48))
+  expect said_of([scroller(Rect(0, 0, 320, 568), Scroll { down: 11 }, [cancel]), send])
+    == ["s: cancel is too close to risky control send (15 px apart) on phone at 100% text"]
+  expect said_of([scroller(Rect(0, 0, 320, 568), Scroll { down: 12 }, [cancel]), send]).is_empty()
+}
+
+test "tap areas meet however far apart their frames are, on the screen and in drawing order" {
+  between = List.filled_by(each(0, 20, 600), at => box("dot {at}", :image, Rect(150, 20, 1, 1)))
+  top = tappable(box("top", :control, Rect(0, 0, 30, 30)), Rect(99, 99, 1, 1))
+  bottom = tappable(box("bottom", :risky_control, Rect(290, 538, 30, 30)), Rect(103, 101, 1, 1))
+  expect said_of([top] + between + [bottom])
+    == ["s: top is too close to risky control bottom (3 px apart) on phone at 100% text"]
+}
