@@ -200,6 +200,7 @@ inline fn Footprints.bring(
       deal_with(judge.verdicts, layout, limits, suspects[done].lower, suspects[done].upper)
     }
 
+    if verdicts.is_own_content(layout, pair.lower, pair.upper) { continue }
     lower = Side { node: pair.lower, box: frames.of(pair.lower), tap: @of(pair.lower) }
     upper = Side { node: pair.upper, box: frames.of(pair.upper), tap: @of(pair.upper) }
     judge.hear(layout, limits, layer, lower, upper)

@@ -186,6 +186,8 @@ fn fetch(roots: [Element]) -> u32 {
       invariant queue[at + 1..].sum(elements => 1 + work(elements))
         <= later + work(siblings[..index])
 
+      // Reading an element's role and children doesn't bring in the rest of it.
+      siblings.prefetch(index + 2)
       drawn_count +%= u32(Int(element.role.is_drawn))
       if element.children.is_empty() { continue }
 

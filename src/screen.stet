@@ -49,8 +49,10 @@ pub inline fn Element.whole_tap_area(self) -> Rect {
     result == @frame
   }
 
+  // The role is looked at first, since the tap area may have to come from memory.
+  if not @role.is_control { return @frame }
   given = @tap_area else return @frame
-  if not @role.is_control or given.x.size() == 0 or given.y.size() == 0 { return @frame }
+  if given.x.size() == 0 or given.y.size() == 0 { return @frame }
   Rect { x: @frame.x.hull(given.x), y: @frame.y.hull(given.y) }
 }
 

@@ -55,6 +55,16 @@ pub spec fn fault_between(layout: Layout, limits: PixelLimits, lower: Int, upper
   kind
 }
 
+// Most near pairs are a control and its own label, and those needn't be measured.
+pub inline fn is_own_content(layout: Layout, lower: Size, upper: Size) -> Bool {
+  proved require lower < upper < layout.nodes.size
+
+  claim not result
+    or every limits: PixelLimits { fault_between(layout, limits, lower, upper) is none }
+
+  upper < layout.nodes[lower].end and not layout.nodes[upper].element.role.is_control
+}
+
 fn relation(low: Node, lower: Size, high: Node, upper: Size) -> Relation {
   if lower < high.overlay_start { return :overlaid }
   if upper < low.end { :descendant } else { :unrelated }
