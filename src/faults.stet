@@ -14,7 +14,13 @@ import ./verdicts { Verdict, fault_between, spacing_between }
 // Overlaps and gaps are in pixels, at the scroll position that's best for the two boxes.
 pub type Evidence = overlap(Int, Int) | gap(Int) | obstacle(Obstacle)
 
-pub data Fault { kind: Kind, subject: Text, other: Text?, evidence: Evidence }
+pub data Fault {
+  kind: Kind,
+  subject: Text,
+  other: Text?,
+  evidence: Evidence,
+  by_tap_area: Bool = false,
+}
 
 // Two elements with one id would have their findings mixed up.
 pub data DuplicateId { screen: Text, device: Text, id: Text }
@@ -28,7 +34,11 @@ pub spec fn Fault.is_about(self, a: Str, b: Str) -> Bool {
 }
 
 pub spec fn Fault.is_unreachable(self, id: Str) -> Bool {
-  @kind is :unreachable and @subject == id and @other is none and @evidence is :obstacle(_)
+  @kind is :unreachable
+    and @subject == id
+    and @other is none
+    and @evidence is :obstacle(_)
+    and not @by_tap_area
 }
 
 pub spec fn Fault.is_trap_of(self, id: Str) -> Bool {
@@ -36,6 +46,7 @@ pub spec fn Fault.is_trap_of(self, id: Str) -> Bool {
     and @subject == id
     and @other is none
     and @evidence is :obstacle(:covered_by(_))
+    and not @by_tap_area
 }
 
 // The node is an amount that can't get clear of its covers, and is in no pair that says so.
@@ -63,6 +74,9 @@ pub spec fn Fault.is_between(
   fault_between(layout, limits, lower, upper) == @kind
     and @is_about(low.id, high.id)
     and (@kind.is_wrong_tap() or @subject == low.id)
+    and @by_tap_area
+      == (@kind.is_wrong_tap()
+        and (low.whole_tap_area() != low.frame or high.whole_tap_area() != high.frame))
     and match @evidence {
       :overlap(width, height) => spacing.overlaps() and width == -spacing.x and height == -spacing.y
       :gap(pixels) => not spacing.overlaps() and pixels == spacing.gap()
@@ -229,12 +243,15 @@ fn pair_fault(kind: Kind, lower: Node, upper: Node, spacing: Spacing) -> Fault {
     :gap(spacing.gap())
   }
 
+  by_tap_area = kind.is_wrong_tap() and (has_larger_tap_area(lower) or has_larger_tap_area(upper))
   if kind.is_wrong_tap() and naming_order(upper) < naming_order(lower) {
-    Fault { kind, subject: upper.element.id, other: lower.element.id, evidence }
+    Fault { kind, subject: upper.element.id, other: lower.element.id, evidence, by_tap_area }
   } else {
-    Fault { kind, subject: lower.element.id, other: upper.element.id, evidence }
+    Fault { kind, subject: lower.element.id, other: upper.element.id, evidence, by_tap_area }
   }
 }
+
+fn has_larger_tap_area(node: Node) -> Bool { node.element.whole_tap_area() != node.element.frame }
 
 // The risky control is named first, or else the id that sorts first, so that a pair is grouped the
 // same way whichever of them is on top.

@@ -82,6 +82,7 @@ fn is_named_first(a: Screen, a_repeat: DuplicateId, b: Screen, b_repeat: Duplica
 Finding is Shown {
   fn text(self) -> Text {
     smallest = @smallest()
+    mark = if smallest.by_tap_area { ", by tap area" } else { "" }
     others = @sightings.size - 1
     elsewhere: Text = if others == 0 {
       ""
@@ -89,7 +90,7 @@ Finding is Shown {
       ", and in {others.with_noun("other capture", "other captures")}"
     }
 
-    "{@screen}: {@problem()} ({describe(smallest.evidence)}) on {smallest.device.name} at {smallest.text_percent}% text{elsewhere}"
+    "{@screen}: {@problem()} ({describe(smallest.evidence)}{mark}) on {smallest.device.name} at {smallest.text_percent}% text{elsewhere}"
   }
 }
 

@@ -12,7 +12,12 @@ import ./sightings { Sighting }
 pub data Capture { screen: read Screen, faults: List<Fault> }
 
 fn Capture.sighting(self, fault: Fault) -> Sighting {
-  Sighting { device: @screen.device, text_percent: @screen.text_percent, evidence: fault.evidence }
+  Sighting {
+    device: @screen.device,
+    text_percent: @screen.text_percent,
+    evidence: fault.evidence,
+    by_tap_area: fault.by_tap_area,
+  }
 }
 
 // What makes two faults of a screen the same problem.

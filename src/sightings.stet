@@ -4,7 +4,14 @@ import ./faults { Evidence }
 import ./screen { Density, Device }
 
 // One device and text size on which a problem shows.
-pub data Sighting { device: Device, text_percent: u16, evidence: Evidence }
+pub data Sighting {
+  device: Device,
+  text_percent: u16,
+  evidence: Evidence,
+  // Whether it's a wrong tap, and either control's tap area is larger than its frame before
+  // clipping. The pixels may then not match a screenshot.
+  by_tap_area: Bool = false,
+}
 
 // Whether one device has no more area in points than another. That's its pixels divided twice by
 // its density.
@@ -47,7 +54,8 @@ pub fn sort(edit sightings: List<Sighting>) {
 pub fn Sighting.comes_before(self, other: Sighting) -> Bool {
   mine = size_beside(@device, @text_percent, other.device.density)
   theirs = size_beside(other.device, other.text_percent, @device.density)
-  if mine == theirs { severity(@evidence) < severity(other.evidence) } else { mine < theirs }
+  if mine != theirs { return mine < theirs }
+  (severity(@evidence), @by_tap_area) < (severity(other.evidence), other.by_tap_area)
 }
 
 // Compares areas in points, since a small phone may have more pixels than a tablet. Ties go to the

@@ -360,7 +360,13 @@ fn pair_fault(device: Device, items: [Item], lower: Int, upper: Int) -> (Kind, E
   if is_control(low) and not is_badged { (:covered_control, evidence) } else { none }
 }
 
-data Fault { kind: Kind, subject: Text, other: Text?, evidence: Evidence }
+data Fault {
+  kind: Kind,
+  subject: Text,
+  other: Text?,
+  evidence: Evidence,
+  by_tap_area: Bool = false,
+}
 
 // A cover is named second. Of two controls, a lone risky one is named first, or else the lesser id.
 fn is_named_first(kind: Kind, lower: Element, upper: Element) -> Bool {
@@ -396,7 +402,11 @@ fn model_faults(screen: Screen) -> List<Fault> {
         (high.id, low.id)
       }
 
-      faults.push(Fault { kind, subject, other, evidence })
+      by_tap_area = kind is :risky_neighbor | :crowded
+        and [low, high].any(
+          control => whole_tap_area(control).size() > area_of(control.frame).size()
+        )
+      faults.push(Fault { kind, subject, other, evidence, by_tap_area })
     }
 
     if low.role is :amount
@@ -424,6 +434,7 @@ fn Fault.new(finding: Finding, sighting: Sighting) -> Fault {
     subject: finding.subject,
     other: finding.other,
     evidence: sighting.evidence,
+    by_tap_area: sighting.by_tap_area,
   }
 }
 

@@ -275,7 +275,13 @@ fn pair_fault(
   }
 }
 
-data Fault { kind: Kind, subject: Text, other: Text?, evidence: Evidence }
+data Fault {
+  kind: Kind,
+  subject: Text,
+  other: Text?,
+  evidence: Evidence,
+  by_tap_area: Bool = false,
+}
 
 fn faults_of(screen: Screen, limits: Limits) -> List<Fault> {
   var nodes = List<Node>(), ids = Set<Text>(), faults = List<Fault>()
@@ -307,7 +313,9 @@ fn faults_of(screen: Screen, limits: Limits) -> List<Fault> {
       is_swapped = kind.is_wrong_tap()
         and (high.role is :control, high.id[..]) < (low.role is :control, low.id[..])
       (subject, other) = if is_swapped { (high.id, low.id) } else { (low.id, high.id) }
-      faults.push(Fault { kind, subject, other, evidence })
+      by_tap_area = kind.is_wrong_tap()
+        and (low.whole_tap_area() != low.frame or high.whole_tap_area() != high.frame)
+      faults.push(Fault { kind, subject, other, evidence, by_tap_area })
     }
 
     if low.role is :amount and cover_end == 0 and trap(nodes, lower) is some(reason) {
@@ -354,6 +362,7 @@ pub fn audit(screens: [Screen], limits: Limits) -> List<Finding> fails Duplicate
           device: screen.device,
           text_percent: screen.text_percent,
           evidence: fault.evidence,
+          by_tap_area: fault.by_tap_area,
         })
     }
   }
@@ -370,7 +379,7 @@ pub fn audit(screens: [Screen], limits: Limits) -> List<Finding> fails Duplicate
       subject,
       other,
       sightings: sightings.sorted_by(seen => {
-        (size(seen.device, seen.text_percent), mildness(seen.evidence))
+        (size(seen.device, seen.text_percent), mildness(seen.evidence), seen.by_tap_area)
       }),
     })
     .sorted_by(

@@ -1,7 +1,7 @@
 // What the audit says of controls that have tap areas.
 
 import touchaudit { Device, Element, Rect, Screen, Scroll }
-import /src/helpers { box, scroller, tappable }
+import /src/helpers { box, clipper, scroller, tappable }
 
 fn capture(elements: List<Element>) -> Screen {
   Screen { name: "s", device: Device { name: "phone", width: 320, height: 568 }, elements }
@@ -19,7 +19,10 @@ test "two icons are too close if their tap areas touch" {
   expect said_of([
     tappable(edit_icon, Rect(212, 6, 48, 48)),
     tappable(delete_icon, Rect(260, 6, 48, 48)),
-  ]) == ["s: edit is too close to risky control delete (0 px apart) on phone at 100% text"]
+  ])
+    == [
+      "s: edit is too close to risky control delete (0 px apart, by tap area) on phone at 100% text",
+    ]
 }
 
 test "a control with a large tap area isn't small, but it mustn't overlap another" {
@@ -29,7 +32,7 @@ test "a control with a large tap area isn't small, but it mustn't overlap anothe
   large = tappable(a, Rect(94, 96, 48, 48))
   expect said_of([large, tappable(b, Rect(142, 96, 48, 48))]).is_empty()
   expect said_of([large, tappable(b, Rect(140, 96, 48, 48))])
-    == ["s: a and b are crowded (2 by 48 px overlap) on phone at 100% text"]
+    == ["s: a and b are crowded (2 by 48 px overlap, by tap area) on phone at 100% text"]
 }
 
 test "a tap area covers nothing, and needn't all show" {
@@ -42,7 +45,7 @@ test "a control stands for its label only if its frame overlaps" {
   expect said_of([box("a", :control, Rect(0, 100, 100, 48)), tappable(b, Rect(96, 100, 108, 48))])
     == [
       "s: label covers a (10 by 20 px overlap) on phone at 100% text",
-      "s: a and b are crowded (4 by 48 px overlap) on phone at 100% text",
+      "s: a and b are crowded (4 by 48 px overlap, by tap area) on phone at 100% text",
     ]
 }
 
@@ -56,17 +59,20 @@ test "a tap area may stick out of the row that holds its frame, and then meets t
   delete = tappable(box("delete", :risky_control, Rect(284, 30, 24, 24)), Rect(272, 18, 48, 48))
   row = box("row", :control, Rect(0, 0, 320, 60), [delete])
   next = box("next", :control, Rect(0, 70, 320, 60))
-  expect said_of([row, next])
-    == ["s: next is too close to risky control delete (4 px apart) on phone at 100% text"]
-  expect said_of([Element { ..row, clips: true }, next])
-    == ["s: next is too close to risky control delete (10 px apart) on phone at 100% text"]
+  expect said_of([row, next]) == [
+    "s: next is too close to risky control delete (4 px apart, by tap area) on phone at 100% text",
+  ]
+  expect said_of([Element { ..row, clips: true }, next]) == [
+    "s: next is too close to risky control delete (10 px apart, by tap area) on phone at 100% text",
+  ]
 }
 
 test "a tap area scrolls with its control" {
   cancel = tappable(box("cancel", :control, Rect(16, 464, 142, 32)), Rect(16, 452, 142, 56))
   send = box("send", :risky_control, Rect(16, 512, 288, 48))
-  expect said_of([scroller(Rect(0, 0, 320, 568), Scroll { down: 11 }, [cancel]), send])
-    == ["s: cancel is too close to risky control send (15 px apart) on phone at 100% text"]
+  expect said_of([scroller(Rect(0, 0, 320, 568), Scroll { down: 11 }, [cancel]), send]) == [
+    "s: cancel is too close to risky control send (15 px apart, by tap area) on phone at 100% text",
+  ]
   expect said_of([scroller(Rect(0, 0, 320, 568), Scroll { down: 12 }, [cancel]), send]).is_empty()
 }
 
@@ -74,6 +80,35 @@ test "tap areas meet however far apart their frames are, on the screen and in dr
   between = List.filled_by(each(0, 20, 600), at => box("dot {at}", :image, Rect(150, 20, 1, 1)))
   top = tappable(box("top", :control, Rect(0, 0, 30, 30)), Rect(99, 99, 1, 1))
   bottom = tappable(box("bottom", :risky_control, Rect(290, 538, 30, 30)), Rect(103, 101, 1, 1))
-  expect said_of([top] + between + [bottom])
-    == ["s: top is too close to risky control bottom (3 px apart) on phone at 100% text"]
+  expect said_of([top] + between + [bottom]) == [
+    "s: top is too close to risky control bottom (3 px apart, by tap area) on phone at 100% text",
+  ]
+}
+
+const near_delete = box("edit", :control, Rect(240, 18, 24, 24))
+
+fn marks_of(screens: [Screen]) -> List<List<Bool>> {
+  touchaudit.audit(screens).map(finding => finding.sightings.map(sighting => sighting.by_tap_area))
+}
+
+test "a sighting is marked if either tap area is larger than its frame, even if that's clipped" {
+  larger = tappable(delete_icon, Rect(272, 6, 48, 48))
+  expect marks_of([capture(each([near_delete, larger], [larger, near_delete]))]) == [[true]]
+  expect marks_of([capture([near_delete, clipper(larger.frame, [larger])])]) == [[true]]
+
+  same = tappable(delete_icon, each(delete_icon.frame, Rect(280, 20, 4, 4), Rect(0, 0, 0, 90)))
+  expect marks_of([capture([near_delete, same])]) == [[false]]
+}
+
+test "marked and unmarked sightings are one finding, and the mark only breaks a tie" {
+  screens: List<Screen> = [
+    capture([near_delete, tappable(delete_icon, Rect(272, 6, 48, 48))]),
+    capture([near_delete, delete_icon]),
+    capture([near_delete, tappable(delete_icon, Rect(271, 6, 48, 48))]),
+  ]
+
+  findings = touchaudit.audit(each(screens, screens.reversed()))
+  expect findings.size == 1
+  expect findings[0].sightings.map(sighting => (sighting.evidence, sighting.by_tap_area))
+    == [(:gap(7), true), (:gap(8), false), (:gap(8), true)]
 }
