@@ -3,16 +3,18 @@
 import ./boxes { Boxes }
 import ./geometry { Spacing }
 import ./ids
-import ./layers
+import ./layers { Footprints }
 import ./layout { Layout, Node }
 import ./reach { Obstacle, can_be_uncovered }
 import ./rules { Kind, Limits, PixelLimits }
 import ./screen { Screen }
 import ./traps { Traps, is_trapped }
 import ./verdicts { Verdict, fault_between, spacing_between }
+import ./views
 
-// Overlaps and gaps are in pixels, at the scroll position that's best for the two boxes.
-pub type Evidence = overlap(Int, Int) | gap(Int) | obstacle(Obstacle)
+// Overlaps and gaps are in pixels, at the scroll position that's best for the two boxes. A size is
+// the width and height of the most of a tap area that can show at once.
+pub type Evidence = overlap(Int, Int) | gap(Int) | size(Int, Int) | obstacle(Obstacle)
 
 pub data Fault {
   kind: Kind,
@@ -59,6 +61,22 @@ pub spec fn is_only_trapped(layout: Layout, limits: PixelLimits, node: Size) -> 
     }
 }
 
+pub spec fn is_too_small(layout: Layout, limits: PixelLimits, node: Size) -> Bool {
+  if node >= layout.nodes.size or not layout.nodes[node].element.role.is_control { return false }
+  tap = views.tap_on_display(layout, node)
+  tap.x.size < limits.min_size or tap.y.size < limits.min_size
+}
+
+pub spec fn Fault.is_size_of(self, layout: Layout, node: Size) -> Bool {
+  if node >= layout.nodes.size { return false }
+  tap = views.tap_on_display(layout, node)
+  @kind is :too_small
+    and @subject == layout.nodes[node].element.id
+    and @other is none
+    and @evidence == :size(tap.x.size, tap.y.size)
+    and not @by_tap_area
+}
+
 // The fault is the one between two nodes, with the plain calculation's pixels. A cover comes
 // second.
 pub spec fn Fault.is_between(
@@ -80,7 +98,7 @@ pub spec fn Fault.is_between(
     and match @evidence {
       :overlap(width, height) => spacing.overlaps() and width == -spacing.x and height == -spacing.y
       :gap(pixels) => not spacing.overlaps() and pixels == spacing.gap()
-      :obstacle(_) => false
+      :size(_, _) | :obstacle(_) => false
     }
 }
 
@@ -90,6 +108,9 @@ pub spec fn Fault.is_real(self, layout: Layout, limits: PixelLimits) -> Bool {
   })
     or (any index, node in layout.nodes {
       @is_trap_of(node.element.id) and is_only_trapped(layout, limits, index)
+    })
+    or (any node in 0..layout.nodes.size {
+      @is_size_of(layout, node) and is_too_small(layout, limits, node)
     })
     or any upper in 0..layout.nodes.size {
       any lower in 0..upper { @is_between(layout, limits, lower, upper) }
@@ -117,6 +138,10 @@ pub spec fn are_faults_of(faults: [Fault], layout: Layout, limits: PixelLimits) 
     and (every index, node in layout.nodes {
       not is_only_trapped(layout, limits, index)
         or any fault in faults { fault.is_trap_of(node.element.id) }
+    })
+    and (every node in 0..layout.nodes.size {
+      not is_too_small(layout, limits, node)
+        or any fault in faults { fault.is_size_of(layout, node) }
     })
     and every upper in 0..layout.nodes.size {
       every lower in 0..upper {
@@ -184,7 +209,7 @@ fn faults_of(flat: Layout, limits: PixelLimits) -> List<Fault> {
   }
 
   spec first = faults
-  found = layers.search(flat, shown, limits)
+  layers.Found { verdicts: found, taps } = layers.search(flat, shown, limits)
   for at, verdict in found {
     invariant faults.size == first.size + at and first.is_prefix_of(faults)
     invariant every done in 0..at {
@@ -196,7 +221,33 @@ fn faults_of(flat: Layout, limits: PixelLimits) -> List<Fault> {
   }
 
   prove every verdict in found { has_pair(faults, flat, limits, verdict.lower, verdict.upper) }
-  faults + trapped_amounts(flat, shown, found, proof_only(limits))
+  faults
+    + trapped_amounts(flat, shown, found, proof_only(limits))
+    + small_controls(flat, taps, limits)
+}
+
+fn small_controls(flat: Layout, taps: Footprints, limits: PixelLimits) -> List<Fault> {
+  proved require taps.are_in(flat, :tap, layout.display)
+
+  claim every fault in result { fault.is_real(flat, limits) }
+  claim every node in 0..flat.nodes.size {
+    not is_too_small(flat, limits, node) or any fault in result { fault.is_size_of(flat, node) }
+  }
+
+  var faults = List<Fault>()
+  for index, node in flat.nodes {
+    if not node.element.role.is_control { continue }
+    tap = taps.of(index)
+    if min(tap.x.size, tap.y.size) >= limits.min_size { continue }
+    faults.push(Fault {
+      kind: :too_small,
+      subject: node.element.id,
+      other: none,
+      evidence: :size(tap.x.size, tap.y.size),
+    })
+  }
+
+  faults
 }
 
 // An amount that's in one of the verdicts has been reported already.

@@ -54,7 +54,8 @@ test "a label that reaches over a control is reported if its own button is only 
 
 test "a child inside its parent is no fault, whatever their roles" {
   child = box("child", each(Role.all), each(Rect(0, 0, 20, 20), Rect(5, 5, 5, 5)))
-  expect faults_in([box("parent", each(Role.all), Rect(0, 0, 20, 20), [child])]).is_empty()
+  parent = box("parent", each(Role.all), Rect(0, 0, 20, 20), [child])
+  expect find(phone([parent]), Limits { min_size: 0 }).is_empty()
 }
 
 test "a control that has left its parent is a neighbor like any other" {
@@ -88,7 +89,7 @@ test "a count that outgrows its badge may hide less than half of the control, as
 test "a badge doesn't excuse a control on it, or a cover of its own control" {
   corner = Rect(40, 6, 10, 14)
   expect faults_in([bell, badge_with(box("close", :control, corner))]).map(fault => fault.kind)
-    == [:crowded]
+    == [:crowded, :too_small]
   expect faults_in([box("tag", :badge, display, [bell, box("count", :text, corner)])])
       .map(fault => fault.kind)
     == [:covered_control]
@@ -109,7 +110,7 @@ test "buttons below the fold count if scrolling can show them" {
   ]
   expect faults_in([scroller(display, Scroll { down: 120 }, buttons)]).is_empty()
   expect faults_in([scroller(display, Scroll { down: 121 }, buttons)]).map(fault => fault.evidence)
-    == [:gap(3)]
+    == [:gap(3), :size(100, 1), :size(100, 1)]
 }
 
 test "a row that scrolls under a fixed button is a fault only if it can't get clear" {

@@ -7,9 +7,9 @@ import ./rules { Kind, Limits }
 import ./screen { Screen }
 import ./sightings { Sighting, size_beside }
 
-// One problem on one screen. `subject` is the id of what's covered or unreachable, or of the risky
-// control, and `other` is its cover or its neighbor. Where no one box is at fault there's no
-// `other`, and the evidence names the covers. The smallest device is the first sighting.
+// One problem on one screen. `subject` is the id of what's covered, unreachable or too small, or of
+// the risky control, and `other` is its cover or its neighbor. Where no one box is at fault there's
+// no `other`, and the evidence names any covers. The smallest device is the first sighting.
 pub data Finding {
   screen: Text,
   kind: Kind,
@@ -96,6 +96,7 @@ Finding is Shown {
 
 fn Finding.problem(self) -> Text {
   if @kind is :unreachable { return "{@subject} can't be scrolled fully into view" }
+  if @kind is :too_small { return "{@subject} is too small to tap" }
   other = @other else return "{@subject} can't be scrolled clear"
   if @kind is :risky_neighbor { return "{other} is too close to risky control {@subject}" }
   if @kind is :crowded { "{@subject} and {other} are crowded" } else { "{other} covers {@subject}" }
@@ -105,6 +106,7 @@ fn describe(evidence: Evidence) -> Text {
   match evidence {
     :overlap(width, height) => "{width} by {height} px overlap"
     :gap(pixels) => "{pixels} px apart"
+    :size(width, height) => "{width} by {height} px"
     :obstacle(:cut_off) => "cut off"
     :obstacle(:covered_by(ids)) => "under {ids.join(", ")}"
   }

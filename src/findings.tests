@@ -83,7 +83,15 @@ test "a pair is one finding whichever is on top, but screens are kept apart" {
   ]
   expect audit(screens, Limits {})
       .map(finding => "{finding.kind} {finding.screen} {finding.subject} {finding.sightings.size}")
-    == ["risky_neighbor pay send 1", "crowded login a 1", "crowded pay a 2"]
+    == [
+      "risky_neighbor pay send 1",
+      "crowded login a 1",
+      "crowded pay a 2",
+      "too_small login a 1",
+      "too_small login b 1",
+      "too_small pay a 2",
+      "too_small pay b 2",
+    ]
 }
 
 test "the limits can be changed" {
@@ -115,6 +123,9 @@ test "findings and failures read as sentences" {
   expect audit([keys], Limits {}).map(finding => "{finding}") == [
     "pay: ok can't be scrolled fully into view (cut off) on phone at 100% text",
     "pay: 1 and 2 are crowded (1 px apart) on phone at 100% text",
+    "pay: 1 is too small to tap (20 by 20 px) on phone at 100% text",
+    "pay: 2 is too small to tap (20 by 20 px) on phone at 100% text",
+    "pay: ok is too small to tap (20 by 10 px) on phone at 100% text",
   ]
   expect "{DuplicateId { screen: "pay", device: "phone", id: "ok" }}"
     == "pay on phone has two elements with the id ok"

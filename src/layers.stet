@@ -23,14 +23,19 @@ import ./views { footprint_in, from_outside, meeting_layer }
 // `first_rival` on.
 type Run { start: Size, end: Size, first_rival: Size }
 
-// Returns the pairs of nodes that are at fault. `shown` has the nodes' frames.
-pub fn search(layout: Layout, take shown: Boxes, limits: PixelLimits) -> List<Verdict> {
+// The pairs of nodes that are at fault, and the tap areas as the display sees them.
+pub data Found { verdicts: List<Verdict>, taps: Footprints }
+
+// `shown` has the nodes' frames.
+pub fn search(layout: Layout, take shown: Boxes, limits: PixelLimits) -> Found {
   proved require layout.is_valid(), layout.has_shown_boxes(shown)
 
-  claim verdicts.are_right(result, layout, limits)
+  claim verdicts.are_right(result.verdicts, layout, limits)
   claim every upper in 0..layout.nodes.size {
-    every lower in 0..upper { deal_with(result, layout, limits, lower, upper) }
+    every lower in 0..upper { deal_with(result.verdicts, layout, limits, lower, upper) }
   }
+
+  claim result.taps.are_in(layout, :tap, display)
 
   var frames = Footprints(layout, proof_only(Area.frame), shown, limits.control_margin())
   var taps = Footprints(layout, proof_only(Area.tap), layout.tap_boxes(), limits.control_margin())
@@ -38,7 +43,7 @@ pub fn search(layout: Layout, take shown: Boxes, limits: PixelLimits) -> List<Ve
   var finished = List<Size>(), runs = List<Run>(), suspects = List<Suspects>()
   for index, layer in reverse layout.layers {
     invariant index == 0 or frames.are_in(layout, :frame, index - 1)
-    invariant index == 0 or taps.are_in(layout, :tap, index - 1)
+    invariant taps.are_in(layout, :tap, max(index - 1, display))
     invariant taps.have_roles(layout, limits.control_margin())
     invariant index == 0 or are_finished(finished, layout.layers, index, index)
     invariant has_searched(judge, layout, limits, index - 1, 0)
@@ -72,7 +77,7 @@ pub fn search(layout: Layout, take shown: Boxes, limits: PixelLimits) -> List<Ve
     finished.push(index)
   }
 
-  judge.into_verdicts()
+  Found { verdicts: judge.into_verdicts(), taps }
 }
 
 // Replaces `runs` with a layer's. `finished` has the layers whose outer layers aren't, with the

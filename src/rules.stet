@@ -11,6 +11,7 @@ pub type Kind =
   | risky_neighbor
   | covered_control
   | crowded
+  | too_small
   | covered_text
 
 pub fn Kind.is_wrong_tap(self) -> Bool { self is :risky_neighbor | :crowded }
@@ -23,15 +24,23 @@ pub data Limits {
   min_gap: u16 = 8,
   // The space that a risky control needs between it and any other, whatever their sizes.
   min_risky_gap: u16 = 16,
+  // A control that's narrower or shorter than this is too small to tap, even on its own.
+  min_size: u16 = 24,
 }
 
-pub data PixelLimits { min_target: Length, min_gap: Length, min_risky_gap: Length }
+pub data PixelLimits {
+  min_target: Length,
+  min_gap: Length,
+  min_risky_gap: Length,
+  min_size: Length,
+}
 
 pub fn in_pixels(limits: Limits, density: Density) -> PixelLimits {
   PixelLimits {
     min_target: pixels(limits.min_target, density),
     min_gap: pixels(limits.min_gap, density),
     min_risky_gap: pixels(limits.min_risky_gap, density),
+    min_size: pixels(limits.min_size, density),
   }
 }
 
@@ -92,7 +101,7 @@ pub fn judge(
 
   // Only two controls can invite a wrong tap.
   claim if result is some(kind) {
-    kind is not :unreachable
+    kind is not :unreachable | :too_small
       and kind.is_wrong_tap() == (lower.role.is_control and upper.role.is_control)
   }
 

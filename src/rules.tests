@@ -33,5 +33,5 @@ test side_by_side {
 
 test "a limit is rounded up to whole pixels" {
   expect in_pixels(Limits { min_gap: 7 }, 420)
-    == PixelLimits { min_target: 116, min_gap: 19, min_risky_gap: 42 }
+    == PixelLimits { min_target: 116, min_gap: 19, min_risky_gap: 42, min_size: 63 }
 }

@@ -77,6 +77,7 @@ fn severity(evidence: Evidence) -> (Int, i128, i128, List<Text>) {
     :obstacle(:covered_by(ids)) => (1, 0, 0, ids)
     :overlap(width, height) => (2, -i128(width), -i128(height), [])
     :gap(pixels) => (3, pixels, 0, [])
+    :size(width, height) => (4, width, height, [])
   }
 }
 

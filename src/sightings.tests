@@ -11,6 +11,9 @@ test "on one device at one text size, the worst sighting comes first" (seed: u8)
     :overlap(2, 29),
     :gap(0),
     :gap(7),
+    :size(3, 90),
+    :size(4, 5),
+    :size(4, 6),
   ]
   device = Device { name: "phone", width: 320, height: 480 }
   var sightings = worst_first.map(evidence => Sighting { device, text_percent: 100, evidence })

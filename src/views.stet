@@ -16,6 +16,13 @@ pub spec fn footprint_in(layout: Layout, area: Area, node: Int, layer: Int) -> F
   if inner.has(node) and box.stays_in(inner.window()) { from_outside(box, inner) } else { box }
 }
 
+// Its size is the most of the tap area that can show at once.
+pub spec fn tap_on_display(layout: Layout, node: Int) -> Footprint {
+  require 0 <= node < layout.nodes.size
+
+  footprint_in(layout, :tap, node, display)
+}
+
 pub spec fn from_outside(box: Footprint, layer: Layer) -> Footprint {
   require box.stays_in(layer.window())
 

@@ -7,7 +7,7 @@ import touchaudit {
 }
 
 const densities: [u16; 6] = [100, 160, 160, 213, 240, 320]
-pub const limits = Limits { min_target: 3, min_gap: 2, min_risky_gap: 3 }
+pub const limits = Limits { min_target: 3, min_gap: 2, min_risky_gap: 3, min_size: 2 }
 
 data Area { left: Int, top: Int, right: Int, bottom: Int }
 
@@ -329,6 +329,19 @@ fn wrong_tap(device: Device, items: [Item], lower: Int, upper: Int) -> (Kind, Ev
   if overlaps or is_tight { (:crowded, evidence) } else { none }
 }
 
+// The most of a control's tap area that any position shows, if that's too little.
+fn too_small(device: Device, items: [Item], index: Int) -> Evidence? {
+  if not is_control(items[index].element.role) { return none }
+  all = positions(items, items[index].ancestors)
+  if all.all(position => visible(device, items, index, position).size() == 0) { return none }
+
+  tappable = with_tap_as_frame(items, index)
+  areas = all.map(position => visible(device, tappable, index, position))
+  most = try areas.max_by(area => area.size())
+  if not is_under(device, min(most.width(), most.height()), limits.min_size) { return none }
+  :size(most.width(), most.height())
+}
+
 fn frames_overlap(device: Device, items: [Item], lower: Int, upper: Int) -> Bool {
   lows = fullest(views(device, items, lower, upper))
   highs = fullest(views(device, items, upper, lower))
@@ -386,6 +399,10 @@ fn model_faults(screen: Screen) -> List<Fault> {
         other: none,
         evidence: :obstacle(reason),
       })
+    }
+
+    if too_small(screen.device, items, lower) is some(evidence) {
+      faults.push(Fault { kind: :too_small, subject: low.id, other: none, evidence })
     }
 
     var covers = List<Int>()

@@ -303,6 +303,14 @@ fn faults_of(screen: Screen, limits: Limits) -> List<Fault> {
       })
     }
 
+    if low.role.is_control and node.is_seen() {
+      Footprint { x, y } = footprint_of(nodes, node.tap, node.scrollers)
+      if min(x.size, y.size) < pixel_limits.min_size {
+        evidence = Evidence.size(x.size, y.size)
+        faults.push(Fault { kind: :too_small, subject: low.id, other: none, evidence })
+      }
+    }
+
     var cover_end = 0
     for upper in lower + 1..nodes.size {
       (kind, evidence, is_cover) = pair_fault(nodes, lower, upper, pixel_limits) else continue
@@ -344,6 +352,7 @@ fn mildness(evidence: Evidence) -> (List<Int>, List<Text>) {
     :obstacle(:covered_by(ids)) => ([0], ids)
     :overlap(width, height) => ([-width, -height], [])
     :gap(pixels) => ([pixels], [])
+    :size(width, height) => ([width, height], [])
   }
 }
 

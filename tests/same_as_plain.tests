@@ -98,6 +98,7 @@ test "random test runs have the plain audit's findings, or its failure" (seed: u
     min_target: u16(rng.below(50)),
     min_gap: u16(rng.below(3) * 5),
     min_risky_gap: u16(rng.below(3) * 8),
+    min_size: u16(rng.below(3) * 12),
   }
 
   count = 1 + rng.below(8)

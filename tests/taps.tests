@@ -1,6 +1,6 @@
-// What the audit says of controls that have tap areas.
+// What the audit says of controls that have tap areas, or are too small.
 
-import touchaudit { Device, Element, Rect, Screen, Scroll }
+import touchaudit { Device, Element, Limits, Rect, Screen, Scroll }
 import /src/helpers { box, clipper, scroller, tappable }
 
 fn capture(elements: List<Element>) -> Screen {
@@ -111,4 +111,72 @@ test "marked and unmarked sightings are one finding, and the mark only breaks a 
   expect findings.size == 1
   expect findings[0].sightings.map(sighting => (sighting.evidence, sighting.by_tap_area))
     == [(:gap(7), true), (:gap(8), false), (:gap(8), true)]
+}
+
+const close = box("close", :control, Rect(290, 10, 16, 16))
+
+fn is_too_small(size: Str) -> Text {
+  "s: close is too small to tap ({size} px) on phone at 100% text"
+}
+
+test "a lone control can be too small, unless the limit is 0" {
+  expect said_of([close]) == ["s: close is too small to tap (16 by 16 px) on phone at 100% text"]
+  expect touchaudit.audit([capture([close])], Limits { min_size: 0 }).is_empty()
+  expect said_of([Element { ..close, role: each(:text, :image, :badge) }]).is_empty()
+}
+
+test "its size is that of its tap area, as far as that can show" {
+  large = tappable(close, Rect(274, -6, 48, 48))
+  expect said_of([each(large, tappable(close, Rect(282, 26, 24, 8)))]).is_empty()
+  expect said_of([tappable(close, Rect(283, 26, 23, 8))]) == [is_too_small("23 by 24")]
+  expect said_of([clipper(Rect(288, 0, 32, 20), [large])]) == [is_too_small("32 by 20")]
+  expect said_of([clipper(Rect(0, 0, 288, 40), [large])]).is_empty()
+}
+
+test "it has to show at once, through every scroller that holds it" {
+  large = tappable(close, Rect(274, 0, 46, 48))
+  strip = scroller(Rect(0, 0, 320, 23), Scroll { down: 100 }, [large])
+  expect said_of([strip]) == [is_too_small("46 by 23")]
+  expect said_of([scroller(Rect(270, 0, 21, 568), Scroll { right: 100 }, [strip])])
+    == [is_too_small("21 by 23")]
+  expect said_of([scroller(Rect(0, 40, 320, 24), Scroll { up: 40 }, [large])]).is_empty()
+}
+
+test "a frame with no pixels has no tap area, and isn't too small" {
+  empty = Element { ..close, frame: Rect(290, 10, 0, 16) }
+  expect said_of([each(empty, tappable(empty, Rect(262, 10, 20, 20))), edit_icon]).is_empty()
+}
+
+test "it's too small inside a control, under an overlay and whatever else is said of it" {
+  full = Rect(0, 0, 320, 568)
+  risky = Element { ..close, role: :risky_control }
+  expect said_of([box("row", :control, full, [each(close, risky)]), box("menu", :overlay, full)])
+    == [is_too_small("16 by 16")]
+
+  said = touchaudit.audit([
+    capture([
+      box("title", :text, Rect(200, 10, 91, 16)),
+      tappable(close, Rect(290, 10, 20, 16)),
+      box("help", :control, Rect(280, 28, 40, 40)),
+    ]),
+  ])
+
+  expect said.map(finding => (finding.kind, finding.other, finding.smallest().by_tap_area))
+    == [(:crowded, "help", true), (:too_small, none, false), (:covered_text, "close", false)]
+}
+
+fn close_on(name: Str, width: touchaudit.Extent, height: touchaudit.Extent, frame: Rect) -> Screen {
+  device = Device { name, width, height, density: 320 }
+  Screen { name: "s", device, elements: [Element { ..close, frame }] }
+}
+
+test "a control that's too small is grouped like any finding" {
+  screens = [
+    close_on("tablet", 1536, 2048, Rect(10, 10, 40, 40)),
+    close_on("mid", 750, 1334, Rect(10, 10, 47, 60)),
+    close_on("small", 640, 1136, Rect(10, 10, 48, 48)),
+  ]
+
+  expect touchaudit.audit(screens).map(finding => "{finding}")
+    == ["s: close is too small to tap (47 by 60 px) on mid at 100% text, and in 1 other capture"]
 }
