@@ -1,8 +1,8 @@
 // What a user should never be told, tried on the model's random screens. These look only at the
 // tree and the findings, so they can't share a mistake in the rule with the model.
 
-import touchaudit { Element, Finding, Rect, Screen, Scroll }
-import ./model { any_pile, any_screen, any_thicket, limits }
+import touchaudit { Element, Finding, Limits, Rect, Screen, Scroll }
+import ./model { any_keypad, any_pile, any_screen, any_thicket, limits, with_tap_areas }
 
 fn audit(screen: Screen) -> List<Finding> { touchaudit.audit([screen], limits) }
 
@@ -290,4 +290,50 @@ test "an amount that's captured whole with nothing over it is never called cover
     if not is_called_covered(findings, amount.id) { continue }
     expect look(screen, amount.id, 0) != (amount.frame.x.size() * amount.frame.y.size(), false)
   }
+}
+
+// Keeps the tap areas of just these elements.
+fn with_taps_of(elements: [Element], ids: [Text]) -> List<Element> {
+  elements.map(element => Element {
+    ..element,
+    tap_area: if ids.has(element.id) { element.tap_area } else { none },
+    children: with_taps_of(element.children, ids),
+  })
+}
+
+fn is_about_hiding(finding: Finding) -> Bool {
+  finding.kind is :unreachable or finding.kind.name.starts_with("covered")
+}
+
+fn has_problem(findings: [Finding], finding: Finding) -> Bool {
+  findings.any(other => {
+    (other.kind, other.subject, other.other) == (finding.kind, finding.subject, finding.other)
+  })
+}
+
+test "one more tap area hides nothing, excuses no risky neighbor and makes nothing too small" {
+  set_time_limit(120s)
+
+  seed = each(0..1_500)
+  screen = with_tap_areas(each(any_screen(seed), any_pile(seed), any_keypad(seed)), seed)
+  var ids = List<Text>()
+  var before = audit(Screen { ..screen, elements: with_taps_of(screen.elements, ids) })
+  for element in all_of(screen.elements) {
+    ids.push(element.id)
+    after = audit(Screen { ..screen, elements: with_taps_of(screen.elements, ids) })
+    expect after.filter(is_about_hiding) == before.filter(is_about_hiding)
+    expect before.all(finding => finding.kind is not :risky_neighbor or has_problem(after, finding))
+    expect after.all(finding => finding.kind is not :too_small or has_problem(before, finding))
+    expect element.role.is_control or after == before
+    before = after
+  }
+}
+
+test "the least size changes no other kind of finding, and at 0 nothing is too small" {
+  set_time_limit(120s)
+
+  seed = each(0..1_500)
+  screen = with_tap_areas(each(any_screen(seed), any_keypad(seed)), seed)
+  expect touchaudit.audit([screen], Limits { ..limits, min_size: 0 })
+    == audit(screen).filter(finding => finding.kind is not :too_small)
 }
