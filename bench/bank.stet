@@ -1,7 +1,7 @@
 // Lays out a banking app's whole test run: 120 screens, on 8 devices at 5 text sizes.
 
 import random
-import touchaudit { Device, Element, Rect, Role, Screen, Scroll }
+import touchaudit { Device, Element, Length, Rect, Role, Screen, Scroll }
 
 pub const screen_count = 120
 pub const text_sizes: List<u16> = [85, 100, 130, 160, 200]
@@ -42,6 +42,20 @@ pub fn capture(number: Int, device: Device, text_percent: u16) -> Screen {
   }
 
   Screen { name, device, text_percent, elements: [toolkit.page("bank/{name}")] }
+}
+
+// Has every control take taps from 4 points around its frame.
+pub fn give_tap_areas(edit screen: Screen) {
+  add_tap_areas(edit screen.elements, 4 * Int(screen.device.density) / 160)
+}
+
+fn add_tap_areas(edit elements: List<Element>, margin: Length) {
+  for edit element in elements {
+    add_tap_areas(edit element.children, margin)
+    if not element.role.is_control { continue }
+    Rect { x, y } = element.frame
+    element.tap_area = Rect { x: x.widened(margin, margin), y: y.widened(margin, margin) }
+  }
 }
 
 // Every frame on a screen, with each parent before its children.

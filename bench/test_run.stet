@@ -1,5 +1,6 @@
 // Times ten audits of a banking app's test run, each with the close pairs of every capture. The
 // answers go to standard output, so that two builds can be compared, and the times go to the log.
+// With --tap-areas, every control is given one.
 
 import touchaudit
 import ./bank
@@ -8,7 +9,11 @@ const repeats = 10
 const close_points = 16
 
 fn main() {
-  screens = bank.test_run()
+  var screens = bank.test_run()
+  if Env.args().any(arg => arg == "--tap-areas") {
+    for edit screen in screens { bank.give_tap_areas(edit screen) }
+  }
+
   var auditing = 0s, pairing = 0s
   for repeat in 0..repeats {
     start = Clock.monotonic()

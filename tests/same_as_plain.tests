@@ -28,6 +28,9 @@ test "a bank's screens have the plain audit's findings" {
   }
 
   expect_plain_answer(screens)
+  var tappable = screens.chunks(3).map(chunk => chunk[0])
+  for edit screen in tappable { bank.give_tap_areas(edit screen) }
+  expect_plain_answer(tappable)
 }
 
 // One in `scroller_odds` of the elements that have children scroll.
