@@ -38,13 +38,13 @@ pub fn search(layout: Layout, take shown: Boxes, limits: PixelLimits) -> Found {
   claim result.taps.are_in(layout, :tap, display)
 
   var frames = Footprints(layout, proof_only(Area.frame), shown, limits.control_margin())
-  var taps = Footprints(layout, proof_only(Area.tap), layout.tap_boxes(), limits.control_margin())
-  var judge = Judge(layout)
+  var own_taps = tap_footprints(layout, limits), judge = Judge(layout)
   var finished = List<Size>(), runs = List<Run>(), suspects = List<Suspects>()
   for index, layer in reverse layout.layers {
-    invariant index == 0 or frames.are_in(layout, :frame, index - 1)
-    invariant taps.are_in(layout, :tap, max(index - 1, display))
-    invariant taps.have_roles(layout, limits.control_margin())
+    invariant frames.are_in(layout, :frame, max(index - 1, display))
+    invariant (own_taps else frames).are_in(layout, :tap, max(index - 1, display))
+    invariant own_taps is not none or has_no_tap_areas(layout)
+    invariant (own_taps else frames).have_roles(layout, limits.control_margin())
     invariant index == 0 or are_finished(finished, layout.layers, index, index)
     invariant has_searched(judge, layout, limits, index - 1, 0)
 
@@ -58,7 +58,15 @@ pub fn search(layout: Layout, take shown: Boxes, limits: PixelLimits) -> Found {
         if at < runs.size { runs[at].start } else { layer.end },
       )
 
-      taps.search_run(frames, layout, limits, index, run, edit suspects, edit judge)
+      (own_taps else frames).search_run(
+        frames,
+        layout,
+        limits,
+        index,
+        run,
+        edit suspects,
+        edit judge,
+      )
     }
 
     if index != display {
@@ -71,13 +79,27 @@ pub fn search(layout: Layout, take shown: Boxes, limits: PixelLimits) -> Found {
       }
 
       frames.see_from_outside(layer)
-      taps.see_from_outside(layer)
+      if edit own_taps is some(taps) { taps.see_from_outside(layer) }
+      proof taps_are_frames(layout, index - 1)
     }
 
     finished.push(index)
   }
 
-  Found { verdicts: judge.into_verdicts(), taps }
+  Found { verdicts: judge.into_verdicts(), taps: own_taps else frames }
+}
+
+// Returns none if every tap area is just its frame, since one set of footprints then does for both.
+fn tap_footprints(layout: Layout, limits: PixelLimits) -> Footprints? {
+  claim if result is some(taps) {
+    taps.are_in(layout, :tap, layout.layers.size - 1)
+      and taps.have_roles(layout, limits.control_margin())
+  } else {
+    has_no_tap_areas(layout)
+  }
+
+  if layout.nodes.all(node => node.tap == node.shown) { return none }
+  Footprints(layout, proof_only(Area.tap), layout.tap_boxes(), limits.control_margin())
 }
 
 // Replaces `runs` with a layer's. `finished` has the layers whose outer layers aren't, with the

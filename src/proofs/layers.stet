@@ -109,3 +109,18 @@ proof fn faults_are_near(
   views.the_tap_area_holds_the_frame(layout, lower, meeting_layer(layout, lower, upper))
   views.the_tap_area_holds_the_frame(layout, upper, meeting_layer(layout, lower, upper))
 }
+
+spec fn has_no_tap_areas(layout: Layout) -> Bool {
+  every node in layout.nodes { node.tap == node.shown }
+}
+
+proof fn taps_are_frames(layout: Layout, layer: Int) {
+  require 0 <= layer < layout.layers.size
+  decreases layout.layers.size - layer
+
+  claim not has_no_tap_areas(layout) or every node in 0..layout.nodes.size {
+    footprint_in(layout, :tap, node, layer) == footprint_in(layout, :frame, node, layer)
+  }
+
+  if layer + 1 < layout.layers.size { taps_are_frames(layout, layer + 1) }
+}
