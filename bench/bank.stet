@@ -1,7 +1,7 @@
 // Lays out a banking app's whole test run: 120 screens, on 8 devices at 5 text sizes.
 
 import random
-import touchaudit { Device, Element, Length, Rect, Role, Screen, Scroll }
+import touchaudit { Device, Element, Rect, Role, Screen, Scroll }
 
 pub const screen_count = 120
 pub const text_sizes: List<u16> = [85, 100, 130, 160, 200]
@@ -19,11 +19,13 @@ pub const devices: List<Device> = [
 
 const areas: List<Text> = ["accounts", "payments", "transfers", "statements", "investments"]
 
-pub fn test_run() -> List<Screen> {
+pub fn test_run(has_tap_areas: Bool) -> List<Screen> {
   var screens = List<Screen>()
   for device in devices {
     for text_percent in text_sizes {
-      for number in 0..screen_count { screens.push(capture(number, device, text_percent)) }
+      for number in 0..screen_count {
+        screens.push(capture(number, device, text_percent, has_tap_areas))
+      }
     }
   }
 
@@ -31,7 +33,12 @@ pub fn test_run() -> List<Screen> {
 }
 
 // The number alone decides what's on a screen, and the device and text size decide where it goes.
-pub fn capture(number: Int, device: Device, text_percent: u16) -> Screen {
+pub fn capture(
+  number: Int,
+  device: Device,
+  text_percent: u16,
+  has_tap_areas: Bool = false,
+) -> Screen {
   name = "{areas[number % areas.size]}_{number.zero_pad(3)}"
   var toolkit = Toolkit {
     rng: random.new(number),
@@ -39,23 +46,10 @@ pub fn capture(number: Int, device: Device, text_percent: u16) -> Screen {
     text_percent,
     width: device.width * 160 / device.density,
     height: device.height * 160 / device.density,
+    has_tap_areas,
   }
 
   Screen { name, device, text_percent, elements: [toolkit.page("bank/{name}")] }
-}
-
-// Has every control take taps from 4 points around its frame.
-pub fn give_tap_areas(edit screen: Screen) {
-  add_tap_areas(edit screen.elements, 4 * Int(screen.device.density) / 160)
-}
-
-fn add_tap_areas(edit elements: List<Element>, margin: Length) {
-  for edit element in elements {
-    add_tap_areas(edit element.children, margin)
-    if not element.role.is_control { continue }
-    Rect { x, y } = element.frame
-    element.tap_area = Rect { x: x.widened(margin, margin), y: y.widened(margin, margin) }
-  }
 }
 
 // Every frame on a screen, with each parent before its children.
@@ -82,6 +76,8 @@ type Toolkit {
   text_percent: Int,
   width: Int,
   height: Int,
+  // Whether each control takes taps from 4 points around its frame.
+  has_tap_areas: Bool,
   box_count: Int = 0,
 }
 
@@ -115,7 +111,13 @@ fn Toolkit.button(edit self, id: Str, role: Role, area: Area) -> Element {
     height: area.height - 16,
   }
 
-  @box(id, role, area, [@box("{id}/label", :text, inside)])
+  var button = @box(id, role, area, [@box("{id}/label", :text, inside)])
+  if @has_tap_areas {
+    (Rect { x, y }, margin) = (button.frame, @pixels(4))
+    button.tap_area = Rect { x: x.widened(margin, margin), y: y.widened(margin, margin) }
+  }
+
+  button
 }
 
 // Toolkits put their content inside several groups of the same size.

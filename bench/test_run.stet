@@ -9,11 +9,7 @@ const repeats = 10
 const close_points = 16
 
 fn main() {
-  var screens = bank.test_run()
-  if Env.args().any(arg => arg == "--tap-areas") {
-    for edit screen in screens { bank.give_tap_areas(edit screen) }
-  }
-
+  screens = bank.test_run(has_tap_areas: Env.args().any(arg => arg == "--tap-areas"))
   var auditing = 0s, pairing = 0s
   for repeat in 0..repeats {
     start = Clock.monotonic()

@@ -20,17 +20,15 @@ test "a bank's screens have the plain audit's findings" {
   set_time_limit(120s)
 
   first = 12 * each(0..10)
+  has_tap_areas = each(false, true)
   var screens = List<Screen>()
   for number in first..first + 12 {
     for (device, text_percent) in [(number % 8, u16(130)), (1, 200)] {
-      screens.push(bank.capture(number, bank.devices[device], text_percent))
+      screens.push(bank.capture(number, bank.devices[device], text_percent, has_tap_areas))
     }
   }
 
   expect_plain_answer(screens)
-  var tappable = screens.chunks(3).map(chunk => chunk[0])
-  for edit screen in tappable { bank.give_tap_areas(edit screen) }
-  expect_plain_answer(tappable)
 }
 
 // One in `scroller_odds` of the elements that have children scroll.
