@@ -6,10 +6,10 @@ import ./src/geometry { Rect, spacing }
 import ./src/layout { Area, Layout, display }
 import ./src/outline { Outline, top }
 import ./src/reach
-import ./src/rules { PixelLimits }
+import ./src/rules { Kind, PixelLimits }
 import ./src/traps
-import ./src/verdicts { fault_between }
-import ./src/views { footprint_in, meeting_layer }
+import ./src/verdicts { fault_between, fault_by }
+import ./src/views { footprint_in, meeting_layer, tap_on_display }
 
 pub spec data Audit { layout: Layout, limits: PixelLimits, faults: List<Fault> }
 
@@ -82,7 +82,8 @@ proof fn child_is_inside(layout: Layout, limits: PixelLimits, lower: Int, upper:
   prove footprint_in(layout, :frame, upper, parent.layer).stays_in(parent.shown)
 }
 
-// An element that's all clipped away never covers, is covered by or crowds anything.
+// An element that's all clipped away never covers, is covered by or crowds anything, and is never
+// too small, whatever tap area it's given.
 pub proof fn a_clipped_away_element_is_in_no_pair(audit: Audit, entry: Int) {
   spec entries = audit.layout.outline.entries
 
@@ -94,6 +95,8 @@ pub proof fn a_clipped_away_element_is_in_no_pair(audit: Audit, entry: Int) {
   claim every fault in audit.faults {
     if fault.other is some(other) { fault.subject != id and other != id }
   }
+
+  claim every fault in audit.faults { fault.kind is not :too_small or fault.subject != id }
 }
 
 // Two elements that scroll together, or not at all, are measured by just the parts that show.
@@ -244,4 +247,100 @@ pub proof fn a_required_element_under_its_dialog_is_reported(
   prove required.layer == display and layout.nodes[node].layer == display
   prove required.start <= node < required.end and node < layout.nodes[node].end
   reach.is_stuck_under_own(layout, required, node)
+}
+
+// Tap areas change no pair's cover, and excuse no risky neighbor.
+pub proof fn tap_areas_change_only_wrong_taps(
+  layout: Layout,
+  limits: PixelLimits,
+  lower: Int,
+  upper: Int,
+) {
+  require layout.is_valid(), 0 <= lower < upper < layout.nodes.size
+
+  spec by_taps = fault_between(layout, limits, lower, upper)
+  spec by_frames = fault_by(layout, limits, :frame, lower, upper)
+
+  claim every kind: Kind {
+    kind.is_wrong_tap() or (by_taps == kind) == (by_frames == kind)
+  }
+
+  claim by_frames != :risky_neighbor or by_taps == :risky_neighbor
+
+  // So a control that stands for its contents still does.
+  claim if verdicts.spacing_between(layout, :frame, lower, upper).overlaps() {
+    by_taps == by_frames
+  }
+
+  views.the_tap_area_holds_the_frame(layout, lower, meeting_layer(layout, lower, upper))
+  views.the_tap_area_holds_the_frame(layout, upper, meeting_layer(layout, lower, upper))
+}
+
+// A control that's too small would be without its tap area too.
+pub proof fn a_tap_area_makes_nothing_too_small(layout: Layout, limits: PixelLimits, node: Size) {
+  require layout.is_valid(), node < layout.nodes.size, faults.is_too_small(layout, limits, node)
+
+  spec frame = footprint_in(layout, :frame, node, display)
+
+  claim min(frame.x.size, frame.y.size) < limits.min_size
+
+  views.the_tap_area_holds_the_frame(layout, node, display)
+}
+
+// Where nothing scrolls, a control is called too small just when what shows of its tap area is.
+pub proof fn a_fixed_control_is_judged_by_its_tap_area(audit: Audit, entry: Int, tap: Rect) {
+  spec outline = audit.layout.outline
+
+  require audit.is_right(), 0 <= entry < outline.entries.size, is_fixed(outline, entry)
+  require outline.entries[entry].element.role.is_control, outline.entries[entry].tap() == tap
+
+  claim (min(tap.x.size(), tap.y.size()) < audit.limits.min_size) == any fault in audit.faults {
+    fault.kind is :too_small and fault.subject == outline.entries[entry].element.id
+  }
+
+  layout = audit.layout
+  node = layout.sources.nodes.find(entry) else 0
+  prove layout.sources.nodes[node] == entry and layout.nodes[node].layer == display
+  views.looks_the_same(layout, :tap, node, display, layout.layers.size - 1)
+  prove tap_on_display(layout, node).x.size == tap.x.size()
+    and tap_on_display(layout, node).y.size == tap.y.size()
+}
+
+// Where nothing scrolls, one pixel that taps either of two controls is enough to have them
+// reported, wherever their frames are. The upper isn't part of the lower, or on a dialog over it.
+pub proof fn a_pixel_in_two_tap_areas_is_reported(
+  audit: Audit,
+  low: Int,
+  high: Int,
+  x: Int,
+  y: Int,
+) {
+  spec outline = audit.layout.outline
+
+  require audit.is_right(), 0 <= low < high < outline.entries.size, not outline.holds(low, high)
+  require every entry in [low, high] {
+    outline.entries[entry].element.role.is_control
+      and is_fixed(outline, entry)
+      and outline.entries[entry].tap() is some(tap)
+      and tap.has(x, y)
+  }
+
+  require every holder in outline.lineage(high) {
+    holder <= low or not outline.has_role(holder, :overlay)
+  }
+
+  claim any fault in audit.faults {
+    fault.kind.is_wrong_tap()
+      and fault.is_about(outline.entries[low].element.id, outline.entries[high].element.id)
+  }
+
+  layout = audit.layout
+  (lower, upper) = (layout.sources.nodes.find(low) else 0, layout.sources.nodes.find(high) else 0)
+  prove lower < upper < layout.nodes.size
+    and layout.sources.nodes[lower] == low
+    and layout.sources.nodes[upper] == high
+  prove layout.nodes[lower].layer == display and layout.nodes[upper].layer == display
+  prove layout.nodes[upper].overlay_start <= lower and layout.nodes[lower].end <= upper
+  only_the_shown_parts_are_measured(layout, :tap, lower, upper)
+  prove fault_between(layout, audit.limits, lower, upper) is some(kind) and kind.is_wrong_tap()
 }

@@ -28,13 +28,24 @@ pub spec fn spacing_between(layout: Layout, area: Area, lower: Int, upper: Int) 
 pub spec fn fault_between(layout: Layout, limits: PixelLimits, lower: Int, upper: Int) -> Kind? {
   opaque
 
+  fault_by(layout, limits, :tap, lower, upper)
+}
+
+// With `:frame` for `taps`, it's what the fault would be if no control had been given a tap area.
+pub spec fn fault_by(
+  layout: Layout,
+  limits: PixelLimits,
+  taps: Area,
+  lower: Int,
+  upper: Int,
+) -> Kind? {
   if not 0 <= lower < upper < layout.nodes.size { return none }
   layer = meeting_layer(layout, lower, upper)
   (low, high) = (layout.nodes[lower], layout.nodes[upper])
   low_box = footprint_in(layout, :frame, lower, layer)
   high_box = footprint_in(layout, :frame, upper, layer)
-  low_tap = footprint_in(layout, :tap, lower, layer)
-  high_tap = footprint_in(layout, :tap, upper, layer)
+  low_tap = footprint_in(layout, taps, lower, layer)
+  high_tap = footprint_in(layout, taps, upper, layer)
   kind = try rules.judge(
     Party(low.element.role, low_box, low_tap),
     Party(role_over(high, lower), high_box, high_tap),
