@@ -1,14 +1,21 @@
 // Audits a bank's transfer screen on three devices at three text sizes. A real interface test would
 // read the frames from its toolkit. Here `transfer_screen` lays them out, with three mistakes that
-// only show when the text is large.
+// only show when the text is large, and two with its icons that always do.
 
-import touchaudit { Device, Element, Rect, Screen, Scroll }
+import touchaudit { Device, Element, Rect, Role, Screen, Scroll }
 
 const devices: List<Device> = [
   Device { name: "tablet", width: 1536, height: 2048, density: 320 },
   Device { name: "large phone", width: 1170, height: 2532, density: 480 },
   Device { name: "small phone", width: 640, height: 1136, density: 320 },
 ]
+
+// An icon that's drawn in the middle of its tap area.
+fn icon_button(id: Str, role: Role, tap_area: Rect, inset: Int) -> Element {
+  Rect { x, y } = tap_area
+  frame = Rect(x.start + inset, y.start + inset, x.size() - 2 * inset, y.size() - 2 * inset)
+  Element { id, role, frame, tap_area }
+}
 
 fn transfer_screen(device: Device, text_percent: u16) -> Screen {
   point = Int(device.density) / 160
@@ -22,6 +29,24 @@ fn transfer_screen(device: Device, text_percent: u16) -> Screen {
     role: :image,
     frame: Rect(device.width - 64 * point, margin, 48 * point, 48 * point),
   }
+
+  // The first two icons look well apart, but the squares in which they take taps touch. The third
+  // was never given a square.
+  icons_top = margin + 4 * line
+  icons: List<Element> = [
+    icon_button("edit", :control, Rect(margin, icons_top, 48 * point, 48 * point), 12 * point),
+    icon_button(
+      "delete",
+      :risky_control,
+      Rect(margin + 48 * point, icons_top, 48 * point, 48 * point),
+      12 * point,
+    ),
+    Element {
+      id: "help",
+      role: :control,
+      frame: Rect(200 * point, icons_top, 16 * point, 16 * point),
+    },
+  ]
 
   // The form scrolls just far enough for a bar of the usual height, but the bar grows with its
   // text.
@@ -39,7 +64,7 @@ fn transfer_screen(device: Device, text_percent: u16) -> Screen {
     role: :panel,
     frame: Rect(0, 0, device.width, device.height),
     scroll: Scroll { down: max(form_height - device.height, 0) },
-    children: [amount, icon, consent],
+    children: [amount, icon, consent] + icons,
   }
 
   // The buttons grow toward each other from the two margins.
