@@ -284,6 +284,7 @@ inline fn Layout.visit(
     outer = scopes[scope]
     if element.frame.intersection(outer.window) is some(shown)
         and element.whole_tap_area().intersection(outer.window) is some(tap) {
+      prove tap.contains(shown) and @layers[outer.layer].window().contains(tap)
       overlay_start = if element.role is :overlay { start } else { outer.overlay_start }
       badge_start = if element.role is :badge { start } else { outer.badge_start }
       @nodes.push(Node {
@@ -313,6 +314,7 @@ inline fn Layout.visit(
   proof {
     next_entry(before.outline, stack, current)
     listing(before, self, stack, siblings, children)
+    growing(before, self, old scopes, stack, siblings)
   }
 
   children

@@ -40,14 +40,7 @@ pub data Element {
 
 // The tap area before any clipping. It's the frame, unless a control is given one that has pixels.
 pub inline fn Element.whole_tap_area(self) -> Rect {
-  // It's the smallest rectangle that holds both.
-  claim if @role.is_control and @tap_area is some(given) and given.has_pixels() {
-    every rect: Rect {
-      rect.contains(result) == (rect.contains(@frame) and rect.contains(given))
-    }
-  } else {
-    result == @frame
-  }
+  claim result.contains(@frame)
 
   // The role is looked at first, since the tap area may have to come from memory.
   if not @role.is_control { return @frame }
@@ -64,3 +57,14 @@ pub data Device { name: Text, width: Extent, height: Extent, density: Density = 
 pub type Extent = Int where 1 <= it <= geometry.max_coordinate
 
 pub data Screen { name: Text, device: Device, text_percent: u16 = 100, elements: List<Element> }
+
+// A rectangle holds the whole tap area just if it holds the frame and the tap area that's given.
+pub proof fn the_tap_area_is_the_smallest_that_holds_both(element: Element, rect: Rect) {
+  spec whole = element.whole_tap_area()
+
+  claim if element.role.is_control and element.tap_area is some(given) and given.has_pixels() {
+    rect.contains(whole) == (rect.contains(element.frame) and rect.contains(given))
+  } else {
+    whole == element.frame
+  }
+}

@@ -99,6 +99,51 @@ spec fn Layout.can_follow(self, scopes: [Scope], children: Pending, siblings: Pe
         and outer < scope.layer))
 }
 
+// An element adds at most a node and a layer to its siblings' layer, and both are in its window.
+proof fn growing(
+  before: Layout,
+  after: Layout,
+  scopes: [Scope],
+  below: [Pending],
+  siblings: Pending,
+) {
+  spec stack = below + [siblings]
+  spec outer = siblings.origin.scope.layer
+
+  require before.is_growing(scopes, stack), outer < before.layers.size
+  require before.nodes.size <= after.nodes.size <= before.nodes.size + 1
+  require before.layers.size <= after.layers.size <= before.layers.size + 1
+  require identical(after.nodes[..before.nodes.size], before.nodes)
+  require identical(after.layers[..before.layers.size], before.layers)
+  require every node in after.nodes[before.nodes.size..] {
+    node.layer == outer
+      and node.shown.has_pixels()
+      and node.tap.contains(node.shown)
+      and before.layers[outer].window().contains(node.tap)
+  }
+
+  require every layer in after.layers[before.layers.size..] {
+    layer.outer == outer
+      and layer.start == after.nodes.size
+      and layer.end == after.nodes.size
+      and layer.viewport.has_pixels()
+      and before.layers[outer].window().contains(layer.viewport)
+  }
+
+  require every required in after.required { after.is_required_valid(required) }
+
+  claim after.is_valid_so_far(stack)
+
+  prove identical(stack[below.size], siblings) and is_open(stack, outer) and is_open(stack, display)
+  prove every later in outer + 1..after.layers.size { not is_open(stack, later) }
+  prove every index in 1..before.layers.size { after.is_layer_valid_so_far(stack, index) }
+  prove every index in before.layers.size..after.layers.size {
+    after.is_layer_valid_so_far(stack, index)
+  }
+
+  prove every index in 0..after.nodes.size { after.is_node_valid_so_far(stack, index) }
+}
+
 proof fn descending(
   layout: Layout,
   scopes: [Scope],
