@@ -56,6 +56,11 @@ fn pixels(points: u16, density: Density) -> Length {
 pub data Party { role: Role, width: Length, height: Length, tap_side: Length }
 
 pub fn Party.new(role: Role, frame: Footprint, tap: Footprint) -> Party {
+  // The code and the claims both call this, and a control is small if either side is short.
+  claim every limit: Int {
+    (result.tap_side < limit) == (tap.x.size < limit or tap.y.size < limit)
+  }
+
   Party { role, width: frame.x.size, height: frame.y.size, tap_side: min(tap.x.size, tap.y.size) }
 }
 
