@@ -89,7 +89,6 @@ pub proof fn the_tap_area_holds_the_frame(layout: Layout, node: Int, layer: Int)
     the_tap_area_holds_the_frame(layout, node, layer + 1)
     if inner.has(node) {
       stays_in_its_window(layout, :tap, node, layer + 1, layer + 1)
-      stays_in_its_window(layout, :frame, node, layer + 1, layer + 1)
     }
   }
 }

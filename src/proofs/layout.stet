@@ -133,15 +133,6 @@ proof fn growing(
   require every required in after.required { after.is_required_valid(required) }
 
   claim after.is_valid_so_far(stack)
-
-  prove identical(stack[below.size], siblings) and is_open(stack, outer) and is_open(stack, display)
-  prove every later in outer + 1..after.layers.size { not is_open(stack, later) }
-  prove every index in 1..before.layers.size { after.is_layer_valid_so_far(stack, index) }
-  prove every index in before.layers.size..after.layers.size {
-    after.is_layer_valid_so_far(stack, index)
-  }
-
-  prove every index in 0..after.nodes.size { after.is_node_valid_so_far(stack, index) }
 }
 
 proof fn descending(
