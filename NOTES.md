@@ -1,7 +1,7 @@
 # Notes
 
 ## Open questions
-None.
+- Should `slack` let a pixel over an amount or a required element pass too? The ticket says that such a box doesn't cover, but rules 4 and 7 say that they're always reported, so for now those win. The pair passes, but a required element is still `unreachable`, and an amount that's left with no pair is still trapped: "sum can't be scrolled clear (under logo)".
 
 ## Rules that must always hold
 1. Every overlap and gap is the number of pixels that I'd get by a plain calculation, and no close pair is missed.
@@ -15,6 +15,9 @@ None.
 9. Giving a control a tap area never changes what's reported as covered or unreachable.
 10. It never takes away a risky neighbor, and never makes a control too small.
 11. No two tap areas that are at fault are missed, however far apart their frames are, and their pixels equal a plain calculation.
+12. With a `slack` of 0, no overlap passes as rounding, and every answer is what the other rules give.
+13. A pair that's reported with a `slack` of 0 is still reported, with the same pixels, if its overlap is more than `slack` both ways.
+14. Slack never excuses a control from a gap that it needs.
 
 ## Other rules
 - Only what no scroll position shows is clipped away, so what's below the fold counts if scrolling can show it.
@@ -30,6 +33,9 @@ None.
 - A control's tap area is the smallest rectangle that holds its frame and the `tap_area` that it's given, unless that has no pixels. It scrolls and is clipped as the frame is.
 - A control whose frame is all clipped away has no tap area, and is never too small. A frame with no pixels counts as all clipped away.
 - A wrong tap's sighting is marked "by tap area" if either tap area is larger than its frame before clipping, even where that changes no number. Marked and unmarked sightings belong to one finding.
+- A pair's overlap is only rounding if it's no more than `slack` pixels wide, or no more than `slack` tall, and the two are then judged as if they just touched. That's the overlap that would be reported: at the best scroll position, between frames for a cover, and between tap areas for a wrong tap. `slack` is in pixels at every density, and is 0 unless a caller changes it.
+- A small or a risky control that overlaps by rounding has a gap of 0, and its finding gives the real overlap. If the gap that it needs is set to 0, it passes as one that touches does.
+- Only a pair's own overlap gets slack. Getting clear at a scroller's stop, reading a text a part at a time, trapped amounts, required elements and lying inside an ancestor all go by every pixel.
 - The page can't be tapped while an overlay is open, so a menu's item that's 2 points from the page's Delete passes. A menu or a toast that leaves the page live should be passed as a `panel`.
 - A control that's smaller than 44 points needs a gap of 8, and a risky one needs 16. Callers can change all three.
 - A control is too small if the most of its tap area that can show at once is under 24 points wide or tall. That goes for one inside another control or under an overlay too, whatever else is reported about it. Callers can change the 24, and at 0 nothing is too small.
@@ -38,7 +44,7 @@ None.
 - A trapped amount's `covered_by` is chosen as a required element's is: the lowest cover at each of its places, with the other scrollers as captured.
 - A capture with a `covered_amount` pair for an amount doesn't also call it trapped. The trapped finding comes before that amount's pairs from other captures.
 - For a text or a control, each cover is judged alone, so two badges may each hide just under half of a control. Text may be read a part at a time, but a control has to get clear of each cover all at once.
-- Where a box and its descendants cover the same thing, only the outermost is reported, even if that's a control and so is reported as a wrong tap. A wrong tap is always reported.
+- Where a box and its descendants cover the same thing, only the outermost is reported, even if that's a control and so is reported as a wrong tap. A wrong tap is always reported. A box whose frame overlaps only by rounding doesn't stand for its contents, even if it's reported as a wrong tap, so each of those is judged for itself.
 - What's on a badge, such as its count, is judged as a badge too, even where it sticks out. A control on it is still a control.
 - A control's size is that of the part of its tap area that isn't clipped away. For `crowded`, the viewport of a scroller that holds both controls doesn't limit that size. For `too_small`, every viewport does.
 - The smallest device is the one with the least screen area in points, and not in pixels. Of two with the same area, the narrower is smaller. Then the smaller text size comes first, then the device's name, and then the lower density.
