@@ -128,7 +128,7 @@ pub spec fn has_pair(
 }
 
 // Each fault is real, and none is missed. But a cover needn't be reported if its ancestor is, and
-// its frame overlaps the same node's.
+// its frame overlaps the same node's by more than rounding.
 pub spec fn are_faults_of(faults: [Fault], layout: Layout, limits: PixelLimits) -> Bool {
   (every fault in faults { fault.is_real(layout, limits) })
     and (every required in layout.required {
@@ -150,7 +150,7 @@ pub spec fn are_faults_of(faults: [Fault], layout: Layout, limits: PixelLimits) 
             or (not kind.is_wrong_tap() and any cover in 0..upper {
               upper < layout.nodes[cover].end
                 and has_pair(faults, layout, limits, lower, cover)
-                and spacing_between(layout, :frame, lower, cover).overlaps()
+                and spacing_between(layout, :frame, lower, cover).overlaps_beyond(limits.slack)
             })
         }
       }

@@ -81,6 +81,9 @@ pub data Spacing { x: i32, y: i32 }
 
 pub fn Spacing.overlaps(self) -> Bool { @x < 0 and @y < 0 }
 
+// Whether they overlap by more than `slack` pixels, both across and down.
+pub fn Spacing.overlaps_beyond(self, slack: Length) -> Bool { @x < -slack and @y < -slack }
+
 // The number of pixels that are in both boxes.
 pub fn Spacing.overlap_area(self) -> Int {
   if @overlaps() { Int(@x) * Int(@y) } else { 0 }

@@ -16,7 +16,7 @@ pub type Kind =
 
 pub fn Kind.is_wrong_tap(self) -> Bool { self is :risky_neighbor | :crowded }
 
-// These are in points, so they're the same size under a finger on every device.
+// All but `slack` are in points, so they're the same size under a finger on every device.
 pub data Limits {
   // A control that's narrower or shorter than this is small.
   min_target: u16 = 44,
@@ -26,6 +26,9 @@ pub data Limits {
   min_risky_gap: u16 = 16,
   // A control that's narrower or shorter than this is too small to tap, even on its own.
   min_size: u16 = 24,
+  // A pair's overlap that's no wider or no taller than this many pixels is only rounding, and the
+  // two are judged as if they just touched.
+  slack: Length = 0,
 }
 
 pub data PixelLimits {
@@ -33,6 +36,7 @@ pub data PixelLimits {
   min_gap: Length,
   min_risky_gap: Length,
   min_size: Length,
+  slack: Length,
 }
 
 pub fn in_pixels(limits: Limits, density: Density) -> PixelLimits {
@@ -41,6 +45,7 @@ pub fn in_pixels(limits: Limits, density: Density) -> PixelLimits {
     min_gap: pixels(limits.min_gap, density),
     min_risky_gap: pixels(limits.min_risky_gap, density),
     min_size: pixels(limits.min_size, density),
+    slack: limits.slack,
   }
 }
 
@@ -83,12 +88,13 @@ pub fn judge(
   tap_spacing: Spacing,
   limits: PixelLimits,
 ) -> Kind? {
-  // No role lets a box off for hiding an amount, even by one pixel.
+  // No role lets a box off for hiding an amount by more than rounding. One that hides less can
+  // still trap it.
   claim if relation is :unrelated and lower.role is :amount and upper.role is not :group {
-    (result == :covered_amount) == spacing.overlaps()
+    (result == :covered_amount) == spacing.overlaps_beyond(limits.slack)
   }
 
-  // Nor does any size let a control off for being too near a risky one.
+  // Nor does any size or slack let a control off for being too near a risky one.
   claim if relation is :unrelated and tap_spacing.gap() < limits.min_risky_gap {
     if (lower.role is :risky_control and upper.role.is_control)
         or (upper.role is :risky_control and lower.role.is_control) {
@@ -96,11 +102,12 @@ pub fn judge(
     }
   }
 
-  // Two other controls are crowded if they overlap, or if one is small and they're too near.
+  // Two other controls are crowded if they overlap by more than rounding, or if one is small and
+  // they're too near.
   claim if relation is :unrelated and lower.role is :control and upper.role is :control {
     least = min(lower.tap_side, upper.tap_side)
     (result == :crowded)
-      == (tap_spacing.overlaps()
+      == (tap_spacing.overlaps_beyond(limits.slack)
         or (least < limits.min_target and tap_spacing.gap() < limits.min_gap))
   }
 
@@ -129,7 +136,8 @@ pub fn judge(
   }
 
   // A descendant that sticks out is still its ancestor's content, and so doesn't cover it.
-  if relation is :descendant or not upper.role.is_drawn or not spacing.overlaps() { return none }
+  if relation is :descendant or not upper.role.is_drawn { return none }
+  if not spacing.overlaps_beyond(limits.slack) { return none }
   match lower.role {
     :amount => :covered_amount
     :text => :covered_text
@@ -143,13 +151,15 @@ pub fn judge(
 }
 
 fn judge_taps(a: Party, b: Party, spacing: Spacing, limits: PixelLimits) -> Kind? {
+  // An overlap that's only rounding still leaves a gap of 0.
+  overlaps = spacing.overlaps_beyond(limits.slack)
   if a.role is :risky_control or b.role is :risky_control {
-    if spacing.overlaps() or spacing.gap() < limits.min_risky_gap { return :risky_neighbor }
+    if overlaps or spacing.gap() < limits.min_risky_gap { return :risky_neighbor }
   }
 
   // Large controls may touch, as the rows of a list and the keys of a keypad do.
   needs_gap = is_small(a, limits) or is_small(b, limits)
-  if spacing.overlaps() or (needs_gap and spacing.gap() < limits.min_gap) { :crowded } else { none }
+  if overlaps or (needs_gap and spacing.gap() < limits.min_gap) { :crowded } else { none }
 }
 
 fn is_small(party: Party, limits: PixelLimits) -> Bool { party.tap_side < limits.min_target }

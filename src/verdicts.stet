@@ -125,8 +125,8 @@ pub spec fn are_right(verdicts: [Verdict], layout: Layout, limits: PixelLimits) 
 }
 
 // If the pair is at fault, it has a verdict. A card that covers an amount is one fault, however
-// much is on the card, so the verdict on a box whose frame overlaps stands for its descendants'
-// covers.
+// much is on the card, so the verdict on a box whose frame overlaps by more than rounding stands
+// for its descendants' covers.
 pub spec fn deal_with(
   verdicts: [Verdict],
   layout: Layout,
@@ -138,14 +138,14 @@ pub spec fn deal_with(
   any verdict in verdicts {
     verdict.lower == lower
       and (verdict.upper == upper
-        or (not kind.is_wrong_tap() and verdict.upper < upper < cover_end(verdict, layout)))
+        or (not kind.is_wrong_tap() and verdict.upper < upper < cover_end(verdict, layout, limits)))
   }
 }
 
-spec fn cover_end(verdict: Verdict, layout: Layout) -> Int {
+spec fn cover_end(verdict: Verdict, layout: Layout, limits: PixelLimits) -> Int {
   if not verdict.lower < verdict.upper < layout.nodes.size { return 0 }
-  overlaps = spacing_between(layout, :frame, verdict.lower, verdict.upper).overlaps()
-  if overlaps { layout.nodes[verdict.upper].end } else { 0 }
+  frames = spacing_between(layout, :frame, verdict.lower, verdict.upper)
+  if frames.overlaps_beyond(limits.slack) { layout.nodes[verdict.upper].end } else { 0 }
 }
 
 // For each node, `cover_ends` has the furthest end of the boxes that were found at fault over it.
@@ -156,8 +156,9 @@ pub spec fn Judge.is_right(self, layout: Layout, limits: PixelLimits) -> Bool {
     and @stops.are_of(layout)
     and @cover_ends.size == layout.nodes.size
     and every lower, end in @cover_ends {
-      end == 0
-        or any verdict in @verdicts { verdict.lower == lower and cover_end(verdict, layout) == end }
+      end == 0 or any verdict in @verdicts {
+        verdict.lower == lower and cover_end(verdict, layout, limits) == end
+      }
     }
 }
 
@@ -226,7 +227,7 @@ pub inline fn Judge.hear(
   if not kind.is_wrong_tap() and upper.node < covered_to { return }
 
   // A control whose frame overlaps another's is a cover too, and it may be inside an earlier one.
-  if spacing.overlaps() { @cover_ends[lower.node] = max(covered_to, high.end) }
+  if spacing.overlaps_beyond(limits.slack) { @cover_ends[lower.node] = max(covered_to, high.end) }
   measured = if kind.is_wrong_tap() { tap_spacing } else { spacing }
   @verdicts.push(Verdict { lower: lower.node, upper: upper.node, kind, spacing: measured })
 }

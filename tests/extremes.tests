@@ -41,8 +41,10 @@ fn any_element(edit rng: random.Rng, id: Str) -> Element {
 
 test "huge frames and ranges don't panic, and a clipped-away copy changes nothing" (
   seed: u32,
-  limits: Limits,
+  drawn: Limits,
 ) {
+  // A large slack lets most covers pass.
+  limits = each(drawn, Limits { ..drawn, slack: 0 })
   var rng = random.new(seed)
   device = Device { name: "wall", width: edge, height: edge, density: each(1, 65_535) }
   elements: List<Element> = [any_element(edit rng, "a"), any_element(edit rng, "b")]

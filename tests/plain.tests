@@ -235,7 +235,7 @@ fn trap(nodes: [Node], index: Size) -> touchaudit.Obstacle? {
   if places.is_empty() { :covered_by(culprits) } else { none }
 }
 
-// The last part of the answer says whether the frames overlap.
+// The last part of the answer says whether the frames overlap by more than rounding.
 fn pair_fault(
   nodes: [Node],
   lower: Size,
@@ -268,10 +268,11 @@ fn pair_fault(
   if kind is :covered_text { _ = try unreadable_part(nodes, low, low_scrollers, high_box) }
   if not kind.is_wrong_tap() and is_clear_at_a_stop(nodes, lower, low_box, high) { return none }
   spacing = if kind.is_wrong_tap() { taps } else { frames }
+  is_cover = min(-Int(frames.x), -Int(frames.y)) > limits.slack
   if spacing.overlaps() {
-    (kind, :overlap(-Int(spacing.x), -Int(spacing.y)), frames.overlaps())
+    (kind, :overlap(-Int(spacing.x), -Int(spacing.y)), is_cover)
   } else {
-    (kind, :gap(spacing.gap()), frames.overlaps())
+    (kind, :gap(spacing.gap()), is_cover)
   }
 }
 
