@@ -312,7 +312,17 @@ fn least_shared(lows: [Area], highs: [Area]) -> (Int, Int)? {
   (try meetings.map(area => area.width()).min(), try meetings.map(area => area.height()).min())
 }
 
-fn wrong_tap(device: Device, items: [Item], lower: Int, upper: Int) -> (Kind, Evidence)? {
+fn is_rounding(width: Int, height: Int, slack: Int) -> Bool {
+  width > 0 and height > 0 and (width <= slack or height <= slack)
+}
+
+fn wrong_tap(
+  device: Device,
+  items: [Item],
+  lower: Int,
+  upper: Int,
+  slack: Int,
+) -> (Kind, Evidence)? {
   lows = fullest(views(device, with_tap_as_frame(items, lower), lower, upper))
   highs = fullest(views(device, with_tap_as_frame(items, upper), upper, lower))
   (width, height) = try least_shared(lows, highs)
@@ -326,7 +336,8 @@ fn wrong_tap(device: Device, items: [Item], lower: Int, upper: Int) -> (Kind, Ev
     area => is_under(device, min(area.width(), area.height()), limits.min_target)
   )
   is_tight = is_small and is_under(device, gap, limits.min_gap)
-  if overlaps or is_tight { (:crowded, evidence) } else { none }
+  is_shared = overlaps and not is_rounding(width, height, slack)
+  if is_shared or is_tight { (:crowded, evidence) } else { none }
 }
 
 // The most of a control's tap area that any position shows, if that's too little.
@@ -342,13 +353,20 @@ fn too_small(device: Device, items: [Item], index: Int) -> Evidence? {
   :size(most.width(), most.height())
 }
 
-fn frames_overlap(device: Device, items: [Item], lower: Int, upper: Int) -> Bool {
+fn frames_overlap(device: Device, items: [Item], lower: Int, upper: Int, slack: Int) -> Bool {
   lows = fullest(views(device, items, lower, upper))
   highs = fullest(views(device, items, upper, lower))
-  least_shared(lows, highs) is some((width, height)) and width > 0 and height > 0
+  (width, height) = least_shared(lows, highs) else return false
+  width > 0 and height > 0 and not is_rounding(width, height, slack)
 }
 
-fn pair_fault(device: Device, items: [Item], lower: Int, upper: Int) -> (Kind, Evidence)? {
+fn pair_fault(
+  device: Device,
+  items: [Item],
+  lower: Int,
+  upper: Int,
+  slack: Int,
+) -> (Kind, Evidence)? {
   (low, high) = (items[lower].element.role, items[upper].element.role)
   if low is :group | :panel | :overlay | :image | :badge { return none }
   if is_overlaid(items, lower, upper) { return none }
@@ -358,8 +376,9 @@ fn pair_fault(device: Device, items: [Item], lower: Int, upper: Int) -> (Kind, E
   (width, height) = try least_shared(lows, highs)
   is_descendant = items[upper].ancestors.has(lower)
   if is_descendant and width == highs[0].width() and height == highs[0].height() { return none }
-  if is_control(low) and is_control(high) { return wrong_tap(device, items, lower, upper) }
+  if is_control(low) and is_control(high) { return wrong_tap(device, items, lower, upper, slack) }
   if is_descendant or high is :group or width <= 0 or height <= 0 { return none }
+  if is_rounding(width, height, slack) { return none }
 
   evidence = Evidence.overlap(width, height)
   if can_be_left_aside(items, lower, lows, upper) { return none }
@@ -387,7 +406,7 @@ fn is_named_first(kind: Kind, lower: Element, upper: Element) -> Bool {
   if lower.role == upper.role { lower.id < upper.id } else { lower.role is :risky_control }
 }
 
-fn model_faults(screen: Screen) -> List<Fault> {
+fn model_faults(screen: Screen, slack: Int = 0) -> List<Fault> {
   var items = List<Item>(), faults = List<Fault>()
   add_items(edit items, screen.elements, [])
   for lower, item in items {
@@ -407,10 +426,10 @@ fn model_faults(screen: Screen) -> List<Fault> {
 
     var covers = List<Int>()
     for upper in lower + 1..items.size {
-      (kind, evidence) = pair_fault(screen.device, items, lower, upper) else continue
+      (kind, evidence) = pair_fault(screen.device, items, lower, upper, slack) else continue
       is_on_a_cover = items[upper].ancestors.any(ancestor => covers.has(ancestor))
       if kind.name.starts_with("covered") and is_on_a_cover { continue }
-      if frames_overlap(screen.device, items, lower, upper) { covers.push(upper) }
+      if frames_overlap(screen.device, items, lower, upper, slack) { covers.push(upper) }
 
       high = items[upper].element
       (subject, other) = if is_named_first(kind, low, high) {
@@ -455,8 +474,9 @@ fn Fault.new(finding: Finding, sighting: Sighting) -> Fault {
   }
 }
 
-fn audited_faults(screen: Screen) -> List<Fault> {
-  touchaudit.audit([screen], limits).map(finding => Fault(finding, finding.smallest()))
+fn audited_faults(screen: Screen, slack: Int = 0) -> List<Fault> {
+  touchaudit.audit([screen], Limits { ..limits, slack })
+    .map(finding => Fault(finding, finding.smallest()))
 }
 
 type Maker { rng: random.Rng, count: Int = 0 }
@@ -739,6 +759,32 @@ test "it agrees on screens with tap areas" {
   seed = each(0..3_600)
   screen = with_tap_areas(if seed < 3_000 { any_screen(seed) } else { any_keypad(seed) }, seed)
   expect audited_faults(screen) == model_faults(screen)
+}
+
+// A screen of each sort in turn.
+pub fn any_sort(seed: Int) -> Screen {
+  match seed % 5 {
+    0 => any_screen(seed)
+    1 => with_tap_areas(any_screen(seed), seed)
+    2 => with_tap_areas(any_keypad(seed), seed)
+    3 => any_pile(seed)
+    else => any_thicket(seed)
+  }
+}
+
+test "it agrees with slack, which changes hundreds of the answers" {
+  set_time_limit(120s)
+
+  slack = each(1, 2)
+  var changed = 0
+  for seed in 0..3_000 {
+    screen = any_sort(seed)
+    faults = audited_faults(screen, slack)
+    expect faults == model_faults(screen, slack)
+    if faults != audited_faults(screen) { changed += 1 }
+  }
+
+  expect changed >= 500
 }
 
 test "it agrees on amounts among small covers, hundreds of which are trapped" {

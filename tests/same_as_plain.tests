@@ -103,7 +103,9 @@ test "random test runs have the plain audit's findings, or its failure" (seed: u
   }
 
   count = 1 + rng.below(8)
-  expect_plain_answer(List.filled_by(count, _ => any_screen(edit rng, 80, repeats_ids)), limits)
+  screens = List.filled_by(count, _ => any_screen(edit rng, 80, repeats_ids))
+  expect_plain_answer(screens, limits)
+  expect_plain_answer(screens, Limits { ..limits, slack: 1 + rng.below(12) })
 }
 
 test "so do screens of hundreds of boxes" {
