@@ -2,9 +2,11 @@
 // tree and the findings, so they can't share a mistake in the rule with the model.
 
 import touchaudit { Element, Finding, Limits, Rect, Screen, Scroll }
-import ./model { any_keypad, any_pile, any_screen, any_thicket, limits, with_tap_areas }
+import ./model { any_keypad, any_pile, any_screen, any_sort, any_thicket, limits, with_tap_areas }
 
-fn audit(screen: Screen) -> List<Finding> { touchaudit.audit([screen], limits) }
+fn audit(screen: Screen, slack: Int = 0) -> List<Finding> {
+  touchaudit.audit([screen], Limits { ..limits, slack })
+}
 
 fn all_of(elements: [Element]) -> List<Element> {
   elements.flat_map(element => [element] + all_of(element.children))
@@ -272,7 +274,7 @@ test "an amount that's partly hidden at every scroll position is always reported
   count = setting_count(screen)
   if count > 250 { return }  // The model takes the screens with more.
 
-  findings = audit(screen)
+  findings = audit(screen, slack: each(0, 2))
   for amount in all_of(screen.elements) {
     if amount.role is not :amount or is_called_covered(findings, amount.id) { continue }
     looks = List.filled_by(Int(count), setting => look(screen, amount.id, setting))
@@ -285,7 +287,7 @@ test "an amount that's captured whole with nothing over it is never called cover
 
   seed = each(0..4_000)
   screen = each(any_screen(seed), any_pile(seed), any_thicket(seed))
-  findings = audit(screen)
+  findings = audit(screen, slack: each(0, 2))
   for amount in all_of(screen.elements) {
     if not is_called_covered(findings, amount.id) { continue }
     expect look(screen, amount.id, 0) != (amount.frame.x.size() * amount.frame.y.size(), false)
@@ -316,11 +318,12 @@ test "one more tap area hides nothing, excuses no risky neighbor and makes nothi
 
   seed = each(0..1_500)
   screen = with_tap_areas(each(any_screen(seed), any_pile(seed), any_keypad(seed)), seed)
+  slack = each(0, 1)
   var ids = List<Text>()
-  var before = audit(Screen { ..screen, elements: with_taps_of(screen.elements, ids) })
+  var before = audit(Screen { ..screen, elements: with_taps_of(screen.elements, ids) }, slack)
   for element in all_of(screen.elements) {
     ids.push(element.id)
-    after = audit(Screen { ..screen, elements: with_taps_of(screen.elements, ids) })
+    after = audit(Screen { ..screen, elements: with_taps_of(screen.elements, ids) }, slack)
     expect after.filter(is_about_hiding) == before.filter(is_about_hiding)
     expect before.all(finding => finding.kind is not :risky_neighbor or has_problem(after, finding))
     expect after.all(finding => finding.kind is not :too_small or has_problem(before, finding))
@@ -336,4 +339,43 @@ test "the least size changes no other kind of finding, and at 0 nothing is too s
   screen = with_tap_areas(each(any_screen(seed), any_keypad(seed)), seed)
   expect touchaudit.audit([screen], Limits { ..limits, min_size: 0 })
     == audit(screen).filter(finding => finding.kind is not :too_small)
+}
+
+fn is_thin(finding: Finding, slack: Int) -> Bool {
+  finding.smallest().evidence is :overlap(width, height) and min(width, height) <= slack
+}
+
+test "slack takes away only thin overlaps, and no risky neighbor or hidden amount" {
+  set_time_limit(120s)
+
+  screen = any_sort(each(0..4_000))
+  strict = audit(screen)
+  for slack in [1, 2, 1_000] {
+    findings = audit(screen, slack)
+    for finding in strict {
+      if finding.kind is :risky_neighbor or not is_thin(finding, slack) {
+        expect findings.has(finding)
+      }
+
+      if finding.kind is :covered_amount { expect is_called_covered(findings, finding.subject) }
+    }
+
+    // All that it adds is another way to say that something's covered.
+    for finding in findings {
+      expect not (is_about_hiding(finding) and is_thin(finding, slack))
+      expect strict.has(finding) or finding.kind.name.starts_with("covered")
+    }
+  }
+}
+
+fn wrong_taps(screen: Screen, chosen: Limits) -> List<Finding> {
+  touchaudit.audit([screen], chosen).filter(finding => finding.kind is :risky_neighbor | :crowded)
+}
+
+test "where every control is small, no slack changes a wrong tap" {
+  set_time_limit(120s)
+
+  screen = any_sort(each(0..4_000))
+  strict = Limits { ..limits, min_target: 1_000 }
+  expect wrong_taps(screen, Limits { ..strict, slack: 1_000 }) == wrong_taps(screen, strict)
 }
