@@ -2,7 +2,8 @@
 # Runs the bank's whole test run through an optimized build. Only there do captures really go to
 # several cores, and boxes through vector instructions. The checksum is of what the package printed
 # before it was tuned, so it has to be taken again if the rules or bench/bank.stet change. The second
-# is of the same run with a tap area on every control.
+# is of the same run with a tap area on every control. None of the bank's overlaps is a pixel thin, so
+# slack mustn't change its answer.
 set -eu
 
 folder=$(mktemp -d)
@@ -24,4 +25,5 @@ check() {
 }
 
 check "4258798167 382314"
+check "4258798167 382314" --slack
 check "1749880692 1338582" --tap-areas
