@@ -173,7 +173,8 @@ pub proof fn a_hidden_required_pixel_is_reported(
   reach.is_stuck_under(layout, required, node)
 }
 
-// So is one hidden pixel of an amount, unless a dialog or a menu is meant to cover it.
+// So is one hidden pixel of an amount, unless a dialog or a menu is meant to cover it. If slack
+// lets the pair pass, the amount is still trapped.
 pub proof fn a_hidden_amount_pixel_is_reported(
   audit: Audit,
   entry: Int,
@@ -201,10 +202,13 @@ pub proof fn a_hidden_amount_pixel_is_reported(
     and layout.sources.nodes[upper] == cover
   prove layout.nodes[lower].layer == display and layout.nodes[upper].layer == display
   prove layout.nodes[upper].overlay_start <= lower and layout.nodes[lower].end <= upper
-  only_the_shown_parts_are_measured(layout, :frame, lower, upper)
-  prove fault_between(layout, audit.limits, lower, upper) == :covered_amount
+  traps.is_trapped_under(layout, lower, upper)
   prove every other in 0..layout.nodes.size {
     if fault_between(layout, audit.limits, lower, other) is some(kind) { kind is :covered_amount }
+  }
+
+  prove faults.is_only_trapped(layout, audit.limits, lower) or any other in 0..layout.nodes.size {
+    faults.has_pair(audit.faults, layout, audit.limits, lower, other)
   }
 }
 
@@ -268,7 +272,7 @@ pub proof fn tap_areas_change_only_wrong_taps(
   claim by_frames != :risky_neighbor or by_taps == :risky_neighbor
 
   // So a control that stands for its contents still does.
-  claim if verdicts.spacing_between(layout, :frame, lower, upper).overlaps() {
+  claim if verdicts.spacing_between(layout, :frame, lower, upper).overlaps_beyond(limits.slack) {
     by_taps == by_frames
   }
 
@@ -306,9 +310,10 @@ pub proof fn a_fixed_control_is_judged_by_its_tap_area(audit: Audit, entry: Int,
     and tap_on_display(layout, node).y.size == tap.y.size()
 }
 
-// Where nothing scrolls, one pixel that taps either of two controls is enough to have them
-// reported, wherever their frames are. The upper isn't part of the lower, or on a dialog over it.
-pub proof fn a_pixel_in_two_tap_areas_is_reported(
+// Where nothing scrolls, a square that taps either of two controls is enough to have them reported,
+// wherever their frames are, if it's one pixel larger than the slack. The upper isn't part of the
+// lower, or on a dialog over it.
+pub proof fn a_square_in_two_tap_areas_is_reported(
   audit: Audit,
   low: Int,
   high: Int,
@@ -323,6 +328,7 @@ pub proof fn a_pixel_in_two_tap_areas_is_reported(
       and is_fixed(outline, entry)
       and outline.entries[entry].tap() is some(tap)
       and tap.has(x, y)
+      and tap.has(x + audit.limits.slack, y + audit.limits.slack)
   }
 
   require every holder in outline.lineage(high) {

@@ -88,6 +88,20 @@ proof fn crossing(
   claim after.can_succeed(layout, others, layer.outer) == before.can_succeed(layout, others, index)
 }
 
+// Where neither of them scrolls, one pixel under a cover traps an amount.
+pub proof fn is_trapped_under(layout: Layout, amount: Size, cover: Size) {
+  require layout.is_valid(), amount < cover < layout.nodes.size
+
+  spec low = layout.nodes[amount]
+  spec high = layout.nodes[cover]
+
+  require low.layer == display, high.layer == display
+  require low.end <= cover, high.overlay_start <= amount
+  require low.shown.intersection(high.shown) is not none
+
+  claim is_trapped(layout, amount)
+}
+
 // As captured, every viewport has all of the node, and nothing that it minds is over it.
 pub spec fn is_in_plain_view(layout: Layout, amount: Size) -> Bool {
   require amount < layout.nodes.size
