@@ -350,3 +350,45 @@ pub proof fn a_square_in_two_tap_areas_is_reported(
   only_the_shown_parts_are_measured(layout, :tap, lower, upper)
   prove fault_between(layout, audit.limits, lower, upper) is some(kind) and kind.is_wrong_tap()
 }
+
+// Beside the same rule with no slack, a pair is judged differently only if it overlaps by no more
+// than the slack one way. Slack never makes a fault, and never lets such an overlap be a cover.
+pub proof fn slack_lets_only_thin_overlaps_pass(
+  layout: Layout,
+  limits: PixelLimits,
+  lower: Int,
+  upper: Int,
+) {
+  require layout.is_valid(), 0 <= lower < upper < layout.nodes.size
+
+  spec with_slack = fault_between(layout, limits, lower, upper)
+  spec strict = fault_between(layout, PixelLimits { ..limits, slack: 0 }, lower, upper)
+
+  claim if strict is some(kind) {
+    measured = verdicts.spacing_between(layout, verdicts.area_for(kind), lower, upper)
+    if 0 < min(-measured.x, -measured.y) <= limits.slack {
+      with_slack is not some(left) or left.is_wrong_tap()
+    } else {
+      with_slack == strict
+    }
+  } else {
+    with_slack is none
+  }
+}
+
+// However much slack there is, a risky or a small control is held to the gap that it needs.
+pub proof fn slack_excuses_no_gap(layout: Layout, limits: PixelLimits, lower: Int, upper: Int) {
+  require layout.is_valid(), 0 <= lower < upper < layout.nodes.size
+
+  spec with_slack = fault_between(layout, limits, lower, upper)
+  spec strict = fault_between(layout, PixelLimits { ..limits, slack: 0 }, lower, upper)
+  spec has_a_small_one = any node in [lower, upper] {
+    tap = footprint_in(layout, :tap, node, meeting_layer(layout, lower, upper))
+    min(tap.x.size, tap.y.size) < limits.min_target
+  }
+
+  claim if strict == :risky_neighbor and limits.min_risky_gap > 0 { with_slack == strict }
+  claim if strict is some(kind) and kind.is_wrong_tap() and has_a_small_one and limits.min_gap > 0 {
+    with_slack is some(left) and left.is_wrong_tap()
+  }
+}

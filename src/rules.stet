@@ -197,3 +197,22 @@ pub proof fn a_child_inside_its_parent_is_no_fault(
     limits,
   ) is none
 }
+
+// Two controls whose tap areas overlap by no more than the slack, across or down, are judged as two
+// that touch would be with none.
+pub proof fn rounding_is_judged_as_touching(
+  lower: Party,
+  upper: Party,
+  relation: Relation,
+  frames: Spacing,
+  taps: Spacing,
+  limits: PixelLimits,
+) {
+  require lower.role.is_control, upper.role.is_control
+  require 0 < min(-Int(taps.x), -Int(taps.y)) <= limits.slack
+
+  spec touching = Spacing { x: 0, y: taps.y }
+
+  claim judge(lower, upper, relation, frames, taps, limits)
+    == judge(lower, upper, relation, frames, touching, PixelLimits { ..limits, slack: 0 })
+}
