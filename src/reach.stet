@@ -133,7 +133,6 @@ pub fn unreachable(layout: Layout, take resting: Boxes) -> List<(Size, Obstacle)
     frame = required.element.frame
     places: List<Rect> = [Rect(frame.x.start, frame.y.start, 1, 1)]
     attempt = Attempt { required: index, places, first_above: required.end }
-    prove has_place(attempt.places, frame.x.start, frame.y.start)
     wait(edit waiting, required.layer, attempt)
   }
 
