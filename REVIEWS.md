@@ -56,3 +56,58 @@ Sound screens that get findings:
    the two Deletes, which needs both rows open at once. Each further row adds four.
 9. **Should all four corners be stops?** A scroller's start is its top left and its end is its bottom right. So
    where a cover scrolls both ways, a right-to-left screen can get a different answer from its mirror image.
+
+## 2027-01-09, a second look
+**Two bugs found.** Both give a finding for a sound screen. The phone and the rectangles are written as above,
+and "full" is (0, 0, 320, 568).
+
+### Bugs
+1. **A long text is called covered by a sheet that can stay below it.** The full group `page` scrolls 548 down, and
+   holds the text `terms` (16, 16, 288, 1000). Then the full group `holder` scrolls 340 down, and holds the panel
+   `sheet` (0, 508, 320, 400), of which 60 px show.
+   - *Right answer:* no finding. With the sheet left as captured, the page scrolls until the text ends 40 px above
+     it, so every line can be read. README.md gives `covered_text` as "some part of a text is always under the same
+     box", and no part is. NOTES.md says that text may be read a part at a time, and that a scroller is tried as captured.
+   - *What it did:* "s: sheet covers terms (288 by 400 px overlap) on phone at 100% text". If the sheet can't be
+     pulled up, there's no finding. With the same 40 px to spare, each height of text from 509 to 1,499 px is reported,
+     and none from 20 to 508. So large text can bring this up on a page that has a bottom sheet.
+2. **A control that's inside its ancestor is called crowded because it could be scrolled partly out.** The control
+   `card` (16, 100, 288, 120) holds the group `strip` (0, 160, 320, 48), which runs from edge to edge and scrolls
+   200 right. That holds the control `chip` (24, 160, 80, 48).
+   - *Right answer:* no finding. As captured, all of the chip shows and lies inside the card, which is no fault.
+     README.md lets off "an overlap or a gap that scrolling can put right", and so does rule 5 of NOTES.md.
+   - *What it did:* "s: card and chip are crowded (64 by 48 px overlap) on phone at 100% text". That's at a worse
+     position than the captured one. There's no finding if `strip` only clips, or scrolls 8 px or less.
+
+### What I tried
+I looked above all for false findings, and at the evidence that a finding gives.
+- 20,000 random screens, drawn at every scroll position by a separate program. No hidden text was missed. Each
+  `covered_by` named only boxes that can be over the element, and enough of them to hide it. On 451 screens a text was
+  called covered though no pixel of it is always under that box, and each time the box was in a separate scroller.
+- The same screens scaled by 300, with each child wrapped in an empty group, and on top of up to 599 images. No answer
+  changed. Turning `clips` into a scroller with no range changed three (question 12).
+- 30,000 more, frozen at up to 150 of their scroll positions, for a reported pair that passes where both boxes
+  show whole. There was none, so bug 2 needs a shape that random screens seldom have.
+- `stet add` from a new project, slow/importer.sh, and calls from that project's own `stet test` with 20,000 rows
+  or 2,000 captures. All worked. `stet add` took 100 s here, and README.md says up to a minute.
+- A map, a pager, carousels, and tables with a frozen column or grid lines, at 20,000 pins or rows. Each took under 3 s.
+- Two shapes are slow, but only at sizes that I doubt a capture has. One feed of tall posts over another, even on an
+  overlay, takes 0.4 s at 2,000 posts each and about 50 s at 20,000. A table of 2,000 amounts that scrolls both
+  ways takes 31 s under 400 small images in a scroller, and 2 s if they're fixed.
+
+### For the owner to decide
+These go on from the nine above. Each follows from a written rule.
+
+10. **Should a pager count as able to rest between its pages?** A full group that scrolls 320 right holds the required,
+    risky `send` (248, 496, 56, 56). A fixed control with the same frame is drawn over it. There's no finding, since
+    half a swipe uncovers `send`, but a real pager snaps back. A caller has no way to say so.
+11. **Should a tap area count if its frame has no pixels?** The control (16, 500, 288, 0) with the tap area
+    (16, 500, 288, 48) is drawn after a risky `send` that has just that rectangle. There's no finding, though it takes all
+    of `send`'s taps. With a frame that's 1 px tall it's a risky neighbor.
+12. **Should a box be blamed for what else its scroller holds?** The amount `balance` (16, 60, 200, 40) comes first.
+    A full group scrolls 200 down, and holds the panel `card` (0, 200, 320, 568) and the image `tip` (16, 50, 100, 140).
+    Beside the finding for `tip`, there's "card covers balance (200 by 40 px overlap)", though the card rests 100 px
+    below it and passes alone.
+13. **Is a control still a neighbor when it's wholly hidden?** The control `pay` (16, 460, 288, 48) comes first. Then
+    comes bug 1's sheet, which holds the risky `delete` (16, 852, 288, 48). There's "pay is too close to risky control
+    delete (12 px apart)", though the sheet hides all of `pay` whenever any of `delete` shows.
