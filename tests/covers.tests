@@ -1,6 +1,6 @@
 // What the audit says of boxes that share a small phone with lists, sheets and dialogs.
 
-import touchaudit { Device, Element, Rect, Role, Screen, Scroll }
+import touchaudit { Device, Element, Kind, Rect, Role, Screen, Scroll }
 import /src/helpers { box, scroller }
 
 const full = Rect(0, 0, 320, 568)
@@ -36,6 +36,35 @@ test "a list's last row counts at its end, however long the list is" {
   count = each(10, 256, 257, 300, 5_000, 70_000)
   expect said_of([box("total", :amount, Rect(16, 520, 200, 40)), list_of(count)])
     == ["s: r{count - 1} covers total (200 by 40 px overlap) on phone at 100% text"]
+}
+
+const terms = box("terms", :text, Rect(16, 16, 288, 1_000))
+
+const bottom_sheet =
+  scroller(full, Scroll { down: 340 }, [box("sheet", :panel, Rect(0, 508, 320, 400))])
+
+const sheet_covers_terms = "s: sheet covers terms (288 by 400 px overlap) on phone at 100% text"
+
+test "a long text isn't covered by a sheet that can stay below it" {
+  expect said_of([scroller(full, Scroll { down: each(548, 508) }, [terms]), bottom_sheet])
+    .is_empty()
+}
+
+test "but it is if its last pixel stays under the sheet" {
+  expect said_of([scroller(full, Scroll { down: 507 }, [terms]), bottom_sheet])
+    == [sheet_covers_terms]
+}
+
+test "an amount or a control still has to get clear of the sheet all at once" {
+  (role, kind) = each((Role.amount, Kind.covered_amount), (Role.control, Kind.covered_control))
+  page = scroller(full, Scroll { down: 548 }, [Element { ..terms, role }])
+  expect touchaudit.audit([capture([page, bottom_sheet])]).map(found => (found.kind, "{found}"))
+    == [(kind, sheet_covers_terms)]
+}
+
+test "a fixed text is covered by a list that has a row over it at each stop" {
+  expect said_of([box("note", :text, Rect(16, 520, 200, 40)), list_of(10)])
+    == ["s: r9 covers note (200 by 40 px overlap) on phone at 100% text"]
 }
 
 const send_frame = Rect(16, 500, 288, 48)
