@@ -2,7 +2,9 @@
 // tree and the findings, so they can't share a mistake in the rule with the model.
 
 import touchaudit { Element, Finding, Limits, Rect, Screen, Scroll }
-import ./model { any_keypad, any_pile, any_screen, any_sort, any_thicket, limits, with_tap_areas }
+import ./model {
+  any_article, any_keypad, any_pile, any_screen, any_sort, any_thicket, limits, with_tap_areas,
+}
 
 fn audit(screen: Screen, slack: Int = 0) -> List<Finding> {
   touchaudit.audit([screen], Limits { ..limits, slack })
@@ -203,8 +205,9 @@ test "what can be seen whole with nothing over it is never said to be covered" {
   }
 }
 
-// What shows of a drawn element, and the elements that hold it, ending with itself.
-data Patch { area: Rect, lineage: List<Text>, overlay: Text? }
+// What shows of a drawn element, where its frame is, and the elements that hold it, ending with
+// itself.
+data Patch { area: Rect, frame: Rect, lineage: List<Text>, overlay: Text? }
 
 // Draws a screen. `setting` is a number with a digit for each axis of each scroller.
 type Painter { setting: Int, patches: List<Patch> = [] }
@@ -222,6 +225,7 @@ fn Painter.draw(edit self, elements: [Element], x: Int, y: Int, window: Rect?, h
     shown = if window is some(open) { placed.intersection(open) } else { none }
     patch = Patch {
       area: shown else placed,
+      frame: placed,
       lineage: holder.lineage + [element.id],
       overlay: if element.role is :overlay { element.id } else { holder.overlay },
     }
@@ -235,20 +239,26 @@ fn Painter.draw(edit self, elements: [Element], x: Int, y: Int, window: Rect?, h
   }
 }
 
-// How many pixels of an element show at a setting, and whether any of them is hidden by something
-// other than an overlay or its own contents. Setting 0 is the capture.
-fn look(screen: Screen, id: Str, setting: Int) -> (Int, Bool) {
+// What shows of an element at a setting, and the areas that are drawn after it, apart from overlays
+// and its own contents. Setting 0 is the capture.
+fn paint(screen: Screen, id: Str, setting: Int) -> (Patch, List<Rect>)? {
   display = Rect(0, 0, screen.device.width, screen.device.height)
   var painter = Painter { setting }
-  painter.draw(screen.elements, 0, 0, display, Patch { area: display, lineage: [], overlay: none })
-  at = painter.patches.find_where(patch => patch.lineage.last() == id) else return (0, false)
+  root = Patch { area: display, frame: display, lineage: [], overlay: none }
+  painter.draw(screen.elements, 0, 0, display, root)
+  at = try painter.patches.find_where(patch => patch.lineage.last() == id)
   seen = painter.patches[at]
-  is_hidden = painter.patches[at + 1..].any(patch => {
-    not patch.lineage.has(id)
-      and (patch.overlay is not some(overlay) or seen.lineage.has(overlay))
-      and patch.area.intersection(seen.area) is not none
+  covers = painter.patches[at + 1..].filter(patch => {
+    not patch.lineage.has(id) and (patch.overlay is not some(overlay) or seen.lineage.has(overlay))
   })
 
+  (seen, covers.map(patch => patch.area))
+}
+
+// How many pixels of an element show at a setting, and whether any of them is hidden.
+fn look(screen: Screen, id: Str, setting: Int) -> (Int, Bool) {
+  (seen, covers) = paint(screen, id, setting) else return (0, false)
+  is_hidden = covers.any(cover => cover.intersection(seen.area) is not none)
   (seen.area.x.size() * seen.area.y.size(), is_hidden)
 }
 
@@ -291,6 +301,43 @@ test "an amount that's captured whole with nothing over it is never called cover
   for amount in all_of(screen.elements) {
     if not is_called_covered(findings, amount.id) { continue }
     expect look(screen, amount.id, 0) != (amount.frame.x.size() * amount.frame.y.size(), false)
+  }
+}
+
+// Leaves each scroller that doesn't hold this element where it was captured.
+fn with_others_still(elements: [Element], id: Str) -> List<Element> {
+  elements.map(element => Element {
+    ..element,
+    scroll: element.scroll.map(scroll => if holds(element, id) { scroll } else { Scroll {} }),
+    children: with_others_still(element.children, id),
+  })
+}
+
+// Whether its own scrollers can bring each pixel that can show into view with nothing over it.
+fn can_be_read(screen: Screen, id: Str) -> Bool {
+  still = Screen { ..screen, elements: with_others_still(screen.elements, id) }
+  var shown = Set<(Int, Int)>(), clear = Set<(Int, Int)>()
+  for setting in 0..Int(setting_count(still)) {
+    (seen, covers) = paint(still, id, setting) else continue
+    for x in seen.area.x.start..seen.area.x.end {
+      for y in seen.area.y.start..seen.area.y.end {
+        pixel = (x - seen.frame.x.start, y - seen.frame.y.start)
+        _ = shown.add(pixel)
+        if not covers.any(cover => is_inside(Rect(x, y, 1, 1), cover)) { _ = clear.add(pixel) }
+      }
+    }
+  }
+
+  clear.size == shown.size
+}
+
+test "a text that can be read a part at a time is never called covered" {
+  set_time_limit(120s)
+
+  seed = each(0..3_000)
+  screen = each(any_screen(seed), any_pile(seed), any_article(seed))
+  for finding in audit(screen, slack: each(0, 1)) {
+    if finding.kind is :covered_text { expect not can_be_read(screen, finding.subject) }
   }
 }
 

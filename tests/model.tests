@@ -652,6 +652,36 @@ fn Maker.thicket(edit self, depth: Int) -> List<Element> {
   [list] + @twigs(5, 2)
 }
 
+// A scroller with a panel that slides in from one side, and sometimes a few small boxes.
+fn Maker.sheet(edit self) -> Element {
+  (start, size, slide, back) = (3 + @rng.below(8), 2 + @rng.below(9), @rng.below(7), @rng.below(2))
+  (frame, scroll) = match @rng.below(3) {
+    0 => (Rect(0, start, 14, size), Scroll { up: back, down: slide })
+    1 => (Rect(0, 10 - start - size, 14, size), Scroll { up: slide, down: back })
+    else => (Rect(start, 0, size, 14), Scroll { left: back, right: slide })
+  }
+
+  @count += 1
+  panel = Element { id: "e{@count}", role: :panel, frame }
+  count = @rng.below(2) * @rng.below(5)
+  contents = [panel] + @twigs(count, 1)
+  Element { ..@scroller(contents), frame: Rect(0, 0, 14, 14), scroll }
+}
+
+// A text in `depth` lists, which is often longer than the room that the sheets over it leave.
+fn Maker.article(edit self, depth: Int) -> List<Element> {
+  var elements: List<Element> = if depth == 0 {
+    frame = Rect(1 + @rng.below(4), 1 + @rng.below(4), 1 + @rng.below(8), 1 + @rng.below(8))
+    [Element { id: "subject", role: :text, frame }]
+  } else {
+    contents = @article(depth - 1)
+    [@list(contents)]
+  }
+
+  if @rng.below(2) == 0 { elements.push(@sheet()) }
+  elements
+}
+
 pub fn any_screen(seed: Int) -> Screen {
   var maker = Maker { rng: random.new(seed) }, elements = List<Element>()
   middle = Area { left: 1, top: 1, right: 9, bottom: 9 }
@@ -679,6 +709,12 @@ pub fn any_pile(seed: Int) -> Screen {
 pub fn any_thicket(seed: Int) -> Screen {
   var maker = Maker { rng: random.new(seed) }
   Screen { ..any_screen(seed), elements: maker.thicket(seed % 3) }
+}
+
+pub fn any_article(seed: Int) -> Screen {
+  var maker = Maker { rng: random.new(seed) }
+  elements = maker.article(1 + seed % 2)
+  Screen { ..any_screen(seed), elements: elements + [maker.sheet()] }
 }
 
 // Gives most elements a tap area, whatever their roles. It may be empty, or miss the frame.
