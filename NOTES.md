@@ -18,6 +18,7 @@
 12. With a `slack` of 0, no overlap passes as rounding, and every answer is what the other rules give.
 13. A pair that's reported with a `slack` of 0 is still reported, with the same pixels, if its overlap is more than `slack` both ways.
 14. Slack never excuses a control from a gap that it needs.
+15. A text is never called covered if its own scrollers can bring each part of it that can show into view with nothing over it, while the other scrollers stay as captured.
 
 ## Other rules
 - Only what no scroll position shows is clipped away, so what's below the fold counts if scrolling can show it.
@@ -40,10 +41,11 @@
 - A control that's smaller than 44 points needs a gap of 8, and a risky one needs 16. Callers can change all three.
 - A control is too small if the most of its tap area that can show at once is under 24 points wide or tall. That goes for one inside another control or under an overlay too, whatever else is reported about it. Callers can change the 24, and at 0 nothing is too small.
 - A box isn't covered by a separate scroller's contents if it can get clear of all of them at once, with that scroller as captured, at its start or at its end. The scrollers inside that one go to the same stop. An overlay that the box isn't in doesn't count there, nor does what's on it.
+- Nor is a text, if at one of those stops each pixel of it that can show can be scrolled into view clear of all of them. The pixels needn't be clear at the same time, but it's the same stop for all.
 - An amount is trapped if its scrollers can't bring it clear of all its covers at once. Each separate scroller may be as captured, at its start or at its end, whatever the others do. As for pairs, clipped-away parts don't count, an amount that's longer than its viewport is taken to fill it, and neither its descendants nor an overlay that it isn't in, nor what's on that, cover it.
 - A trapped amount's `covered_by` is chosen as a required element's is: the lowest cover at each of its places, with the other scrollers as captured.
 - A capture with a `covered_amount` pair for an amount doesn't also call it trapped. The trapped finding comes before that amount's pairs from other captures.
-- For a text or a control, each cover is judged alone, so two badges may each hide just under half of a control. Text may be read a part at a time, but a control has to get clear of each cover all at once.
+- Apart from those stops, each cover of a text or a control is judged alone, so two badges may each hide just under half of a control. Text may be read a part at a time, but a control has to get clear of each cover all at once.
 - Where a box and its descendants cover the same thing, only the outermost is reported, even if that's a control and so is reported as a wrong tap. A wrong tap is always reported. A box whose frame overlaps only by rounding doesn't stand for its contents, even if it's reported as a wrong tap, so each of those is judged for itself.
 - What's on a badge, such as its count, is judged as a badge too, even where it sticks out. A control on it is still a control.
 - A control's size is that of the part of its tap area that isn't clipped away. For `crowded`, the viewport of a scroller that holds both controls doesn't limit that size. For `too_small`, every viewport does.

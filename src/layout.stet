@@ -434,7 +434,7 @@ fn Layout.open_scope(edit self, take element: read Element, start: Size, outer: 
 }
 
 // The part of a scroller's contents that can be brought into its viewport.
-fn scrolled_window(viewport: Rect, scroll: Scroll) -> Rect {
+pub fn scrolled_window(viewport: Rect, scroll: Scroll) -> Rect {
   Rect {
     x: viewport.x.widened(scroll.left, scroll.right),
     y: viewport.y.widened(scroll.up, scroll.down),

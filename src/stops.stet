@@ -3,13 +3,14 @@
 // scroller's contents if it's clear of them at one of the scroller's stops.
 //
 // It has to be clear of all of them at once. Any one row of a list can be scrolled off a total, but
-// the next row takes its place.
+// the next row takes its place. A text may do that a pixel at a time, but all at the same stop.
 
 import ./boxes { Boxes, Edges, Index }
 import ./corners { has_place, is_under }
 import ./footprint { Footprint }
-import ./geometry { Length, Rect, Span, max_coordinate }
+import ./geometry { Length, Pixel, Rect, Span, max_coordinate }
 import ./layout { Layer, Layout }
+import ./sweeps { Sweep, can_appear }
 
 // Where a scroller is, along with all the scrollers inside it.
 pub type Stop = captured | start | end
@@ -102,6 +103,36 @@ pub spec fn is_clear_at_a_stop(
   }
 }
 
+// The upper node is in a scroller that has a stop at which the text can be read.
+pub spec fn is_readable_at_a_stop(layout: Layout, text: Size, layer: Int, upper: Int) -> Bool {
+  opaque
+
+  any scroller in 1..layout.layers.size {
+    is_outermost(layout, scroller, layer, upper)
+      and any stop: Stop { is_readable(layout, text, scroller, stop) }
+  }
+}
+
+// Each pixel of the text that can show can be scrolled into view, under nothing that the scroller
+// shows at this stop.
+spec fn is_readable(layout: Layout, text: Size, scroller: Int, stop: Stop) -> Bool {
+  layout.is_valid()
+    and text < layout.nodes.size
+    and 0 < scroller < layout.layers.size
+    and every pixel: Pixel {
+      not layout.nodes[text].shown.has(pixel.x, pixel.y) or any x: Int {
+        any y: Int {
+          can_appear(layout, text, pixel, layout.layers[scroller].outer, x, y)
+            and pixel_of(text).is_clear_of(layout, scroller, stop, x, y)
+        }
+      }
+    }
+}
+
+fn pixel_of(text: Size) -> Subject {
+  Subject { node: text, frame: Rect(0, 0, 1, 1), first_above: text }
+}
+
 // The scroller is directly in `layer`, and has the node.
 pub spec fn is_outermost(layout: Layout, scroller: Int, layer: Int, node: Int) -> Bool {
   0 < scroller < layout.layers.size
@@ -137,13 +168,21 @@ simd fn View.new(take covers: List<Cover>) -> View {
 }
 
 // A long scroller may be over many boxes, so its views are kept once they've been worked out.
-// `near` is scratch space.
-pub type Stops { known: Map<(Size, Stop), View>, near: List<Size> = [] }
+// Many of its boxes may be over one text, so `readable` keeps the answer for each text and
+// scroller. `near` is scratch space.
+pub type Stops {
+  known: Map<(Size, Stop), View>,
+  readable: Map<(Size, Size), Bool>,
+  near: List<Size> = [],
+}
 
-pub fn Stops.new() -> Stops { Stops { known: Map() } }
+pub fn Stops.new() -> Stops { Stops { known: Map(), readable: Map() } }
 
 pub spec fn Stops.are_of(self, layout: Layout) -> Bool {
-  every key, view in @known { is_view(view.covers, layout, key.0, key.1) }
+  (every key, view in @known { is_view(view.covers, layout, key.0, key.1) })
+    and every key, answer in @readable {
+      answer == any stop: Stop { is_readable(layout, key.0, key.1, stop) }
+    }
 }
 
 pub fn Stops.can_clear(
@@ -190,6 +229,70 @@ fn first_place(box: Footprint) -> Rect {
   claim result.x.size() == box.x.size and result.y.size() == box.y.size
 
   Rect(box.x.min_start, box.y.min_start, box.x.size, box.y.size)
+}
+
+pub fn Stops.can_read(edit self, layout: Layout, text: Size, layer: Size, upper: Size) -> Bool {
+  proved require layout.is_valid(), @are_of(layout), layer < layout.layers.size
+  proved require text < layout.nodes.size, upper < layout.nodes.size
+  proved require layout.layers[layer].has(text), layout.layers[layer].has(upper)
+
+  claim @are_of(layout) and result == is_readable_at_a_stop(layout, text, layer, upper)
+
+  if layout.nodes[upper].layer == layer { return false }
+  scroller = outermost(layout, layer, upper)
+  if @readable.get((text, scroller)) is some(answer) { return answer }
+
+  answer = @has_readable_stop(layout, text, scroller)
+  @readable[(text, scroller)] = answer
+  answer
+}
+
+fn Stops.has_readable_stop(edit self, layout: Layout, text: Size, scroller: Size) -> Bool {
+  proved require layout.is_valid(), @are_of(layout), 0 < scroller < layout.layers.size
+  proved require text < layout.nodes.size, layout.layers[layout.layers[scroller].outer].has(text)
+
+  claim @are_of(layout) and result == any stop: Stop { is_readable(layout, text, scroller, stop) }
+
+  shown = layout.nodes[text].shown
+  sweep = Sweep(layout, text, layout.layers[scroller].outer)
+  for at, stop in Stop.all {
+    invariant every done in 0..at { not is_readable(layout, text, scroller, Stop.all[done]) }
+
+    clear = @clear_places(layout, pixel_of(text), scroller, stop, [sweep.area])
+    is_read = sweeps.can_all_reach(clear, shown, sweep.range)
+    prove is_read == is_readable(layout, text, scroller, stop) by {
+      reading(layout, text, scroller, stop, sweep, clear)
+    }
+
+    if is_read { return true }
+  }
+
+  prove every stop: Stop { Stop.all.has(stop) }
+  false
+}
+
+// `clear` has the places in the sweep's area that are under nothing at this stop.
+proof fn reading(
+  layout: Layout,
+  text: Size,
+  scroller: Int,
+  stop: Stop,
+  sweep: Sweep,
+  clear: [Rect],
+) {
+  require layout.is_valid(), text < layout.nodes.size, 0 < scroller < layout.layers.size
+  require sweep.is_of(layout, text, layout.layers[scroller].outer)
+  require every x: Int {
+    every y: Int {
+      has_place(clear, x, y)
+        == (sweep.area.has(x, y) and pixel_of(text).is_clear_of(layout, scroller, stop, x, y))
+    }
+  }
+
+  claim is_readable(layout, text, scroller, stop) == every pixel: Pixel {
+    not layout.nodes[text].shown.has(pixel.x, pixel.y)
+      or sweeps.can_reach(clear, pixel, sweep.range)
+  }
 }
 
 // Takes away the places where the subject is under a scroller's contents at each of its stops.

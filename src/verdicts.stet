@@ -63,6 +63,10 @@ pub spec fn fault_by(
     return none
   }
 
+  if kind is :covered_text and stops.is_readable_at_a_stop(layout, lower, layer, upper) {
+    return none
+  }
+
   kind
 }
 
@@ -221,6 +225,8 @@ pub inline fn Judge.hear(
       and @stops.can_clear(layout, lower.node, lower.box, layer, upper.node) {
     return
   }
+
+  if kind is :covered_text and @stops.can_read(layout, lower.node, layer, upper.node) { return }
 
   prove fault_between(layout, limits, lower.node, upper.node) == kind
   covered_to = @cover_ends[lower.node]

@@ -67,6 +67,18 @@ test "a fixed text is covered by a list that has a row over it at each stop" {
     == ["s: r9 covers note (200 by 40 px overlap) on phone at 100% text"]
 }
 
+test "all of a text has to be read at one stop" {
+  note = box("note", :text, Rect(16, 100, 200, 40))
+  above = box("above", :panel, Rect(0, 100, 320, 20))
+  below = box("below", :panel, Rect(0, 420, 320, 40))
+
+  // The lower half is clear as captured, and the upper half at the end.
+  holder = scroller(Rect(0, 100, 320, 468), Scroll { down: 300 }, [above, below])
+  expect said_of([note, Element { ..holder, children: [above] }]).is_empty()
+  expect said_of([note, holder])
+    == ["s: above covers note (200 by 20 px overlap) on phone at 100% text"]
+}
+
 const send_frame = Rect(16, 500, 288, 48)
 
 fn send_with(children: List<Element>) -> Element {
@@ -175,6 +187,13 @@ test "each amount of a long list is trapped between a header and a keyboard" {
   said = said_of([list] + bars)
   expect said.size == many
   expect said.all(line => line.contains("can't be scrolled clear (under header, keyboard)"))
+}
+
+test "each text of a long list can be read above a sheet that has many boxes" {
+  posts = List.filled_by(2_000, row => box("p{row}", :text, Rect(16, 600 * row, 288, 600)))
+  page = scroller(full, Scroll { down: 600 * 2_000 - 508 }, posts)
+  rows = List.filled_by(100, row => box("r{row}", :panel, Rect(0, 508 + 600 * row, 320, 600)))
+  expect said_of([page, scroller(full, Scroll { down: 600 * 100 }, rows)]).is_empty()
 }
 
 test "a long table's cells can slide off a long column of amounts" {

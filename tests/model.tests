@@ -174,14 +174,15 @@ fn fullest(all: [View]) -> List<Area> {
   all.filter(view => view.part.size() == most).map(view => view.part)
 }
 
-fn has_unreadable_pixel(text: [View], covers: [Area]) -> Bool {
+// Whether some pixel of a text only ever shows at places that aren't clear.
+fn has_unreadable_pixel(text: [View], is_clear: fn(Int, Int) -> Bool) -> Bool {
   var seen = Set<(Int, Int)>(), uncovered = Set<(Int, Int)>()
   for view in text {
     for x in view.part.left..view.part.right {
       for y in view.part.top..view.part.bottom {
         pixel = (x - view.frame.left, y - view.frame.top)
         _ = seen.add(pixel)
-        if covers.any(cover => not cover.has(x, y)) { _ = uncovered.add(pixel) }
+        if is_clear(x, y) { _ = uncovered.add(pixel) }
       }
     }
   }
@@ -211,15 +212,14 @@ fn is_overlaid(items: [Item], lower: Int, upper: Int) -> Bool {
   })
 }
 
-// Whether the upper item is in a scroller that, at one of its stops, has nothing over one of the
-// places where the lower item can be.
-fn can_be_left_aside(items: [Item], lower: Int, places: [Area], upper: Int) -> Bool {
+// If the upper item is in a scroller that the lower one isn't in, what that shows at each stop.
+fn shown_at_stops(items: [Item], lower: Int, upper: Int) -> List<List<Area>> {
   is_own = List.filled_by(items.size, index => not items[lower].ancestors.has(index))
   scroller = items[upper].ancestors.first_where(
     index => is_own[index] and items[index].element.scroll is not none
-  ) else return false
+  ) else return []
 
-  stops(items, scroller).any(position => {
+  stops(items, scroller).map(position => {
     var covers = List<Area>()
     for index, item in items {
       if item.element.role is :group or not item.ancestors.has(scroller) { continue }
@@ -227,7 +227,7 @@ fn can_be_left_aside(items: [Item], lower: Int, places: [Area], upper: Int) -> B
       covers.push(clipped(items, index, item.ancestors.filter(at => is_own[at]), position))
     }
 
-    places.any(place => covers.all(cover => place.common(cover).size() == 0))
+    covers
   })
 }
 
@@ -381,9 +381,23 @@ fn pair_fault(
   if is_rounding(width, height, slack) { return none }
 
   evidence = Evidence.overlap(width, height)
-  if can_be_left_aside(items, lower, lows, upper) { return none }
+  for covers in shown_at_stops(items, lower, upper) {
+    if lows.any(place => covers.all(cover => place.common(cover).size() == 0)) { return none }
+    if low is :text
+        and not has_unreadable_pixel(
+          lower_views,
+          (x, y) => covers.all(cover => not cover.has(x, y)),
+        ) {
+      return none
+    }
+  }
+
   if low is :amount { return (:covered_amount, evidence) }
-  if low is :text and has_unreadable_pixel(lower_views, highs) { return (:covered_text, evidence) }
+  if low is :text
+      and has_unreadable_pixel(lower_views, (x, y) => highs.any(cover => not cover.has(x, y))) {
+    return (:covered_text, evidence)
+  }
+
   is_in_a_badge = (items[upper].ancestors + [upper]).any(holder => {
     items[holder].element.role is :badge and not items[lower].ancestors.has(holder)
   })
@@ -786,6 +800,13 @@ test "it agrees on piles of scrollers and overlays" {
   set_time_limit(120s)
 
   screen = any_pile(each(0..4_000))
+  expect audited_faults(screen) == model_faults(screen)
+}
+
+test "it agrees on long texts under sheets" {
+  set_time_limit(120s)
+
+  screen = any_article(each(0..4_000))
   expect audited_faults(screen) == model_faults(screen)
 }
 

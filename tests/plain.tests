@@ -2,7 +2,8 @@
 // rule for one pair and the arithmetic on rectangles, which model.tests checks on its own.
 
 import touchaudit {
-  Device, DuplicateId, Element, Evidence, Finding, Kind, Limits, Rect, Role, Screen, Sighting, Span,
+  Device, DuplicateId, Element, Evidence, Finding, Kind, Limits, Rect, Role, Screen, Scroll,
+  Sighting, Span,
 }
 import /src/corners
 import /src/footprint { Footprint, best_spacing }
@@ -57,7 +58,7 @@ fn add_nodes(
 }
 
 fn Node.viewport(self) -> Rect { @shown else panic("the scroller shows something") }
-fn Node.scroll(self) -> touchaudit.Scroll { @element.scroll else panic("it's a scroller") }
+fn Node.scroll(self) -> Scroll { @element.scroll else panic("it's a scroller") }
 fn Node.is_seen(self) -> Bool { @element.role.is_drawn and @shown is not none }
 fn Node.is_overlaid(self, lower: Size) -> Bool { @overlay is some(overlay) and lower < overlay }
 
@@ -175,6 +176,22 @@ fn left_by(
   left
 }
 
+// Takes the clear part of the plane in through the text's own scrollers, one at a time.
+fn is_readable(nodes: [Node], text: Node, scrollers: [Size], take clear: List<Rect>) -> Bool {
+  for index in reverse scrollers {
+    Scroll { up, down, left, right } = nodes[index].scroll()
+    in_view = clear.filter_map(piece => piece.intersection(nodes[index].viewport()))
+    clear =
+      corners.scrolled(in_view, Scroll { up: down, down: up, left: right, right: left }, plane)
+  }
+
+  var unread: List<Rect> = [text.shown else panic("the text is seen")]
+  corners.remove_all(edit unread, clear)
+  unread.is_empty()
+}
+
+const plane = Rect(-1_000_000_000, -1_000_000_000, 2_000_000_000, 2_000_000_000)
+
 fn is_clear_at_a_stop(nodes: [Node], lower: Size, low_box: Footprint, high: Node) -> Bool {
   low = nodes[lower]
   scroller = own_scrollers(high, low).last() else return false
@@ -188,7 +205,12 @@ fn is_clear_at_a_stop(nodes: [Node], lower: Size, low_box: Footprint, high: Node
     y: Span { start: y.min_start, end: y.max_start + 1 },
   }
 
-  all_stops.any(stop => not left_by(nodes, contents, low, frame, [travel], stop).is_empty())
+  all_stops.any(stop => {
+    if not left_by(nodes, contents, low, frame, [travel], stop).is_empty() { return true }
+    if low.element.role is not :text { return false }
+    clear = left_by(nodes, contents, low, Rect(0, 0, 1, 1), [plane], stop)
+    is_readable(nodes, low, own_scrollers(low, high), clear)
+  })
 }
 
 // Takes an amount past its covers in turn, with one set of places for the capture and one for any
