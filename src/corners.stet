@@ -165,7 +165,17 @@ pub fn remove(edit pieces: List<Rect>, hole: Rect) -> Bool {
   }
 
   if not pieces.any(piece => piece.intersection(hole) is not none) { return false }
-  pieces = pieces.flat_map(piece => without(piece, hole))
+  var left = List<Rect>()
+  left.reserve(pieces.size + 3)
+  for piece in pieces {
+    if piece.intersection(hole) is none {
+      left.push(piece)
+    } else {
+      left.extend(without(piece, hole))
+    }
+  }
+
+  pieces = left
   true
 }
 
