@@ -82,6 +82,37 @@ proof fn child_is_inside(layout: Layout, limits: PixelLimits, lower: Int, upper:
   prove footprint_in(layout, :frame, upper, parent.layer).stays_in(parent.shown)
 }
 
+// An element that's captured whole in each viewport, and inside what shows of an ancestor, is never
+// in a pair with that ancestor, wherever else it could be scrolled to.
+pub proof fn what_is_captured_inside_an_ancestor_is_no_fault(
+  layout: Layout,
+  limits: PixelLimits,
+  lower: Int,
+  upper: Int,
+) {
+  require layout.is_valid(),
+    layout.is_of(layout.outline.screen),
+    0 <= lower < upper < layout.nodes.size
+
+  spec ancestor = layout.nodes[lower]
+  spec shown = layout.nodes[upper].shown
+
+  require upper < ancestor.end, ancestor.shown.contains(shown)
+  require every layer in layout.layers { not layer.has(upper) or layer.viewport.contains(shown) }
+
+  claim fault_between(layout, limits, lower, upper) is none
+
+  prove every layer in 0..layout.layers.size {
+    not layout.layers[layer].has(lower) or layout.layers[layer].has(upper)
+  } by {
+    traps.ends_in_its_layer(layout, lower, layer)
+  }
+
+  layer = meeting_layer(layout, lower, upper)
+  views.looks_the_same(layout, :frame, lower, layer, layout.layers.size - 1)
+  views.can_stay_as_captured(layout, upper, layer)
+}
+
 // An element that's all clipped away never covers, is covered by or crowds anything, and is never
 // too small, whatever tap area it's given.
 pub proof fn a_clipped_away_element_is_in_no_pair(audit: Audit, entry: Int) {

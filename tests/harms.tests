@@ -3,7 +3,8 @@
 
 import touchaudit { Element, Finding, Limits, Rect, Screen, Scroll }
 import ./model {
-  any_article, any_keypad, any_pile, any_screen, any_sort, any_thicket, limits, with_tap_areas,
+  any_article, any_card, any_keypad, any_pile, any_screen, any_sort, any_thicket, limits,
+  with_tap_areas,
 }
 
 fn audit(screen: Screen, slack: Int = 0) -> List<Finding> {
@@ -338,6 +339,30 @@ test "a text that can be read a part at a time is never called covered" {
   screen = each(any_screen(seed), any_pile(seed), any_article(seed))
   for finding in audit(screen, slack: each(0, 1)) {
     if finding.kind is :covered_text { expect not can_be_read(screen, finding.subject) }
+  }
+}
+
+// Whether a setting shows all of one element, with its frame inside another's.
+fn shows_inside(screen: Screen, id: Str, holder: Str, setting: Int) -> Bool {
+  (inner, _) = paint(screen, id, setting) else return false
+  (outer, _) = paint(screen, holder, setting) else return false
+  inner.area == inner.frame and is_inside(inner.frame, outer.frame)
+}
+
+test "a control that can show whole inside its ancestor is never in a pair with it" {
+  set_time_limit(120s)
+
+  seed = each(0..2_000)
+  screen = each(any_screen(seed), any_card(seed), with_tap_areas(any_card(seed), seed))
+  elements = all_of(screen.elements)
+  for finding in audit(screen) {
+    other = finding.other else continue
+    for (id, holder) in [(finding.subject, other), (other, finding.subject)] {
+      if not elements.any(element => element.id == holder and holds(element, id)) { continue }
+      for setting in 0..Int(min(setting_count(screen), 250)) {
+        expect not shows_inside(screen, id, holder, setting)
+      }
+    }
   }
 }
 

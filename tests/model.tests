@@ -696,6 +696,24 @@ fn Maker.article(edit self, depth: Int) -> List<Element> {
   elements
 }
 
+// Small controls in `depth` lists.
+fn Maker.chips(edit self, depth: Int) -> List<Element> {
+  if depth > 0 {
+    contents = @chips(depth - 1)
+    return [@list(contents)]
+  }
+
+  var chips = List<Element>()
+  for _ in 0..3 {
+    @count += 1
+    frame = Rect(1 + @rng.below(7), 1 + @rng.below(7), 1 + @rng.below(4), 1 + @rng.below(4))
+    role = if @rng.below(3) == 0 { Role.risky_control } else { Role.control }
+    chips.push(Element { id: "e{@count}", role, frame })
+  }
+
+  chips
+}
+
 pub fn any_screen(seed: Int) -> Screen {
   var maker = Maker { rng: random.new(seed) }, elements = List<Element>()
   middle = Area { left: 1, top: 1, right: 9, bottom: 9 }
@@ -729,6 +747,14 @@ pub fn any_article(seed: Int) -> Screen {
   var maker = Maker { rng: random.new(seed) }
   elements = maker.article(1 + seed % 2)
   Screen { ..any_screen(seed), elements: elements + [maker.sheet()] }
+}
+
+// A control that holds lists of others, which often stick out of it. It may be in a list itself.
+pub fn any_card(seed: Int) -> Screen {
+  var maker = Maker { rng: random.new(seed) }
+  children = maker.chips(1 + seed % 2)
+  card = Element { id: "card", role: :control, frame: maker.frame(4, 4), children }
+  Screen { ..any_screen(seed), elements: [if seed % 3 == 0 { maker.list([card]) } else { card }] }
 }
 
 // Gives most elements a tap area, whatever their roles. It may be empty, or miss the frame.

@@ -136,7 +136,7 @@ pub proof fn plain_view_is_no_trap(layout: Layout, amount: Size) {
 }
 
 // A layer that has a node has its descendants too.
-proof fn ends_in_its_layer(layout: Layout, node: Int, layer: Int) {
+pub proof fn ends_in_its_layer(layout: Layout, node: Int, layer: Int) {
   require layout.is_valid(), layout.is_of(layout.outline.screen)
   require 0 <= node < layout.nodes.size, 0 <= layer < layout.layers.size
 
