@@ -2,6 +2,7 @@
 
 ## Open questions
 - Should `slack` let a pixel over an amount or a required element pass too? The ticket says that such a box doesn't cover, but rules 4 and 7 say that they're always reported, so for now those win. The pair passes, but a required element is still `unreachable`, and an amount that's left with no pair is still trapped: "sum can't be scrolled clear (under logo)".
+- Should a control on a required element's own dialog be let off if it lies inside that element? Rule 16 says that it's never reported against its ancestor, but rule 4 says that a required control which can't be uncovered always is. So the two are never a pair, but the ancestor is still `unreachable`, and its `covered_by` may name that control.
 
 ## Rules that must always hold
 1. Every overlap and gap is the number of pixels that I'd get by a plain calculation, and no close pair is missed.
@@ -19,6 +20,7 @@
 13. A pair that's reported with a `slack` of 0 is still reported, with the same pixels, if its overlap is more than `slack` both ways.
 14. Slack never excuses a control from a gap that it needs.
 15. A text is never called covered if its own scrollers can bring each part of it that can show into view with nothing over it, while the other scrollers stay as captured.
+16. A control that's captured whole, with its frame inside its ancestor's, is never reported against that ancestor.
 
 ## Other rules
 - Only what no scroll position shows is clipped away, so what's below the fold counts if scrolling can show it.
@@ -27,6 +29,7 @@
 - Any drawn box above a required element covers it, even an overlay or a badge, unless it's the element's own descendant.
 - A descendant overlay that sticks out of a required element after clipping covers it, and so does what's on that overlay. A scroller between the two stays where it was captured, and clips the overlay there.
 - Otherwise a descendant never covers its ancestor, even where it sticks out. But a control that isn't inside its ancestor control can crowd it.
+- A control is inside its ancestor if its frame lies within the ancestor's at any scroll position that shows as much of it as can be shown, captured or not. That goes for a risky one too. One that can never get inside is measured as any neighbor is, where it's furthest out.
 - Two boxes that scroll separately are measured at their best position among those that show as much of each as can be shown. A box that's longer than its viewport is taken to fill it. So a sheet that covers an amount is measured where it's pulled into view, and may overlap more than in the capture.
 - A tight gap is fine if scrolling can widen it. A Cancel that's captured 2 points from a fixed Send passes, if it can scroll 14 points further.
 - Wrong taps (`risky_neighbor` and `crowded`) go by tap areas: the overlap, the gap, and whether a control is small. They're measured with as much of each tap area showing as can be shown, and one that's longer than its viewport is taken to fill it.

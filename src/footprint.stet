@@ -65,6 +65,32 @@ pub spec fn Footprint.holds(self, inner: Footprint) -> Bool {
   @x.holds(inner.x) and @y.holds(inner.y)
 }
 
+// Whether scrolling can put all of one box within another.
+pub fn Footprint.can_get_inside(self, outer: Footprint) -> Bool {
+  @x.can_get_inside(outer.x) and @y.can_get_inside(outer.y)
+}
+
+fn Travel.can_get_inside(self, outer: Travel) -> Bool {
+  // If any of its places is inside one of the other's, this one is.
+  spec nearest = max(@min_start, outer.min_start)
+
+  claim not result or @is_inside_at(nearest, outer, min(nearest, outer.max_start))
+  claim every start: Int {
+    every outer_start: Int { result or not @is_inside_at(start, outer, outer_start) }
+  }
+
+  @size <= outer.size
+    and outer.min_start <= @max_start
+    and @min_end() <= outer.max_start + outer.size
+}
+
+spec fn Travel.is_inside_at(self, start: Int, outer: Travel, outer_start: Int) -> Bool {
+  @can_start_at(start)
+    and outer.can_start_at(outer_start)
+    and outer_start <= start
+    and start + @size <= outer_start + outer.size
+}
+
 // The spacing of two boxes once they've been scrolled as far apart as they go.
 pub fn best_spacing(a: Footprint, b: Footprint) -> Spacing {
   claim is_best_spacing(result.x, a.x, b.x) and is_best_spacing(result.y, a.y, b.y)

@@ -56,9 +56,9 @@ fn pixels(points: u16, density: Density) -> Length {
   (Int(points) * Int(density)).ceil_div(160)
 }
 
-// One of the two boxes, with the size of its frame and the shorter side of its tap area. What's
+// One of the two boxes, with where its frame can be and the shorter side of its tap area. What's
 // clipped is left out of both.
-pub data Party { role: Role, width: Length, height: Length, tap_side: Length }
+pub data Party { role: Role, frame: Footprint, tap_side: Length }
 
 pub fn Party.new(role: Role, frame: Footprint, tap: Footprint) -> Party {
   // The code and the claims both call this, and a control is small if either side is short.
@@ -66,7 +66,7 @@ pub fn Party.new(role: Role, frame: Footprint, tap: Footprint) -> Party {
     (result.tap_side < limit) == (tap.x.size < limit or tap.y.size < limit)
   }
 
-  Party { role, width: frame.x.size, height: frame.y.size, tap_side: min(tap.x.size, tap.y.size) }
+  Party { role, frame, tap_side: min(tap.x.size, tap.y.size) }
 }
 
 // What the upper box is to the lower one. `overlaid` means that it's in an overlay and the lower
@@ -127,7 +127,8 @@ pub fn judge(
     }
   }
 
-  if relation is :overlaid or (relation is :descendant and is_inside(upper, spacing)) {
+  if relation is :overlaid
+      or (relation is :descendant and upper.frame.can_get_inside(lower.frame)) {
     return none
   }
 
@@ -164,13 +165,10 @@ fn judge_taps(a: Party, b: Party, spacing: Spacing, limits: PixelLimits) -> Kind
 
 fn is_small(party: Party, limits: PixelLimits) -> Bool { party.tap_side < limits.min_target }
 
-fn is_inside(party: Party, spacing: Spacing) -> Bool {
-  spacing.x == -party.width and spacing.y == -party.height
-}
-
 // A badge may hide less than half of a control.
 fn is_corner_badge(upper: Party, control: Party, spacing: Spacing) -> Bool {
-  upper.role is :badge and spacing.overlap_area() < (control.width * control.height).ceil_div(2)
+  Footprint { x, y } = control.frame
+  upper.role is :badge and spacing.overlap_area() < (x.size * y.size).ceil_div(2)
 }
 
 pub proof fn a_child_inside_its_parent_is_no_fault(

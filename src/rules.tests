@@ -2,8 +2,8 @@
 fn side_by_side(lower: Role, upper: Role, size: Length, gap: i32) -> Kind? {
   spacing = Spacing { x: gap, y: i32(-size) }
   judge(
-    Party { role: lower, width: size, height: size, tap_side: size },
-    Party { role: upper, width: size, height: size, tap_side: size },
+    Party { role: lower, frame: Footprint.fixed(Rect(0, 0, size, size)), tap_side: size },
+    Party { role: upper, frame: Footprint.fixed(Rect(size + gap, 0, size, size)), tap_side: size },
     :unrelated,
     spacing,
     spacing,

@@ -375,7 +375,10 @@ fn pair_fault(
   (lows, highs) = (fullest(lower_views), fullest(views(device, items, upper, lower)))
   (width, height) = try least_shared(lows, highs)
   is_descendant = items[upper].ancestors.has(lower)
-  if is_descendant and width == highs[0].width() and height == highs[0].height() { return none }
+  if is_descendant and highs.any(place => lows.any(area => place.common(area) == place)) {
+    return none
+  }
+
   if is_control(low) and is_control(high) { return wrong_tap(device, items, lower, upper, slack) }
   if is_descendant or high is :group or width <= 0 or height <= 0 { return none }
   if is_rounding(width, height, slack) { return none }
@@ -833,6 +836,14 @@ test "it agrees on long texts under sheets" {
   set_time_limit(120s)
 
   screen = any_article(each(0..4_000))
+  expect audited_faults(screen) == model_faults(screen)
+}
+
+test "it agrees on controls that scroll inside another" {
+  set_time_limit(120s)
+
+  seed = each(0..1_500)
+  screen = each(any_card(seed), with_tap_areas(any_card(seed), seed))
   expect audited_faults(screen) == model_faults(screen)
 }
 
