@@ -40,12 +40,26 @@ pub data PixelLimits {
 }
 
 pub fn in_pixels(limits: Limits, density: Density) -> PixelLimits {
+  claim is_limit_for(result.min_target, limits.min_target, density)
+  claim is_limit_for(result.min_gap, limits.min_gap, density)
+  claim is_limit_for(result.min_risky_gap, limits.min_risky_gap, density)
+  claim is_limit_for(result.min_size, limits.min_size, density)
+  claim result.slack == limits.slack
+
   PixelLimits {
     min_target: pixels(limits.min_target, density),
     min_gap: pixels(limits.min_gap, density),
     min_risky_gap: pixels(limits.min_risky_gap, density),
     min_size: pixels(limits.min_size, density),
     slack: limits.slack,
+  }
+}
+
+// A capture can't say what a fraction of a pixel was, so a size or a gap fails just if it's a whole
+// pixel or more under the points.
+spec fn is_limit_for(limit: Int, points: Int, density: Int) -> Bool {
+  every measured: Int {
+    (measured < limit) == ((measured + 1) * 160 <= points * density)
   }
 }
 

@@ -1,6 +1,6 @@
 // What the audit says where a limit in points isn't a whole number of pixels.
 
-import touchaudit { Density, Device, Element, Rect, Screen, Scroll }
+import touchaudit { Density, Device, Element, Limits, Rect, Role, Screen, Scroll, Span }
 import /src/helpers { box, scroller }
 
 fn said_at(density: Density, elements: List<Element>) -> List<Text> {
@@ -39,4 +39,42 @@ test "so does the gap to a risky control" {
   expect said_at(213, [cancel, box("send", :risky_control, Rect(221, 100, 200, 100))]).is_empty()
   expect said_at(213, [cancel, box("send", :risky_control, Rect(220, 100, 200, 100))])
     == [line("cancel is too close to risky control send (20 px apart)")]
+}
+
+// A layout is made in points, and a capture takes each edge to a pixel. `bias` is the 160ths of a
+// pixel that are added before the fraction is dropped.
+data Capture { density: Density, bias: Int }
+
+fn Capture.span(self, start: Int, size: Int) -> Span {
+  scale = Int(@density)
+  Span { start: (start * scale + @bias) / 160, end: ((start + size) * scale + @bias) / 160 }
+}
+
+fn Capture.square(self, id: Str, role: Role, left: Int, top: Int, side: Int) -> Element {
+  box(id, role, Rect { x: @span(left, side), y: @span(top, side) })
+}
+
+test "a layout that just meets each limit in points has no finding, however it's captured" (
+  density: Density,
+  bias: u8,
+  start: u8,
+  min_size: u8,
+  extra: u8,
+  min_gap: u8,
+  min_risky_gap: u8,
+) {
+  limits = Limits { min_target: u16(min_size) + u16(extra), min_gap, min_risky_gap, min_size }
+  capture = Capture { density, bias: Int(bias) % 160 }
+  (left, small, large) = (Int(start), Int(min_size), Int(limits.min_target))
+  elements: List<Element> = [
+    capture.square("key", :control, left, 0, large),
+    capture.square("next key", :control, left + large, 0, large),
+    capture.square("icon", :control, left, 2_000, small),
+    capture.square("next icon", :control, left + small + min_gap, 2_000, small),
+    capture.square("cancel", :control, left, 4_000, large),
+    capture.square("send", :risky_control, left + large + min_risky_gap, 4_000, large),
+  ]
+
+  device = Device { name: "wall", width: 10_000_000, height: 10_000_000, density }
+  expect touchaudit.audit([Screen { name: "s", device, elements }], limits).is_empty()
 }
