@@ -42,6 +42,7 @@
 - Only a pair's own overlap gets slack. Getting clear at a scroller's stop, reading a text a part at a time, trapped amounts, required elements and lying inside an ancestor all go by every pixel.
 - The page can't be tapped while an overlay is open, so a menu's item that's 2 points from the page's Delete passes. A menu or a toast that leaves the page live should be passed as a `panel`.
 - A control that's smaller than 44 points needs a gap of 8, and a risky one needs 16. Callers can change all three.
+- Each limit in points is rounded down to whole pixels, whatever `slack` is. One that comes to less than a pixel acts as 0.
 - A control is too small if the most of its tap area that can show at once is under 24 points wide or tall. That goes for one inside another control or under an overlay too, whatever else is reported about it. Callers can change the 24, and at 0 nothing is too small.
 - A box isn't covered by a separate scroller's contents if it can get clear of all of them at once, with that scroller as captured, at its start or at its end. The scrollers inside that one go to the same stop. An overlay that the box isn't in doesn't count there, nor does what's on it.
 - Nor is a text, if at one of those stops each pixel of it that can show can be scrolled into view clear of all of them. The pixels needn't be clear at the same time, but it's the same stop for all.

@@ -16,7 +16,8 @@ pub type Kind =
 
 pub fn Kind.is_wrong_tap(self) -> Bool { self is :risky_neighbor | :crowded }
 
-// All but `slack` are in points, so they're the same size under a finger on every device.
+// All but `slack` are in points, so they're the same size under a finger on every device. Each
+// is rounded down to whole pixels.
 pub data Limits {
   // A control that's narrower or shorter than this is small.
   min_target: u16 = 44,
@@ -63,12 +64,7 @@ spec fn is_limit_for(limit: Int, points: Int, density: Int) -> Bool {
   }
 }
 
-// The fewest whole pixels that are at least this many points.
-fn pixels(points: u16, density: Density) -> Length {
-  claim result * 160 >= Int(points) * density and (result - 1) * 160 < Int(points) * density
-
-  (Int(points) * Int(density)).ceil_div(160)
-}
+fn pixels(points: u16, density: Density) -> Length { Int(points) * Int(density) / 160 }
 
 // One of the two boxes, with where its frame can be and the shorter side of its tap area. What's
 // clipped is left out of both.

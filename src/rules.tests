@@ -31,7 +31,7 @@ test side_by_side {
   :image, :control, 20, -20        => none
 }
 
-test "a limit is rounded up to whole pixels, and slack is in pixels already" {
+test "a limit is rounded down to whole pixels, and slack is in pixels already" {
   expect in_pixels(Limits { min_gap: 7, slack: 2 }, 420)
-    == PixelLimits { min_target: 116, min_gap: 19, min_risky_gap: 42, min_size: 63, slack: 2 }
+    == PixelLimits { min_target: 115, min_gap: 18, min_risky_gap: 42, min_size: 63, slack: 2 }
 }

@@ -287,8 +287,9 @@ fn trap(device: Device, items: [Item], amount: Int) -> Obstacle? {
 
 fn is_control(role: Role) -> Bool { role is :control | :risky_control }
 
+// Whether it's a whole pixel or more under the limit.
 fn is_under(device: Device, pixels: Int, points: Int) -> Bool {
-  pixels * 160 < points * device.density
+  points * device.density - pixels * 160 >= 160
 }
 
 fn whole_tap_area(element: Element) -> Area {
