@@ -127,14 +127,22 @@ test "gaps, sizes and lying inside an ancestor get no slack" {
     == [line("more and row are crowded (48 by 47 px overlap)")]
 }
 
-test "an amount that's always under a pixel is in no pair, but is still reported" {
-  sum = box("sum", :amount, Rect(16, 100, 120, 20))
+const sum = box("sum", :amount, Rect(16, 100, 120, 20))
+
+test "a pixel over an amount gets no slack" {
   expect said_of([sum, box("logo", :image, Rect(135, 100, 32, 32))])
-    == [line("sum can't be scrolled clear (under logo)")]
-  expect said_of([sum, card]) == [line("pin covers sum (16 by 10 px overlap)")]
+    == [line("logo covers sum (1 by 20 px overlap)")]
 }
 
-test "so is a required control" {
+test "so a box that covers a pixel of one stands for its contents there" {
+  expect said_of([sum, card]) == [line("card covers sum (120 by 1 px overlap)")]
+}
+
+test "an amount that's over a text by rounding still passes" {
+  expect said_of([box("payee", :text, Rect(135, 100, 32, 32)), sum]).is_empty()
+}
+
+test "a required control that's always under a pixel is in no pair, but is still reported" {
   row = Element { ..box("row", :control, Rect(0, 200, 320, 56)), required: true }
   expect said_of([row, box("divider", :panel, Rect(0, 255, 320, 1))])
     == [line("row can't be scrolled fully into view (under divider)")]
