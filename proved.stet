@@ -407,6 +407,20 @@ pub proof fn slack_lets_only_thin_overlaps_pass(
   }
 }
 
+// Whatever is over an amount, the slack makes no difference to that pair.
+pub proof fn slack_changes_no_cover_of_an_amount(
+  layout: Layout,
+  limits: PixelLimits,
+  lower: Int,
+  upper: Int,
+) {
+  require layout.is_valid(), 0 <= lower < upper < layout.nodes.size
+  require layout.nodes[lower].element.role is :amount
+
+  claim fault_between(layout, limits, lower, upper)
+    == fault_between(layout, PixelLimits { ..limits, slack: 0 }, lower, upper)
+}
+
 // However much slack there is, a risky or a small control is held to the gap that it needs.
 pub proof fn slack_excuses_no_gap(layout: Layout, limits: PixelLimits, lower: Int, upper: Int) {
   require layout.is_valid(), 0 <= lower < upper < layout.nodes.size

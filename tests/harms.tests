@@ -440,6 +440,18 @@ test "slack takes away only thin overlaps, and no risky neighbor or hidden amoun
   }
 }
 
+fn covered_amounts(screen: Screen, slack: Int) -> List<Finding> {
+  audit(screen, slack).filter(finding => finding.kind is :covered_amount)
+}
+
+test "no slack changes what's said of an amount" {
+  set_time_limit(120s)
+
+  screen = any_sort(each(0..4_000))
+  strict = covered_amounts(screen, 0)
+  for slack in [1, 2, 1_000] { expect covered_amounts(screen, slack) == strict }
+}
+
 fn wrong_taps(screen: Screen, chosen: Limits) -> List<Finding> {
   touchaudit.audit([screen], chosen).filter(finding => finding.kind is :risky_neighbor | :crowded)
 }
