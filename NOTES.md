@@ -1,7 +1,6 @@
 # Notes
 
 ## Open questions
-- Should `slack` let a pixel over an amount or a required element pass too? The ticket says that such a box doesn't cover, but rules 4 and 7 say that they're always reported, so for now those win. The pair passes, but a required element is still `unreachable`, and an amount that's left with no pair is still trapped: "sum can't be scrolled clear (under logo)".
 - Should a control on a required element's own dialog be let off if it lies inside that element? Rule 16 says that it's never reported against its ancestor, but rule 4 says that a required control which can't be uncovered always is. So the two are never a pair, but the ancestor is still `unreachable`, and its `covered_by` may name that control.
 
 ## Rules that must always hold
@@ -21,6 +20,7 @@
 14. Slack never excuses a control from a gap that it needs.
 15. A text is never called covered if its own scrollers can bring each part of it that can show into view with nothing over it, while the other scrollers stay as captured.
 16. A control that's captured whole, with its frame inside its ancestor's, is never reported against that ancestor.
+17. `slack` never changes a `covered_amount` finding.
 
 ## Other rules
 - Only what no scroll position shows is clipped away, so what's below the fold counts if scrolling can show it.
@@ -38,6 +38,8 @@
 - A control whose frame is all clipped away has no tap area, and is never too small. A frame with no pixels counts as all clipped away.
 - A wrong tap's sighting is marked "by tap area" if either tap area is larger than its frame before clipping, even where that changes no number. Marked and unmarked sightings belong to one finding.
 - A pair's overlap is only rounding if it's no more than `slack` pixels wide, or no more than `slack` tall, and the two are then judged as if they just touched. That's the overlap that would be reported: at the best scroll position, between frames for a cover, and between tap areas for a wrong tap. `slack` is in pixels at every density, and is 0 unless a caller changes it.
+- What's over an amount gets no slack, so a box that covers one pixel of it is reported, and stands for its contents there. An amount that's over a text or a control gets slack as any other cover does.
+- A required element gets no slack. A pair that overlaps by rounding passes, but the element is still `unreachable`.
 - A small or a risky control that overlaps by rounding has a gap of 0, and its finding gives the real overlap. If the gap that it needs is set to 0, it passes as one that touches does.
 - Only a pair's own overlap gets slack. Getting clear at a scroller's stop, reading a text a part at a time, trapped amounts, required elements and lying inside an ancestor all go by every pixel.
 - The page can't be tapped while an overlay is open, so a menu's item that's 2 points from the page's Delete passes. A menu or a toast that leaves the page live should be passed as a `panel`.

@@ -204,8 +204,8 @@ pub proof fn a_hidden_required_pixel_is_reported(
   reach.is_stuck_under(layout, required, node)
 }
 
-// So is one hidden pixel of an amount, unless a dialog or a menu is meant to cover it. If slack
-// lets the pair pass, the amount is still trapped.
+// So is one hidden pixel of an amount, unless a dialog or a menu is meant to cover it. Whatever the
+// slack, it's reported as a pair, with an overlap.
 pub proof fn a_hidden_amount_pixel_is_reported(
   audit: Audit,
   entry: Int,
@@ -222,7 +222,9 @@ pub proof fn a_hidden_amount_pixel_is_reported(
   }
 
   claim any fault in audit.faults {
-    fault.kind is :covered_amount and fault.subject == outline.entries[entry].element.id
+    fault.kind is :covered_amount
+      and fault.subject == outline.entries[entry].element.id
+      and fault.evidence is :overlap(_, _)
   }
 
   layout = audit.layout
@@ -233,12 +235,13 @@ pub proof fn a_hidden_amount_pixel_is_reported(
     and layout.sources.nodes[upper] == cover
   prove layout.nodes[lower].layer == display and layout.nodes[upper].layer == display
   prove layout.nodes[upper].overlay_start <= lower and layout.nodes[lower].end <= upper
-  traps.is_trapped_under(layout, lower, upper)
+  only_the_shown_parts_are_measured(layout, :frame, lower, upper)
+  prove fault_between(layout, audit.limits, lower, upper) == :covered_amount
   prove every other in 0..layout.nodes.size {
     if fault_between(layout, audit.limits, lower, other) is some(kind) { kind is :covered_amount }
   }
 
-  prove faults.is_only_trapped(layout, audit.limits, lower) or any other in 0..layout.nodes.size {
+  prove any other in 0..layout.nodes.size {
     faults.has_pair(audit.faults, layout, audit.limits, lower, other)
   }
 }
@@ -383,7 +386,8 @@ pub proof fn a_square_in_two_tap_areas_is_reported(
 }
 
 // Beside the same rule with no slack, a pair is judged differently only if it overlaps by no more
-// than the slack one way. Slack never makes a fault, and never lets such an overlap be a cover.
+// than the slack one way. Slack never makes a fault, and never lets such an overlap be a cover,
+// except of an amount.
 pub proof fn slack_lets_only_thin_overlaps_pass(
   layout: Layout,
   limits: PixelLimits,
@@ -397,7 +401,7 @@ pub proof fn slack_lets_only_thin_overlaps_pass(
 
   claim if strict is some(kind) {
     measured = verdicts.spacing_between(layout, verdicts.area_for(kind), lower, upper)
-    if 0 < min(-measured.x, -measured.y) <= limits.slack {
+    if kind is not :covered_amount and 0 < min(-measured.x, -measured.y) <= limits.slack {
       with_slack is not some(left) or left.is_wrong_tap()
     } else {
       with_slack == strict

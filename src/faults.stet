@@ -150,7 +150,8 @@ pub spec fn are_faults_of(faults: [Fault], layout: Layout, limits: PixelLimits) 
             or (not kind.is_wrong_tap() and any cover in 0..upper {
               upper < layout.nodes[cover].end
                 and has_pair(faults, layout, limits, lower, cover)
-                and spacing_between(layout, :frame, lower, cover).overlaps_beyond(limits.slack)
+                and spacing_between(layout, :frame, lower, cover)
+                  .overlaps_beyond(limits.slack_over(layout.nodes[lower].element.role))
             })
         }
       }

@@ -28,7 +28,7 @@ pub data Limits {
   // A control that's narrower or shorter than this is too small to tap, even on its own.
   min_size: u16 = 24,
   // A pair's overlap that's no wider or no taller than this many pixels is only rounding, and the
-  // two are judged as if they just touched.
+  // two are judged as if they just touched. What's over an amount gets no slack.
   slack: Length = 0,
 }
 
@@ -89,6 +89,11 @@ pub fn needs_room(role: Role) -> Bool { role is :text | :amount | :control | :ri
 // The gap from which on two controls are never at fault.
 pub fn PixelLimits.control_margin(self) -> Length { max(@min_gap, @min_risky_gap) }
 
+// The overlap that's only rounding, over a box with this role. Every pixel of an amount matters.
+pub fn PixelLimits.slack_over(self, role: Role) -> Length {
+  if role is :amount { 0 } else { @slack }
+}
+
 // `spacing` is between the frames, and `tap_spacing` is between the tap areas.
 pub fn judge(
   lower: Party,
@@ -98,10 +103,9 @@ pub fn judge(
   tap_spacing: Spacing,
   limits: PixelLimits,
 ) -> Kind? {
-  // No role lets a box off for hiding an amount by more than rounding. One that hides less can
-  // still trap it.
+  // No role or slack lets a box off for hiding an amount.
   claim if relation is :unrelated and lower.role is :amount and upper.role is not :group {
-    (result == :covered_amount) == spacing.overlaps_beyond(limits.slack)
+    (result == :covered_amount) == spacing.overlaps()
   }
 
   // Nor does any size or slack let a control off for being too near a risky one.
@@ -148,7 +152,7 @@ pub fn judge(
 
   // A descendant that sticks out is still its ancestor's content, and so doesn't cover it.
   if relation is :descendant or not upper.role.is_drawn { return none }
-  if not spacing.overlaps_beyond(limits.slack) { return none }
+  if not spacing.overlaps_beyond(limits.slack_over(lower.role)) { return none }
   match lower.role {
     :amount => :covered_amount
     :text => :covered_text

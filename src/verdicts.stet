@@ -149,7 +149,8 @@ pub spec fn deal_with(
 spec fn cover_end(verdict: Verdict, layout: Layout, limits: PixelLimits) -> Int {
   if not verdict.lower < verdict.upper < layout.nodes.size { return 0 }
   frames = spacing_between(layout, :frame, verdict.lower, verdict.upper)
-  if frames.overlaps_beyond(limits.slack) { layout.nodes[verdict.upper].end } else { 0 }
+  slack = limits.slack_over(layout.nodes[verdict.lower].element.role)
+  if frames.overlaps_beyond(slack) { layout.nodes[verdict.upper].end } else { 0 }
 }
 
 // For each node, `cover_ends` has the furthest end of the boxes that were found at fault over it.
@@ -233,7 +234,10 @@ pub inline fn Judge.hear(
   if not kind.is_wrong_tap() and upper.node < covered_to { return }
 
   // A control whose frame overlaps another's is a cover too, and it may be inside an earlier one.
-  if spacing.overlaps_beyond(limits.slack) { @cover_ends[lower.node] = max(covered_to, high.end) }
+  if spacing.overlaps_beyond(limits.slack_over(low.element.role)) {
+    @cover_ends[lower.node] = max(covered_to, high.end)
+  }
+
   measured = if kind.is_wrong_tap() { tap_spacing } else { spacing }
   @verdicts.push(Verdict { lower: lower.node, upper: upper.node, kind, spacing: measured })
 }

@@ -434,7 +434,8 @@ test "slack takes away only thin overlaps, and no risky neighbor or hidden amoun
 
     // All that it adds is another way to say that something's covered.
     for finding in findings {
-      expect not (is_about_hiding(finding) and is_thin(finding, slack))
+      expect finding.kind is :covered_amount
+        or not (is_about_hiding(finding) and is_thin(finding, slack))
       expect strict.has(finding) or finding.kind.name.starts_with("covered")
     }
   }

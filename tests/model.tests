@@ -442,12 +442,13 @@ fn model_faults(screen: Screen, slack: Int = 0) -> List<Fault> {
       faults.push(Fault { kind: :too_small, subject: low.id, other: none, evidence })
     }
 
+    allowed = if low.role is :amount { 0 } else { slack }
     var covers = List<Int>()
     for upper in lower + 1..items.size {
-      (kind, evidence) = pair_fault(screen.device, items, lower, upper, slack) else continue
+      (kind, evidence) = pair_fault(screen.device, items, lower, upper, allowed) else continue
       is_on_a_cover = items[upper].ancestors.any(ancestor => covers.has(ancestor))
       if kind.name.starts_with("covered") and is_on_a_cover { continue }
-      if frames_overlap(screen.device, items, lower, upper, slack) { covers.push(upper) }
+      if frames_overlap(screen.device, items, lower, upper, allowed) { covers.push(upper) }
 
       high = items[upper].element
       (subject, other) = if is_named_first(kind, low, high) {

@@ -290,7 +290,7 @@ fn pair_fault(
   if kind is :covered_text { _ = try unreadable_part(nodes, low, low_scrollers, high_box) }
   if not kind.is_wrong_tap() and is_clear_at_a_stop(nodes, lower, low_box, high) { return none }
   spacing = if kind.is_wrong_tap() { taps } else { frames }
-  is_cover = min(-Int(frames.x), -Int(frames.y)) > limits.slack
+  is_cover = kind is :covered_amount or min(-Int(frames.x), -Int(frames.y)) > limits.slack
   if spacing.overlaps() {
     (kind, :overlap(-Int(spacing.x), -Int(spacing.y)), is_cover)
   } else {
