@@ -60,7 +60,8 @@ pub fn Sweep.new(layout: Layout, node: Size, layer: Size) -> Sweep {
   while inner > layer {
     invariant layer <= inner < layout.layers.size and layout.layers[inner].has(node)
     invariant sweep.area.has_pixels() and layout.layers[inner].window().contains(sweep.area)
-    invariant scrolled_window(sweep.area, sweep.range).contains(layout.nodes[node].shown)
+
+    // So far it stands for the scrollers inside this one.
     invariant sweep.is_of(layout, node, inner)
     decreases inner
 

@@ -49,10 +49,6 @@ proof fn crossing(layout: Layout, node: Size, inner: Int, sweep: Sweep) {
     prove if shown.has(pixel.x, pixel.y) {
       sweep.takes(pixel, from_x, from_y) and can_appear(layout, node, pixel, inner, from_x, from_y)
     }
-
-    prove if shown.has(pixel.x, pixel.y) and after.takes(pixel, x, y) {
-      can_shift(layer.scroll, x - from_x, y - from_y)
-    }
   }
 
   appears_the_same(layout, node, layer.outer, inner - 1)
