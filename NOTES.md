@@ -1,8 +1,5 @@
 # Notes
 
-## Open questions
-- Should a control on a required element's own dialog be let off if it lies inside that element? Rule 16 says that it's never reported against its ancestor, but rule 4 says that a required control which can't be uncovered always is. So the two are never a pair, but the ancestor is still `unreachable`, and its `covered_by` may name that control.
-
 ## Rules that must always hold
 1. Every overlap and gap is the number of pixels that I'd get by a plain calculation, and no close pair is missed.
 2. A child that lies inside its own parent is never reported against that parent.
@@ -19,7 +16,7 @@
 13. A pair that's reported with a `slack` of 0 is still reported, with the same pixels, if its overlap is more than `slack` both ways.
 14. Slack never excuses a control from a gap that it needs.
 15. A text is never called covered if its own scrollers can bring each part of it that can show into view with nothing over it, while the other scrollers stay as captured.
-16. A control that's captured whole, with its frame inside its ancestor's, is never reported against that ancestor.
+16. A control that's captured whole, with its frame inside its ancestor's, is never in a pair with that ancestor. If it's on that ancestor's own dialog, it can still be named as what makes a required ancestor unreachable.
 17. `slack` never changes a `covered_amount` finding.
 
 ## Other rules
