@@ -1,11 +1,10 @@
 import ./geometry { Rect }
-import ./helpers { box, clipper, phone, scroller }
+import ./helpers { box, capture, clipper, full, scroller }
 import ./screen { Element, Role, Scroll }
 
-fn faults_in(elements: List<Element>) -> List<Fault> { find(phone(elements), Limits {}) }
+fn faults_in(elements: List<Element>) -> List<Fault> { find(capture(elements), Limits {}) }
 
 const amount = box("amount", :amount, Rect(10, 10, 100, 20))
-const display = Rect(0, 0, 320, 480)
 
 test "only what's on top covers" {
   card = box("card", :panel, Rect(100, 0, 100, 100))
@@ -22,8 +21,8 @@ test "only what's on top covers" {
 }
 
 test "a cover is reported without its contents" {
-  card = box("card", :panel, display, [box("photo", :image, display)])
-  expect faults_in([amount, card, box("banner", :image, display)]).map(fault => fault.other)
+  card = box("card", :panel, full, [box("photo", :image, full)])
+  expect faults_in([amount, card, box("banner", :image, full)]).map(fault => fault.other)
     == ["card", "banner"]
 }
 
@@ -39,7 +38,7 @@ test "a control that overlaps another is reported without its label" {
 
 test "a control on a cover still invites a wrong tap, and the rest of the cover is left out" {
   send = box("send", :risky_control, Rect(80, 0, 100, 48))
-  bar = box("bar", :panel, display, [send, box("logo", :image, Rect(0, 0, 20, 20))])
+  bar = box("bar", :panel, full, [send, box("logo", :image, Rect(0, 0, 20, 20))])
   expect faults_in([box("cancel", :control, Rect(0, 0, 100, 48)), bar]).map(fault => fault.kind)
     == [:covered_control, :risky_neighbor]
 }
@@ -55,7 +54,7 @@ test "a label that reaches over a control is reported if its own button is only 
 test "a child inside its parent is no fault, whatever their roles" {
   child = box("child", each(Role.all), each(Rect(0, 0, 20, 20), Rect(5, 5, 5, 5)))
   parent = box("parent", each(Role.all), Rect(0, 0, 20, 20), [child])
-  expect find(phone([parent]), Limits { min_size: 0 }).is_empty()
+  expect find(capture([parent]), Limits { min_size: 0 }).is_empty()
 }
 
 test "a control that has left its parent is a neighbor like any other" {
@@ -65,10 +64,8 @@ test "a control that has left its parent is a neighbor like any other" {
 }
 
 test "a dialog may cover the page, but not its own contents" {
-  expect faults_in([amount, box("dialog", :overlay, display, [box("logo", :image, display)])])
-    .is_empty()
-  expect faults_in([box("dialog", :overlay, display, [amount, box("logo", :image, display)])]).size
-    == 1
+  expect faults_in([amount, box("dialog", :overlay, full, [box("logo", :image, full)])]).is_empty()
+  expect faults_in([box("dialog", :overlay, full, [amount, box("logo", :image, full)])]).size == 1
 }
 
 const bell = box("bell", :control, Rect(0, 10, 48, 48))
@@ -90,35 +87,34 @@ test "a badge doesn't excuse a control on it, or a cover of its own control" {
   corner = Rect(40, 6, 10, 14)
   expect faults_in([bell, badge_with(box("close", :control, corner))]).map(fault => fault.kind)
     == [:crowded, :too_small]
-  expect faults_in([box("tag", :badge, display, [bell, box("count", :text, corner)])])
+  expect faults_in([box("tag", :badge, full, [bell, box("count", :text, corner)])])
       .map(fault => fault.kind)
     == [:covered_control]
 }
 
 test "clipped parts don't cover and don't crowd" {
   send = box("send", :risky_control, Rect(0, 100, 100, 50))
-  cancel = box("cancel", :control, Rect(0, 0, 320, 480))
-  expect faults_in([amount, send, clipper(Rect(116, 0, 100, 480), [cancel])]).is_empty()
-  expect faults_in([send, clipper(Rect(115, 0, 100, 480), [cancel])]).map(fault => fault.evidence)
+  cancel = box("cancel", :control, full)
+  expect faults_in([amount, send, clipper(Rect(116, 0, 100, 568), [cancel])]).is_empty()
+  expect faults_in([send, clipper(Rect(115, 0, 100, 568), [cancel])]).map(fault => fault.evidence)
     == [:gap(15)]
 }
 
 test "buttons below the fold count if scrolling can show them" {
   buttons = [
-    box("send", :risky_control, Rect(0, 600, 100, 50)),
-    box("cancel", :control, Rect(103, 600, 100, 50)),
+    box("send", :risky_control, Rect(0, 688, 100, 50)),
+    box("cancel", :control, Rect(103, 688, 100, 50)),
   ]
-  expect faults_in([scroller(display, Scroll { down: 120 }, buttons)]).is_empty()
-  expect faults_in([scroller(display, Scroll { down: 121 }, buttons)]).map(fault => fault.evidence)
+  expect faults_in([scroller(full, Scroll { down: 120 }, buttons)]).is_empty()
+  expect faults_in([scroller(full, Scroll { down: 121 }, buttons)]).map(fault => fault.evidence)
     == [:gap(3), :size(100, 1), :size(100, 1)]
 }
 
 test "a row that scrolls under a fixed button is a fault only if it can't get clear" {
-  rows = [box("cancel", :control, Rect(0, 450, 320, 50))]
-  send = box("send", :risky_control, Rect(0, 430, 320, 50))
-  expect faults_in([scroller(display, Scroll { down: 86 }, rows), send]).is_empty()
-  expect faults_in([scroller(display, Scroll { down: 85 }, rows), send])
-      .map(fault => fault.evidence)
+  rows = [box("cancel", :control, Rect(0, 538, 320, 50))]
+  send = box("send", :risky_control, Rect(0, 518, 320, 50))
+  expect faults_in([scroller(full, Scroll { down: 86 }, rows), send]).is_empty()
+  expect faults_in([scroller(full, Scroll { down: 85 }, rows), send]).map(fault => fault.evidence)
     == [:gap(15)]
 }
 
@@ -126,46 +122,44 @@ const balance = box("balance", :amount, Rect(16, 60, 200, 40))
 
 // A sheet that starts below the balance, and slides up over it.
 fn sheet(height: Int, scrolled: Int) -> Element {
-  range = 200 + height - 480
-  scroller(display, Scroll { up: scrolled, down: range - scrolled }, [
+  range = 200 + height - 568
+  scroller(full, Scroll { up: scrolled, down: range - scrolled }, [
     box("sheet", :panel, Rect(0, 200 - scrolled, 320, height)),
   ])
 }
 
 test "a sheet that can slide over an amount doesn't cover it" {
-  expect faults_in([balance, sheet(each(400, 1_000), each(0, 120))]).is_empty()
+  expect faults_in([balance, sheet(each(488, 1_088), each(0, 120))]).is_empty()
 }
 
 test "but one that can't slide far enough off it does" {
-  (tall, content) = (Rect(0, 0, 320, 1_000), Scroll { up: 99, down: 520 })
-  expect faults_in([balance, scroller(display, content, [box("sheet", :panel, tall)])])
+  (tall, content) = (Rect(0, 0, 320, 1_088), Scroll { up: 99, down: 520 })
+  expect faults_in([balance, scroller(full, content, [box("sheet", :panel, tall)])])
       .map(fault => fault.kind)
     == [:covered_amount]
   expect faults_in([
     balance,
-    scroller(display, Scroll { ..content, up: 100 }, [box("sheet", :panel, tall)]),
+    scroller(full, Scroll { ..content, up: 100 }, [box("sheet", :panel, tall)]),
   ]).is_empty()
 }
 
 test "a list covers a total unless it can get all of its rows off it" {
-  total = box("total", :amount, Rect(16, 440, 200, 30))
+  total = box("total", :amount, Rect(16, 528, 200, 30))
   rows = List.filled_by(20, row => box("row {row}", :panel, Rect(0, 50 * row, 320, 50)))
-  expect faults_in([total, scroller(display, Scroll { down: 559 }, rows)]).map(fault => fault.other)
+  expect faults_in([total, scroller(full, Scroll { down: 471 }, rows)]).map(fault => fault.other)
     == ["row 19"]
-  expect faults_in([total, scroller(display, Scroll { down: 560 }, rows)]).is_empty()
+  expect faults_in([total, scroller(full, Scroll { down: 472 }, rows)]).is_empty()
 }
 
 test "long text may pass under a floating button, but an amount has to be seen whole" {
-  page = Rect(0, 0, 320, 900)
-  button = box("help", :control, Rect(250, 430, 50, 50))
+  page = Rect(0, 0, 320, 988)
+  button = box("help", :control, Rect(250, 518, 50, 50))
   terms = [box("terms", :text, page)]
-  expect faults_in([scroller(display, Scroll { down: 470 }, terms), button]).is_empty()
-  expect faults_in([scroller(display, Scroll { down: 469 }, terms), button])
-      .map(fault => fault.kind)
+  expect faults_in([scroller(full, Scroll { down: 470 }, terms), button]).is_empty()
+  expect faults_in([scroller(full, Scroll { down: 469 }, terms), button]).map(fault => fault.kind)
     == [:covered_text]
 
   total = [box("total", :amount, page)]
-  expect faults_in([scroller(display, Scroll { down: 500 }, total), button])
-      .map(fault => fault.kind)
+  expect faults_in([scroller(full, Scroll { down: 500 }, total), button]).map(fault => fault.kind)
     == [:covered_amount]
 }

@@ -1,6 +1,6 @@
 import random
 import ./geometry { Rect }
-import ./helpers { box, phone }
+import ./helpers { box, capture }
 import ./screen { Device }
 
 const watch = Device { name: "watch", width: 400, height: 400, density: 320 }
@@ -12,7 +12,7 @@ fn pay(device: Device, text_percent: u16, gap: Int) -> Screen {
     box("cancel", :control, Rect(0, 0, 150, 150)),
     box("send", :risky_control, Rect(150 + gap, 0, 150, 150)),
   ]
-  Screen { name: "pay", device, text_percent, elements }
+  Screen { ..capture(elements, device), text_percent }
 }
 
 fn places(finding: Finding) -> List<Text> {
@@ -56,7 +56,7 @@ test "of two devices that differ only in density, the coarser is first" {
 
 fn repeating(name: Str, id: Str) -> Screen {
   twin = box(id, :text, Rect(0, 0, 5, 5))
-  Screen { ..phone([twin, twin]), name }
+  Screen { ..capture([twin, twin]), name }
 }
 
 test "of captures that tie and repeat an id, the same one is named in any order" (seed: u8) {
@@ -76,21 +76,21 @@ test "a pair is one finding whichever is on top, but screens are kept apart" {
     box("a", :control, Rect(21, 0, 20, 20)),
   ]
   screens = [
-    phone(keys),
-    phone(keys.reversed()),
-    Screen { ..phone(keys), name: "login" },
+    capture(keys),
+    capture(keys.reversed()),
+    Screen { ..capture(keys), name: "login" },
     pay(tablet, 100, 0),
   ]
   expect audit(screens, Limits {})
       .map(finding => "{finding.kind} {finding.screen} {finding.subject} {finding.sightings.size}")
     == [
-      "risky_neighbor pay send 1",
+      "risky_neighbor s send 1",
       "crowded login a 1",
-      "crowded pay a 2",
+      "crowded s a 2",
       "too_small login a 1",
       "too_small login b 1",
-      "too_small pay a 2",
-      "too_small pay b 2",
+      "too_small s a 2",
+      "too_small s b 2",
     ]
 }
 
@@ -103,29 +103,29 @@ test "the limits can be changed" {
 
 test "only groups may share an id" {
   frame = Rect(0, 0, 5, 5)
-  expect audit([phone([box("a", :group, frame), box("a", :group, frame)])], Limits {}).is_empty()
+  expect audit([capture([box("a", :group, frame), box("a", :group, frame)])], Limits {}).is_empty()
   expect audit(
-    [phone([box("a", :text, frame, [box("a", :image, frame)])])],
+    [capture([box("a", :text, frame, [box("a", :image, frame)])])],
     Limits {},
-  ) fails DuplicateId { screen: "pay", device: "phone", id: "a" }
+  ) fails DuplicateId { screen: "s", device: "phone", id: "a" }
 }
 
 test "no screens, and a screen with nothing on it, have no findings" {
-  expect audit([], Limits {}).is_empty() and audit([phone([])], Limits {}).is_empty()
+  expect audit([], Limits {}).is_empty() and audit([capture([])], Limits {}).is_empty()
 }
 
 test "findings and failures read as sentences" {
-  keys = phone([
+  keys = capture([
     box("1", :control, Rect(0, 0, 20, 20)),
     box("2", :control, Rect(21, 0, 20, 20)),
-    screen.Element { ..box("ok", :control, Rect(0, 470, 20, 20)), required: true },
+    screen.Element { ..box("ok", :control, Rect(0, 558, 20, 20)), required: true },
   ])
   expect audit([keys], Limits {}).map(finding => "{finding}") == [
-    "pay: ok can't be scrolled fully into view (cut off) on phone at 100% text",
-    "pay: 1 and 2 are crowded (1 px apart) on phone at 100% text",
-    "pay: 1 is too small to tap (20 by 20 px) on phone at 100% text",
-    "pay: 2 is too small to tap (20 by 20 px) on phone at 100% text",
-    "pay: ok is too small to tap (20 by 10 px) on phone at 100% text",
+    "s: ok can't be scrolled fully into view (cut off) on phone at 100% text",
+    "s: 1 and 2 are crowded (1 px apart) on phone at 100% text",
+    "s: 1 is too small to tap (20 by 20 px) on phone at 100% text",
+    "s: 2 is too small to tap (20 by 20 px) on phone at 100% text",
+    "s: ok is too small to tap (20 by 10 px) on phone at 100% text",
   ]
   expect "{DuplicateId { screen: "pay", device: "phone", id: "ok" }}"
     == "pay on phone has two elements with the id ok"

@@ -3,9 +3,14 @@
 import ./geometry { Rect }
 import ./screen { Device, Element, Role, Screen, Scroll }
 
-// A screen of 320 by 480, on which a point is one pixel.
-pub fn phone(elements: List<Element>) -> Screen {
-  Screen { name: "pay", device: Device { name: "phone", width: 320, height: 480 }, elements }
+// A point is one pixel on it.
+pub const phone = Device { name: "phone", width: 320, height: 568 }
+
+// All of the phone's display.
+pub const full = Rect(0, 0, 320, 568)
+
+pub fn capture(elements: List<Element>, device: Device = phone) -> Screen {
+  Screen { name: "s", device, elements }
 }
 
 pub fn box(id: Str, role: Role, frame: Rect, children: List<Element> = []) -> Element {

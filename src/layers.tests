@@ -1,10 +1,10 @@
 import ./geometry { Rect, Spacing }
-import ./helpers { box, phone, scroller }
+import ./helpers { box, capture, scroller }
 import ./screen { Element, Scroll }
 
 // Each node's footprint on the display.
 fn on_display(element: Element) -> List<Footprint> {
-  screen = phone([element])
+  screen = capture([element])
   flat = layout.flatten(screen)
   var all = Footprints(flat, proof_only(Area.frame), flat.shown_boxes(), 16)
   for layer in reverse flat.layers[1..] { all.see_from_outside(layer) }
@@ -37,7 +37,7 @@ test "nested scrollers add up" {
 
 test "the contents of a scroller are compared with each other there, and not outside it" {
   keys = [box("a", :control, Rect(0, 100, 50, 20)), box("b", :control, Rect(40, 100, 50, 20))]
-  screen = phone([
+  screen = capture([
     scroller(viewport, Scroll { down: 90 }, [scroller(viewport, Scroll { right: 90 }, keys)]),
   ])
   flat = layout.flatten(screen)

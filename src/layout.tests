@@ -1,9 +1,9 @@
-import ./helpers { box, clipper, phone, scroller, tappable }
+import ./helpers { box, capture, clipper, scroller, tappable }
 
 const square = Rect(0, 0, 10, 10)
 
 test "siblings are stacked by z and then by order, each with its own children" {
-  screen = phone([
+  screen = capture([
     Element { ..box("top", :panel, square, [box("label", :text, square)]), z: 1 },
     box("first", :panel, square, [Element { ..box("raised", :text, square), z: 9 }]),
     box("second", :panel, square),
@@ -16,7 +16,7 @@ test "siblings are stacked by z and then by order, each with its own children" {
 }
 
 fn last_shown(element: Element) -> Rect? {
-  screen = phone([element])
+  screen = capture([element])
   (try flatten(screen).nodes.last_where(node => node.element.role is :text)).shown
 }
 
@@ -31,13 +31,13 @@ test "a box is clipped by the display and by each ancestor that clips" {
 test "what scrolling can show isn't clipped away" {
   tall = box("tall", :text, Rect(0, -100, 10, 900))
   expect last_shown(scroller(square, Scroll { up: 3, down: 600 }, [tall])) == Rect(0, -3, 10, 613)
-  expect last_shown(scroller(Rect(0, 480, 10, 10), Scroll { down: 600 }, [tall])) is none
+  expect last_shown(scroller(Rect(0, 568, 10, 10), Scroll { down: 600 }, [tall])) is none
 }
 
 const icon = box("icon", :control, Rect(20, 20, 10, 10))
 
 fn taps(element: Element) -> List<Rect> {
-  screen = phone([element])
+  screen = capture([element])
   flatten(screen).nodes.map(node => node.tap)
 }
 

@@ -1,17 +1,8 @@
 // What the audit says of boxes that share a small phone with lists, sheets and dialogs.
 
-import touchaudit { Device, Element, Kind, Rect, Role, Screen, Scroll }
-import /src/helpers { box, scroller }
-
-const full = Rect(0, 0, 320, 568)
-
-fn capture(elements: List<Element>) -> Screen {
-  Screen { name: "s", device: Device { name: "phone", width: 320, height: 568 }, elements }
-}
-
-fn said_of(elements: List<Element>) -> List<Text> {
-  touchaudit.audit([capture(elements)]).map(finding => "{finding}")
-}
+import touchaudit { Element, Kind, Rect, Role, Screen, Scroll }
+import /src/helpers { box, capture, full, scroller }
+import ./sentences { said_of }
 
 test "a tooltip doesn't make a sheet cover what's above it" {
   balance = box("balance", each(:amount, :text, :control), Rect(16, 60, 200, 40))

@@ -1,19 +1,17 @@
 // What the audit says where a limit in points isn't a whole number of pixels.
 
-import touchaudit { Density, Device, Element, Limits, Rect, Role, Screen, Scroll, Span }
+import touchaudit { Density, Device, Element, Limits, Rect, Role, Scroll, Span }
 import /src/helpers { box, scroller }
+import ./sentences { line, said_of }
 
-fn said_at(density: Density, elements: List<Element>) -> List<Text> {
-  device = Device { name: "phone", width: 1080, height: 2340, density }
-  touchaudit.audit([Screen { name: "s", device, elements }]).map(finding => "{finding}")
+fn phone_at(density: Density) -> Device {
+  Device { name: "phone", width: 1080, height: 2340, density }
 }
-
-fn line(problem: Str) -> Text { "s: {problem} on phone at 100% text" }
 
 test "a row of 44 points isn't small, whichever way it's rounded" {
   a = box("a", :control, Rect(0, 0, 1080, 116))
-  expect said_at(420, [a, box("b", :control, Rect(0, 116, 1080, 115))]).is_empty()
-  expect said_at(420, [a, box("b", :control, Rect(0, 116, 1080, 114))])
+  expect said_of([a, box("b", :control, Rect(0, 116, 1080, 115))], device: phone_at(420)).is_empty()
+  expect said_of([a, box("b", :control, Rect(0, 116, 1080, 114))], device: phone_at(420))
     == [line("a and b are crowded (0 px apart)")]
 }
 
@@ -23,22 +21,30 @@ test "so a list of them has no finding" {
     box("row{at}", :control, Rect(0, edges[at], 1080, edges[at + 1] - edges[at]))
   })
 
-  expect said_at(420, [scroller(Rect(0, 0, 1080, 2340), Scroll { down: 20_760 }, rows)]).is_empty()
+  expect said_of(
+    [scroller(Rect(0, 0, 1080, 2340), Scroll { down: 20_760 }, rows)],
+    device: phone_at(420),
+  ).is_empty()
 }
 
 test "a gap or a size fails only if it's a whole pixel under its limit" {
   (a, b) = (box("a", :control, Rect(100, 100, 67, 68)), box("b", :control, Rect(188, 100, 68, 68)))
-  expect said_at(450, [a, box("b", :control, Rect(189, 100, 68, 68))]).is_empty()
-  expect said_at(450, [a, b]) == [line("a and b are crowded (21 px apart)")]
-  expect said_at(450, [box("a", :control, Rect(100, 100, 66, 68)), b])
+  expect said_of([a, box("b", :control, Rect(189, 100, 68, 68))], device: phone_at(450)).is_empty()
+  expect said_of([a, b], device: phone_at(450)) == [line("a and b are crowded (21 px apart)")]
+  expect said_of([box("a", :control, Rect(100, 100, 66, 68)), b], device: phone_at(450))
     == [line("a is too small to tap (66 by 68 px)")]
 }
 
 test "so does the gap to a risky control" {
   cancel = box("cancel", :control, Rect(0, 100, 200, 100))
-  expect said_at(213, [cancel, box("send", :risky_control, Rect(221, 100, 200, 100))]).is_empty()
-  expect said_at(213, [cancel, box("send", :risky_control, Rect(220, 100, 200, 100))])
-    == [line("cancel is too close to risky control send (20 px apart)")]
+  expect said_of(
+    [cancel, box("send", :risky_control, Rect(221, 100, 200, 100))],
+    device: phone_at(213),
+  ).is_empty()
+  expect said_of(
+    [cancel, box("send", :risky_control, Rect(220, 100, 200, 100))],
+    device: phone_at(213),
+  ) == [line("cancel is too close to risky control send (20 px apart)")]
 }
 
 // A layout is made in points, and a capture takes each edge to a pixel. `bias` is the 160ths of a
@@ -76,5 +82,5 @@ test "a layout that just meets each limit in points has no finding, however it's
   ]
 
   device = Device { name: "wall", width: 10_000_000, height: 10_000_000, density }
-  expect touchaudit.audit([Screen { name: "s", device, elements }], limits).is_empty()
+  expect said_of(elements, limits, device).is_empty()
 }

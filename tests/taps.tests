@@ -1,15 +1,8 @@
 // What the audit says of controls that have tap areas, or are too small.
 
 import touchaudit { Device, Element, Limits, Rect, Screen, Scroll }
-import /src/helpers { box, clipper, scroller, tappable }
-
-fn capture(elements: List<Element>) -> Screen {
-  Screen { name: "s", device: Device { name: "phone", width: 320, height: 568 }, elements }
-}
-
-fn said_of(elements: List<Element>) -> List<Text> {
-  touchaudit.audit([capture(elements)]).map(finding => "{finding}")
-}
+import /src/helpers { box, capture, clipper, full, scroller, tappable }
+import ./sentences { line, said_of }
 
 const edit_icon = box("edit", :control, Rect(224, 18, 24, 24))
 const delete_icon = box("delete", :risky_control, Rect(272, 18, 24, 24))
@@ -70,10 +63,10 @@ test "a tap area may stick out of the row that holds its frame, and then meets t
 test "a tap area scrolls with its control" {
   cancel = tappable(box("cancel", :control, Rect(16, 464, 142, 32)), Rect(16, 452, 142, 56))
   send = box("send", :risky_control, Rect(16, 512, 288, 48))
-  expect said_of([scroller(Rect(0, 0, 320, 568), Scroll { down: 11 }, [cancel]), send]) == [
+  expect said_of([scroller(full, Scroll { down: 11 }, [cancel]), send]) == [
     "s: cancel is too close to risky control send (15 px apart, by tap area) on phone at 100% text",
   ]
-  expect said_of([scroller(Rect(0, 0, 320, 568), Scroll { down: 12 }, [cancel]), send]).is_empty()
+  expect said_of([scroller(full, Scroll { down: 12 }, [cancel]), send]).is_empty()
 }
 
 test "tap areas meet however far apart their frames are, on the screen and in drawing order" {
@@ -115,9 +108,7 @@ test "marked and unmarked sightings are one finding, and the mark only breaks a 
 
 const close = box("close", :control, Rect(290, 10, 16, 16))
 
-fn is_too_small(size: Str) -> Text {
-  "s: close is too small to tap ({size} px) on phone at 100% text"
-}
+fn is_too_small(size: Str) -> Text { line("close is too small to tap ({size} px)") }
 
 test "a lone control can be too small, unless the limit is 0" {
   expect said_of([close]) == ["s: close is too small to tap (16 by 16 px) on phone at 100% text"]
@@ -148,7 +139,6 @@ test "a frame with no pixels has no tap area, and isn't too small" {
 }
 
 test "it's too small inside a control, under an overlay and whatever else is said of it" {
-  full = Rect(0, 0, 320, 568)
   risky = Element { ..close, role: :risky_control }
   expect said_of([box("row", :control, full, [each(close, risky)]), box("menu", :overlay, full)])
     == [is_too_small("16 by 16")]
