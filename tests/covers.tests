@@ -1,8 +1,8 @@
 // What the audit says of boxes that share a small phone with lists, sheets and dialogs.
 
-import touchaudit { Element, Kind, Rect, Role, Screen, Scroll }
+import touchaudit { DuplicateId, Element, Kind, Rect, Role, Screen, Scroll }
 import /src/helpers { box, capture, full, scroller }
-import ./sentences { said_of }
+import ./sentences { line, said_of }
 
 test "a tooltip doesn't make a sheet cover what's above it" {
   balance = box("balance", each(:amount, :text, :control), Rect(16, 60, 200, 40))
@@ -100,6 +100,44 @@ test "but not an overlay that stays inside it or is clipped to it, nor a label t
   )
 
   expect said_of([send]).is_empty()
+}
+
+test "a control on its own dialog can hide it from inside its frame, but is in no pair with it" {
+  undo = box("undo", :control, Rect(24, 500, 48, 48))
+  menu = box("menu", :overlay, Rect(16, 300, 200, 200), [undo])
+  expect said_of([send_with([menu])])
+    == [line("send can't be scrolled fully into view (under undo)")]
+  expect said_of([send_with([Element { ..menu, role: :panel }])]).is_empty()
+}
+
+test "a required group has to be uncovered too, and needs an id of its own" {
+  name = box("name", :text, Rect(16, 100, 288, 20))
+  form = Element { ..box("form", :group, Rect(16, 100, 288, 200), [name]), required: true }
+  dot = box("dot", :badge, Rect(303, 299, 8, 8))
+  expect said_of([form, dot]) == [line("form can't be scrolled fully into view (under dot)")]
+  expect said_of([form, Element { ..dot, id: "form" }]) fails DuplicateId {
+    screen: "s",
+    device: "phone",
+    id: "form",
+  }
+}
+
+test "a pager counts as able to rest between its pages" {
+  send = Element { ..box("send", :risky_control, Rect(248, 496, 56, 56)), required: true }
+  chat = box("chat", :image, send.frame)
+  expect said_of([scroller(full, Scroll { right: each(320, 56) }, [send]), chat]).is_empty()
+  expect said_of([scroller(full, Scroll { right: 55 }, [send]), chat]) == [
+    line("send can't be scrolled fully into view (under chat)"),
+    line("chat covers send (1 by 56 px overlap)"),
+  ]
+}
+
+test "two badges may each hide just under half of a control" {
+  bell = box("bell", :control, Rect(100, 100, 48, 48))
+  right = box("right", :badge, Rect(125, 100, 23, 48))
+  expect said_of([bell, box("left", :badge, Rect(100, 100, 23, 48)), right]).is_empty()
+  expect said_of([bell, box("left", :badge, Rect(100, 100, 24, 48)), right])
+    == [line("left covers bell (24 by 48 px overlap)")]
 }
 
 const add = box("add", :control, Rect(248, 447, 56, 56))

@@ -1,7 +1,7 @@
 // What the audit says where a limit in points isn't a whole number of pixels.
 
 import touchaudit { Density, Device, Element, Limits, Rect, Role, Scroll, Span }
-import /src/helpers { box, scroller }
+import /src/helpers { box, phone, scroller }
 import ./sentences { line, said_of }
 
 fn phone_at(density: Density) -> Device {
@@ -45,6 +45,13 @@ test "so does the gap to a risky control" {
     [cancel, box("send", :risky_control, Rect(220, 100, 200, 100))],
     device: phone_at(213),
   ) == [line("cancel is too close to risky control send (20 px apart)")]
+}
+
+test "a limit that comes to less than a pixel acts as 0" {
+  (a, b) = (box("a", :control, Rect(0, 0, 25, 25)), box("b", :control, Rect(25, 0, 25, 25)))
+  limits = Limits { min_gap: 1 }
+  expect said_of([a, b], limits) == [line("a and b are crowded (0 px apart)")]
+  expect said_of([a, b], limits, Device { ..phone, density: 159 }).is_empty()
 }
 
 // A layout is made in points, and a capture takes each edge to a pixel. `bias` is the 160ths of a
