@@ -1,8 +1,8 @@
-// What a user should never be told, tried on the model's random screens. These look only at the
+// What a user should never be told, tried on small random screens. These look only at the
 // tree and the findings, so they can't share a mistake in the rule with the model.
 
 import touchaudit { Element, Finding, Limits, Rect, Screen, Scroll }
-import ./model {
+import ./random_screens {
   any_article, any_card, any_keypad, any_pile, any_screen, any_sort, any_thicket, limits,
   with_tap_areas,
 }

@@ -1,5 +1,5 @@
 // The audit in plain loops over every pair, for the fast one to be compared with. It shares the
-// rule for one pair and the arithmetic on rectangles, which model.tests checks on its own.
+// rule for one pair and the arithmetic on rectangles, which are checked against the model.
 
 import touchaudit {
   Device, DuplicateId, Element, Evidence, Finding, Kind, Limits, Rect, Role, Screen, Scroll,

@@ -72,7 +72,7 @@ fn Maker.element(edit self, around: Rect, depth: Int) -> Element {
 }
 
 // Captures often share a name, a device or a text size, and ids recur from one to the next.
-fn any_screen(edit rng: random.Rng, max_count: Int, repeats_ids: Bool) -> Screen {
+fn any_large_screen(edit rng: random.Rng, max_count: Int, repeats_ids: Bool) -> Screen {
   var maker = Maker {
     rng: random.new(rng.below(1 << 32)),
     scroller_odds: 1 + rng.below(5),
@@ -103,7 +103,7 @@ test "random test runs have the plain audit's findings, or its failure" (seed: u
   }
 
   count = 1 + rng.below(8)
-  screens = List.filled_by(count, _ => any_screen(edit rng, 80, repeats_ids))
+  screens = List.filled_by(count, _ => any_large_screen(edit rng, 80, repeats_ids))
   expect_plain_answer(screens, limits)
   expect_plain_answer(screens, Limits { ..limits, slack: 1 + rng.below(12) })
 }
@@ -112,19 +112,19 @@ test "so do screens of hundreds of boxes" {
   set_time_limit(120s)
 
   var rng = random.new(each(0..20))
-  expect_plain_answer([any_screen(edit rng, 900, false)])
+  expect_plain_answer([any_large_screen(edit rng, 900, false)])
 }
 
 test "and runs of hundreds of captures" {
   var rng = random.new(each(0..4))
   repeats_ids = each(false, true)
-  expect_plain_answer(List.filled_by(300, _ => any_screen(edit rng, 8, repeats_ids)))
+  expect_plain_answer(List.filled_by(300, _ => any_large_screen(edit rng, 8, repeats_ids)))
 }
 
 test "the order of the captures never changes the answer" (seed: u32) {
   var rng = random.new(seed)
   repeats_ids = rng.below(3) == 0
-  var screens = List.filled_by(60, _ => any_screen(edit rng, 30, repeats_ids))
+  var screens = List.filled_by(60, _ => any_large_screen(edit rng, 30, repeats_ids))
   before = answer(screens, Limits {})
   rng.shuffle(edit screens)
   expect answer(screens, Limits {}) == before
