@@ -65,11 +65,11 @@ proof fn child_is_inside(layout: Layout, limits: PixelLimits, lower: Int, upper:
 
   prove upper < parent.end
   prove if parent.element.scroll is none {
-    child.layer == parent.layer and parent.shown.contains(child.shown)
+    child.layer == parent.layer and parent.frame.contains(child.frame)
   } else {
     child.layer > display
       and layout.layers[child.layer].outer == parent.layer
-      and layout.layers[child.layer].viewport == parent.shown
+      and layout.layers[child.layer].viewport == parent.frame
   }
 
   prove meeting_layer(layout, lower, upper) == parent.layer
@@ -79,7 +79,7 @@ proof fn child_is_inside(layout: Layout, limits: PixelLimits, lower: Int, upper:
     views.looks_the_same(layout, :frame, upper, parent.layer, child.layer - 1)
   }
 
-  prove footprint_in(layout, :frame, upper, parent.layer).stays_in(parent.shown)
+  prove footprint_in(layout, :frame, upper, parent.layer).stays_in(parent.frame)
 }
 
 // An element that's captured whole in each viewport, and inside what shows of an ancestor, is never
@@ -95,10 +95,10 @@ pub proof fn what_is_captured_inside_an_ancestor_is_no_fault(
     0 <= lower < upper < layout.nodes.size
 
   spec ancestor = layout.nodes[lower]
-  spec shown = layout.nodes[upper].shown
+  spec frame = layout.nodes[upper].frame
 
-  require upper < ancestor.end, ancestor.shown.contains(shown)
-  require every layer in layout.layers { not layer.has(upper) or layer.viewport.contains(shown) }
+  require upper < ancestor.end, ancestor.frame.contains(frame)
+  require every layer in layout.layers { not layer.has(upper) or layer.viewport.contains(frame) }
 
   claim fault_between(layout, limits, lower, upper) is none
 
@@ -119,7 +119,7 @@ pub proof fn a_clipped_away_element_is_in_no_pair(audit: Audit, entry: Int) {
   spec entries = audit.layout.outline.entries
 
   require audit.is_right(), 0 <= entry < entries.size
-  require entries[entry].is_named() and entries[entry].shown() is none
+  require entries[entry].is_named() and entries[entry].frame() is none
 
   spec id = entries[entry].element.id
 
@@ -177,7 +177,7 @@ spec fn hides_pixel(outline: Outline, lower: Int, upper: Int, x: Int, y: Int) ->
     and not outline.holds(lower, upper)
     and outline.entries[upper].element.role.is_drawn
     and [lower, upper].all(
-      entry => outline.entries[entry].shown() is some(shown) and shown.has(x, y)
+      entry => outline.entries[entry].frame() is some(shown) and shown.has(x, y)
     )
 }
 
@@ -272,7 +272,7 @@ pub proof fn a_required_element_under_its_dialog_is_reported(
   spec element = outline.entries[entry].element
 
   require element.required
-  require outline.entries[dialog].shown() is some(shown)
+  require outline.entries[dialog].frame() is some(shown)
     and shown.intersection(element.frame) is not none
     and not element.frame.contains(shown)
 

@@ -191,8 +191,8 @@ fn faults_of(flat: Layout, limits: PixelLimits) -> List<Fault> {
 
   claim are_faults_of(result, flat, limits)
 
-  shown = flat.shown_boxes()
-  stuck = reach.unreachable(flat, shown)
+  frames = flat.boxes_of(:frame)
+  stuck = reach.unreachable(flat, frames)
   spec reasons = stuck
   var faults = List<Fault>()
   for at, (index, obstacle) in take stuck {
@@ -210,7 +210,7 @@ fn faults_of(flat: Layout, limits: PixelLimits) -> List<Fault> {
   }
 
   spec first = faults
-  layers.Found { verdicts: found, taps } = layers.search(flat, shown, limits)
+  layers.Found { verdicts: found, taps } = layers.search(flat, frames, limits)
   for at, verdict in found {
     invariant faults.size == first.size + at and first.is_prefix_of(faults)
     invariant every done in 0..at {
@@ -223,7 +223,7 @@ fn faults_of(flat: Layout, limits: PixelLimits) -> List<Fault> {
 
   prove every verdict in found { has_pair(faults, flat, limits, verdict.lower, verdict.upper) }
   faults
-    + trapped_amounts(flat, shown, found, proof_only(limits))
+    + trapped_amounts(flat, frames, found, proof_only(limits))
     + small_controls(flat, taps, limits)
 }
 
@@ -254,11 +254,11 @@ fn small_controls(flat: Layout, taps: Footprints, limits: PixelLimits) -> List<F
 // An amount that's in one of the verdicts has been reported already.
 fn trapped_amounts(
   flat: Layout,
-  take shown: Boxes,
+  take frames: Boxes,
   found: [Verdict],
   limits: ProofOnly<PixelLimits>,
 ) -> List<Fault> {
-  proved require flat.is_valid(), flat.has_shown_boxes(shown)
+  proved require flat.is_valid(), flat.has_boxes(:frame, frames)
   proved require verdicts.are_right(found, flat, limits)
   proved require every upper in 0..flat.nodes.size {
     every lower in 0..upper { verdicts.deal_with(found, flat, limits, lower, upper) }
@@ -271,7 +271,7 @@ fn trapped_amounts(
   }
 
   covered = Set.of(found.map(verdict => verdict.lower))
-  var traps = Traps(shown), faults = List<Fault>()
+  var traps = Traps(frames), faults = List<Fault>()
   for index, node in flat.nodes {
     invariant traps.are_of(flat) and every fault in faults { fault.is_real(flat, limits) }
 

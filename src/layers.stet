@@ -26,9 +26,8 @@ type Run { start: Size, end: Size, first_rival: Size }
 // The pairs of nodes that are at fault, and the tap areas as the display sees them.
 pub data Found { verdicts: List<Verdict>, taps: Footprints }
 
-// `shown` has the nodes' frames.
-pub fn search(layout: Layout, take shown: Boxes, limits: PixelLimits) -> Found {
-  proved require layout.is_valid(), layout.has_shown_boxes(shown)
+pub fn search(layout: Layout, take frame_boxes: Boxes, limits: PixelLimits) -> Found {
+  proved require layout.is_valid(), layout.has_boxes(:frame, frame_boxes)
 
   claim verdicts.are_right(result.verdicts, layout, limits)
   claim every upper in 0..layout.nodes.size {
@@ -37,7 +36,7 @@ pub fn search(layout: Layout, take shown: Boxes, limits: PixelLimits) -> Found {
 
   claim result.taps.are_in(layout, :tap, display)
 
-  var frames = Footprints(layout, proof_only(Area.frame), shown, limits.control_margin())
+  var frames = Footprints(layout, proof_only(Area.frame), frame_boxes, limits.control_margin())
   var own_taps = tap_footprints(layout, limits), judge = Judge(layout)
   var finished = List<Size>(), runs = List<Run>(), suspects = List<Suspects>()
   for index, layer in reverse layout.layers {
@@ -98,8 +97,8 @@ fn tap_footprints(layout: Layout, limits: PixelLimits) -> Footprints? {
     has_no_tap_areas(layout)
   }
 
-  if layout.nodes.all(node => node.tap == node.shown) { return none }
-  Footprints(layout, proof_only(Area.tap), layout.tap_boxes(), limits.control_margin())
+  if layout.nodes.all(node => node.tap == node.frame) { return none }
+  Footprints(layout, proof_only(Area.tap), layout.boxes_of(:tap), limits.control_margin())
 }
 
 // Replaces `runs` with a layer's. `finished` has the layers whose outer layers aren't, with the
@@ -228,8 +227,8 @@ inline fn Footprints.bring(
     }
 
     if verdicts.is_own_content(layout, pair.lower, pair.upper) { continue }
-    lower = Side { node: pair.lower, box: frames.of(pair.lower), tap: @of(pair.lower) }
-    upper = Side { node: pair.upper, box: frames.of(pair.upper), tap: @of(pair.upper) }
+    lower = Side { node: pair.lower, frame: frames.of(pair.lower), tap: @of(pair.lower) }
+    upper = Side { node: pair.upper, frame: frames.of(pair.upper), tap: @of(pair.upper) }
     judge.hear(layout, limits, layer, lower, upper)
   }
 }

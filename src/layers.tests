@@ -6,7 +6,7 @@ import ./screen { Element, Scroll }
 fn on_display(element: Element) -> List<Footprint> {
   screen = capture([element])
   flat = layout.flatten(screen)
-  var all = Footprints(flat, proof_only(Area.frame), flat.shown_boxes(), 16)
+  var all = Footprints(flat, proof_only(Area.frame), flat.boxes_of(:frame), 16)
   for layer in reverse flat.layers[1..] { all.see_from_outside(layer) }
   List.filled_by(flat.nodes.size, node => all.of(node))
 }
@@ -41,6 +41,6 @@ test "the contents of a scroller are compared with each other there, and not out
     scroller(viewport, Scroll { down: 90 }, [scroller(viewport, Scroll { right: 90 }, keys)]),
   ])
   flat = layout.flatten(screen)
-  expect search(flat, flat.shown_boxes(), rules.in_pixels(rules.Limits {}, 160)).verdicts
+  expect search(flat, flat.boxes_of(:frame), rules.in_pixels(rules.Limits {}, 160)).verdicts
     == [Verdict { lower: 0, upper: 1, kind: :crowded, spacing: Spacing { x: -10, y: -20 } }]
 }

@@ -11,8 +11,8 @@ import ./screen { Element, Role, Screen, Scroll }
 // stack to the top, so a node's descendants come straight after it.
 pub data Node {
   element: read Element,
-  // The part of the frame that some scroll position shows.
-  shown: Rect,
+  // The part of the element's frame that some scroll position shows.
+  frame: Rect,
   // The same of the tap area.
   tap: Rect,
   layer: Size,
@@ -28,7 +28,7 @@ pub data Node {
 pub type Area = frame | tap
 
 pub inline fn Node.rect(self, area: Area) -> Rect {
-  if area is :tap { @tap } else { @shown }
+  if area is :tap { @tap } else { @frame }
 }
 
 // The display, or the contents of a scroller. It has the nodes from `start` up to `end`, some of
@@ -64,8 +64,8 @@ pub spec fn Layout.is_valid(self) -> Bool {
       node.layer < @layers.size
         and @layers[node.layer].has(index)
         and (every later in node.layer + 1..@layers.size { not @layers[later].has(index) })
-        and node.shown.has_pixels()
-        and node.tap.contains(node.shown)
+        and node.frame.has_pixels()
+        and node.tap.contains(node.frame)
         and @layers[node.layer].window().contains(node.tap)
     })
     and every required in @required { @is_required_valid(required) }
@@ -99,22 +99,12 @@ pub spec fn Layout.has_boxes(self, area: Area, all: Boxes) -> Bool {
     and every index, node in @nodes { all.box(index) == Edges(node.rect(area)) }
 }
 
-pub spec fn Layout.has_shown_boxes(self, shown: Boxes) -> Bool { @has_boxes(:frame, shown) }
+pub simd fn Layout.boxes_of(self, area: Area) -> Boxes {
+  claim @has_boxes(area, result)
 
-pub simd fn Layout.shown_boxes(self) -> Boxes {
-  claim @has_shown_boxes(result)
-
-  var shown = Boxes()
-  shown.fill(@nodes, node => Edges(node.shown))
-  shown
-}
-
-pub simd fn Layout.tap_boxes(self) -> Boxes {
-  claim @has_boxes(:tap, result)
-
-  var taps = Boxes()
-  taps.fill(@nodes, node => Edges(node.tap))
-  taps
+  var all = Boxes()
+  all.fill(@nodes, node => Edges(node.rect(area)))
+  all
 }
 
 // What an element's ancestors do to it. Most elements pass their own scope on to their children.
@@ -282,14 +272,14 @@ inline fn Layout.visit(
   if element.role.is_drawn {
     @add_id(element.id)
     outer = scopes[scope]
-    if element.frame.intersection(outer.window) is some(shown)
+    if element.frame.intersection(outer.window) is some(frame)
         and element.whole_tap_area().intersection(outer.window) is some(tap) {
-      prove tap.contains(shown) and @layers[outer.layer].window().contains(tap)
+      prove tap.contains(frame) and @layers[outer.layer].window().contains(tap)
       overlay_start = if element.role is :overlay { start } else { outer.overlay_start }
       badge_start = if element.role is :badge { start } else { outer.badge_start }
       @nodes.push(Node {
         element,
-        shown,
+        frame,
         tap,
         layer: outer.layer,
         overlay_start,

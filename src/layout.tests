@@ -17,7 +17,7 @@ test "siblings are stacked by z and then by order, each with its own children" {
 
 fn last_shown(element: Element) -> Rect? {
   screen = capture([element])
-  (try flatten(screen).nodes.last_where(node => node.element.role is :text)).shown
+  (try flatten(screen).nodes.last_where(node => node.element.role is :text)).frame
 }
 
 test "a box is clipped by the display and by each ancestor that clips" {

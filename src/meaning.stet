@@ -56,7 +56,7 @@ pub spec fn Layout.lists_entries(self) -> Bool {
         and @ids[index] == entries[entry].element.id
     })
     and every index, entry in entries {
-      (element, shows) = (entry.element, entry.shown() is not none)
+      (element, shows) = (entry.element, entry.frame() is not none)
       (not (element.role.is_drawn and shows) or @sources.nodes.has(index))
         and (not (element.scroll is not none and shows) or @sources.layers.has(index))
         and (not element.required or @sources.required.has(index))
@@ -67,18 +67,18 @@ pub spec fn Layout.lists_entries(self) -> Bool {
 spec fn Node.stands_for(self, entry: Entry) -> Bool {
   identical(@element, entry.element)
     and @element.role.is_drawn
-    and entry.shown() == @shown
+    and entry.frame() == @frame
     and entry.tap() == @tap
 }
 
 spec fn Layer.stands_for(self, entry: Entry) -> Bool {
-  entry.element.scroll == @scroll and entry.shown() == @viewport
+  entry.element.scroll == @scroll and entry.frame() == @viewport
 }
 
 spec fn Required.stands_for(self, entry: Entry) -> Bool {
   identical(@element, entry.element)
     and @element.required
-    and @is_clipped == (entry.shown() != @element.frame)
+    and @is_clipped == (entry.frame() != @element.frame)
 }
 
 // Each is in the layer of its nearest ancestor that scrolls, and a node knows its nearest overlay

@@ -17,20 +17,20 @@ pub spec data Entry {
   window: Rect?,
 }
 
-// The part of the frame that some scroll position shows. The rest is clipped away.
-pub spec fn Entry.shown(self) -> Rect? { @element.frame.intersection(try @window) }
+// The part of the element's frame that some scroll position shows. The rest is clipped away.
+pub spec fn Entry.frame(self) -> Rect? { @element.frame.intersection(try @window) }
 
 // The same of the tap area. There's none if the frame is all clipped away.
 pub spec fn Entry.tap(self) -> Rect? {
-  if @shown() is none { none } else { @element.whole_tap_area().intersection(try @window) }
+  if @frame() is none { none } else { @element.whole_tap_area().intersection(try @window) }
 }
 
 // Whether a finding could name it.
 pub spec fn Entry.is_named(self) -> Bool { @element.role.is_drawn or @element.required }
 
 pub spec fn Entry.inner_window(self) -> Rect? {
-  scroll = @element.scroll else return if @element.clips { @shown() } else { @window }
-  viewport = try @shown()
+  scroll = @element.scroll else return if @element.clips { @frame() } else { @window }
+  viewport = try @frame()
   Rect {
     x: viewport.x.widened(scroll.left, scroll.right),
     y: viewport.y.widened(scroll.up, scroll.down),

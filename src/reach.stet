@@ -86,11 +86,11 @@ spec fn at_rest(layout: Layout, node: Int, layer: Int) -> Rect? {
   decreases layout.layers.size - layer
   claim if result is some(rect) {
     0 <= node < layout.nodes.size
-      and layout.nodes[node].shown.contains(rect)
-      and rect.has_pixels() == layout.nodes[node].shown.has_pixels()
+      and layout.nodes[node].frame.contains(rect)
+      and rect.has_pixels() == layout.nodes[node].frame.has_pixels()
   }
 
-  inner = layout.layers.get(layer + 1) else return (try layout.nodes.get(node)).shown
+  inner = layout.layers.get(layer + 1) else return (try layout.nodes.get(node)).frame
   rect = try at_rest(layout, node, layer + 1)
   if inner.has(node) { rect.intersection(inner.viewport) } else { rect }
 }
@@ -110,10 +110,10 @@ type Attempt { required: Size, places: List<Rect>, culprits: List<Size> = [], fi
 
 // Returns the index of each required element that can't be uncovered, with the reason.
 //
-// `resting` starts as the nodes' shown rectangles. Each layer clips its own once it's finished, so
+// `resting` starts as the nodes' frames. Each layer clips its own once it's finished, so
 // that outer layers see what shows while the inner ones stay where they were captured.
 pub fn unreachable(layout: Layout, take resting: Boxes) -> List<(Size, Obstacle)> {
-  proved require layout.is_valid(), layout.has_shown_boxes(resting)
+  proved require layout.is_valid(), layout.has_boxes(:frame, resting)
 
   claim are_all_stuck(layout, result)
   claim every index, required in layout.required {

@@ -4,7 +4,7 @@ import ./screen { Element, Scroll }
 fn obstacle_to_send(elements: List<Element>) -> Obstacle? {
   screen = capture(elements)
   flat = layout.flatten(screen)
-  (try unreachable(flat, flat.shown_boxes()).first()).1
+  (try unreachable(flat, flat.boxes_of(:frame)).first()).1
 }
 
 const keyboard = box("keyboard", :panel, Rect(0, 300, 320, 268))

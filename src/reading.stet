@@ -8,7 +8,7 @@ import ./layout { Layer, Node }
 // `cover` is a footprint in `layer`, which holds the text.
 pub spec fn is_hidden_for_good(layers: [Layer], text: Node, cover: Footprint, layer: Int) -> Bool {
   hidden_in(layers, text.layer, cover, layer) is some(hidden)
-    and hidden.intersection(text.shown) is not none
+    and hidden.intersection(text.frame) is not none
 }
 
 // The part of an inner layer's contents that the cover hides at every scroll position.
@@ -43,7 +43,7 @@ pub fn hides_part_for_good(layers: [Layer], text: Node, cover: Footprint, layer:
     hidden = if hidden is some(part) { hidden_inside(part, layers[scroller]) } else { none }
   }
 
-  hidden is some(part) and part.intersection(text.shown) is not none
+  hidden is some(part) and part.intersection(text.frame) is not none
 }
 
 // The scrollers go from the layer `first` outward, as far as `next`, and are all inside `layer`.

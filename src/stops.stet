@@ -20,11 +20,11 @@ pub spec fn at_stop(layout: Layout, node: Int, layer: Int, stop: Stop) -> Rect? 
   decreases layout.layers.size - layer
   claim if result is some(rect) {
     0 <= node < layout.nodes.size
-      and (rect.has_pixels() or not layout.nodes[node].shown.has_pixels())
-      and (stop is not :captured or layout.nodes[node].shown.contains(rect))
+      and (rect.has_pixels() or not layout.nodes[node].frame.has_pixels())
+      and (stop is not :captured or layout.nodes[node].frame.contains(rect))
   }
 
-  inner = layout.layers.get(layer + 1) else return (try layout.nodes.get(node)).shown
+  inner = layout.layers.get(layer + 1) else return (try layout.nodes.get(node)).frame
   rect = try at_stop(layout, node, layer + 1, stop)
   if not inner.has(node) { return rect }
   match stop {
@@ -120,7 +120,7 @@ spec fn is_readable(layout: Layout, text: Size, scroller: Int, stop: Stop) -> Bo
     and text < layout.nodes.size
     and 0 < scroller < layout.layers.size
     and every pixel: Pixel {
-      not layout.nodes[text].shown.has(pixel.x, pixel.y) or any x: Int {
+      not layout.nodes[text].frame.has(pixel.x, pixel.y) or any x: Int {
         any y: Int {
           can_appear(layout, text, pixel, layout.layers[scroller].outer, x, y)
             and pixel_of(text).is_clear_of(layout, scroller, stop, x, y)
@@ -253,7 +253,7 @@ fn Stops.has_readable_stop(edit self, layout: Layout, text: Size, scroller: Size
 
   claim @are_of(layout) and result == any stop: Stop { is_readable(layout, text, scroller, stop) }
 
-  shown = layout.nodes[text].shown
+  shown = layout.nodes[text].frame
   sweep = Sweep(layout, text, layout.layers[scroller].outer)
   for at, stop in Stop.all {
     invariant every done in 0..at { not is_readable(layout, text, scroller, Stop.all[done]) }
@@ -290,7 +290,7 @@ proof fn reading(
   }
 
   claim is_readable(layout, text, scroller, stop) == every pixel: Pixel {
-    not layout.nodes[text].shown.has(pixel.x, pixel.y)
+    not layout.nodes[text].frame.has(pixel.x, pixel.y)
       or sweeps.can_reach(clear, pixel, sweep.range)
   }
 }
@@ -448,7 +448,7 @@ fn shown_at(layout: Layout, node: Size, layer: Size, stop: Stop) -> Rect? {
 
   claim result == at_stop(layout, node, layer, stop)
 
-  var rect: Rect? = layout.nodes[node].shown, inner = layout.nodes[node].layer
+  var rect: Rect? = layout.nodes[node].frame, inner = layout.nodes[node].layer
   proof looks_the_same(layout, node, inner, layout.layers.size - 1, stop)
   while inner > layer {
     invariant layer <= inner < layout.layers.size and layout.layers[inner].has(node)

@@ -21,16 +21,16 @@ pub type Footprints { cores: Boxes, details: List<Details>, max_margin: Distance
 pub simd fn Footprints.new(
   layout: Layout,
   area: ProofOnly<Area>,
-  take shown: Boxes,
+  take cores: Boxes,
   control_margin: Length,
 ) -> Footprints {
-  proved require layout.has_boxes(area, shown)
+  proved require layout.has_boxes(area, cores)
 
   claim result.are_in(layout, area, layout.layers.size - 1)
     and result.have_roles(layout, control_margin)
 
   max_margin = i32(control_margin)
-  var details = List.filled(shown.blocks.size, Details {})
+  var details = List.filled(cores.blocks.size, Details {})
   for at in 0..details.size {
     invariant every index, node in layout.nodes {
       (detail, lane) = (details[index / lanes], index % lanes)
@@ -41,10 +41,10 @@ pub simd fn Footprints.new(
       }
     }
 
-    details[at] = Details(shown.blocks[at], layout.nodes[at * lanes..], max_margin)
+    details[at] = Details(cores.blocks[at], layout.nodes[at * lanes..], max_margin)
   }
 
-  Footprints { cores: shown, details, max_margin }
+  Footprints { cores, details, max_margin }
 }
 
 // The details of a block, which has the first of the nodes.

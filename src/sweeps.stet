@@ -40,7 +40,7 @@ pub spec fn Sweep.is_of(self, layout: Layout, node: Size, layer: Int) -> Bool {
   node < layout.nodes.size and every pixel: Pixel {
     every x: Int {
       every y: Int {
-        if layout.nodes[node].shown.has(pixel.x, pixel.y) {
+        if layout.nodes[node].frame.has(pixel.x, pixel.y) {
           @takes(pixel, x, y) == can_appear(layout, node, pixel, layer, x, y)
         }
       }
@@ -54,7 +54,7 @@ pub fn Sweep.new(layout: Layout, node: Size, layer: Size) -> Sweep {
 
   claim result.area.has_pixels() and result.is_of(layout, node, layer)
 
-  var sweep = Sweep { area: layout.nodes[node].shown, range: Scroll {} }
+  var sweep = Sweep { area: layout.nodes[node].frame, range: Scroll {} }
   var inner = layout.nodes[node].layer
   proof appears_the_same(layout, node, inner, layout.layers.size - 1)
   while inner > layer {

@@ -27,8 +27,8 @@ spec fn can_escape(layout: Layout, others: Others, amount: Size) -> Bool {
   require layout.is_valid(), amount < layout.nodes.size
 
   node = layout.nodes[amount]
-  subject = Subject { node: amount, frame: node.shown, first_above: node.end }
-  can_get_clear(layout, others, subject, node.layer, node.shown.x.start, node.shown.y.start)
+  subject = Subject { node: amount, frame: node.frame, first_above: node.end }
+  can_get_clear(layout, others, subject, node.layer, node.frame.x.start, node.frame.y.start)
 }
 
 // With its corner at x and y in a layer, the subject is clear of that layer's covers. The layer can
@@ -70,7 +70,7 @@ spec fn is_clear(
   (every index, node in layout.nodes {
     not (node.layer == layer
       and subject.minds(layout, index)
-      and is_under(node.shown, subject.frame, x, y))
+      and is_under(node.frame, subject.frame, x, y))
   })
     and every scroller in 1..layout.layers.size {
       layout.layers[scroller].outer != layer or can_pass(layout, others, subject, scroller, x, y)
@@ -105,13 +105,13 @@ fn from_outside(subject: Subject, layer: Layer) -> Subject {
 }
 
 // `near` is scratch space.
-pub type Traps { shown: Index, stops: Stops, near: List<Size> = [] }
+pub type Traps { frames: Index, stops: Stops, near: List<Size> = [] }
 
 pub spec fn Traps.are_of(self, layout: Layout) -> Bool {
-  layout.has_shown_boxes(@shown.boxes) and @stops.are_of(layout)
+  layout.has_boxes(:frame, @frames.boxes) and @stops.are_of(layout)
 }
 
-pub fn Traps.new(take shown: Boxes) -> Traps { Traps { shown: Index(shown), stops: Stops() } }
+pub fn Traps.new(take frames: Boxes) -> Traps { Traps { frames: Index(frames), stops: Stops() } }
 
 // If the amount is trapped, returns the nodes that between them hide it wherever it goes, with the
 // other scrollers as captured.
@@ -134,8 +134,8 @@ fn Traps.is_clear_in_the_middle(edit self, layout: Layout, amount: Size) -> Bool
   claim @are_of(layout) and (not result or can_escape(layout, :at_any_stop, amount))
 
   node = layout.nodes[amount]
-  var index = node.layer, place = node.shown
-  var subject = Subject { node: amount, frame: node.shown, first_above: node.end }
+  var index = node.layer, place = node.frame
+  var subject = Subject { node: amount, frame: node.frame, first_above: node.end }
   loop {
     invariant index < layout.layers.size and @are_of(layout)
     invariant place.x.size() == subject.frame.x.size() and place.y.size() == subject.frame.y.size()
@@ -144,7 +144,7 @@ fn Traps.is_clear_in_the_middle(edit self, layout: Layout, amount: Size) -> Bool
     decreases index
 
     layer = layout.layers[index]
-    @shown.find_overlapping(
+    @frames.find_overlapping(
       Edges(place),
       max(layer.start, subject.first_above),
       layer.end,
@@ -193,8 +193,8 @@ fn Traps.walk(edit self, layout: Layout, others: Others, amount: Size) -> Walk {
   node = layout.nodes[amount]
   var index = node.layer
   var walk = Walk {
-    subject: Subject { node: amount, frame: node.shown, first_above: node.end },
-    places: [Rect(node.shown.x.start, node.shown.y.start, 1, 1)],
+    subject: Subject { node: amount, frame: node.frame, first_above: node.end },
+    places: [Rect(node.frame.x.start, node.frame.y.start, 1, 1)],
   }
 
   loop {
@@ -236,7 +236,7 @@ fn Traps.avoid_covers(edit self, layout: Layout, others: Others, layer: Size, ed
   subject = walk.subject
   area = corners.swept_area(walk.places, subject.frame) else return
   Layer { start, end, .. } = layout.layers[layer]
-  @shown.find_overlapping(Edges(area), max(start, subject.first_above), end, edit @near)
+  @frames.find_overlapping(Edges(area), max(start, subject.first_above), end, edit @near)
 
   // A scroller that has nothing near the amount as captured can stay there.
   var passed: Size? = none
@@ -259,7 +259,7 @@ fn Traps.avoid_covers(edit self, layout: Layout, others: Others, layer: Size, ed
 
     if not subject.minds(layout, node) { continue }
     if layout.nodes[node].layer == layer {
-      hole = corners.touching(layout.nodes[node].shown, subject.frame)
+      hole = corners.touching(layout.nodes[node].frame, subject.frame)
       if corners.remove(edit walk.places, hole) { walk.culprits.push(node) }
     } else if passed is not some(last)
         or not layout.layers[last].start <= node < layout.layers[last].end {

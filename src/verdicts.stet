@@ -42,24 +42,25 @@ pub spec fn fault_by(
   if not 0 <= lower < upper < layout.nodes.size { return none }
   layer = meeting_layer(layout, lower, upper)
   (low, high) = (layout.nodes[lower], layout.nodes[upper])
-  low_box = footprint_in(layout, :frame, lower, layer)
-  high_box = footprint_in(layout, :frame, upper, layer)
+  low_frame = footprint_in(layout, :frame, lower, layer)
+  high_frame = footprint_in(layout, :frame, upper, layer)
   low_tap = footprint_in(layout, taps, lower, layer)
   high_tap = footprint_in(layout, taps, upper, layer)
   kind = try rules.judge(
-    Party(low.element.role, low_box, low_tap),
-    Party(role_over(high, lower), high_box, high_tap),
+    Party(low.element.role, low_frame, low_tap),
+    Party(role_over(high, lower), high_frame, high_tap),
     relation(low, lower, high, upper),
-    best_spacing(low_box, high_box),
+    best_spacing(low_frame, high_frame),
     best_spacing(low_tap, high_tap),
     limits,
   )
 
-  if kind is :covered_text and not reading.is_hidden_for_good(layout.layers, low, high_box, layer) {
+  if kind is :covered_text
+      and not reading.is_hidden_for_good(layout.layers, low, high_frame, layer) {
     return none
   }
 
-  if not kind.is_wrong_tap() and stops.is_clear_at_a_stop(layout, lower, low_box, layer, upper) {
+  if not kind.is_wrong_tap() and stops.is_clear_at_a_stop(layout, lower, low_frame, layer, upper) {
     return none
   }
 
@@ -176,11 +177,11 @@ pub fn Judge.new(layout: Layout) -> Judge {
 pub fn Judge.into_verdicts(take self) -> List<Verdict> { take @verdicts }
 
 // A node, with the footprints of its frame and its tap area in the layer where it meets another.
-pub data Side { node: Size, box: Footprint, tap: Footprint }
+pub data Side { node: Size, frame: Footprint, tap: Footprint }
 
 spec fn Side.is_in(self, layout: Layout, layer: Int) -> Bool {
   @node < layout.nodes.size
-    and @box == footprint_in(layout, :frame, @node, layer)
+    and @frame == footprint_in(layout, :frame, @node, layer)
     and @tap == footprint_in(layout, :tap, @node, layer)
 }
 
@@ -207,23 +208,23 @@ pub inline fn Judge.hear(
   }
 
   (low, high) = (layout.nodes[lower.node], layout.nodes[upper.node])
-  spacing = best_spacing(lower.box, upper.box)
+  spacing = best_spacing(lower.frame, upper.frame)
   tap_spacing = best_spacing(lower.tap, upper.tap)
   kind = rules.judge(
-    Party(low.element.role, lower.box, lower.tap),
-    Party(role_over(high, lower.node), upper.box, upper.tap),
+    Party(low.element.role, lower.frame, lower.tap),
+    Party(role_over(high, lower.node), upper.frame, upper.tap),
     relation(low, lower.node, high, upper.node),
     spacing,
     tap_spacing,
     limits,
   ) else return
   if kind is :covered_text
-      and not reading.hides_part_for_good(layout.layers, low, upper.box, layer) {
+      and not reading.hides_part_for_good(layout.layers, low, upper.frame, layer) {
     return
   }
 
   if not kind.is_wrong_tap()
-      and @stops.can_clear(layout, lower.node, lower.box, layer, upper.node) {
+      and @stops.can_clear(layout, lower.node, lower.frame, layer, upper.node) {
     return
   }
 

@@ -97,14 +97,14 @@ pub proof fn the_tap_area_holds_the_frame(layout: Layout, node: Int, layer: Int)
 pub proof fn can_stay_as_captured(layout: Layout, node: Int, layer: Int) {
   require 0 <= node < layout.nodes.size, 0 <= layer < layout.layers.size
 
-  spec shown = layout.nodes[node].shown
+  spec frame = layout.nodes[node].frame
   spec box = footprint_in(layout, :frame, node, layer)
 
-  require every holder in layout.layers { not holder.has(node) or holder.viewport.contains(shown) }
+  require every holder in layout.layers { not holder.has(node) or holder.viewport.contains(frame) }
   decreases layout.layers.size - layer
 
-  claim box.x.size == shown.x.size() and box.x.can_start_at(shown.x.start)
-  claim box.y.size == shown.y.size() and box.y.can_start_at(shown.y.start)
+  claim box.x.size == frame.x.size() and box.x.can_start_at(frame.x.start)
+  claim box.y.size == frame.y.size() and box.y.can_start_at(frame.y.start)
 
   if layer + 1 < layout.layers.size { can_stay_as_captured(layout, node, layer + 1) }
 }

@@ -111,7 +111,7 @@ proof fn faults_are_near(
 }
 
 spec fn has_no_tap_areas(layout: Layout) -> Bool {
-  every node in layout.nodes { node.tap == node.shown }
+  every node in layout.nodes { node.tap == node.frame }
 }
 
 proof fn taps_are_frames(layout: Layout, layer: Int) {

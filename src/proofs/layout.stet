@@ -72,8 +72,8 @@ spec fn Layout.is_node_valid_so_far(self, stack: [Pending], index: Int) -> Bool 
   node.layer < @layers.size
     and @layers[node.layer].start <= index
     and (is_open(stack, node.layer) or index < @layers[node.layer].end)
-    and node.shown.has_pixels()
-    and node.tap.contains(node.shown)
+    and node.frame.has_pixels()
+    and node.tap.contains(node.frame)
     and @layers[node.layer].window().contains(node.tap)
     and every later in node.layer + 1..@layers.size {
       index < @layers[later].start or (not is_open(stack, later) and @layers[later].end <= index)
@@ -117,8 +117,8 @@ proof fn growing(
   require identical(after.layers[..before.layers.size], before.layers)
   require every node in after.nodes[before.nodes.size..] {
     node.layer == outer
-      and node.shown.has_pixels()
-      and node.tap.contains(node.shown)
+      and node.frame.has_pixels()
+      and node.tap.contains(node.frame)
       and before.layers[outer].window().contains(node.tap)
   }
 

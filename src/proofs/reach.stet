@@ -111,7 +111,7 @@ proof fn crossing(
 pub proof fn is_stuck_under(layout: Layout, required: Required, node: Int) {
   require layout.is_valid(), required.end <= node < layout.nodes.size
   require required.layer == display and layout.nodes[node].layer == display
-  require layout.nodes[node].shown.intersection(required.element.frame) is not none
+  require layout.nodes[node].frame.intersection(required.element.frame) is not none
 
   claim not can_be_uncovered(layout, required)
 
@@ -123,8 +123,8 @@ pub proof fn is_stuck_under_own(layout: Layout, required: Required, node: Int) {
   require layout.is_valid(), required.start <= node < required.end <= layout.nodes.size
   require required.layer == display and layout.nodes[node].layer == display
   require layout.nodes[node].element.role is :overlay and node < layout.nodes[node].end
-  require layout.nodes[node].shown.intersection(required.element.frame) is not none
-  require not required.element.frame.contains(layout.nodes[node].shown)
+  require layout.nodes[node].frame.intersection(required.element.frame) is not none
+  require not required.element.frame.contains(layout.nodes[node].frame)
 
   claim not can_be_uncovered(layout, required)
 
@@ -135,7 +135,7 @@ proof fn rests_in_full(layout: Layout, node: Int, layer: Int) {
   require layout.is_valid(), 0 <= node < layout.nodes.size, layout.nodes[node].layer <= layer
   decreases layout.layers.size - layer
 
-  claim at_rest(layout, node, layer) == layout.nodes[node].shown
+  claim at_rest(layout, node, layer) == layout.nodes[node].frame
 
   if layer + 1 < layout.layers.size { rests_in_full(layout, node, layer + 1) }
 }

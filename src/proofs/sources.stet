@@ -87,8 +87,8 @@ spec fn Layout.is_visited(self, before: Layout, siblings: Pending, children: Pen
   (index, end) = (before.outline.entries.size, @nodes.size)
   entry = @outline.entries[index]
   (outer, inner) = (siblings.origin.scope, children.origin.scope)
-  is_node = entry.element.role.is_drawn and entry.shown() is not none
-  is_layer = entry.element.scroll is not none and entry.shown() is not none
+  is_node = entry.element.role.is_drawn and entry.frame() is not none
+  is_layer = entry.element.scroll is not none and entry.frame() is not none
   is_required = entry.element.required
   children.origin.parent == index
     and is_one_more(@sources.nodes, before.sources.nodes, index, is_node)

@@ -23,10 +23,10 @@ proof fn crossing(layout: Layout, node: Size, inner: Int, sweep: Sweep) {
   require layout.is_valid(), node < layout.nodes.size, 0 < inner < layout.layers.size
 
   spec layer = layout.layers[inner]
-  spec shown = layout.nodes[node].shown
+  spec frame = layout.nodes[node].frame
 
   require layer.has(node), sweep.area.has_pixels(), layer.window().contains(sweep.area)
-  require scrolled_window(sweep.area, sweep.range).contains(shown), sweep.is_of(layout, node, inner)
+  require scrolled_window(sweep.area, sweep.range).contains(frame), sweep.is_of(layout, node, inner)
 
   spec after = sweep.through(layer)
 
@@ -35,7 +35,7 @@ proof fn crossing(layout: Layout, node: Size, inner: Int, sweep: Sweep) {
   prove every pixel: Pixel {
     every x: Int {
       every y: Int {
-        if shown.has(pixel.x, pixel.y) {
+        if frame.has(pixel.x, pixel.y) {
           after.takes(pixel, x, y) == can_appear(layout, node, pixel, inner - 1, x, y)
         }
       }
@@ -46,7 +46,7 @@ proof fn crossing(layout: Layout, node: Size, inner: Int, sweep: Sweep) {
     from_x =
       geometry.nearest(sweep.area.x, max(pixel.x - range.right, min(x, pixel.x + range.left)))
     from_y = geometry.nearest(sweep.area.y, max(pixel.y - range.down, min(y, pixel.y + range.up)))
-    prove if shown.has(pixel.x, pixel.y) {
+    prove if frame.has(pixel.x, pixel.y) {
       sweep.takes(pixel, from_x, from_y) and can_appear(layout, node, pixel, inner, from_x, from_y)
     }
   }

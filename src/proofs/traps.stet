@@ -34,7 +34,7 @@ spec fn is_past(
 
   if not subject.minds(layout, node) { return true }
   if layout.nodes[node].layer == layer {
-    return not is_under(layout.nodes[node].shown, subject.frame, x, y)
+    return not is_under(layout.nodes[node].frame, subject.frame, x, y)
   }
 
   every scroller in 1..layout.layers.size {
@@ -49,7 +49,7 @@ proof fn passing(layout: Layout, others: Others, subject: Subject, layer: Int, x
 
   claim is_clear(layout, others, subject, layer, x, y)
     or any node in layout.layers[layer].start..layout.layers[layer].end {
-      is_under(layout.nodes[node].shown, subject.frame, x, y)
+      is_under(layout.nodes[node].frame, subject.frame, x, y)
         and not is_past(layout, others, subject, layer, node, x, y)
     }
 }
@@ -97,7 +97,7 @@ pub proof fn is_trapped_under(layout: Layout, amount: Size, cover: Size) {
 
   require low.layer == display, high.layer == display
   require low.end <= cover, high.overlay_start <= amount
-  require low.shown.intersection(high.shown) is not none
+  require low.frame.intersection(high.frame) is not none
 
   claim is_trapped(layout, amount)
 }
@@ -108,12 +108,12 @@ pub spec fn is_in_plain_view(layout: Layout, amount: Size) -> Bool {
 
   node = layout.nodes[amount]
   (every layer in layout.layers {
-    if layer.has(amount) { layer.viewport.contains(node.shown) }
+    if layer.has(amount) { layer.viewport.contains(node.frame) }
   })
     and every above in node.end..layout.nodes.size {
       if layout.nodes[above].overlay_start <= amount
           and stops.at_stop(layout, above, display, :captured) is some(cover) {
-        cover.intersection(node.shown) is none
+        cover.intersection(node.frame) is none
       }
     }
 }
@@ -132,7 +132,7 @@ pub proof fn plain_view_is_no_trap(layout: Layout, amount: Size) {
     ends_in_its_layer(layout, amount, layer)
   }
 
-  staying(layout, Subject { node: amount, frame: node.shown, first_above: node.end }, node.layer)
+  staying(layout, Subject { node: amount, frame: node.frame, first_above: node.end }, node.layer)
 }
 
 // A layer that has a node has its descendants too.
@@ -157,40 +157,40 @@ proof fn staying(layout: Layout, subject: Subject, layer: Int) {
   require layout.is_valid(), subject.node < layout.nodes.size, 0 <= layer < layout.layers.size
   require is_in_plain_view(layout, subject.node), layout.layers[layer].has(subject.node)
 
-  spec shown = layout.nodes[subject.node].shown
+  spec frame = layout.nodes[subject.node].frame
 
   require subject.first_above >= layout.nodes[subject.node].end
   require every holder in layout.layers {
     not holder.has(subject.node) or layout.nodes[subject.node].end <= holder.end
   }
 
-  require subject.frame.x.size() == shown.x.size() and subject.frame.y.size() == shown.y.size()
+  require subject.frame.x.size() == frame.x.size() and subject.frame.y.size() == frame.y.size()
   decreases layer
 
-  claim can_get_clear(layout, :at_any_stop, subject, layer, shown.x.start, shown.y.start)
+  claim can_get_clear(layout, :at_any_stop, subject, layer, frame.x.start, frame.y.start)
 
   prove every above in layout.layers[layer].start..layout.layers[layer].end {
     if subject.minds(layout, above)
         and stops.at_stop(layout, above, layer, :captured) is some(cover) {
-      cover.intersection(shown) is none
+      cover.intersection(frame) is none
     }
   } by {
     still_over(layout, subject.node, above, layer)
   }
 
   prove every index, node in layout.nodes {
-    if node.layer == layer { stops.at_stop(layout, index, layer, :captured) == node.shown }
+    if node.layer == layer { stops.at_stop(layout, index, layer, :captured) == node.frame }
   } by {
     stops.looks_the_same(layout, index, layer, layout.layers.size - 1, :captured)
   }
 
   prove every scroller in 1..layout.layers.size {
     if layout.layers[scroller].outer == layer {
-      subject.is_clear_of(layout, scroller, :captured, shown.x.start, shown.y.start)
+      subject.is_clear_of(layout, scroller, :captured, frame.x.start, frame.y.start)
     }
   }
 
-  prove is_clear(layout, :at_any_stop, subject, layer, shown.x.start, shown.y.start)
+  prove is_clear(layout, :at_any_stop, subject, layer, frame.x.start, frame.y.start)
   if layer != display {
     staying(layout, from_outside(subject, layout.layers[layer]), layout.layers[layer].outer)
   }
@@ -201,18 +201,18 @@ proof fn still_over(layout: Layout, amount: Size, above: Int, layer: Int) {
   require layout.is_valid(), amount < layout.nodes.size, 0 <= layer < layout.layers.size
   require layout.layers[layer].has(amount), layout.layers[layer].has(above)
 
-  spec shown = layout.nodes[amount].shown
+  spec frame = layout.nodes[amount].frame
 
   require every holder in layout.layers {
-    not holder.has(amount) or holder.viewport.contains(shown)
+    not holder.has(amount) or holder.viewport.contains(frame)
   }
 
   decreases layer
 
   claim if stops.at_stop(layout, above, layer, :captured) is some(cover)
-      and cover.intersection(shown) is not none {
+      and cover.intersection(frame) is not none {
     stops.at_stop(layout, above, display, :captured) is some(seen)
-      and seen.intersection(shown) is not none
+      and seen.intersection(frame) is not none
   }
 
   if layer != display {
