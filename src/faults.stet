@@ -3,11 +3,12 @@
 import ./boxes { Boxes }
 import ./geometry { Spacing }
 import ./ids
-import ./layers { Footprints }
+import ./layers
 import ./layout { Layout, Node }
 import ./reach { Obstacle, can_be_uncovered }
 import ./rules { Kind, Limits, PixelLimits }
 import ./screen { Screen }
+import ./sizes { Openings }
 import ./traps { Traps, is_trapped }
 import ./verdicts { Verdict, fault_between, spacing_between }
 import ./views
@@ -210,7 +211,7 @@ fn faults_of(flat: Layout, limits: PixelLimits) -> List<Fault> {
   }
 
   spec first = faults
-  layers.Found { verdicts: found, taps } = layers.search(flat, frames, limits)
+  found = layers.search(flat, frames, limits)
   for at, verdict in found {
     invariant faults.size == first.size + at and first.is_prefix_of(faults)
     invariant every done in 0..at {
@@ -222,29 +223,28 @@ fn faults_of(flat: Layout, limits: PixelLimits) -> List<Fault> {
   }
 
   prove every verdict in found { has_pair(faults, flat, limits, verdict.lower, verdict.upper) }
-  faults
-    + trapped_amounts(flat, frames, found, proof_only(limits))
-    + small_controls(flat, taps, limits)
+  faults + trapped_amounts(flat, frames, found, proof_only(limits)) + small_controls(flat, limits)
 }
 
-fn small_controls(flat: Layout, taps: Footprints, limits: PixelLimits) -> List<Fault> {
-  proved require taps.are_in(flat, :tap, layout.display)
+fn small_controls(flat: Layout, limits: PixelLimits) -> List<Fault> {
+  proved require flat.is_valid()
 
   claim every fault in result { fault.is_real(flat, limits) }
   claim every node in 0..flat.nodes.size {
     not is_too_small(flat, limits, node) or any fault in result { fault.is_size_of(flat, node) }
   }
 
+  openings = Openings(flat)
   var faults = List<Fault>()
   for index, node in flat.nodes {
     if not node.element.role.is_control { continue }
-    tap = taps.of(index)
-    if min(tap.x.size, tap.y.size) >= limits.min_size { continue }
+    size = openings.tap_size(flat, index)
+    if min(size.width, size.height) >= limits.min_size { continue }
     faults.push(Fault {
       kind: :too_small,
       subject: node.element.id,
       other: none,
-      evidence: :size(tap.x.size, tap.y.size),
+      evidence: :size(size.width, size.height),
     })
   }
 

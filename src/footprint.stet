@@ -1,6 +1,6 @@
 // Where scrolling can put a box, and how far apart it can put two of them.
 
-import ./geometry { Coordinate, Length, Rect, Spacing, Span, max_coordinate }
+import ./geometry { Coordinate, Dimensions, Length, Rect, Spacing, Span, max_coordinate }
 
 // Along one axis, a box of `size` pixels that can start anywhere from `min_start` to `max_start`.
 pub data Travel { min_start: Coordinate, max_start: Coordinate, size: Length }
@@ -56,6 +56,8 @@ pub data Footprint { x: Travel, y: Travel }
 pub fn Footprint.fixed(rect: Rect) -> Footprint {
   Footprint { x: Travel.fixed(rect.x), y: Travel.fixed(rect.y) }
 }
+
+pub fn Footprint.size(self) -> Dimensions { Dimensions { width: @x.size, height: @y.size } }
 
 pub spec fn Footprint.stays_in(self, rect: Rect) -> Bool {
   @x.stays_in(rect.x) and @y.stays_in(rect.y)

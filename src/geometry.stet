@@ -39,6 +39,14 @@ pub fn Span.widened(self, before: Length, after: Length) -> Span {
   Span { start: max(@start - before, -max_coordinate), end: min(@end + after, max_coordinate) }
 }
 
+// The size of a box, wherever it is.
+pub data Dimensions { width: Length, height: Length }
+
+// As much of this size as fits in another.
+pub fn Dimensions.cut_to(self, room: Dimensions) -> Dimensions {
+  Dimensions { width: min(@width, room.width), height: min(@height, room.height) }
+}
+
 // x grows to the right, and y grows downward.
 pub data Rect { x: Span, y: Span }
 
@@ -53,6 +61,8 @@ pub fn Rect.new(left: Coordinate, top: Coordinate, width: Length, height: Length
 
   Rect { x: Span { start: left, end: left + width }, y: Span { start: top, end: top + height } }
 }
+
+internal fn Rect.size(self) -> Dimensions { Dimensions { width: @x.size(), height: @y.size() } }
 
 pub spec fn Rect.has(self, x: Int, y: Int) -> Bool { @x.has(x) and @y.has(y) }
 

@@ -23,18 +23,14 @@ import ./views { footprint_in, from_outside, meeting_layer }
 // `first_rival` on.
 type Run { start: Size, end: Size, first_rival: Size }
 
-// The pairs of nodes that are at fault, and the tap areas as the display sees them.
-pub data Found { verdicts: List<Verdict>, taps: Footprints }
-
-pub fn search(layout: Layout, take frame_boxes: Boxes, limits: PixelLimits) -> Found {
+// Returns the pairs of nodes that are at fault.
+pub fn search(layout: Layout, take frame_boxes: Boxes, limits: PixelLimits) -> List<Verdict> {
   proved require layout.is_valid(), layout.has_boxes(:frame, frame_boxes)
 
-  claim verdicts.are_right(result.verdicts, layout, limits)
+  claim verdicts.are_right(result, layout, limits)
   claim every upper in 0..layout.nodes.size {
-    every lower in 0..upper { deal_with(result.verdicts, layout, limits, lower, upper) }
+    every lower in 0..upper { deal_with(result, layout, limits, lower, upper) }
   }
-
-  claim result.taps.are_in(layout, :tap, display)
 
   var frames = Footprints(layout, proof_only(Area.frame), frame_boxes, limits.control_margin())
   var own_taps = tap_footprints(layout, limits), judge = Judge(layout)
@@ -85,7 +81,7 @@ pub fn search(layout: Layout, take frame_boxes: Boxes, limits: PixelLimits) -> F
     finished.push(index)
   }
 
-  Found { verdicts: judge.into_verdicts(), taps: own_taps else frames }
+  judge.into_verdicts()
 }
 
 // Returns none if every tap area is just its frame, since one set of footprints then does for both.

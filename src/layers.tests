@@ -41,6 +41,6 @@ test "the contents of a scroller are compared with each other there, and not out
     scroller(viewport, Scroll { down: 90 }, [scroller(viewport, Scroll { right: 90 }, keys)]),
   ])
   flat = layout.flatten(screen)
-  expect search(flat, flat.boxes_of(:frame), rules.in_pixels(rules.Limits {}, 160)).verdicts
+  expect search(flat, flat.boxes_of(:frame), rules.in_pixels(rules.Limits {}, 160))
     == [Verdict { lower: 0, upper: 1, kind: :crowded, spacing: Spacing { x: -10, y: -20 } }]
 }
