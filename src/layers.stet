@@ -24,22 +24,18 @@ import ./views { footprint_in, from_outside, meeting_layer }
 type Run { start: Size, end: Size, first_rival: Size }
 
 // Returns the pairs of nodes that are at fault.
-pub fn search(layout: Layout, take frame_boxes: Boxes, limits: PixelLimits) -> List<Verdict> {
-  proved require layout.is_valid(), layout.has_boxes(:frame, frame_boxes)
+pub fn search(layout: Layout, take frames: Boxes, limits: PixelLimits) -> List<Verdict> {
+  proved require layout.is_valid(), layout.has_boxes(:frame, frames)
 
   claim verdicts.are_right(result, layout, limits)
   claim every upper in 0..layout.nodes.size {
     every lower in 0..upper { deal_with(result, layout, limits, lower, upper) }
   }
 
-  var frames = Footprints(layout, proof_only(Area.frame), frame_boxes, limits.control_margin())
-  var own_taps = tap_footprints(layout, limits), judge = Judge(layout)
+  var sides = Sides(layout, frames, limits), judge = Judge(layout)
   var finished = List<Size>(), runs = List<Run>(), suspects = List<Suspects>()
   for index, layer in reverse layout.layers {
-    invariant frames.are_in(layout, :frame, max(index - 1, display))
-    invariant (own_taps else frames).are_in(layout, :tap, max(index - 1, display))
-    invariant own_taps is not none or has_no_tap_areas(layout)
-    invariant (own_taps else frames).have_roles(layout, limits.control_margin())
+    invariant sides.are_in(layout, limits, max(index - 1, display))
     invariant index == 0 or are_finished(finished, layout.layers, index, index)
     invariant has_searched(judge, layout, limits, index - 1, 0)
 
@@ -53,48 +49,59 @@ pub fn search(layout: Layout, take frame_boxes: Boxes, limits: PixelLimits) -> L
         if at < runs.size { runs[at].start } else { layer.end },
       )
 
-      (own_taps else frames).search_run(
-        frames,
-        layout,
-        limits,
-        index,
-        run,
-        edit suspects,
-        edit judge,
-      )
+      sides.search_run(layout, limits, index, run, edit suspects, edit judge)
     }
 
-    if index != display {
-      prove every node in layer.start..layer.end {
-        footprint_in(layout, :frame, node, index).stays_in(layer.window())
-          and footprint_in(layout, :tap, node, index).stays_in(layer.window())
-      } by {
-        views.stays_in_its_window(layout, :frame, node, index, index)
-        views.stays_in_its_window(layout, :tap, node, index, index)
-      }
-
-      frames.see_from_outside(layer)
-      if edit own_taps is some(taps) { taps.see_from_outside(layer) }
-      proof taps_are_frames(layout, index - 1)
-    }
-
+    if index != display { sides.leave(layout, index, proof_only(limits)) }
     finished.push(index)
   }
 
   judge.into_verdicts()
 }
 
-// Returns none if every tap area is just its frame, since one set of footprints then does for both.
-fn tap_footprints(layout: Layout, limits: PixelLimits) -> Footprints? {
-  claim if result is some(taps) {
-    taps.are_in(layout, :tap, layout.layers.size - 1)
-      and taps.have_roles(layout, limits.control_margin())
-  } else {
-    has_no_tap_areas(layout)
+// The footprints of the nodes' tap areas and of their frames. If every tap area is just its frame,
+// `taps` does for both.
+type Sides { taps: Footprints, frames: Footprints? }
+
+fn Sides.new(layout: Layout, take frames: Boxes, limits: PixelLimits) -> Sides {
+  proved require layout.has_boxes(:frame, frames)
+
+  claim result.are_in(layout, limits, layout.layers.size - 1)
+
+  margin = limits.control_margin()
+  if layout.nodes.all(node => node.tap == node.frame) {
+    return Sides { taps: Footprints(layout, proof_only(Area.tap), frames, margin), frames: none }
   }
 
-  if layout.nodes.all(node => node.tap == node.frame) { return none }
-  Footprints(layout, proof_only(Area.tap), layout.boxes_of(:tap), limits.control_margin())
+  Sides {
+    taps: Footprints(layout, proof_only(Area.tap), layout.boxes_of(:tap), margin),
+    frames: Footprints(layout, proof_only(Area.frame), frames, margin),
+  }
+}
+
+inline fn Sides.of(self, node: Size) -> Side {
+  tap = @taps.of(node)
+  Side { node, frame: if @frames is some(frames) { frames.of(node) } else { tap }, tap }
+}
+
+// Changes the footprints of a scroller's nodes to how they look from outside it.
+inline fn Sides.leave(edit self, layout: Layout, index: Size, limits: ProofOnly<PixelLimits>) {
+  proved require layout.is_valid(), 0 < index < layout.layers.size, @are_in(layout, limits, index)
+
+  claim @are_in(layout, limits, index - 1)
+
+  layer = layout.layers[index]
+  prove every node in layer.start..layer.end {
+    footprint_in(layout, :frame, node, index).stays_in(layer.window())
+      and footprint_in(layout, :tap, node, index).stays_in(layer.window())
+  } by {
+    views.stays_in_its_window(layout, :frame, node, index, index)
+    views.stays_in_its_window(layout, :tap, node, index, index)
+  }
+
+  @taps.see_from_outside(layer)
+  if edit @frames is some(frames) { frames.see_from_outside(layer) }
+  proof taps_are_frames(layout, index - 1)
 }
 
 // Replaces `runs` with a layer's. `finished` has the layers whose outer layers aren't, with the
@@ -139,11 +146,9 @@ inline fn split(layout: Layout, index: Size, edit finished: List<Size>, edit run
   runs.push(Run { start, end: layer.end, first_rival: start })
 }
 
-// Has the judge hear a run's suspects, a block at a time. `self` has the tap areas, and `suspects`
-// is scratch space.
-inline fn Footprints.search_run(
+// Has the judge hear a run's suspects, a block at a time. `suspects` is scratch space.
+inline fn Sides.search_run(
   self,
-  frames: Footprints,
   layout: Layout,
   limits: PixelLimits,
   layer: Size,
@@ -152,8 +157,7 @@ inline fn Footprints.search_run(
   edit judge: Judge,
 ) {
   proved require layout.is_valid(), layer < layout.layers.size, run.is_in(layout, layer)
-  proved require @are_in(layout, :tap, layer), frames.are_in(layout, :frame, layer)
-  proved require @have_roles(layout, limits.control_margin())
+  proved require @are_in(layout, limits, layer)
   proved require has_searched(judge, layout, limits, layer, run.start)
 
   claim has_searched(judge, layout, limits, layer, run.end)
@@ -164,7 +168,7 @@ inline fn Footprints.search_run(
     invariant has_searched(judge, layout, limits, layer, min(max(at * lanes, run.start), run.end))
 
     spec (start, end) = (max(at * lanes, run.start), min((at + 1) * lanes, run.end))
-    @find_suspects(at, run, layer_end, edit suspects)
+    @taps.find_suspects(at, run, layer_end, edit suspects)
     prove every lower in start..end {
       every upper in lower + 1..layout.nodes.size {
         if meeting_layer(layout, lower, upper) == layer {
@@ -173,18 +177,17 @@ inline fn Footprints.search_run(
       }
     } by {
       if meeting_layer(layout, lower, upper) == layer {
-        faults_are_near(self, layout, limits, lower, upper)
+        faults_are_near(@taps, layout, limits, lower, upper)
       }
     }
 
-    @bring(frames, layout, limits, layer, suspects, edit judge, proof_only(start), proof_only(end))
+    @bring(layout, limits, layer, suspects, edit judge, proof_only(start), proof_only(end))
   }
 }
 
 // The suspects have all the faults of this layer whose lower nodes are from `start` up to `end`.
-inline fn Footprints.bring(
+inline fn Sides.bring(
   self,
-  frames: Footprints,
   layout: Layout,
   limits: PixelLimits,
   layer: Size,
@@ -194,7 +197,7 @@ inline fn Footprints.bring(
   end: ProofOnly<Size>,
 ) {
   proved require layout.is_valid(), start <= end
-  proved require @are_in(layout, :tap, layer), frames.are_in(layout, :frame, layer)
+  proved require @are_in(layout, limits, layer)
   proved require has_searched(judge, layout, limits, layer, start), are_in_order(suspects)
   proved require every pair in suspects {
     start <= pair.lower < end
@@ -223,8 +226,6 @@ inline fn Footprints.bring(
     }
 
     if verdicts.is_own_content(layout, pair.lower, pair.upper) { continue }
-    lower = Side { node: pair.lower, frame: frames.of(pair.lower), tap: @of(pair.lower) }
-    upper = Side { node: pair.upper, frame: frames.of(pair.upper), tap: @of(pair.upper) }
-    judge.hear(layout, limits, layer, lower, upper)
+    judge.hear(layout, limits, layer, @of(pair.lower), @of(pair.upper))
   }
 }

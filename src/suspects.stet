@@ -16,9 +16,9 @@ type Details {
   subjects: u64 = 0,
 }
 
-pub type Footprints { cores: Boxes, details: List<Details>, max_margin: Distance }
+type Footprints { cores: Boxes, details: List<Details>, max_margin: Distance }
 
-pub simd fn Footprints.new(
+simd fn Footprints.new(
   layout: Layout,
   area: ProofOnly<Area>,
   take cores: Boxes,
@@ -74,7 +74,7 @@ inline fn Details.new(block: Block, nodes: [Node], max_margin: Distance) -> Deta
 }
 
 // A node's footprint in the layer that's being searched.
-pub fn Footprints.of(self, node: Size) -> Footprint {
+fn Footprints.of(self, node: Size) -> Footprint {
   proved require node < @cores.blocks.size * lanes, any box: Footprint { @holds(node, box) }
 
   claim every box: Footprint {

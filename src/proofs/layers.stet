@@ -2,6 +2,14 @@
 
 part of layers
 
+// They have both areas of each node as this layer sees them.
+spec fn Sides.are_in(self, layout: Layout, limits: PixelLimits, layer: Int) -> Bool {
+  @taps.are_in(layout, :tap, layer)
+    and @taps.have_roles(layout, limits.control_margin())
+    and (@frames else @taps).are_in(layout, :frame, layer)
+    and (@frames is not none or has_no_tap_areas(layout))
+}
+
 spec fn is_searched(layout: Layout, lower: Int, upper: Int, layer: Int, done: Int) -> Bool {
   meeting = meeting_layer(layout, lower, upper)
   meeting > layer or (meeting == layer and lower < done)

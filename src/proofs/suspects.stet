@@ -19,7 +19,7 @@ spec fn Footprints.holds(self, node: Int, box: Footprint) -> Bool {
 }
 
 // The lanes have the nodes as this layer sees them.
-pub spec fn Footprints.are_in(self, layout: Layout, area: Area, layer: Int) -> Bool {
+spec fn Footprints.are_in(self, layout: Layout, area: Area, layer: Int) -> Bool {
   @has_room_for(layout.nodes.size)
     and every node in 0..layout.nodes.size { @holds(node, footprint_in(layout, area, node, layer)) }
 }
@@ -29,7 +29,7 @@ spec fn Details.has_role(self, lane: masks.Lane16, role: Role, control_margin: I
     and has_bit(@subjects, lane) == rules.needs_room(role)
 }
 
-pub spec fn Footprints.have_roles(self, layout: Layout, control_margin: Int) -> Bool {
+spec fn Footprints.have_roles(self, layout: Layout, control_margin: Int) -> Bool {
   @has_room_for(layout.nodes.size)
     and @max_margin == control_margin
     and every index, node in layout.nodes {
