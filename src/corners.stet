@@ -1,6 +1,6 @@
 // Sets of places where a box's top left corner can be, kept as rectangles that don't overlap.
 
-import ./geometry { Length, Rect, Span, max_coordinate }
+import ./geometry { Dimensions, Length, Rect, Span, max_coordinate }
 import ./screen { Scroll }
 
 pub spec fn has_place(places: [Rect], x: Int, y: Int) -> Bool {
@@ -12,9 +12,9 @@ pub spec fn is_solid(places: [Rect]) -> Bool {
   every place in places { place.has_pixels() }
 }
 
-// Whether a box of the frame's size, with its corner at x and y, overlaps the cover.
-pub spec fn is_under(cover: Rect, frame: Rect, x: Int, y: Int) -> Bool {
-  touches(x, frame.x.size(), cover.x) and touches(y, frame.y.size(), cover.y)
+// Whether a box of this size, with its corner at x and y, overlaps the cover.
+pub spec fn is_under(cover: Rect, size: Dimensions, x: Int, y: Int) -> Bool {
+  touches(x, size.width, cover.x) and touches(y, size.height, cover.y)
 }
 
 spec fn touches(start: Int, size: Int, span: Span) -> Bool {
@@ -22,8 +22,8 @@ spec fn touches(start: Int, size: Int, span: Span) -> Bool {
 }
 
 // Whether such a box is wholly in the viewport.
-pub spec fn is_within(viewport: Rect, frame: Rect, x: Int, y: Int) -> Bool {
-  fits(x, frame.x.size(), viewport.x) and fits(y, frame.y.size(), viewport.y)
+pub spec fn is_within(viewport: Rect, size: Dimensions, x: Int, y: Int) -> Bool {
+  fits(x, size.width, viewport.x) and fits(y, size.height, viewport.y)
 }
 
 spec fn fits(start: Int, size: Int, span: Span) -> Bool {
@@ -50,44 +50,44 @@ pub fn bounds(places: [Rect]) -> Rect? {
   area
 }
 
-// A rectangle that holds a box of the frame's size at each of the places, if there are any.
-pub fn swept_area(places: [Rect], frame: Rect) -> Rect? {
+// A rectangle that holds a box of this size at each of the places, if there are any.
+pub fn swept_area(places: [Rect], size: Dimensions) -> Rect? {
   claim (result is none) == places.is_empty()
   claim if result is some(area) {
     every place in places {
       area.contains(place)
-        and min(place.x.end + frame.x.size(), max_coordinate) <= area.x.end
-        and min(place.y.end + frame.y.size(), max_coordinate) <= area.y.end
+        and min(place.x.end + size.width, max_coordinate) <= area.x.end
+        and min(place.y.end + size.height, max_coordinate) <= area.y.end
     }
   }
 
   Rect { x, y } = try bounds(places)
-  Rect { x: x.widened(0, frame.x.size()), y: y.widened(0, frame.y.size()) }
+  Rect { x: x.widened(0, size.width), y: y.widened(0, size.height) }
 }
 
-// The corners at which a box of the frame's size overlaps the cover.
-pub fn touching(cover: Rect, frame: Rect) -> Rect {
-  require frame.x.size() > 0, frame.y.size() > 0
+// The corners at which a box of this size overlaps the cover.
+pub fn touching(cover: Rect, size: Dimensions) -> Rect {
+  require size.width > 0, size.height > 0
 
   claim every x in -max_coordinate..max_coordinate {
-    every y in -max_coordinate..max_coordinate { result.has(x, y) == is_under(cover, frame, x, y) }
+    every y in -max_coordinate..max_coordinate { result.has(x, y) == is_under(cover, size, x, y) }
   }
 
-  Rect { x: cover.x.widened(frame.x.size() - 1, 0), y: cover.y.widened(frame.y.size() - 1, 0) }
+  Rect { x: cover.x.widened(size.width - 1, 0), y: cover.y.widened(size.height - 1, 0) }
 }
 
-// The corners at which a box of the frame's size is wholly in the viewport.
-pub fn within_viewport(viewport: Rect, frame: Rect) -> Rect? {
-  require frame.x.size() > 0, frame.y.size() > 0
+// The corners at which a box of this size is wholly in the viewport.
+pub fn within_viewport(viewport: Rect, size: Dimensions) -> Rect? {
+  require size.width > 0, size.height > 0
 
   claim every x: Int {
     every y: Int {
-      (result is some(corners) and corners.has(x, y)) == is_within(viewport, frame, x, y)
+      (result is some(corners) and corners.has(x, y)) == is_within(viewport, size, x, y)
     }
   }
 
-  spare_width = try Length.of(viewport.x.size() - frame.x.size())
-  spare_height = try Length.of(viewport.y.size() - frame.y.size())
+  spare_width = try Length.of(viewport.x.size() - size.width)
+  spare_height = try Length.of(viewport.y.size() - size.height)
   Rect(viewport.x.start, viewport.y.start, spare_width + 1, spare_height + 1)
 }
 

@@ -42,6 +42,8 @@ pub fn Span.widened(self, before: Length, after: Length) -> Span {
 // The size of a box, wherever it is.
 pub data Dimensions { width: Length, height: Length }
 
+pub spec fn Dimensions.has_pixels(self) -> Bool { @width > 0 and @height > 0 }
+
 // As much of this size as fits in another.
 pub fn Dimensions.cut_to(self, room: Dimensions) -> Dimensions {
   Dimensions { width: min(@width, room.width), height: min(@height, room.height) }

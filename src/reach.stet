@@ -9,7 +9,7 @@ part proofs/reach
 
 import ./boxes { Boxes, Edges }
 import ./corners { can_shift, has_place, is_under, is_within }
-import ./geometry { Rect }
+import ./geometry { Dimensions, Rect }
 import ./layout { Layer, Layout, Required, display }
 
 // `covered_by` has the ids of the boxes that between them hide it wherever it goes.
@@ -21,7 +21,14 @@ pub spec fn can_be_uncovered(layout: Layout, required: Required) -> Bool {
   frame = required.element.frame
   not required.is_clipped
     and not is_under_own_dialog(layout, required)
-    and can_get_clear(layout, frame, required.layer, required.end, frame.x.start, frame.y.start)
+    and can_get_clear(
+      layout,
+      frame.size(),
+      required.layer,
+      required.end,
+      frame.x.start,
+      frame.y.start,
+    )
 }
 
 // Its descendants scroll with it, so there's no getting clear of one that covers it.
@@ -36,7 +43,7 @@ spec fn hides_its_holder(layout: Layout, required: Required, node: Int) -> Bool 
     and layout.nodes[node].element.role is :overlay
     and not frame.contains(shown)
     and any part in node..min(layout.nodes[node].end, required.end) {
-      is_covered_by(layout, frame, layer, part, frame.x.start, frame.y.start)
+      is_covered_by(layout, frame.size(), layer, part, frame.x.start, frame.y.start)
     }
 }
 
@@ -45,7 +52,7 @@ spec fn hides_its_holder(layout: Layout, required: Required, node: Int) -> Bool 
 // the same goes for the layer outside it.
 spec fn can_get_clear(
   layout: Layout,
-  frame: Rect,
+  size: Dimensions,
   layer: Int,
   first_above: Int,
   x: Int,
@@ -54,31 +61,38 @@ spec fn can_get_clear(
   decreases layer
 
   Layer { viewport, scroll, outer, end, .. } = layout.layers.get(layer) else return false
-  is_clear(layout, frame, layer, first_above, end, x, y)
+  is_clear(layout, size, layer, first_above, end, x, y)
     and (layer == display
       or outer < layer and any to_x: Int {
         any to_y: Int {
           can_shift(scroll, to_x - x, to_y - y)
-            and is_within(viewport, frame, to_x, to_y)
-            and can_get_clear(layout, frame, outer, end, to_x, to_y)
+            and is_within(viewport, size, to_x, to_y)
+            and can_get_clear(layout, size, outer, end, to_x, to_y)
         }
       })
 }
 
 spec fn is_clear(
   layout: Layout,
-  frame: Rect,
+  size: Dimensions,
   layer: Int,
   start: Int,
   end: Int,
   x: Int,
   y: Int,
 ) -> Bool {
-  every node in start..end { not is_covered_by(layout, frame, layer, node, x, y) }
+  every node in start..end { not is_covered_by(layout, size, layer, node, x, y) }
 }
 
-spec fn is_covered_by(layout: Layout, frame: Rect, layer: Int, node: Int, x: Int, y: Int) -> Bool {
-  at_rest(layout, node, layer) is some(cover) and is_under(cover, frame, x, y)
+spec fn is_covered_by(
+  layout: Layout,
+  size: Dimensions,
+  layer: Int,
+  node: Int,
+  x: Int,
+  y: Int,
+) -> Bool {
+  at_rest(layout, node, layer) is some(cover) and is_under(cover, size, x, y)
 }
 
 // What a layer sees of a node, while the scrollers inside it stay where they were captured.
@@ -208,19 +222,19 @@ inline fn Attempt.cross(
   }
 
   spec before = self
-  (layer, frame) = (layout.layers[index], required.element.frame)
-  @avoid_covers(frame, resting, layer.end, edit covers, proof_only(layout), proof_only(index))
+  (layer, size) = (layout.layers[index], required.element.frame.size())
+  @avoid_covers(size, resting, layer.end, edit covers, proof_only(layout), proof_only(index))
   if index == display {
     prove @places.is_empty() or has_place(@places, @places[0].x.start, @places[0].y.start)
     if not @places.is_empty() { return none }
     return :covered_by(@culprits.map(node => layout.nodes[node].element.id))
   }
 
-  inside = corners.within_viewport(layer.viewport, frame) else return :cut_off
+  inside = corners.within_viewport(layer.viewport, size) else return :cut_off
   spec clear = @places
   @places = corners.scrolled(@places, layer.scroll, inside)
   @first_above = layer.end
-  proof crossing(layout, frame, index, before, clear, self)
+  proof crossing(layout, size, index, before, clear, self)
   none
 }
 
@@ -273,7 +287,7 @@ fn own_cover(
 // Takes away the places where a node of the layer would cover it. `covers` is scratch space.
 fn Attempt.avoid_covers(
   edit self,
-  frame: Rect,
+  size: Dimensions,
   resting: Boxes,
   layer_end: Size,
   edit covers: List<Size>,
@@ -283,25 +297,25 @@ fn Attempt.avoid_covers(
   proved require layout.is_valid(),
     is_at_rest(layout, resting, layer),
     layer_end <= layout.nodes.size
-  proved require frame.has_pixels(), @is_valid(layout)
+  proved require size.has_pixels(), @is_valid(layout)
 
   claim @is_valid(layout) and @required == old @required and @first_above == old @first_above
   claim every x: Int {
     every y: Int {
       has_place(@places, x, y)
         == (has_place(old @places, x, y)
-          and is_clear(layout, frame, layer, @first_above, layer_end, x, y))
+          and is_clear(layout, size, layer, @first_above, layer_end, x, y))
     }
   }
 
-  area = corners.swept_area(@places, frame) else return
+  area = corners.swept_area(@places, size) else return
   resting.find_overlapping(Edges(area), @first_above, layer_end, edit covers)
 
   // The area is large enough that every node which covers one of the places is among those.
   prove every x: Int {
     every y: Int {
       every node in @first_above..layer_end {
-        if has_place(@places, x, y) and is_covered_by(layout, frame, layer, node, x, y) {
+        if has_place(@places, x, y) and is_covered_by(layout, size, layer, node, x, y) {
           covers.has(node)
         }
       }
@@ -313,11 +327,11 @@ fn Attempt.avoid_covers(
       every y: Int {
         has_place(@places, x, y)
           == (has_place(old @places, x, y)
-            and every done in 0..at { not is_covered_by(layout, frame, layer, covers[done], x, y) })
+            and every done in 0..at { not is_covered_by(layout, size, layer, covers[done], x, y) })
       }
     }
 
-    hole = corners.touching(resting.rect(cover), frame)
+    hole = corners.touching(resting.rect(cover), size)
     if corners.remove(edit @places, hole) { @culprits.push(cover) }
   }
 }

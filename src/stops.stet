@@ -8,7 +8,7 @@
 import ./boxes { Boxes, Edges, Index }
 import ./corners { has_place, is_under }
 import ./footprint { Footprint }
-import ./geometry { Length, Pixel, Rect, Span, max_coordinate }
+import ./geometry { Dimensions, Length, Pixel, Rect, Span, max_coordinate }
 import ./layout { Layer, Layout }
 import ./sweeps { Sweep, can_appear }
 
@@ -34,9 +34,8 @@ pub spec fn at_stop(layout: Layout, node: Int, layer: Int, stop: Stop) -> Rect? 
   }
 }
 
-// A node that's looking for a clear place. Only the size of `frame` matters, and `first_above` is
-// the first node that can still cover it.
-pub data Subject { node: Size, frame: Rect, first_above: Size }
+// A node that's looking for a clear place. `first_above` is the first node that can still cover it.
+pub data Subject { node: Size, size: Dimensions, first_above: Size }
 
 // An overlay that it isn't in is meant to cover it, and so is what's on that overlay.
 pub fn Subject.minds(self, layout: Layout, node: Size) -> Bool {
@@ -73,7 +72,7 @@ pub spec fn Subject.is_clear_of(
   Layer { start, end, outer, .. } = layout.layers[scroller]
   every node in start..end {
     if @minds(layout, node) and at_stop(layout, node, outer, stop) is some(cover) {
-      not is_under(cover, @frame, x, y)
+      not is_under(cover, @size, x, y)
     }
   }
 }
@@ -89,7 +88,7 @@ pub spec fn is_clear_at_a_stop(
 ) -> Bool {
   opaque
 
-  subject = Subject { node: lower, frame: first_place(box), first_above: lower }
+  subject = Subject { node: lower, size: box.size(), first_above: lower }
   layout.is_valid() and any scroller in 1..layout.layers.size {
     is_outermost(layout, scroller, layer, upper) and any stop: Stop {
       any x: Int {
@@ -130,7 +129,7 @@ spec fn is_readable(layout: Layout, text: Size, scroller: Int, stop: Stop) -> Bo
 }
 
 fn pixel_of(text: Size) -> Subject {
-  Subject { node: text, frame: Rect(0, 0, 1, 1), first_above: text }
+  Subject { node: text, size: Dimensions { width: 1, height: 1 }, first_above: text }
 }
 
 // The scroller is directly in `layer`, and has the node.
@@ -201,7 +200,7 @@ pub fn Stops.can_clear(
 
   if layout.nodes[upper].layer == layer { return false }
   scroller = outermost(layout, layer, upper)
-  subject = Subject { node: lower, frame: first_place(box), first_above: lower }
+  subject = Subject { node: lower, size: box.size(), first_above: lower }
   travel = Rect {
     x: Span { start: box.x.min_start, end: box.x.max_start + 1 },
     y: Span { start: box.y.min_start, end: box.y.max_start + 1 },
@@ -223,12 +222,6 @@ pub fn Stops.can_clear(
 
   prove every stop: Stop { Stop.all.has(stop) }
   false
-}
-
-fn first_place(box: Footprint) -> Rect {
-  claim result.x.size() == box.x.size and result.y.size() == box.y.size
-
-  Rect(box.x.min_start, box.y.min_start, box.x.size, box.y.size)
 }
 
 pub fn Stops.can_read(edit self, layout: Layout, text: Size, layer: Size, upper: Size) -> Bool {
@@ -304,7 +297,7 @@ pub fn Stops.avoid_for_good(
   edit places: List<Rect>,
 ) {
   proved require layout.is_valid(), @are_of(layout), 0 < scroller < layout.layers.size
-  proved require subject.frame.has_pixels(), corners.is_solid(places)
+  proved require subject.size.has_pixels(), corners.is_solid(places)
 
   claim @are_of(layout) and corners.is_solid(places)
   claim every x: Int {
@@ -345,7 +338,7 @@ inline fn Stops.clear_places(
   take places: List<Rect>,
 ) -> List<Rect> {
   proved require layout.is_valid(), @are_of(layout), 0 < scroller < layout.layers.size
-  proved require subject.frame.has_pixels(), corners.is_solid(places)
+  proved require subject.size.has_pixels(), corners.is_solid(places)
 
   var clear = places, culprits = List<Size>()
   @avoid(layout, subject, scroller, stop, edit clear, edit culprits)
@@ -364,7 +357,7 @@ pub fn Stops.avoid(
   edit culprits: List<Size>,
 ) {
   proved require layout.is_valid(), @are_of(layout), 0 < scroller < layout.layers.size
-  proved require subject.frame.has_pixels(), corners.is_solid(places)
+  proved require subject.size.has_pixels(), corners.is_solid(places)
 
   claim @are_of(layout) and corners.is_solid(places)
   claim every node in culprits { node < layout.nodes.size or (old culprits).has(node) }
@@ -375,14 +368,14 @@ pub fn Stops.avoid(
     }
   }
 
-  area = corners.swept_area(places, subject.frame) else return
+  area = corners.swept_area(places, subject.size) else return
   view = @known.get_or_insert_by((scroller, stop), () => View(view_at(layout, scroller, stop)))
   view.index.find_overlapping(Edges(area), 0, view.covers.size, edit @near)
   prove is_view(view.covers, layout, scroller, stop)
   prove every x: Int {
     every y: Int {
       every at, cover in view.covers {
-        if has_place(places, x, y) and is_under(cover.rect, subject.frame, x, y) { @near.has(at) }
+        if has_place(places, x, y) and is_under(cover.rect, subject.size, x, y) { @near.has(at) }
       }
     }
   }
@@ -393,14 +386,14 @@ pub fn Stops.avoid(
         has_place(places, x, y)
           == (has_place(old places, x, y) and every done in 0..at {
             cover = view.covers[@near[done]]
-            not (subject.minds(layout, cover.node) and is_under(cover.rect, subject.frame, x, y))
+            not (subject.minds(layout, cover.node) and is_under(cover.rect, subject.size, x, y))
           })
       }
     }
 
     cover = view.covers[near]
     if not subject.minds(layout, cover.node) { continue }
-    hole = corners.touching(cover.rect, subject.frame)
+    hole = corners.touching(cover.rect, subject.size)
     if corners.remove(edit places, hole) { culprits.push(cover.node) }
   }
 }

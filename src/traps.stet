@@ -27,7 +27,7 @@ spec fn can_escape(layout: Layout, others: Others, amount: Size) -> Bool {
   require layout.is_valid(), amount < layout.nodes.size
 
   node = layout.nodes[amount]
-  subject = Subject { node: amount, frame: node.frame, first_above: node.end }
+  subject = Subject { node: amount, size: node.frame.size(), first_above: node.end }
   can_get_clear(layout, others, subject, node.layer, node.frame.x.start, node.frame.y.start)
 }
 
@@ -50,7 +50,7 @@ spec fn can_get_clear(
     and (layer == display or any to_x: Int {
       any to_y: Int {
         can_shift(scroll, to_x - x, to_y - y)
-          and is_within(viewport, outside.frame, to_x, to_y)
+          and is_within(viewport, outside.size, to_x, to_y)
           and can_get_clear(layout, others, outside, outer, to_x, to_y)
       }
     })
@@ -70,7 +70,7 @@ spec fn is_clear(
   (every index, node in layout.nodes {
     not (node.layer == layer
       and subject.minds(layout, index)
-      and is_under(node.frame, subject.frame, x, y))
+      and is_under(node.frame, subject.size, x, y))
   })
     and every scroller in 1..layout.layers.size {
       layout.layers[scroller].outer != layer or can_pass(layout, others, subject, scroller, x, y)
@@ -95,13 +95,7 @@ spec fn can_pass(
 
 // A subject that's longer than the viewport is taken to fill it.
 fn from_outside(subject: Subject, layer: Layer) -> Subject {
-  claim result.node == subject.node and result.first_above == layer.end
-  claim result.frame.x.size() == min(subject.frame.x.size(), layer.viewport.x.size())
-  claim result.frame.y.size() == min(subject.frame.y.size(), layer.viewport.y.size())
-
-  Rect { x, y } = layer.viewport
-  (width, height) = (min(subject.frame.x.size(), x.size()), min(subject.frame.y.size(), y.size()))
-  Subject { ..subject, frame: Rect(x.start, y.start, width, height), first_above: layer.end }
+  Subject { ..subject, size: subject.size.cut_to(layer.viewport.size()), first_above: layer.end }
 }
 
 // `near` is scratch space.
@@ -135,10 +129,10 @@ fn Traps.is_clear_in_the_middle(edit self, layout: Layout, amount: Size) -> Bool
 
   node = layout.nodes[amount]
   var index = node.layer, place = node.frame
-  var subject = Subject { node: amount, frame: node.frame, first_above: node.end }
+  var subject = Subject { node: amount, size: node.frame.size(), first_above: node.end }
   loop {
     invariant index < layout.layers.size and @are_of(layout)
-    invariant place.x.size() == subject.frame.x.size() and place.y.size() == subject.frame.y.size()
+    invariant place.size() == subject.size
     invariant can_escape(layout, :at_any_stop, amount)
       or not can_get_clear(layout, :at_any_stop, subject, index, place.x.start, place.y.start)
     decreases index
@@ -193,7 +187,7 @@ fn Traps.walk(edit self, layout: Layout, others: Others, amount: Size) -> Walk {
   node = layout.nodes[amount]
   var index = node.layer
   var walk = Walk {
-    subject: Subject { node: amount, frame: node.frame, first_above: node.end },
+    subject: Subject { node: amount, size: node.frame.size(), first_above: node.end },
     places: [Rect(node.frame.x.start, node.frame.y.start, 1, 1)],
   }
 
@@ -210,8 +204,8 @@ fn Traps.walk(edit self, layout: Layout, others: Others, amount: Size) -> Walk {
     layer = layout.layers[index]
     spec clear = walk.places
     walk.subject = from_outside(walk.subject, layer)
-    (viewport, frame) = (layer.viewport, walk.subject.frame)
-    (spare_x, spare_y) = (viewport.x.size() - frame.x.size(), viewport.y.size() - frame.y.size())
+    (viewport, size) = (layer.viewport, walk.subject.size)
+    (spare_x, spare_y) = (viewport.x.size() - size.width, viewport.y.size() - size.height)
     inside = Rect(viewport.x.start, viewport.y.start, spare_x + 1, spare_y + 1)
     walk.places = corners.scrolled(walk.places, layer.scroll, inside)
     proof crossing(layout, others, index, before, clear, walk)
@@ -234,7 +228,7 @@ fn Traps.avoid_covers(edit self, layout: Layout, others: Others, layer: Size, ed
   }
 
   subject = walk.subject
-  area = corners.swept_area(walk.places, subject.frame) else return
+  area = corners.swept_area(walk.places, subject.size) else return
   Layer { start, end, .. } = layout.layers[layer]
   @frames.find_overlapping(Edges(area), max(start, subject.first_above), end, edit @near)
 
@@ -259,7 +253,7 @@ fn Traps.avoid_covers(edit self, layout: Layout, others: Others, layer: Size, ed
 
     if not subject.minds(layout, node) { continue }
     if layout.nodes[node].layer == layer {
-      hole = corners.touching(layout.nodes[node].frame, subject.frame)
+      hole = corners.touching(layout.nodes[node].frame, subject.size)
       if corners.remove(edit walk.places, hole) { walk.culprits.push(node) }
     } else if passed is not some(last)
         or not layout.layers[last].start <= node < layout.layers[last].end {

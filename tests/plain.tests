@@ -7,6 +7,7 @@ import touchaudit {
 }
 import /src/corners
 import /src/footprint { Footprint, best_spacing }
+import /src/geometry { Dimensions }
 import /src/reading
 import /src/rules { Party, PixelLimits, Relation }
 
@@ -100,6 +101,10 @@ fn own_dialogs(nodes: [Node], index: Size) -> List<Node> {
   found
 }
 
+fn size_of(frame: Rect) -> Dimensions {
+  Dimensions { width: frame.x.size(), height: frame.y.size() }
+}
+
 fn obstacle(nodes: [Node], index: Size) -> touchaudit.Obstacle? {
   node = nodes[index]
   frame = node.element.frame
@@ -111,14 +116,15 @@ fn obstacle(nodes: [Node], index: Size) -> touchaudit.Obstacle? {
       + nodes[node.end..]
       + [Node { ..node, shown: none, scrollers: [] }] {
     while holders.first() is some(holder) and not cover.scrollers.has(holder) {
-      inside = corners.within_viewport(nodes[holder].viewport(), frame) else return :cut_off
+      inside =
+        corners.within_viewport(nodes[holder].viewport(), size_of(frame)) else return :cut_off
       places = corners.scrolled(places, nodes[holder].scroll(), inside)
       holders = holders[1..]
     }
 
     if not cover.is_seen() { continue }
     rect = resting(nodes, cover, own_scrollers(cover, node)) else continue
-    if corners.remove(edit places, corners.touching(rect, frame)) {
+    if corners.remove(edit places, corners.touching(rect, size_of(frame))) {
       culprits.push(cover.element.id)
     }
   }
@@ -170,7 +176,7 @@ fn left_by(
   var left = copy places
   for cover in covers {
     rect = stopped(nodes, cover, own_scrollers(cover, low), stop.0, stop.1) else continue
-    _ = corners.remove(edit left, corners.touching(rect, frame))
+    _ = corners.remove(edit left, corners.touching(rect, size_of(frame)))
   }
 
   left
@@ -231,7 +237,7 @@ fn trap(nodes: [Node], index: Size) -> touchaudit.Obstacle? {
       Rect { x, y } = nodes[holder].viewport()
       (width, height) = (min(frame.x.size(), x.size()), min(frame.y.size(), y.size()))
       frame = Rect(x.start, y.start, width, height)
-      inside = corners.within_viewport(Rect { x, y }, frame) else panic("it fits")
+      inside = corners.within_viewport(Rect { x, y }, size_of(frame)) else panic("it fits")
       captured = corners.scrolled(captured, nodes[holder].scroll(), inside)
       places = corners.scrolled(places, nodes[holder].scroll(), inside)
       holders = holders[1..]

@@ -15,10 +15,10 @@ spec fn Attempt.is_valid(self, layout: Layout) -> Bool {
   corners.is_solid(@places) and every node in @culprits { node < layout.nodes.size }
 }
 
-spec fn Attempt.can_succeed(self, layout: Layout, frame: Rect, layer: Int) -> Bool {
+spec fn Attempt.can_succeed(self, layout: Layout, size: Dimensions, layer: Int) -> Bool {
   any x: Int {
     any y: Int {
-      has_place(@places, x, y) and can_get_clear(layout, frame, layer, @first_above, x, y)
+      has_place(@places, x, y) and can_get_clear(layout, size, layer, @first_above, x, y)
     }
   }
 }
@@ -42,7 +42,7 @@ spec fn Attempt.is_on_course(self, layout: Layout, layer: Int) -> Bool {
     and @is_valid(layout)
     and layer <= required.layer
     and can_be_uncovered(layout, required)
-      == (@can_succeed(layout, required.element.frame, layer)
+      == (@can_succeed(layout, required.element.frame.size(), layer)
         and not (layer == required.layer and is_under_own_dialog(layout, required)))
 }
 
@@ -77,7 +77,7 @@ spec fn is_in_hand(
 // `clear` has the places that the layer's boxes leave, and `after` has where scrolling takes those.
 proof fn crossing(
   layout: Layout,
-  frame: Rect,
+  size: Dimensions,
   index: Int,
   before: Attempt,
   clear: [Rect],
@@ -92,19 +92,18 @@ proof fn crossing(
     every y: Int {
       has_place(clear, x, y)
         == (has_place(before.places, x, y)
-          and is_clear(layout, frame, index, before.first_above, layer.end, x, y))
+          and is_clear(layout, size, index, before.first_above, layer.end, x, y))
     }
   }
 
   require every x: Int {
     every y: Int {
       has_place(after.places, x, y)
-        == (is_within(layer.viewport, frame, x, y)
-          and corners.can_arrive(clear, layer.scroll, x, y))
+        == (is_within(layer.viewport, size, x, y) and corners.can_arrive(clear, layer.scroll, x, y))
     }
   }
 
-  claim after.can_succeed(layout, frame, layer.outer) == before.can_succeed(layout, frame, index)
+  claim after.can_succeed(layout, size, layer.outer) == before.can_succeed(layout, size, index)
 }
 
 // A required element that no scroller holds can't get out from under a node that none holds either.

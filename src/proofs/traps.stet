@@ -7,7 +7,7 @@ pub spec fn are_nodes(nodes: [Size], layout: Layout) -> Bool {
 }
 
 spec fn Walk.is_valid(self, layout: Layout) -> Bool {
-  @subject.frame.has_pixels() and corners.is_solid(@places) and are_nodes(@culprits, layout)
+  @subject.size.has_pixels() and corners.is_solid(@places) and are_nodes(@culprits, layout)
 }
 
 spec fn Walk.can_succeed(self, layout: Layout, others: Others, layer: Int) -> Bool {
@@ -34,7 +34,7 @@ spec fn is_past(
 
   if not subject.minds(layout, node) { return true }
   if layout.nodes[node].layer == layer {
-    return not is_under(layout.nodes[node].frame, subject.frame, x, y)
+    return not is_under(layout.nodes[node].frame, subject.size, x, y)
   }
 
   every scroller in 1..layout.layers.size {
@@ -49,7 +49,7 @@ proof fn passing(layout: Layout, others: Others, subject: Subject, layer: Int, x
 
   claim is_clear(layout, others, subject, layer, x, y)
     or any node in layout.layers[layer].start..layout.layers[layer].end {
-      is_under(layout.nodes[node].frame, subject.frame, x, y)
+      is_under(layout.nodes[node].frame, subject.size, x, y)
         and not is_past(layout, others, subject, layer, node, x, y)
     }
 }
@@ -80,7 +80,7 @@ proof fn crossing(
   require every x: Int {
     every y: Int {
       has_place(after.places, x, y)
-        == (is_within(layer.viewport, after.subject.frame, x, y)
+        == (is_within(layer.viewport, after.subject.size, x, y)
           and corners.can_arrive(clear, layer.scroll, x, y))
     }
   }
@@ -132,7 +132,11 @@ pub proof fn plain_view_is_no_trap(layout: Layout, amount: Size) {
     ends_in_its_layer(layout, amount, layer)
   }
 
-  staying(layout, Subject { node: amount, frame: node.frame, first_above: node.end }, node.layer)
+  staying(
+    layout,
+    Subject { node: amount, size: node.frame.size(), first_above: node.end },
+    node.layer,
+  )
 }
 
 // A layer that has a node has its descendants too.
@@ -164,7 +168,7 @@ proof fn staying(layout: Layout, subject: Subject, layer: Int) {
     not holder.has(subject.node) or layout.nodes[subject.node].end <= holder.end
   }
 
-  require subject.frame.x.size() == frame.x.size() and subject.frame.y.size() == frame.y.size()
+  require subject.size == frame.size()
   decreases layer
 
   claim can_get_clear(layout, :at_any_stop, subject, layer, frame.x.start, frame.y.start)
