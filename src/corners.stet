@@ -104,17 +104,18 @@ proof fn arriving(places: [Rect], scroll: Scroll, to_x: Int, to_y: Int) {
   require is_solid(places)
 
   claim can_arrive(places, scroll, to_x, to_y)
-    == any place in places { can_reach(place, scroll, to_x, to_y) }
+    == any place in places { can_arrive_from(place, scroll, to_x, to_y) }
 
   // The pixel to start from is the piece's nearest.
   prove every place in places {
     (x, y) = (geometry.nearest(place.x, to_x), geometry.nearest(place.y, to_y))
     has_place(places, x, y)
-      and can_reach(place, scroll, to_x, to_y) == can_shift(scroll, to_x - x, to_y - y)
+      and can_arrive_from(place, scroll, to_x, to_y) == can_shift(scroll, to_x - x, to_y - y)
   }
 }
 
-spec fn can_reach(piece: Rect, scroll: Scroll, x: Int, y: Int) -> Bool {
+// The same for the places in one piece.
+spec fn can_arrive_from(piece: Rect, scroll: Scroll, x: Int, y: Int) -> Bool {
   piece.x.start - scroll.right <= x < piece.x.end + scroll.left
     and piece.y.start - scroll.down <= y < piece.y.end + scroll.up
 }
@@ -137,7 +138,8 @@ pub fn scrolled(places: [Rect], scroll: Scroll, inside: Rect) -> List<Rect> {
     invariant every x: Int {
       every y: Int {
         has_place(reached, x, y)
-          == (inside.has(x, y) and any done in 0..at { can_reach(places[done], scroll, x, y) })
+          == (inside.has(x, y)
+            and any done in 0..at { can_arrive_from(places[done], scroll, x, y) })
       }
     }
 

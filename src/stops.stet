@@ -252,9 +252,9 @@ fn Stops.has_readable_stop(edit self, layout: Layout, text: Size, scroller: Size
     invariant every done in 0..at { not is_readable(layout, text, scroller, Stop.all[done]) }
 
     clear = @clear_places(layout, pixel_of(text), scroller, stop, [sweep.area])
-    is_read = sweeps.can_all_reach(clear, shown, sweep.range)
+    is_read = sweeps.can_all_shift_to(clear, shown, sweep.range)
     prove is_read == is_readable(layout, text, scroller, stop) by {
-      reading(layout, text, scroller, stop, sweep, clear)
+      sweeping(layout, text, scroller, stop, sweep, clear)
     }
 
     if is_read { return true }
@@ -265,7 +265,7 @@ fn Stops.has_readable_stop(edit self, layout: Layout, text: Size, scroller: Size
 }
 
 // `clear` has the places in the sweep's area that are under nothing at this stop.
-proof fn reading(
+proof fn sweeping(
   layout: Layout,
   text: Size,
   scroller: Int,
@@ -284,7 +284,7 @@ proof fn reading(
 
   claim is_readable(layout, text, scroller, stop) == every pixel: Pixel {
     not layout.nodes[text].frame.has(pixel.x, pixel.y)
-      or sweeps.can_reach(clear, pixel, sweep.range)
+      or sweeps.can_shift_to_one(clear, pixel, sweep.range)
   }
 }
 

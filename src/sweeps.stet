@@ -101,7 +101,8 @@ fn swept(span: Span, viewport: Span, back: Length, forward: Length) -> Span {
 // No two pixels are further apart than the longest length, so more range would reach nothing new.
 fn combined(a: Length, b: Length) -> Length { min(a + b, 2 * max_coordinate) }
 
-pub spec fn can_reach(places: [Rect], pixel: Pixel, range: Scroll) -> Bool {
+// Whether the range can shift the pixel to one of the places.
+pub spec fn can_shift_to_one(places: [Rect], pixel: Pixel, range: Scroll) -> Bool {
   any x: Int {
     any y: Int {
       has_place(places, x, y) and can_shift(range, x - pixel.x, y - pixel.y)
@@ -110,11 +111,11 @@ pub spec fn can_reach(places: [Rect], pixel: Pixel, range: Scroll) -> Bool {
 }
 
 // Whether the range can shift each of the pixels to one of the places.
-pub fn can_all_reach(places: [Rect], pixels: Rect, range: Scroll) -> Bool {
+pub fn can_all_shift_to(places: [Rect], pixels: Rect, range: Scroll) -> Bool {
   proved require pixels.has_pixels(), corners.is_solid(places)
 
   claim result == every pixel: Pixel {
-    not pixels.has(pixel.x, pixel.y) or can_reach(places, pixel, range)
+    not pixels.has(pixel.x, pixel.y) or can_shift_to_one(places, pixel, range)
   }
 
   var stranded: List<Rect> = [pixels]
@@ -122,14 +123,14 @@ pub fn can_all_reach(places: [Rect], pixels: Rect, range: Scroll) -> Bool {
   corners.remove_all(edit stranded, windows)
   prove every pixel: Pixel {
     not pixels.has(pixel.x, pixel.y)
-      or has_place(windows, pixel.x, pixel.y) == can_reach(places, pixel, range)
+      or has_place(windows, pixel.x, pixel.y) == can_shift_to_one(places, pixel, range)
   } by {
-    reaching(places, pixel, range)
+    shifting(places, pixel, range)
   }
 
   if stranded.first() is some(piece) {
     spec corner = Pixel { x: piece.x.start, y: piece.y.start }
-    prove has_place(stranded, corner.x, corner.y) and not can_reach(places, corner, range)
+    prove has_place(stranded, corner.x, corner.y) and not can_shift_to_one(places, corner, range)
   }
 
   stranded.is_empty()

@@ -54,12 +54,12 @@ proof fn crossing(layout: Layout, node: Size, inner: Int, sweep: Sweep) {
   appears_the_same(layout, node, layer.outer, inner - 1)
 }
 
-proof fn reaching(places: [Rect], pixel: Pixel, range: Scroll) {
+proof fn shifting(places: [Rect], pixel: Pixel, range: Scroll) {
   require corners.is_solid(places)
 
   claim if -max_coordinate <= pixel.x < max_coordinate
       and -max_coordinate <= pixel.y < max_coordinate {
-    can_reach(places, pixel, range)
+    can_shift_to_one(places, pixel, range)
       == any place in places { scrolled_window(place, range).has(pixel.x, pixel.y) }
   }
 
