@@ -1,16 +1,16 @@
-// A pair is measured where all of both boxes shows, but nobody has to bring a cover into view. A
-// sheet that can slide up over a balance can also stay below it. So a box isn't covered by a
-// scroller's contents if it's clear of them at one of the scroller's stops.
+// What a scroller shows at each of its three stops.
 //
-// It has to be clear of all of them at once. Any one row of a list can be scrolled off a total, but
-// the next row takes its place. A text may do that a pixel at a time, but all at the same stop.
+// A pair is measured where all of both boxes shows, but nobody has to bring a cover into view. A
+// sheet that can slide up over a balance can also stay below it. So a scroller's contents are also
+// looked at with it as captured, at its start and at its end. Three modules ask about them there:
+// - clearing.stet, whether a box can get clear of them all at once
+// - reading.stet, whether a text can be read around them
+// - traps.stet, where they hide an amount for good
 
 import ./boxes { Boxes, Edges, Index }
 import ./corners { has_place, is_under }
-import ./footprint { Footprint }
-import ./geometry { Dimensions, Length, Pixel, Rect, Span, max_coordinate }
+import ./geometry { Dimensions, Length, Rect, Span, max_coordinate }
 import ./layout { Layer, Layout }
-import ./sweeps { Sweep, can_appear }
 
 // Where a scroller is, along with all the scrollers inside it.
 pub type Stop = captured | start | end
@@ -77,61 +77,6 @@ pub spec fn Subject.is_clear_of(
   }
 }
 
-// The upper node is in a scroller that the lower one can get clear of. `box` is the lower one's
-// footprint in `layer`, where they meet.
-pub spec fn is_clear_at_a_stop(
-  layout: Layout,
-  lower: Size,
-  box: Footprint,
-  layer: Int,
-  upper: Int,
-) -> Bool {
-  opaque
-
-  subject = Subject { node: lower, size: box.size(), first_above: lower }
-  layout.is_valid() and any scroller in 1..layout.layers.size {
-    is_outermost(layout, scroller, layer, upper) and any stop: Stop {
-      any x: Int {
-        any y: Int {
-          box.x.can_start_at(x)
-            and box.y.can_start_at(y)
-            and subject.is_clear_of(layout, scroller, stop, x, y)
-        }
-      }
-    }
-  }
-}
-
-// The upper node is in a scroller that has a stop at which the text can be read.
-pub spec fn is_readable_at_a_stop(layout: Layout, text: Size, layer: Int, upper: Int) -> Bool {
-  opaque
-
-  any scroller in 1..layout.layers.size {
-    is_outermost(layout, scroller, layer, upper)
-      and any stop: Stop { is_readable(layout, text, scroller, stop) }
-  }
-}
-
-// Each pixel of the text that can show can be scrolled into view, under nothing that the scroller
-// shows at this stop.
-spec fn is_readable(layout: Layout, text: Size, scroller: Int, stop: Stop) -> Bool {
-  layout.is_valid()
-    and text < layout.nodes.size
-    and 0 < scroller < layout.layers.size
-    and every pixel: Pixel {
-      not layout.nodes[text].frame.has(pixel.x, pixel.y) or any x: Int {
-        any y: Int {
-          can_appear(layout, text, pixel, layout.layers[scroller].outer, x, y)
-            and pixel_of(text).is_clear_of(layout, scroller, stop, x, y)
-        }
-      }
-    }
-}
-
-fn pixel_of(text: Size) -> Subject {
-  Subject { node: text, size: Dimensions { width: 1, height: 1 }, first_above: text }
-}
-
 // The scroller is directly in `layer`, and has the node.
 pub spec fn is_outermost(layout: Layout, scroller: Int, layer: Int, node: Int) -> Bool {
   0 < scroller < layout.layers.size
@@ -167,169 +112,17 @@ simd fn View.new(take covers: List<Cover>) -> View {
 }
 
 // A long scroller may be over many boxes, so its views are kept once they've been worked out.
-// Many of its boxes may be over one text, so `readable` keeps the answer for each text and
-// scroller. `near` is scratch space.
-pub type Stops {
-  known: Map<(Size, Stop), View>,
-  readable: Map<(Size, Size), Bool>,
-  near: List<Size> = [],
-}
+// `near` is scratch space.
+pub type Stops { known: Map<(Size, Stop), View>, near: List<Size> = [] }
 
-pub fn Stops.new() -> Stops { Stops { known: Map(), readable: Map() } }
+pub fn Stops.new() -> Stops { Stops { known: Map() } }
 
 pub spec fn Stops.are_of(self, layout: Layout) -> Bool {
-  (every key, view in @known { is_view(view.covers, layout, key.0, key.1) })
-    and every key, answer in @readable {
-      answer == any stop: Stop { is_readable(layout, key.0, key.1, stop) }
-    }
+  every key, view in @known { is_view(view.covers, layout, key.0, key.1) }
 }
 
-pub fn Stops.can_clear(
-  edit self,
-  layout: Layout,
-  lower: Size,
-  box: Footprint,
-  layer: Size,
-  upper: Size,
-) -> Bool {
-  proved require layout.is_valid(), @are_of(layout), box.x.size > 0, box.y.size > 0
-  proved require layer < layout.layers.size, upper < layout.nodes.size
-  proved require layout.layers[layer].has(upper)
-
-  claim @are_of(layout) and result == is_clear_at_a_stop(layout, lower, box, layer, upper)
-
-  if layout.nodes[upper].layer == layer { return false }
-  scroller = outermost(layout, layer, upper)
-  subject = Subject { node: lower, size: box.size(), first_above: lower }
-  travel = Rect {
-    x: Span { start: box.x.min_start, end: box.x.max_start + 1 },
-    y: Span { start: box.y.min_start, end: box.y.max_start + 1 },
-  }
-
-  for at, stop in Stop.all {
-    invariant every done in 0..at {
-      every x: Int {
-        every y: Int {
-          not (travel.has(x, y) and subject.is_clear_of(layout, scroller, Stop.all[done], x, y))
-        }
-      }
-    }
-
-    places = @clear_places(layout, subject, scroller, stop, [travel])
-    prove places.is_empty() or has_place(places, places[0].x.start, places[0].y.start)
-    if not places.is_empty() { return true }
-  }
-
-  prove every stop: Stop { Stop.all.has(stop) }
-  false
-}
-
-pub fn Stops.can_read(edit self, layout: Layout, text: Size, layer: Size, upper: Size) -> Bool {
-  proved require layout.is_valid(), @are_of(layout), layer < layout.layers.size
-  proved require text < layout.nodes.size, upper < layout.nodes.size
-  proved require layout.layers[layer].has(text), layout.layers[layer].has(upper)
-
-  claim @are_of(layout) and result == is_readable_at_a_stop(layout, text, layer, upper)
-
-  if layout.nodes[upper].layer == layer { return false }
-  scroller = outermost(layout, layer, upper)
-  if @readable.get((text, scroller)) is some(answer) { return answer }
-
-  answer = @has_readable_stop(layout, text, scroller)
-  @readable[(text, scroller)] = answer
-  answer
-}
-
-fn Stops.has_readable_stop(edit self, layout: Layout, text: Size, scroller: Size) -> Bool {
-  proved require layout.is_valid(), @are_of(layout), 0 < scroller < layout.layers.size
-  proved require text < layout.nodes.size, layout.layers[layout.layers[scroller].outer].has(text)
-
-  claim @are_of(layout) and result == any stop: Stop { is_readable(layout, text, scroller, stop) }
-
-  shown = layout.nodes[text].frame
-  sweep = Sweep(layout, text, layout.layers[scroller].outer)
-  for at, stop in Stop.all {
-    invariant every done in 0..at { not is_readable(layout, text, scroller, Stop.all[done]) }
-
-    clear = @clear_places(layout, pixel_of(text), scroller, stop, [sweep.area])
-    is_read = sweeps.can_all_shift_to(clear, shown, sweep.range)
-    prove is_read == is_readable(layout, text, scroller, stop) by {
-      sweeping(layout, text, scroller, stop, sweep, clear)
-    }
-
-    if is_read { return true }
-  }
-
-  prove every stop: Stop { Stop.all.has(stop) }
-  false
-}
-
-// `clear` has the places in the sweep's area that are under nothing at this stop.
-proof fn sweeping(
-  layout: Layout,
-  text: Size,
-  scroller: Int,
-  stop: Stop,
-  sweep: Sweep,
-  clear: [Rect],
-) {
-  require layout.is_valid(), text < layout.nodes.size, 0 < scroller < layout.layers.size
-  require sweep.is_of(layout, text, layout.layers[scroller].outer)
-  require every x: Int {
-    every y: Int {
-      has_place(clear, x, y)
-        == (sweep.area.has(x, y) and pixel_of(text).is_clear_of(layout, scroller, stop, x, y))
-    }
-  }
-
-  claim is_readable(layout, text, scroller, stop) == every pixel: Pixel {
-    not layout.nodes[text].frame.has(pixel.x, pixel.y)
-      or sweeps.can_shift_to_one(clear, pixel, sweep.range)
-  }
-}
-
-// Takes away the places where the subject is under a scroller's contents at each of its stops.
-pub fn Stops.avoid_for_good(
-  edit self,
-  layout: Layout,
-  subject: Subject,
-  scroller: Size,
-  edit places: List<Rect>,
-) {
-  proved require layout.is_valid(), @are_of(layout), 0 < scroller < layout.layers.size
-  proved require subject.size.has_pixels(), corners.is_solid(places)
-
-  claim @are_of(layout) and corners.is_solid(places)
-  claim every x: Int {
-    every y: Int {
-      has_place(places, x, y)
-        == (has_place(old places, x, y)
-          and any stop: Stop { subject.is_clear_of(layout, scroller, stop, x, y) })
-    }
-  }
-
-  // Working on one rectangle keeps the places from being cut up by covers that can leave.
-  bounds = corners.bounds(places) else return
-  var hidden: List<Rect> = [bounds]
-  for at, stop in Stop.all {
-    invariant every x: Int {
-      every y: Int {
-        has_place(hidden, x, y)
-          == (bounds.has(x, y) and every done in 0..at {
-            not subject.is_clear_of(layout, scroller, Stop.all[done], x, y)
-          })
-      }
-    }
-
-    clear = @clear_places(layout, subject, scroller, stop, hidden)
-    corners.remove_all(edit hidden, clear)
-  }
-
-  prove every stop: Stop { Stop.all.has(stop) }
-  corners.remove_all(edit places, hidden)
-}
-
-inline fn Stops.clear_places(
+// Those of the places where the subject is under nothing that a scroller shows at one stop.
+pub inline fn Stops.clear_places(
   edit self,
   layout: Layout,
   subject: Subject,

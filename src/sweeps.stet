@@ -1,5 +1,5 @@
-// Where its own scrollers can show each pixel of a node. To a single pixel, nested scrollers are
-// the same as one that has all of their ranges.
+// Where its own scrollers can show each pixel of a node, which reading.stet asks of a text. To a
+// single pixel, nested scrollers are the same as one that has all of their ranges.
 
 part proofs/sweeps
 

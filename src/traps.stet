@@ -261,7 +261,7 @@ fn Traps.avoid_covers(edit self, layout: Layout, others: Others, layer: Size, ed
       match others {
         :as_captured =>
           @stops.avoid(layout, subject, scroller, :captured, edit walk.places, edit walk.culprits)
-        :at_any_stop => @stops.avoid_for_good(layout, subject, scroller, edit walk.places)
+        :at_any_stop => avoid_for_good(layout, subject, scroller, edit walk.places, edit @stops)
       }
 
       passed = scroller
@@ -275,4 +275,45 @@ fn Traps.avoid_covers(edit self, layout: Layout, others: Others, layer: Size, ed
   } by {
     passing(layout, others, subject, layer, x, y)
   }
+}
+
+// Takes away the places where the subject is under a scroller's contents at each of its stops.
+fn avoid_for_good(
+  layout: Layout,
+  subject: Subject,
+  scroller: Size,
+  edit places: List<Rect>,
+  edit known: Stops,
+) {
+  proved require layout.is_valid(), known.are_of(layout), 0 < scroller < layout.layers.size
+  proved require subject.size.has_pixels(), corners.is_solid(places)
+
+  claim known.are_of(layout) and corners.is_solid(places)
+  claim every x: Int {
+    every y: Int {
+      has_place(places, x, y)
+        == (has_place(old places, x, y)
+          and any stop: Stop { subject.is_clear_of(layout, scroller, stop, x, y) })
+    }
+  }
+
+  // Working on one rectangle keeps the places from being cut up by covers that can leave.
+  bounds = corners.bounds(places) else return
+  var hidden: List<Rect> = [bounds]
+  for at, stop in Stop.all {
+    invariant every x: Int {
+      every y: Int {
+        has_place(hidden, x, y)
+          == (bounds.has(x, y) and every done in 0..at {
+            not subject.is_clear_of(layout, scroller, Stop.all[done], x, y)
+          })
+      }
+    }
+
+    clear = known.clear_places(layout, subject, scroller, stop, hidden)
+    corners.remove_all(edit hidden, clear)
+  }
+
+  prove every stop: Stop { Stop.all.has(stop) }
+  corners.remove_all(edit places, hidden)
 }

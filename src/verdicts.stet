@@ -1,9 +1,10 @@
 // Judges the pairs of nodes that the search finds, and keeps those that are at fault.
 
+import ./clearing
 import ./footprint { Footprint, best_spacing }
 import ./geometry { Spacing }
 import ./layout { Area, Layout, Node }
-import ./reading
+import ./reading { Readings }
 import ./rules { Kind, Party, PixelLimits, Relation }
 import ./screen { Role }
 import ./stops { Stops }
@@ -60,11 +61,12 @@ pub spec fn fault_by(
     return none
   }
 
-  if not kind.is_wrong_tap() and stops.is_clear_at_a_stop(layout, lower, low_frame, layer, upper) {
+  if not kind.is_wrong_tap()
+      and clearing.is_clear_at_a_stop(layout, lower, low_frame, layer, upper) {
     return none
   }
 
-  if kind is :covered_text and stops.is_readable_at_a_stop(layout, lower, layer, upper) {
+  if kind is :covered_text and reading.is_readable_at_a_stop(layout, lower, layer, upper) {
     return none
   }
 
@@ -155,11 +157,17 @@ spec fn cover_end(verdict: Verdict, layout: Layout, limits: PixelLimits) -> Int 
 }
 
 // For each node, `cover_ends` has the furthest end of the boxes that were found at fault over it.
-pub type Judge { pub readonly verdicts: List<Verdict> = [], cover_ends: List<Size>, stops: Stops }
+pub type Judge {
+  pub readonly verdicts: List<Verdict> = [],
+  cover_ends: List<Size>,
+  stops: Stops,
+  readings: Readings,
+}
 
 pub spec fn Judge.is_right(self, layout: Layout, limits: PixelLimits) -> Bool {
   are_right(@verdicts, layout, limits)
     and @stops.are_of(layout)
+    and @readings.are_of(layout)
     and @cover_ends.size == layout.nodes.size
     and every lower, end in @cover_ends {
       end == 0 or any verdict in @verdicts {
@@ -171,7 +179,7 @@ pub spec fn Judge.is_right(self, layout: Layout, limits: PixelLimits) -> Bool {
 pub fn Judge.new(layout: Layout) -> Judge {
   claim result.verdicts.is_empty() and every limits: PixelLimits { result.is_right(layout, limits) }
 
-  Judge { cover_ends: List.filled(layout.nodes.size, 0), stops: Stops() }
+  Judge { cover_ends: List.filled(layout.nodes.size, 0), stops: Stops(), readings: Readings() }
 }
 
 pub fn Judge.into_verdicts(take self) -> List<Verdict> { take @verdicts }
@@ -224,11 +232,14 @@ pub inline fn Judge.hear(
   }
 
   if not kind.is_wrong_tap()
-      and @stops.can_clear(layout, lower.node, lower.frame, layer, upper.node) {
+      and clearing.can_clear(layout, lower.node, lower.frame, layer, upper.node, edit @stops) {
     return
   }
 
-  if kind is :covered_text and @stops.can_read(layout, lower.node, layer, upper.node) { return }
+  if kind is :covered_text
+      and @readings.can_read(layout, lower.node, layer, upper.node, edit @stops) {
+    return
+  }
 
   prove fault_between(layout, limits, lower.node, upper.node) == kind
   covered_to = @cover_ends[lower.node]
