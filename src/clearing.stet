@@ -7,7 +7,9 @@ import ./corners { has_place }
 import ./footprint { Footprint }
 import ./geometry { Rect, Span }
 import ./layout { Layout }
-import ./stops { Stop, Stops, Subject, is_outermost, outermost }
+import ./stop_cache { StopCache }
+import ./stops { Stop, is_outermost, outermost }
+import ./subjects { Subject }
 
 // The upper node is in a scroller that the lower one can get clear of. `box` is the lower one's
 // footprint in `layer`, where they meet.
@@ -40,13 +42,13 @@ pub fn can_clear(
   box: Footprint,
   layer: Size,
   upper: Size,
-  edit known: Stops,
+  edit cache: StopCache,
 ) -> Bool {
-  proved require layout.is_valid(), known.are_of(layout), box.x.size > 0, box.y.size > 0
+  proved require layout.is_valid(), cache.is_of(layout), box.x.size > 0, box.y.size > 0
   proved require layer < layout.layers.size, upper < layout.nodes.size
   proved require layout.layers[layer].has(upper)
 
-  claim known.are_of(layout) and result == is_clear_at_a_stop(layout, lower, box, layer, upper)
+  claim cache.is_of(layout) and result == is_clear_at_a_stop(layout, lower, box, layer, upper)
 
   if layout.nodes[upper].layer == layer { return false }
   scroller = outermost(layout, layer, upper)
@@ -65,7 +67,7 @@ pub fn can_clear(
       }
     }
 
-    places = known.clear_places(layout, subject, scroller, stop, [travel])
+    places = cache.clear_places(layout, subject, scroller, stop, [travel])
     prove places.is_empty() or has_place(places, places[0].x.start, places[0].y.start)
     if not places.is_empty() { return true }
   }

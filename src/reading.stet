@@ -4,13 +4,15 @@
 //   what the box always hides inward, through the scrollers that hold the text.
 // - The box is in a separate scroller, and at one of that scroller's stops each pixel can be
 //   brought clear of all that it shows. `Readings.can_read` takes the pixels outward. sweeps.stet
-//   says where each can appear, and the stops say which of those places are clear.
+//   says where each can appear, and stop_cache.stet says which of those places are clear.
 
 import ./corners { has_place }
 import ./footprint { Footprint, Travel }
 import ./geometry { Dimensions, Length, Pixel, Rect, Span, max_coordinate }
 import ./layout { Layer, Layout, Node }
-import ./stops { Stop, Stops, Subject, is_outermost, outermost }
+import ./stop_cache { StopCache }
+import ./stops { Stop, is_outermost, outermost }
+import ./subjects { Subject }
 import ./sweeps { Sweep, can_appear }
 
 // `cover` is a footprint in `layer`, which holds the text.
@@ -154,32 +156,29 @@ pub fn Readings.can_read(
   text: Size,
   layer: Size,
   upper: Size,
-  edit known: Stops,
+  edit cache: StopCache,
 ) -> Bool {
-  proved require layout.is_valid(),
-    @are_of(layout),
-    known.are_of(layout),
-    layer < layout.layers.size
+  proved require layout.is_valid(), @are_of(layout), cache.is_of(layout), layer < layout.layers.size
   proved require text < layout.nodes.size, upper < layout.nodes.size
   proved require layout.layers[layer].has(text), layout.layers[layer].has(upper)
 
-  claim @are_of(layout) and known.are_of(layout)
+  claim @are_of(layout) and cache.is_of(layout)
   claim result == is_readable_at_a_stop(layout, text, layer, upper)
 
   if layout.nodes[upper].layer == layer { return false }
   scroller = outermost(layout, layer, upper)
   if @answers.get((text, scroller)) is some(answer) { return answer }
 
-  answer = has_readable_stop(layout, text, scroller, edit known)
+  answer = has_readable_stop(layout, text, scroller, edit cache)
   @answers[(text, scroller)] = answer
   answer
 }
 
-fn has_readable_stop(layout: Layout, text: Size, scroller: Size, edit known: Stops) -> Bool {
-  proved require layout.is_valid(), known.are_of(layout), 0 < scroller < layout.layers.size
+fn has_readable_stop(layout: Layout, text: Size, scroller: Size, edit cache: StopCache) -> Bool {
+  proved require layout.is_valid(), cache.is_of(layout), 0 < scroller < layout.layers.size
   proved require text < layout.nodes.size, layout.layers[layout.layers[scroller].outer].has(text)
 
-  claim known.are_of(layout)
+  claim cache.is_of(layout)
     and result == any stop: Stop { is_readable(layout, text, scroller, stop) }
 
   frame = layout.nodes[text].frame
@@ -187,7 +186,7 @@ fn has_readable_stop(layout: Layout, text: Size, scroller: Size, edit known: Sto
   for at, stop in Stop.all {
     invariant every done in 0..at { not is_readable(layout, text, scroller, Stop.all[done]) }
 
-    clear = known.clear_places(layout, pixel_of(text), scroller, stop, [sweep.area])
+    clear = cache.clear_places(layout, pixel_of(text), scroller, stop, [sweep.area])
     is_read = sweeps.can_all_shift_to(clear, frame, sweep.range)
     prove is_read == is_readable(layout, text, scroller, stop) by {
       sweeping(layout, text, scroller, stop, sweep, clear)

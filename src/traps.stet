@@ -11,7 +11,9 @@ import ./corners { can_shift, has_place, is_under, is_within }
 import ./geometry { Length, Rect, Span }
 import ./layout { Layer, Layout, display }
 import ./outline
-import ./stops { Stop, Stops, Subject, is_outermost }
+import ./stop_cache { StopCache }
+import ./stops { Stop, is_outermost }
+import ./subjects { Subject }
 
 // Whether the scrollers that don't hold the amount may be moved.
 type Others = as_captured | at_any_stop
@@ -99,13 +101,15 @@ fn from_outside(subject: Subject, layer: Layer) -> Subject {
 }
 
 // `near` is scratch space.
-pub type Traps { frames: Index, stops: Stops, near: List<Size> = [] }
+pub type Traps { frames: Index, cache: StopCache, near: List<Size> = [] }
 
 pub spec fn Traps.are_of(self, layout: Layout) -> Bool {
-  layout.has_boxes(:frame, @frames.boxes) and @stops.are_of(layout)
+  layout.has_boxes(:frame, @frames.boxes) and @cache.is_of(layout)
 }
 
-pub fn Traps.new(take frames: Boxes) -> Traps { Traps { frames: Index(frames), stops: Stops() } }
+pub fn Traps.new(take frames: Boxes) -> Traps {
+  Traps { frames: Index(frames), cache: StopCache() }
+}
 
 // If the amount is trapped, returns the nodes that between them hide it wherever it goes, with the
 // other scrollers as captured.
@@ -260,8 +264,8 @@ fn Traps.avoid_covers(edit self, layout: Layout, others: Others, layer: Size, ed
       scroller = stops.outermost(layout, layer, node)
       match others {
         :as_captured =>
-          @stops.avoid(layout, subject, scroller, :captured, edit walk.places, edit walk.culprits)
-        :at_any_stop => avoid_for_good(layout, subject, scroller, edit walk.places, edit @stops)
+          @cache.avoid(layout, subject, scroller, :captured, edit walk.places, edit walk.culprits)
+        :at_any_stop => avoid_for_good(layout, subject, scroller, edit walk.places, edit @cache)
       }
 
       passed = scroller
@@ -283,12 +287,12 @@ fn avoid_for_good(
   subject: Subject,
   scroller: Size,
   edit places: List<Rect>,
-  edit known: Stops,
+  edit cache: StopCache,
 ) {
-  proved require layout.is_valid(), known.are_of(layout), 0 < scroller < layout.layers.size
+  proved require layout.is_valid(), cache.is_of(layout), 0 < scroller < layout.layers.size
   proved require subject.size.has_pixels(), corners.is_solid(places)
 
-  claim known.are_of(layout) and corners.is_solid(places)
+  claim cache.is_of(layout) and corners.is_solid(places)
   claim every x: Int {
     every y: Int {
       has_place(places, x, y)
@@ -310,7 +314,7 @@ fn avoid_for_good(
       }
     }
 
-    clear = known.clear_places(layout, subject, scroller, stop, hidden)
+    clear = cache.clear_places(layout, subject, scroller, stop, hidden)
     corners.remove_all(edit hidden, clear)
   }
 

@@ -7,7 +7,7 @@ import ./layout { Area, Layout, Node }
 import ./reading { Readings }
 import ./rules { Kind, Party, PixelLimits, Relation }
 import ./screen { Role }
-import ./stops { Stops }
+import ./stop_cache { StopCache }
 import ./views { footprint_in, meeting_layer }
 
 // Two nodes that are at fault, and their spacing at the scroll position that's best for them.
@@ -160,13 +160,13 @@ spec fn cover_end(verdict: Verdict, layout: Layout, limits: PixelLimits) -> Int 
 pub type Judge {
   pub readonly verdicts: List<Verdict> = [],
   cover_ends: List<Size>,
-  stops: Stops,
+  cache: StopCache,
   readings: Readings,
 }
 
 pub spec fn Judge.is_right(self, layout: Layout, limits: PixelLimits) -> Bool {
   are_right(@verdicts, layout, limits)
-    and @stops.are_of(layout)
+    and @cache.is_of(layout)
     and @readings.are_of(layout)
     and @cover_ends.size == layout.nodes.size
     and every lower, end in @cover_ends {
@@ -179,7 +179,7 @@ pub spec fn Judge.is_right(self, layout: Layout, limits: PixelLimits) -> Bool {
 pub fn Judge.new(layout: Layout) -> Judge {
   claim result.verdicts.is_empty() and every limits: PixelLimits { result.is_right(layout, limits) }
 
-  Judge { cover_ends: List.filled(layout.nodes.size, 0), stops: Stops(), readings: Readings() }
+  Judge { cover_ends: List.filled(layout.nodes.size, 0), cache: StopCache(), readings: Readings() }
 }
 
 pub fn Judge.into_verdicts(take self) -> List<Verdict> { take @verdicts }
@@ -232,12 +232,12 @@ pub inline fn Judge.hear(
   }
 
   if not kind.is_wrong_tap()
-      and clearing.can_clear(layout, lower.node, lower.frame, layer, upper.node, edit @stops) {
+      and clearing.can_clear(layout, lower.node, lower.frame, layer, upper.node, edit @cache) {
     return
   }
 
   if kind is :covered_text
-      and @readings.can_read(layout, lower.node, layer, upper.node, edit @stops) {
+      and @readings.can_read(layout, lower.node, layer, upper.node, edit @cache) {
     return
   }
 
