@@ -11,6 +11,7 @@ import ./boxes { Boxes, Edges }
 import ./corners { can_shift, has_place, is_under, is_within }
 import ./geometry { Dimensions, Rect }
 import ./layout { Layer, Layout, Required, display }
+import ./stops { at_stop }
 
 // `covered_by` has the ids of the boxes that between them hide it wherever it goes.
 pub type Obstacle = cut_off | covered_by(List<Text>)
@@ -39,7 +40,7 @@ pub spec fn is_under_own_dialog(layout: Layout, required: Required) -> Bool {
 // The descendant is an overlay that sticks out, and it or what's on it is over the element.
 spec fn hides_its_holder(layout: Layout, required: Required, node: Int) -> Bool {
   (frame, layer) = (required.element.frame, required.layer)
-  at_rest(layout, node, layer) is some(shown)
+  at_stop(layout, node, layer, :captured) is some(shown)
     and layout.nodes[node].element.role is :overlay
     and not frame.contains(shown)
     and any part in node..min(layout.nodes[node].end, required.end) {
@@ -92,21 +93,7 @@ spec fn is_covered_by(
   x: Int,
   y: Int,
 ) -> Bool {
-  at_rest(layout, node, layer) is some(cover) and is_under(cover, size, x, y)
-}
-
-// What a layer sees of a node, while the scrollers inside it stay where they were captured.
-spec fn at_rest(layout: Layout, node: Int, layer: Int) -> Rect? {
-  decreases layout.layers.size - layer
-  claim if result is some(rect) {
-    0 <= node < layout.nodes.size
-      and layout.nodes[node].frame.contains(rect)
-      and rect.has_pixels() == layout.nodes[node].frame.has_pixels()
-  }
-
-  inner = layout.layers.get(layer + 1) else return (try layout.nodes.get(node)).frame
-  rect = try at_rest(layout, node, layer + 1)
-  if inner.has(node) { rect.intersection(inner.viewport) } else { rect }
+  at_stop(layout, node, layer, :captured) is some(cover) and is_under(cover, size, x, y)
 }
 
 pub spec fn is_found(found: [(Size, Obstacle)], required: Int) -> Bool {
@@ -124,10 +111,10 @@ type Attempt { required: Size, places: List<Rect>, culprits: List<Size> = [], fi
 
 // Returns the index of each required element that can't be uncovered, with the reason.
 //
-// `resting` starts as the nodes' frames. Each layer clips its own once it's finished, so
-// that outer layers see what shows while the inner ones stay where they were captured.
-pub fn unreachable(layout: Layout, take resting: Boxes) -> List<(Size, Obstacle)> {
-  proved require layout.is_valid(), layout.has_boxes(:frame, resting)
+// `captured` starts as the nodes' frames. Each layer clips its own once it's finished, so that
+// outer layers see what shows while the inner ones stay where they were captured.
+pub fn unreachable(layout: Layout, take captured: Boxes) -> List<(Size, Obstacle)> {
+  proved require layout.is_valid(), layout.has_boxes(:frame, captured)
 
   claim are_all_stuck(layout, result)
   claim every index, required in layout.required {
@@ -159,7 +146,7 @@ pub fn unreachable(layout: Layout, take resting: Boxes) -> List<(Size, Obstacle)
       is_in_hand(layout, found, waiting, required)
     }
 
-    invariant index == 0 or is_at_rest(layout, resting, index - 1)
+    invariant index == 0 or is_as_captured(layout, captured, index - 1)
 
     var attempts = waiting[index].take()
     while attempts.pop() is some(next) {
@@ -168,14 +155,14 @@ pub fn unreachable(layout: Layout, take resting: Boxes) -> List<(Size, Obstacle)
       }
 
       var attempt = next
-      if attempt.cross(layout, index, resting, overlays, edit covers) is some(obstacle) {
+      if attempt.cross(layout, index, captured, overlays, edit covers) is some(obstacle) {
         found.push((attempt.required, obstacle))
       } else if index != display {
         wait(edit waiting, layer.outer, attempt)
       }
     }
 
-    if index != display { resting.clip(layer.start, layer.end, Edges(layer.viewport)) }
+    if index != display { captured.clip(layer.start, layer.end, Edges(layer.viewport)) }
   }
 
   found
@@ -198,12 +185,12 @@ inline fn Attempt.cross(
   edit self,
   layout: Layout,
   index: Size,
-  resting: Boxes,
+  captured: Boxes,
   overlays: [Size],
   edit covers: List<Size>,
 ) -> Obstacle? {
   proved require layout.is_valid(), index < layout.layers.size, are_overlays_of(overlays, layout)
-  proved require is_at_rest(layout, resting, index), @is_on_course(layout, index)
+  proved require is_as_captured(layout, captured, index), @is_on_course(layout, index)
 
   claim @required == old @required
   claim if result is not none {
@@ -216,14 +203,14 @@ inline fn Attempt.cross(
 
   required = layout.required[@required]
   if index == required.layer
-      and own_cover(layout, required, resting, overlays, edit covers) is some(cover) {
+      and own_cover(layout, required, captured, overlays, edit covers) is some(cover) {
     @places.clear()
     @culprits.push(cover)
   }
 
   spec before = self
   (layer, size) = (layout.layers[index], required.element.frame.size())
-  @avoid_covers(size, resting, layer.end, edit covers, proof_only(layout), proof_only(index))
+  @avoid_covers(size, captured, layer.end, edit covers, proof_only(layout), proof_only(index))
   if index == display {
     prove @places.is_empty() or has_place(@places, @places[0].x.start, @places[0].y.start)
     if not @places.is_empty() { return none }
@@ -253,12 +240,12 @@ fn overlays_of(layout: Layout) -> List<Size> {
 fn own_cover(
   layout: Layout,
   required: Required,
-  resting: Boxes,
+  captured: Boxes,
   overlays: [Size],
   edit covers: List<Size>,
 ) -> Size? {
   proved require layout.is_valid(), are_overlays_of(overlays, layout)
-  proved require is_at_rest(layout, resting, required.layer), required.end <= layout.nodes.size
+  proved require is_as_captured(layout, captured, required.layer), required.end <= layout.nodes.size
   proved require required.element.frame.has_pixels()
 
   claim (result is not none) == is_under_own_dialog(layout, required)
@@ -271,8 +258,8 @@ fn own_cover(
 
     overlay = overlays[at]
     if overlay >= required.end { break }
-    if not resting.sticks_out(overlay, frame) { continue }
-    resting.find_overlapping(
+    if not captured.sticks_out(overlay, frame) { continue }
+    captured.find_overlapping(
       frame,
       overlay,
       min(layout.nodes[overlay].end, required.end),
@@ -288,14 +275,14 @@ fn own_cover(
 fn Attempt.avoid_covers(
   edit self,
   size: Dimensions,
-  resting: Boxes,
+  captured: Boxes,
   layer_end: Size,
   edit covers: List<Size>,
   layout: ProofOnly<Layout>,
   layer: ProofOnly<Size>,
 ) {
   proved require layout.is_valid(),
-    is_at_rest(layout, resting, layer),
+    is_as_captured(layout, captured, layer),
     layer_end <= layout.nodes.size
   proved require size.has_pixels(), @is_valid(layout)
 
@@ -309,7 +296,7 @@ fn Attempt.avoid_covers(
   }
 
   area = corners.swept_area(@places, size) else return
-  resting.find_overlapping(Edges(area), @first_above, layer_end, edit covers)
+  captured.find_overlapping(Edges(area), @first_above, layer_end, edit covers)
 
   // The area is large enough that every node which covers one of the places is among those.
   prove every x: Int {
@@ -331,7 +318,7 @@ fn Attempt.avoid_covers(
       }
     }
 
-    hole = corners.touching(resting.rect(cover), size)
+    hole = corners.touching(captured.rect(cover), size)
     if corners.remove(edit @places, hole) { @culprits.push(cover) }
   }
 }

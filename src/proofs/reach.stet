@@ -2,12 +2,16 @@
 
 part of reach
 
-// The boxes are the nodes as this layer sees them.
-spec fn is_at_rest(layout: Layout, resting: Boxes, layer: Int) -> Bool {
-  resting.blocks.size == layout.nodes.size.ceil_div(boxes.lanes)
+// The boxes are the nodes as this layer sees them, with the scrollers inside it as captured.
+spec fn is_as_captured(layout: Layout, captured: Boxes, layer: Int) -> Bool {
+  captured.blocks.size == layout.nodes.size.ceil_div(boxes.lanes)
     and every node in 0..layout.nodes.size {
-      resting.box(node)
-        == if at_rest(layout, node, layer) is some(rect) { Edges(rect) } else { boxes.unused }
+      captured.box(node)
+        == if at_stop(layout, node, layer, :captured) is some(rect) {
+          Edges(rect)
+        } else {
+          boxes.unused
+        }
     }
 }
 
@@ -114,7 +118,7 @@ pub proof fn is_stuck_under(layout: Layout, required: Required, node: Int) {
 
   claim not can_be_uncovered(layout, required)
 
-  rests_in_full(layout, node, display)
+  stops.looks_the_same(layout, node, display, layout.layers.size - 1, :captured)
 }
 
 // Nor from under an overlay of its own that sticks out.
@@ -127,14 +131,5 @@ pub proof fn is_stuck_under_own(layout: Layout, required: Required, node: Int) {
 
   claim not can_be_uncovered(layout, required)
 
-  rests_in_full(layout, node, display)
-}
-
-proof fn rests_in_full(layout: Layout, node: Int, layer: Int) {
-  require layout.is_valid(), 0 <= node < layout.nodes.size, layout.nodes[node].layer <= layer
-  decreases layout.layers.size - layer
-
-  claim at_rest(layout, node, layer) == layout.nodes[node].frame
-
-  if layer + 1 < layout.layers.size { rests_in_full(layout, node, layer + 1) }
+  stops.looks_the_same(layout, node, display, layout.layers.size - 1, :captured)
 }
