@@ -1,6 +1,6 @@
 // Sets of places where a box's top left corner can be, kept as rectangles that don't overlap.
 
-import ./geometry { Dimensions, Length, Rect, Span, max_coordinate }
+import ./geometry { Dimensions, Rect, Span, max_coordinate }
 import ./screen { Scroll }
 
 pub spec fn has_place(places: [Rect], x: Int, y: Int) -> Bool {
@@ -77,18 +77,15 @@ pub fn touching(cover: Rect, size: Dimensions) -> Rect {
 }
 
 // The corners at which a box of this size is wholly in the viewport.
-pub fn within_viewport(viewport: Rect, size: Dimensions) -> Rect? {
-  require size.width > 0, size.height > 0
+pub fn within_viewport(viewport: Rect, size: Dimensions) -> Rect {
+  require size.width > 0, size.height > 0, size.fits_in(viewport.size())
 
   claim every x: Int {
-    every y: Int {
-      (result is some(corners) and corners.has(x, y)) == is_within(viewport, size, x, y)
-    }
+    every y: Int { result.has(x, y) == is_within(viewport, size, x, y) }
   }
 
-  spare_width = try Length.of(viewport.x.size() - size.width)
-  spare_height = try Length.of(viewport.y.size() - size.height)
-  Rect(viewport.x.start, viewport.y.start, spare_width + 1, spare_height + 1)
+  Rect { x, y } = viewport
+  Rect(x.start, y.start, x.size() - size.width + 1, y.size() - size.height + 1)
 }
 
 // Whether scrolling can take one of the places to this one.

@@ -44,6 +44,10 @@ pub data Dimensions { width: Length, height: Length }
 
 pub spec fn Dimensions.has_pixels(self) -> Bool { @width > 0 and @height > 0 }
 
+pub fn Dimensions.fits_in(self, room: Dimensions) -> Bool {
+  @width <= room.width and @height <= room.height
+}
+
 // As much of this size as fits in another.
 pub fn Dimensions.cut_to(self, room: Dimensions) -> Dimensions {
   Dimensions { width: min(@width, room.width), height: min(@height, room.height) }

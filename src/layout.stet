@@ -1,6 +1,6 @@
 // Flattens a screen's tree into the order that it's drawn in, and clips each element.
 
-part meaning, proofs/layout, proofs/sources, proofs/walk
+part meaning, proofs/layout, proofs/sources, proofs/pending
 
 import ./boxes { Boxes, Edges }
 import ./geometry { Rect }
@@ -92,6 +92,10 @@ spec fn Layout.is_required_valid(self, required: Required) -> Bool {
   required.layer < @layers.size
     and required.end <= @nodes.size
     and (required.is_clipped or required.element.frame.has_pixels())
+}
+
+pub spec fn Layout.has_nodes(self, nodes: [Size]) -> Bool {
+  every node in nodes { node < @nodes.size }
 }
 
 pub spec fn Layout.has_boxes(self, area: Area, all: Boxes) -> Bool {

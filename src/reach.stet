@@ -1,17 +1,16 @@
 // Decides whether scrolling can show all of a required element at once, with nothing over it.
 //
-// Pairs aren't enough for this: a button may get clear of a header, or of a keyboard, but never of
-// both. So this keeps the set of places where the element's top left corner can be, and works
-// outward from its own layer. Each layer's boxes take places away, and each scroller spreads out
-// the ones that are left. The answer is exact, and its cost doesn't depend on the scroll ranges.
+// walks.stet says how, and how this rule differs from an amount's. For speed, all the required
+// elements cross each layer together, so that one set of boxes can be clipped as they go.
 
 part proofs/reach
 
 import ./boxes { Boxes, Edges }
 import ./corners { can_shift, has_place, is_under, is_within }
-import ./geometry { Dimensions, Rect }
+import ./geometry { Dimensions }
 import ./layout { Layer, Layout, Required, display }
 import ./stops { at_stop }
+import ./walks { Walk }
 
 // `covered_by` has the ids of the boxes that between them hide it wherever it goes.
 pub type Obstacle = cut_off | covered_by(List<Text>)
@@ -106,8 +105,8 @@ pub spec fn are_all_stuck(layout: Layout, found: [(Size, Obstacle)]) -> Bool {
   }
 }
 
-// A required element on its way outward. `first_above` is the first node that can still cover it.
-type Attempt { required: Size, places: List<Rect>, culprits: List<Size> = [], first_above: Size }
+// A required element's index, and how far it has got.
+type Attempt { required: Size, walk: Walk }
 
 // Returns the index of each required element that can't be uncovered, with the reason.
 //
@@ -131,9 +130,7 @@ pub fn unreachable(layout: Layout, take captured: Boxes) -> List<(Size, Obstacle
       continue
     }
 
-    frame = required.element.frame
-    places: List<Rect> = [Rect(frame.x.start, frame.y.start, 1, 1)]
-    attempt = Attempt { required: index, places, first_above: required.end }
+    attempt = Attempt { required: index, walk: Walk(required.element.frame, required.end) }
     wait(edit waiting, required.layer, attempt)
   }
 
@@ -204,24 +201,25 @@ inline fn Attempt.cross(
   required = layout.required[@required]
   if index == required.layer
       and own_cover(layout, required, captured, overlays, edit covers) is some(cover) {
-    @places.clear()
-    @culprits.push(cover)
+    @walk.places.clear()
+    @walk.culprits.push(cover)
   }
 
-  spec before = self
-  (layer, size) = (layout.layers[index], required.element.frame.size())
-  @avoid_covers(size, captured, layer.end, edit covers, proof_only(layout), proof_only(index))
+  spec before = @walk
+  layer = layout.layers[index]
+  avoid_covers(captured, layer.end, edit @walk, edit covers, proof_only(layout), proof_only(index))
   if index == display {
-    prove @places.is_empty() or has_place(@places, @places[0].x.start, @places[0].y.start)
-    if not @places.is_empty() { return none }
-    return :covered_by(@culprits.map(node => layout.nodes[node].element.id))
+    spec places = @walk.places
+    prove places.is_empty() or has_place(places, places[0].x.start, places[0].y.start)
+    if not @walk.places.is_empty() { return none }
+    return :covered_by(@walk.culprits.map(node => layout.nodes[node].element.id))
   }
 
-  inside = corners.within_viewport(layer.viewport, size) else return :cut_off
-  spec clear = @places
-  @places = corners.scrolled(@places, layer.scroll, inside)
-  @first_above = layer.end
-  proof crossing(layout, size, index, before, clear, self)
+  // It goes on even with no place left, since being cut off further out is the reason to give.
+  if not @walk.size.fits_in(layer.viewport.size()) { return :cut_off }
+  spec clear = @walk
+  @walk.leave(layer)
+  proof crossing(layout, index, before, clear, @walk)
   none
 }
 
@@ -272,11 +270,10 @@ fn own_cover(
 }
 
 // Takes away the places where a node of the layer would cover it. `covers` is scratch space.
-fn Attempt.avoid_covers(
-  edit self,
-  size: Dimensions,
+fn avoid_covers(
   captured: Boxes,
   layer_end: Size,
+  edit walk: Walk,
   edit covers: List<Size>,
   layout: ProofOnly<Layout>,
   layer: ProofOnly<Size>,
@@ -284,25 +281,27 @@ fn Attempt.avoid_covers(
   proved require layout.is_valid(),
     is_as_captured(layout, captured, layer),
     layer_end <= layout.nodes.size
-  proved require size.has_pixels(), @is_valid(layout)
+  proved require walk.is_valid(layout)
 
-  claim @is_valid(layout) and @required == old @required and @first_above == old @first_above
+  claim walk.is_valid(layout)
+    and walk.size == old walk.size
+    and walk.first_above == old walk.first_above
   claim every x: Int {
     every y: Int {
-      has_place(@places, x, y)
-        == (has_place(old @places, x, y)
-          and is_clear(layout, size, layer, @first_above, layer_end, x, y))
+      has_place(walk.places, x, y)
+        == (has_place(old walk.places, x, y)
+          and is_clear(layout, walk.size, layer, walk.first_above, layer_end, x, y))
     }
   }
 
-  area = corners.swept_area(@places, size) else return
-  captured.find_overlapping(Edges(area), @first_above, layer_end, edit covers)
+  area = corners.swept_area(walk.places, walk.size) else return
+  captured.find_overlapping(Edges(area), walk.first_above, layer_end, edit covers)
 
   // The area is large enough that every node which covers one of the places is among those.
   prove every x: Int {
     every y: Int {
-      every node in @first_above..layer_end {
-        if has_place(@places, x, y) and is_covered_by(layout, size, layer, node, x, y) {
+      every node in walk.first_above..layer_end {
+        if has_place(walk.places, x, y) and is_covered_by(layout, walk.size, layer, node, x, y) {
           covers.has(node)
         }
       }
@@ -312,13 +311,13 @@ fn Attempt.avoid_covers(
   for at, cover in covers {
     invariant every x: Int {
       every y: Int {
-        has_place(@places, x, y)
-          == (has_place(old @places, x, y)
-            and every done in 0..at { not is_covered_by(layout, size, layer, covers[done], x, y) })
+        has_place(walk.places, x, y)
+          == (has_place(old walk.places, x, y) and every done in 0..at {
+            not is_covered_by(layout, walk.size, layer, covers[done], x, y)
+          })
       }
     }
 
-    hole = corners.touching(captured.rect(cover), size)
-    if corners.remove(edit @places, hole) { @culprits.push(cover) }
+    walk.avoid(cover, captured.rect(cover))
   }
 }

@@ -1,3 +1,4 @@
+import ./geometry { Rect }
 import ./helpers { box, capture, clipper, full, scroller }
 import ./screen { Element, Scroll }
 

@@ -1,8 +1,7 @@
 // Decides whether scrolling can bring an amount clear of all its covers at once.
 //
-// As for a required element, this keeps the set of places where the amount's corner can be, and
-// works outward from its own layer. But an amount is judged as it is in a pair: by the part that
-// isn't clipped away, without overlays, and with each separate scroller at any of its stops.
+// walks.stet says how, and how this rule differs from a required element's. Each amount is walked
+// by itself, since most need only a quick look.
 
 part proofs/traps
 
@@ -14,6 +13,7 @@ import ./outline
 import ./stop_cache { StopCache }
 import ./stops { Stop, is_outermost }
 import ./subjects { Subject }
+import ./walks { Walk }
 
 // Whether the scrollers that don't hold the amount may be moved.
 type Others = as_captured | at_any_stop
@@ -117,7 +117,7 @@ pub fn Traps.culprits(edit self, layout: Layout, amount: Size) -> List<Size>? {
   proved require layout.is_valid(), @are_of(layout), amount < layout.nodes.size
 
   claim @are_of(layout) and (result is not none) == is_trapped(layout, amount)
-  claim if result is some(nodes) { are_nodes(nodes, layout) }
+  claim if result is some(nodes) { layout.has_nodes(nodes) }
 
   if @is_clear_in_the_middle(layout, amount) { return none }
   if not @walk(layout, :at_any_stop, amount).places.is_empty() { return none }
@@ -178,60 +178,59 @@ fn toward_middle(span: Span, viewport: Span, back: Length, forward: Length) -> S
   Span { start, end: start + size }
 }
 
-// An amount on its way outward. The culprits have each taken some of its places away.
-type Walk { subject: Subject, places: List<Rect>, culprits: List<Size> = [] }
+fn subject_on(walk: Walk, amount: Size) -> Subject {
+  Subject { node: amount, size: walk.size, first_above: walk.first_above }
+}
 
 // Takes an amount out to the display, or until it has no place left.
 fn Traps.walk(edit self, layout: Layout, others: Others, amount: Size) -> Walk {
   proved require layout.is_valid(), @are_of(layout), amount < layout.nodes.size
 
-  claim @are_of(layout) and are_nodes(result.culprits, layout)
+  claim @are_of(layout) and layout.has_nodes(result.culprits)
   claim result.places.is_empty() != can_escape(layout, others, amount)
 
   node = layout.nodes[amount]
-  var index = node.layer
-  var walk = Walk {
-    subject: Subject { node: amount, size: node.frame.size(), first_above: node.end },
-    places: [Rect(node.frame.x.start, node.frame.y.start, 1, 1)],
-  }
-
+  var index = node.layer, walk = Walk(node.frame, node.end)
   loop {
-    invariant walk.can_succeed(layout, others, index) == can_escape(layout, others, amount)
+    invariant can_succeed(layout, others, amount, walk, index) == can_escape(layout, others, amount)
     decreases index
 
     spec before = walk
-    @avoid_covers(layout, others, index, edit walk)
+    @avoid_covers(layout, others, amount, index, edit walk)
     prove walk.places.is_empty()
       or has_place(walk.places, walk.places[0].x.start, walk.places[0].y.start)
     if index == display or walk.places.is_empty() { return walk }
 
-    layer = layout.layers[index]
-    spec clear = walk.places
-    walk.subject = from_outside(walk.subject, layer)
-    (viewport, size) = (layer.viewport, walk.subject.size)
-    (spare_x, spare_y) = (viewport.x.size() - size.width, viewport.y.size() - size.height)
-    inside = Rect(viewport.x.start, viewport.y.start, spare_x + 1, spare_y + 1)
-    walk.places = corners.scrolled(walk.places, layer.scroll, inside)
-    proof crossing(layout, others, index, before, clear, walk)
-    index = layer.outer
+    spec clear = walk
+    walk.leave(layout.layers[index])
+    proof crossing(layout, others, amount, index, before, clear, walk)
+    index = layout.layers[index].outer
   }
 }
 
 // Takes away the places where the amount isn't clear in a layer.
-fn Traps.avoid_covers(edit self, layout: Layout, others: Others, layer: Size, edit walk: Walk) {
+fn Traps.avoid_covers(
+  edit self,
+  layout: Layout,
+  others: Others,
+  amount: Size,
+  layer: Size,
+  edit walk: Walk,
+) {
   proved require layout.is_valid(), @are_of(layout), layer < layout.layers.size
   proved require walk.is_valid(layout)
 
-  claim @are_of(layout) and walk.is_valid(layout) and walk.subject == old walk.subject
+  claim @are_of(layout) and walk.is_valid(layout)
+  claim walk.size == old walk.size and walk.first_above == old walk.first_above
   claim every x: Int {
     every y: Int {
       has_place(walk.places, x, y)
         == (has_place(old walk.places, x, y)
-          and is_clear(layout, others, walk.subject, layer, x, y))
+          and is_clear(layout, others, subject_on(walk, amount), layer, x, y))
     }
   }
 
-  subject = walk.subject
+  subject = subject_on(walk, amount)
   area = corners.swept_area(walk.places, subject.size) else return
   Layer { start, end, .. } = layout.layers[layer]
   @frames.find_overlapping(Edges(area), max(start, subject.first_above), end, edit @near)
@@ -257,8 +256,7 @@ fn Traps.avoid_covers(edit self, layout: Layout, others: Others, layer: Size, ed
 
     if not subject.minds(layout, node) { continue }
     if layout.nodes[node].layer == layer {
-      hole = corners.touching(layout.nodes[node].frame, subject.size)
-      if corners.remove(edit walk.places, hole) { walk.culprits.push(node) }
+      walk.avoid(node, layout.nodes[node].frame)
     } else if passed is not some(last)
         or not layout.layers[last].start <= node < layout.layers[last].end {
       scroller = stops.outermost(layout, layer, node)

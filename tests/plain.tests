@@ -116,8 +116,12 @@ fn obstacle(nodes: [Node], index: Size) -> touchaudit.Obstacle? {
       + nodes[node.end..]
       + [Node { ..node, shown: none, scrollers: [] }] {
     while holders.first() is some(holder) and not cover.scrollers.has(holder) {
-      inside =
-        corners.within_viewport(nodes[holder].viewport(), size_of(frame)) else return :cut_off
+      viewport = nodes[holder].viewport()
+      if frame.x.size() > viewport.x.size() or frame.y.size() > viewport.y.size() {
+        return :cut_off
+      }
+
+      inside = corners.within_viewport(viewport, size_of(frame))
       places = corners.scrolled(places, nodes[holder].scroll(), inside)
       holders = holders[1..]
     }
@@ -237,7 +241,7 @@ fn trap(nodes: [Node], index: Size) -> touchaudit.Obstacle? {
       Rect { x, y } = nodes[holder].viewport()
       (width, height) = (min(frame.x.size(), x.size()), min(frame.y.size(), y.size()))
       frame = Rect(x.start, y.start, width, height)
-      inside = corners.within_viewport(Rect { x, y }, size_of(frame)) else panic("it fits")
+      inside = corners.within_viewport(Rect { x, y }, size_of(frame))
       captured = corners.scrolled(captured, nodes[holder].scroll(), inside)
       places = corners.scrolled(places, nodes[holder].scroll(), inside)
       holders = holders[1..]

@@ -15,14 +15,11 @@ spec fn is_as_captured(layout: Layout, captured: Boxes, layer: Int) -> Bool {
     }
 }
 
-spec fn Attempt.is_valid(self, layout: Layout) -> Bool {
-  corners.is_solid(@places) and every node in @culprits { node < layout.nodes.size }
-}
-
-spec fn Attempt.can_succeed(self, layout: Layout, size: Dimensions, layer: Int) -> Bool {
+spec fn can_succeed(layout: Layout, walk: Walk, layer: Int) -> Bool {
   any x: Int {
     any y: Int {
-      has_place(@places, x, y) and can_get_clear(layout, size, layer, @first_above, x, y)
+      has_place(walk.places, x, y)
+        and can_get_clear(layout, walk.size, layer, walk.first_above, x, y)
     }
   }
 }
@@ -43,10 +40,11 @@ spec fn are_overlays_of(overlays: [Size], layout: Layout) -> Bool {
 spec fn Attempt.is_on_course(self, layout: Layout, layer: Int) -> Bool {
   required = layout.required.get(@required) else return false
   not required.is_clipped
-    and @is_valid(layout)
+    and @walk.is_valid(layout)
+    and @walk.size == required.element.frame.size()
     and layer <= required.layer
     and can_be_uncovered(layout, required)
-      == (@can_succeed(layout, required.element.frame.size(), layer)
+      == (can_succeed(layout, @walk, layer)
         and not (layer == required.layer and is_under_own_dialog(layout, required)))
 }
 
@@ -79,35 +77,21 @@ spec fn is_in_hand(
 }
 
 // `clear` has the places that the layer's boxes leave, and `after` has where scrolling takes those.
-proof fn crossing(
-  layout: Layout,
-  size: Dimensions,
-  index: Int,
-  before: Attempt,
-  clear: [Rect],
-  after: Attempt,
-) {
+proof fn crossing(layout: Layout, index: Int, before: Walk, clear: Walk, after: Walk) {
   require 0 < index < layout.layers.size, layout.layers[index].outer < index
 
   spec layer = layout.layers[index]
 
-  require after.first_above == layer.end
+  require clear.size == before.size, after.size == before.size, after.has_left(clear, layer)
   require every x: Int {
     every y: Int {
-      has_place(clear, x, y)
+      has_place(clear.places, x, y)
         == (has_place(before.places, x, y)
-          and is_clear(layout, size, index, before.first_above, layer.end, x, y))
+          and is_clear(layout, before.size, index, before.first_above, layer.end, x, y))
     }
   }
 
-  require every x: Int {
-    every y: Int {
-      has_place(after.places, x, y)
-        == (is_within(layer.viewport, size, x, y) and corners.can_arrive(clear, layer.scroll, x, y))
-    }
-  }
-
-  claim after.can_succeed(layout, size, layer.outer) == before.can_succeed(layout, size, index)
+  claim can_succeed(layout, after, layer.outer) == can_succeed(layout, before, index)
 }
 
 // A required element that no scroller holds can't get out from under a node that none holds either.

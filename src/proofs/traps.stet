@@ -2,20 +2,13 @@
 
 part of traps
 
-pub spec fn are_nodes(nodes: [Size], layout: Layout) -> Bool {
-  every node in nodes { node < layout.nodes.size }
-}
-
-spec fn Walk.is_valid(self, layout: Layout) -> Bool {
-  @subject.size.has_pixels() and corners.is_solid(@places) and are_nodes(@culprits, layout)
-}
-
-spec fn Walk.can_succeed(self, layout: Layout, others: Others, layer: Int) -> Bool {
+spec fn can_succeed(layout: Layout, others: Others, amount: Size, walk: Walk, layer: Int) -> Bool {
   require layout.is_valid(), 0 <= layer < layout.layers.size
 
   any x: Int {
     any y: Int {
-      has_place(@places, x, y) and can_get_clear(layout, others, @subject, layer, x, y)
+      has_place(walk.places, x, y)
+        and can_get_clear(layout, others, subject_on(walk, amount), layer, x, y)
     }
   }
 }
@@ -59,33 +52,27 @@ proof fn passing(layout: Layout, others: Others, subject: Subject, layer: Int, x
 proof fn crossing(
   layout: Layout,
   others: Others,
+  amount: Size,
   index: Int,
   before: Walk,
-  clear: [Rect],
+  clear: Walk,
   after: Walk,
 ) {
   require layout.is_valid(), 0 < index < layout.layers.size
 
   spec layer = layout.layers[index]
 
-  require after.subject == from_outside(before.subject, layer)
+  require clear.size == before.size, after.has_left(clear, layer)
   require every x: Int {
     every y: Int {
-      has_place(clear, x, y)
+      has_place(clear.places, x, y)
         == (has_place(before.places, x, y)
-          and is_clear(layout, others, before.subject, index, x, y))
+          and is_clear(layout, others, subject_on(before, amount), index, x, y))
     }
   }
 
-  require every x: Int {
-    every y: Int {
-      has_place(after.places, x, y)
-        == (is_within(layer.viewport, after.subject.size, x, y)
-          and corners.can_arrive(clear, layer.scroll, x, y))
-    }
-  }
-
-  claim after.can_succeed(layout, others, layer.outer) == before.can_succeed(layout, others, index)
+  claim can_succeed(layout, others, amount, after, layer.outer)
+    == can_succeed(layout, others, amount, before, index)
 }
 
 // Where neither of them scrolls, one pixel under a cover traps an amount.
