@@ -1,5 +1,7 @@
 // The promises about one capture, in terms of its tree. `faults.find` claims that its answer makes
 // a right `Audit`, and `findings.audit` that the findings have just those faults.
+//
+// They're in six groups: children, clipping, required elements, amounts, tap areas and slack.
 
 import ./src/faults { Fault, are_faults_of }
 import ./src/geometry { Rect, spacing }
@@ -19,6 +21,28 @@ pub spec fn Audit.is_right(self) -> Bool {
     and @layout.outline.has_distinct_ids()
     and are_faults_of(@faults, @layout, @limits)
 }
+
+// No scroller holds the entry.
+spec fn is_fixed(outline: Outline, entry: Int) -> Bool {
+  every index, other in outline.entries {
+    not outline.holds(index, entry) or other.element.scroll is none
+  }
+}
+
+// Two elements that no scroller holds both show this pixel, and the upper is drawn over the lower
+// without being part of it.
+spec fn hides_pixel(outline: Outline, lower: Int, upper: Int, x: Int, y: Int) -> Bool {
+  0 <= lower < upper < outline.entries.size
+    and is_fixed(outline, lower)
+    and is_fixed(outline, upper)
+    and not outline.holds(lower, upper)
+    and outline.entries[upper].element.role.is_drawn
+    and [lower, upper].all(
+      entry => outline.entries[entry].frame() is some(shown) and shown.has(x, y)
+    )
+}
+
+// ## Children
 
 // A child that lies inside its parent is never reported against it, however either of them is
 // clipped or scrolled. Nor is any child of a parent that clips or scrolls.
@@ -105,13 +129,15 @@ pub proof fn what_is_captured_inside_an_ancestor_is_no_fault(
   prove every layer in 0..layout.layers.size {
     not layout.layers[layer].has(lower) or layout.layers[layer].has(upper)
   } by {
-    traps.ends_in_its_layer(layout, lower, layer)
+    layout.ends_in_its_layer(lower, layer)
   }
 
   layer = meeting_layer(layout, lower, upper)
   views.looks_the_same(layout, :frame, lower, layer, layout.layers.size - 1)
   views.can_stay_as_captured(layout, upper, layer)
 }
+
+// ## Clipping
 
 // An element that's all clipped away never covers, is covered by or crowds anything, and is never
 // too small, whatever tap area it's given.
@@ -143,12 +169,6 @@ pub proof fn only_the_shown_parts_are_measured(layout: Layout, area: Area, lower
   views.looks_the_same(layout, area, upper, layer, layout.layers.size - 1)
 }
 
-spec fn is_fixed(outline: Outline, entry: Int) -> Bool {
-  every index, other in outline.entries {
-    not outline.holds(index, entry) or other.element.scroll is none
-  }
-}
-
 // Where nothing scrolls, an element's window has just the pixels that are on the display and in
 // each ancestor that clips.
 pub proof fn clipping_keeps_the_pixels_in_every_clip(outline: Outline, entry: Int, x: Int, y: Int) {
@@ -168,18 +188,7 @@ pub proof fn clipping_keeps_the_pixels_in_every_clip(outline: Outline, entry: In
   }
 }
 
-// Two elements that no scroller holds both show this pixel, and the upper is drawn over the lower
-// without being part of it.
-spec fn hides_pixel(outline: Outline, lower: Int, upper: Int, x: Int, y: Int) -> Bool {
-  0 <= lower < upper < outline.entries.size
-    and is_fixed(outline, lower)
-    and is_fixed(outline, upper)
-    and not outline.holds(lower, upper)
-    and outline.entries[upper].element.role.is_drawn
-    and [lower, upper].all(
-      entry => outline.entries[entry].frame() is some(shown) and shown.has(x, y)
-    )
-}
+// ## Required elements
 
 // Where nothing scrolls, one hidden pixel of a required element is enough to have it reported.
 pub proof fn a_hidden_required_pixel_is_reported(
@@ -204,8 +213,41 @@ pub proof fn a_hidden_required_pixel_is_reported(
   reach.is_stuck_under(layout, required, node)
 }
 
-// So is one hidden pixel of an amount, unless a dialog or a menu is meant to cover it. Whatever the
-// slack, it's reported as a pair, with an overlap.
+// Where nothing scrolls, a required element is reported if its own dialog shows both over it and
+// outside it.
+pub proof fn a_required_element_under_its_dialog_is_reported(
+  audit: Audit,
+  entry: Int,
+  dialog: Int,
+) {
+  spec outline = audit.layout.outline
+
+  require audit.is_right(), 0 <= entry < dialog, outline.holds(entry, dialog)
+  require is_fixed(outline, dialog), is_fixed(outline, entry), outline.has_role(dialog, :overlay)
+
+  spec element = outline.entries[entry].element
+
+  require element.required
+  require outline.entries[dialog].frame() is some(shown)
+    and shown.intersection(element.frame) is not none
+    and not element.frame.contains(shown)
+
+  claim any fault in audit.faults { fault.is_unreachable(element.id) }
+
+  layout = audit.layout
+  required = layout.required[layout.sources.required.find(entry) else 0]
+  node = layout.sources.nodes.find(dialog) else 0
+  prove layout.sources.nodes[node] == dialog
+  prove required.layer == display and layout.nodes[node].layer == display
+  prove required.start <= node < required.end and node < layout.nodes[node].end
+  reach.is_stuck_under_own(layout, required, node)
+}
+
+// ## Amounts
+
+// Where nothing scrolls, one hidden pixel of an amount is enough to have it reported, unless a
+// dialog or a menu is meant to cover it. Whatever the slack, it's reported as a pair, with an
+// overlap.
 pub proof fn a_hidden_amount_pixel_is_reported(
   audit: Audit,
   entry: Int,
@@ -257,35 +299,21 @@ pub proof fn an_amount_in_plain_view_is_not_trapped(audit: Audit, amount: Size) 
   traps.plain_view_is_no_trap(audit.layout, amount)
 }
 
-// Where nothing scrolls, a required element is reported if its own dialog shows both over it and
-// outside it.
-pub proof fn a_required_element_under_its_dialog_is_reported(
-  audit: Audit,
-  entry: Int,
-  dialog: Int,
+// Whatever is over an amount, the slack makes no difference to that pair.
+pub proof fn slack_changes_no_cover_of_an_amount(
+  layout: Layout,
+  limits: PixelLimits,
+  lower: Int,
+  upper: Int,
 ) {
-  spec outline = audit.layout.outline
+  require layout.is_valid(), 0 <= lower < upper < layout.nodes.size
+  require layout.nodes[lower].element.role is :amount
 
-  require audit.is_right(), 0 <= entry < dialog, outline.holds(entry, dialog)
-  require is_fixed(outline, dialog), is_fixed(outline, entry), outline.has_role(dialog, :overlay)
-
-  spec element = outline.entries[entry].element
-
-  require element.required
-  require outline.entries[dialog].frame() is some(shown)
-    and shown.intersection(element.frame) is not none
-    and not element.frame.contains(shown)
-
-  claim any fault in audit.faults { fault.is_unreachable(element.id) }
-
-  layout = audit.layout
-  required = layout.required[layout.sources.required.find(entry) else 0]
-  node = layout.sources.nodes.find(dialog) else 0
-  prove layout.sources.nodes[node] == dialog
-  prove required.layer == display and layout.nodes[node].layer == display
-  prove required.start <= node < required.end and node < layout.nodes[node].end
-  reach.is_stuck_under_own(layout, required, node)
+  claim fault_between(layout, limits, lower, upper)
+    == fault_between(layout, PixelLimits { ..limits, slack: 0 }, lower, upper)
 }
+
+// ## Tap areas and sizes
 
 // Tap areas change no pair's cover, and excuse no risky neighbor.
 pub proof fn tap_areas_change_only_wrong_taps(
@@ -385,6 +413,8 @@ pub proof fn a_square_in_two_tap_areas_is_reported(
   prove fault_between(layout, audit.limits, lower, upper) is some(kind) and kind.is_wrong_tap()
 }
 
+// ## Slack
+
 // Beside the same rule with no slack, a pair is judged differently only if it overlaps by no more
 // than the slack one way. Slack never makes a fault, and never lets such an overlap be a cover,
 // except of an amount.
@@ -409,20 +439,6 @@ pub proof fn slack_lets_only_thin_overlaps_pass(
   } else {
     with_slack is none
   }
-}
-
-// Whatever is over an amount, the slack makes no difference to that pair.
-pub proof fn slack_changes_no_cover_of_an_amount(
-  layout: Layout,
-  limits: PixelLimits,
-  lower: Int,
-  upper: Int,
-) {
-  require layout.is_valid(), 0 <= lower < upper < layout.nodes.size
-  require layout.nodes[lower].element.role is :amount
-
-  claim fault_between(layout, limits, lower, upper)
-    == fault_between(layout, PixelLimits { ..limits, slack: 0 }, lower, upper)
 }
 
 // However much slack there is, a risky or a small control is held to the gap that it needs.

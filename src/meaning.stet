@@ -133,3 +133,16 @@ spec fn Layout.is_end(self, end: Int, entry: Int) -> Bool {
     (node >= end) == (its > entry and not @outline.holds(entry, its))
   }
 }
+
+// A layer that has a node has its descendants too.
+pub proof fn Layout.ends_in_its_layer(self, node: Int, layer: Int) {
+  require @is_valid(), @is_of(@outline.screen)
+  require 0 <= node < @nodes.size, 0 <= layer < @layers.size
+
+  claim not @layers[layer].has(node) or @nodes[node].end <= @layers[layer].end
+
+  (sources, end) = (@sources, @layers[layer].end)
+  if layer != display and @layers[layer].has(node) and end < @nodes.size {
+    outline.holding_chains(@outline, sources.layers[layer], sources.nodes[node], sources.nodes[end])
+  }
+}

@@ -1,7 +1,7 @@
 // Decides whether one overlap or gap is intended.
 
-import ./footprint { Footprint, best_spacing }
-import ./geometry { Length, Rect, Spacing }
+import ./footprint { Footprint }
+import ./geometry { Length, Spacing }
 import ./screen { Density, Role }
 
 // The kinds of fault, with the most serious first.
@@ -183,31 +183,6 @@ fn is_small(party: Party, limits: PixelLimits) -> Bool { party.tap_side < limits
 fn is_corner_badge(upper: Party, control: Party, spacing: Spacing) -> Bool {
   Footprint { x, y } = control.frame
   upper.role is :badge and spacing.overlap_area() < (x.size * y.size).ceil_div(2)
-}
-
-pub proof fn a_child_inside_its_parent_is_no_fault(
-  parent: Rect,
-  parent_tap: Footprint,
-  parent_role: Role,
-  child: Rect,
-  child_tap: Footprint,
-  child_role: Role,
-  limits: PixelLimits,
-) {
-  require parent.x.start <= child.x.start and child.x.end <= parent.x.end
-  require parent.y.start <= child.y.start and child.y.end <= parent.y.end
-
-  spec lower = Footprint.fixed(parent)
-  spec upper = Footprint.fixed(child)
-
-  claim judge(
-    Party(parent_role, lower, parent_tap),
-    Party(child_role, upper, child_tap),
-    :descendant,
-    best_spacing(lower, upper),
-    best_spacing(parent_tap, child_tap),
-    limits,
-  ) is none
 }
 
 // Two controls whose tap areas overlap by no more than the slack, across or down, are judged as two

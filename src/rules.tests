@@ -1,3 +1,5 @@
+import ./geometry { Rect }
+
 // Judges two squares of the same size that are side by side.
 fn side_by_side(lower: Role, upper: Role, size: Length, gap: i32) -> Kind? {
   spacing = Spacing { x: gap, y: i32(-size) }

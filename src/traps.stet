@@ -9,7 +9,6 @@ import ./boxes { Boxes, Edges, Index }
 import ./corners { can_shift, has_place, is_under, is_within }
 import ./geometry { Length, Rect, Span }
 import ./layout { Layer, Layout, display }
-import ./outline
 import ./stop_cache { StopCache }
 import ./stops { Stop, is_outermost }
 import ./subjects { Subject }

@@ -75,7 +75,9 @@ proof fn crossing(
     == can_succeed(layout, others, amount, before, index)
 }
 
-// Where neither of them scrolls, one pixel under a cover traps an amount.
+// Where neither of them scrolls, one pixel under a cover traps an amount. No other proof uses this,
+// since such an amount is reported as a pair. It's kept as the one claim that `is_trapped` is ever
+// true: the others would all hold if a slip in that definition let every amount escape.
 pub proof fn is_trapped_under(layout: Layout, amount: Size, cover: Size) {
   require layout.is_valid(), amount < cover < layout.nodes.size
 
@@ -116,7 +118,7 @@ pub proof fn plain_view_is_no_trap(layout: Layout, amount: Size) {
   prove every layer in 0..layout.layers.size {
     if layout.layers[layer].has(amount) { node.end <= layout.layers[layer].end }
   } by {
-    ends_in_its_layer(layout, amount, layer)
+    layout.ends_in_its_layer(amount, layer)
   }
 
   staying(
@@ -124,24 +126,6 @@ pub proof fn plain_view_is_no_trap(layout: Layout, amount: Size) {
     Subject { node: amount, size: node.frame.size(), first_above: node.end },
     node.layer,
   )
-}
-
-// A layer that has a node has its descendants too.
-pub proof fn ends_in_its_layer(layout: Layout, node: Int, layer: Int) {
-  require layout.is_valid(), layout.is_of(layout.outline.screen)
-  require 0 <= node < layout.nodes.size, 0 <= layer < layout.layers.size
-
-  claim not layout.layers[layer].has(node) or layout.nodes[node].end <= layout.layers[layer].end
-
-  (sources, end) = (layout.sources, layout.layers[layer].end)
-  if layer != display and layout.layers[layer].has(node) and end < layout.nodes.size {
-    outline.holding_chains(
-      layout.outline,
-      sources.layers[layer],
-      sources.nodes[node],
-      sources.nodes[end],
-    )
-  }
 }
 
 proof fn staying(layout: Layout, subject: Subject, layer: Int) {
