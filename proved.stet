@@ -1,7 +1,5 @@
 // The promises about one capture, in terms of its tree. `faults.find` claims that its answer makes
 // a right `Audit`, and `findings.audit` that the findings have just those faults.
-//
-// They're in six groups: children, clipping, required elements, amounts, tap areas and slack.
 
 import ./src/faults { Fault, are_faults_of }
 import ./src/geometry { Rect, spacing }
@@ -245,9 +243,8 @@ pub proof fn a_required_element_under_its_dialog_is_reported(
 
 // ## Amounts
 
-// Where nothing scrolls, one hidden pixel of an amount is enough to have it reported, unless a
-// dialog or a menu is meant to cover it. Whatever the slack, it's reported as a pair, with an
-// overlap.
+// Where nothing scrolls, one hidden pixel of an amount is reported as a pair, with an overlap,
+// whatever the slack. But a dialog or a menu is meant to cover it.
 pub proof fn a_hidden_amount_pixel_is_reported(
   audit: Audit,
   entry: Int,

@@ -1,21 +1,24 @@
 // The most of a tap area that can show at once, which says whether its control is too small.
 
-import ./geometry { Dimensions }
+import ./geometry { Dimensions, max_coordinate }
 import ./layout { Layout, display }
 import ./views { footprint_in, tap_on_display }
 
 // For each layer, the most of its contents that its own viewport and those outside it show at once.
 pub type Openings { by_layer: List<Dimensions> }
 
+// What's on the display has been clipped to it already.
+const unlimited = Dimensions { width: 2 * max_coordinate, height: 2 * max_coordinate }
+
 pub spec fn Openings.are_of(self, layout: Layout) -> Bool {
-  @by_layer.size == layout.layers.size and start_those_of(@by_layer, layout)
+  @by_layer.size == layout.layers.size and are_first_openings(@by_layer, layout)
 }
 
-spec fn start_those_of(openings: [Dimensions], layout: Layout) -> Bool {
+spec fn are_first_openings(openings: [Dimensions], layout: Layout) -> Bool {
   openings.size <= layout.layers.size and every index, opening in openings {
     layer = layout.layers[index]
     if index == display {
-      opening == layer.viewport.size()
+      opening == unlimited
     } else {
       layer.outer < index and opening == layer.viewport.size().cut_to(openings[layer.outer])
     }
@@ -30,10 +33,11 @@ pub fn Openings.new(layout: Layout) -> Openings {
   var by_layer = List<Dimensions>()
   by_layer.reserve(layout.layers.size)
   for index, layer in layout.layers {
-    invariant by_layer.size == index and start_those_of(by_layer, layout)
+    invariant by_layer.size == index and are_first_openings(by_layer, layout)
 
-    own = layer.viewport.size()
-    by_layer.push(if index == display { own } else { own.cut_to(by_layer[layer.outer]) })
+    by_layer.push(
+      if index == display { unlimited } else { layer.viewport.size().cut_to(by_layer[layer.outer]) }
+    )
   }
 
   Openings { by_layer }

@@ -92,6 +92,22 @@ proof fn crossing(layout: Layout, index: Int, before: Walk, clear: Walk, after: 
   }
 
   claim can_succeed(layout, after, layer.outer) == can_succeed(layout, before, index)
+
+  // A clear place that can be scrolled to one that leads out leads out itself.
+  prove every to_x: Int {
+    every to_y: Int {
+      if has_place(after.places, to_x, to_y)
+          and can_get_clear(layout, before.size, layer.outer, layer.end, to_x, to_y) {
+        every x: Int {
+          every y: Int {
+            if has_place(clear.places, x, y) and can_shift(layer.scroll, to_x - x, to_y - y) {
+              can_get_clear(layout, before.size, index, before.first_above, x, y)
+            }
+          }
+        }
+      }
+    }
+  }
 }
 
 // A required element that no scroller holds can't get out from under a node that none holds either.

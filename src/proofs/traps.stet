@@ -73,6 +73,25 @@ proof fn crossing(
 
   claim can_succeed(layout, others, amount, after, layer.outer)
     == can_succeed(layout, others, amount, before, index)
+
+  (inside, outside) = (subject_on(before, amount), subject_on(after, amount))
+  prove outside == from_outside(inside, layer)
+
+  // A clear place that can be scrolled to one that leads out leads out itself.
+  prove every to_x: Int {
+    every to_y: Int {
+      if has_place(after.places, to_x, to_y)
+          and can_get_clear(layout, others, outside, layer.outer, to_x, to_y) {
+        every x: Int {
+          every y: Int {
+            if has_place(clear.places, x, y) and can_shift(layer.scroll, to_x - x, to_y - y) {
+              can_get_clear(layout, others, inside, index, x, y)
+            }
+          }
+        }
+      }
+    }
+  }
 }
 
 // Where neither of them scrolls, one pixel under a cover traps an amount. No other proof uses this,
