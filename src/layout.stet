@@ -106,8 +106,13 @@ pub spec fn Layout.has_boxes(self, area: Area, all: Boxes) -> Bool {
 pub simd fn Layout.boxes_of(self, area: Area) -> Boxes {
   claim @has_boxes(area, result)
 
+  // Asking each node for its `rect` would test the area inside the loop, which is slower.
   var all = Boxes()
-  all.fill(@nodes, node => Edges(node.rect(area)))
+  match area {
+    :frame => all.fill(@nodes, node => Edges(node.frame))
+    :tap => all.fill(@nodes, node => Edges(node.tap))
+  }
+
   all
 }
 
