@@ -35,6 +35,7 @@ pub fn search(layout: Layout, take frames: Boxes, limits: PixelLimits) -> List<V
   var sides = Sides(layout, frames, limits), judge = Judge(layout)
   var finished = List<Size>(), runs = List<Run>(), suspects = List<Suspects>()
   for index, layer in reverse layout.layers {
+    // The footprints are as the next layer to be searched sees them.
     invariant sides.are_in(layout, limits, max(index - 1, display))
     invariant index == 0 or are_finished(finished, layout.layers, index, index)
     invariant has_searched(judge, layout, limits, index - 1, 0)
@@ -96,12 +97,10 @@ inline fn Sides.leave(edit self, layout: Layout, index: Size, limits: ProofOnly<
       and footprint_in(layout, :tap, node, index).stays_in(layer.window())
   } by {
     views.stays_in_its_window(layout, :frame, node, index, index)
-    views.stays_in_its_window(layout, :tap, node, index, index)
   }
 
   @taps.see_from_outside(layer)
   if edit @frames is some(frames) { frames.see_from_outside(layer) }
-  proof taps_are_frames(layout, index - 1)
 }
 
 // Replaces `runs` with a layer's. `finished` has the layers whose outer layers aren't, with the

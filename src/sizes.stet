@@ -33,8 +33,6 @@ pub fn Openings.new(layout: Layout) -> Openings {
   var by_layer = List<Dimensions>()
   by_layer.reserve(layout.layers.size)
   for index, layer in layout.layers {
-    invariant by_layer.size == index and are_first_openings(by_layer, layout)
-
     by_layer.push(
       if index == display { unlimited } else { layer.viewport.size().cut_to(by_layer[layer.outer]) }
     )

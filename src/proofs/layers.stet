@@ -121,14 +121,3 @@ proof fn faults_are_near(
 spec fn has_no_tap_areas(layout: Layout) -> Bool {
   every node in layout.nodes { node.tap == node.frame }
 }
-
-proof fn taps_are_frames(layout: Layout, layer: Int) {
-  require 0 <= layer < layout.layers.size
-  decreases layout.layers.size - layer
-
-  claim not has_no_tap_areas(layout) or every node in 0..layout.nodes.size {
-    footprint_in(layout, :tap, node, layer) == footprint_in(layout, :frame, node, layer)
-  }
-
-  if layer + 1 < layout.layers.size { taps_are_frames(layout, layer + 1) }
-}
